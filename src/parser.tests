@@ -1,0 +1,39 @@
+// Returns the first mistake in a script, with its line.
+fn mistake_in(source: Str) -> Text {
+  _ = parse(source) catch mistake { return "{mistake.line}: {mistake.message}" }
+  "no mistake"
+}
+
+test "each type of question is read, and comments are ignored" {
+  parsed = parse("""
+    # A comment
+    ask floor number -2..40 "Which floor is #12 on?"  # Another
+
+    ask radio yes/no "Is there a radio?"
+    ask tenure one of own, rent "Own or rent?"
+    ask street text "Which street?"
+    """)
+  expect parsed.questions == [
+    Question { name: "floor", kind: :number(-2, 40), line: 2 },
+    Question { name: "radio", kind: :yes_no, line: 4 },
+    Question { name: "tenure", kind: :one_of(["own", "rent"]), line: 5 },
+    Question { name: "street", kind: :text, line: 6 },
+  ]
+}
+
+test "a badly written question is refused" {
+  (source, expected) = each(
+    ("# Nothing", "1: the script has no questions"),
+    (`ask 1st text "?"`, "1: expected a name for the question, but found `1st`"),
+    (`ask if text "?"`, "1: expected a name for the question, but `if` is a keyword"),
+    (`ask a number 5..4 "?"`, "1: no number is in the range 5..4"),
+    (`ask a number 5 "?"`, "1: expected `..`, but found `\"?\"`"),
+    (`ask a number 0..9223372036854775808 "?"`, "1: 9223372036854775808 is too large a number"),
+    (`ask a one of x, X "?"`, "1: `X` is listed twice"),
+    (`ask a text`, "1: expected a text in quotes, but the line ends"),
+    (`ask a text "?`, "1: this text has no closing quote"),
+    (`ask a text "?" now`, "1: expected the end of the line, but found `now`"),
+    ("ask a text \"?\"\nask a text \"?\"", "2: the name `a` is already used on line 1"),
+  )
+  expect mistake_in(source) == expected
+}
