@@ -1,31 +1,73 @@
-// Turns a script's text into a Script, or fails with its first mistake.
-import ./script { Kind, Mistake, Question, Script, Statement }
+// Turns a script's text into a Script, or fails with a mistake in it. It takes two passes, since a
+// line may use a name that's declared further down.
+import ./expressions { Scope }
+import ./script { Action, Kind, Mistake, Question, QuestionId, Script, Statement }
 import ./tokens { Tokens }
 
+// How a statement begins.
+type Head = ask(QuestionId) | say
+
+// A statement whose head has been read, and the rest of its line.
+type Draft { head: Head, rest: Tokens }
+
+// What the first pass finds.
+type Outline {
+  drafts: List<Draft> = [],
+  questions: List<Question> = [],
+  question_ids: Map<Text, QuestionId> = Map(),
+}
+
 pub fn parse(source: Str) -> Script {
-  var questions = List<Question>(), statements = List<Statement>()
+  var outline = Outline {}
   for index, text in source.lines() {
     var tokens = Tokens(text, index + 1)
     if tokens.is_at_end() { continue }
-
-    tokens.expect_word("ask")
-    name = tokens.name("a name for the question")
-    if questions.first_where(question => question.name == name) is some(first) {
-      fail tokens.mistake("the name `{name}` is already used on line {first.line}")
-    }
-
-    kind = parse_kind(edit tokens)
-    prompt = tokens.quoted()
-    tokens.expect_end()
-    statements.push(Statement { line: tokens.line, action: :ask(questions.size, prompt) })
-    questions.push(Question { name, kind, line: tokens.line })
+    head = outline.read_head(edit tokens)
+    outline.drafts.push(Draft { head, rest: tokens })
   }
 
-  if questions.is_empty() {
+  if outline.questions.is_empty() {
     fail Mistake { line: 1, message: "the script has no questions" }
   }
 
-  Script { questions, statements }
+  var statements = List<Statement>()
+  for draft in outline.drafts {
+    var tokens = copy draft.rest
+    action = outline.read_action(draft, edit tokens) catch TooDeep(_) {
+      fail tokens.mistake("this expression is nested too deeply")
+    }
+
+    tokens.expect_end()
+    statements.push(Statement { line: tokens.line, action })
+  }
+
+  Script { questions: outline.questions, statements }
+}
+
+fn Outline.read_head(edit self, edit tokens: Tokens) -> Head {
+  if tokens.eat_word("ask") { return :ask(@declare_question(edit tokens)) }
+  if tokens.eat_word("say") { return :say }
+  fail tokens.expected("a statement")
+}
+
+fn Outline.declare_question(edit self, edit tokens: Tokens) -> QuestionId {
+  name = tokens.name("a name for the question")
+  if @question_ids.get(name) is some(first) {
+    fail tokens.mistake("the name `{name}` is already used on line {@questions[first].line}")
+  }
+
+  id = @questions.size
+  @question_ids[name] = id
+  @questions.push(Question { name, kind: parse_kind(edit tokens), line: tokens.line })
+  id
+}
+
+fn Outline.read_action(self, draft: Draft, edit tokens: Tokens) -> Action {
+  scope = Scope { questions: @questions, question_ids: @question_ids }
+  match draft.head {
+    :ask(question) => :ask(question, scope.template(edit tokens))
+    :say => :say(scope.template(edit tokens))
+  }
 }
 
 fn parse_kind(edit tokens: Tokens) -> Kind {

@@ -37,3 +37,47 @@ test "a badly written question is refused" {
   )
   expect mistake_in(source) == expected
 }
+
+const declarations = """
+  ask n number 0..9 "?"
+  ask b yes/no "?"
+  ask c one of red, blue "?"
+  ask t text "?"
+  """
+
+// Returns the pieces of a text that's shown after the declarations.
+fn pieces_of(text: Str) -> List<script.Piece> {
+  :say(pieces) = parse("{declarations}\nsay \"{text}\"").statements[4].action else panic("no say")
+  pieces
+}
+
+test "a text has escapes and expressions" {
+  expect pieces_of(`\"\{\\ {t}: {n - 1}`) == [
+    :literal(`"{\ `),
+    :answer(script.Reference { question: 3 }),
+    :literal(": "),
+    :number(:add([:answer(script.Reference { question: 0 }), :negate(:literal(1))])),
+  ]
+}
+
+test "not binds tighter than and, which binds tighter than or" {
+  expect pieces_of(`{not n + 1 < 3 and b or c == red}`)
+    == pieces_of(`{((not ((n + 1) < 3)) and (b == yes)) or (c == red)}`)
+}
+
+test "an expression with a wrong name or type is refused" {
+  (expression, expected) = each(
+    ("x", "no question is named `x`"),
+    ("n and b", "expected a condition, but found a number"),
+    ("n + b", "expected a number, but found a condition"),
+    ("not c", "expected a condition, but found `c`, which is answered in words"),
+    ("c == green", "`green` isn't an option of `c` (red, blue)"),
+    ("c < red", "`c` can only be compared with `==` or `!=`"),
+    ("b == 1", "expected an option of `b`, but found `1}\"`"),
+    ("t == x", "`t` is a text, so it can't be compared"),
+    ("n = 1", "write `==` to compare"),
+    ("(n", "expected `)`, but found `}\"`"),
+    ("(".repeat(500), "this expression is nested too deeply"),
+  )
+  expect mistake_in("{declarations}\nsay \"\{{expression}}\"") == "5: {expected}"
+}

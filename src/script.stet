@@ -10,7 +10,37 @@ pub data Question { name: Text, kind: Kind, line: Int }
 // A position in a script's questions.
 pub type QuestionId = Size
 
-pub type Action = ask(question: QuestionId, prompt: Text)
+// `words` holds a text, or an option as the script spells it.
+pub type Answer = number(Int) | yes_no(Bool) | words(Text)
+
+// A place where an expression names an answer.
+pub data Reference { question: QuestionId }
+
+pub type Number = literal(Int) | answer(Reference) | negate(Number) | add(List<Number>)
+
+// A symbol comes before any shorter one that it begins with, which the parser relies on.
+pub table Comparison | symbol: Str {
+  equal              | "=="
+  unequal            | "!="
+  at_most            | "<="
+  at_least           | ">="
+  less               | "<"
+  greater            | ">"
+}
+
+// `all_of` and `any_of` go from left to right, and stop reading once the result is settled.
+pub type Condition =
+  | answered(Reference)
+  | answer_is(Reference, Answer)
+  | compare(Number, Comparison, Number)
+  | opposite(Condition)
+  | all_of(List<Condition>)
+  | any_of(List<Condition>)
+
+// A part of a text that's shown to the interviewer.
+pub type Piece = literal(Text) | number(Number) | condition(Condition) | answer(Reference)
+
+pub type Action = ask(question: QuestionId, prompt: List<Piece>) | say(List<Piece>)
 
 pub data Statement { line: Int, action: Action }
 

@@ -3,6 +3,7 @@ import scan
 import ./script { Mistake }
 
 const digits = ascii_set("0123456789")
+const special_in_quotes = ascii_set(`"{\`)
 const word_bytes = ascii_set_where(c => c is 'a'..='z' | 'A'..='Z' | '0'..='9' | '_')
 
 const keywords: List<Text> = [
@@ -68,10 +69,23 @@ pub fn Tokens.number(edit self) -> Int {
   "{sign}{written}".to_int() else fail @mistake("{sign}{written} is too large a number")
 }
 
-// Reads a text in quotes.
-pub fn Tokens.quoted(edit self) -> Text {
-  if not @eat("\"") { fail @expected("a text in quotes") }
-  text = @scanner.eat_until('"')
-  if not @scanner.eat("\"") { fail @mistake("this text has no closing quote") }
-  text
+pub fn Tokens.is_at_digit(edit self) -> Bool {
+  @scanner.skip_to_token() is some(first) and first.is_digit()
+}
+
+// Reads on inside quotes, up to and including the next `{` or the closing quote. Returns the text
+// before that, and whether it was the closing quote.
+pub fn Tokens.quoted_part(edit self) -> (Text, Bool) {
+  var text = ""
+  loop {
+    text.add(@scanner.eat_until_one_of(special_in_quotes))
+    if @scanner.eat("\"") { return (text, true) }
+    if @scanner.eat("\{") { return (text, false) }
+    if not @scanner.eat("\\") { fail @mistake("this text has no closing quote") }
+    if @scanner.next() is some(escaped) and escaped is '"' | '{' | '}' | '\\' {
+      text.push_char(escaped)
+    } else {
+      fail @mistake("a backslash has to come before a quote, a brace or another backslash")
+    }
+  }
 }
