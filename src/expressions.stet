@@ -27,6 +27,11 @@ pub fn Scope.template(self, edit tokens: Tokens) -> List<Piece> {
   }
 }
 
+pub fn Scope.condition(self, edit tokens: Tokens) -> Condition {
+  expression = @expression(edit tokens)
+  @as_condition(expression, tokens)
+}
+
 fn Scope.expression(self, edit tokens: Tokens) -> Expression {
   first = @conjunction(edit tokens)
   if not tokens.eat_word("or") { return first }

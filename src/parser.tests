@@ -81,3 +81,37 @@ test "an expression with a wrong name or type is refused" {
   )
   expect mistake_in("{declarations}\nsay \"\{{expression}}\"") == "5: {expected}"
 }
+
+fn jump_targets(source: Str) -> List<Int> {
+  parse(source).statements.filter_map(statement => {
+    if statement.action is :jump(jump) { jump.target } else { none }
+  })
+}
+
+test "a jump lands on a label, a question or the end" {
+  expect jump_targets("""
+    ask a yes/no "?"
+    if a goto b
+    goto middle
+    if not a stop
+    goto last
+    middle: say "Halfway"
+    ask b text "?"
+    last:
+    """)
+    == [6, 5, 7, 7]
+}
+
+test "a bad jump or label is refused" {
+  (lines, expected) = each(
+    ("goto n", "5: a jump has to go forward, but `n` is on line 1"),
+    ("here:\ngoto here", "6: a jump has to go forward, but `here` is on line 5"),
+    ("goto nowhere", "5: no label or question is named `nowhere`"),
+    ("n:", "5: the name `n` is already used on line 1"),
+    ("end:", "5: expected a name for the label, but `end` is a keyword"),
+    ("if n stop", "5: expected a condition, but found a number"),
+    ("if b skip", "5: expected `goto` or `stop`, but found `skip`"),
+    ("skip", "5: expected a statement, but found `skip`"),
+  )
+  expect mistake_in("{declarations}\n{lines}") == expected
+}

@@ -40,7 +40,11 @@ pub type Condition =
 // A part of a text that's shown to the interviewer.
 pub type Piece = literal(Text) | number(Number) | condition(Condition) | answer(Reference)
 
-pub type Action = ask(question: QuestionId, prompt: List<Piece>) | say(List<Piece>)
+// `target` is the position of a later statement, or the number of statements for the script's end.
+// `written` is how the author put it, such as "goto school".
+pub data Jump { condition: Condition?, target: Size, written: Text }
+
+pub type Action = ask(question: QuestionId, prompt: List<Piece>) | say(List<Piece>) | jump(Jump)
 
 pub data Statement { line: Int, action: Action }
 

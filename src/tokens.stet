@@ -61,6 +61,15 @@ pub fn Tokens.name(edit self, wanted: Str) -> Text {
   word
 }
 
+// Reads `name:`, if that comes next.
+pub fn Tokens.eat_label(edit self) -> Text? {
+  var ahead = copy @scanner
+  if ahead.eat_word(word_bytes).is_empty() or not ahead.eat_token(":") { return none }
+  name = @name("a name for the label")
+  @scanner = ahead
+  name
+}
+
 // Reads a whole number, which may have a minus sign.
 pub fn Tokens.number(edit self) -> Int {
   sign = if @eat("-") { "-" } else { "" }
