@@ -1,9 +1,26 @@
 // Parses expressions, and the texts that quote them. Names and types are checked along the way.
-import ./script { Answer, Comparison, Condition, Number, Piece, Question, QuestionId, Reference }
+import ./script {
+  Answer, Comparison, Condition, Number, Piece, Question, QuestionId, Reference, Roster,
+}
 import ./tokens { Tokens }
 
+// Where an expression stands. An aggregate is a `count`, `sum`, `any` or `all`.
+pub type Within = household | member_loop | aggregate
+
 // What an expression can name.
-pub data Scope { questions: [Question], question_ids: read Map<Text, QuestionId> }
+pub data Scope {
+  questions: [Question],
+  question_ids: read Map<Text, QuestionId>,
+  roster: Roster?,
+  within: Within,
+}
+
+table Aggregate | word: Str {
+  count         | "count"
+  sum           | "sum"
+  any_member    | "any"
+  all_members   | "all"
+}
 
 // An expression of any type. `words` is the answer to a `text` or a `one of` question.
 type Expression = number(Number) | condition(Condition) | words(Reference)
@@ -30,6 +47,12 @@ pub fn Scope.template(self, edit tokens: Tokens) -> List<Piece> {
 pub fn Scope.condition(self, edit tokens: Tokens) -> Condition {
   expression = @expression(edit tokens)
   @as_condition(expression, tokens)
+}
+
+pub fn Scope.expect_roster(self, tokens: Tokens) {
+  if @roster is none {
+    fail tokens.mistake("this needs a question of the type `members`")
+  }
 }
 
 fn Scope.expression(self, edit tokens: Tokens) -> Expression {
@@ -138,6 +161,18 @@ fn Scope.operand(self, edit tokens: Tokens) -> Expression {
     return inner
   }
 
+  if tokens.eat_word("member") {
+    if @within is :household {
+      fail tokens.mistake("`member` only makes sense inside a loop")
+    }
+
+    return :number(:member)
+  }
+
+  for aggregate in Aggregate.all {
+    if tokens.eat_word(aggregate.word) { return @aggregate(aggregate, edit tokens) }
+  }
+
   if tokens.eat_word("answered") {
     tokens.expect_symbol("(")
     reference = @reference(edit tokens)
@@ -153,10 +188,58 @@ fn Scope.operand(self, edit tokens: Tokens) -> Expression {
   }
 }
 
+// Reads an aggregate's parentheses. `any` and `all` become tests of a count.
+fn Scope.aggregate(self, aggregate: Aggregate, edit tokens: Tokens) -> Expression {
+  @expect_roster(tokens)
+  if @within is :aggregate {
+    fail tokens.mistake("`{aggregate.word}` can't be inside a `count`, `sum`, `any` or `all`")
+  }
+
+  inner = Scope { ..self, within: :aggregate }
+  tokens.expect_symbol("(")
+  expression: Expression = match aggregate {
+    :count => :number(:count(inner.condition(edit tokens)))
+    :any_member => :condition(:compare(:count(inner.condition(edit tokens)), :greater, :literal(0)))
+    :all_members => {
+      exceptions = Number.count(:opposite(inner.condition(edit tokens)))
+      :condition(:compare(exceptions, :equal, :literal(0)))
+    }
+    :sum => {
+      term = inner.expression(edit tokens)
+      var filter: Condition? = none
+      if tokens.eat_word("where") { filter = inner.condition(edit tokens) }
+      :number(:sum(@as_number(term, tokens), filter))
+    }
+  }
+
+  tokens.expect_symbol(")")
+  expression
+}
+
 fn Scope.reference(self, edit tokens: Tokens) -> Reference {
   name = tokens.name("a question's name or a value")
   question = @question_ids.get(name) else fail tokens.mistake("no question is named `{name}`")
-  Reference { question }
+  is_numbered = tokens.eat("[")
+  if not @questions[question].is_per_member {
+    if is_numbered {
+      fail tokens.mistake("`{name}` is asked of the household, not of a member")
+    }
+
+    return Reference { question, whose: :household }
+  }
+
+  if is_numbered {
+    member = tokens.number()
+    tokens.expect_symbol("]")
+    if member < 1 { fail tokens.mistake("members are numbered from 1") }
+    return Reference { question, whose: :numbered(member) }
+  }
+
+  if @within is :household {
+    fail tokens.mistake("`{name}` is asked of each member, so say whose, as in `{name}[1]`")
+  }
+
+  Reference { question, whose: :current }
 }
 
 fn Scope.as_condition(self, expression: Expression, tokens: Tokens) -> Condition {

@@ -1,17 +1,21 @@
 // Turns a script's text into a Script, or fails with a mistake in it. It takes two passes, since a
 // line may use a name that's declared further down.
 import ./expressions { Scope }
-import ./script { Action, Condition, Jump, Kind, Mistake, Question, QuestionId, Script, Statement }
+import ./script {
+  Action, Condition, Jump, Kind, Mistake, Question, QuestionId, Roster, Script, Statement,
+  member_limit,
+}
 import ./tokens { Tokens }
 
 // How a statement begins.
-type Head = ask(QuestionId) | say | jump
+type Head = ask(QuestionId) | say | jump | begin_loop | end_loop
 
-// A statement whose head has been read, and the rest of its line.
-type Draft { head: Head, rest: Tokens }
+// A statement whose head has been read, and the rest of its line. A loop is known by the position
+// of its first statement.
+type Draft { head: Head, rest: Tokens, in_loop: Size? }
 
 // Where a `goto` can land: a label or a question.
-type Place { position: Size, line: Int }
+type Place { position: Size, line: Int, in_loop: Size? }
 
 // What the first pass finds.
 type Outline {
@@ -19,6 +23,9 @@ type Outline {
   questions: List<Question> = [],
   question_ids: Map<Text, QuestionId> = Map(),
   places: Map<Text, Place> = Map(),
+  roster: Roster? = none,
+  open_loop: Size? = none,
+  loop_ends: Map<Size, Size> = Map(),
 }
 
 pub fn parse(source: Str) -> Script {
@@ -27,8 +34,13 @@ pub fn parse(source: Str) -> Script {
     var tokens = Tokens(text, index + 1)
     if tokens.eat_label() is some(label) { outline.declare_place(label, tokens) }
     if tokens.is_at_end() { continue }
+    in_loop = outline.open_loop
     head = outline.read_head(edit tokens)
-    outline.drafts.push(Draft { head, rest: tokens })
+    outline.drafts.push(Draft { head, rest: tokens, in_loop })
+  }
+
+  if outline.open_loop is some(begin) {
+    fail outline.drafts[begin].rest.mistake("this loop has no `end`")
   }
 
   if outline.questions.is_empty() {
@@ -46,12 +58,26 @@ pub fn parse(source: Str) -> Script {
     statements.push(Statement { line: tokens.line, action })
   }
 
-  Script { questions: outline.questions, statements }
+  Script { questions: outline.questions, statements, roster: outline.roster }
 }
 
 fn Outline.read_head(edit self, edit tokens: Tokens) -> Head {
   if tokens.eat_word("ask") { return :ask(@declare_question(edit tokens)) }
   if tokens.eat_word("say") { return :say }
+  if tokens.eat_word("for") {
+    tokens.expect_word("each")
+    tokens.expect_word("member")
+    if @open_loop is not none { fail tokens.mistake("a loop can't be inside another loop") }
+    @open_loop = @drafts.size
+    return :begin_loop
+  }
+
+  if tokens.eat_word("end") {
+    begin = @open_loop.take() else fail tokens.mistake("there's no loop to end")
+    @loop_ends[begin] = @drafts.size
+    return :end_loop
+  }
+
   :jump
 }
 
@@ -60,7 +86,7 @@ fn Outline.declare_place(edit self, name: Str, tokens: Tokens) {
     fail tokens.mistake("the name `{name}` is already used on line {first.line}")
   }
 
-  @places[name] = Place { position: @drafts.size, line: tokens.line }
+  @places[name] = Place { position: @drafts.size, line: tokens.line, in_loop: @open_loop }
 }
 
 fn Outline.declare_question(edit self, edit tokens: Tokens) -> QuestionId {
@@ -68,24 +94,56 @@ fn Outline.declare_question(edit self, edit tokens: Tokens) -> QuestionId {
   @declare_place(name, tokens)
   id = @questions.size
   @question_ids[name] = id
-  @questions.push(Question { name, kind: parse_kind(edit tokens), line: tokens.line })
+  kind = if tokens.eat_word("members") {
+    @declare_roster(id, edit tokens)
+  } else {
+    parse_kind(edit tokens)
+  }
+
+  @questions.push(Question { name, kind, line: tokens.line, is_per_member: @open_loop is not none })
   id
 }
 
+fn Outline.declare_roster(edit self, question: QuestionId, edit tokens: Tokens) -> Kind {
+  if @open_loop is not none {
+    fail tokens.mistake("a `members` question can't be inside a loop")
+  }
+
+  if @roster is some(first) {
+    fail tokens.mistake("`{@questions[first.question].name}` already counts the members")
+  }
+
+  (low, high) = parse_range(edit tokens)
+  if low < 0 or high > member_limit {
+    fail tokens.mistake("the number of members has to be within 0..{member_limit}")
+  }
+
+  @roster = Roster { question, max_members: high }
+  :number(low, high)
+}
+
 fn Outline.read_action(self, position: Size, edit tokens: Tokens) -> Action {
-  scope = Scope { questions: @questions, question_ids: @question_ids }
-  match @drafts[position].head {
+  draft = @drafts[position]
+  scope = Scope {
+    questions: @questions,
+    question_ids: @question_ids,
+    roster: @roster,
+    within: if draft.in_loop is none { :household } else { :member_loop },
+  }
+
+  match draft.head {
     :ask(question) => :ask(question, scope.template(edit tokens))
     :say => :say(scope.template(edit tokens))
     :jump => {
-      condition: Condition? = if tokens.eat_word("if") {
-        scope.condition(edit tokens)
-      } else {
-        none
-      }
-
+      var condition: Condition? = none
+      if tokens.eat_word("if") { condition = scope.condition(edit tokens) }
       :jump(@read_jump(position, condition, edit tokens))
     }
+    :begin_loop => {
+      scope.expect_roster(tokens)
+      :begin_loop(@loop_ends[position])
+    }
+    :end_loop => :end_loop(draft.in_loop else panic("the first pass found this end's loop"))
   }
 }
 
@@ -95,18 +153,28 @@ fn Outline.read_jump(
   take condition: Condition?,
   edit tokens: Tokens,
 ) -> Jump {
+  in_loop = @drafts[position].in_loop
   if tokens.eat_word("stop") {
     return Jump { condition, target: @drafts.size, written: "stop" }
   }
 
+  if tokens.eat_word("next") {
+    begin = in_loop else fail tokens.mistake("`next` only makes sense inside a loop")
+    return Jump { condition, target: @loop_ends[begin], written: "next" }
+  }
+
   if not tokens.eat_word("goto") {
-    fail tokens.expected(if condition is none { "a statement" } else { "`goto` or `stop`" })
+    fail tokens.expected(if condition is none { "a statement" } else { "`goto`, `next` or `stop`" })
   }
 
   name = tokens.name("a label or a question")
   place = @places.get(name) else fail tokens.mistake("no label or question is named `{name}`")
   if place.position <= position {
     fail tokens.mistake("a jump has to go forward, but `{name}` is on line {place.line}")
+  }
+
+  if place.in_loop is not none and place.in_loop != in_loop {
+    fail tokens.mistake("a jump can't enter a loop, and `{name}` is inside one")
   }
 
   Jump { condition, target: place.position, written: "goto {name}" }
@@ -121,7 +189,7 @@ fn parse_kind(edit tokens: Tokens) -> Kind {
   }
 
   if not tokens.eat_word("one") {
-    fail tokens.expected("a type (number, yes/no, one of or text)")
+    fail tokens.expected("a type (number, yes/no, one of, text or members)")
   }
 
   tokens.expect_word("of")

@@ -110,8 +110,62 @@ test "a bad jump or label is refused" {
     ("n:", "5: the name `n` is already used on line 1"),
     ("end:", "5: expected a name for the label, but `end` is a keyword"),
     ("if n stop", "5: expected a condition, but found a number"),
-    ("if b skip", "5: expected `goto` or `stop`, but found `skip`"),
+    ("if b skip", "5: expected `goto`, `next` or `stop`, but found `skip`"),
     ("skip", "5: expected a statement, but found `skip`"),
   )
   expect mistake_in("{declarations}\n{lines}") == expected
+}
+
+// Five lines, which end outside the loop.
+const roster = """
+  ask size members 0..9 "?"
+  for each member
+    ask age number 0..120 "?"
+    inside:
+  end
+  """
+
+test "next lands on the loop's end, and a goto may leave the loop" {
+  expect jump_targets("""
+    {roster}
+    for each member
+      if age < 15 next
+      if member > 1 and age > age[1] goto done
+      if count(age > 5) > sum(age where age < 5) goto last
+      last:
+    end
+    done:
+    """)
+    == [8, 9, 8]
+}
+
+test "a misused loop or member's answer is refused" {
+  (lines, expected) = each(
+    ("for each member", "6: this loop has no `end`"),
+    ("end", "6: there's no loop to end"),
+    ("for each member\nfor each member", "7: a loop can't be inside another loop"),
+    ("next", "6: `next` only makes sense inside a loop"),
+    ("goto x\nfor each member\nx:\nend", "6: a jump can't enter a loop, and `x` is inside one"),
+    (
+      "for each member\ngoto x\nend\nfor each member\nx:\nend",
+      "7: a jump can't enter a loop, and `x` is inside one",
+    ),
+    (`ask more members 0..3 "?"`, "6: `size` already counts the members"),
+    ("if age > 1 stop", "6: `age` is asked of each member, so say whose, as in `age[1]`"),
+    ("if age[0] > 1 stop", "6: members are numbered from 1"),
+    ("if size[1] > 1 stop", "6: `size` is asked of the household, not of a member"),
+    ("if member > 1 stop", "6: `member` only makes sense inside a loop"),
+    ("if any(all(age > 1)) stop", "6: `all` can't be inside a `count`, `sum`, `any` or `all`"),
+  )
+  expect mistake_in("{roster}\n{lines}") == expected
+}
+
+test "members have to be counted, once, by the household" {
+  no_roster = "5: this needs a question of the type `members`"
+  expect mistake_in("{declarations}\nfor each member\nend") == no_roster
+  expect mistake_in("{declarations}\nif any(b) stop") == no_roster
+  expect mistake_in("for each member\nask n members 0..3 \"?\"\nend")
+    == "2: a `members` question can't be inside a loop"
+  expect mistake_in("ask n members {each("-1..3", "0..1000")} \"?\"")
+    == "1: the number of members has to be within 0..999"
 }

@@ -5,7 +5,7 @@ pub data Mistake { line: Int, message: Text }
 
 pub type Kind = number(low: Int, high: Int) | yes_no | one_of(List<Text>) | text
 
-pub data Question { name: Text, kind: Kind, line: Int }
+pub data Question { name: Text, kind: Kind, line: Int, is_per_member: Bool = false }
 
 // A position in a script's questions.
 pub type QuestionId = Size
@@ -13,10 +13,24 @@ pub type QuestionId = Size
 // `words` holds a text, or an option as the script spells it.
 pub type Answer = number(Int) | yes_no(Bool) | words(Text)
 
-// A place where an expression names an answer.
-pub data Reference { question: QuestionId }
+// The checker follows each member that a household could have, so there has to be a limit.
+pub const member_limit = 999
 
-pub type Number = literal(Int) | answer(Reference) | negate(Number) | add(List<Number>)
+// `current` is the member that a loop, or a `count` or `sum`, has got to.
+pub type Whose = household | current | numbered(Int)
+
+// A place where an expression names an answer.
+pub data Reference { question: QuestionId, whose: Whose = :household }
+
+// `count` and `sum` go through all the members. They don't nest.
+pub type Number =
+  | literal(Int)
+  | answer(Reference)
+  | member
+  | negate(Number)
+  | add(List<Number>)
+  | count(Condition)
+  | sum(Number, filter: Condition?)
 
 // A symbol comes before any shorter one that it begins with, which the parser relies on.
 pub table Comparison | symbol: Str {
@@ -44,8 +58,18 @@ pub type Piece = literal(Text) | number(Number) | condition(Condition) | answer(
 // `written` is how the author put it, such as "goto school".
 pub data Jump { condition: Condition?, target: Size, written: Text }
 
-pub type Action = ask(question: QuestionId, prompt: List<Piece>) | say(List<Piece>) | jump(Jump)
+// Each end of a loop holds the position of the other. Loops don't nest, and no jump enters one.
+pub type Action =
+  | ask(question: QuestionId, prompt: List<Piece>)
+  | say(List<Piece>)
+  | jump(Jump)
+  | begin_loop(end: Size)
+  | end_loop(begin: Size)
 
 pub data Statement { line: Int, action: Action }
 
-pub data Script { questions: List<Question>, statements: List<Statement> }
+// The question that says how many members there are, and the most that it allows.
+pub data Roster { question: QuestionId, max_members: Int }
+
+// A script that has a loop, a `count` or a `sum` has a roster.
+pub data Script { questions: List<Question>, statements: List<Statement>, roster: Roster? }
