@@ -1,0 +1,151 @@
+// Formulas about whole numbers, built from tests of the form "variable <= limit". They're kept as
+// a reduced, ordered decision diagram, in which equal formulas are the same node. So asking
+// whether one can ever be true is just a comparison with `impossible`.
+
+// A node's position in a Logic.
+pub type Formula = Size
+
+pub const impossible: Formula = 0
+pub const certain: Formula = 1
+
+// A variable is any whole number from 0 up. Diagrams test the variables with higher ids first.
+pub type Variable = Size
+
+// A value for each variable. One that's left out is 0.
+pub type Values = Map<Variable, i128>
+
+pub fn value_of(values: Values, variable: Variable) -> i128 { values.get(variable) else 0 }
+
+data Test { variable: Variable, limit: i128 }
+data Node { test: Test, at_most: Formula, above: Formula }
+
+// The work that a Logic was allowed has run out.
+pub data TooMuchWork {}
+
+pub type Logic {
+  // The first two only hold the places of `impossible` and `certain`.
+  nodes: List<Node>,
+  known_nodes: Map<Node, Formula> = Map(),
+  known_choices: Map<(Formula, Formula, Formula), Formula> = Map(),
+  steps_left: Size,
+}
+
+pub fn Logic.new(max_steps: Size) -> Logic {
+  unused = Node { test: Test { variable: 0, limit: 0 }, at_most: impossible, above: impossible }
+  Logic { nodes: [unused, unused], steps_left: max_steps }
+}
+
+// Counts one step of work. Diagrams can grow exponentially, so all work on them is counted.
+pub fn Logic.spend_step(edit self) {
+  if @steps_left == 0 { fail TooMuchWork {} }
+  @steps_left -= 1
+}
+
+pub fn Logic.at_most(edit self, variable: Variable, limit: i128) -> Formula {
+  if limit < 0 { return impossible }
+  @branch(Test { variable, limit }, certain, impossible)
+}
+
+pub fn Logic.both(edit self, a: Formula, b: Formula) -> Formula { @choose(a, b, impossible) }
+
+pub fn Logic.either(edit self, a: Formula, b: Formula) -> Formula { @choose(a, certain, b) }
+
+// Returns "a and not b".
+pub fn Logic.without(edit self, a: Formula, b: Formula) -> Formula {
+  if a == b { impossible } else { @choose(b, impossible, a) }
+}
+
+pub fn Logic.opposite(edit self, a: Formula) -> Formula { @without(certain, a) }
+
+// Returns "if condition then yes, else no".
+fn Logic.choose(edit self, condition: Formula, yes: Formula, no: Formula) -> Formula {
+  max_depth 4096
+
+  @spend_step()
+  if condition == certain or yes == no { return yes }
+  if condition == impossible { return no }
+  if (yes == certain or yes == condition) and (no == impossible or no == condition) {
+    return condition
+  }
+
+  if @known_choices.get((condition, yes, no)) is some(known) { return known }
+
+  test = @earlier_test(@earlier_test(@nodes[condition].test, yes), no)
+  (condition_low, condition_high) = @split(condition, test)
+  (yes_low, yes_high) = @split(yes, test)
+  (no_low, no_high) = @split(no, test)
+  at_most = @choose(condition_low, yes_low, no_low)
+  above = @choose(condition_high, yes_high, no_high)
+  formula = @branch(test, at_most, above)
+  @known_choices[(condition, yes, no)] = formula
+  formula
+}
+
+// Returns `test` or the formula's first test, whichever a diagram makes first.
+fn Logic.earlier_test(self, test: Test, formula: Formula) -> Test {
+  if formula <= certain { return test }
+  other = @nodes[formula].test
+  if other.variable != test.variable {
+    return if other.variable > test.variable { other } else { test }
+  }
+
+  if other.limit < test.limit { other } else { test }
+}
+
+// Returns what's left of a formula if the test passes, and if it doesn't.
+fn Logic.split(self, formula: Formula, test: Test) -> (Formula, Formula) {
+  if formula <= certain { return (formula, formula) }
+  node = @nodes[formula]
+  if node.test == test { return (node.at_most, node.above) }
+  if implies(test, node.test) { return (node.at_most, formula) }
+  (formula, formula)
+}
+
+fn implies(test: Test, other: Test) -> Bool {
+  test.variable == other.variable and test.limit <= other.limit
+}
+
+// Returns the formula that's `at_most` if the test passes, and `above` if it doesn't.
+fn Logic.branch(edit self, test: Test, at_most: Formula, above: Formula) -> Formula {
+  // The test isn't needed if `above` already gives the right result when it passes.
+  if at_most == above or @split(above, test).0 == at_most { return above }
+
+  node = Node { test, at_most, above }
+  if @known_nodes.get(node) is some(known) { return known }
+  formula = @nodes.size
+  @nodes.push(node)
+  @known_nodes[node] = formula
+  formula
+}
+
+pub fn Logic.holds(self, formula: Formula, values: Values) -> Bool {
+  var at = formula
+  while at > certain {
+    node = @nodes[at]
+    at = if value_of(values, node.test.variable) <= node.test.limit {
+      node.at_most
+    } else {
+      node.above
+    }
+  }
+
+  at == certain
+}
+
+// Returns values that make a formula true, each as low as the ones tested before it allow.
+pub fn Logic.example(self, formula: Formula) -> Values {
+  require formula != impossible
+
+  var values = Values(), at = formula
+  while at > certain {
+    node = @nodes[at]
+    if node.at_most == impossible {
+      values[node.test.variable] = node.test.limit + 1
+      at = node.above
+    } else {
+      at = node.at_most
+    }
+  }
+
+  values
+}
