@@ -1,6 +1,7 @@
 // Parses expressions, and the texts that quote them. Names and types are checked along the way.
 import ./script {
   Answer, Comparison, Condition, Number, Piece, Question, QuestionId, Reference, Roster,
+  member_limit,
 }
 import ./tokens { Tokens }
 
@@ -231,7 +232,10 @@ fn Scope.reference(self, edit tokens: Tokens) -> Reference {
   if is_numbered {
     member = tokens.number()
     tokens.expect_symbol("]")
-    if member < 1 { fail tokens.mistake("members are numbered from 1") }
+    if not 1 <= member <= member_limit {
+      fail tokens.mistake("members are numbered from 1 to {member_limit}")
+    }
+
     return Reference { question, whose: :numbered(member) }
   }
 

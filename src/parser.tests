@@ -152,7 +152,7 @@ test "a misused loop or member's answer is refused" {
     ),
     (`ask more members 0..3 "?"`, "6: `size` already counts the members"),
     ("if age > 1 stop", "6: `age` is asked of each member, so say whose, as in `age[1]`"),
-    ("if age[0] > 1 stop", "6: members are numbered from 1"),
+    ("if age[0] > 1 stop", "6: members are numbered from 1 to 999"),
     ("if size[1] > 1 stop", "6: `size` is asked of the household, not of a member"),
     ("if member > 1 stop", "6: `member` only makes sense inside a loop"),
     ("if any(all(age > 1)) stop", "6: `all` can't be inside a `count`, `sum`, `any` or `all`"),

@@ -22,6 +22,20 @@ pub type Whose = household | current | numbered(Int)
 // A place where an expression names an answer.
 pub data Reference { question: QuestionId, whose: Whose = :household }
 
+// Where one answer is kept. It has a member just if its question is asked of each member.
+pub data Slot { question: QuestionId, member: Int? }
+
+// Returns the slot that's meant while it's the turn of `member`.
+pub fn Reference.slot(self, member: Int?) -> Slot {
+  owner: Int? = match @whose {
+    :household => none
+    :current => member else panic("a member's answer needs a number outside a loop")
+    :numbered(number) => number
+  }
+
+  Slot { question: @question, member: owner }
+}
+
 // `count` and `sum` go through all the members. They don't nest.
 pub type Number =
   | literal(Int)
@@ -73,3 +87,12 @@ pub data Roster { question: QuestionId, max_members: Int }
 
 // A script that has a loop, a `count` or a `sum` has a roster.
 pub data Script { questions: List<Question>, statements: List<Statement>, roster: Roster? }
+
+pub fn Script.max_members(self) -> Int { @roster?.max_members else 0 }
+
+pub fn Script.is_roster(self, question: QuestionId) -> Bool { @roster?.question == question }
+
+pub fn Script.roster_slot(self) -> Slot {
+  roster = @roster else panic("only a script with a roster goes through its members")
+  Slot { question: roster.question, member: none }
+}
