@@ -1,6 +1,7 @@
 // The survey command. This is the only module that reads or writes anything.
 import cli
 import io
+import ./checker { Checked }
 import ./parser
 import ./script { Mistake }
 
@@ -33,17 +34,22 @@ fn refusal(file: cli.File, mistakes: [Mistake]) -> Failure {
   Failure { exit: :refused, message: lines.join("\n") }
 }
 
-fn check_script(file: cli.File) {
+fn load_script(file: cli.File) -> Checked {
   source = read_text(file)
   parsed = parser.parse(source) catch mistake { fail refusal(file, [mistake]) }
-  Console.print("{file.text()}: ok, {parsed.questions.size.with_noun("question", "questions")}")
+  checker.check_script(parsed) catch rejected { fail refusal(file, rejected.mistakes) }
+}
+
+fn check_command(file: cli.File) {
+  question_count = load_script(file).script.questions.size
+  Console.print("{file.text()}: ok, {question_count.with_noun("question", "questions")}")
 }
 
 fn main() -> u8 {
   options = cli.read<Options>("survey") catch e { return cli.report(e) }
   {
     match options.command {
-      :check(file) => check_script(file)
+      :check(file) => check_command(file)
     }
   } catch failure {
     io.print_error(failure.message)

@@ -23,3 +23,12 @@ test "check exits with 1 for a mistake, and with 2 for a missing file" with scen
       == CommandResult { exit_code: 2, stderr: "survey: \"x\": no such file or folder\n" }
   })
 }
+
+test "check reports an unreachable question" with scenarios {
+  with_script("stop\nask a text \"A?\"", () => {
+    expect run_command("check s") == CommandResult {
+      exit_code: 1,
+      stderr: "s:2: no path reaches `a`: every path that gets to line 1 turns away there\n",
+    }
+  })
+}

@@ -1,0 +1,126 @@
+// Follows every path through a script at once. Jumps only go forward, so one pass finds when each
+// statement is reached. A loop is passed through once for each member that a household could have.
+import ./logic { Formula, TooMuchWork, certain, impossible }
+import ./meaning { Meaning }
+import ./script { Mistake, Script, Slot }
+
+// Enough for thousands of questions, and spent in a few seconds.
+const default_max_steps = 20_000_000
+
+// A script that has passed. Only `check_script` can make one.
+pub check Checked { pub script: Script }
+
+// The mistakes are in order of their lines.
+pub data Rejected { mistakes: List<Mistake> }
+
+pub fn check_script(take script: Script, max_steps: Size = default_max_steps) -> Checked {
+  mistakes = find_mistakes(script, max_steps)
+  if not mistakes.is_empty() { fail Rejected { mistakes } }
+  Checked { script }
+}
+
+fn find_mistakes(script: Script, max_steps: Size) -> List<Mistake> {
+  var walk = Walk(script, max_steps)
+  walk.visit_all() catch e {
+    match e {
+      TooMuchWork(_) | TooDeep(_) => return [Mistake { line: walk.line, message: too_complex }]
+    }
+  }
+
+  walk.unreachable_questions()
+}
+
+const too_complex =
+  "the paths are too tangled to check: simplify the conditions, or allow fewer members"
+
+type Walk {
+  script: read Script,
+  meaning: Meaning,
+  // When a path arrives at each statement, or at the script's end, by the jumps seen so far.
+  arrivals: List<Formula>,
+  is_reached: List<Bool>,
+  // The line that the walk has got to.
+  line: Int = 1,
+}
+
+fn Walk.new(script: Script, max_steps: Size) -> Walk {
+  Walk {
+    script,
+    meaning: Meaning(script, max_steps),
+    arrivals: List.filled(script.statements.size + 1, impossible),
+    is_reached: List.filled(script.statements.size, false),
+  }
+}
+
+fn Walk.visit_all(edit self) {
+  @arrivals[0] = certain
+  for position in 0..@script.statements.size { @visit(position, none) }
+}
+
+// Passes on the paths that have arrived at a statement. A loop visits its own body, so no path is
+// left there when `visit_all` comes by.
+fn Walk.visit(edit self, position: Size, member: Int?) {
+  @meaning.logic.spend_step()
+  when = @take_arrivals(position)
+  if when == impossible { return }
+
+  statement = @script.statements[position]
+  @line = statement.line
+  match statement.action {
+    :ask(question, _) => {
+      @meaning.note_answered(Slot { question, member }, when)
+      @arrive(position + 1, when)
+    }
+    :say(_) => @arrive(position + 1, when)
+    :jump(jump) => {
+      is_met = if jump.condition is some(condition) {
+        @meaning.formula(condition, member)
+      } else {
+        certain
+      }
+
+      @arrive(jump.target, @meaning.logic.both(when, is_met))
+      @arrive(position + 1, @meaning.logic.without(when, is_met))
+    }
+    :begin_loop(end) => @visit_loop(position, end, when)
+    :end_loop(_) => panic("a loop takes the paths that arrive at its end")
+  }
+}
+
+fn Walk.visit_loop(edit self, begin: Size, end: Size, entered: Formula) {
+  var still_looping = entered
+  for member in 1..=@script.max_members() {
+    is_there = @meaning.has_member(member)
+    @arrive(end + 1, @meaning.logic.without(still_looping, is_there))
+    @arrive(begin + 1, @meaning.logic.both(still_looping, is_there))
+    for position in begin + 1..end { @visit(position, member) }
+    still_looping = @take_arrivals(end)
+  }
+
+  @arrive(end + 1, still_looping)
+}
+
+fn Walk.arrive(edit self, position: Size, when: Formula) {
+  @arrivals[position] = @meaning.logic.either(@arrivals[position], when)
+}
+
+fn Walk.take_arrivals(edit self, position: Size) -> Formula {
+  when = replace(edit @arrivals[position], impossible)
+  if when != impossible { @is_reached[position] = true }
+  when
+}
+
+fn Walk.unreachable_questions(self) -> List<Mistake> {
+  var mistakes = List<Mistake>(), last_reached_line = 0
+  for position, statement in @script.statements {
+    if @is_reached[position] {
+      last_reached_line = statement.line
+    } else if statement.action is :ask(question, _) {
+      name = @script.questions[question].name
+      message = "no path reaches `{name}`: every path that gets to line {last_reached_line} turns away there"
+      mistakes.push(Mistake { line: statement.line, message })
+    }
+  }
+
+  mistakes
+}
