@@ -207,7 +207,7 @@ fn Scope.aggregate(self, aggregate: Aggregate, edit tokens: Tokens) -> Expressio
     }
     :sum => {
       term = inner.expression(edit tokens)
-      var filter: Condition? = none
+      var filter = Condition.all_of([])  // Without a `where`, every member is included.
       if tokens.eat_word("where") { filter = inner.condition(edit tokens) }
       :number(:sum(@as_number(term, tokens), filter))
     }

@@ -70,10 +70,8 @@ pub fn Meaning.formula(edit self, condition: Condition, member: Int?) -> Formula
 }
 
 // Returns when a member is there and passes a filter.
-fn Meaning.includes(edit self, member: Int, filter: Condition?) -> Formula {
-  is_there = @has_member(member)
-  condition = filter else return is_there
-  @logic.both(is_there, @formula(condition, member))
+fn Meaning.includes(edit self, member: Int, filter: Condition) -> Formula {
+  @logic.both(@has_member(member), @formula(filter, member))
 }
 
 fn Meaning.value(edit self, number: Number, member: Int?) -> Linear {

@@ -44,7 +44,7 @@ pub type Number =
   | negate(Number)
   | add(List<Number>)
   | count(Condition)
-  | sum(Number, filter: Condition?)
+  | sum(Number, filter: Condition)
 
 // A symbol comes before any shorter one that it begins with, which the parser relies on.
 pub table Comparison | symbol: Str {
