@@ -2,7 +2,8 @@
 // statement is reached. A loop is passed through once for each member that a household could have.
 import ./logic { Formula, TooMuchWork, certain, impossible }
 import ./meaning { Meaning }
-import ./script { Mistake, Script, Slot }
+import ./reads { Context }
+import ./script { Mistake, QuestionId, Script, Slot }
 
 // Enough for thousands of questions, and spent in a few seconds.
 const default_max_steps = 20_000_000
@@ -27,7 +28,7 @@ fn find_mistakes(script: Script, max_steps: Size) -> List<Mistake> {
     }
   }
 
-  walk.unreachable_questions()
+  (walk.unsafe_reads.values() + walk.unreachable_questions()).sorted_by(mistake => mistake.line)
 }
 
 const too_complex =
@@ -39,6 +40,8 @@ type Walk {
   // When a path arrives at each statement, or at the script's end, by the jumps seen so far.
   arrivals: List<Formula>,
   is_reached: List<Bool>,
+  // A statement gets one mistake for each question, however many members it goes wrong for.
+  unsafe_reads: Map<(Size, QuestionId), Mistake> = Map(),
   // The line that the walk has got to.
   line: Int = 1,
 }
@@ -66,6 +69,7 @@ fn Walk.visit(edit self, position: Size, member: Int?) {
 
   statement = @script.statements[position]
   @line = statement.line
+  @check_reads(position, Context { when, member })
   match statement.action {
     :ask(question, _) => {
       @meaning.note_answered(Slot { question, member }, when)
@@ -84,6 +88,18 @@ fn Walk.visit(edit self, position: Size, member: Int?) {
     }
     :begin_loop(end) => @visit_loop(position, end, when)
     :end_loop(_) => panic("a loop takes the paths that arrive at its end")
+  }
+}
+
+fn Walk.check_reads(edit self, position: Size, context: Context) {
+  for read in reads.of_action(edit @meaning, @script.statements[position].action, context) {
+    key = (position, read.slot.question)
+    if @unsafe_reads.has(key) { continue }
+    is_missing = @meaning.logic.without(read.when, @meaning.when_answered(read.slot))
+    if is_missing == impossible { continue }
+
+    name = @script.questions[read.slot.question].name
+    @unsafe_reads[key] = Mistake { line: @line, message: "`{name}` may have no answer here" }
   }
 }
 

@@ -73,3 +73,113 @@ test "a script that takes too much work is refused" {
   expect report("ask size members 0..99 \"?\"\nfor each member\nend", max_steps: 50)
     == "2: {too_complex}"
 }
+
+// Returns the lines that the checker refuses.
+fn refused_lines(source: Str) -> List<Int> {
+  find_mistakes(parser.parse(source), 1_000_000).map(mistake => mistake.line)
+}
+
+test "a skipped answer can only be read where the conditions show that it was given" {
+  (last_line, is_safe) = each(
+    ("if works stop", false),
+    (`say "{works}"`, false),
+    (`ask why text "{works}?"`, false),
+    ("if age >= 15 and works stop", true),
+    ("if age >= 14 and works stop", false),
+    ("if works and age >= 15 stop", false),
+    ("if age < 18 or works stop", true),
+    ("if age > 18 or works stop", false),
+    ("if answered(works) and works stop", true),
+    (`ask own number 0..1 "{own}?"`, false),
+  )
+  expect refused_lines("""
+    ask age number 0..120 "?"
+    if age < 15 goto done
+    ask works yes/no "?"
+    done:
+    {last_line}
+    """)
+      .is_empty()
+    == is_safe
+}
+
+// Six lines, in which children skip a question.
+const jobs = """
+  ask size members 0..5 "?"
+  for each member
+    ask age number 0..120 "?"
+    if age < 15 next
+    ask pay number 0..9999 "?"
+  end
+  """
+
+test "one member's answer doesn't stand in for another's" {
+  (guard, text, expected) = each(
+    ("age < 15", `{pay}`, "ok"),
+    ("age[1] < 15", `{pay}`, "refused"),
+    ("age < 15", `{pay[1]}`, "refused"),
+    ("age[1] < 15", `{pay[1]}`, "ok"),
+    ("not answered(pay[1])", `{pay}`, "refused"),
+    ("not answered(pay[1]) or member > 1", `{pay}`, "ok"),
+    ("not any(age >= 15)", `{pay}`, "refused"),
+    ("any(age < 15)", `{pay}`, "ok"),
+  )
+  lines = refused_lines("{jobs}\nfor each member\nif {guard} next\nsay \"{text}\"\nend")
+  expect lines == if expected == "ok" { [] } else { [9] }
+}
+
+test "an earlier member's answer doesn't count for a question that's further down the loop" {
+  (name, is_safe) = each(("age", false), ("age[1]", true), ("age[2]", false))
+  expect refused_lines("""
+    ask size members 1..5 "?"
+    for each member
+      if member > 1 and {name} > 5 next
+      ask age number 0..120 "?"
+    end
+    """)
+      .is_empty()
+    == is_safe
+}
+
+test "after a loop that may have run zero times" {
+  (condition, is_safe) = each(
+    ("age[1] > 60", false),
+    ("size > 0 and age[1] > 60", true),
+    ("size > 0 and age[2] > 60", false),
+    ("any(age < 5) and age[1] > 60", true),
+    ("all(age >= 15) and pay[1] > 0", false),
+    ("count(age >= 15) > 4 and pay[5] > 0", true),
+    ("sum(age) > 60", true),
+    ("sum(pay) > 60", false),
+    ("sum(pay where age >= 15) > 60", true),
+  )
+  expect refused_lines("{jobs}\nif {condition} stop").is_empty() == is_safe
+}
+
+test "leaving a loop early skips the later members" {
+  expect refused_lines("""
+    ask size members 1..5 "?"
+    for each member
+      ask tired yes/no "?"
+      if tired goto done
+    end
+    if any(tired) stop
+    done:
+    if tired[1] stop
+    if any(tired) stop
+    """)
+    == [9]
+}
+
+test "a loop and an aggregate read the number of members" {
+  expect refused_lines("""
+    ask home yes/no "?"
+    if not home goto members
+    ask size members 0..5 "?"
+    members:
+    for each member
+    end
+    if count(member > 1) > 0 stop
+    """)
+    == [5, 7]
+}

@@ -16,7 +16,7 @@ data Range { low: i128, high: i128 }
 data Origin { source: Source, range: Range }
 
 pub type Meaning {
-  script: read Script,
+  pub readonly script: read Script,
   pub logic: Logic,
   // When each slot has been answered, as far as the checker has got through the script.
   answered: Map<Slot, Formula> = Map(),
