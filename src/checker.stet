@@ -2,8 +2,9 @@
 // statement is reached. A loop is passed through once for each member that a household could have.
 import ./logic { Formula, TooMuchWork, certain, impossible }
 import ./meaning { Meaning }
+import ./path { Event, Step, UnsafeRead }
 import ./reads { Context }
-import ./script { Mistake, QuestionId, Script, Slot }
+import ./script { Jump, Mistake, QuestionId, Script, Slot }
 
 // Enough for thousands of questions, and spent in a few seconds.
 const default_max_steps = 20_000_000
@@ -40,6 +41,7 @@ type Walk {
   // When a path arrives at each statement, or at the script's end, by the jumps seen so far.
   arrivals: List<Formula>,
   is_reached: List<Bool>,
+  steps: List<Step> = [],
   // A statement gets one mistake for each question, however many members it goes wrong for.
   unsafe_reads: Map<(Size, QuestionId), Mistake> = Map(),
   // The line that the walk has got to.
@@ -73,47 +75,69 @@ fn Walk.visit(edit self, position: Size, member: Int?) {
   match statement.action {
     :ask(question, _) => {
       @meaning.note_answered(Slot { question, member }, when)
+      @note(when, :asked(Slot { question, member }))
       @arrive(position + 1, when)
     }
     :say(_) => @arrive(position + 1, when)
-    :jump(jump) => {
-      is_met = if jump.condition is some(condition) {
-        @meaning.formula(condition, member)
-      } else {
-        certain
-      }
-
-      @arrive(jump.target, @meaning.logic.both(when, is_met))
-      @arrive(position + 1, @meaning.logic.without(when, is_met))
-    }
+    :jump(jump) => @visit_jump(position, jump, Context { when, member })
     :begin_loop(end) => @visit_loop(position, end, when)
     :end_loop(_) => panic("a loop takes the paths that arrive at its end")
   }
 }
 
 fn Walk.check_reads(edit self, position: Size, context: Context) {
+  inexact_before = @meaning.inexact_tests
   for read in reads.of_action(edit @meaning, @script.statements[position].action, context) {
     key = (position, read.slot.question)
     if @unsafe_reads.has(key) { continue }
     is_missing = @meaning.logic.without(read.when, @meaning.when_answered(read.slot))
     if is_missing == impossible { continue }
 
-    name = @script.questions[read.slot.question].name
-    @unsafe_reads[key] = Mistake { line: @line, message: "`{name}` may have no answer here" }
+    is_supposed = @meaning.inexact_tests > inexact_before
+    unsafe_read = UnsafeRead { line: @line, slot: read.slot, is_missing, is_supposed }
+    @unsafe_reads[key] = Mistake {
+      line: @line,
+      message: path.explain(@meaning, @steps, unsafe_read),
+    }
   }
+}
+
+fn Walk.visit_jump(edit self, position: Size, jump: Jump, context: Context) {
+  inexact_before = @meaning.inexact_tests
+  var is_met = certain
+  if jump.condition is some(condition) { is_met = @meaning.formula(condition, context.member) }
+  jumps = @meaning.logic.both(context.when, is_met)
+  goes_on = @meaning.logic.without(context.when, is_met)
+  if @meaning.inexact_tests > inexact_before {
+    @note(jumps, :supposed(true))
+    @note(goes_on, :supposed(false))
+  }
+
+  @note(jumps, :jumped(jump.written))
+  @arrive(jump.target, jumps)
+  @arrive(position + 1, goes_on)
 }
 
 fn Walk.visit_loop(edit self, begin: Size, end: Size, entered: Formula) {
   var still_looping = entered
-  for member in 1..=@script.max_members() {
+  for member in 1..=@script.max_members() + 1 {
+    @line = @script.statements[begin].line
     is_there = @meaning.has_member(member)
-    @arrive(end + 1, @meaning.logic.without(still_looping, is_there))
-    @arrive(begin + 1, @meaning.logic.both(still_looping, is_there))
+    ends = @meaning.logic.without(still_looping, is_there)
+    @note(ends, :loop_ends)
+    @arrive(end + 1, ends)
+
+    goes_on = @meaning.logic.both(still_looping, is_there)
+    if goes_on == impossible { return }
+    @note(goes_on, :member_begins(member))
+    @arrive(begin + 1, goes_on)
     for position in begin + 1..end { @visit(position, member) }
     still_looping = @take_arrivals(end)
   }
+}
 
-  @arrive(end + 1, still_looping)
+fn Walk.note(edit self, when: Formula, take event: Event) {
+  if when != impossible { @steps.push(Step { line: @line, when, event }) }
 }
 
 fn Walk.arrive(edit self, position: Size, when: Formula) {

@@ -183,3 +183,67 @@ test "a loop and an aggregate read the number of members" {
     """)
     == [5, 7]
 }
+
+test "a refusal shows the answers and jumps that skip the question" {
+  expect report("""
+    ask street text "?"
+    ask tenure one of own, rent, other "?"
+    if tenure == own stop
+    if tenure == other goto done
+    ask cost number 0..9999 "?"
+    done:
+    say "\{cost}"
+    """)
+    == """
+      7: `cost` may have no answer here, as on this path:
+        line 2: tenure = other
+        line 4: goto done
+        line 7: reads cost, which wasn't asked
+      """
+}
+
+test "a path shows each member's turn" {
+  expect report("{jobs}\nfor each member\nif answered(pay[1]) and pay > 0 stop\nend") == """
+    8: `pay` may have no answer here, as on this path:
+      line 1: size = 2
+      line 2: member 1 begins
+      line 3: age[1] = 15
+      line 5: pay[1] = 0
+      line 2: member 2 begins
+      line 3: age[2] = 0
+      line 4: next
+      line 2: the loop has no members left
+      line 7: member 1 begins
+      line 7: member 2 begins
+      line 8: reads pay[2], which wasn't asked
+    """
+}
+
+test "a path shows a loop that ran zero times" {
+  expect report("{jobs}\nif age[1] > 60 stop") == """
+    7: `age` may have no answer here, as on this path:
+      line 1: size = 0
+      line 2: the loop has no members left
+      line 7: reads age[1], which wasn't asked
+    """
+}
+
+test "a path that rests on caution says so" {
+  expect report("""
+    ask a number 0..9 "?"
+    ask b number 0..9 "?"
+    if a < b goto done
+    ask c yes/no "?"
+    done:
+    if a == 9 and c stop
+    """)
+    == """
+      6: `c` may have no answer here, as on this path:
+        line 1: a = 9
+        line 3: suppose that the condition is true
+        line 3: goto done
+        line 6: reads c, which wasn't asked
+        The checker doesn't relate a sum, or a test of several answers, to the other conditions, so this path may be impossible.
+        If it is, test `answered(c)` before the read.
+      """
+}

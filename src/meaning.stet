@@ -5,7 +5,7 @@
 // or a `sum`, gets a variable of its own, which is tied to its parts only by its range. That may
 // allow a path that can't happen, but never rules out one that can.
 import ./linear { Linear, Term, Unknown }
-import ./logic { Formula, Logic, Variable, certain, impossible }
+import ./logic { Formula, Logic, Values, Variable, certain, impossible }
 import ./script { Answer, Comparison, Condition, Kind, Number, Script, Slot, member_limit }
 
 // What an unknown stands for. A count or a sum has, for each member, when that member is included.
@@ -24,6 +24,8 @@ pub type Meaning {
   unknowns: Map<Source, Unknown> = Map(),
   // A variable is how far a quantity is above the bottom of its range.
   variables: Map<List<Term>, Variable> = Map(),
+  // How many tests so far weren't followed exactly.
+  pub readonly inexact_tests: Int = 0,
 }
 
 pub fn Meaning.new(script: Script, max_steps: Size) -> Meaning {
@@ -118,6 +120,19 @@ fn code_of(answer: Answer, kind: Kind) -> Int {
   }
 }
 
+// Returns a slot's answer for some values of the variables, or none if nothing has tested it.
+pub fn Meaning.answer_in(self, values: Values, slot: Slot) -> Answer? {
+  unknown = try @unknowns.get(Source.answer(slot))
+  variable = try @variables.get(linear.of_unknown(unknown).terms)
+  code = Int(@origins[unknown].range.low + logic.value_of(values, variable))
+  match @script.questions[slot.question].kind {
+    :number(_, _) => :number(code)
+    :yes_no => :yes_no(code == 1)
+    :one_of(options) => :words(options[code])
+    :text => panic("a text is never compared")
+  }
+}
+
 fn Meaning.range_of_source(self, source: Source) -> Range {
   match source {
     :answer(slot) => match @script.questions[slot.question].kind {
@@ -181,6 +196,7 @@ fn Meaning.quantity_at_most(edit self, terms: List<Term>, limit: i128) -> Formul
     return count_at_most(edit @logic, included, Int(limit))
   }
 
+  if terms.size > 1 or @slot_of(terms[0].unknown) is none { @inexact_tests += 1 }
   @logic.at_most(@variable(terms), limit - range.low)
 }
 

@@ -13,6 +13,15 @@ pub type QuestionId = Size
 // `words` holds a text, or an option as the script spells it.
 pub type Answer = number(Int) | yes_no(Bool) | words(Text)
 
+// Returns the answer as someone would type it.
+pub fn Answer.text(self) -> Text {
+  match self {
+    :number(number) => "{number}"
+    :yes_no(is_yes) => if is_yes { "yes" } else { "no" }
+    :words(words) => words
+  }
+}
+
 // The checker follows each member that a household could have, so there has to be a limit.
 pub const member_limit = 999
 
@@ -95,4 +104,10 @@ pub fn Script.is_roster(self, question: QuestionId) -> Bool { @roster?.question 
 pub fn Script.roster_slot(self) -> Slot {
   roster = @roster else panic("only a script with a roster goes through its members")
   Slot { question: roster.question, member: none }
+}
+
+// Returns a name such as `size`, or `age[2]` for a member's answer.
+pub fn Script.name_of(self, slot: Slot) -> Text {
+  name = @questions[slot.question].name
+  if slot.member is some(member) { "{name}[{member}]" } else { name }
 }

@@ -1,0 +1,50 @@
+// Shows an author one path through a script, on which an answer is read but was never given.
+import ./logic { Formula, Values }
+import ./meaning { Meaning }
+import ./script { Slot }
+
+// `supposed` is the outcome of a condition that the checker doesn't follow exactly.
+pub type Event = asked(Slot) | member_begins(Int) | loop_ends | jumped(Text) | supposed(Bool)
+
+// Something that happens on the paths for which `when` is true.
+pub data Step { line: Int, when: Formula, event: Event }
+
+// `is_missing` is when the slot is read without an answer.
+pub data UnsafeRead { line: Int, slot: Slot, is_missing: Formula, is_supposed: Bool }
+
+const caution = "The checker doesn't relate a sum, or a test of several answers, to the other conditions, so this path may be impossible."
+
+// `steps` has all that can happen before the read, in order.
+pub fn explain(meaning: Meaning, steps: [Step], read: UnsafeRead) -> Text {
+  values = meaning.logic.example(read.is_missing)
+  name = meaning.script.questions[read.slot.question].name
+  var text = "`{name}` may have no answer here, as on this path:", is_supposed = read.is_supposed
+  for step in steps {
+    if not meaning.logic.holds(step.when, values) { continue }
+    if step.event is :supposed(_) { is_supposed = true }
+    if describe(meaning, step.event, values) is some(what) {
+      text.add("\n  line {step.line}: {what}")
+    }
+  }
+
+  text.add("\n  line {read.line}: reads {meaning.script.name_of(read.slot)}, which wasn't asked")
+  if is_supposed {
+    text.add("\n  {caution}\n  If it is, test `answered({name})` before the read.")
+  }
+
+  text
+}
+
+// Returns none for an answer that makes no difference to the path.
+fn describe(meaning: Meaning, event: Event, values: Values) -> Text? {
+  match event {
+    :asked(slot) => {
+      answer = try meaning.answer_in(values, slot)
+      "{meaning.script.name_of(slot)} = {answer.text()}"
+    }
+    :member_begins(member) => "member {member} begins"
+    :loop_ends => "the loop has no members left"
+    :jumped(written) => written
+    :supposed(is_met) => "suppose that the condition is {is_met}"
+  }
+}
