@@ -88,17 +88,20 @@ fn Walk.visit(edit self, position: Size, member: Int?) {
 fn Walk.check_reads(edit self, position: Size, context: Context) {
   inexact_before = @meaning.inexact_tests
   for read in reads.of_action(edit @meaning, @script.statements[position].action, context) {
-    key = (position, read.slot.question)
-    if @unsafe_reads.has(key) { continue }
     is_missing = @meaning.logic.without(read.when, @meaning.when_answered(read.slot))
     if is_missing == impossible { continue }
 
-    is_supposed = @meaning.inexact_tests > inexact_before
-    unsafe_read = UnsafeRead { line: @line, slot: read.slot, is_missing, is_supposed }
-    @unsafe_reads[key] = Mistake {
-      line: @line,
-      message: path.explain(@meaning, @steps, unsafe_read),
+    key = (position, read.slot.question)
+    if not @unsafe_reads.has(key) {
+      is_supposed = @meaning.inexact_tests > inexact_before
+      unsafe_read = UnsafeRead { line: @line, slot: read.slot, is_missing, is_supposed }
+      message = path.explain(@meaning, @steps, unsafe_read)
+      @unsafe_reads[key] = Mistake { line: @line, message }
     }
+
+    // The walk goes on to find more mistakes, whose paths may depend on what this read is taken to
+    // be.
+    @note(is_missing, :read_unasked(read.slot))
   }
 }
 

@@ -228,6 +228,22 @@ test "a path shows a loop that ran zero times" {
     """
 }
 
+test "a path that passes an earlier bad read says what it took that answer to be" {
+  expect report("""
+    if early goto done
+    ask early yes/no "?"
+    ask late text "?"
+    done:
+    say "\{late}"
+    """)
+    .ends_with("""
+      5: `late` may have no answer here, as on this path:
+        line 1: suppose early = yes, though it wasn't asked
+        line 1: goto done
+        line 5: reads late, which wasn't asked
+      """)
+}
+
 test "a path that rests on caution says so" {
   expect report("""
     ask a number 0..9 "?"

@@ -4,7 +4,13 @@ import ./meaning { Meaning }
 import ./script { Slot }
 
 // `supposed` is the outcome of a condition that the checker doesn't follow exactly.
-pub type Event = asked(Slot) | member_begins(Int) | loop_ends | jumped(Text) | supposed(Bool)
+pub type Event =
+  | asked(Slot)
+  | read_unasked(Slot)
+  | member_begins(Int)
+  | loop_ends
+  | jumped(Text)
+  | supposed(Bool)
 
 // Something that happens on the paths for which `when` is true.
 pub data Step { line: Int, when: Formula, event: Event }
@@ -41,6 +47,10 @@ fn describe(meaning: Meaning, event: Event, values: Values) -> Text? {
     :asked(slot) => {
       answer = try meaning.answer_in(values, slot)
       "{meaning.script.name_of(slot)} = {answer.text()}"
+    }
+    :read_unasked(slot) => {
+      answer = try meaning.answer_in(values, slot)
+      "suppose {meaning.script.name_of(slot)} = {answer.text()}, though it wasn't asked"
     }
     :member_begins(member) => "member {member} begins"
     :loop_ends => "the loop has no members left"
