@@ -1,3 +1,4 @@
+import ./model { Household, Sample }
 import ./parser
 
 // Returns what the checker says about a script, which is empty if it passes.
@@ -262,4 +263,65 @@ test "a path that rests on caution says so" {
         The checker doesn't relate a sum, or a test of several answers, to the other conditions, so this path may be impossible.
         If it is, test `answered(c)` before the read.
       """
+}
+
+// Returns the number in the first name that a message quotes, such as `q3`.
+fn question_in(message: Str) -> Int {
+  message.split('`').get(1)?.trim_prefix("q").to_int() else panic("no question in {message}")
+}
+
+// Changes a household's answers to those in a path, which has lines such as "line 4: q3[1] = 2".
+fn household_on(shown: Str, take household: Household) -> Household {
+  for line in shown.lines() {
+    plain = line.replace("suppose", "").replace(",", "")
+    [_, _, name, "=", value, ..] = plain.words().list() else continue
+    (question, member) = name.trim_chars(ascii_set("q]")).cut('[')
+    key = (
+      question.to_int() else panic("no question"),
+      (member else "0").to_int() else panic("no member"),
+    )
+    household[key] = value.to_int() else panic("no value")
+  }
+
+  household
+}
+
+test "the checker agrees with trying every household, and its paths are real" {
+  set_time_limit(240s)
+  var passed = 0, with_bad_reads = 0, with_unreachable = 0
+  for seed in 0..600 {
+    sample = Sample(seed)
+    households = sample.households()
+    var bad_reads = Set<(Int, Int)>(), unasked = Set.of(sample.questions())
+    for household in households {
+      visit = sample.visit(household)
+      bad_reads.extend(visit.bad_reads)
+      for (question, _) in visit.asked { _ = unasked.swap_remove(question) }
+    }
+
+    var refused_reads = Set<(Int, Int)>(), unreachable = Set<Int>()
+    for mistake in find_mistakes(parser.parse(sample.source()), 1_000_000) {
+      question = question_in(mistake.message)
+      if mistake.message.starts_with("no path reaches") {
+        unreachable.add(question)
+        continue
+      }
+
+      read = (mistake.line - 1, question)
+      refused_reads.add(read)
+      if sample.is_exact or not mistake.message.contains("may be impossible") {
+        household = household_on(mistake.message, households[0])
+        expect sample.visit(household).bad_reads.has(read)
+      }
+    }
+
+    expect refused_reads.has_all(bad_reads) and unasked.has_all(unreachable)
+    if sample.is_exact { expect refused_reads == bad_reads and unreachable == unasked }
+    if not refused_reads.is_empty() { with_bad_reads += 1 }
+    if not unreachable.is_empty() { with_unreachable += 1 }
+    if refused_reads.is_empty() and unreachable.is_empty() { passed += 1 }
+  }
+
+  // The samples are of every sort.
+  expect passed > 50 and with_bad_reads > 50 and with_unreachable > 50
 }
