@@ -1,0 +1,75 @@
+// Works out expressions from the answers that have been given. Numbers are i128s, in which no sum
+// of a script's 64-bit numbers can overflow.
+import ./script { Answer, Comparison, Condition, Number, Piece, Script, Slot }
+
+pub data Facts { script: read Script, given: read Map<Slot, Answer> }
+
+// `member` is whose turn it is, here and below.
+pub fn Facts.fill_in(self, pieces: [Piece], member: Int) -> Text {
+  var text = ""
+  for piece in pieces {
+    text.add(match piece {
+      :literal(literal) => literal
+      :number(number) => @value(number, member).text()
+      :condition(condition) => Answer.yes_no(@holds(condition, member)).text()
+      :answer(reference) => @answer(reference.slot(member)).text()
+    })
+  }
+
+  text
+}
+
+pub fn Facts.holds(self, condition: Condition, member: Int) -> Bool {
+  match condition {
+    :answered(reference) => @given.has(reference.slot(member))
+    :answer_is(reference, answer) => @answer(reference.slot(member)) == answer
+    :compare(left, comparison, right) =>
+      compare(@value(left, member), comparison, @value(right, member))
+    :opposite(inner) => not @holds(inner, member)
+    :all_of(parts) => parts.all(part => @holds(part, member))
+    :any_of(parts) => parts.any(part => @holds(part, member))
+  }
+}
+
+fn compare(left: i128, comparison: Comparison, right: i128) -> Bool {
+  match comparison {
+    :equal => left == right
+    :unequal => left != right
+    :at_most => left <= right
+    :at_least => left >= right
+    :less => left < right
+    :greater => left > right
+  }
+}
+
+fn Facts.value(self, number: Number, member: Int) -> i128 {
+  match number {
+    :literal(literal) => literal
+    :answer(reference) => @number_in(reference.slot(member))
+    :member => member
+    :negate(inner) => -@value(inner, member)
+    :add(parts) => parts.sum(part => @value(part, member))
+    :count(filter) => @total(:literal(1), filter)
+    :sum(term, filter) => @total(term, filter)
+  }
+}
+
+fn Facts.total(self, term: Number, filter: Condition) -> i128 {
+  var total = i128(0)
+  for member in 1..=@member_count() {
+    if @holds(filter, member) { total += @value(term, member) }
+  }
+
+  total
+}
+
+pub fn Facts.member_count(self) -> Int { @number_in(@script.roster_slot()) }
+
+fn Facts.number_in(self, slot: Slot) -> Int {
+  :number(number) = @answer(slot) else panic("a number question has a number for its answer")
+  number
+}
+
+fn Facts.answer(self, slot: Slot) -> Answer {
+  @given.get(slot) else panic("the checker let a script read a skipped answer")
+}

@@ -1,0 +1,65 @@
+// Conducts one household's interview, a turn at a time. It does no input or output itself.
+import ./answers
+import ./checker { Checked }
+import ./evaluation { Facts }
+import ./script { Answer, Script, Slot }
+
+// What the interviewer has to do next.
+pub type Turn = ask(slot: Slot, prompt: Text) | say(Text) | finished
+
+pub type Interview {
+  pub readonly script: Script,
+  // A slot that isn't here once the interview has finished was skipped.
+  pub readonly given: Map<Slot, Answer> = Map(),
+  position: Size = 0,
+  // Whose turn it is. This only means something inside a loop.
+  member: Int = 0,
+}
+
+pub fn Interview.new(checked: Checked) -> Interview { Interview { script: checked.script } }
+
+// Goes on to the next thing to ask or say. A question comes up again until it has been answered.
+pub fn Interview.next_turn(edit self) -> Turn {
+  while @position < @script.statements.size {
+    facts = Facts { script: @script, given: @given }
+    match @script.statements[@position].action {
+      :ask(_, prompt) =>
+        return :ask(@open_slot() else panic("this is an ask"), facts.fill_in(prompt, @member))
+      :say(pieces) => {
+        @position += 1
+        return :say(facts.fill_in(pieces, @member))
+      }
+      :jump(jump) => {
+        is_taken = jump.condition is not some(condition) or facts.holds(condition, @member)
+        @position = if is_taken { jump.target } else { @position + 1 }
+      }
+      :begin_loop(end) => {
+        @member = 0
+        @position = end
+      }
+      :end_loop(begin) => if @member < facts.member_count() {
+        @member += 1
+        @position = begin + 1
+      } else {
+        @position += 1
+      }
+    }
+  }
+
+  :finished
+}
+
+// Returns the slot that's waiting for an answer, if there is one.
+pub fn Interview.open_slot(self) -> Slot? {
+  :ask(question, _) = (try @script.statements.get(@position)).action else return none
+  Slot { question, member: if @script.questions[question].is_per_member { @member } else { none } }
+}
+
+// Answers the open question. Returns false, and changes nothing, if the answer doesn't fit.
+pub fn Interview.answer(edit self, typed: Str) -> Bool {
+  slot = @open_slot() else panic("an answer is only given to a question that was asked")
+  answer = answers.read_answer(@script.questions[slot.question].kind, typed) else return false
+  @given[slot] = answer
+  @position += 1
+  true
+}

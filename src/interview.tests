@@ -1,0 +1,89 @@
+import ./checker
+import ./model { Key, Sample }
+import ./parser
+
+fn start(source: Str) -> Interview { Interview(checker.check_script(parser.parse(source))) }
+
+// Gives the answers in order, and returns all that was asked and said.
+fn transcript(source: Str, typed: [Text]) -> Text {
+  var interview = start(source), lines = List<Text>(), used = 0
+  loop {
+    match interview.next_turn() {
+      :ask(slot, prompt) => {
+        lines.push("{interview.script.name_of(slot)}: {prompt}")
+        expect interview.answer(typed[used])
+        used += 1
+      }
+      :say(text) => lines.push(text)
+      :finished => return lines.join("\n")
+    }
+  }
+}
+
+const jobs = """
+  ask size members 0..5 "How many?"
+  for each member
+    ask name text "Name of member \{member}?"
+    ask age number 0..120 "How old is \{name}?"
+  end
+  for each member
+    if age < 15 next
+    ask work one of farm, shop, no "What does \{name} do?"
+  end
+  say "Farmers: \{count(age >= 15 and work == farm)}. Any children: \{any(age < 15)}."
+  """
+
+test "each member is asked in turn, and a child skips the job question" {
+  expect transcript(jobs, ["2", "Bo", "9", "Ann", "40", "farm"]) == """
+    size: How many?
+    name[1]: Name of member 1?
+    age[1]: How old is Bo?
+    name[2]: Name of member 2?
+    age[2]: How old is Ann?
+    work[2]: What does Ann do?
+    Farmers: 1. Any children: yes.
+    """
+}
+
+test "a loop may run zero times" {
+  expect transcript(jobs, ["0"]) == "size: How many?\nFarmers: 0. Any children: no."
+}
+
+test "an answer that doesn't fit leaves the question open" {
+  var interview = start(jobs)
+  first = interview.next_turn()
+  expect not interview.answer("6") and interview.given.is_empty()
+  expect interview.next_turn() == first
+}
+
+test "the largest numbers add up exactly" {
+  source = "ask n number 0..9223372036854775807 \"?\"\nsay \"\{n + n} \{-n - n - 1}\""
+  expect transcript(source, ["9223372036854775807"])
+    == "n: ?\n18446744073709551614 -18446744073709551615"
+}
+
+test "scripts that pass run as the model says, for any household" {
+  set_time_limit(240s)
+  for seed in 0..600 {
+    sample = Sample(seed)
+    parsed = parser.parse(sample.source())
+    checked = checker.check_script(parsed) catch _ { continue }
+    for household in sample.households() {
+      var interview = Interview(checked), asked = List<Key>(), said = List<Text>()
+      loop {
+        match interview.next_turn() {
+          :ask(slot, _) => {
+            key = (interview.script.questions[slot.question].line - 1, slot.member else 0)
+            asked.push(key)
+            expect interview.answer("{household[key]}")
+          }
+          :say(text) => said.push(text)
+          :finished => break
+        }
+      }
+
+      expected = sample.visit(household)
+      expect asked == expected.asked and said == expected.said.map(number => "{number}")
+    }
+  }
+}
