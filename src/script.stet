@@ -1,4 +1,5 @@
 // A questionnaire, as the parser hands it on: its names are resolved and its types are checked.
+import json { Json }
 
 // Something wrong with a script, or with a file of answers.
 pub data Mistake { line: Int, message: Text }
@@ -12,6 +13,8 @@ pub type QuestionId = Size
 
 // `words` holds a text, or an option as the script spells it.
 pub type Answer = number(Int) | yes_no(Bool) | words(Text)
+
+pub Answer is Json { tag = :untagged }
 
 // Returns the answer as someone would type it.
 pub fn Answer.text(self) -> Text {

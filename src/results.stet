@@ -1,0 +1,49 @@
+// What's saved of a finished interview.
+import json { Json }
+import ./script { Answer, Script, Slot }
+
+pub data Answered { value: Answer }
+pub type Outcome = answered(Answered) | skipped
+
+// By the names of the questions, in the script's order.
+pub type Outcomes = Map<Text, Outcome>
+
+pub data MemberResults { member: Int, answers: Outcomes }
+pub data Results { household: Text, answers: Outcomes, members: List<MemberResults> }
+
+pub Outcome is Json { tag = :member("status") }
+pub Results is Json { is_saved = true }
+
+pub fn of_interview(household: Str, script: Script, given: Map<Slot, Answer>) -> Results {
+  members = List.filled_by(member_count(script, given), index => {
+    MemberResults { member: index + 1, answers: outcomes(script, given, index + 1) }
+  })
+
+  Results { household, answers: outcomes(script, given, none), members }
+}
+
+// A household whose size was never asked has no members on record.
+fn member_count(script: Script, given: Map<Slot, Answer>) -> Int {
+  roster = script.roster else return 0
+  if given.get(Slot { question: roster.question, member: none }) is some(:number(count)) {
+    count
+  } else {
+    0
+  }
+}
+
+// Returns the outcomes for one member, or for the household itself.
+fn outcomes(script: Script, given: Map<Slot, Answer>, member: Int?) -> Outcomes {
+  var outcomes = Outcomes()
+  for id, question in script.questions {
+    if question.is_per_member != (member is not none) { continue }
+    outcomes[question.name] = match given.get(Slot { question: id, member }) {
+      some(value) => :answered(Answered { value })
+      none => :skipped
+    }
+  }
+
+  outcomes
+}
+
+pub fn Results.file_text(self) -> Text { json.pretty(json.encode(self)) + "\n" }
