@@ -1,6 +1,6 @@
 // Reads what someone typed as an answer to a question.
 import unicode
-import ./script { Answer, Kind }
+import ./script { Answer, Kind, Script, Slot }
 
 // Returns none if the text isn't an answer of that kind.
 pub fn read_answer(kind: Kind, typed: Str) -> Answer? {
@@ -20,7 +20,12 @@ pub fn read_answer(kind: Kind, typed: Str) -> Answer? {
   }
 }
 
-// Says what's accepted, to follow "the answer has to be".
+// Says why an answer for this slot was refused.
+pub fn complaint(script: Script, slot: Slot) -> Text {
+  "`{script.name_of(slot)}` has to be {describe(script.questions[slot.question].kind)}"
+}
+
+// Says what's accepted.
 pub fn describe(kind: Kind) -> Text {
   match kind {
     :number(low, high) => "a whole number from {low} to {high}"

@@ -1,17 +1,33 @@
 // The survey command. This is the only module that reads or writes anything.
 import cli
 import io
+import printf
+import unix { Terminal }
+import ./answers
 import ./checker { Checked }
+import ./interview { Interview }
 import ./parser
-import ./script { Mistake }
+import ./results { Results }
+import ./script { Mistake, Slot }
 
-// Checks household questionnaires.
+// Checks household questionnaires, and conducts interviews.
 data Options { command: Command }
 
 type Command =
-  | check(script: cli.File)  // look for mistakes in a script
+  | check(script: cli.File)     // look for mistakes in a script
+  | run(script: cli.File, Run)  // check a script, and then interview one household
+
+data Run {
+  household: HouseholdId,  // the household's id, which names its file
+  out: cli.File,           // the folder to save the results in
+}
+
+type HouseholdId = Text
+  where not it.is_empty() and not it.starts_with(".") and not it.contains("/"),
+    "can't be empty, begin with a dot or have a slash"
 
 Options is cli.Cli { command as "COMMAND" }
+Run is cli.Cli { household as "--household ID", out as "--out FOLDER" }
 
 // Why a command gave up, with the message for its user.
 data Failure { exit: Exit, message: Text }
@@ -19,20 +35,27 @@ data Failure { exit: Exit, message: Text }
 table Exit   | code: u8 {
   refused    | 1
   unreadable | 2
+  unwritable | 3
 }
 
-fn read_text(file: cli.File) -> Text {
-  text = io.read_text(file.path()) catch e {
-    fail Failure { exit: :unreadable, message: "survey: {e}" }
-  }
-
-  text.trim_prefix("\u{feff}")
-}
+fn failure(exit: Exit, reason: Str) -> Failure { Failure { exit, message: "survey: {reason}" } }
 
 fn refusal(file: cli.File, mistakes: [Mistake]) -> Failure {
   lines = mistakes.map(mistake => "{file.text()}:{mistake.line}: {mistake.message}")
   Failure { exit: :refused, message: lines.join("\n") }
 }
+
+fn read_text(file: cli.File) -> Text {
+  text = io.read_text(file.path()) catch e { fail failure(:unreadable, "{e}") }
+  text.trim_prefix("\u{feff}")
+}
+
+fn write(text: Str) {
+  io.write_stdout(text) catch e { fail failure(:unwritable, "output was lost: {e}") }
+}
+
+// Prints one line, which may quote what a respondent said.
+fn show(line: Str) { write("{printf.replace_control_chars(line)}\n") }
 
 fn load_script(file: cli.File) -> Checked {
   source = read_text(file)
@@ -40,20 +63,84 @@ fn load_script(file: cli.File) -> Checked {
   checker.check_script(parsed) catch rejected { fail refusal(file, rejected.mistakes) }
 }
 
-fn check_command(file: cli.File) {
+fn check_only(file: cli.File) {
   question_count = load_script(file).script.questions.size
-  Console.print("{file.text()}: ok, {question_count.with_noun("question", "questions")}")
+  show("{file.text()}: ok, {question_count.with_noun("question", "questions")}")
+}
+
+fn run_script(file: cli.File, run: Run) {
+  var interview = Interview(load_script(file))
+  prepare_to_save(run)
+  answer_from_keyboard(edit interview)
+  save(run, results.of_interview(run.household, interview.script, interview.given))
+}
+
+// Shows what the script says, up to and including its next question. Returns none at the end.
+fn next_question(edit interview: Interview) -> Slot? {
+  loop {
+    match interview.next_turn() {
+      :say(text) => show(text)
+      :ask(slot, prompt) => {
+        kind = interview.script.questions[slot.question].kind
+        show(if kind is :text { prompt } else { "{prompt} ({answers.describe(kind)})" })
+        return slot
+      }
+      :finished => return none
+    }
+  }
+}
+
+fn answer_from_keyboard(edit interview: Interview) {
+  is_typed = Terminal.is_terminal(:input)
+  var input = io.stdin()
+  while next_question(edit interview) is some(slot) {
+    name = interview.script.name_of(slot)
+    if is_typed { write("> ") }
+    line = input.read_line() catch e { fail failure(:unreadable, "{e}") }
+    typed =
+      line else fail failure(:refused, "the input ended before `{name}`, so nothing was saved")
+    if not is_typed { show("> {typed.utf8_lossy()}") }
+    if typed.utf8() is some(text) and interview.answer(text) { continue }
+
+    // Lines from a pipe are already written, so asking again would shift them onto other questions.
+    complaint = answers.complaint(interview.script, slot)
+    if not is_typed { fail failure(:refused, "{complaint}, so nothing was saved") }
+    show("Try again: {complaint}.")
+  }
+}
+
+fn results_path(run: Run) -> Path { "{run.out.path()}/{run.household}.json" }
+
+// Finds what would stop the save now, and not after an hour of questions.
+fn prepare_to_save(run: Run) {
+  path = results_path(run)
+  io.make_folders(run.out.path()) catch e { fail failure(:unwritable, "{e}") }
+  is_saved = io.exists(path) catch e { fail failure(:unwritable, "{e}") }
+  if is_saved {
+    fail failure(:refused, "household {run.household} is already saved in {path}")
+  }
+}
+
+fn save(run: Run, results: Results) {
+  path = results_path(run)
+  text = results.file_text()
+  io.save_new(path, text) catch e {
+    fail failure(:unwritable, "couldn't save {e}\nKeep these results by hand:\n{text.trim_end()}")
+  }
+
+  show("Saved {path}")
 }
 
 fn main() -> u8 {
   options = cli.read<Options>("survey") catch e { return cli.report(e) }
   {
     match options.command {
-      :check(file) => check_command(file)
+      :check(file) => check_only(file)
+      :run(file, run) => run_script(file, run)
     }
-  } catch failure {
-    io.print_error(failure.message)
-    return failure.exit.code
+  } catch reason {
+    io.print_error(reason.message)
+    return reason.exit.code
   }
 
   0

@@ -1,5 +1,8 @@
 // These tests run the real main on a simulated machine.
-import server/scenarios { CommandResult, run_command }
+import server/scenarios {
+  CommandResult, becomes_true, check_all_or_nothing, check_concurrent, read_file, run_command,
+  start_command,
+}
 
 // Runs a test's commands on a machine that has this script in the file `s`.
 fn with_script(source: Str, scene: fn()) {
@@ -31,4 +34,119 @@ test "check reports an unreachable question" with scenarios {
       stderr: "s:2: no path reaches `a`: every path that gets to line 1 turns away there\n",
     }
   })
+}
+
+const jobs = """
+  ask size members 0..5 "How many?"
+  for each member
+    ask age number 0..120 "Age of \{member}?"
+    if age < 15 next
+    ask job text "Job?"
+    say "So \{member} is a \{job}."
+  end
+  """
+
+const run_h1 = "run s --household H1 --out r"
+
+// Returns the saved results of household H1, without their spaces.
+fn saved_h1() -> Text? { (try read_file("r/H1.json")).words().list().join("") }
+
+const child_and_cook = `{"household":"H1","answers":{"size":{"status":"answered","value":2}},`
+  + `"members":[{"member":1,"answers":{"age":{"status":"answered","value":9},`
+  + `"job":{"status":"skipped"}}},{"member":2,"answers":{"age":{"status":"answered","value":40},`
+  + `"job":{"status":"answered","value":"cook"}}}]}`
+
+const child_and_cook_transcript = """
+  How many? (a whole number from 0 to 5)
+  > 2
+  Age of 1? (a whole number from 0 to 120)
+  > 9
+  Age of 2? (a whole number from 0 to 120)
+  > 40
+  Job?
+  > cook
+  So 2 is a cook.
+  Saved r/H1.json
+
+  """
+
+test "run takes answers from standard input, and saves them" with scenarios {
+  with_script(jobs, () => {
+    expect run_command(run_h1, input: "2\n9\n40\ncook\n")
+      == CommandResult { stdout: child_and_cook_transcript }
+    expect saved_h1() == child_and_cook
+  })
+}
+
+test "at a terminal, a bad answer is asked for again" with scenarios {
+  with_script(jobs, () => {
+    process = start_command(run_h1, has_terminal: true)
+    process.type_text("6\n")
+    expect becomes_true(1s, () => {
+      process.terminal_output().contains("Try again: `size` has to be a whole number from 0 to 5.")
+    })
+
+    process.type_text("2\n9\n40\n\ncook\n")
+    expect process.wait_for_exit(1s) == 0 and saved_h1() == child_and_cook
+  })
+}
+
+test "a bad or missing answer in a pipe saves nothing" with scenarios {
+  (input, reason) = each(
+    ("2\n999\n9\n40\ncook\n", "`age[1]` has to be a whole number from 0 to 120"),
+    ("2\n9\n", "the input ended before `age[2]`"),
+  )
+  with_script(jobs, () => {
+    ran = run_command(run_h1, input: input)
+    expect ran.exit_code == 1 and ran.stderr == "survey: {reason}, so nothing was saved\n"
+    expect saved_h1() is none
+  })
+}
+
+test "a script that fails the check isn't run" with scenarios {
+  with_script("{jobs}\nsay \"\{age[1]}\"", () => {
+    checked = run_command("check s")
+    expect checked.exit_code == 1 and run_command(run_h1, input: "1\n9\n") == checked
+    expect saved_h1() is none
+  })
+}
+
+test "a saved household is refused before any question" with scenarios {
+  with_script(jobs, () => {
+    _ = run_command(run_h1, input: "2\n9\n40\ncook\n")
+    expect run_command(run_h1, input: "0\n") == CommandResult {
+      exit_code: 1,
+      stderr: "survey: household H1 is already saved in r/H1.json\n",
+    }
+
+    expect run_command("run s --household H2 --out r", input: "0\n").exit_code == 0
+    expect run_command("run s --household ../H1 --out r", input: "0\n").exit_code == 2
+    expect saved_h1() == child_and_cook
+  })
+}
+
+test "of two interviews of one household, the later one prints its results" with scenarios {
+  with_script(jobs, () => {
+    slow = start_command(run_h1, has_terminal: true)
+    expect becomes_true(1s, () => slow.terminal_output().contains("How many?"))
+    expect run_command(run_h1, input: "2\n9\n40\ncook\n").exit_code == 0
+    slow.type_text("1\n7\n")
+    expect slow.wait_for_exit(1s) == 3 and slow.terminal_output().contains(`"value": 7`)
+    expect saved_h1() == child_and_cook
+  })
+}
+
+test "two households can be saved at once" with scenarios {
+  with_script(jobs, () => {
+    check_concurrent(
+      run_h1,
+      "run s --household H2 --out r",
+      first_input: "0\n",
+      second_input: "1\n7\n",
+    )
+  })
+}
+
+test "whatever fails, a household is saved whole or not at all" with scenarios {
+  with_script(jobs, () => check_all_or_nothing(run_h1, input: "2\n9\n40\ncook\n"))
 }
