@@ -3,6 +3,7 @@ import cli
 import io
 import printf
 import unix { Terminal }
+import ./answer_file
 import ./answers
 import ./checker { Checked }
 import ./interview { Interview }
@@ -20,6 +21,7 @@ type Command =
 data Run {
   household: HouseholdId,  // the household's id, which names its file
   out: cli.File,           // the folder to save the results in
+  answers: cli.File?,      // take the answers from this file, and not from the keyboard
 }
 
 type HouseholdId = Text
@@ -27,7 +29,10 @@ type HouseholdId = Text
     "can't be empty, begin with a dot or have a slash"
 
 Options is cli.Cli { command as "COMMAND" }
-Run is cli.Cli { household as "--household ID", out as "--out FOLDER" }
+
+Run is cli.Cli {
+  household as "--household ID", out as "--out FOLDER", answers as "--answers FILE"
+}
 
 // Why a command gave up, with the message for its user.
 data Failure { exit: Exit, message: Text }
@@ -71,7 +76,12 @@ fn check_only(file: cli.File) {
 fn run_script(file: cli.File, run: Run) {
   var interview = Interview(load_script(file))
   prepare_to_save(run)
-  answer_from_keyboard(edit interview)
+  if run.answers is some(answers_file) {
+    answer_from_file(edit interview, answers_file)
+  } else {
+    answer_from_keyboard(edit interview)
+  }
+
   save(run, results.of_interview(run.household, interview.script, interview.given))
 }
 
@@ -107,6 +117,32 @@ fn answer_from_keyboard(edit interview: Interview) {
     if not is_typed { fail failure(:refused, "{complaint}, so nothing was saved") }
     show("Try again: {complaint}.")
   }
+}
+
+fn answer_from_file(edit interview: Interview, file: cli.File) {
+  text = read_text(file)
+  entries = answer_file.parse(text, interview.script) catch mistake {
+    fail refusal(file, [mistake])
+  }
+
+  while next_question(edit interview) is some(slot) {
+    entry = entries.get(slot) else fail failure(
+      :refused,
+      "{file.text()} has no answer for `{interview.script.name_of(slot)}`",
+    )
+
+    show("> {entry.typed}")
+    if not interview.answer(entry.typed) { panic("a file's answers are checked as it's read") }
+  }
+
+  // An answer that nobody asked for shows a mistake in the file, and would otherwise be lost.
+  unused = entries.filter_map((slot, entry) => {
+    if interview.given.has(slot) { return none }
+    name = interview.script.name_of(slot)
+    Mistake { line: entry.line, message: "`{name}` is answered here, but wasn't asked" }
+  })
+
+  if not unused.is_empty() { fail refusal(file, unused) }
 }
 
 fn results_path(run: Run) -> Path { "{run.out.path()}/{run.household}.json" }

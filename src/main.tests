@@ -1,7 +1,7 @@
 // These tests run the real main on a simulated machine.
 import server/scenarios {
   CommandResult, becomes_true, check_all_or_nothing, check_concurrent, read_file, run_command,
-  start_command,
+  start_command, write_file,
 }
 
 // Runs a test's commands on a machine that has this script in the file `s`.
@@ -149,4 +149,28 @@ test "two households can be saved at once" with scenarios {
 
 test "whatever fails, a household is saved whole or not at all" with scenarios {
   with_script(jobs, () => check_all_or_nothing(run_h1, input: "2\n9\n40\ncook\n"))
+}
+
+test "run takes answers from a file" with scenarios {
+  with_script(jobs, () => {
+    write_file("a", "size = 2\njob[2] = cook\nage[2] = 40\nage[1] = 9\n")
+    expect run_command("{run_h1} --answers a")
+      == CommandResult { stdout: child_and_cook_transcript }
+    expect saved_h1() == child_and_cook
+  })
+}
+
+test "a file with a missing, bad or unasked answer saves nothing" with scenarios {
+  (lines, message) = each(
+    ("size = 2\nage[1] = 9", "survey: a has no answer for `age[2]`"),
+    ("size = 2\nage[1] = 40\nage[2] = 9\njob[2] = cook", "survey: a has no answer for `job[1]`"),
+    ("size = 1\nage[1] = old", "a:2: `age[1]` has to be a whole number from 0 to 120"),
+    ("size = 1\nage[1] = 9\njob[1] = cook", "a:3: `job[1]` is answered here, but wasn't asked"),
+    ("size = 0\nage[1] = 9", "a:2: `age[1]` is answered here, but wasn't asked"),
+  )
+  with_script(jobs, () => {
+    write_file("a", lines)
+    ran = run_command("{run_h1} --answers a")
+    expect ran.exit_code == 1 and ran.stderr == "{message}\n" and saved_h1() is none
+  })
 }

@@ -58,7 +58,12 @@ pub fn parse(source: Str) -> Script {
     statements.push(Statement { line: tokens.line, action })
   }
 
-  Script { questions: outline.questions, statements, roster: outline.roster }
+  Script {
+    questions: outline.questions,
+    question_ids: outline.question_ids,
+    statements,
+    roster: outline.roster,
+  }
 }
 
 fn Outline.read_head(edit self, edit tokens: Tokens) -> Head {

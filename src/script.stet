@@ -98,7 +98,12 @@ pub data Statement { line: Int, action: Action }
 pub data Roster { question: QuestionId, max_members: Int }
 
 // A script that has a loop, a `count` or a `sum` has a roster.
-pub data Script { questions: List<Question>, statements: List<Statement>, roster: Roster? }
+pub data Script {
+  questions: List<Question>,
+  question_ids: Map<Text, QuestionId>,
+  statements: List<Statement>,
+  roster: Roster?,
+}
 
 pub fn Script.max_members(self) -> Int { @roster?.max_members else 0 }
 

@@ -1,0 +1,53 @@
+// Reads a file of answers, which has lines such as `size = 2` and `age[1] = 40`. Each names its
+// question and member, so that a line too many or too few can't shift the others.
+import ./answers
+import ./script { Mistake, Script, Slot }
+
+// `typed` is a good answer to its question.
+pub data Entry { typed: Text, line: Int }
+
+pub fn parse(text: Str, script: Script) -> Map<Slot, Entry> {
+  var entries = Map<Slot, Entry>()
+  for index, written in text.lines() {
+    line = index + 1
+    if written.is_blank() or written.trim().starts_with("#") { continue }
+    (name, some(typed)) = written.cut('=')
+      else fail Mistake { line, message: "expected `name = answer`" }
+
+    slot = parse_slot(name.trim(), line, script)
+    if entries.get(slot) is some(first) {
+      fail Mistake {
+        line,
+        message: "`{script.name_of(slot)}` is already answered on line {first.line}",
+      }
+    }
+
+    if answers.read_answer(script.questions[slot.question].kind, typed) is none {
+      fail Mistake { line, message: answers.complaint(script, slot) }
+    }
+
+    entries[slot] = Entry { typed: typed.trim(), line }
+  }
+
+  entries
+}
+
+fn parse_slot(written: Str, line: Int, script: Script) -> Slot {
+  (name, subscript) = written.cut('[')
+  question = script.question_ids.get(name)
+    else fail Mistake { line, message: "no question is named `{name}`" }
+  if not script.questions[question].is_per_member {
+    if subscript is none { return Slot { question, member: none } }
+    fail Mistake { line, message: "`{name}` is asked of the household, not of a member" }
+  }
+
+  member = member_in(subscript else "")
+    else fail Mistake { line, message: "`{name}` needs a member's number, as in `{name}[1]`" }
+  Slot { question, member }
+}
+
+// Reads what follows a `[`.
+fn member_in(subscript: Str) -> Int? {
+  member = try (try subscript.strip_suffix("]")).to_int()
+  if member >= 1 { member } else { none }
+}
