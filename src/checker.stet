@@ -38,7 +38,8 @@ const too_complex =
 type Walk {
   script: read Script,
   meaning: Meaning,
-  // When a path arrives at each statement, or at the script's end, by the jumps seen so far.
+  // When a path arrives at each statement, or at the script's end, by the jumps seen so far. Inside
+  // a loop, that takes the current turn for granted.
   arrivals: List<Formula>,
   is_reached: List<Bool>,
   steps: List<Step> = [],
@@ -88,7 +89,8 @@ fn Walk.visit(edit self, position: Size, member: Int?) {
 fn Walk.check_reads(edit self, position: Size, context: Context) {
   inexact_before = @meaning.inexact_tests
   for read in reads.of_action(edit @meaning, @script.statements[position].action, context) {
-    is_missing = @meaning.logic.without(read.when, @meaning.when_answered(read.slot))
+    is_answered = @meaning.when_answered(read.slot)
+    is_missing = @meaning.in_turn(@meaning.logic.without(read.when, is_answered))
     if is_missing == impossible { continue }
 
     key = (position, read.slot.question)
@@ -117,7 +119,7 @@ fn Walk.visit_jump(edit self, position: Size, jump: Jump, context: Context) {
   }
 
   @note(jumps, :jumped(jump.written))
-  @arrive(jump.target, jumps)
+  @arrive(jump.target, if jump.leaves_loop { @meaning.in_turn(jumps) } else { jumps })
   @arrive(position + 1, goes_on)
 }
 
@@ -133,14 +135,18 @@ fn Walk.visit_loop(edit self, begin: Size, end: Size, entered: Formula) {
     goes_on = @meaning.logic.both(still_looping, is_there)
     if goes_on == impossible { return }
     @note(goes_on, :member_begins(member))
-    @arrive(begin + 1, goes_on)
+    @meaning.turn = goes_on
+    @arrive(begin + 1, certain)
     for position in begin + 1..end { @visit(position, member) }
-    still_looping = @take_arrivals(end)
+    still_looping = @meaning.in_turn(@take_arrivals(end))
+    @meaning.turn = certain
   }
 }
 
 fn Walk.note(edit self, when: Formula, take event: Event) {
-  if when != impossible { @steps.push(Step { line: @line, when, event }) }
+  if when != impossible {
+    @steps.push(Step { line: @line, turn: @meaning.turn, when, event })
+  }
 }
 
 fn Walk.arrive(edit self, position: Size, when: Formula) {
@@ -149,7 +155,7 @@ fn Walk.arrive(edit self, position: Size, when: Formula) {
 
 fn Walk.take_arrivals(edit self, position: Size) -> Formula {
   when = replace(edit @arrivals[position], impossible)
-  if when != impossible { @is_reached[position] = true }
+  if not @is_reached[position] { @is_reached[position] = @meaning.in_turn(when) != impossible }
   when
 }
 

@@ -15,11 +15,17 @@ data Addend { when: Formula, value: Linear }
 data Range { low: i128, high: i128 }
 data Origin { source: Source, range: Range }
 
+// A slot has been answered when both formulas are true.
+data Answered { turn: Formula, within_turn: Formula }
+
 pub type Meaning {
   pub readonly script: read Script,
   pub logic: Logic,
+  // When the member's turn that's being checked happens, or `certain` outside a loop. Formulas only
+  // have to be right while this is true, which keeps all that led up to the turn out of them.
+  pub turn: Formula = certain,
   // When each slot has been answered, as far as the checker has got through the script.
-  answered: Map<Slot, Formula> = Map(),
+  answered: Map<Slot, Answered> = Map(),
   origins: List<Origin> = [],
   unknowns: Map<Source, Unknown> = Map(),
   // A variable is how far a quantity is above the bottom of its range.
@@ -32,9 +38,22 @@ pub fn Meaning.new(script: Script, max_steps: Size) -> Meaning {
   Meaning { script, logic: Logic(max_steps) }
 }
 
-pub fn Meaning.note_answered(edit self, slot: Slot, when: Formula) { @answered[slot] = when }
+pub fn Meaning.note_answered(edit self, slot: Slot, when: Formula) {
+  @answered[slot] = if slot.member is none {
+    Answered { turn: when, within_turn: certain }
+  } else {
+    Answered { turn: @turn, within_turn: when }
+  }
+}
 
-pub fn Meaning.when_answered(self, slot: Slot) -> Formula { @answered.get(slot) else impossible }
+pub fn Meaning.when_answered(edit self, slot: Slot) -> Formula {
+  answered = @answered.get(slot) else return impossible
+  if @logic.without(@turn, answered.turn) == impossible { return answered.within_turn }
+  @logic.both(answered.turn, answered.within_turn)
+}
+
+// Returns when the current turn happens and a formula is true in it.
+pub fn Meaning.in_turn(edit self, when: Formula) -> Formula { @logic.both(@turn, when) }
 
 // Returns when the household has at least this many members.
 pub fn Meaning.has_member(edit self, member: Int) -> Formula {

@@ -160,12 +160,17 @@ fn Outline.read_jump(
 ) -> Jump {
   in_loop = @drafts[position].in_loop
   if tokens.eat_word("stop") {
-    return Jump { condition, target: @drafts.size, written: "stop" }
+    return Jump {
+      condition,
+      target: @drafts.size,
+      leaves_loop: in_loop is not none,
+      written: "stop",
+    }
   }
 
   if tokens.eat_word("next") {
     begin = in_loop else fail tokens.mistake("`next` only makes sense inside a loop")
-    return Jump { condition, target: @loop_ends[begin], written: "next" }
+    return Jump { condition, target: @loop_ends[begin], leaves_loop: false, written: "next" }
   }
 
   if not tokens.eat_word("goto") {
@@ -182,7 +187,12 @@ fn Outline.read_jump(
     fail tokens.mistake("a jump can't enter a loop, and `{name}` is inside one")
   }
 
-  Jump { condition, target: place.position, written: "goto {name}" }
+  Jump {
+    condition,
+    target: place.position,
+    leaves_loop: place.in_loop != in_loop,
+    written: "goto {name}",
+  }
 }
 
 fn parse_kind(edit tokens: Tokens) -> Kind {

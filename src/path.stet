@@ -12,8 +12,8 @@ pub type Event =
   | jumped(Text)
   | supposed(Bool)
 
-// Something that happens on the paths for which `when` is true.
-pub data Step { line: Int, when: Formula, event: Event }
+// Something that happens on the paths for which both formulas are true.
+pub data Step { line: Int, turn: Formula, when: Formula, event: Event }
 
 // `is_missing` is when the slot is read without an answer.
 pub data UnsafeRead { line: Int, slot: Slot, is_missing: Formula, is_supposed: Bool }
@@ -26,7 +26,10 @@ pub fn explain(meaning: Meaning, steps: [Step], read: UnsafeRead) -> Text {
   name = meaning.script.questions[read.slot.question].name
   var text = "`{name}` may have no answer here, as on this path:", is_supposed = read.is_supposed
   for step in steps {
-    if not meaning.logic.holds(step.when, values) { continue }
+    if not (meaning.logic.holds(step.turn, values) and meaning.logic.holds(step.when, values)) {
+      continue
+    }
+
     if step.event is :supposed(_) { is_supposed = true }
     if describe(meaning, step.event, values) is some(what) {
       text.add("\n  line {step.line}: {what}")

@@ -82,7 +82,7 @@ pub type Piece = literal(Text) | number(Number) | condition(Condition) | answer(
 
 // `target` is the position of a later statement, or the number of statements for the script's end.
 // `written` is how the author put it, such as "goto school".
-pub data Jump { condition: Condition?, target: Size, written: Text }
+pub data Jump { condition: Condition?, target: Size, leaves_loop: Bool, written: Text }
 
 // Each end of a loop holds the position of the other. Loops don't nest, and no jump enters one.
 pub type Action =

@@ -1,0 +1,56 @@
+#!/bin/sh
+# Gives the built program, $PROGRAM, large scripts and the largest household.
+set -eu
+
+# Prints a script for up to $1 members, with $2 sections of 30 questions each. Like a real survey's,
+# a section is only for some households, who may refuse it and end the interview.
+long_script() {
+  echo "ask size members 0..$1 \"?\""
+  printf 'for each member\nask age number 0..120 "?"\nask tired yes/no "?"\nif tired stop\nend\n'
+  for s in $(seq "$2"); do
+    printf 'if not any(age < %d) goto after%d\n' $((s * 5)) "$s"
+    printf 'ask agrees%d yes/no "?"\nif not agrees%d stop\nfor each member\n' "$s" "$s"
+    for b in $(seq 10); do
+      k="${s}_$b"
+      printf 'ask works%s yes/no "{age}"\nif not works%s or age > 65 goto skip%s\n' "$k" "$k" "$k"
+      printf 'ask pay%s number 0..9999 "?"\nask why%s text "{pay%s}"\nskip%s:\n' "$k" "$k" "$k" "$k"
+    done
+    printf 'end\nafter%d:\n' "$s"
+  done
+}
+
+long_script 30 10 > long
+[ "$("$PROGRAM" check long)" = 'long: ok, 313 questions' ]
+
+cat > crowd <<'END'
+ask size members 0..999 "?"
+for each member
+  ask age number 0..120 "?"
+  if age < 15 next
+  ask pay number 0..9999 "?"
+end
+say "total {sum(pay where age >= 15)}"
+END
+{
+  echo 'size = 999'
+  for member in $(seq 998); do printf 'age[%d] = 40\npay[%d] = 10\n' "$member" "$member"; done
+  echo 'age[999] = 3'
+} > answers
+"$PROGRAM" run crowd --household big --out results --answers answers > transcript
+grep -qx 'total 9980' transcript
+[ "$(grep -c '"answered"' results/big.json)" = 1998 ]
+[ "$(grep -c '"skipped"' results/big.json)" = 1 ]
+
+# Forty household answers, each paired with one of a member's, are too much to follow. The checker
+# has to say so, and not run out of time or memory.
+{
+  echo 'ask size members 1..9 "?"'
+  for i in $(seq 40); do echo "ask h$i yes/no \"?\""; done
+  echo 'for each member'
+  for i in $(seq 40); do printf 'ask m%d yes/no "?"\nif h%d and m%d stop\n' "$i" "$i" "$i"; done
+  echo 'end'
+} > tangled
+code=0
+"$PROGRAM" check tangled 2> error || code=$?
+[ "$code" = 1 ]
+grep -q 'too tangled' error
