@@ -29,6 +29,63 @@ pub type Logic {
   known_choices: Map<(Formula, Formula, Formula), Formula> = Map(),
   steps_left: Size,
 }
+  claim @nodes.size >= 2
+  claim every at in 2..@nodes.size { @nodes[at].at_most < at and @nodes[at].above < at }
+  claim every node, at in @known_nodes { certain < at < @nodes.size and @nodes[at] == node }
+  claim every key, at in @known_choices {
+    max(max(key.0, key.1), max(key.2, at)) < @nodes.size
+      and is_choice(@nodes, at, key.0, key.1, key.2)
+  }
+
+spec fn passes(test: Test, values: Values) -> Bool {
+  (values.get(test.variable) else 0) <= test.limit
+}
+
+// What a formula means.
+spec fn is_true(nodes: [Node], formula: Int, values: Values) -> Bool {
+  decreases max(formula, 0)
+
+  if formula <= certain or formula >= nodes.size { return formula == certain }
+  node = nodes[formula]
+  next = if passes(node.test, values) { node.at_most } else { node.above }
+  next < formula and is_true(nodes, next, values)
+}
+
+spec fn is_choice(nodes: [Node], formula: Int, condition: Int, yes: Int, no: Int) -> Bool {
+  every values: Values {
+    is_true(nodes, formula, values)
+      == if is_true(nodes, condition, values) {
+        is_true(nodes, yes, values)
+      } else {
+        is_true(nodes, no, values)
+      }
+  }
+}
+
+// Every formula that was there before still means the same.
+spec fn extends(nodes: [Node], before: [Node]) -> Bool {
+  nodes.size >= before.size and every formula in 0..before.size {
+    every values: Values {
+      is_true(nodes, formula, values) == is_true(before, formula, values)
+    }
+  }
+}
+
+proof fn push_keeps_meaning(nodes: [Node], node: Node, formula: Int, values: Values) {
+  require formula < nodes.size
+  claim is_true(nodes + [node], formula, values) == is_true(nodes, formula, values)
+  decreases max(formula, 0)
+
+  if formula > certain {
+    if nodes[formula].at_most < formula {
+      push_keeps_meaning(nodes, node, nodes[formula].at_most, values)
+    }
+
+    if nodes[formula].above < formula {
+      push_keeps_meaning(nodes, node, nodes[formula].above, values)
+    }
+  }
+}
 
 pub fn Logic.new(max_steps: Size) -> Logic {
   unused = Node { test: Test { variable: 0, limit: 0 }, at_most: impossible, above: impossible }
@@ -37,29 +94,82 @@ pub fn Logic.new(max_steps: Size) -> Logic {
 
 // Counts one step of work. Diagrams can grow exponentially, so all work on them is counted.
 pub fn Logic.spend_step(edit self) {
+  claim @nodes == old @nodes
+
   if @steps_left == 0 { fail TooMuchWork {} }
   @steps_left -= 1
 }
 
 pub fn Logic.at_most(edit self, variable: Variable, limit: i128) -> Formula {
+  claim extends(@nodes, old @nodes) and result < @nodes.size
+  claim every values: Values {
+    if value_of(values, variable) >= 0 {
+      is_true(@nodes, result, values) == (value_of(values, variable) <= limit)
+    }
+  }
+
   if limit < 0 { return impossible }
   @branch(Test { variable, limit }, certain, impossible)
 }
 
-pub fn Logic.both(edit self, a: Formula, b: Formula) -> Formula { @choose(a, b, impossible) }
+pub fn Logic.both(edit self, a: Formula, b: Formula) -> Formula {
+  require a < @nodes.size and b < @nodes.size
+  claim extends(@nodes, old @nodes)
+  claim if succeeds {
+    result < @nodes.size and every values: Values {
+      is_true(@nodes, result, values) == (is_true(@nodes, a, values) and is_true(@nodes, b, values))
+    }
+  }
 
-pub fn Logic.either(edit self, a: Formula, b: Formula) -> Formula { @choose(a, certain, b) }
+  @choose(a, b, impossible)
+}
+
+pub fn Logic.either(edit self, a: Formula, b: Formula) -> Formula {
+  require a < @nodes.size and b < @nodes.size
+  claim extends(@nodes, old @nodes)
+  claim if succeeds {
+    result < @nodes.size and every values: Values {
+      is_true(@nodes, result, values) == (is_true(@nodes, a, values) or is_true(@nodes, b, values))
+    }
+  }
+
+  @choose(a, certain, b)
+}
 
 // Returns "a and not b".
 pub fn Logic.without(edit self, a: Formula, b: Formula) -> Formula {
+  require a < @nodes.size and b < @nodes.size
+  claim extends(@nodes, old @nodes)
+  claim if succeeds {
+    result < @nodes.size and every values: Values {
+      is_true(@nodes, result, values)
+        == (is_true(@nodes, a, values) and not is_true(@nodes, b, values))
+    }
+  }
+
   if a == b { impossible } else { @choose(b, impossible, a) }
 }
 
-pub fn Logic.opposite(edit self, a: Formula) -> Formula { @without(certain, a) }
+pub fn Logic.opposite(edit self, a: Formula) -> Formula {
+  require a < @nodes.size
+  claim extends(@nodes, old @nodes)
+  claim if succeeds {
+    result < @nodes.size and every values: Values {
+      is_true(@nodes, result, values) == not is_true(@nodes, a, values)
+    }
+  }
+
+  @without(certain, a)
+}
 
 // Returns "if condition then yes, else no".
 fn Logic.choose(edit self, condition: Formula, yes: Formula, no: Formula) -> Formula {
   max_depth 4096
+  proved require condition < @nodes.size and yes < @nodes.size and no < @nodes.size
+  claim extends(@nodes, old @nodes)
+  claim if succeeds {
+    result < @nodes.size and is_choice(@nodes, result, condition, yes, no)
+  }
 
   @spend_step()
   if condition == certain or yes == no { return yes }
@@ -94,6 +204,17 @@ fn Logic.earlier_test(self, test: Test, formula: Formula) -> Test {
 
 // Returns what's left of a formula if the test passes, and if it doesn't.
 fn Logic.split(self, formula: Formula, test: Test) -> (Formula, Formula) {
+  proved require formula < @nodes.size
+  claim result.0 <= formula and result.1 <= formula
+  claim every values: Values {
+    is_true(@nodes, formula, values)
+      == if passes(test, values) {
+        is_true(@nodes, result.0, values)
+      } else {
+        is_true(@nodes, result.1, values)
+      }
+  }
+
   if formula <= certain { return (formula, formula) }
   node = @nodes[formula]
   if node.test == test { return (node.at_most, node.above) }
@@ -107,20 +228,46 @@ fn implies(test: Test, other: Test) -> Bool {
 
 // Returns the formula that's `at_most` if the test passes, and `above` if it doesn't.
 fn Logic.branch(edit self, test: Test, at_most: Formula, above: Formula) -> Formula {
+  proved require at_most < @nodes.size and above < @nodes.size
+  claim extends(@nodes, old @nodes) and result < @nodes.size
+  claim every values: Values {
+    is_true(@nodes, result, values)
+      == if passes(test, values) {
+        is_true(@nodes, at_most, values)
+      } else {
+        is_true(@nodes, above, values)
+      }
+  }
+
   // The test isn't needed if `above` already gives the right result when it passes.
   if at_most == above or @split(above, test).0 == at_most { return above }
 
   node = Node { test, at_most, above }
   if @known_nodes.get(node) is some(known) { return known }
   formula = @nodes.size
+  prove extends(@nodes + [node], @nodes) by {
+    prove every earlier in 0..@nodes.size {
+      every values: Values {
+        is_true(@nodes + [node], earlier, values) == is_true(@nodes, earlier, values)
+      }
+    } by {
+      push_keeps_meaning(@nodes, node, earlier, values)
+    }
+  }
+
   @nodes.push(node)
   @known_nodes[node] = formula
   formula
 }
 
 pub fn Logic.holds(self, formula: Formula, values: Values) -> Bool {
+  require formula < @nodes.size
+  claim result == is_true(@nodes, formula, values)
+
   var at = formula
   while at > certain {
+    invariant at < @nodes.size and is_true(@nodes, at, values) == is_true(@nodes, formula, values)
+
     node = @nodes[at]
     at = if value_of(values, node.test.variable) <= node.test.limit {
       node.at_most
