@@ -2,8 +2,24 @@
 import unicode
 import ./script { Answer, Kind, Script, Slot }
 
+pub spec fn fits(answer: Answer, kind: Kind) -> Bool {
+  match kind {
+    :number(low, high) => answer is :number(number) and low <= number <= high
+    :yes_no => answer is :yes_no(_)
+    :one_of(options) => answer is :words(option) and options.has(option)
+    :text => answer is :words(text) and text.size > 0
+  }
+}
+
 // Returns none if the text isn't an answer of that kind.
 pub fn read_answer(kind: Kind, typed: Str) -> Answer? {
+  claim if result is some(answer) { fits(answer, kind) }
+
+  // Every number in range is accepted, as itself.
+  claim if kind is :number(low, high) and unicode.trim(typed).to_int() is some(number) {
+    if low <= number <= high { result == :number(number) }
+  }
+
   text = unicode.trim(typed)
   match kind {
     :number(low, high) => {

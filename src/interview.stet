@@ -15,11 +15,20 @@ pub type Interview {
   // Whose turn it is. This only means something inside a loop.
   member: Int = 0,
 }
+  // Each answer fits its question, and belongs to a member just if its question does.
+  claim every slot, answer in @given {
+    @script.questions.get(slot.question) is some(question)
+      and answers.fits(answer, question.kind)
+      and (slot.member is not none) == question.is_per_member
+  }
 
 pub fn Interview.new(checked: Checked) -> Interview { Interview { script: checked.script } }
 
 // Goes on to the next thing to ask or say. A question comes up again until it has been answered.
 pub fn Interview.next_turn(edit self) -> Turn {
+  claim identical(@given, old @given)
+  claim if result is :ask(slot, _) { @open_slot() == slot }
+
   while @position < @script.statements.size {
     facts = Facts { script: @script, given: @given }
     match @script.statements[@position].action {
@@ -57,6 +66,18 @@ pub fn Interview.open_slot(self) -> Slot? {
 
 // Answers the open question. Returns false, and changes nothing, if the answer doesn't fit.
 pub fn Interview.answer(edit self, typed: Str) -> Bool {
+  // The answer goes to the question and the member that were asked, and nobody else's changes.
+  claim (old self).open_slot() is some(asked)
+    and (every other: Slot {
+      other == asked or @given.get(other) == (old @given).get(other)
+    })
+    and if result {
+      @given.has(asked)
+        and @given.get(asked) == answers.read_answer(@script.questions[asked.question].kind, typed)
+    }
+
+  claim result or identical(self, old self)
+
   slot = @open_slot() else panic("an answer is only given to a question that was asked")
   answer = answers.read_answer(@script.questions[slot.question].kind, typed) else return false
   @given[slot] = answer
