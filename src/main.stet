@@ -1,6 +1,7 @@
 // The survey command. This is the only module that reads or writes anything.
 import cli
 import io
+import json
 import printf
 import unix { Terminal }
 import ./answer_file
@@ -10,6 +11,17 @@ import ./interview { Interview }
 import ./parser
 import ./results { Results }
 import ./script { Mistake, Slot }
+
+// No question is put until a script has passed the check.
+claim before Interview.next_turn(_) { checker.check_script returned _ }
+
+// The only file that's written is a new one, with the results of an interview that has finished.
+claim never uses files except [files.read, io.exists, io.make_folders, io.save_new]
+claim before results.of_interview(_, _, _) { last Interview.next_turn returned :finished }
+
+claim before io.save_new(_, contents, _) {
+  last results.of_interview returned finished and json.means(contents, finished)
+}
 
 // Checks household questionnaires, and conducts interviews.
 data Options { command: Command }

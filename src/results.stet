@@ -14,7 +14,40 @@ pub data Results { household: Text, answers: Outcomes, members: List<MemberResul
 pub Outcome is Json { tag = :member("status") }
 pub Results is Json { is_saved = true }
 
+// Whether each question for this member, or for the household, is listed with the answer that was
+// given, or else as skipped.
+spec fn is_record_of(
+  listed: Outcomes,
+  script: Script,
+  given: Map<Slot, Answer>,
+  member: Int?,
+) -> Bool {
+  every id, question in script.questions {
+    if question.is_per_member == (member is not none) {
+      is_outcome_of(listed.get(question.name), given.get(Slot { question: id, member }))
+    }
+  }
+}
+
+spec fn is_outcome_of(outcome: Outcome?, answer: Answer?) -> Bool {
+  if answer is some(value) {
+    outcome is some(:answered(saved)) and saved.value == value
+  } else {
+    outcome is some(:skipped)
+  }
+}
+
 pub fn of_interview(household: Str, script: Script, given: Map<Slot, Answer>) -> Results {
+  claim result.household == household and is_record_of(result.answers, script, given, none)
+  claim every index, listed in result.members {
+    listed.member == index + 1 and is_record_of(listed.answers, script, given, index + 1)
+  }
+
+  claim if script.roster is some(roster)
+      and given.get(Slot { question: roster.question, member: none }) is some(:number(size)) {
+    result.members.size == size
+  }
+
   members = List.filled_by(member_count(script, given), index => {
     MemberResults { member: index + 1, answers: outcomes(script, given, index + 1) }
   })
@@ -34,8 +67,19 @@ fn member_count(script: Script, given: Map<Slot, Answer>) -> Int {
 
 // Returns the outcomes for one member, or for the household itself.
 fn outcomes(script: Script, given: Map<Slot, Answer>, member: Int?) -> Outcomes {
+  claim is_record_of(result, script, given, member)
+
   var outcomes = Outcomes()
   for id, question in script.questions {
+    invariant every done in 0..id {
+      if script.questions[done].is_per_member == (member is not none) {
+        is_outcome_of(
+          outcomes.get(script.questions[done].name),
+          given.get(Slot { question: done, member }),
+        )
+      }
+    }
+
     if question.is_per_member != (member is not none) { continue }
     outcomes[question.name] = match given.get(Slot { question: id, member }) {
       some(value) => :answered(Answered { value })
@@ -46,4 +90,8 @@ fn outcomes(script: Script, given: Map<Slot, Answer>, member: Int?) -> Outcomes 
   outcomes
 }
 
-pub fn Results.file_text(self) -> Text { json.pretty(json.encode(self)) + "\n" }
+pub fn Results.file_text(self) -> Text {
+  claim json.means(result, self)
+
+  json.pretty(json.encode(self)) + "\n"
+}

@@ -103,7 +103,7 @@ pub data Script {
   question_ids: Map<Text, QuestionId>,
   statements: List<Statement>,
   roster: Roster?,
-}
+} where every id, question in questions { question_ids.get(question.name) == id }
 
 pub fn Script.max_members(self) -> Int { @roster?.max_members else 0 }
 
