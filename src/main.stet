@@ -129,6 +129,13 @@ fn answer_from_keyboard(edit interview: Interview) {
     if not is_typed { fail failure(:refused, "{complaint}, so nothing was saved") }
     show("Try again: {complaint}.")
   }
+
+  // A line that's left over in a pipe shows that the lines didn't match the questions.
+  if is_typed { return }
+  rest = input.read_all() catch e { fail failure(:unreadable, "{e}") }
+  if not rest.trim().is_empty() {
+    fail failure(:refused, "the input has more answers than were asked for, so nothing was saved")
+  }
 }
 
 fn answer_from_file(edit interview: Interview, file: cli.File) {
@@ -159,7 +166,7 @@ fn answer_from_file(edit interview: Interview, file: cli.File) {
 
 fn results_path(run: Run) -> Path { "{run.out.path()}/{run.household}.json" }
 
-// Finds what would stop the save now, and not after an hour of questions.
+// Finds a bad folder or a saved household now, and not after an hour of questions.
 fn prepare_to_save(run: Run) {
   path = results_path(run)
   io.make_folders(run.out.path()) catch e { fail failure(:unwritable, "{e}") }

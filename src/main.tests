@@ -91,10 +91,11 @@ test "at a terminal, a bad answer is asked for again" with scenarios {
   })
 }
 
-test "a bad or missing answer in a pipe saves nothing" with scenarios {
+test "a bad, missing or extra answer in a pipe saves nothing" with scenarios {
   (input, reason) = each(
     ("2\n999\n9\n40\ncook\n", "`age[1]` has to be a whole number from 0 to 120"),
     ("2\n9\n", "the input ended before `age[2]`"),
+    ("2\n9\n40\npupil\ncook\n", "the input has more answers than were asked for"),
   )
   with_script(jobs, () => {
     ran = run_command(run_h1, input: input)
