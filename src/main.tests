@@ -175,3 +175,32 @@ test "a file with a missing, bad or unasked answer saves nothing" with scenarios
     expect ran.exit_code == 1 and ran.stderr == "{message}\n" and saved_h1() is none
   })
 }
+
+const example: [u8] = embed "../examples/household.survey"
+const example_answers: [u8] = embed "../examples/household.answers"
+const example_mistakes: [u8] = embed "../examples/mistakes.survey"
+
+test "the examples do what the README says" with scenarios {
+  files: [(Str, [u8])] = [("s", example), ("a", example_answers), ("m", example_mistakes)]
+  scenarios.run(main, autostart: false, files: files, () => {
+    expect run_command("check s") == CommandResult { stdout: "s: ok, 9 questions\n" }
+    expect run_command("{run_h1} --answers a").stdout.contains("The household earns 2100 a month.")
+    expect run_command("check m") == CommandResult {
+      exit_code: 1,
+      stderr: """
+        m:8: `job` may have no answer here, as on this path:
+          line 2: size = 1
+          line 3: member 1 begins
+          line 4: age[1] = 0
+          line 5: goto school
+          line 8: reads job[1], which wasn't asked
+        m:10: no path reaches `secret`: every path that gets to line 9 turns away there
+        m:12: `age` may have no answer here, as on this path:
+          line 2: size = 0
+          line 3: the loop has no members left
+          line 12: reads age[1], which wasn't asked
+
+        """,
+    }
+  })
+}
