@@ -17,3 +17,17 @@ The spec leaves these open. Each says what was decided.
    with the answer that was given, or as skipped.
 6. Only an answer that fits its question's type is accepted.
 7. A household's saved results are never overwritten, or left half written.
+
+## Other rules
+- A mistake of syntax, names or types is reported alone. Bad reads and unreachable questions are
+  all reported together, with one path for each statement and question.
+- A `say` or a jump that no path reaches is allowed.
+- A script needs at least one question. Labels and questions share their names, and a keyword can't
+  be one. Numbers in a script fit in 64 bits, and an expression nests at most 200 deep.
+- Scripts and answer files are UTF-8, with or without a byte-order mark or CR LF.
+- Spaces around an answer are dropped, and an option is saved as the script spells it.
+- In an answer file, only a whole line can be a comment, since a text may have a `#` in it.
+- If the `members` question is skipped, the results have no members.
+- A household's id can't be empty, begin with a dot or have a slash. The folder is made if it's
+  missing.
+- Piped input is read to its end before anything is saved.

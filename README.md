@@ -1,3 +1,143 @@
 # survey
 
-A small language for household questionnaires. `survey check SCRIPT` checks a script.
+A small language for household questionnaires. `survey check` finds the questions that no path
+reaches and the reads of answers that a path could skip. `survey run` checks a script, interviews
+one household and saves its answers.
+
+    stet release -o out/survey
+    out/survey check examples/household.survey
+    out/survey run examples/household.survey --household H1 --out results
+    out/survey run examples/household.survey --household H2 --out results --answers examples/household.answers
+
+The exit code is 1 if the script, the answers or the household are refused, 2 for a wrong option or
+a file that can't be read, and 3 if something can't be written.
+
+## The language
+
+    ask size members 0..20 "How many people live here?"
+    for each member
+      ask name text "What is the name of member {member}?"
+      ask age number 0..120 "How old is {name}?"
+      if age < 15 next  # Children skip the job question.
+      ask works yes/no "Does {name} have a job?"
+    end
+    if not any(age >= 15 and works) goto housing
+    ask income number 0..100000 "What does the household earn in a month?"
+    housing:
+    ask tenure one of own, rent "Is the home owned or rented?"
+
+There's one statement to a line, and `#` begins a comment. A name or an option is an ASCII letter
+followed by letters, digits and `_`.
+
+| Statement | What it does |
+|-|-|
+| `ask NAME TYPE "prompt"` | Asks the household, or inside a loop, the current member. |
+| `say "text"` | Shows a text. |
+| `for each member` … `end` | Repeats for members 1, 2 and so on. Loops don't nest, and they all go through the same members. |
+| `LABEL:` | Marks a place to jump to. |
+| `goto NAME` | Jumps forward to a label or a question. It may leave a loop, but not enter one. |
+| `next` | Goes on to the next member. |
+| `stop` | Ends the interview. The remaining questions are saved as skipped. |
+| `if CONDITION` and then `goto NAME`, `next` or `stop` | Jumps only if the condition is true. |
+
+| Type | Answer |
+|-|-|
+| `number LOW..HIGH` | A whole number in that range, both ends included. |
+| `members LOW..HIGH` | The same, and it sets how many members there are, up to 999. A script has at most one. |
+| `yes/no` | `yes`, `no`, `y` or `n`, in either case. |
+| `one of A, B, C` | One of those words, in either case. |
+| `text` | Anything but a blank. It can be shown, but not compared. |
+
+| Expression | Meaning |
+|-|-|
+| `age` | The household's answer, or the current member's. |
+| `age[1]` | That member's answer. |
+| `member` | The current member's number. |
+| `answered(age)` | Whether it has been answered so far. This is never a read. |
+| `+ -`, `== != < <= > >=`, `( )` | Exact arithmetic, and comparisons of numbers. |
+| `tenure == rent`, `tenure != rent` | A test for an option. A `yes/no` answer is a condition by itself. |
+| `not`, `and`, `or` | `and` and `or` only read their right side if they need it. |
+| `count(C)`, `any(C)`, `all(C)`, `sum(N)`, `sum(N where C)` | These go through every member, who is the current member inside the parentheses. They read `C` for all of them, and `N` for those who pass. With no members, they give 0, no, yes and 0. |
+
+A text can quote any expression in `{braces}`, which reads it. Write `\"`, `\{` and `\\` for those
+characters. Loops, `count`, `any`, `all` and `sum` also read the `members` answer.
+
+## The checker
+`out/survey check examples/mistakes.survey` prints this. A path leaves out the answers that no
+condition has tested.
+
+    examples/mistakes.survey:8: `job` may have no answer here, as on this path:
+      line 2: size = 1
+      line 3: member 1 begins
+      line 4: age[1] = 0
+      line 5: goto school
+      line 8: reads job[1], which wasn't asked
+    examples/mistakes.survey:10: no path reaches `secret`: every path that gets to line 9 turns away there
+    examples/mistakes.survey:12: `age` may have no answer here, as on this path:
+      line 2: size = 0
+      line 3: the loop has no members left
+      line 12: reads age[1], which wasn't asked
+
+The checker follows every household size, and each member separately. It's **exact** for options,
+`yes/no` answers, `answered`, `member`, `any` and `all`, for one answer or one `count` compared with
+a fixed number, and for any mix of those. So it knows that `age >= 18 and works` is safe if only
+those under 15 skipped `works`, and that `size > 0` makes `age[1]` safe.
+
+### Where it's cautious
+**It doesn't relate different quantities.** A `sum`, or a test of several answers such as `a < b` or
+`count(works) == size`, counts as a quantity of its own. The checker knows its range, and that
+`a < b` is the opposite of `b <= a`. It doesn't know how the quantity follows from its parts. So it
+refuses this safe script, since it doesn't see that `a < b` is false when `a` is 9:
+
+    ask a number 0..9 "A?"
+    ask b number 0..9 "B?"
+    if a < b goto done
+    ask c yes/no "C?"
+    done:
+    if a == 9 and c stop
+
+Such a refusal says that its path may be impossible. To get past it, repeat the condition that did
+the skipping (`a >= b and c`), or write `answered(c) and c`. For the same reason, a question counts
+as reachable if only such an impossible path leads to it, as with `a < b and a == 9`.
+
+**It gives up after 20 million steps,** which take about 4 seconds and 1 GB, or if one condition
+rests on over 4,000 tests. It then refuses the script as too tangled. 3,000 questions for 30 members
+take under a second. What costs most is a `stop` that depends on both the household's answers and
+the members': each unrelated one can double the work, and about ten are the limit. A smaller
+`members` range helps.
+
+## Answers and results
+At a terminal, an answer that doesn't fit is asked for again. Piped input has one answer to a line,
+and a bad, missing or extra line ends the run. A file for `--answers` has lines such as `size = 2`
+and `age[1] = 34`, in any order, and has to answer just the questions that get asked. In each case,
+nothing is saved unless the interview finishes.
+
+Each household gets a new file, `FOLDER/ID.json`, and one that's already there is refused. The file
+lists every question, for the household and for each member:
+
+    {"household": "H1",
+     "answers": {"size": {"status": "answered", "value": 1}},
+     "members": [{"member": 1,
+                  "answers": {"age": {"status": "answered", "value": 9},
+                              "works": {"status": "skipped"}}}]}
+
+If the save fails, the results are printed on standard error, so that they aren't lost.
+
+## What's proved, and what's tested
+Proved:
+- No question is put until a script has passed the check.
+- Every answer that an interview keeps fits its question's type. Giving one fills in the question
+  and the member being asked, and changes no other answer.
+- The results list each question for the household and for each member, with the interview's
+  answer, or as skipped if it has none.
+- The only file that's written is a new one, after an interview has finished, and it's JSON that
+  means exactly those results.
+- The formulas that the checker reasons with are combined correctly by and, or and not.
+
+Only tested:
+- That the checker finds every bad read and unreachable question, that it's exact where this page
+  says so, and that its paths are real. It's compared with trying every household on 600 random
+  scripts. The runner also checks each read, and would stop sooner than use a skipped answer.
+- That the runner asks the right questions, and that an expression reads the right member's answer.
+  It's compared with a plain model on those of the scripts that pass.
+- Reading scripts and answer files, and that a crash or a second run never leaves half a file.
