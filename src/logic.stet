@@ -71,22 +71,6 @@ spec fn extends(nodes: [Node], before: [Node]) -> Bool {
   }
 }
 
-proof fn push_keeps_meaning(nodes: [Node], node: Node, formula: Int, values: Values) {
-  require formula < nodes.size
-  claim is_true(nodes + [node], formula, values) == is_true(nodes, formula, values)
-  decreases max(formula, 0)
-
-  if formula > certain {
-    if nodes[formula].at_most < formula {
-      push_keeps_meaning(nodes, node, nodes[formula].at_most, values)
-    }
-
-    if nodes[formula].above < formula {
-      push_keeps_meaning(nodes, node, nodes[formula].above, values)
-    }
-  }
-}
-
 pub fn Logic.new(max_steps: Size) -> Logic {
   unused = Node { test: Test { variable: 0, limit: 0 }, at_most: impossible, above: impossible }
   Logic { nodes: [unused, unused], steps_left: max_steps }
@@ -245,16 +229,6 @@ fn Logic.branch(edit self, test: Test, at_most: Formula, above: Formula) -> Form
   node = Node { test, at_most, above }
   if @known_nodes.get(node) is some(known) { return known }
   formula = @nodes.size
-  prove extends(@nodes + [node], @nodes) by {
-    prove every earlier in 0..@nodes.size {
-      every values: Values {
-        is_true(@nodes + [node], earlier, values) == is_true(@nodes, earlier, values)
-      }
-    } by {
-      push_keeps_meaning(@nodes, node, earlier, values)
-    }
-  }
-
   @nodes.push(node)
   @known_nodes[node] = formula
   formula

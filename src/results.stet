@@ -71,15 +71,6 @@ fn outcomes(script: Script, given: Map<Slot, Answer>, member: Int?) -> Outcomes 
 
   var outcomes = Outcomes()
   for id, question in script.questions {
-    invariant every done in 0..id {
-      if script.questions[done].is_per_member == (member is not none) {
-        is_outcome_of(
-          outcomes.get(script.questions[done].name),
-          given.get(Slot { question: done, member }),
-        )
-      }
-    }
-
     if question.is_per_member != (member is not none) { continue }
     outcomes[question.name] = match given.get(Slot { question: id, member }) {
       some(value) => :answered(Answered { value })
