@@ -100,8 +100,8 @@ Such a refusal says that its path may be impossible. To get past it, repeat the 
 the skipping (`a >= b and c`), or write `answered(c) and c`. For the same reason, a question counts
 as reachable if only such an impossible path leads to it, as with `a < b and a == 9`.
 
-**It gives up after 20 million steps,** which take about 4 seconds and 1 GB, or if one condition
-rests on over 4,000 tests. It then refuses the script as too tangled. 3,000 questions for 30 members
+**It gives up after 20 million steps,** which take about 4 seconds and 1 GB, or if it has to work
+through a chain of over 4,000 tests. It then refuses the script as too tangled. 3,000 questions for 30 members
 take under a second. What costs most is a `stop` that depends on both the household's answers and
 the members': each unrelated one can double the work, and about ten are the limit. A smaller
 `members` range helps.
@@ -128,8 +128,8 @@ Proved:
 - No question is put until a script has passed the check.
 - Every answer that an interview keeps fits its question's type. Giving one fills in the question
   and the member being asked, and changes no other answer.
-- The results list each question for the household and for each member, with the interview's
-  answer, or as skipped if it has none.
+- Results that are built from a set of answers list each question for the household and for each
+  member, with its answer, or as skipped if it has none.
 - The only file that's written is a new one, after an interview has finished, and it's JSON that
   means exactly those results.
 - The formulas that the checker reasons with are combined correctly by and, or and not.
@@ -140,4 +140,6 @@ Only tested:
   scripts. The runner also checks each read, and would stop sooner than use a skipped answer.
 - That the runner asks the right questions, and that an expression reads the right member's answer.
   It's compared with a plain model on those of the scripts that pass.
-- Reading scripts and answer files, and that a crash or a second run never leaves half a file.
+- Reading scripts and answer files, and passing the answers from the keyboard or a file through to
+  the results.
+- That a crash or a second run never leaves half a file.
