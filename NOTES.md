@@ -11,7 +11,10 @@ The spec leaves these open. Each says what was decided.
 1. A script runs only after it has passed the check.
 2. A script that passes never reads an answer that was skipped, and a refusal shows a path that
    skips it. That includes a read after a loop that ran zero times.
-3. A script with a question that no path can reach is refused.
+3. A script with a question that no path can reach is refused. Here a `sum`, or a test of several
+   answers such as `count(works) <= size`, may come out either way if its range allows. So a
+   question that only an impossible outcome of one leads to may pass. A question that a household
+   can reach is never called unreachable.
 4. One member's answer never stands in for another's.
 5. Saved results have every question for the household and for each member, marked as answered,
    with the answer that was given, or as skipped.

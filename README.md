@@ -57,7 +57,7 @@ followed by letters, digits and `_`.
 | `+ -`, `== != < <= > >=`, `( )` | Exact arithmetic, and comparisons of numbers. |
 | `tenure == rent`, `tenure != rent` | A test for an option. A `yes/no` answer is a condition by itself. |
 | `not`, `and`, `or` | `and` and `or` only read their right side if they need it. |
-| `count(C)`, `any(C)`, `all(C)`, `sum(N)`, `sum(N where C)` | These go through every member, who is the current member inside the parentheses. They read `C` for all of them, and `N` for those who pass. With no members, they give 0, no, yes and 0. |
+| `count(C)`, `any(C)`, `all(C)`, `sum(N)`, `sum(N where C)` | These go through every member, who is the current member inside the parentheses. They read `C` for all of them, and `N` for those who pass. With no members, they give 0, no, yes and 0. They don't nest, so `any(all(C))` is refused, as is any other of them inside another. |
 
 A text can quote any expression in `{braces}`, which reads it. Write `\"`, `\{` and `\\` for those
 characters. Loops, `count`, `any`, `all` and `sum` also read the `members` answer.
@@ -98,7 +98,8 @@ refuses this safe script, since it doesn't see that `a < b` is false when `a` is
 
 Such a refusal says that its path may be impossible. To get past it, repeat the condition that did
 the skipping (`a >= b and c`), or write `answered(c) and c`. For the same reason, a question counts
-as reachable if only such an impossible path leads to it, as with `a < b and a == 9`.
+as reachable if only such an impossible path leads to it, as with `a < b and a == 9`, or after
+`if count(works) <= size stop`.
 
 **It gives up after 20 million steps,** which take about 4 seconds and 1 GB, or if it has to work
 through a chain of over 4,000 tests. It then refuses the script as too tangled. 3,000 questions for 30 members

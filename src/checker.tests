@@ -70,6 +70,22 @@ test "a loop that always stops is only passed if it may run zero times" {
     == expected
 }
 
+test "a question may pass if only an impossible test of several answers leads to it" {
+  (limit, expected) = each(
+    ("n", ""),
+    ("9", "6: no path reaches `after`: every path that gets to line 5 turns away there"),
+  )
+  expect report("""
+    ask n members 1..9 "?"
+    for each member
+      ask w yes/no "?"
+    end
+    if count(w) <= {limit} stop
+    ask after text "?"
+    """)
+    == expected
+}
+
 test "a script that takes too much work is refused" {
   expect report("ask size members 0..99 \"?\"\nfor each member\nend", max_steps: 50)
     == "2: {too_complex}"

@@ -160,6 +160,13 @@ test "a misused loop or member's answer is refused" {
   expect mistake_in("{roster}\n{lines}") == expected
 }
 
+test "no aggregate can be inside another" {
+  outer = each("count(", "any(", "all(", "sum(", "sum(age where ")
+  inner = each("count", "any", "all", "sum")
+  expect mistake_in("{roster}\nif {outer}{inner}(age > 1)) stop")
+    == "6: `{inner}` can't be inside a `count`, `sum`, `any` or `all`"
+}
+
 test "members have to be counted, once, by the household" {
   no_roster = "5: this needs a question of the type `members`"
   expect mistake_in("{declarations}\nfor each member\nend") == no_roster
