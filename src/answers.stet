@@ -11,9 +11,25 @@ pub spec fn fits(answer: Answer, kind: Kind) -> Bool {
   }
 }
 
+// Whether a text is one way to write an answer.
+spec fn spells(text: Str, answer: Answer, kind: Kind) -> Bool {
+  match answer {
+    :number(number) => text.to_int() == number
+    :yes_no(true) => text.lower_ascii() == "yes" or text.lower_ascii() == "y"
+    :yes_no(false) => text.lower_ascii() == "no" or text.lower_ascii() == "n"
+    :words(words) => if kind is :text { words == text } else { words.equals_no_case_ascii(text) }
+  }
+}
+
 // Returns none if the text isn't an answer of that kind.
 pub fn read_answer(kind: Kind, typed: Str) -> Answer? {
   claim if result is some(answer) { fits(answer, kind) }
+
+  // What's kept is what was typed, and all that fits is accepted.
+  claim if result is some(answer) { spells(unicode.trim(typed), answer, kind) }
+  claim every answer: Answer {
+    if fits(answer, kind) and spells(unicode.trim(typed), answer, kind) { result is not none }
+  }
 
   // Every number in range is accepted, as itself.
   claim if kind is :number(low, high) and unicode.trim(typed).to_int() is some(number) {
