@@ -14,19 +14,45 @@ pub data Results { household: Text, answers: Outcomes, members: List<MemberResul
 pub Outcome is Json { tag = :member("status") }
 pub Results is Json { is_saved = true }
 
+// Whether results hold these answers and nothing else, under this household's id.
+pub spec fn are_results_of(
+  results: Results,
+  household: Str,
+  script: Script,
+  given: Map<Slot, Answer>,
+) -> Bool {
+  results.household == household
+    and is_record_of(results.answers, script, given, none)
+    and results.members.size == size_on_record(script, given)
+    and every index, listed in results.members {
+      listed.member == index + 1 and is_record_of(listed.answers, script, given, index + 1)
+    }
+}
+
+spec fn size_on_record(script: Script, given: Map<Slot, Answer>) -> Int {
+  roster = script.roster else return 0
+  some(:number(size)) = given.get(Slot { question: roster.question, member: none }) else return 0
+  size
+}
+
 // Whether each question for this member, or for the household, is listed with the answer that was
-// given, or else as skipped.
+// given, or else as skipped, and nothing else is listed.
 spec fn is_record_of(
   listed: Outcomes,
   script: Script,
   given: Map<Slot, Answer>,
   member: Int?,
 ) -> Bool {
-  every id, question in script.questions {
+  (every id, question in script.questions {
     if question.is_per_member == (member is not none) {
       is_outcome_of(listed.get(question.name), given.get(Slot { question: id, member }))
     }
-  }
+  })
+    and every name, _ in listed {
+      any question in script.questions {
+        question.name == name and question.is_per_member == (member is not none)
+      }
+    }
 }
 
 spec fn is_outcome_of(outcome: Outcome?, answer: Answer?) -> Bool {
@@ -38,15 +64,7 @@ spec fn is_outcome_of(outcome: Outcome?, answer: Answer?) -> Bool {
 }
 
 pub fn of_interview(household: Str, script: Script, given: Map<Slot, Answer>) -> Results {
-  claim result.household == household and is_record_of(result.answers, script, given, none)
-  claim every index, listed in result.members {
-    listed.member == index + 1 and is_record_of(listed.answers, script, given, index + 1)
-  }
-
-  claim if script.roster is some(roster)
-      and given.get(Slot { question: roster.question, member: none }) is some(:number(size)) {
-    result.members.size == size
-  }
+  claim are_results_of(result, household, script, given)
 
   members = List.filled_by(member_count(script, given), index => {
     MemberResults { member: index + 1, answers: outcomes(script, given, index + 1) }
