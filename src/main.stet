@@ -23,6 +23,28 @@ claim before io.save_new(_, contents, _) {
   last results.of_interview returned finished and json.means(contents, finished)
 }
 
+// They're that interview's answers, and they're saved under the id that the command line gave.
+claim before Interview.new(_) { not Interview.new called }
+
+claim before io.save_new(_, _, _) {
+  last results.of_interview returned finished
+    and any Interview.next_turn(interview) returned :finished {
+      results.are_results_of(finished, finished.household, interview.script, interview.given)
+    }
+}
+
+claim before results.of_interview(household, _, _) {
+  any cli.read<Options>(_, _, _, _, _) returned options {
+    options.command is :run(_, run) and household == run.household
+  }
+}
+
+claim before io.save_new(path, _, _) {
+  any cli.read<Options>(_, _, _, _, _) returned options {
+    options.command is :run(_, run) and path == results_path(run)
+  }
+}
+
 // Checks household questionnaires, and conducts interviews.
 data Options { command: Command }
 
