@@ -31,10 +31,12 @@ pub type Logic {
 }
   claim @nodes.size >= 2
   claim every at in 2..@nodes.size { @nodes[at].at_most < at and @nodes[at].above < at }
+  claim every at in 2..@nodes.size { is_tidy(@nodes, @nodes[at]) }
   claim every node, at in @known_nodes { certain < at < @nodes.size and @nodes[at] == node }
   claim every key, at in @known_choices {
     max(max(key.0, key.1), max(key.2, at)) < @nodes.size
       and is_choice(@nodes, at, key.0, key.1, key.2)
+      and starts_no_sooner(@nodes, at, key.0, key.1, key.2)
   }
 
 spec fn passes(test: Test, values: Values) -> Bool {
@@ -60,6 +62,35 @@ spec fn is_choice(nodes: [Node], formula: Int, condition: Int, yes: Int, no: Int
         is_true(nodes, no, values)
       }
   }
+}
+
+// Whether a formula makes no test, or its first comes later in a diagram than this one.
+spec fn starts_after(nodes: [Node], formula: Int, test: Test) -> Bool {
+  if formula <= certain or formula >= nodes.size { return true }
+  first = nodes[formula].test
+  first.variable < test.variable or (first.variable == test.variable and first.limit > test.limit)
+}
+
+spec fn starts_no_sooner(nodes: [Node], formula: Int, condition: Int, yes: Int, no: Int) -> Bool {
+  every test: Test {
+    if starts_after(nodes, condition, test)
+        and starts_after(nodes, yes, test)
+        and starts_after(nodes, no, test) {
+      starts_after(nodes, formula, test)
+    }
+  }
+}
+
+// The last test of a variable that a diagram could make.
+spec fn last_test(variable: Variable) -> Test { Test { variable, limit: i128.max_value() } }
+
+// A node's test matters, and the tests below it can't contradict it. So each way down a diagram is
+// one that some values take.
+spec fn is_tidy(nodes: [Node], node: Node) -> Bool {
+  node.test.limit >= 0
+    and node.at_most != node.above
+    and starts_after(nodes, node.at_most, last_test(node.test.variable))
+    and starts_after(nodes, node.above, node.test)
 }
 
 // Every formula that was there before still means the same.
@@ -150,10 +181,12 @@ pub fn Logic.opposite(edit self, a: Formula) -> Formula {
 fn Logic.choose(edit self, condition: Formula, yes: Formula, no: Formula) -> Formula {
   max_depth 4096
   proved require condition < @nodes.size and yes < @nodes.size and no < @nodes.size
-  claim extends(@nodes, old @nodes)
+  claim extends(@nodes, old @nodes) and (old @nodes).is_prefix_of(@nodes)
   claim if succeeds {
     result < @nodes.size and is_choice(@nodes, result, condition, yes, no)
   }
+
+  claim if succeeds { starts_no_sooner(@nodes, result, condition, yes, no) }
 
   @spend_step()
   if condition == certain or yes == no { return yes }
@@ -212,8 +245,11 @@ fn implies(test: Test, other: Test) -> Bool {
 
 // Returns the formula that's `at_most` if the test passes, and `above` if it doesn't.
 fn Logic.branch(edit self, test: Test, at_most: Formula, above: Formula) -> Formula {
-  proved require at_most < @nodes.size and above < @nodes.size
-  claim extends(@nodes, old @nodes) and result < @nodes.size
+  proved require at_most < @nodes.size and above < @nodes.size and test.limit >= 0
+  proved require starts_after(@nodes, at_most, last_test(test.variable))
+  proved require starts_after(@nodes, above, test)
+  claim extends(@nodes, old @nodes) and (old @nodes).is_prefix_of(@nodes) and result < @nodes.size
+  claim result == above or (result > certain and @nodes[result].test == test)
   claim every values: Values {
     is_true(@nodes, result, values)
       == if passes(test, values) {
@@ -255,10 +291,27 @@ pub fn Logic.holds(self, formula: Formula, values: Values) -> Bool {
 
 // Returns values that make a formula true, each as low as the ones tested before it allow.
 pub fn Logic.example(self, formula: Formula) -> Values {
-  require formula != impossible
+  require formula != impossible and formula < @nodes.size
+
+  // There are such values for every formula but `impossible`, so no other one is always false.
+  claim is_true(@nodes, formula, result)
+  claim every _, value in result { value >= 0 }
 
   var values = Values(), at = formula
   while at > certain {
+    invariant at != impossible and at < @nodes.size
+    invariant every _, value in values { value >= 0 }
+    invariant every variable, value in values {
+      starts_after(@nodes, at, Test { variable, limit: value - 1 })
+    }
+
+    // Whatever is chosen for the rest of the way down, it leads here.
+    invariant every later: Values {
+      if completes(@nodes, at, values, later) {
+        is_true(@nodes, formula, later) == is_true(@nodes, at, later)
+      }
+    }
+
     node = @nodes[at]
     if node.at_most == impossible {
       values[node.test.variable] = node.test.limit + 1
@@ -269,4 +322,15 @@ pub fn Logic.example(self, formula: Formula) -> Values {
   }
 
   values
+}
+
+// Whether `later` only differs from `values` by raising variables that a formula may still test.
+spec fn completes(nodes: [Node], formula: Int, values: Values, later: Values) -> Bool {
+  every variable: Variable {
+    if formula <= certain or formula >= nodes.size or variable > nodes[formula].test.variable {
+      (later.get(variable) else 0) == (values.get(variable) else 0)
+    } else {
+      (later.get(variable) else 0) >= (values.get(variable) else 0)
+    }
+  }
 }
