@@ -1,4 +1,4 @@
-import ./model { Household, Sample }
+import ./model { Household, Sample, sample_count }
 import ./parser
 
 // Returns what the checker says about a script, which is empty if it passes.
@@ -287,7 +287,7 @@ fn question_in(message: Str) -> Int {
 }
 
 // Changes a household's answers to those in a path, which has lines such as "line 4: q3[1] = 2".
-fn household_on(shown: Str, take household: Household) -> Household {
+fn household_on(sample: Sample, shown: Str, take household: Household) -> Household {
   for line in shown.lines() {
     plain = line.replace("suppose", "").replace(",", "")
     [_, _, name, "=", value, ..] = plain.words().list() else continue
@@ -296,7 +296,9 @@ fn household_on(shown: Str, take household: Household) -> Household {
       question.to_int() else panic("no question"),
       (member else "0").to_int() else panic("no member"),
     )
-    household[key] = value.to_int() else panic("no value")
+    household[key] = sample.choices(key.0)
+        .first_where(answer => sample.spelled(key, answer) == value)
+      else panic("no such answer")
   }
 
   household
@@ -305,7 +307,7 @@ fn household_on(shown: Str, take household: Household) -> Household {
 test "the checker agrees with trying every household, and its paths are real" {
   set_time_limit(240s)
   var passed = 0, with_bad_reads = 0, with_unreachable = 0
-  for seed in 0..600 {
+  for seed in 0..sample_count {
     sample = Sample(seed)
     households = sample.households()
     var bad_reads = Set<(Int, Int)>(), unasked = Set.of(sample.questions())
@@ -326,7 +328,7 @@ test "the checker agrees with trying every household, and its paths are real" {
       read = (mistake.line - 1, question)
       refused_reads.add(read)
       if sample.is_exact or not mistake.message.contains("may be impossible") {
-        household = household_on(mistake.message, households[0])
+        household = household_on(sample, mistake.message, households[0])
         expect sample.visit(household).bad_reads.has(read)
       }
     }

@@ -1,5 +1,5 @@
 import ./checker
-import ./model { Key, Sample }
+import ./model { Key, Sample, sample_count }
 import ./parser
 
 fn start(source: Str) -> Interview { Interview(checker.check_script(parser.parse(source))) }
@@ -62,28 +62,45 @@ test "the largest numbers add up exactly" {
     == "n: ?\n18446744073709551614 -18446744073709551615"
 }
 
+const parts = `number -1|yes/no|one of| text | text "{q|say "{|answered(|== yes|!= no|== Green|`
+  + ` + | - |(-|count(|sum(| where |any(|all(|[2]|member | and | or |not |`
+  + ` next| stop|: goto|goto q|goto line`
+
+test "the random scripts that pass have every part of the language" {
+  var passing = ""
+  for seed in 0..sample_count {
+    source = Sample(seed).source()
+    parsed = parser.parse(source)
+    _ = checker.check_script(parsed) catch _ { continue }
+    passing.add(source)
+  }
+
+  for part in parts.split('|') { expect passing.count(part) >= 5 }
+}
+
 test "scripts that pass run as the model says, for any household" {
   set_time_limit(240s)
-  for seed in 0..600 {
+  for seed in 0..sample_count {
     sample = Sample(seed)
     parsed = parser.parse(sample.source())
     checked = checker.check_script(parsed) catch _ { continue }
     for household in sample.households() {
-      var interview = Interview(checked), asked = List<Key>(), said = List<Text>()
+      var interview = Interview(checked), asked = List<Key>(), shown = List<Text>()
       loop {
         match interview.next_turn() {
-          :ask(slot, _) => {
+          :ask(slot, prompt) => {
             key = (interview.script.questions[slot.question].line - 1, slot.member else 0)
             asked.push(key)
-            expect interview.answer("{household[key]}")
+            shown.push(prompt)
+            expect interview.answer(sample.spelled(key, household[key]))
           }
-          :say(text) => said.push(text)
+          :say(text) => shown.push(text)
           :finished => break
         }
       }
 
       expected = sample.visit(household)
-      expect asked == expected.asked and said == expected.said.map(number => "{number}")
+      expect asked == expected.asked and shown == expected.shown
     }
   }
 }

@@ -1,22 +1,34 @@
 // Small random scripts, and a slow, plain way to run them. This uses none of the program's code.
 import random { Rng }
 
+// The tests try the seeds below this.
+pub const sample_count = 1500
+
 // A question is known by the index of its line. Member 0 stands for the household.
 pub type Key = (Int, Int)
 
 // An answer to a question: the current member's, or else a numbered one's.
 data Name { question: Int, member: Int? }
 
+// The model numbers every answer: no and yes are 0 and 1, and an option is its position.
+type Kind = number(low: Int, high: Int) | yes_no | one_of | text
+
+const colors: List<Text> = ["red", "Green", "blue"]
+
 type Amount =
   | constant(Int)
   | named(Name)
   | member
   | count(Rule)
-  | sum(Amount, Rule)
+  | sum(Amount, Rule?)
+  | plus(Amount, Amount)
   | minus(Amount, Amount)
+  | negative(Amount)
 
 type Rule =
   | given(Name)
+  | is_yes(Name)
+  | picked(Name, option: Int, is_equal: Bool)
   | compare(Amount, Text, Amount)
   | negated(Rule)
   | both(Rule, Rule)
@@ -24,15 +36,17 @@ type Rule =
   | anyone(Rule)
   | everyone(Rule)
 
-type Line = ask | ask_size | say(Amount) | jump(Rule, target: Int) | begin | end
+// What a prompt or a `say` has in braces.
+type Quote = amount(Amount) | rule(Rule) | answer(Name)
 
-// Every question but the size takes a number from 1 to 3.
+type Exit = label(line: Int) | question(line: Int) | next | stop
+type Line = ask(Kind, List<Quote>) | say(List<Quote>) | jump(Rule?, Exit) | begin | end
+
 pub type Sample {
   lines: List<Line> = [],
-  // For each line, the number of the loop that it's inside, or 0.
+  // For each line, the index of the `begin` of the loop that it's inside, or 0.
   loops: List<Int> = [],
-  size_question: Int = 0,
-  least: Int,
+  size_question: Int? = none,
   most: Int,
   // Whether it only has conditions that the checker promises to follow exactly.
   pub is_exact: Bool,
@@ -40,80 +54,139 @@ pub type Sample {
 
 pub fn Sample.new(seed: Int) -> Sample {
   var rng = random.new(seed)
-  var sample = Sample { least: rng.below(2), most: 2 + rng.below(2), is_exact: rng.below(3) > 0 }
-
-  // In a shape, `.` is room for a jump or a say, and `s` asks the size.
-  shape =
-    ["q.q..s[.q..q.]..", "s.[q.]q.[..q.]..", "q.s.[q.q]..[..].q", "q..q..q..s..q."][rng.below(4)]
-  var room = List<Int>(), loop_number = 0
-  for index, mark in shape.bytes {
+  var sample = Sample { most: 2 + rng.below(2), is_exact: rng.below(3) > 0 }, loop_number = 0
+  for index, mark in random_shape(edit rng).bytes {
     sample.loops.push(loop_number)
-    match mark {
-      'q' => sample.lines.push(:ask)
-      's' => {
-        sample.size_question = index
-        sample.lines.push(:ask_size)
+    sample.lines.push(match mark {
+      'q' => :ask(random_kind(edit rng), [])
+      's' => :ask(:number(rng.below(2), sample.most), [])
+      '[' => :begin
+      ']' => :end
+      else => :say([])
+    })
+
+    if mark == 's' { sample.size_question = index }
+    if mark == '[' { loop_number = index }
+    if mark == ']' { loop_number = 0 }
+  }
+
+  for index in 0..sample.lines.size { sample.lines[index] = sample.filled_in(edit rng, index) }
+  sample
+}
+
+// In a shape, `q` is a question, `s` asks the size, `[` and `]` are a loop's ends, and `.` is room
+// for a jump or a say. There are few enough questions to try every household.
+fn random_shape(edit rng: Rng) -> Text {
+  if rng.below(2) == 0 {
+    return [
+      "q.q..s[.q..q.]..", "s.[q.]q.[..q.]..", "q.s.[q.q]..[..].q", "q..q..q..s..q.",
+    ][rng.below(4)]
+  }
+
+  var shape: Text = ["q", ".q", "s"][rng.below(3)], is_in_loop = false, asked = 1, asked_of_each = 0
+  for _ in 0..rng.between(4, 18) {
+    match rng.below(7) {
+      0 | 1 if is_in_loop and asked_of_each < 2 => {
+        shape.add("q")
+        asked_of_each += 1
       }
-      '[' => {
-        loop_number = index
-        sample.lines.push(:begin)
+      0 | 1 if not is_in_loop and asked < 3 => {
+        shape.add("q")
+        asked += 1
       }
-      ']' => {
-        loop_number = 0
-        sample.lines.push(:end)
+      2 | 3 if not shape.contains("s") => shape.add("s")
+      2 | 3 => {
+        shape.add(if is_in_loop { "]" } else { "[" })
+        is_in_loop = not is_in_loop
       }
-      else => {
-        room.push(index)
-        sample.lines.push(:say(:constant(0)))
-      }
+      else => shape.add(".")
     }
   }
 
-  for index in room {
-    if rng.below(3) > 0 { sample.lines[index] = sample.random_line(edit rng, index) }
-  }
+  if is_in_loop { shape + "]" } else { shape }
+}
 
-  sample
+fn random_kind(edit rng: Rng) -> Kind {
+  match rng.below(8) {
+    0 | 1 | 2 => :number(1, 3)
+    3 => :number(-1, 1)
+    4 | 5 => :yes_no
+    6 => :one_of
+    else => :text
+  }
 }
 
 type Spot { line: Int, has_member: Bool, may_aggregate: Bool }
 
-fn Sample.random_line(self, edit rng: Rng, line: Int) -> Line {
+// Gives a question its prompt, or makes use of the room for a jump or a say.
+fn Sample.filled_in(self, edit rng: Rng, line: Int) -> Line {
   spot = Spot {
     line,
     has_member: @loops[line] > 0,
-    may_aggregate: line > @size_question or rng.below(9) == 0,
+    may_aggregate: @size_question is some(size) and (line > size or rng.below(9) == 0),
   }
 
-  if rng.below(4) == 0 { return :say(@random_amount(edit rng, spot)) }
+  match @lines[line] {
+    :ask(kind, _) if line > 0 and rng.below(4) == 0 => :ask(kind, @random_quotes(edit rng, spot))
+    :say(_) if rng.below(3) > 0 => {
+      if rng.below(4) == 0 { return :say(@random_quotes(edit rng, spot)) }
+      rule: Rule? = if rng.below(15) == 0 { none } else { @random_rule(edit rng, spot, 2) }
+      :jump(rule, @random_exit(edit rng, line))
+    }
+    else => @lines[line]
+  }
+}
+
+fn Sample.random_exit(self, edit rng: Rng, line: Int) -> Exit {
+  if rng.below(8) == 0 { return :stop }
+  if @loops[line] > 0 and rng.below(4) == 0 { return :next }
   var target = rng.between(line + 1, min(line + 4, @lines.size))
   while target < @lines.size and @loops[target] > 0 and @loops[target] != @loops[line] {
     target += 1
   }
 
-  :jump(@random_rule(edit rng, spot, 2), target)
+  if @questions().has(target) and rng.below(2) == 0 { :question(target) } else { :label(target) }
+}
+
+fn Sample.random_quotes(self, edit rng: Rng, spot: Spot) -> List<Quote> {
+  List.filled_by(1 + rng.below(2), _ => match rng.below(4) {
+    0 => Quote.rule(@random_rule(edit rng, spot, 1))
+    1 => :amount(@random_amount(edit rng, spot))
+    else => :answer(@random_name(edit rng, spot))
+  })
 }
 
 // Mostly picks a question that comes earlier.
 fn Sample.random_name(self, edit rng: Rng, spot: Spot) -> Name {
-  last = if rng.below(12) == 0 { @lines.size } else { spot.line }
-  loop {
-    question = rng.below(last)
-    if @lines[question] is not :ask | :ask_size { continue }
-    is_numbered = @loops[question] > 0 and (not spot.has_member or rng.below(4) == 0)
-    return Name { question, member: if is_numbered { 1 + rng.below(@most) } else { none } }
-  }
+  earlier = @questions().filter(question => question < spot.line)
+  choices = if earlier.is_empty() or rng.below(12) == 0 { @questions() } else { earlier }
+  question = choices[rng.below(choices.size)]
+  is_numbered = @loops[question] > 0 and (not spot.has_member or rng.below(4) == 0)
+  Name { question, member: if is_numbered { 1 + rng.below(@most) } else { none } }
 }
 
 fn Sample.random_amount(self, edit rng: Rng, spot: Spot) -> Amount {
   inner = Spot { ..spot, has_member: true, may_aggregate: false }
-  match rng.below(9) {
+  match rng.below(12) {
     0 if spot.has_member => :member
     1 if spot.may_aggregate => :count(@random_rule(edit rng, inner, 1))
-    2 if spot.may_aggregate and not @is_exact =>
-      :sum(@random_amount(edit rng, inner), @random_rule(edit rng, inner, 1))
+    2 if spot.may_aggregate and not @is_exact => {
+      filter: Rule? = if rng.below(3) == 0 { none } else { @random_rule(edit rng, inner, 1) }
+      :sum(@random_amount(edit rng, inner), filter)
+    }
     3 | 4 if not @is_exact => :minus(@random_amount(edit rng, spot), @random_amount(edit rng, spot))
-    else => :named(@random_name(edit rng, spot))
+    5 if not @is_exact => :plus(@random_amount(edit rng, spot), @random_amount(edit rng, spot))
+    5 => :plus(@random_amount(edit rng, spot), :constant(1))
+    6 => :minus(:constant(3), @random_amount(edit rng, spot))
+    7 => :plus(:negative(@random_amount(edit rng, spot)), :constant(2))
+    else => {
+      for _ in 0..4 {
+        name = @random_name(edit rng, spot)
+        if @kind_of(name.question) is :number(_, _) { return :named(name) }
+      }
+
+      :constant(rng.below(4))
+    }
   }
 }
 
@@ -126,9 +199,30 @@ fn Sample.random_rule(self, edit rng: Rng, spot: Spot, depth: Int) -> Rule {
     7 => :either(@random_rule(edit rng, spot, depth - 1), @random_rule(edit rng, spot, depth - 1))
     8 if spot.may_aggregate => :anyone(@random_rule(edit rng, inner, depth - 1))
     9 if spot.may_aggregate => :everyone(@random_rule(edit rng, inner, depth - 1))
-    else => {
+    else => @random_test(edit rng, spot)
+  }
+}
+
+fn Sample.random_test(self, edit rng: Rng, spot: Spot) -> Rule {
+  name = @random_name(edit rng, spot)
+  match @kind_of(name.question) {
+    :yes_no if rng.below(2) == 0 => :is_yes(name)
+    :yes_no => :picked(name, rng.below(2), rng.below(2) == 0)
+    :one_of => :picked(name, rng.below(colors.size), rng.below(2) == 0)
+    :number(_, _) | :text => {
       symbol = ["<", "<=", "==", "!=", ">=", ">"][rng.below(6)]
-      :compare(@random_amount(edit rng, spot), symbol, :constant(rng.below(4)))
+      amount = @random_amount(edit rng, spot)
+      other = if not @is_exact and rng.below(4) == 0 {
+        @random_amount(edit rng, spot)
+      } else {
+        Amount.constant(rng.below(4))
+      }
+
+      if rng.below(4) == 0 {
+        :compare(other, symbol, amount)
+      } else {
+        :compare(amount, symbol, other)
+      }
     }
   }
 }
@@ -137,10 +231,10 @@ pub fn Sample.source(self) -> Text {
   var source = ""
   for index, line in @lines {
     statement: Text = match line {
-      :ask => "ask q{index} number 1..3 \"?\""
-      :ask_size => "ask q{index} members {@least}..{@most} \"?\""
-      :say(amount) => "say \"\{{amount.source()}}\""
-      :jump(rule, target) => "if {rule.source()} goto line{target}"
+      :ask(kind, quotes) => "ask q{index} {@type_source(index, kind)} {@text_source(quotes)}"
+      :say(quotes) => "say {@text_source(quotes)}"
+      :jump(none, exit) => exit.source()
+      :jump(some(rule), exit) => "if {@rule_source(rule)} {exit.source()}"
       :begin => "for each member"
       :end => "end"
     }
@@ -151,30 +245,65 @@ pub fn Sample.source(self) -> Text {
   source + "line{@lines.size}:\n"
 }
 
+fn Sample.type_source(self, question: Int, kind: Kind) -> Text {
+  match kind {
+    :number(low, high) if question == @size_question => "members {low}..{high}"
+    :number(low, high) => "number {low}..{high}"
+    :yes_no => "yes/no"
+    :one_of => "one of {colors.join(", ")}"
+    :text => "text"
+  }
+}
+
+fn Sample.text_source(self, quotes: [Quote]) -> Text {
+  pieces = quotes.map(quote => match quote {
+    :amount(amount) => @amount_source(amount)
+    :rule(rule) => @rule_source(rule)
+    :answer(name) => name.source()
+  })
+
+  "\"{pieces.map(piece => "\{{piece}}").join(", ")}?\""
+}
+
+fn Exit.source(self) -> Text {
+  match self {
+    :label(line) => "goto line{line}"
+    :question(line) => "goto q{line}"
+    :next => "next"
+    :stop => "stop"
+  }
+}
+
 fn Name.source(self) -> Text {
   if @member is some(member) { "q{@question}[{member}]" } else { "q{@question}" }
 }
 
-fn Amount.source(self) -> Text {
-  match self {
+fn Sample.amount_source(self, amount: Amount) -> Text {
+  match amount {
     :constant(number) => "{number}"
     :named(name) => name.source()
     :member => "member"
-    :count(rule) => "count({rule.source()})"
-    :sum(amount, rule) => "sum({amount.source()} where {rule.source()})"
-    :minus(a, b) => "({a.source()} - {b.source()})"
+    :count(rule) => "count({@rule_source(rule)})"
+    :sum(term, none) => "sum({@amount_source(term)})"
+    :sum(term, some(rule)) => "sum({@amount_source(term)} where {@rule_source(rule)})"
+    :plus(a, b) => "({@amount_source(a)} + {@amount_source(b)})"
+    :minus(a, b) => "({@amount_source(a)} - {@amount_source(b)})"
+    :negative(inner) => "(-{@amount_source(inner)})"
   }
 }
 
-fn Rule.source(self) -> Text {
-  match self {
+fn Sample.rule_source(self, rule: Rule) -> Text {
+  match rule {
     :given(name) => "answered({name.source()})"
-    :compare(a, symbol, b) => "{a.source()} {symbol} {b.source()}"
-    :negated(rule) => "not {rule.source()}"
-    :both(a, b) => "({a.source()} and {b.source()})"
-    :either(a, b) => "({a.source()} or {b.source()})"
-    :anyone(rule) => "any({rule.source()})"
-    :everyone(rule) => "all({rule.source()})"
+    :is_yes(name) => name.source()
+    :picked(name, option, is_equal) =>
+      "{name.source()} {if is_equal { "==" } else { "!=" }} {@spelled((name.question, 0), option)}"
+    :compare(a, symbol, b) => "{@amount_source(a)} {symbol} {@amount_source(b)}"
+    :negated(inner) => "not {@rule_source(inner)}"
+    :both(a, b) => "({@rule_source(a)} and {@rule_source(b)})"
+    :either(a, b) => "({@rule_source(a)} or {@rule_source(b)})"
+    :anyone(inner) => "any({@rule_source(inner)})"
+    :everyone(inner) => "all({@rule_source(inner)})"
   }
 }
 
@@ -182,19 +311,44 @@ fn Rule.source(self) -> Text {
 pub type Household = Map<Key, Int>
 
 pub fn Sample.questions(self) -> List<Int> {
-  List.filled_by(@lines.size, index => index).filter(index => @lines[index] is :ask | :ask_size)
+  List.filled_by(@lines.size, index => index).filter(index => @lines[index] is :ask(_, _))
+}
+
+fn Sample.kind_of(self, question: Int) -> Kind {
+  :ask(kind, _) = @lines[question] else panic("that line isn't a question")
+  kind
+}
+
+// Returns the answers that a question can have.
+pub fn Sample.choices(self, question: Int) -> List<Int> {
+  match @kind_of(question) {
+    :number(low, high) => List.filled_by(high - low + 1, offset => low + offset)
+    :yes_no => [0, 1]
+    :one_of => [0, 1, 2]
+    :text => [0]
+  }
+}
+
+// Returns an answer as it's typed and shown. No two texts are alike, so a mix-up shows.
+pub fn Sample.spelled(self, key: Key, answer: Int) -> Text {
+  match @kind_of(key.0) {
+    :number(_, _) => "{answer}"
+    :yes_no => ["no", "yes"][answer]
+    :one_of => colors[answer]
+    :text => "text {key.0} of {key.1}"
+  }
 }
 
 // The first one gives the lowest answer to everything.
 pub fn Sample.households(self) -> List<Household> {
   var households: List<Household> = [Household()]
   for question in @questions() {
-    (low, high) = if question == @size_question { (@least, @most) } else { (1, 3) }
+    choices = @choices(question)
     (first, last) = if @loops[question] > 0 { (1, @most) } else { (0, 0) }
     for member in first..=last {
-      households = households.flat_map(household => List.filled_by(high - low + 1, offset => {
+      households = households.flat_map(household => choices.map(answer => {
         var extended = copy household
-        extended[(question, member)] = low + offset
+        extended[(question, member)] = answer
         extended
       }))
     }
@@ -208,7 +362,8 @@ pub type Visit {
   household: read Household,
   line: Int = 0,
   pub asked: List<Key> = [],
-  pub said: List<Int> = [],
+  // The prompts, and what was said.
+  pub shown: List<Text> = [],
   // The index of a line, and the question that it read without an answer.
   pub bad_reads: List<(Int, Int)> = [],
 }
@@ -219,17 +374,23 @@ pub fn Sample.visit(self, household: Household) -> Visit {
   while visit.line < @lines.size {
     var next = visit.line + 1
     match @lines[visit.line] {
-      :ask | :ask_size =>
+      :ask(_, quotes) => {
+        visit.show(quotes, member)
         visit.asked.push((visit.line, if @loops[visit.line] > 0 { member } else { 0 }))
-      :say(amount) => visit.said.push(visit.amount(amount, member))
-      :jump(rule, target) => if visit.holds(rule, member) { next = target }
-      :begin => {
-        member = 1
-        if visit.size() == 0 {
-          while @lines[next - 1] is not :end { next += 1 }
+      }
+      :say(quotes) => visit.show(quotes, member)
+      :jump(condition, exit) => if condition is not some(rule) or visit.holds(rule, member) {
+        next = match exit {
+          :label(target) | :question(target) => target
+          :next => @end_after(visit.line)
+          :stop => @lines.size
         }
       }
-      :end => if member < household[(@size_question, 0)] {
+      :begin => {
+        member = 1
+        if visit.size() == 0 { next = @end_after(visit.line) + 1 }
+      }
+      :end => if member < household[@size_key()] {
         member += 1
         next = @loops[visit.line] + 1
       }
@@ -241,6 +402,25 @@ pub fn Sample.visit(self, household: Household) -> Visit {
   visit
 }
 
+fn Sample.end_after(self, line: Int) -> Int {
+  line + (@lines[line..].find_where(later => later is :end) else panic("every loop has an end"))
+}
+
+fn Sample.size_key(self) -> Key { (@size_question else panic("there are no members"), 0) }
+
+fn Visit.show(edit self, quotes: [Quote], member: Int) {
+  pieces = quotes.map(quote => match quote {
+    :amount(amount) => "{@amount(amount, member)}"
+    :rule(rule) => if @holds(rule, member) { "yes" } else { "no" }
+    :answer(name) => {
+      answer = @answer(@key(name, member))
+      @sample.spelled(@key(name, member), answer)
+    }
+  })
+
+  @shown.push("{pieces.join(", ")}?")
+}
+
 fn Visit.key(self, name: Name, member: Int) -> Key {
   (name.question, if @sample.loops[name.question] > 0 { name.member else member } else { 0 })
 }
@@ -250,7 +430,7 @@ fn Visit.answer(edit self, key: Key) -> Int {
   @household[key]
 }
 
-fn Visit.size(edit self) -> Int { @answer((@sample.size_question, 0)) }
+fn Visit.size(edit self) -> Int { @answer(@sample.size_key()) }
 
 fn Visit.amount(edit self, amount: Amount, member: Int) -> Int {
   match amount {
@@ -259,14 +439,16 @@ fn Visit.amount(edit self, amount: Amount, member: Int) -> Int {
     :member => member
     :count(rule) => @total(:constant(1), rule)
     :sum(term, rule) => @total(term, rule)
+    :plus(a, b) => @amount(a, member) + @amount(b, member)
     :minus(a, b) => @amount(a, member) - @amount(b, member)
+    :negative(inner) => -@amount(inner, member)
   }
 }
 
-fn Visit.total(edit self, term: Amount, rule: Rule) -> Int {
+fn Visit.total(edit self, term: Amount, filter: Rule?) -> Int {
   var total = 0
   for member in 1..=@size() {
-    if @holds(rule, member) { total += @amount(term, member) }
+    if filter is not some(rule) or @holds(rule, member) { total += @amount(term, member) }
   }
 
   total
@@ -275,6 +457,8 @@ fn Visit.total(edit self, term: Amount, rule: Rule) -> Int {
 fn Visit.holds(edit self, rule: Rule, member: Int) -> Bool {
   match rule {
     :given(name) => @asked.has(@key(name, member))
+    :is_yes(name) => @answer(@key(name, member)) == 1
+    :picked(name, option, is_equal) => (@answer(@key(name, member)) == option) == is_equal
     :compare(a, symbol, b) => {
       difference = @amount(a, member) - @amount(b, member)
       if symbol == "!=" { return difference != 0 }
