@@ -1,11 +1,21 @@
 // Works out expressions from the answers that have been given. Numbers are i128s, in which no sum
 // of a script's 64-bit numbers can overflow.
 import ./script { Answer, Comparison, Condition, Number, Piece, Script, Slot }
+import ./semantics { Scene }
 
 pub data Facts { script: read Script, given: read Map<Slot, Answer> }
 
+// Whether a scene has asked just the questions that have been answered here, with the same answers.
+pub spec fn is_scene_of(scene: Scene, script: Script, given: Map<Slot, Answer>) -> Bool {
+  identical(scene.script, script)
+    and (every slot: Slot { scene.asked.has(slot) == given.has(slot) })
+    and every slot, answer in given { scene.answer(slot) == answer }
+}
+
+spec fn Facts.describes(self, scene: Scene) -> Bool { is_scene_of(scene, @script, @given) }
+
 // `member` is whose turn it is, here and below.
-pub fn Facts.fill_in(self, pieces: [Piece], member: Int) -> Text {
+pub fn Facts.fill_in(self, pieces: [Piece], member: Int?) -> Text {
   var text = ""
   for piece in pieces {
     text.add(match piece {
@@ -19,7 +29,11 @@ pub fn Facts.fill_in(self, pieces: [Piece], member: Int) -> Text {
   text
 }
 
-pub fn Facts.holds(self, condition: Condition, member: Int) -> Bool {
+pub fn Facts.holds(self, condition: Condition, member: Int?) -> Bool {
+  claim every scene: Scene {
+    if @describes(scene) { result == scene.holds(condition, member) }
+  }
+
   match condition {
     :answered(reference) => @given.has(reference.slot(member))
     :answer_is(reference, answer) => @answer(reference.slot(member)) == answer
@@ -42,21 +56,47 @@ fn compare(left: i128, comparison: Comparison, right: i128) -> Bool {
   }
 }
 
-fn Facts.value(self, number: Number, member: Int) -> i128 {
+fn Facts.value(self, number: Number, member: Int?) -> i128 {
+  claim every scene: Scene {
+    if @describes(scene) { result == scene.value(number, member) }
+  }
+
   match number {
     :literal(literal) => literal
     :answer(reference) => @number_in(reference.slot(member))
-    :member => member
+    :member => member else panic("`member` is only parsed in a loop")
     :negate(inner) => -@value(inner, member)
-    :add(parts) => parts.sum(part => @value(part, member))
+    :add(parts) => {
+      var total = i128(0)
+      for index, part in parts {
+        invariant every scene: Scene {
+          if @describes(scene) {
+            total == parts[..index].sum(each => scene.value(each, member))
+          }
+        }
+
+        total += @value(part, member)
+      }
+
+      total
+    }
     :count(filter) => @total(:literal(1), filter)
     :sum(term, filter) => @total(term, filter)
   }
 }
 
 fn Facts.total(self, term: Number, filter: Condition) -> i128 {
+  claim every scene: Scene {
+    if @describes(scene) { result == scene.total(term, filter, scene.member_count()) }
+  }
+
   var total = i128(0)
-  for member in 1..=@member_count() {
+  for before in 0..@member_count() {
+    invariant every scene: Scene {
+      if @describes(scene) { total == scene.total(term, filter, before) }
+    }
+
+    member = before + 1
     if @holds(filter, member) { total += @value(term, member) }
   }
 

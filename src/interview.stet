@@ -12,8 +12,8 @@ pub type Interview {
   // A slot that isn't here once the interview has finished was skipped.
   pub readonly given: Map<Slot, Answer> = Map(),
   position: Size = 0,
-  // Whose turn it is. This only means something inside a loop.
-  member: Int = 0,
+  // Whose turn it is, inside a loop. It's 0 until the first member begins.
+  member: Int? = none,
 }
   // Each answer fits its question, and belongs to a member just if its question does.
   claim every slot, answer in @given {
@@ -40,17 +40,18 @@ pub fn Interview.next_turn(edit self) -> Turn {
       }
       :jump(jump) => {
         is_taken = jump.condition is not some(condition) or facts.holds(condition, @member)
+        if is_taken and jump.leaves_loop { @member = none }
         @position = if is_taken { jump.target } else { @position + 1 }
       }
       :begin_loop(end) => {
         @member = 0
         @position = end
       }
-      :end_loop(begin) => if @member < facts.member_count() {
-        @member += 1
-        @position = begin + 1
-      } else {
-        @position += 1
+      :end_loop(begin) => {
+        done = @member else panic("no jump enters a loop")
+        has_more = done < facts.member_count()
+        @member = if has_more { done + 1 } else { none }
+        @position = if has_more { begin + 1 } else { @position + 1 }
       }
     }
   }
@@ -61,7 +62,10 @@ pub fn Interview.next_turn(edit self) -> Turn {
 // Returns the slot that's waiting for an answer, if there is one.
 pub fn Interview.open_slot(self) -> Slot? {
   :ask(question, _) = (try @script.statements.get(@position)).action else return none
-  Slot { question, member: if @script.questions[question].is_per_member { @member } else { none } }
+  Slot {
+    question,
+    member: if @script.questions[question].is_per_member { @member else 0 } else { none },
+  }
 }
 
 // Answers the open question. Returns false, and changes nothing, if the answer doesn't fit.

@@ -1,5 +1,6 @@
 // A questionnaire, as the parser hands it on: its names are resolved and its types are checked.
 import json { Json }
+import ./semantics
 
 // Something wrong with a script, or with a file of answers.
 pub data Mistake { line: Int, message: Text }
@@ -39,6 +40,8 @@ pub data Slot { question: QuestionId, member: Int? }
 
 // Returns the slot that's meant while it's the turn of `member`.
 pub fn Reference.slot(self, member: Int?) -> Slot {
+  claim result == semantics.slot_named(self, member)
+
   owner: Int? = match @whose {
     :household => none
     :current => member else panic("a member's answer needs a number outside a loop")

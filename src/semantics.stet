@@ -1,0 +1,102 @@
+// What a script means, for claims to use. None of this runs. The checker and the runner are each
+// proved against it, so it must never call their code.
+import ./answers
+import ./script { Answer, Comparison, Condition, Kind, Number, QuestionId, Reference, Script, Slot }
+
+// What a household would answer to each question, whether or not it's asked.
+pub type Household = Map<Slot, Answer>
+
+// All that an expression can depend on, apart from whose turn it is.
+pub spec data Scene { script: Script, household: Household, asked: List<Slot> }
+
+pub spec fn kind_in(script: Script, slot: Slot) -> Kind {
+  script.questions.get(slot.question)?.kind else :text
+}
+
+// Where a household has no answer that fits, it's taken to give the first one that does.
+pub spec fn answer_in(script: Script, household: Household, slot: Slot) -> Answer {
+  kind = kind_in(script, slot)
+  if household.get(slot) is some(answer) and answers.fits(answer, kind) { return answer }
+  match kind {
+    :number(low, _) => :number(low)
+    :yes_no => :yes_no(false)
+    :one_of(options) => :words(options.first() else "?")
+    :text => :words("?")
+  }
+}
+
+pub spec fn Scene.answer(self, slot: Slot) -> Answer { answer_in(@script, @household, slot) }
+
+pub spec fn Scene.number_in(self, slot: Slot) -> Int {
+  if @answer(slot) is :number(number) { number } else { 0 }
+}
+
+pub spec fn Scene.member_count(self) -> Int {
+  roster = @script.roster else return 0
+  @number_in(Slot { question: roster.question, member: none })
+}
+
+// The test is only there because a proof's numbers have no limit, and a slot's do.
+pub spec fn slot_for(question: QuestionId, member: Int?) -> Slot {
+  if member is some(number) and Int.min_value() <= number <= Int.max_value() {
+    Slot { question, member: number }
+  } else {
+    Slot { question, member: none }
+  }
+}
+
+// The answer that a name stands for. `member` is whose turn it is, here and below.
+pub spec fn slot_named(reference: Reference, member: Int?) -> Slot {
+  match reference.whose {
+    :household => Slot { question: reference.question, member: none }
+    :current => slot_for(reference.question, member)
+    :numbered(number) => Slot { question: reference.question, member: number }
+  }
+}
+
+pub spec fn Scene.value(self, number: Number, member: Int?) -> Int {
+  match number {
+    :literal(literal) => literal
+    :answer(reference) => @number_in(slot_named(reference, member))
+    :member => member else 0
+    :negate(inner) => -@value(inner, member)
+    :add(parts) => parts.sum(part => @value(part, member))
+    :count(filter) => @count(filter, @member_count())
+    :sum(term, filter) => @total(term, filter, @member_count())
+  }
+}
+
+// How many of the members 1 to `last` pass a filter.
+pub spec fn Scene.count(self, filter: Condition, last: Int) -> Int {
+  if last <= 0 { return 0 }
+  @count(filter, last - 1) + if @holds(filter, last) { 1 } else { 0 }
+}
+
+// Adds up a term for those of the members 1 to `last` who pass a filter.
+pub spec fn Scene.total(self, term: Number, filter: Condition, last: Int) -> Int {
+  if last <= 0 { return 0 }
+  @total(term, filter, last - 1) + if @holds(filter, last) { @value(term, last) } else { 0 }
+}
+
+pub spec fn Scene.holds(self, condition: Condition, member: Int?) -> Bool {
+  match condition {
+    :answered(reference) => @asked.has(slot_named(reference, member))
+    :answer_is(reference, answer) => @answer(slot_named(reference, member)) == answer
+    :compare(left, comparison, right) =>
+      compares(@value(left, member), comparison, @value(right, member))
+    :opposite(inner) => not @holds(inner, member)
+    :all_of(parts) => every part in parts { @holds(part, member) }
+    :any_of(parts) => any part in parts { @holds(part, member) }
+  }
+}
+
+pub spec fn compares(left: Int, comparison: Comparison, right: Int) -> Bool {
+  if left < right { return comparison is :less | :at_most | :unequal }
+  if left > right { return comparison is :greater | :at_least | :unequal }
+  comparison is :equal | :at_most | :at_least
+}
+
+pub proof fn count_is_total(scene: Scene, filter: Condition, last: Int) {
+  about scene.count(filter, last)
+  claim scene.count(filter, last) == scene.total(:literal(1), filter, last)
+}
