@@ -66,7 +66,7 @@ fn Walk.visit_all(edit self) {
 // Passes on the paths that have arrived at a statement. A loop visits its own body, so no path is
 // left there when `visit_all` comes by.
 fn Walk.visit(edit self, position: Size, member: Int?) {
-  @meaning.logic.spend_step()
+  @meaning.formulas.spend_step()
   when = @take_arrivals(position)
   if when == impossible { return }
 
@@ -87,15 +87,15 @@ fn Walk.visit(edit self, position: Size, member: Int?) {
 }
 
 fn Walk.check_reads(edit self, position: Size, context: Context) {
-  inexact_before = @meaning.inexact_tests
+  inexact_before = @meaning.formulas.inexact_tests
   for read in reads.of_action(edit @meaning, @script.statements[position].action, context) {
     is_answered = @meaning.when_answered(read.slot)
-    is_missing = @meaning.in_turn(@meaning.logic.without(read.when, is_answered))
+    is_missing = @meaning.in_turn(@meaning.formulas.without(read.when, is_answered))
     if is_missing == impossible { continue }
 
     key = (position, read.slot.question)
     if not @unsafe_reads.has(key) {
-      is_supposed = @meaning.inexact_tests > inexact_before
+      is_supposed = @meaning.formulas.inexact_tests > inexact_before
       unsafe_read = UnsafeRead { line: @line, slot: read.slot, is_missing, is_supposed }
       message = path.explain(@meaning, @steps, unsafe_read)
       @unsafe_reads[key] = Mistake { line: @line, message }
@@ -108,12 +108,12 @@ fn Walk.check_reads(edit self, position: Size, context: Context) {
 }
 
 fn Walk.visit_jump(edit self, position: Size, jump: Jump, context: Context) {
-  inexact_before = @meaning.inexact_tests
+  inexact_before = @meaning.formulas.inexact_tests
   var is_met = certain
   if jump.condition is some(condition) { is_met = @meaning.formula(condition, context.member) }
-  jumps = @meaning.logic.both(context.when, is_met)
-  goes_on = @meaning.logic.without(context.when, is_met)
-  if @meaning.inexact_tests > inexact_before {
+  jumps = @meaning.formulas.both(context.when, is_met)
+  goes_on = @meaning.formulas.without(context.when, is_met)
+  if @meaning.formulas.inexact_tests > inexact_before {
     @note(jumps, :supposed(true))
     @note(goes_on, :supposed(false))
   }
@@ -128,11 +128,11 @@ fn Walk.visit_loop(edit self, begin: Size, end: Size, entered: Formula) {
   for member in 1..=@script.max_members() + 1 {
     @line = @script.statements[begin].line
     is_there = @meaning.has_member(member)
-    ends = @meaning.logic.without(still_looping, is_there)
+    ends = @meaning.formulas.without(still_looping, is_there)
     @note(ends, :loop_ends)
     @arrive(end + 1, ends)
 
-    goes_on = @meaning.logic.both(still_looping, is_there)
+    goes_on = @meaning.formulas.both(still_looping, is_there)
     if goes_on == impossible { return }
     @note(goes_on, :member_begins(member))
     @meaning.turn = goes_on
@@ -150,7 +150,7 @@ fn Walk.note(edit self, when: Formula, take event: Event) {
 }
 
 fn Walk.arrive(edit self, position: Size, when: Formula) {
-  @arrivals[position] = @meaning.logic.either(@arrivals[position], when)
+  @arrivals[position] = @meaning.formulas.either(@arrivals[position], when)
 }
 
 fn Walk.take_arrivals(edit self, position: Size) -> Formula {

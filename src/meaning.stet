@@ -1,41 +1,24 @@
-// Turns a script's conditions into formulas about its answers, which stand for all interviews at
-// once. No question is put to anyone twice, so each slot is one unknown that never changes.
-//
-// A test of one answer, or of one count, is followed exactly. Any other quantity, such as `a - b`
-// or a `sum`, gets a variable of its own, which is tied to its parts only by its range. That may
-// allow a path that can't happen, but never rules out one that can.
-import ./linear { Linear, Term, Unknown }
-import ./logic { Formula, Logic, Values, Variable, certain, impossible }
-import ./script { Answer, Comparison, Condition, Kind, Number, Script, Slot, member_limit }
-
-// What an unknown stands for. A count or a sum has, for each member, when that member is included.
-type Source = answer(Slot) | count(List<Formula>) | sum(List<Addend>)
-
-data Addend { when: Formula, value: Linear }
-data Range { low: i128, high: i128 }
-data Origin { source: Source, range: Range }
+// Turns a script's conditions into formulas about its answers.
+import ./formulas { Addend, Formulas }
+import ./linear { Linear }
+import ./logic { Formula, certain, impossible }
+import ./script { Condition, Number, Script, Slot }
 
 // A slot has been answered when both formulas are true.
 data Answered { turn: Formula, within_turn: Formula }
 
 pub type Meaning {
   pub readonly script: read Script,
-  pub logic: Logic,
+  pub formulas: Formulas,
   // When the member's turn that's being checked happens, or `certain` outside a loop. Formulas only
   // have to be right while this is true, which keeps all that led up to the turn out of them.
   pub turn: Formula = certain,
   // When each slot has been answered, as far as the checker has got through the script.
   answered: Map<Slot, Answered> = Map(),
-  origins: List<Origin> = [],
-  unknowns: Map<Source, Unknown> = Map(),
-  // A variable is how far a quantity is above the bottom of its range.
-  variables: Map<List<Term>, Variable> = Map(),
-  // How many tests so far weren't followed exactly.
-  pub readonly inexact_tests: Int = 0,
 }
 
 pub fn Meaning.new(script: Script, max_steps: Size) -> Meaning {
-  Meaning { script, logic: Logic(max_steps) }
+  Meaning { script, formulas: Formulas(script, max_steps) }
 }
 
 pub fn Meaning.note_answered(edit self, slot: Slot, when: Formula) {
@@ -48,43 +31,42 @@ pub fn Meaning.note_answered(edit self, slot: Slot, when: Formula) {
 
 pub fn Meaning.when_answered(edit self, slot: Slot) -> Formula {
   answered = @answered.get(slot) else return impossible
-  if @logic.without(@turn, answered.turn) == impossible { return answered.within_turn }
-  @logic.both(answered.turn, answered.within_turn)
+  if @formulas.without(@turn, answered.turn) == impossible { return answered.within_turn }
+  @formulas.both(answered.turn, answered.within_turn)
 }
 
 // Returns when the current turn happens and a formula is true in it.
-pub fn Meaning.in_turn(edit self, when: Formula) -> Formula { @logic.both(@turn, when) }
+pub fn Meaning.in_turn(edit self, when: Formula) -> Formula { @formulas.both(@turn, when) }
 
 // Returns when the household has at least this many members.
 pub fn Meaning.has_member(edit self, member: Int) -> Formula {
-  size = @answer_value(@script.roster_slot())
-  @at_most(size.negated(), -member)
+  size = @formulas.number_in(@script.roster_slot())
+  @formulas.at_most(size.negated(), -member)
 }
 
 // Returns when a condition is true. `member` is whose turn it is, if anyone's.
 pub fn Meaning.formula(edit self, condition: Condition, member: Int?) -> Formula {
-  @logic.spend_step()
+  @formulas.spend_step()
   match condition {
     :answered(reference) => @when_answered(reference.slot(member))
-    :answer_is(reference, answer) => {
-      code = code_of(answer, @script.questions[reference.question].kind)
-      value = @answer_value(reference.slot(member))
-      @compare(value, :equal, Linear { constant: code })
-    }
+    :answer_is(reference, answer) => @formulas.answer_is(reference.slot(member), answer)
     :compare(left, comparison, right) => {
       left_value = @value(left, member)
       right_value = @value(right, member)
-      @compare(left_value, comparison, right_value)
+      @formulas.compare(left_value, comparison, right_value)
     }
-    :opposite(inner) => @logic.opposite(@formula(inner, member))
+    :opposite(inner) => @formulas.opposite(@formula(inner, member))
     :all_of(parts) => {
       var all = certain
-      for part in parts { all = @logic.both(all, @formula(part, member)) }
+      for part in parts { all = @formulas.both(all, @formula(part, member)) }
       all
     }
     :any_of(parts) => {
       var some_part = impossible
-      for part in parts { some_part = @logic.either(some_part, @formula(part, member)) }
+      for part in parts {
+        some_part = @formulas.either(some_part, @formula(part, member))
+      }
+
       some_part
     }
   }
@@ -92,161 +74,27 @@ pub fn Meaning.formula(edit self, condition: Condition, member: Int?) -> Formula
 
 // Returns when a member is there and passes a filter.
 fn Meaning.includes(edit self, member: Int, filter: Condition) -> Formula {
-  @logic.both(@has_member(member), @formula(filter, member))
+  @formulas.both(@has_member(member), @formula(filter, member))
 }
 
 fn Meaning.value(edit self, number: Number, member: Int?) -> Linear {
-  @logic.spend_step()
+  @formulas.spend_step()
   match number {
     :literal(constant) => Linear { constant }
-    :answer(reference) => @answer_value(reference.slot(member))
+    :answer(reference) => @formulas.number_in(reference.slot(member))
     :member => Linear { constant: member else panic("`member` is only parsed in a loop") }
     :negate(inner) => @value(inner, member).negated()
     :add(parts) => linear.total(parts.map(part => @value(part, member)))
     :count(condition) => {
       included = List.filled_by(@script.max_members(), index => @includes(index + 1, condition))
-      @unknown(:count(included))
+      @formulas.count(included)
     }
     :sum(term, filter) => {
       addends = List.filled_by(@script.max_members(), index => {
         Addend { when: @includes(index + 1, filter), value: @value(term, index + 1) }
       })
 
-      @unknown(:sum(addends))
+      @formulas.sum(addends)
     }
   }
-}
-
-fn Meaning.answer_value(edit self, slot: Slot) -> Linear { @unknown(:answer(slot)) }
-
-fn Meaning.unknown(edit self, take source: Source) -> Linear {
-  if @unknowns.get(source) is some(known) { return linear.of_unknown(known) }
-  unknown = @origins.size
-  @unknowns[source] = unknown
-  @origins.push(Origin { range: @range_of_source(source), source })
-  linear.of_unknown(unknown)
-}
-
-// Answers that aren't numbers are numbered from 0.
-fn code_of(answer: Answer, kind: Kind) -> Int {
-  match answer {
-    :number(number) => number
-    :yes_no(is_yes) => if is_yes { 1 } else { 0 }
-    :words(option) => {
-      :one_of(options) = kind else panic("a text is never compared")
-      options.find(option) else panic("the parser only accepts listed options")
-    }
-  }
-}
-
-// Returns a slot's answer for some values of the variables, or none if nothing has tested it.
-pub fn Meaning.answer_in(self, values: Values, slot: Slot) -> Answer? {
-  unknown = try @unknowns.get(Source.answer(slot))
-  variable = try @variables.get(linear.of_unknown(unknown).terms)
-  code = Int(@origins[unknown].range.low + logic.value_of(values, variable))
-  match @script.questions[slot.question].kind {
-    :number(_, _) => :number(code)
-    :yes_no => :yes_no(code == 1)
-    :one_of(options) => :words(options[code])
-    :text => panic("a text is never compared")
-  }
-}
-
-fn Meaning.range_of_source(self, source: Source) -> Range {
-  match source {
-    :answer(slot) => match @script.questions[slot.question].kind {
-      :number(low, high) => Range { low, high }
-      :yes_no => Range { low: 0, high: 1 }
-      :one_of(options) => Range { low: 0, high: options.size - 1 }
-      :text => panic("a text is never compared")
-    }
-    :count(included) => Range {
-      low: included.count(when => when == certain),
-      high: included.count(when => when != impossible),
-    }
-    :sum(addends) => {
-      var range = Range { low: 0, high: 0 }
-      for addend in addends {
-        if addend.when == impossible { continue }
-        part = @range_of(addend.value)
-        range.low += if addend.when == certain { part.low } else { min(part.low, 0) }
-        range.high += if addend.when == certain { part.high } else { max(part.high, 0) }
-      }
-
-      range
-    }
-  }
-}
-
-fn Meaning.range_of(self, value: Linear) -> Range {
-  var range = Range { low: value.constant, high: value.constant }
-  for term in value.terms {
-    part = @origins[term.unknown].range
-    range.low += min(part.low * term.factor, part.high * term.factor)
-    range.high += max(part.low * term.factor, part.high * term.factor)
-  }
-
-  range
-}
-
-fn Meaning.compare(edit self, left: Linear, comparison: Comparison, right: Linear) -> Formula {
-  difference = linear.total([left, right.negated()])
-  match comparison {
-    :less => @at_most(difference, -1)
-    :at_most => @at_most(difference, 0)
-    :greater => @at_most(difference.negated(), -1)
-    :at_least => @at_most(difference.negated(), 0)
-    :equal => @logic.without(@at_most(difference, 0), @at_most(difference, -1))
-    :unequal => @logic.either(@at_most(difference, -1), @at_most(difference.negated(), -1))
-  }
-}
-
-fn Meaning.at_most(edit self, value: Linear, limit: i128) -> Formula {
-  bound = value.at_most(limit)
-  formula = @quantity_at_most(bound.terms, bound.limit)
-  if bound.is_above { @logic.opposite(formula) } else { formula }
-}
-
-fn Meaning.quantity_at_most(edit self, terms: List<Term>, limit: i128) -> Formula {
-  range = @range_of(Linear { terms })
-  if limit < range.low { return impossible }
-  if limit >= range.high { return certain }
-  if terms is [only] and @origins[only.unknown].source is :count(included) {
-    return count_at_most(edit @logic, included, Int(limit))
-  }
-
-  if terms.size > 1 or @slot_of(terms[0].unknown) is none { @inexact_tests += 1 }
-  @logic.at_most(@variable(terms), limit - range.low)
-}
-
-// Returns when at most `limit` of the formulas are true.
-fn count_at_most(edit logic: Logic, formulas: [Formula], limit: Int) -> Formula {
-  // `more_than[n]` is when more than n of the formulas so far are true.
-  var more_than = List.filled(limit + 1, impossible)
-  for formula in formulas {
-    for n in reverse 0..=limit {
-      tips_over = if n == 0 { formula } else { logic.both(formula, more_than[n - 1]) }
-      more_than[n] = logic.either(more_than[n], tips_over)
-    }
-  }
-
-  logic.opposite(more_than[limit])
-}
-
-// The order of the variables decides how large the diagrams get. They test the household first,
-// then its size, and then one member at a time. Within each, the newest variable comes first, so
-// that a formula can be extended without being rebuilt.
-fn Meaning.variable(edit self, terms: List<Term>) -> Variable {
-  if @variables.get(terms) is some(known) { return known }
-  slots = terms.filter_map(term => @slot_of(term.unknown))
-  is_size = terms.size == 1 and slots.any(slot => @script.is_roster(slot.question))
-  household_tier = if is_size { member_limit + 1 } else { member_limit + 2 }
-  tier = slots.filter_map(slot => slot.member).max() else household_tier
-  variable = (tier << 32) + @variables.size
-  @variables[terms] = variable
-  variable
-}
-
-fn Meaning.slot_of(self, unknown: Unknown) -> Slot? {
-  if @origins[unknown].source is :answer(slot) { slot } else { none }
 }

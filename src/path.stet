@@ -22,11 +22,12 @@ const caution = "The checker doesn't relate a sum, or a test of several answers,
 
 // `steps` has all that can happen before the read, in order.
 pub fn explain(meaning: Meaning, steps: [Step], read: UnsafeRead) -> Text {
-  values = meaning.logic.example(read.is_missing)
+  values = meaning.formulas.logic.example(read.is_missing)
   name = meaning.script.questions[read.slot.question].name
   var text = "`{name}` may have no answer here, as on this path:", is_supposed = read.is_supposed
   for step in steps {
-    if not (meaning.logic.holds(step.turn, values) and meaning.logic.holds(step.when, values)) {
+    if not (meaning.formulas.logic.holds(step.turn, values)
+        and meaning.formulas.logic.holds(step.when, values)) {
       continue
     }
 
@@ -48,11 +49,11 @@ pub fn explain(meaning: Meaning, steps: [Step], read: UnsafeRead) -> Text {
 fn describe(meaning: Meaning, event: Event, values: Values) -> Text? {
   match event {
     :asked(slot) => {
-      answer = try meaning.answer_in(values, slot)
+      answer = try meaning.formulas.answer_in(values, slot)
       "{meaning.script.name_of(slot)} = {answer.text()}"
     }
     :read_unasked(slot) => {
-      answer = try meaning.answer_in(values, slot)
+      answer = try meaning.formulas.answer_in(values, slot)
       "suppose {meaning.script.name_of(slot)} = {answer.text()}, though it wasn't asked"
     }
     :member_begins(member) => "member {member} begins"

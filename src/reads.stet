@@ -54,9 +54,9 @@ fn of_parts(
     if index > 0 {
       previous = meaning.formula(parts[index - 1], context.member)
       when = if goes_on_if {
-        meaning.logic.both(when, previous)
+        meaning.formulas.both(when, previous)
       } else {
-        meaning.logic.without(when, previous)
+        meaning.formulas.without(when, previous)
       }
     }
 
@@ -67,7 +67,7 @@ fn of_parts(
 }
 
 fn of_number(edit meaning: Meaning, number: Number, context: Context) -> List<Read> {
-  meaning.logic.spend_step()
+  meaning.formulas.spend_step()
   match number {
     :literal(_) | :member => []
     :answer(reference) => [Read { slot: reference.slot(context.member), when: context.when }]
@@ -88,10 +88,10 @@ fn of_aggregate(
 ) -> List<Read> {
   var reads: List<Read> = [Read { slot: meaning.script.roster_slot(), when }]
   for member in 1..=meaning.script.max_members() {
-    is_tested = meaning.logic.both(when, meaning.has_member(member))
+    is_tested = meaning.formulas.both(when, meaning.has_member(member))
     reads += of_condition(edit meaning, filter, Context { when: is_tested, member })
     if term is :literal(_) { continue }
-    is_added = meaning.logic.both(is_tested, meaning.formula(filter, member))
+    is_added = meaning.formulas.both(is_tested, meaning.formula(filter, member))
     reads += of_number(edit meaning, term, Context { when: is_added, member })
   }
 
