@@ -55,7 +55,7 @@ pub fn parse(source: Str) -> Script {
     }
 
     tokens.expect_end()
-    statements.push(Statement { line: tokens.line, action })
+    statements.push(Statement { line: tokens.line, action, in_loop: draft.in_loop })
   }
 
   Script {

@@ -95,7 +95,8 @@ pub type Action =
   | begin_loop(end: Size)
   | end_loop(begin: Size)
 
-pub data Statement { line: Int, action: Action }
+// `in_loop` is the position of the loop that it's inside. A loop's end counts as inside.
+pub data Statement { line: Int, action: Action, in_loop: Size? }
 
 // The question that says how many members there are, and the most that it allows.
 pub data Roster { question: QuestionId, max_members: Int }
@@ -106,7 +107,59 @@ pub data Script {
   question_ids: Map<Text, QuestionId>,
   statements: List<Statement>,
   roster: Roster?,
-} where every id, question in questions { question_ids.get(question.name) == id }
+}
+  where (every id, question in questions { question_ids.get(question.name) == id })
+    and (every question in questions { has_answers(question.kind) })
+    and is_good_roster(roster, questions)
+    and loop_at(statements, 0) is none
+    and every position in 0..statements.size { is_in_place(statements, questions, position) }
+
+// The proofs of the checker and the runner rest on the rules above. The parser isn't proved to keep
+// them, so they're checked for each script.
+fn has_answers(kind: Kind) -> Bool {
+  match kind {
+    :number(low, high) => low <= high
+    :one_of(options) => not options.is_empty()
+    :yes_no | :text => true
+  }
+}
+
+fn is_good_roster(roster: Roster?, questions: [Question]) -> Bool {
+  some(Roster { question, max_members }) = roster else return true
+  questions.get(question) is some(asked)
+    and asked.kind is :number(low, high)
+    and 0 <= low
+    and high == max_members
+}
+
+pub fn loop_at(statements: [Statement], position: Int) -> Size? {
+  (try statements.get(position)).in_loop
+}
+
+// Whether a statement agrees with the loops around it.
+fn is_in_place(statements: [Statement], questions: [Question], position: Int) -> Bool {
+  statement = statements.get(position) else return false
+  here = statement.in_loop
+  if here is some(begin) {
+    some(:begin_loop(end)) = statements.get(begin)?.action else return false
+    if not begin < position <= end { return false }
+  }
+
+  after = loop_at(statements, position + 1)
+  match statement.action {
+    :ask(question, _) =>
+      after == here and questions.get(question)?.is_per_member == (here is not none)
+    :say(_) => after == here
+    :jump(jump) => after == here
+      and position < jump.target <= statements.size
+      and loop_at(statements, jump.target) == if jump.leaves_loop { none } else { here }
+    :begin_loop(end) => here is none
+      and position < end
+      and statements.get(end)?.action is some(:end_loop(_))
+      and every inner in position + 1..end + 1 { loop_at(statements, inner) == position }
+    :end_loop(begin) => here == begin and after is none
+  }
+}
 
 pub fn Script.max_members(self) -> Int { @roster?.max_members else 0 }
 
