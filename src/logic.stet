@@ -14,6 +14,9 @@ pub type Variable = Size
 // A value for each variable. One that's left out is 0.
 pub type Values = Map<Variable, i128>
 
+// The same for proofs, in which a map can be any size.
+pub type AnyValues = SpecMap<Variable, i128>
+
 pub fn value_of(values: Values, variable: Variable) -> i128 { values.get(variable) else 0 }
 
 data Test { variable: Variable, limit: i128 }
@@ -28,10 +31,12 @@ pub type Logic {
   known_nodes: Map<Node, Formula> = Map(),
   known_choices: Map<(Formula, Formula, Formula), Formula> = Map(),
   steps_left: Size,
+  pub readonly tested: ProofOnly<List<Variable>> = proof_only([]),
 }
   claim @nodes.size >= 2
   claim every at in 2..@nodes.size { @nodes[at].at_most < at and @nodes[at].above < at }
   claim every at in 2..@nodes.size { is_tidy(@nodes, @nodes[at]) }
+  claim every at in 2..@nodes.size { @tested.has(@nodes[at].test.variable) }
   claim every node, at in @known_nodes { certain < at < @nodes.size and @nodes[at] == node }
   claim every key, at in @known_choices {
     max(max(key.0, key.1), max(key.2, at)) < @nodes.size
@@ -39,12 +44,12 @@ pub type Logic {
       and starts_no_sooner(@nodes, at, key.0, key.1, key.2)
   }
 
-spec fn passes(test: Test, values: Values) -> Bool {
+spec fn passes(test: Test, values: AnyValues) -> Bool {
   (values.get(test.variable) else 0) <= test.limit
 }
 
 // What a formula means.
-spec fn is_true(nodes: [Node], formula: Int, values: Values) -> Bool {
+spec fn is_true(nodes: [Node], formula: Int, values: AnyValues) -> Bool {
   decreases max(formula, 0)
 
   if formula <= certain or formula >= nodes.size { return formula == certain }
@@ -54,7 +59,7 @@ spec fn is_true(nodes: [Node], formula: Int, values: Values) -> Bool {
 }
 
 spec fn is_choice(nodes: [Node], formula: Int, condition: Int, yes: Int, no: Int) -> Bool {
-  every values: Values {
+  every values: AnyValues {
     is_true(nodes, formula, values)
       == if is_true(nodes, condition, values) {
         is_true(nodes, yes, values)
@@ -96,11 +101,69 @@ spec fn is_tidy(nodes: [Node], node: Node) -> Bool {
 // Every formula that was there before still means the same.
 spec fn extends(nodes: [Node], before: [Node]) -> Bool {
   nodes.size >= before.size and every formula in 0..before.size {
-    every values: Values {
+    every values: AnyValues {
       is_true(nodes, formula, values) == is_true(before, formula, values)
     }
   }
 }
+
+// Values, with the truth of each formula under them. It may already list formulas that are yet to
+// be built, so what it says of one doesn't change as the Logic grows.
+pub spec data Valuation { values: AnyValues, truths: List<Bool> }
+
+pub spec fn Valuation.says(self, formula: Int) -> Bool {
+  formula == certain or (formula > certain and @truths.get(formula) == true)
+}
+
+// Whether a valuation is right about the formulas so far.
+pub spec fn Logic.allows(self, valuation: Valuation) -> Bool { agrees(@nodes, valuation) }
+
+spec fn agrees(nodes: [Node], valuation: Valuation) -> Bool {
+  opaque
+  every formula in 0..nodes.size {
+    valuation.says(formula) == is_true(nodes, formula, valuation.values)
+  }
+}
+
+pub spec fn Logic.size(self) -> Int { @nodes.size }
+
+pub spec fn Logic.follows(self, before: Logic) -> Bool { extends(@nodes, before.nodes) }
+
+pub spec fn Logic.valuation(self, values: AnyValues) -> Valuation {
+  opaque
+
+  claim @allows(result) and identical(result.values, values)
+
+  truths = range_list(0, @nodes.size).map(formula => is_true(@nodes, formula, values))
+  Valuation { values, truths }
+}
+
+pub proof fn old_formulas_keep_their_truth(before: Logic, after: Logic, valuation: Valuation) {
+  require after.follows(before) and before.allows(valuation)
+  claim every formula in 0..before.size() {
+    after.valuation(valuation.values).says(formula) == valuation.says(formula)
+  }
+}
+
+pub proof fn untested_variable_is_free(
+  logic: Logic,
+  valuation: Valuation,
+  variable: Variable,
+  value: i128,
+) {
+  require logic.allows(valuation) and not logic.tested.has(variable)
+  claim logic.allows(Valuation {
+    ..valuation,
+    values: valuation.values.with_entry(variable, value),
+  })
+
+  prove every formula in 0..logic.nodes.size {
+    is_true(logic.nodes, formula, valuation.values.with_entry(variable, value))
+      == is_true(logic.nodes, formula, valuation.values)
+  }
+}
+
+pub fn Logic.has(self, formula: Formula) -> Bool { formula < @nodes.size }
 
 pub fn Logic.new(max_steps: Size) -> Logic {
   unused = Node { test: Test { variable: 0, limit: 0 }, at_most: impossible, above: impossible }
@@ -117,13 +180,15 @@ pub fn Logic.spend_step(edit self) {
 
 pub fn Logic.at_most(edit self, variable: Variable, limit: i128) -> Formula {
   claim extends(@nodes, old @nodes) and result < @nodes.size
-  claim every values: Values {
-    if value_of(values, variable) >= 0 {
-      is_true(@nodes, result, values) == (value_of(values, variable) <= limit)
-    }
+  claim every values: AnyValues {
+    value = values.get(variable) else 0
+    if value >= 0 { is_true(@nodes, result, values) == (value <= limit) }
   }
 
+  claim every other in @tested { other == variable or (old @tested).has(other) }
+
   if limit < 0 { return impossible }
+  @tested = proof_only(@tested + [variable])
   @branch(Test { variable, limit }, certain, impossible)
 }
 
@@ -131,7 +196,7 @@ pub fn Logic.both(edit self, a: Formula, b: Formula) -> Formula {
   require a < @nodes.size and b < @nodes.size
   claim extends(@nodes, old @nodes)
   claim if succeeds {
-    result < @nodes.size and every values: Values {
+    result < @nodes.size and every values: AnyValues {
       is_true(@nodes, result, values) == (is_true(@nodes, a, values) and is_true(@nodes, b, values))
     }
   }
@@ -143,7 +208,7 @@ pub fn Logic.either(edit self, a: Formula, b: Formula) -> Formula {
   require a < @nodes.size and b < @nodes.size
   claim extends(@nodes, old @nodes)
   claim if succeeds {
-    result < @nodes.size and every values: Values {
+    result < @nodes.size and every values: AnyValues {
       is_true(@nodes, result, values) == (is_true(@nodes, a, values) or is_true(@nodes, b, values))
     }
   }
@@ -156,7 +221,7 @@ pub fn Logic.without(edit self, a: Formula, b: Formula) -> Formula {
   require a < @nodes.size and b < @nodes.size
   claim extends(@nodes, old @nodes)
   claim if succeeds {
-    result < @nodes.size and every values: Values {
+    result < @nodes.size and every values: AnyValues {
       is_true(@nodes, result, values)
         == (is_true(@nodes, a, values) and not is_true(@nodes, b, values))
     }
@@ -169,7 +234,7 @@ pub fn Logic.opposite(edit self, a: Formula) -> Formula {
   require a < @nodes.size
   claim extends(@nodes, old @nodes)
   claim if succeeds {
-    result < @nodes.size and every values: Values {
+    result < @nodes.size and every values: AnyValues {
       is_true(@nodes, result, values) == not is_true(@nodes, a, values)
     }
   }
@@ -223,7 +288,7 @@ fn Logic.earlier_test(self, test: Test, formula: Formula) -> Test {
 fn Logic.split(self, formula: Formula, test: Test) -> (Formula, Formula) {
   proved require formula < @nodes.size
   claim result.0 <= formula and result.1 <= formula
-  claim every values: Values {
+  claim every values: AnyValues {
     is_true(@nodes, formula, values)
       == if passes(test, values) {
         is_true(@nodes, result.0, values)
@@ -247,10 +312,10 @@ fn implies(test: Test, other: Test) -> Bool {
 fn Logic.branch(edit self, test: Test, at_most: Formula, above: Formula) -> Formula {
   proved require at_most < @nodes.size and above < @nodes.size and test.limit >= 0
   proved require starts_after(@nodes, at_most, last_test(test.variable))
-  proved require starts_after(@nodes, above, test)
+  proved require starts_after(@nodes, above, test) and @tested.has(test.variable)
   claim extends(@nodes, old @nodes) and (old @nodes).is_prefix_of(@nodes) and result < @nodes.size
   claim result == above or (result > certain and @nodes[result].test == test)
-  claim every values: Values {
+  claim every values: AnyValues {
     is_true(@nodes, result, values)
       == if passes(test, values) {
         is_true(@nodes, at_most, values)
@@ -272,11 +337,12 @@ fn Logic.branch(edit self, test: Test, at_most: Formula, above: Formula) -> Form
 
 pub fn Logic.holds(self, formula: Formula, values: Values) -> Bool {
   require formula < @nodes.size
-  claim result == is_true(@nodes, formula, values)
+  claim result == is_true(@nodes, formula, SpecMap.of(values))
 
   var at = formula
   while at > certain {
-    invariant at < @nodes.size and is_true(@nodes, at, values) == is_true(@nodes, formula, values)
+    invariant at < @nodes.size
+      and is_true(@nodes, at, SpecMap.of(values)) == is_true(@nodes, formula, SpecMap.of(values))
 
     node = @nodes[at]
     at = if value_of(values, node.test.variable) <= node.test.limit {
@@ -294,7 +360,7 @@ pub fn Logic.example(self, formula: Formula) -> Values {
   require formula != impossible and formula < @nodes.size
 
   // There are such values for every formula but `impossible`, so no other one is always false.
-  claim is_true(@nodes, formula, result)
+  claim is_true(@nodes, formula, SpecMap.of(result))
   claim every _, value in result { value >= 0 }
 
   var values = Values(), at = formula
@@ -306,7 +372,7 @@ pub fn Logic.example(self, formula: Formula) -> Values {
     }
 
     // Whatever is chosen for the rest of the way down, it leads here.
-    invariant every later: Values {
+    invariant every later: AnyValues {
       if completes(@nodes, at, values, later) {
         is_true(@nodes, formula, later) == is_true(@nodes, at, later)
       }
@@ -325,7 +391,7 @@ pub fn Logic.example(self, formula: Formula) -> Values {
 }
 
 // Whether `later` only differs from `values` by raising variables that a formula may still test.
-spec fn completes(nodes: [Node], formula: Int, values: Values, later: Values) -> Bool {
+spec fn completes(nodes: [Node], formula: Int, values: Values, later: AnyValues) -> Bool {
   every variable: Variable {
     if formula <= certain or formula >= nodes.size or variable > nodes[formula].test.variable {
       (later.get(variable) else 0) == (values.get(variable) else 0)
