@@ -4,9 +4,16 @@
 // A test of one answer, or of one count, is followed exactly. Any other quantity, such as `a - b`
 // or a `sum`, gets a variable of its own, which is tied to its parts only by its range. That may
 // allow a path that can't happen, but never rules out one that can.
-import ./linear { Linear, Term, Unknown }
-import ./logic { Formula, Logic, Values, Variable, certain, impossible }
+part proofs/formulas
+
+import ./answers
+import ./linear { Amounts, Linear, Term, Unknown }
+import ./logic {
+  Formula, Logic, Valuation, Values, Variable, certain, impossible, old_formulas_keep_their_truth,
+  untested_variable_is_free, value_of,
+}
 import ./script { Answer, Comparison, Kind, Script, Slot, member_limit }
+import ./semantics { Household }
 
 // What an unknown stands for. A count or a sum has, for each member, when that member is included.
 type Source = answer(Slot) | count(List<Formula>) | sum(List<Addend>)
@@ -15,78 +22,215 @@ pub data Addend { when: Formula, value: Linear }
 data Range { low: i128, high: i128 }
 data Origin { source: Source, range: Range }
 
+// A variable is how far a quantity is above `low`, which is the bottom of its range.
+data Scale { variable: Variable, low: i128 }
+
 pub type Formulas {
-  script: read Script,
+  pub readonly script: read Script,
   pub readonly logic: Logic,
   origins: List<Origin> = [],
   unknowns: Map<Source, Unknown> = Map(),
-  // A variable is how far a quantity is above the bottom of its range.
-  variables: Map<List<Term>, Variable> = Map(),
+  scales: Map<List<Term>, Scale> = Map(),
   // How many tests so far weren't followed exactly.
   pub readonly inexact_tests: Int = 0,
+  // What `logic` was when the last unknown or variable was added.
+  settled: ProofOnly<Logic>,
+}
+  claim every source, unknown in @unknowns {
+    unknown < @origins.size and @origins[unknown].source == source
+  }
+  claim @logic.follows(@settled)
+  claim are_founded(@settled, @origins, @scales)
+  claim every variable in @logic.tested { variable % (1 << 32) < @scales.size }
+  claim every _, scale in @scales { scale.variable % (1 << 32) < @scales.size }
+  // No household is ever ruled out.
+  claim has_worlds(@script, @settled, @origins, @scales)
+
+// One household, with what each unknown, variable and formula comes to for it.
+pub spec data World { script: Script, household: Household, amounts: Amounts, valuation: Valuation }
+
+pub spec fn World.says(self, formula: Int) -> Bool { @valuation.says(formula) }
+
+pub spec fn World.answer(self, slot: Slot) -> Answer {
+  semantics.answer_in(@script, @household, slot)
+}
+
+// Whether a world is right about all that has been built so far. What a world says never changes,
+// so the claims below are of the worlds that are still allowed after a call.
+pub spec fn Formulas.allows(self, world: World) -> Bool {
+  fits(@script, @logic, @origins, @scales, world)
+}
+
+pub proof fn every_household_has_a_world(formulas: Formulas, household: Household) {
+  claim any world: World {
+    formulas.allows(world) and identical(world.household, household)
+  }
+
+  catch_up(formulas.script, formulas.settled, formulas.logic, formulas.origins, formulas.scales)
+  unfold has_worlds(formulas.script, formulas.logic, formulas.origins, formulas.scales)
 }
 
 pub fn Formulas.new(script: Script, max_steps: Size) -> Formulas {
-  Formulas { script, logic: Logic(max_steps) }
+  claim identical(result.script, script)
+
+  logic = Logic(max_steps)
+  proof worlds_at_first(script, logic, Map())
+  Formulas { script, settled: proof_only(logic), logic }
 }
 
-pub fn Formulas.spend_step(edit self) { @logic.spend_step() }
+pub fn Formulas.spend_step(edit self) {
+  claim every world: World {
+    if @allows(world) { (old self).allows(world) }
+  }
 
-pub fn Formulas.both(edit self, a: Formula, b: Formula) -> Formula { @logic.both(a, b) }
+  @logic.spend_step()
+}
 
-pub fn Formulas.either(edit self, a: Formula, b: Formula) -> Formula { @logic.either(a, b) }
+pub fn Formulas.both(edit self, a: Formula, b: Formula) -> Formula {
+  claim every world: World {
+    if succeeds and @allows(world) {
+      (old self).allows(world) and world.says(result) == (world.says(a) and world.says(b))
+    }
+  }
+
+  @logic.both(a, b)
+}
+
+pub fn Formulas.either(edit self, a: Formula, b: Formula) -> Formula {
+  claim every world: World {
+    if succeeds and @allows(world) {
+      (old self).allows(world) and world.says(result) == (world.says(a) or world.says(b))
+    }
+  }
+
+  @logic.either(a, b)
+}
 
 // Returns "a and not b".
-pub fn Formulas.without(edit self, a: Formula, b: Formula) -> Formula { @logic.without(a, b) }
+pub fn Formulas.without(edit self, a: Formula, b: Formula) -> Formula {
+  claim every world: World {
+    if succeeds and @allows(world) {
+      (old self).allows(world) and world.says(result) == (world.says(a) and not world.says(b))
+    }
+  }
 
-pub fn Formulas.opposite(edit self, a: Formula) -> Formula { @logic.opposite(a) }
+  @logic.without(a, b)
+}
+
+pub fn Formulas.opposite(edit self, a: Formula) -> Formula {
+  claim every world: World {
+    if succeeds and @allows(world) {
+      (old self).allows(world) and world.says(result) == not world.says(a)
+    }
+  }
+
+  @logic.opposite(a)
+}
 
 // Returns the answer to a number question.
 pub fn Formulas.number_in(edit self, slot: Slot) -> Linear {
   require @script.questions[slot.question].kind is :number(_, _)
+  claim every world: World {
+    if @allows(world) {
+      (old self).allows(world)
+        and world.answer(slot) is :number(number)
+        and world.amounts.of(result) == number
+    }
+  }
 
   @unknown(:answer(slot))
 }
 
 // Returns when a slot has this answer.
 pub fn Formulas.answer_is(edit self, slot: Slot, answer: Answer) -> Formula {
+  claim every world: World {
+    if succeeds and @allows(world) {
+      (old self).allows(world) and world.says(result) == (world.answer(slot) == answer)
+    }
+  }
+
   code = code_of(answer, @script.questions[slot.question].kind)
   value = @unknown(:answer(slot))
   @compare(value, :equal, Linear { constant: code })
 }
 
-// Returns how many of the formulas are true.
-pub fn Formulas.count(edit self, take included: List<Formula>) -> Linear {
-  @unknown(:count(included))
+pub spec fn World.count(self, formulas: [Formula]) -> Int { formulas.count(when => @says(when)) }
+
+pub spec fn World.sum(self, addends: [Addend]) -> Int {
+  addends.sum(addend => if @says(addend.when) { @amounts.of(addend.value) } else { 0 })
 }
 
-pub fn Formulas.sum(edit self, take addends: List<Addend>) -> Linear { @unknown(:sum(addends)) }
+// Returns how many of the formulas are true.
+pub fn Formulas.count(edit self, take included: List<Formula>) -> Linear {
+  claim every world: World {
+    if @allows(world) {
+      (old self).allows(world) and world.amounts.of(result) == world.count(included)
+    }
+  }
+
+  @unknown(:count(included))  // allow(slow-guard): looking the list up reads it all anyway
+}
+
+pub fn Formulas.sum(edit self, take addends: List<Addend>) -> Linear {
+  claim every world: World {
+    if @allows(world) {
+      (old self).allows(world) and world.amounts.of(result) == world.sum(addends)
+    }
+  }
+
+  @unknown(:sum(addends))  // allow(slow-guard): looking the list up reads it all anyway
+}
 
 fn Formulas.unknown(edit self, take source: Source) -> Linear {
+  require is_made_of(source, @logic.size(), @origins.size)
+  claim every world: World {
+    if @allows(world) {
+      (old self).allows(world) and world.amounts.of(result) == amount_of(source, world)
+    }
+  }
+
   if @unknowns.get(source) is some(known) { return linear.of_unknown(known) }
+  origin = Origin { range: @range_of_source(source), source }
+  proof catch_up(@script, @settled, @logic, @origins, @scales)
+  proof add_unknown(@script, @logic, @origins, @scales, origin)
   unknown = @origins.size
+  @settled = proof_only(@logic)
   @unknowns[source] = unknown
-  @origins.push(Origin { range: @range_of_source(source), source })
+  @origins.push(origin)
   linear.of_unknown(unknown)
+}
+
+// Whether a source only names formulas and unknowns that are there already.
+fn is_made_of(source: Source, formula_count: Int, unknown_count: Int) -> Bool {
+  match source {
+    :answer(_) => true
+    :count(included) => included.all(when => when < formula_count)
+    :sum(addends) => addends.all(addend => {
+      addend.when < formula_count and addend.value.terms.all(term => term.unknown < unknown_count)
+    })
+  }
 }
 
 // Answers that aren't numbers are numbered from 0.
 fn code_of(answer: Answer, kind: Kind) -> Int {
+  claim every other: Answer {
+    if answers.fits(other, kind) { (code_in(other, kind) == result) == (other == answer) }
+  }
+
   match answer {
-    :number(number) => number
-    :yes_no(is_yes) => if is_yes { 1 } else { 0 }
-    :words(option) => {
-      :one_of(options) = kind else panic("a text is never compared")
+    :number(number) if kind is :number(_, _) => number
+    :yes_no(is_yes) if kind is :yes_no => if is_yes { 1 } else { 0 }
+    :words(option) if kind is :one_of(options) =>
       options.find(option) else panic("the parser only accepts listed options")
-    }
+    else => panic("an answer is only compared with one of its own kind, and a text never is")
   }
 }
 
 // Returns a slot's answer for some values of the variables, or none if nothing has tested it.
 pub fn Formulas.answer_in(self, values: Values, slot: Slot) -> Answer? {
   unknown = try @unknowns.get(Source.answer(slot))
-  variable = try @variables.get(linear.of_unknown(unknown).terms)
-  code = Int(@origins[unknown].range.low + logic.value_of(values, variable))
+  scale = try @scales.get(linear.of_unknown(unknown).terms)
+  code = Int(scale.low + value_of(values, scale.variable))
   match @script.questions[slot.question].kind {
     :number(_, _) => :number(code)
     :yes_no => :yes_no(code == 1)
@@ -96,6 +240,10 @@ pub fn Formulas.answer_in(self, values: Values, slot: Slot) -> Answer? {
 }
 
 fn Formulas.range_of_source(self, source: Source) -> Range {
+  claim every world: World {
+    if @allows(world) { result.low <= amount_of(source, world) <= result.high }
+  }
+
   match source {
     :answer(slot) => match @script.questions[slot.question].kind {
       :number(low, high) => Range { low, high }
@@ -109,7 +257,11 @@ fn Formulas.range_of_source(self, source: Source) -> Range {
     }
     :sum(addends) => {
       var range = Range { low: 0, high: 0 }
-      for addend in addends {
+      for done, addend in addends {
+        invariant every world: World {
+          if @allows(world) { range.low <= world.sum(addends[..done]) <= range.high }
+        }
+
         if addend.when == impossible { continue }
         part = @range_of(addend.value)
         range.low += if addend.when == certain { part.low } else { min(part.low, 0) }
@@ -122,8 +274,20 @@ fn Formulas.range_of_source(self, source: Source) -> Range {
 }
 
 fn Formulas.range_of(self, value: Linear) -> Range {
+  claim every term in value.terms { term.unknown < @origins.size }
+  claim every world: World {
+    if @allows(world) { result.low <= world.amounts.of(value) <= result.high }
+  }
+
   var range = Range { low: value.constant, high: value.constant }
-  for term in value.terms {
+  for done, term in value.terms {
+    invariant every earlier in value.terms[..done] { earlier.unknown < @origins.size }
+    invariant every world: World {
+      if @allows(world) {
+        range.low <= world.amounts.of_terms(value.terms[..done]) + value.constant <= range.high
+      }
+    }
+
     part = @origins[term.unknown].range
     range.low += min(part.low * term.factor, part.high * term.factor)
     range.high += max(part.low * term.factor, part.high * term.factor)
@@ -133,61 +297,125 @@ fn Formulas.range_of(self, value: Linear) -> Range {
 }
 
 pub fn Formulas.compare(edit self, left: Linear, comparison: Comparison, right: Linear) -> Formula {
+  claim every world: World {
+    if succeeds and @allows(world) {
+      (old self).allows(world)
+        and world.says(result)
+          == semantics.compares(world.amounts.of(left), comparison, world.amounts.of(right))
+    }
+  }
+
   difference = linear.total([left, right.negated()])
   match comparison {
     :less => @at_most(difference, -1)
     :at_most => @at_most(difference, 0)
     :greater => @at_most(difference.negated(), -1)
     :at_least => @at_most(difference.negated(), 0)
-    :equal => @logic.without(@at_most(difference, 0), @at_most(difference, -1))
-    :unequal => @logic.either(@at_most(difference, -1), @at_most(difference.negated(), -1))
+    :equal => @without(@at_most(difference, 0), @at_most(difference, -1))
+    :unequal => @either(@at_most(difference, -1), @at_most(difference.negated(), -1))
   }
 }
 
 pub fn Formulas.at_most(edit self, value: Linear, limit: i128) -> Formula {
+  claim every world: World {
+    if succeeds and @allows(world) {
+      (old self).allows(world) and world.says(result) == (world.amounts.of(value) <= limit)
+    }
+  }
+
   bound = value.at_most(limit)
   formula = @quantity_at_most(bound.terms, bound.limit)
-  if bound.is_above { @logic.opposite(formula) } else { formula }
+  if bound.is_above { @opposite(formula) } else { formula }
 }
 
 fn Formulas.quantity_at_most(edit self, terms: List<Term>, limit: i128) -> Formula {
+  proved require if terms is [only] { only.factor == 1 }
+  claim every world: World {
+    if succeeds and @allows(world) {
+      (old self).allows(world) and world.says(result) == (world.amounts.of_terms(terms) <= limit)
+    }
+  }
+
   range = @range_of(Linear { terms })
   if limit < range.low { return impossible }
   if limit >= range.high { return certain }
   if terms is [only] and @origins[only.unknown].source is :count(included) {
-    return count_at_most(edit @logic, included, Int(limit))
+    return @count_at_most(included, Int(limit))
   }
 
   if terms.size > 1 or @slot_of(terms[0].unknown) is none { @inexact_tests += 1 }
-  @logic.at_most(@variable(terms), limit - range.low)
+  scale = @scale_of(terms, range)
+  @logic.at_most(scale.variable, limit - scale.low)
 }
 
 // Returns when at most `limit` of the formulas are true.
-fn count_at_most(edit logic: Logic, formulas: [Formula], limit: Int) -> Formula {
-  // `more_than[n]` is when more than n of the formulas so far are true.
-  var more_than = List.filled(limit + 1, impossible)
-  for formula in formulas {
-    for n in reverse 0..=limit {
-      tips_over = if n == 0 { formula } else { logic.both(formula, more_than[n - 1]) }
-      more_than[n] = logic.either(more_than[n], tips_over)
+fn Formulas.count_at_most(edit self, formulas: [Formula], limit: Int) -> Formula {
+  claim every world: World {
+    if succeeds and @allows(world) {
+      (old self).allows(world) and world.says(result) == (world.count(formulas) <= limit)
     }
   }
 
-  logic.opposite(more_than[limit])
+  // `more_than[n]` is when more than n of the formulas so far are true.
+  var more_than = List.filled(limit + 1, impossible)
+  for done, formula in formulas {
+    invariant more_than.size == limit + 1
+    invariant every world: World {
+      if @allows(world) {
+        (old self).allows(world) and every n in 0..limit + 1 {
+          world.says(more_than[n]) == (world.count(formulas[..done]) > n)
+        }
+      }
+    }
+
+    for n in reverse 0..limit + 1 {
+      invariant more_than.size == limit + 1
+      invariant every world: World {
+        if @allows(world) {
+          (old self).allows(world) and every k in 0..limit + 1 {
+            world.says(more_than[k])
+              == (world.count(formulas[..done])
+                  + (if k >= n and world.says(formula) { 1 } else { 0 })
+                > k)
+          }
+        }
+      }
+
+      tips_over = if n == 0 { formula } else { @both(formula, more_than[n - 1]) }
+      more_than[n] = @either(more_than[n], tips_over)
+    }
+  }
+
+  @opposite(more_than[limit])
 }
 
 // The order of the variables decides how large the diagrams get. They test the household first,
 // then its size, and then one member at a time. Within each, the newest variable comes first, so
 // that a formula can be extended without being rebuilt.
-fn Formulas.variable(edit self, terms: List<Term>) -> Variable {
-  if @variables.get(terms) is some(known) { return known }
+fn Formulas.scale_of(edit self, terms: List<Term>, range: Range) -> Scale {
+  require range.high - range.low <= i128.max_value()
+  proved require every term in terms { term.unknown < @origins.size }
+  proved require every world: World {
+    if @allows(world) { range.low <= world.amounts.of_terms(terms) <= range.high }
+  }
+
+  claim result.variable % (1 << 32) < @scales.size
+  claim every world: World {
+    if @allows(world) { (old self).allows(world) and measures(terms, result, world) }
+  }
+
+  if @scales.get(terms) is some(known) { return known }
   slots = terms.filter_map(term => @slot_of(term.unknown))
   is_size = terms.size == 1 and slots.any(slot => @script.is_roster(slot.question))
   household_tier = if is_size { member_limit + 1 } else { member_limit + 2 }
   tier = slots.filter_map(slot => slot.member).max() else household_tier
-  variable = (tier << 32) + @variables.size
-  @variables[terms] = variable
-  variable
+  scale = Scale { variable: (tier << 32) + @scales.size, low: range.low }
+  spec before = @scales
+  proof catch_up(@script, @settled, @logic, @origins, @scales)
+  @settled = proof_only(@logic)
+  @scales[terms] = scale
+  proof add_scale(@script, @logic, @origins, before, @scales, terms, scale)
+  scale
 }
 
 fn Formulas.slot_of(self, unknown: Unknown) -> Slot? {

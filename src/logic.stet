@@ -125,7 +125,7 @@ spec fn agrees(nodes: [Node], valuation: Valuation) -> Bool {
   }
 }
 
-pub spec fn Logic.size(self) -> Int { @nodes.size }
+pub fn Logic.size(self) -> Int { @nodes.size }
 
 pub spec fn Logic.follows(self, before: Logic) -> Bool { extends(@nodes, before.nodes) }
 
@@ -162,8 +162,6 @@ pub proof fn untested_variable_is_free(
       == is_true(logic.nodes, formula, valuation.values)
   }
 }
-
-pub fn Logic.has(self, formula: Formula) -> Bool { formula < @nodes.size }
 
 pub fn Logic.new(max_steps: Size) -> Logic {
   unused = Node { test: Test { variable: 0, limit: 0 }, at_most: impossible, above: impossible }
