@@ -61,6 +61,12 @@ pub spec fn Formulas.allows(self, world: World) -> Bool {
   fits(@script, @logic, @origins, @scales, world)
 }
 
+pub spec fn Formulas.follows(self, before: Formulas) -> Bool {
+  every world: World {
+    if @allows(world) { before.allows(world) }
+  }
+}
+
 pub proof fn every_household_has_a_world(formulas: Formulas, household: Household) {
   claim any world: World {
     formulas.allows(world) and identical(world.household, household)

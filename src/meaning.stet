@@ -1,8 +1,9 @@
 // Turns a script's conditions into formulas about its answers.
-import ./formulas { Addend, Formulas }
+import ./formulas { Addend, Formulas, World }
 import ./linear { Linear }
 import ./logic { Formula, certain, impossible }
 import ./script { Condition, Number, Script, Slot }
+import ./semantics { Scene }
 
 // A slot has been answered when both formulas are true.
 data Answered { turn: Formula, within_turn: Formula }
@@ -17,11 +18,48 @@ pub type Meaning {
   answered: Map<Slot, Answered> = Map(),
 }
 
+// Whether a scene is of a world's household, and has asked just what's answered in that world.
+pub spec fn Meaning.describes(self, world: World, scene: Scene) -> Bool {
+  identical(world.script, @script)
+    and identical(scene.script, @script)
+    and identical(scene.household, world.household)
+    and records(@answered, world, scene.asked)
+}
+
+spec fn records(answered: Map<Slot, Answered>, world: World, asked: [Slot]) -> Bool {
+  opaque
+  every slot: Slot {
+    asked.has(slot)
+      == (answered.get(slot) is some(when)
+        and world.says(when.turn)
+        and world.says(when.within_turn))
+  }
+}
+
+// Whether the formulas have to be right about this world and scene.
+pub spec fn Meaning.sees(self, world: World, scene: Scene) -> Bool {
+  @formulas.allows(world) and @describes(world, scene) and world.says(@turn)
+}
+
 pub fn Meaning.new(script: Script, max_steps: Size) -> Meaning {
   Meaning { script, formulas: Formulas(script, max_steps) }
 }
 
 pub fn Meaning.note_answered(edit self, slot: Slot, when: Formula) {
+  require not @answered.has(slot)
+  claim every world: World {
+    every scene: Scene {
+      if (old self).describes(world, scene) {
+        not scene.asked.has(slot)
+          and if world.says(when) and (slot.member is none or world.says(@turn)) {
+            @describes(world, Scene { ..scene, asked: scene.asked + [slot] })
+          } else {
+            @describes(world, scene)
+          }
+      }
+    }
+  }
+
   @answered[slot] = if slot.member is none {
     Answered { turn: when, within_turn: certain }
   } else {
@@ -30,6 +68,13 @@ pub fn Meaning.note_answered(edit self, slot: Slot, when: Formula) {
 }
 
 pub fn Meaning.when_answered(edit self, slot: Slot) -> Formula {
+  claim if succeeds { @formulas.follows(old @formulas) }
+  claim every world: World {
+    every scene: Scene {
+      if succeeds and @sees(world, scene) { world.says(result) == scene.asked.has(slot) }
+    }
+  }
+
   answered = @answered.get(slot) else return impossible
   if @formulas.without(@turn, answered.turn) == impossible { return answered.within_turn }
   @formulas.both(answered.turn, answered.within_turn)
@@ -40,12 +85,28 @@ pub fn Meaning.in_turn(edit self, when: Formula) -> Formula { @formulas.both(@tu
 
 // Returns when the household has at least this many members.
 pub fn Meaning.has_member(edit self, member: Int) -> Formula {
+  claim if succeeds { @formulas.follows(old @formulas) }
+  claim every world: World {
+    every scene: Scene {
+      if succeeds and @formulas.allows(world) and @describes(world, scene) {
+        world.says(result) == (member <= scene.member_count())
+      }
+    }
+  }
+
   size = @formulas.number_in(@script.roster_slot())
   @formulas.at_most(size.negated(), -member)
 }
 
 // Returns when a condition is true. `member` is whose turn it is, if anyone's.
 pub fn Meaning.formula(edit self, condition: Condition, member: Int?) -> Formula {
+  claim if succeeds { @formulas.follows(old @formulas) }
+  claim every world: World {
+    every scene: Scene {
+      if succeeds and @sees(world, scene) { world.says(result) == scene.holds(condition, member) }
+    }
+  }
+
   @formulas.spend_step()
   match condition {
     :answered(reference) => @when_answered(reference.slot(member))
@@ -58,12 +119,33 @@ pub fn Meaning.formula(edit self, condition: Condition, member: Int?) -> Formula
     :opposite(inner) => @formulas.opposite(@formula(inner, member))
     :all_of(parts) => {
       var all = certain
-      for part in parts { all = @formulas.both(all, @formula(part, member)) }
+      for done, part in parts {
+        invariant @formulas.follows(old @formulas)
+        invariant every world: World {
+          every scene: Scene {
+            if @sees(world, scene) {
+              world.says(all) == every each in parts[..done] { scene.holds(each, member) }
+            }
+          }
+        }
+
+        all = @formulas.both(all, @formula(part, member))
+      }
+
       all
     }
     :any_of(parts) => {
       var some_part = impossible
-      for part in parts {
+      for done, part in parts {
+        invariant @formulas.follows(old @formulas)
+        invariant every world: World {
+          every scene: Scene {
+            if @sees(world, scene) {
+              world.says(some_part) == any each in parts[..done] { scene.holds(each, member) }
+            }
+          }
+        }
+
         some_part = @formulas.either(some_part, @formula(part, member))
       }
 
@@ -74,27 +156,118 @@ pub fn Meaning.formula(edit self, condition: Condition, member: Int?) -> Formula
 
 // Returns when a member is there and passes a filter.
 fn Meaning.includes(edit self, member: Int, filter: Condition) -> Formula {
+  claim if succeeds { @formulas.follows(old @formulas) }
+  claim every world: World {
+    every scene: Scene {
+      if succeeds and @sees(world, scene) {
+        world.says(result) == (member <= scene.member_count() and scene.holds(filter, member))
+      }
+    }
+  }
+
   @formulas.both(@has_member(member), @formula(filter, member))
 }
 
 fn Meaning.value(edit self, number: Number, member: Int?) -> Linear {
+  claim if succeeds { @formulas.follows(old @formulas) }
+  claim every world: World {
+    every scene: Scene {
+      if succeeds and @sees(world, scene) {
+        world.amounts.of(result) == scene.value(number, member)
+      }
+    }
+  }
+
   @formulas.spend_step()
   match number {
     :literal(constant) => Linear { constant }
     :answer(reference) => @formulas.number_in(reference.slot(member))
     :member => Linear { constant: member else panic("`member` is only parsed in a loop") }
     :negate(inner) => @value(inner, member).negated()
-    :add(parts) => linear.total(parts.map(part => @value(part, member)))
-    :count(condition) => {
-      included = List.filled_by(@script.max_members(), index => @includes(index + 1, condition))
-      @formulas.count(included)
-    }
-    :sum(term, filter) => {
-      addends = List.filled_by(@script.max_members(), index => {
-        Addend { when: @includes(index + 1, filter), value: @value(term, index + 1) }
-      })
+    :add(parts) => @total(parts, member)
+    :count(filter) => @count(filter)
+    :sum(term, filter) => @sum(term, filter)
+  }
+}
 
-      @formulas.sum(addends)
+fn Meaning.total(edit self, parts: [Number], member: Int?) -> Linear {
+  claim if succeeds { @formulas.follows(old @formulas) }
+  claim every world: World {
+    every scene: Scene {
+      if succeeds and @sees(world, scene) {
+        world.amounts.of(result) == parts.sum(part => scene.value(part, member))
+      }
     }
   }
+
+  var values = List<Linear>()
+  for done, part in parts {
+    invariant @formulas.follows(old @formulas)
+    invariant every world: World {
+      every scene: Scene {
+        if @sees(world, scene) {
+          values.sum(value => world.amounts.of(value))
+            == parts[..done].sum(each => scene.value(each, member))
+        }
+      }
+    }
+
+    values.push(@value(part, member))
+  }
+
+  linear.total(values)
+}
+
+fn Meaning.count(edit self, filter: Condition) -> Linear {
+  claim if succeeds { @formulas.follows(old @formulas) }
+  claim every world: World {
+    every scene: Scene {
+      if succeeds and @sees(world, scene) {
+        world.amounts.of(result) == scene.count(filter, scene.member_count())
+      }
+    }
+  }
+
+  var included = List<Formula>()
+  for done in 0..@script.max_members() {
+    invariant @formulas.follows(old @formulas)
+    invariant every world: World {
+      every scene: Scene {
+        if @sees(world, scene) {
+          world.count(included) == scene.count(filter, min(done, scene.member_count()))
+        }
+      }
+    }
+
+    included.push(@includes(done + 1, filter))
+  }
+
+  @formulas.count(included)
+}
+
+fn Meaning.sum(edit self, term: Number, filter: Condition) -> Linear {
+  claim if succeeds { @formulas.follows(old @formulas) }
+  claim every world: World {
+    every scene: Scene {
+      if succeeds and @sees(world, scene) {
+        world.amounts.of(result) == scene.total(term, filter, scene.member_count())
+      }
+    }
+  }
+
+  var addends = List<Addend>()
+  for done in 0..@script.max_members() {
+    invariant @formulas.follows(old @formulas)
+    invariant every world: World {
+      every scene: Scene {
+        if @sees(world, scene) {
+          world.sum(addends) == scene.total(term, filter, min(done, scene.member_count()))
+        }
+      }
+    }
+
+    addends.push(Addend { when: @includes(done + 1, filter), value: @value(term, done + 1) })
+  }
+
+  @formulas.sum(addends)
 }

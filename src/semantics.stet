@@ -32,6 +32,8 @@ pub spec fn Scene.number_in(self, slot: Slot) -> Int {
 }
 
 pub spec fn Scene.member_count(self) -> Int {
+  claim 0 <= result <= @script.max_members()
+
   roster = @script.roster else return 0
   @number_in(Slot { question: roster.question, member: none })
 }
