@@ -1,17 +1,56 @@
 // Finds the answers that a statement reads, and when it reads each one.
+import ./formulas { World }
 import ./logic { Formula }
 import ./meaning { Meaning }
 import ./script { Action, Condition, Number, Piece, Slot }
+import ./semantics { Scene }
 
 pub data Read { slot: Slot, when: Formula }
 
 // Where an expression is worked out: on which paths, and in whose turn.
 pub data Context { when: Formula, member: Int? }
 
+// Whether each of the reads that happens in a world finds an answer. The claims below say that no
+// read is left out: if those that are listed are safe, then so is the whole expression.
+pub spec fn are_safe(reads: [Read], world: World, scene: Scene) -> Bool {
+  every read in reads {
+    if world.says(read.when) { scene.asked.has(read.slot) }
+  }
+}
+
 pub fn of_action(edit meaning: Meaning, action: Action, context: Context) -> List<Read> {
+  claim if succeeds { meaning.formulas.follows(old meaning.formulas) }
+  claim every world: World {
+    every scene: Scene {
+      if succeeds
+          and meaning.sees(world, scene)
+          and world.says(context.when)
+          and are_safe(result, world, scene) {
+        action is :end_loop(_) or scene.can_do(action, context.member)
+      }
+    }
+  }
+
   match action {
-    :ask(_, pieces) | :say(pieces) =>
-      pieces.flat_map(piece => of_piece(edit meaning, piece, context))
+    :ask(_, pieces) | :say(pieces) => {
+      var reads = List<Read>()
+      for done, piece in pieces {
+        invariant meaning.formulas.follows(old meaning.formulas)
+        invariant every world: World {
+          every scene: Scene {
+            if meaning.sees(world, scene)
+                and world.says(context.when)
+                and are_safe(reads, world, scene) {
+              every each in pieces[..done] { scene.can_show(each, context.member) }
+            }
+          }
+        }
+
+        reads += of_piece(edit meaning, piece, context)
+      }
+
+      reads
+    }
     :jump(jump) => {
       condition = jump.condition else return []
       of_condition(edit meaning, condition, context)
@@ -22,6 +61,18 @@ pub fn of_action(edit meaning: Meaning, action: Action, context: Context) -> Lis
 }
 
 fn of_piece(edit meaning: Meaning, piece: Piece, context: Context) -> List<Read> {
+  claim if succeeds { meaning.formulas.follows(old meaning.formulas) }
+  claim every world: World {
+    every scene: Scene {
+      if succeeds
+          and meaning.sees(world, scene)
+          and world.says(context.when)
+          and are_safe(result, world, scene) {
+        scene.can_show(piece, context.member)
+      }
+    }
+  }
+
   match piece {
     :literal(_) => []
     :number(number) => of_number(edit meaning, number, context)
@@ -31,6 +82,18 @@ fn of_piece(edit meaning: Meaning, piece: Piece, context: Context) -> List<Read>
 }
 
 fn of_condition(edit meaning: Meaning, condition: Condition, context: Context) -> List<Read> {
+  claim if succeeds { meaning.formulas.follows(old meaning.formulas) }
+  claim every world: World {
+    every scene: Scene {
+      if succeeds
+          and meaning.sees(world, scene)
+          and world.says(context.when)
+          and are_safe(result, world, scene) {
+        scene.can_test(condition, context.member)
+      }
+    }
+  }
+
   match condition {
     :answered(_) => []
     :answer_is(reference, _) => [Read { slot: reference.slot(context.member), when: context.when }]
@@ -49,8 +112,40 @@ fn of_parts(
   context: Context,
   goes_on_if: Bool,
 ) -> List<Read> {
+  claim if succeeds { meaning.formulas.follows(old meaning.formulas) }
+  claim every world: World {
+    every scene: Scene {
+      if succeeds
+          and meaning.sees(world, scene)
+          and world.says(context.when)
+          and are_safe(result, world, scene) {
+        every at, part in parts {
+          if scene.gets_to(parts, at, context.member, goes_on_if) {
+            scene.can_test(part, context.member)
+          }
+        }
+      }
+    }
+  }
+
   var reads = List<Read>(), when = context.when
   for index, part in parts {
+    invariant meaning.formulas.follows(old meaning.formulas)
+    invariant every world: World {
+      every scene: Scene {
+        if meaning.sees(world, scene)
+            and world.says(context.when)
+            and are_safe(reads, world, scene) {
+          (if scene.gets_to(parts, index - 1, context.member, goes_on_if) { world.says(when) })
+            and every at in 0..index {
+              if scene.gets_to(parts, at, context.member, goes_on_if) {
+                scene.can_test(parts[at], context.member)
+              }
+            }
+        }
+      }
+    }
+
     if index > 0 {
       previous = meaning.formula(parts[index - 1], context.member)
       when = if goes_on_if {
@@ -67,12 +162,42 @@ fn of_parts(
 }
 
 fn of_number(edit meaning: Meaning, number: Number, context: Context) -> List<Read> {
+  claim if succeeds { meaning.formulas.follows(old meaning.formulas) }
+  claim every world: World {
+    every scene: Scene {
+      if succeeds
+          and meaning.sees(world, scene)
+          and world.says(context.when)
+          and are_safe(result, world, scene) {
+        scene.can_work_out(number, context.member)
+      }
+    }
+  }
+
   meaning.formulas.spend_step()
   match number {
     :literal(_) | :member => []
     :answer(reference) => [Read { slot: reference.slot(context.member), when: context.when }]
     :negate(inner) => of_number(edit meaning, inner, context)
-    :add(parts) => parts.flat_map(part => of_number(edit meaning, part, context))
+    :add(parts) => {
+      var reads = List<Read>()
+      for done, part in parts {
+        invariant meaning.formulas.follows(old meaning.formulas)
+        invariant every world: World {
+          every scene: Scene {
+            if meaning.sees(world, scene)
+                and world.says(context.when)
+                and are_safe(reads, world, scene) {
+              every each in parts[..done] { scene.can_work_out(each, context.member) }
+            }
+          }
+        }
+
+        reads += of_number(edit meaning, part, context)
+      }
+
+      reads
+    }
     :count(filter) => of_aggregate(edit meaning, :literal(1), filter, context.when)
     :sum(term, filter) => of_aggregate(edit meaning, term, filter, context.when)
   }
@@ -86,8 +211,32 @@ fn of_aggregate(
   filter: Condition,
   when: Formula,
 ) -> List<Read> {
+  claim if succeeds { meaning.formulas.follows(old meaning.formulas) }
+  claim every world: World {
+    every scene: Scene {
+      if succeeds
+          and meaning.sees(world, scene)
+          and world.says(when)
+          and are_safe(result, world, scene) {
+        scene.can_work_out(:sum(term, filter), none)
+      }
+    }
+  }
+
   var reads: List<Read> = [Read { slot: meaning.script.roster_slot(), when }]
-  for member in 1..=meaning.script.max_members() {
+  for member in 1..meaning.script.max_members() + 1 {
+    invariant meaning.formulas.follows(old meaning.formulas)
+    invariant every world: World {
+      every scene: Scene {
+        if meaning.sees(world, scene) and world.says(when) and are_safe(reads, world, scene) {
+          scene.knows_size() and every each in 1..min(member, scene.member_count() + 1) {
+            scene.can_test(filter, each)
+              and if scene.holds(filter, each) { scene.can_work_out(term, each) }
+          }
+        }
+      }
+    }
+
     is_tested = meaning.formulas.both(when, meaning.has_member(member))
     reads += of_condition(edit meaning, filter, Context { when: is_tested, member })
     if term is :literal(_) { continue }

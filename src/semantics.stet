@@ -1,7 +1,9 @@
 // What a script means, for claims to use. None of this runs. The checker and the runner are each
 // proved against it, so it must never call their code.
 import ./answers
-import ./script { Answer, Comparison, Condition, Kind, Number, QuestionId, Reference, Script, Slot }
+import ./script {
+  Action, Answer, Comparison, Condition, Kind, Number, Piece, QuestionId, Reference, Script, Slot,
+}
 
 // What a household would answer to each question, whether or not it's asked.
 pub type Household = Map<Slot, Answer>
@@ -96,6 +98,72 @@ pub spec fn compares(left: Int, comparison: Comparison, right: Int) -> Bool {
   if left < right { return comparison is :less | :at_most | :unequal }
   if left > right { return comparison is :greater | :at_least | :unequal }
   comparison is :equal | :at_most | :at_least
+}
+
+// Each of these says that every answer that's read has been given.
+pub spec fn Scene.can_do(self, action: Action, member: Int?) -> Bool {
+  match action {
+    :ask(_, pieces) | :say(pieces) => every piece in pieces { @can_show(piece, member) }
+    :jump(jump) => if jump.condition is some(condition) {
+      @can_test(condition, member)
+    } else {
+      true
+    }
+    :begin_loop(_) | :end_loop(_) => @knows_size()
+  }
+}
+
+pub spec fn Scene.can_show(self, piece: Piece, member: Int?) -> Bool {
+  match piece {
+    :literal(_) => true
+    :number(number) => @can_work_out(number, member)
+    :condition(condition) => @can_test(condition, member)
+    :answer(reference) => @asked.has(slot_named(reference, member))
+  }
+}
+
+pub spec fn Scene.can_test(self, condition: Condition, member: Int?) -> Bool {
+  match condition {
+    :answered(_) => true
+    :answer_is(reference, _) => @asked.has(slot_named(reference, member))
+    :compare(left, _, right) => @can_work_out(left, member) and @can_work_out(right, member)
+    :opposite(inner) => @can_test(inner, member)
+    :all_of(parts) => every at, part in parts {
+      if @gets_to(parts, at, member, goes_on_if: true) { @can_test(part, member) }
+    }
+    :any_of(parts) => every at, part in parts {
+      if @gets_to(parts, at, member, goes_on_if: false) { @can_test(part, member) }
+    }
+  }
+}
+
+// Whether the parts of an `and` or an `or` that come before this one leave its result open.
+pub spec fn Scene.gets_to(
+  self,
+  parts: [Condition],
+  at: Int,
+  member: Int?,
+  goes_on_if: Bool,
+) -> Bool {
+  every before, part in parts { before >= at or @holds(part, member) == goes_on_if }
+}
+
+pub spec fn Scene.can_work_out(self, number: Number, member: Int?) -> Bool {
+  match number {
+    :literal(_) | :member => true
+    :answer(reference) => @asked.has(slot_named(reference, member))
+    :negate(inner) => @can_work_out(inner, member)
+    :add(parts) => every part in parts { @can_work_out(part, member) }
+    :count(filter) => @knows_size()
+      and every each in 1..@member_count() + 1 { @can_test(filter, each) }
+    :sum(term, filter) => @knows_size() and every each in 1..@member_count() + 1 {
+      @can_test(filter, each) and if @holds(filter, each) { @can_work_out(term, each) }
+    }
+  }
+}
+
+pub spec fn Scene.knows_size(self) -> Bool {
+  @script.roster is some(roster) and @asked.has(Slot { question: roster.question, member: none })
 }
 
 pub proof fn count_is_total(scene: Scene, filter: Condition, last: Int) {
