@@ -1,27 +1,36 @@
 // Follows every path through a script at once. Jumps only go forward, so one pass finds when each
 // statement is reached. A loop is passed through once for each member that a household could have.
+part proofs/checker
+
+import ./formulas { World }
 import ./logic { Formula, TooMuchWork, certain, impossible }
 import ./meaning { Meaning }
 import ./path { Event, Step, UnsafeRead }
 import ./reads { Context }
-import ./script { Jump, Mistake, QuestionId, Script, Slot }
+import ./script { Jump, Mistake, QuestionId, Script, Slot, loop_at }
+import ./semantics { Progress, Scene }
 
 // Enough for thousands of questions, and spent in a few seconds.
 const default_max_steps = 20_000_000
 
 // A script that has passed. Only `check_script` can make one.
-pub check Checked { pub script: Script }
+pub type Checked { pub readonly script: Script }
+  claim semantics.is_safe(@script)
 
 // The mistakes are in order of their lines.
 pub data Rejected { mistakes: List<Mistake> }
 
 pub fn check_script(take script: Script, max_steps: Size = default_max_steps) -> Checked {
+  claim if succeeds { identical(result.script, script) }
+
   mistakes = find_mistakes(script, max_steps)
   if not mistakes.is_empty() { fail Rejected { mistakes } }
   Checked { script }
 }
 
 fn find_mistakes(script: Script, max_steps: Size) -> List<Mistake> {
+  claim if result.is_empty() { semantics.is_safe(script) }
+
   var walk = Walk(script, max_steps)
   walk.visit_all() catch e {
     match e {
@@ -48,6 +57,7 @@ type Walk {
   // The line that the walk has got to.
   line: Int = 1,
 }
+  claim @arrivals.size == @script.statements.size + 1
 
 fn Walk.new(script: Script, max_steps: Size) -> Walk {
   Walk {
@@ -59,36 +69,141 @@ fn Walk.new(script: Script, max_steps: Size) -> Walk {
 }
 
 fn Walk.visit_all(edit self) {
+  proved require @is_new()
+  claim if succeeds and @unsafe_reads.is_empty() { semantics.is_safe(@script) }
+
   @arrivals[0] = certain
-  for position in 0..@script.statements.size { @visit(position, none) }
+  spec first = self
+  for position in 0..@script.statements.size {
+    invariant @follows(first)
+    invariant every world: World {
+      if @vouches_for(world) and @is_safe_from(world, position, none) {
+        first.is_safe_from(world, 0, none)
+      }
+    }
+
+    @visit(position, none)
+  }
+
+  proof if @unsafe_reads.is_empty() { whole_walk(first, self) }
 }
 
 // Passes on the paths that have arrived at a statement. A loop visits its own body, so no path is
 // left there when `visit_all` comes by.
 fn Walk.visit(edit self, position: Size, member: Int?) {
+  proved require @may_visit(position, member)
+  claim if succeeds { @follows(old self) }
+  claim every world: World {
+    if succeeds and @vouches_for(world) and @is_safe_from(world, position + 1, member) {
+      (old self).is_safe_from(world, position, member)
+    }
+  }
+
   @meaning.formulas.spend_step()
-  when = @take_arrivals(position)
-  if when == impossible { return }
+  context = Context { when: @take_arrivals(position), member }
+  prove every world: World {
+    every progress: Progress {
+      if @meaning.formulas.allows(world)
+          and (old self).stands_for(world, progress, position, member) {
+        @has_in_hand(world, progress, position, context)
+      }
+    }
+  } by {
+    takes_in_hand(old self, self, world, progress, position, context)
+  }
+
+  if context.when == impossible {
+    prove every world: World {
+      every progress: Progress {
+        if @meaning.formulas.allows(world)
+            and (old self).stands_for(world, progress, position, member) {
+          @stands_for(world, progress, position + 1, member)
+        }
+      }
+    } by {
+      stays_put(self, world, progress, position, context)
+    }
+
+    return
+  }
 
   statement = @script.statements[position]
   @line = statement.line
-  @check_reads(position, Context { when, member })
-  match statement.action {
-    :ask(question, _) => {
-      @meaning.note_answered(Slot { question, member }, when)
-      @note(when, :asked(Slot { question, member }))
-      @arrive(position + 1, when)
+  @check_reads(position, context)
+  proof script.is_well_placed(@script, position)
+  prove every world: World {
+    every progress: Progress {
+      if @vouches_for(world) and (old self).stands_for(world, progress, position, member) {
+        @has_in_hand(world, progress, position, context)
+          and if progress.position == position { progress.member == member and may_go_on(progress) }
+      }
     }
-    :say(_) => @arrive(position + 1, when)
-    :jump(jump) => @visit_jump(position, jump, Context { when, member })
-    :begin_loop(end) => @visit_loop(position, end, when)
+  } by {
+    is_here(self, world, progress, position, context)
+  }
+
+  spec checked = self
+  match statement.action {
+    :ask(question, _) => @visit_ask(position, question, context)
+    :say(_) => {
+      @arrive(position + 1, context.when)
+      prove every world: World {
+        every progress: Progress {
+          if @vouches_for(world) and (old self).stands_for(world, progress, position, member) {
+            @stands_for(world, past(progress, position), position + 1, member)
+          }
+        }
+      } by {
+        moves_on(checked, self, world, progress, position, context, none)
+      }
+    }
+    :jump(jump) => @visit_jump(position, jump, context)
+    :begin_loop(end) => {
+      prove every world: World {
+        every progress: Progress {
+          if @vouches_for(world) and (old self).stands_for(world, progress, position, member) {
+            member is none
+              and @stands_by(world, past(progress, position), end, context.when, end, 0)
+          }
+        }
+      } by {
+        loop_begins(self, world, progress, position, end, context)
+      }
+
+      @visit_loop(position, end, context.when)
+    }
     :end_loop(_) => panic("a loop takes the paths that arrive at its end")
   }
 }
 
 fn Walk.check_reads(edit self, position: Size, context: Context) {
+  require position < @script.statements.size
+  spec action = (old @script).statements[position].action
+  claim if succeeds { @follows(old self) }
+  claim every world: World {
+    every scene: Scene {
+      if succeeds
+          and @unsafe_reads.is_empty()
+          and @meaning.sees(world, scene)
+          and world.says(context.when) {
+        action is :end_loop(_) or scene.can_do(action, context.member)
+      }
+    }
+  }
+
   inexact_before = @meaning.formulas.inexact_tests
-  for read in reads.of_action(edit @meaning, @script.statements[position].action, context) {
+  listed = reads.of_action(edit @meaning, @script.statements[position].action, context)
+  spec before = self
+  for done, read in listed {
+    invariant @follows(before)
+    invariant every world: World {
+      every scene: Scene {
+        if @unsafe_reads.is_empty() and @meaning.sees(world, scene) {
+          reads.are_safe(listed[..done], world, scene)
+        }
+      }
+    }
+
     is_answered = @meaning.when_answered(read.slot)
     is_missing = @meaning.in_turn(@meaning.formulas.without(read.when, is_answered))
     if is_missing == impossible { continue }
@@ -107,7 +222,54 @@ fn Walk.check_reads(edit self, position: Size, context: Context) {
   }
 }
 
+fn Walk.visit_ask(edit self, position: Size, question: QuestionId, context: Context) {
+  proved require @script.statements.get(position)?.action is some(:ask(asked, _))
+    and asked == question
+  proved require @may_visit(position, context.member) and @arrivals[position] == impossible
+  claim if succeeds { @follows(old self) }
+  claim every world: World {
+    every progress: Progress {
+      if succeeds
+          and @meaning.formulas.allows(world)
+          and (old self).has_in_hand(world, progress, position, context) {
+        @stands_for(world, past(progress, position), position + 1, context.member)
+          and (progress.position != position
+            or not progress.scene.asked.has(Slot { question, member: context.member }))
+      }
+    }
+  }
+
+  slot = Slot { question, member: context.member }
+  @meaning.note_answered(slot, context.when)
+  @note(context.when, :asked(slot))
+  @arrive(position + 1, context.when)
+  prove every world: World {
+    every progress: Progress {
+      if @meaning.formulas.allows(world)
+          and (old self).has_in_hand(world, progress, position, context) {
+        @stands_for(world, past(progress, position), position + 1, context.member)
+      }
+    }
+  } by {
+    moves_on(old self, self, world, progress, position, context, none)
+  }
+}
+
 fn Walk.visit_jump(edit self, position: Size, jump: Jump, context: Context) {
+  proved require @script.statements.get(position)?.action is some(:jump(same))
+    and identical(same, jump)
+  proved require @may_visit(position, context.member) and @arrivals[position] == impossible
+  claim if succeeds { @follows(old self) }
+  claim every world: World {
+    every progress: Progress {
+      if succeeds
+          and @meaning.formulas.allows(world)
+          and (old self).has_in_hand(world, progress, position, context) {
+        @stands_for(world, past(progress, position), position + 1, context.member)
+      }
+    }
+  }
+
   inexact_before = @meaning.formulas.inexact_tests
   var is_met = certain
   if jump.condition is some(condition) { is_met = @meaning.formula(condition, context.member) }
@@ -121,11 +283,47 @@ fn Walk.visit_jump(edit self, position: Size, jump: Jump, context: Context) {
   @note(jumps, :jumped(jump.written))
   @arrive(jump.target, if jump.leaves_loop { @meaning.in_turn(jumps) } else { jumps })
   @arrive(position + 1, goes_on)
+  prove every world: World {
+    every progress: Progress {
+      if @meaning.formulas.allows(world)
+          and (old self).has_in_hand(world, progress, position, context) {
+        @stands_for(world, past(progress, position), position + 1, context.member)
+      }
+    }
+  } by {
+    moves_on(
+      old self,
+      self,
+      world,
+      progress,
+      position,
+      context,
+      if world.says(is_met) { jump } else { none },
+    )
+  }
 }
 
 fn Walk.visit_loop(edit self, begin: Size, end: Size, entered: Formula) {
+  proved require @is_loop(begin, end)
+  claim if succeeds { @follows(old self) }
+  claim every world: World {
+    if succeeds and @vouches_for(world) and @is_safe_from(world, begin + 1, none) {
+      (old self).is_safe_between(world, end, entered, 0)
+    }
+  }
+
+  proof loop_is_whole(self, begin, end)
   var still_looping = entered
-  for member in 1..=@script.max_members() + 1 {
+  for done in 0..@script.max_members() + 1 {
+    invariant @follows(old self)
+    invariant every world: World {
+      if @vouches_for(world) and @is_safe_between(world, end, still_looping, done) {
+        (old self).is_safe_between(world, end, entered, 0)
+      }
+    }
+
+    member = done + 1
+    spec before = self
     @line = @script.statements[begin].line
     is_there = @meaning.has_member(member)
     ends = @meaning.formulas.without(still_looping, is_there)
@@ -133,14 +331,88 @@ fn Walk.visit_loop(edit self, begin: Size, end: Size, entered: Formula) {
     @arrive(end + 1, ends)
 
     goes_on = @meaning.formulas.both(still_looping, is_there)
-    if goes_on == impossible { return }
+    prove every world: World {
+      every progress: Progress {
+        if @meaning.formulas.allows(world)
+            and before.stands_by(world, progress, end, still_looping, end, done) {
+          @stands_by(world, past(progress, end), end, goes_on, begin + 1, member)
+            and (progress.position != end or progress.is_safe())
+        }
+      }
+    } by {
+      loop_turns(before, self, world, progress, begin, end, still_looping, goes_on, done)
+    }
+
+    if goes_on == impossible {
+      prove every world: World {
+        if @is_safe_from(world, begin + 1, none) { @is_safe_from(world, end + 1, none) }
+      } by {
+        waits_further_on(self, world, begin + 1, end + 1)
+      }
+
+      return
+    }
+
     @note(goes_on, :member_begins(member))
-    @meaning.turn = goes_on
-    @arrive(begin + 1, certain)
-    for position in begin + 1..end { @visit(position, member) }
-    still_looping = @meaning.in_turn(@take_arrivals(end))
-    @meaning.turn = certain
+    still_looping = @visit_turn(begin, end, member, goes_on)
   }
+
+  prove every world: World {
+    if @is_safe_from(world, begin + 1, none) { @is_safe_from(world, end + 1, none) }
+  } by {
+    waits_further_on(self, world, begin + 1, end + 1)
+  }
+}
+
+// Visits a loop's body for one member. Returns when a path gets to its end.
+fn Walk.visit_turn(edit self, begin: Size, end: Size, member: Int, when: Formula) -> Formula {
+  proved require @is_loop(begin, end)
+  claim if succeeds { @follows(old self) }
+  claim every world: World {
+    if succeeds and @vouches_for(world) and @is_safe_between(world, end, result, member) {
+      (old self).is_safe_before_turn(world, begin, end, when, member)
+    }
+  }
+
+  @meaning.turn = when
+  @arrive(begin + 1, certain)
+  prove every world: World {
+    every progress: Progress {
+      if @meaning.formulas.allows(world)
+          and member >= 1
+          and (old self).stands_by(world, progress, end, when, begin + 1, member) {
+        @stands_for(world, progress, begin + 1, member)
+      }
+    }
+  } by {
+    turn_begins(old self, self, world, progress, begin, end, when, member)
+  }
+
+  for position in begin + 1..end {
+    invariant @follows(old self)
+    invariant every world: World {
+      if @vouches_for(world) and @is_safe_from(world, position, member) {
+        (old self).is_safe_before_turn(world, begin, end, when, member)
+      }
+    }
+
+    @visit(position, member)
+  }
+
+  spec visited = self
+  gets_through = @meaning.in_turn(@take_arrivals(end))
+  @meaning.turn = certain
+  prove every world: World {
+    every progress: Progress {
+      if @meaning.formulas.allows(world) and visited.stands_for(world, progress, end, member) {
+        @stands_by(world, progress, end, gets_through, end, member)
+      }
+    }
+  } by {
+    turn_ends(visited, self, world, progress, begin, end, gets_through, member)
+  }
+
+  gets_through
 }
 
 fn Walk.note(edit self, when: Formula, take event: Event) {
@@ -150,6 +422,15 @@ fn Walk.note(edit self, when: Formula, take event: Event) {
 }
 
 fn Walk.arrive(edit self, position: Size, when: Formula) {
+  claim if succeeds { @follows(old self) }
+  claim every world: World {
+    if succeeds and @meaning.formulas.allows(world) {
+      every at, arrival in old @arrivals {
+        world.says(@arrivals[at]) == (world.says(arrival) or (at == position and world.says(when)))
+      }
+    }
+  }
+
   @arrivals[position] = @meaning.formulas.either(@arrivals[position], when)
 }
 

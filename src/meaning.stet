@@ -41,6 +41,13 @@ pub spec fn Meaning.sees(self, world: World, scene: Scene) -> Bool {
   @formulas.allows(world) and @describes(world, scene) and world.says(@turn)
 }
 
+pub spec fn Meaning.is_new(self, script: Script) -> Bool {
+  identical(@script, script)
+    and identical(@formulas.script, script)
+    and @answered.is_empty()
+    and @turn == certain
+}
+
 pub fn Meaning.new(script: Script, max_steps: Size) -> Meaning {
   Meaning { script, formulas: Formulas(script, max_steps) }
 }

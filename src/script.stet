@@ -161,6 +161,19 @@ fn is_in_place(statements: [Statement], questions: [Question], position: Int) ->
   }
 }
 
+// What `is_in_place` gives to other modules' proofs.
+pub proof fn is_well_placed(script: Script, position: Size) {
+  spec statements = script.statements
+
+  require position < statements.size
+
+  claim is_in_place(statements, script.questions, position)
+  claim if statements[position].action is :begin_loop(end) {
+    position < end < statements.size
+      and every inner in position + 1..end + 1 { loop_at(statements, inner) == position }
+  }
+}
+
 pub fn Script.max_members(self) -> Int { @roster?.max_members else 0 }
 
 pub fn Script.is_roster(self, question: QuestionId) -> Bool { @roster?.question == question }

@@ -166,6 +166,106 @@ pub spec fn Scene.knows_size(self) -> Bool {
   @script.roster is some(roster) and @asked.has(Slot { question: roster.question, member: none })
 }
 
+// How far an interview has got. `position` is that of the next statement.
+pub spec data Progress { scene: Scene, position: Int, member: Int? }
+
+pub spec fn start(script: Script, household: Household) -> Progress {
+  Progress { scene: Scene { script, household, asked: [] }, position: 0, member: none }
+}
+
+// Carries out one statement. A loop begins at its end, with no member done.
+pub spec fn Progress.next(self) -> Progress {
+  statement = @scene.script.statements.get(@position) else return self
+  following = Progress { ..self, position: @position + 1 }
+  match statement.action {
+    :ask(question, _) => {
+      asked = @scene.asked + [slot_for(question, @member)]
+      Progress { ..following, scene: Scene { ..@scene, asked } }
+    }
+    :say(_) => following
+    :jump(jump) => {
+      if jump.condition is some(condition) and not @scene.holds(condition, @member) {
+        return following
+      }
+
+      Progress {
+        ..self,
+        position: jump.target,
+        member: if jump.leaves_loop { none } else { @member },
+      }
+    }
+    :begin_loop(end) => Progress { ..self, position: end, member: 0 }
+    :end_loop(begin) => {
+      done = @member else 0
+      if done >= @scene.member_count() { return Progress { ..following, member: none } }
+      Progress { ..self, position: begin + 1, member: done + 1 }
+    }
+  }
+}
+
+// Whether the next statement reads only answers that have been given. If it's a question, it also
+// has to be new, and to be put to the household or to one of its members, whichever it's for.
+pub spec fn Progress.is_safe(self) -> Bool {
+  statement = @scene.script.statements.get(@position) else return true
+  if not @scene.can_do(statement.action, @member) { return false }
+  :ask(question, _) = statement.action else return true
+  not @scene.asked.has(slot_for(question, @member))
+    and @scene.script.questions.get(question)?.is_per_member == (@member is not none)
+    and if @member is some(member) { @scene.knows_size() and 1 <= member <= @scene.member_count() }
+}
+
+pub spec fn Progress.after(self, steps: Int) -> Progress {
+  decreases max(steps, 0)
+
+  if steps <= 0 { self } else { @next().after(steps - 1) }
+}
+
+spec data Steps { count: Int }
+
+pub spec fn Progress.stays_safe(self) -> Bool {
+  opaque
+  every steps: Steps { @after(steps.count).is_safe() }
+}
+
+// What the checker promises of a script that passes.
+pub spec fn is_safe(script: Script) -> Bool {
+  every household: Household { start(script, household).stays_safe() }
+}
+
+pub proof fn stays_safe_by_steps(progress: Progress) {
+  about progress.stays_safe(), progress.next()
+  claim progress.stays_safe() == (progress.is_safe() and progress.next().stays_safe())
+
+  prove if progress.stays_safe() { progress.after(Steps { count: 0 }.count).is_safe() }
+  prove every steps: Steps {
+    if progress.stays_safe() { progress.next().after(steps.count).is_safe() }
+  } by {
+    later = Steps { count: max(steps.count, 0) + 1 }
+    prove progress.after(later.count).is_safe()
+  }
+
+  prove every steps: Steps {
+    if progress.is_safe() and progress.next().stays_safe() { progress.after(steps.count).is_safe() }
+  } by {
+    sooner = Steps { count: steps.count - 1 }
+    prove progress.next().after(sooner.count).is_safe()
+  }
+}
+
+pub proof fn the_end_is_safe(progress: Progress) {
+  require progress.position >= progress.scene.script.statements.size
+  claim progress.stays_safe()
+
+  prove every steps: Steps { identical(progress.after(steps.count), progress) } by {
+    the_end_is_final(progress, steps.count)
+  }
+}
+
+proof fn the_end_is_final(progress: Progress, steps: Int) {
+  require progress.position >= progress.scene.script.statements.size
+  claim identical(progress.after(steps), progress)
+}
+
 pub proof fn count_is_total(scene: Scene, filter: Condition, last: Int) {
   about scene.count(filter, last)
   claim scene.count(filter, last) == scene.total(:literal(1), filter, last)

@@ -1,0 +1,469 @@
+// Why a script that passes is safe. In each world, the walk stands for one interview, which waits
+// at the statement whose arrival the world says is true. Each visit either moves that interview on
+// by safe steps, or leaves it waiting. So if it's safe from where the walk has got to, it was safe
+// from the start.
+part of checker
+
+spec fn Walk.is_new(self) -> Bool {
+  @meaning.is_new(@script) and every when in @arrivals { when == impossible }
+}
+
+spec fn Walk.follows(self, before: Walk) -> Bool {
+  identical(@script, before.script)
+    and @meaning.formulas.follows(before.meaning.formulas)
+    and if @unsafe_reads.is_empty() { before.unsafe_reads.is_empty() }
+}
+
+spec fn Walk.vouches_for(self, world: World) -> Bool {
+  @meaning.formulas.allows(world) and @unsafe_reads.is_empty()
+}
+
+spec fn Walk.is_loop(self, begin: Int, end: Int) -> Bool {
+  @script.statements.get(begin)?.action is some(:begin_loop(last)) and last == end
+}
+
+// In a member's turn, only the statements between the loop's ends are visited.
+spec fn Walk.may_visit(self, position: Size, member: Int?) -> Bool {
+  position < @script.statements.size
+    and if member is not none {
+      loop_at(@script.statements, position) is not none
+        and @script.statements[position].action is not :end_loop(_)
+    }
+}
+
+// Whether the arrivals say just where an interview is, when the walk is about to visit `next`.
+spec fn shows(
+  script: Script,
+  turn: Formula,
+  arrivals: [Formula],
+  world: World,
+  progress: Progress,
+  next: Size,
+  member: Int?,
+) -> Bool {
+  opaque
+  this_loop = if member is none { none } else { loop_at(script.statements, next) }
+  next <= progress.position <= script.statements.size
+    and (member is not none or world.says(turn))
+    and (every position, when in arrivals {
+      in_loop = loop_at(script.statements, position)
+      if in_loop is none {
+        world.says(when) == (position == progress.position)
+      } else if in_loop == this_loop and position >= next {
+        not world.says(turn) or world.says(when) == (position == progress.position)
+      } else {
+        not world.says(when)
+      }
+    })
+    and if loop_at(script.statements, progress.position) is none {
+      progress.member is none
+    } else {
+      loop_at(script.statements, progress.position) == this_loop
+        and world.says(turn)
+        and progress.member == member
+        and progress.scene.knows_size()
+        and 1 <= (member else 0) <= progress.scene.member_count()
+    }
+}
+
+spec fn Walk.describes(self, world: World, progress: Progress) -> Bool {
+  identical(progress.scene.script, @script) and @meaning.describes(world, progress.scene)
+}
+
+spec fn Walk.stands_for(self, world: World, progress: Progress, next: Size, member: Int?) -> Bool {
+  @describes(world, progress)
+    and shows(@script, @meaning.turn, @arrivals, world, progress, next, member)
+}
+
+// The same, once the arrivals at `next` have been taken.
+spec fn Walk.has_in_hand(
+  self,
+  world: World,
+  progress: Progress,
+  next: Size,
+  context: Context,
+) -> Bool {
+  next < @arrivals.size
+    and @describes(world, progress)
+    and shows(
+      @script,
+      @meaning.turn,
+      @arrivals.with_item_at(next, context.when),
+      world,
+      progress,
+      next,
+      context.member,
+    )
+}
+
+// The same, outside the turns of a loop. If `when` is true, the interview is inside the loop, at
+// `position`. Otherwise it's past the loop's end.
+spec fn Walk.stands_by(
+  self,
+  world: World,
+  progress: Progress,
+  end: Size,
+  when: Formula,
+  position: Int,
+  member: Int,
+) -> Bool {
+  if not world.says(when) {
+    return end < @script.statements.size and @stands_for(world, progress, end + 1, none)
+  }
+
+  @describes(world, progress)
+    and world.says(@meaning.turn)
+    and (every arrival in @arrivals { not world.says(arrival) })
+    and progress.position == position
+    and progress.member == member
+    and progress.scene.knows_size()
+    and 0 <= member <= progress.scene.member_count()
+}
+
+spec fn Walk.is_safe_from(self, world: World, next: Size, member: Int?) -> Bool {
+  every progress: Progress {
+    if @stands_for(world, progress, next, member) { progress.stays_safe() }
+  }
+}
+
+spec fn Walk.is_safe_between(self, world: World, end: Size, when: Formula, done: Int) -> Bool {
+  every progress: Progress {
+    if @stands_by(world, progress, end, when, end, done) { progress.stays_safe() }
+  }
+}
+
+spec fn Walk.is_safe_before_turn(
+  self,
+  world: World,
+  begin: Size,
+  end: Size,
+  when: Formula,
+  member: Int,
+) -> Bool {
+  every progress: Progress {
+    if member >= 1 and @stands_by(world, progress, end, when, begin + 1, member) {
+      progress.stays_safe()
+    }
+  }
+}
+
+// All of `Progress.is_safe`, apart from a question's being new.
+spec fn may_go_on(progress: Progress) -> Bool {
+  statement = progress.scene.script.statements.get(progress.position) else return true
+  if statement.action is :end_loop(_) { return true }
+  progress.scene.can_do(statement.action, progress.member)
+    and if statement.action is :ask(question, _) {
+      progress.scene.script.questions.get(question)?.is_per_member == (progress.member is not none)
+        and if progress.member is some(member) {
+          progress.scene.knows_size() and 1 <= member <= progress.scene.member_count()
+        }
+    }
+}
+
+// Where an interview is once the walk has visited a statement.
+spec fn past(progress: Progress, position: Int) -> Progress {
+  if progress.position == position { progress.next() } else { progress }
+}
+
+// The interview is at a statement just if the formula that's in hand is true in this turn.
+proof fn is_here(walk: Walk, world: World, progress: Progress, position: Size, context: Context) {
+  require walk.may_visit(position, context.member)
+    and walk.has_in_hand(world, progress, position, context)
+  claim (progress.position == position)
+    == (world.says(context.when) and world.says(walk.meaning.turn))
+  claim context.member is not none or world.says(walk.meaning.turn)
+  claim if progress.position == position {
+    progress.member == context.member
+      and (loop_at(walk.script.statements, position) is none) == (context.member is none)
+      and if context.member is some(member) {
+        progress.scene.knows_size() and 1 <= member <= progress.scene.member_count()
+      }
+  }
+}
+
+// A statement that isn't a loop's passes on its paths, by the jump that's taken or else to the
+// next.
+proof fn moves_on(
+  before: Walk,
+  after: Walk,
+  world: World,
+  progress: Progress,
+  position: Size,
+  context: Context,
+  taken: Jump?,
+) {
+  spec statements = before.script.statements
+
+  require before.may_visit(position, context.member) and before.arrivals[position] == impossible
+  require before.has_in_hand(world, progress, position, context)
+  require identical(after.script, before.script) and after.meaning.turn == before.meaning.turn
+  require statements[position].action is :ask(_, _) | :say(_) | :jump(_)
+  require if taken is some(jump) {
+    statements[position].action is :jump(same) and identical(same, jump)
+  }
+
+  require if progress.position == position and statements[position].action is :jump(jump) {
+    (taken is not none)
+      == (jump.condition is not some(condition) or progress.scene.holds(condition, progress.member))
+  }
+
+  require every at, arrival in before.arrivals {
+    world.says(after.arrivals[at])
+      == (world.says(arrival)
+        or (world.says(context.when)
+          and if taken is some(jump) {
+            at == jump.target and (not jump.leaves_loop or world.says(before.meaning.turn))
+          } else {
+            at == position + 1
+          }))
+  }
+
+  claim shows(
+    after.script,
+    after.meaning.turn,
+    after.arrivals,
+    world,
+    past(progress, position),
+    position + 1,
+    context.member,
+  )
+
+  is_here(before, world, progress, position, context)
+  prove loop_at(statements, position + 1) == loop_at(statements, position)
+  prove if taken is some(jump) {
+    position < jump.target <= statements.size
+      and loop_at(statements, jump.target)
+        == if jump.leaves_loop { none } else { loop_at(statements, position) }
+  }
+
+  moved = past(progress, position)
+  prove moved.scene.member_count() == progress.scene.member_count()
+  prove if progress.scene.knows_size() { moved.scene.knows_size() }
+  prove if progress.position == position {
+    moved.position == (if taken is some(jump) { jump.target } else { position + 1 })
+      and moved.member
+        == if taken is some(jump) and jump.leaves_loop { none } else { progress.member }
+  }
+
+  unfold shows(
+    before.script,
+    before.meaning.turn,
+    before.arrivals.with_item_at(position, context.when),
+    world,
+    progress,
+    position,
+    context.member,
+  )
+  unfold shows(
+    after.script,
+    after.meaning.turn,
+    after.arrivals,
+    world,
+    moved,
+    position + 1,
+    context.member,
+  )
+  cases progress.position == position
+}
+
+// A loop's body is just what's between its ends.
+proof fn loop_is_whole(walk: Walk, begin: Size, end: Size) {
+  spec statements = walk.script.statements
+
+  require walk.is_loop(begin, end)
+
+  claim begin < end < statements.size
+    and statements[end].action is :end_loop(first)
+    and first == begin
+  claim loop_at(statements, begin) is none and loop_at(statements, end + 1) is none
+  claim every position in 0..statements.size + 1 {
+    (loop_at(statements, position) == begin) == (begin < position <= end)
+  }
+
+  script.is_well_placed(walk.script, begin)
+  script.is_well_placed(walk.script, end)
+  prove every position in 0..statements.size {
+    if loop_at(statements, position) == begin { begin < position <= end }
+  } by {
+    script.is_well_placed(walk.script, position)
+  }
+}
+
+// At a loop's end, an interview goes on to the next member or leaves the loop.
+proof fn loop_turns(
+  before: Walk,
+  after: Walk,
+  world: World,
+  progress: Progress,
+  begin: Size,
+  end: Size,
+  still_looping: Formula,
+  goes_on: Formula,
+  done: Int,
+) {
+  require before.is_loop(begin, end)
+    and before.stands_by(world, progress, end, still_looping, end, done)
+  require identical(after.script, before.script) and after.meaning.turn == before.meaning.turn
+  require after.describes(world, progress)
+  require world.says(goes_on)
+    == (world.says(still_looping) and done < progress.scene.member_count())
+  require every at, arrival in before.arrivals {
+    world.says(after.arrivals[at])
+      == (world.says(arrival)
+        or (at == end + 1 and world.says(still_looping) and not world.says(goes_on)))
+  }
+
+  claim after.stands_by(world, past(progress, end), end, goes_on, begin + 1, done + 1)
+  claim progress.position != end or progress.is_safe()
+
+  loop_is_whole(before, begin, end)
+  cases world.says(still_looping), world.says(goes_on)
+}
+
+proof fn turn_begins(
+  before: Walk,
+  after: Walk,
+  world: World,
+  progress: Progress,
+  begin: Size,
+  end: Size,
+  when: Formula,
+  member: Int,
+) {
+  require before.is_loop(begin, end)
+    and member >= 1
+    and before.stands_by(world, progress, end, when, begin + 1, member)
+  require identical(after.script, before.script) and after.meaning.turn == when
+  require every at, arrival in before.arrivals {
+    world.says(after.arrivals[at]) == (world.says(arrival) or at == begin + 1)
+  }
+
+  claim begin < end
+    and shows(after.script, when, after.arrivals, world, progress, begin + 1, member)
+
+  loop_is_whole(before, begin, end)
+  cases world.says(when)
+}
+
+proof fn turn_ends(
+  before: Walk,
+  after: Walk,
+  world: World,
+  progress: Progress,
+  begin: Size,
+  end: Size,
+  gets_through: Formula,
+  member: Int,
+) {
+  require before.is_loop(begin, end)
+    and end < before.arrivals.size
+    and before.stands_for(world, progress, end, member)
+  require identical(after.script, before.script) and after.meaning.turn == certain
+  require after.describes(world, progress)
+  require after.arrivals == before.arrivals.with_item_at(end, impossible)
+  require world.says(gets_through)
+    == (world.says(before.meaning.turn) and world.says(before.arrivals[end]))
+  claim after.stands_by(world, progress, end, gets_through, end, member)
+
+  loop_is_whole(before, begin, end)
+  cases world.says(gets_through)
+}
+
+// Outside a loop, the statements before the one that an interview waits at make no difference.
+proof fn waits_further_on(walk: Walk, world: World, sooner: Size, later: Size) {
+  require sooner <= later
+  claim if walk.is_safe_from(world, sooner, none) { walk.is_safe_from(world, later, none) }
+
+  prove every progress: Progress {
+    if walk.stands_for(world, progress, later, none) {
+      walk.stands_for(world, progress, sooner, none)
+    }
+  }
+}
+
+// What `visit` knows once it has taken a statement's arrivals and checked its reads.
+proof fn takes_in_hand(
+  before: Walk,
+  after: Walk,
+  world: World,
+  progress: Progress,
+  position: Size,
+  context: Context,
+) {
+  require before.may_visit(position, context.member)
+    and before.stands_for(world, progress, position, context.member)
+  require identical(after.script, before.script) and after.meaning.turn == before.meaning.turn
+  require after.describes(world, progress) and context.when == before.arrivals[position]
+  require after.arrivals == before.arrivals.with_item_at(position, impossible)
+  claim after.has_in_hand(world, progress, position, context)
+
+  prove after.arrivals.with_item_at(position, context.when) == before.arrivals
+}
+
+// An interview that isn't at a statement stays where it is.
+proof fn stays_put(walk: Walk, world: World, progress: Progress, position: Size, context: Context) {
+  require walk.may_visit(position, context.member) and walk.arrivals[position] == impossible
+  require walk.has_in_hand(world, progress, position, context) and context.when == impossible
+  claim walk.stands_for(world, progress, position + 1, context.member)
+
+  script.is_well_placed(walk.script, position)
+  prove if context.member is not none {
+    loop_at(walk.script.statements, position + 1) == loop_at(walk.script.statements, position)
+  }
+}
+
+proof fn loop_begins(
+  walk: Walk,
+  world: World,
+  progress: Progress,
+  begin: Size,
+  end: Size,
+  context: Context,
+) {
+  require walk.is_loop(begin, end)
+    and walk.may_visit(begin, context.member)
+    and walk.arrivals[begin] == impossible
+  require walk.has_in_hand(world, progress, begin, context)
+  require progress.position != begin or progress.scene.knows_size()
+  claim context.member is none
+    and walk.stands_by(world, past(progress, begin), end, context.when, end, 0)
+
+  loop_is_whole(walk, begin, end)
+  is_here(walk, world, progress, begin, context)
+  cases world.says(context.when)
+}
+
+proof fn whole_walk(first: Walk, last: Walk) {
+  require first.meaning.is_new(first.script)
+    and last.follows(first)
+    and last.unsafe_reads.is_empty()
+  require every position, when in first.arrivals {
+    when == if position == 0 { certain } else { impossible }
+  }
+
+  require every world: World {
+    if last.vouches_for(world) and last.is_safe_from(world, last.script.statements.size, none) {
+      first.is_safe_from(world, 0, none)
+    }
+  }
+
+  claim semantics.is_safe(last.script)
+
+  prove every progress: Progress {
+    if progress.position >= progress.scene.script.statements.size { progress.stays_safe() }
+  } by {
+    semantics.the_end_is_safe(progress)
+  }
+
+  prove every world: World {
+    if last.vouches_for(world) { semantics.start(last.script, world.household).stays_safe() }
+  } by {
+    prove first.stands_for(world, semantics.start(last.script, world.household), 0, none)
+  }
+
+  prove every household: semantics.Household {
+    semantics.start(last.script, household).stays_safe()
+  } by {
+    formulas.every_household_has_a_world(last.meaning.formulas, household)
+  }
+}
