@@ -3,7 +3,8 @@
 import ./script { Answer, Comparison, Condition, Number, Piece, Script, Slot }
 import ./semantics { Scene }
 
-pub data Facts { script: read Script, given: read Map<Slot, Answer> }
+// `scene` is the caller's evidence that no skipped answer is read.
+pub data Facts { script: read Script, given: read Map<Slot, Answer>, scene: ProofOnly<Scene> }
 
 // Whether a scene has asked just the questions that have been answered here, with the same answers.
 pub spec fn is_scene_of(scene: Scene, script: Script, given: Map<Slot, Answer>) -> Bool {
@@ -16,6 +17,8 @@ spec fn Facts.describes(self, scene: Scene) -> Bool { is_scene_of(scene, @script
 
 // `member` is whose turn it is, here and below.
 pub fn Facts.fill_in(self, pieces: [Piece], member: Int?) -> Text {
+  proved require @describes(@scene) and every piece in pieces { @scene.can_show(piece, member) }
+
   var text = ""
   for piece in pieces {
     text.add(match piece {
@@ -30,6 +33,7 @@ pub fn Facts.fill_in(self, pieces: [Piece], member: Int?) -> Text {
 }
 
 pub fn Facts.holds(self, condition: Condition, member: Int?) -> Bool {
+  proved require @describes(@scene) and @scene.can_test(condition, member)
   claim every scene: Scene {
     if @describes(scene) { result == scene.holds(condition, member) }
   }
@@ -57,6 +61,7 @@ fn compare(left: i128, comparison: Comparison, right: i128) -> Bool {
 }
 
 fn Facts.value(self, number: Number, member: Int?) -> i128 {
+  proved require @describes(@scene) and @scene.can_work_out(number, member)
   claim every scene: Scene {
     if @describes(scene) { result == scene.value(number, member) }
   }
@@ -86,6 +91,7 @@ fn Facts.value(self, number: Number, member: Int?) -> i128 {
 }
 
 fn Facts.total(self, term: Number, filter: Condition) -> i128 {
+  proved require @describes(@scene) and @scene.can_work_out(:sum(term, filter), none)
   claim every scene: Scene {
     if @describes(scene) { result == scene.total(term, filter, scene.member_count()) }
   }
@@ -97,19 +103,30 @@ fn Facts.total(self, term: Number, filter: Condition) -> i128 {
     }
 
     member = before + 1
+    prove 1 <= member <= @scene.member_count()
+    proof semantics.total_reads(@scene, term, filter, member)
     if @holds(filter, member) { total += @value(term, member) }
   }
 
   total
 }
 
-pub fn Facts.member_count(self) -> Int { @number_in(@script.roster_slot()) }
+pub fn Facts.member_count(self) -> Int {
+  proved require @describes(@scene) and @scene.knows_size()
+
+  @number_in(@script.roster_slot())
+}
 
 fn Facts.number_in(self, slot: Slot) -> Int {
+  proved require @given.has(slot)
+
   :number(number) = @answer(slot) else panic("a number question has a number for its answer")
   number
 }
 
 fn Facts.answer(self, slot: Slot) -> Answer {
+  // No read ever finds that its answer was skipped.
+  proved require @given.has(slot)
+
   @given.get(slot) else panic("the checker let a script read a skipped answer")
 }

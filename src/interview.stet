@@ -3,6 +3,7 @@ import ./answers
 import ./checker { Checked }
 import ./evaluation { Facts }
 import ./script { Answer, Script, Slot }
+import ./semantics { Household, Progress, Scene, Steps }
 
 // What the interviewer has to do next.
 pub type Turn = ask(slot: Slot, prompt: Text) | say(Text) | finished
@@ -14,6 +15,8 @@ pub type Interview {
   position: Size = 0,
   // Whose turn it is, inside a loop. It's 0 until the first member begins.
   member: Int? = none,
+  asked: ProofOnly<List<Slot>> = proof_only([]),
+  steps: ProofOnly<Steps> = proof_only(Steps { count: 0 }),
 }
   // Each answer fits its question, and belongs to a member just if its question does.
   claim every slot, answer in @given {
@@ -21,6 +24,48 @@ pub type Interview {
       and answers.fits(answer, question.kind)
       and (slot.member is not none) == question.is_per_member
   }
+  claim semantics.is_safe(@script) and @steps.count >= 0
+  claim every slot: Slot { @asked.has(slot) == @given.has(slot) }
+  // It has asked what the script says to ask, of any household that would have answered so.
+  claim every household: Household {
+    if @could_be_of(household) {
+      identical(@progress(household), semantics.start(@script, household).after(@steps.count))
+    }
+  }
+
+spec fn Interview.could_be_of(self, household: Household) -> Bool {
+  every slot, answer in @given { semantics.answer_in(@script, household, slot) == answer }
+}
+
+spec fn Interview.progress(self, household: Household) -> Progress {
+  Progress {
+    scene: Scene { script: @script, household, asked: @asked },
+    position: @position,
+    member: @member,
+  }
+}
+
+proof fn next_step(interview: Interview) {
+  claim interview.could_be_of(interview.given) and interview.progress(interview.given).is_safe()
+  claim every household: Household {
+    if interview.could_be_of(household) {
+      identical(
+        interview.progress(household).next(),
+        semantics.start(interview.script, household).after(interview.steps.count + 1),
+      )
+    }
+  }
+
+  prove semantics.start(interview.script, interview.given).stays_safe()
+
+  unfold semantics.start(interview.script, interview.given).stays_safe()
+  prove every household: Household {
+    start = semantics.start(interview.script, household)
+    identical(start.after(interview.steps.count + 1), start.after(interview.steps.count).next())
+  } by {
+    semantics.one_more_step(semantics.start(interview.script, household), interview.steps.count)
+  }
+}
 
 pub fn Interview.new(checked: Checked) -> Interview { Interview { script: checked.script } }
 
@@ -28,44 +73,55 @@ pub fn Interview.new(checked: Checked) -> Interview { Interview { script: checke
 pub fn Interview.next_turn(edit self) -> Turn {
   claim identical(@given, old @given)
   claim if result is :ask(slot, _) { @open_slot() == slot }
+  claim if result is :finished { @position >= @script.statements.size }
 
-  while @position < @script.statements.size {
-    facts = Facts { script: @script, given: @given }
-    match @script.statements[@position].action {
-      :ask(_, prompt) =>
-        return :ask(@open_slot() else panic("this is an ask"), facts.fill_in(prompt, @member))
-      :say(pieces) => {
-        @position += 1
-        return :say(facts.fill_in(pieces, @member))
-      }
-      :jump(jump) => {
-        is_taken = jump.condition is not some(condition) or facts.holds(condition, @member)
-        if is_taken and jump.leaves_loop { @member = none }
-        @position = if is_taken { jump.target } else { @position + 1 }
-      }
-      :begin_loop(end) => {
-        @member = 0
-        @position = end
-      }
-      :end_loop(begin) => {
-        done = @member else panic("no jump enters a loop")
-        has_more = done < facts.member_count()
-        @member = if has_more { done + 1 } else { none }
-        @position = if has_more { begin + 1 } else { @position + 1 }
-      }
+  loop {
+    if @step() is some(turn) { return turn }
+  }
+}
+
+// Carries out one statement, unless it's a question. Returns none if there's nothing to show.
+fn Interview.step(edit self) -> Turn? {
+  claim identical(@given, old @given)
+  claim if result is some(:ask(slot, _)) { @open_slot() == slot }
+  claim if result is some(:finished) { @position >= @script.statements.size }
+
+  statement = @script.statements.get(@position) else return :finished
+  proof next_step(self)
+  facts = Facts { script: @script, given: @given, scene: proof_only(@progress(@given).scene) }
+  var turn: Turn? = none
+  match statement.action {
+    :ask(_, prompt) =>
+      return :ask(@open_slot() else panic("this is an ask"), facts.fill_in(prompt, @member))
+    :say(pieces) => {
+      turn = :say(facts.fill_in(pieces, @member))
+      @position += 1
+    }
+    :jump(jump) => {
+      is_taken = jump.condition is not some(condition) or facts.holds(condition, @member)
+      if is_taken and jump.leaves_loop { @member = none }
+      @position = if is_taken { jump.target } else { @position + 1 }
+    }
+    :begin_loop(end) => {
+      @member = 0
+      @position = end
+    }
+    :end_loop(begin) => {
+      done = @member else panic("no jump enters a loop")
+      has_more = done < facts.member_count()
+      @member = if has_more { done + 1 } else { none }
+      @position = if has_more { begin + 1 } else { @position + 1 }
     }
   }
 
-  :finished
+  @steps = proof_only(Steps { count: @steps.count + 1 })
+  turn
 }
 
 // Returns the slot that's waiting for an answer, if there is one.
 pub fn Interview.open_slot(self) -> Slot? {
   :ask(question, _) = (try @script.statements.get(@position)).action else return none
-  Slot {
-    question,
-    member: if @script.questions[question].is_per_member { @member else 0 } else { none },
-  }
+  Slot { question, member: @member }
 }
 
 // Answers the open question. Returns false, and changes nothing, if the answer doesn't fit.
@@ -80,11 +136,17 @@ pub fn Interview.answer(edit self, typed: Str) -> Bool {
         and @given.get(asked) == answers.read_answer(@script.questions[asked.question].kind, typed)
     }
 
+  // No answer is ever replaced.
+  claim every slot, answer in old @given { @given.get(slot) == answer }
+
   claim result or identical(self, old self)
 
+  proof next_step(self)
   slot = @open_slot() else panic("an answer is only given to a question that was asked")
   answer = answers.read_answer(@script.questions[slot.question].kind, typed) else return false
   @given[slot] = answer
   @position += 1
+  @asked = proof_only(@asked + [slot])
+  @steps = proof_only(Steps { count: @steps.count + 1 })
   true
 }

@@ -220,7 +220,7 @@ pub spec fn Progress.after(self, steps: Int) -> Progress {
   if steps <= 0 { self } else { @next().after(steps - 1) }
 }
 
-spec data Steps { count: Int }
+pub spec data Steps { count: Int }
 
 pub spec fn Progress.stays_safe(self) -> Bool {
   opaque
@@ -252,6 +252,13 @@ pub proof fn stays_safe_by_steps(progress: Progress) {
   }
 }
 
+pub proof fn one_more_step(progress: Progress, steps: Int) {
+  require steps >= 0
+  claim identical(progress.after(steps + 1), progress.after(steps).next())
+
+  if steps > 0 { one_more_step(progress.next(), steps - 1) }
+}
+
 pub proof fn the_end_is_safe(progress: Progress) {
   require progress.position >= progress.scene.script.statements.size
   claim progress.stays_safe()
@@ -264,6 +271,12 @@ pub proof fn the_end_is_safe(progress: Progress) {
 proof fn the_end_is_final(progress: Progress, steps: Int) {
   require progress.position >= progress.scene.script.statements.size
   claim identical(progress.after(steps), progress)
+}
+
+pub proof fn total_reads(scene: Scene, term: Number, filter: Condition, member: Int) {
+  require scene.can_work_out(:sum(term, filter), none) and 1 <= member <= scene.member_count()
+  claim scene.can_test(filter, member)
+  claim if scene.holds(filter, member) { scene.can_work_out(term, member) }
 }
 
 pub proof fn count_is_total(scene: Scene, filter: Condition, last: Int) {
