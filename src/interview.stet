@@ -2,6 +2,7 @@
 import ./answers
 import ./checker { Checked }
 import ./evaluation { Facts }
+import ./results
 import ./script { Answer, Script, Slot }
 import ./semantics { Household, Progress, Scene, Steps }
 
@@ -23,6 +24,10 @@ pub type Interview {
     @script.questions.get(slot.question) is some(question)
       and answers.fits(answer, question.kind)
       and (slot.member is not none) == question.is_per_member
+  }
+  // Nobody is asked who isn't one of the household's members.
+  claim every slot, _ in @given {
+    if slot.member is some(member) { 1 <= member <= results.size_on_record(@script, @given) }
   }
   claim semantics.is_safe(@script) and @steps.count >= 0
   claim every slot: Slot { @asked.has(slot) == @given.has(slot) }

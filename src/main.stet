@@ -33,6 +33,16 @@ claim before io.save_new(_, _, _) {
     }
 }
 
+// No answer that the interview kept is left out.
+claim before io.save_new(_, _, _) {
+  last results.of_interview returned finished
+    and any Interview.next_turn(interview) returned :finished {
+      every slot, answer in interview.given {
+        results.has_answer(finished, interview.script, slot, answer)
+      }
+    }
+}
+
 claim before results.of_interview(household, _, _) {
   any cli.read<Options>(_, _, _, _, _) returned options {
     options.command is :run(_, run) and household == run.household

@@ -29,7 +29,16 @@ pub spec fn are_results_of(
     }
 }
 
-spec fn size_on_record(script: Script, given: Map<Slot, Answer>) -> Int {
+// Whether results have this answer, under its question's name and its own member.
+pub spec fn has_answer(results: Results, script: Script, slot: Slot, answer: Answer) -> Bool {
+  question = script.questions.get(slot.question) else return false
+  member = slot.member else return is_outcome_of(results.answers.get(question.name), answer)
+  results.members.get(member - 1) is some(listed)
+    and listed.member == member
+    and is_outcome_of(listed.answers.get(question.name), answer)
+}
+
+pub spec fn size_on_record(script: Script, given: Map<Slot, Answer>) -> Int {
   roster = script.roster else return 0
   some(:number(size)) = given.get(Slot { question: roster.question, member: none }) else return 0
   size
