@@ -8,7 +8,7 @@ import ./meaning { Meaning }
 import ./path { Event, Step, UnsafeRead }
 import ./reads { Context }
 import ./script { Jump, Mistake, QuestionId, Script, Slot, loop_at }
-import ./semantics { Progress, Scene }
+import ./semantics { Happening, Progress, Scene }
 
 // Enough for thousands of questions, and spent in a few seconds.
 const default_max_steps = 20_000_000
@@ -58,6 +58,7 @@ type Walk {
   line: Int = 1,
 }
   claim @arrivals.size == @script.statements.size + 1
+    and @is_reached.size == @script.statements.size
 
 fn Walk.new(script: Script, max_steps: Size) -> Walk {
   Walk {
@@ -70,22 +71,28 @@ fn Walk.new(script: Script, max_steps: Size) -> Walk {
 
 fn Walk.visit_all(edit self) {
   proved require @is_new()
-  claim if succeeds and @unsafe_reads.is_empty() { semantics.is_safe(@script) }
+  claim every happening: Happening {
+    if succeeds and @rules_out(happening) { semantics.never_happens(@script, happening) }
+  }
 
   @arrivals[0] = certain
   spec first = self
   for position in 0..@script.statements.size {
     invariant @follows(first)
-    invariant every world: World {
-      if @vouches_for(world) and @is_safe_from(world, position, none) {
-        first.is_safe_from(world, 0, none)
+    invariant every goal: Goal {
+      if @vouches_for(goal) and @is_safe_from(goal, position, none) {
+        first.is_safe_from(goal, 0, none)
       }
     }
 
     @visit(position, none)
   }
 
-  proof if @unsafe_reads.is_empty() { whole_walk(first, self) }
+  prove every happening: Happening {
+    if @rules_out(happening) { semantics.never_happens(@script, happening) }
+  } by {
+    whole_walk(first, self, happening)
+  }
 }
 
 // Passes on the paths that have arrived at a statement. A loop visits its own body, so no path is
@@ -93,9 +100,9 @@ fn Walk.visit_all(edit self) {
 fn Walk.visit(edit self, position: Size, member: Int?) {
   proved require @may_visit(position, member)
   claim if succeeds { @follows(old self) }
-  claim every world: World {
-    if succeeds and @vouches_for(world) and @is_safe_from(world, position + 1, member) {
-      (old self).is_safe_from(world, position, member)
+  claim every goal: Goal {
+    if succeeds and @vouches_for(goal) and @is_safe_from(goal, position + 1, member) {
+      (old self).is_safe_from(goal, position, member)
     }
   }
 
@@ -133,9 +140,14 @@ fn Walk.visit(edit self, position: Size, member: Int?) {
   proof script.is_well_placed(@script, position)
   prove every world: World {
     every progress: Progress {
-      if @vouches_for(world) and (old self).stands_for(world, progress, position, member) {
+      if @meaning.formulas.allows(world)
+          and (old self).stands_for(world, progress, position, member) {
         @has_in_hand(world, progress, position, context)
-          and if progress.position == position { progress.member == member and may_go_on(progress) }
+          and if progress.position == position {
+            progress.member == member
+              and @is_reached[position]
+              and if @unsafe_reads.is_empty() { may_go_on(progress) }
+          }
       }
     }
   } by {
@@ -149,7 +161,8 @@ fn Walk.visit(edit self, position: Size, member: Int?) {
       @arrive(position + 1, context.when)
       prove every world: World {
         every progress: Progress {
-          if @vouches_for(world) and (old self).stands_for(world, progress, position, member) {
+          if @meaning.formulas.allows(world)
+              and (old self).stands_for(world, progress, position, member) {
             @stands_for(world, past(progress, position), position + 1, member)
           }
         }
@@ -161,7 +174,8 @@ fn Walk.visit(edit self, position: Size, member: Int?) {
     :begin_loop(end) => {
       prove every world: World {
         every progress: Progress {
-          if @vouches_for(world) and (old self).stands_for(world, progress, position, member) {
+          if @meaning.formulas.allows(world)
+              and (old self).stands_for(world, progress, position, member) {
             member is none
               and @stands_by(world, past(progress, position), end, context.when, end, 0)
           }
@@ -186,7 +200,7 @@ fn Walk.check_reads(edit self, position: Size, context: Context) {
           and @unsafe_reads.is_empty()
           and @meaning.sees(world, scene)
           and world.says(context.when) {
-        action is :end_loop(_) or scene.can_do(action, context.member)
+        scene.can_do(action, context.member)
       }
     }
   }
@@ -306,9 +320,9 @@ fn Walk.visit_jump(edit self, position: Size, jump: Jump, context: Context) {
 fn Walk.visit_loop(edit self, begin: Size, end: Size, entered: Formula) {
   proved require @is_loop(begin, end)
   claim if succeeds { @follows(old self) }
-  claim every world: World {
-    if succeeds and @vouches_for(world) and @is_safe_from(world, begin + 1, none) {
-      (old self).is_safe_between(world, end, entered, 0)
+  claim every goal: Goal {
+    if succeeds and @vouches_for(goal) and @is_safe_from(goal, begin + 1, none) {
+      (old self).is_safe_between(goal, end, entered, 0)
     }
   }
 
@@ -316,9 +330,9 @@ fn Walk.visit_loop(edit self, begin: Size, end: Size, entered: Formula) {
   var still_looping = entered
   for done in 0..@script.max_members() + 1 {
     invariant @follows(old self)
-    invariant every world: World {
-      if @vouches_for(world) and @is_safe_between(world, end, still_looping, done) {
-        (old self).is_safe_between(world, end, entered, 0)
+    invariant every goal: Goal {
+      if @vouches_for(goal) and @is_safe_between(goal, end, still_looping, done) {
+        (old self).is_safe_between(goal, end, entered, 0)
       }
     }
 
@@ -336,7 +350,9 @@ fn Walk.visit_loop(edit self, begin: Size, end: Size, entered: Formula) {
         if @meaning.formulas.allows(world)
             and before.stands_by(world, progress, end, still_looping, end, done) {
           @stands_by(world, past(progress, end), end, goes_on, begin + 1, member)
-            and (progress.position != end or progress.is_safe())
+            and every happening: Happening {
+              progress.position != end or not progress.is_at(happening)
+            }
         }
       }
     } by {
@@ -344,12 +360,7 @@ fn Walk.visit_loop(edit self, begin: Size, end: Size, entered: Formula) {
     }
 
     if goes_on == impossible {
-      prove every world: World {
-        if @is_safe_from(world, begin + 1, none) { @is_safe_from(world, end + 1, none) }
-      } by {
-        waits_further_on(self, world, begin + 1, end + 1)
-      }
-
+      proof waits_further_on(self, begin + 1, end + 1)
       return
     }
 
@@ -357,23 +368,20 @@ fn Walk.visit_loop(edit self, begin: Size, end: Size, entered: Formula) {
     still_looping = @visit_turn(begin, end, member, goes_on)
   }
 
-  prove every world: World {
-    if @is_safe_from(world, begin + 1, none) { @is_safe_from(world, end + 1, none) }
-  } by {
-    waits_further_on(self, world, begin + 1, end + 1)
-  }
+  proof waits_further_on(self, begin + 1, end + 1)
 }
 
 // Visits a loop's body for one member. Returns when a path gets to its end.
 fn Walk.visit_turn(edit self, begin: Size, end: Size, member: Int, when: Formula) -> Formula {
   proved require @is_loop(begin, end)
   claim if succeeds { @follows(old self) }
-  claim every world: World {
-    if succeeds and @vouches_for(world) and @is_safe_between(world, end, result, member) {
-      (old self).is_safe_before_turn(world, begin, end, when, member)
+  claim every goal: Goal {
+    if succeeds and @vouches_for(goal) and @is_safe_between(goal, end, result, member) {
+      (old self).is_safe_before_turn(goal, begin, end, when, member)
     }
   }
 
+  proof loop_is_whole(self, begin, end)
   @meaning.turn = when
   @arrive(begin + 1, certain)
   prove every world: World {
@@ -390,9 +398,9 @@ fn Walk.visit_turn(edit self, begin: Size, end: Size, member: Int, when: Formula
 
   for position in begin + 1..end {
     invariant @follows(old self)
-    invariant every world: World {
-      if @vouches_for(world) and @is_safe_from(world, position, member) {
-        (old self).is_safe_before_turn(world, begin, end, when, member)
+    invariant every goal: Goal {
+      if @vouches_for(goal) and @is_safe_from(goal, position, member) {
+        (old self).is_safe_before_turn(goal, begin, end, when, member)
       }
     }
 
@@ -402,6 +410,7 @@ fn Walk.visit_turn(edit self, begin: Size, end: Size, member: Int, when: Formula
   spec visited = self
   gets_through = @meaning.in_turn(@take_arrivals(end))
   @meaning.turn = certain
+
   prove every world: World {
     every progress: Progress {
       if @meaning.formulas.allows(world) and visited.stands_for(world, progress, end, member) {
@@ -410,6 +419,12 @@ fn Walk.visit_turn(edit self, begin: Size, end: Size, member: Int, when: Formula
     }
   } by {
     turn_ends(visited, self, world, progress, begin, end, gets_through, member)
+  }
+
+  prove every goal: Goal {
+    if @vouches_for(goal) and @is_safe_between(goal, end, gets_through, member) {
+      visited.vouches_for(goal) and visited.is_safe_from(goal, end, member)
+    }
   }
 
   gets_through
@@ -435,12 +450,41 @@ fn Walk.arrive(edit self, position: Size, when: Formula) {
 }
 
 fn Walk.take_arrivals(edit self, position: Size) -> Formula {
+  claim if succeeds {
+    @follows(old self)
+      and position < @arrivals.size
+      and result == (old @arrivals)[position]
+      and @arrivals == (old @arrivals).with_item_at(position, impossible)
+  }
+
+  claim every world: World {
+    if succeeds
+        and @meaning.formulas.allows(world)
+        and world.says(result)
+        and world.says(@meaning.turn) {
+      @is_reached.get(position) == true
+    }
+  }
+
   when = replace(edit @arrivals[position], impossible)
   if not @is_reached[position] { @is_reached[position] = @meaning.in_turn(when) != impossible }
   when
 }
 
 fn Walk.unreachable_questions(self) -> List<Mistake> {
+  proved require every happening: Happening {
+    if @rules_out(happening) { semantics.never_happens(@script, happening) }
+  }
+
+  // A question that some household would be asked is never called unreachable.
+  claim every mistake in result {
+    any position, statement in @script.statements {
+      statement.line == mistake.line
+        and statement.action is :ask(_, _)
+        and semantics.never_happens(@script, :asking(position))
+    }
+  }
+
   var mistakes = List<Mistake>(), last_reached_line = 0
   for position, statement in @script.statements {
     if @is_reached[position] {

@@ -30,6 +30,7 @@ pub type Interview {
     if slot.member is some(member) { 1 <= member <= results.size_on_record(@script, @given) }
   }
   claim semantics.is_safe(@script) and @steps.count >= 0
+  claim @member is none or @progress(@given).scene.knows_size()
   claim every slot: Slot { @asked.has(slot) == @given.has(slot) }
   // It has asked what the script says to ask, of any household that would have answered so.
   claim every household: Household {
@@ -61,9 +62,9 @@ proof fn next_step(interview: Interview) {
     }
   }
 
-  prove semantics.start(interview.script, interview.given).stays_safe()
+  prove semantics.start(interview.script, interview.given).avoids(:unsafe_step)
 
-  unfold semantics.start(interview.script, interview.given).stays_safe()
+  unfold semantics.start(interview.script, interview.given).avoids(:unsafe_step)
   prove every household: Household {
     start = semantics.start(interview.script, household)
     identical(start.after(interview.steps.count + 1), start.after(interview.steps.count).next())

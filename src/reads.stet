@@ -26,7 +26,7 @@ pub fn of_action(edit meaning: Meaning, action: Action, context: Context) -> Lis
           and meaning.sees(world, scene)
           and world.says(context.when)
           and are_safe(result, world, scene) {
-        action is :end_loop(_) or scene.can_do(action, context.member)
+        scene.can_do(action, context.member)
       }
     }
   }

@@ -109,7 +109,8 @@ pub spec fn Scene.can_do(self, action: Action, member: Int?) -> Bool {
     } else {
       true
     }
-    :begin_loop(_) | :end_loop(_) => @knows_size()
+    :begin_loop(_) => @knows_size()
+    :end_loop(_) => true  // It uses the size that the loop's beginning read.
   }
 }
 
@@ -211,7 +212,7 @@ pub spec fn Progress.is_safe(self) -> Bool {
   :ask(question, _) = statement.action else return true
   not @scene.asked.has(slot_for(question, @member))
     and @scene.script.questions.get(question)?.is_per_member == (@member is not none)
-    and if @member is some(member) { @scene.knows_size() and 1 <= member <= @scene.member_count() }
+    and if @member is some(member) { 1 <= member <= @scene.member_count() }
 }
 
 pub spec fn Progress.after(self, steps: Int) -> Progress {
@@ -222,33 +223,52 @@ pub spec fn Progress.after(self, steps: Int) -> Progress {
 
 pub spec data Steps { count: Int }
 
-pub spec fn Progress.stays_safe(self) -> Bool {
+// What the checker may say can't happen. `asking` has the position of a question.
+pub spec type Happening = unsafe_step | asking(Int)
+
+pub spec fn Progress.is_at(self, happening: Happening) -> Bool {
+  match happening {
+    :unsafe_step => not @is_safe()
+    :asking(position) =>
+      @position == position and @scene.script.statements.get(position)?.action is some(:ask(_, _))
+  }
+}
+
+pub spec fn Progress.avoids(self, happening: Happening) -> Bool {
   opaque
-  every steps: Steps { @after(steps.count).is_safe() }
+  every steps: Steps { not @after(steps.count).is_at(happening) }
+}
+
+pub spec fn never_happens(script: Script, happening: Happening) -> Bool {
+  every household: Household { start(script, household).avoids(happening) }
 }
 
 // What the checker promises of a script that passes.
-pub spec fn is_safe(script: Script) -> Bool {
-  every household: Household { start(script, household).stays_safe() }
-}
+pub spec fn is_safe(script: Script) -> Bool { never_happens(script, :unsafe_step) }
 
-pub proof fn stays_safe_by_steps(progress: Progress) {
-  about progress.stays_safe(), progress.next()
-  claim progress.stays_safe() == (progress.is_safe() and progress.next().stays_safe())
+pub proof fn avoids_by_steps(progress: Progress, happening: Happening) {
+  about progress.avoids(happening), progress.next()
+  claim progress.avoids(happening)
+    == (not progress.is_at(happening) and progress.next().avoids(happening))
 
-  prove if progress.stays_safe() { progress.after(Steps { count: 0 }.count).is_safe() }
-  prove every steps: Steps {
-    if progress.stays_safe() { progress.next().after(steps.count).is_safe() }
-  } by {
-    later = Steps { count: max(steps.count, 0) + 1 }
-    prove progress.after(later.count).is_safe()
+  prove if progress.avoids(happening) {
+    not progress.after(Steps { count: 0 }.count).is_at(happening)
   }
 
   prove every steps: Steps {
-    if progress.is_safe() and progress.next().stays_safe() { progress.after(steps.count).is_safe() }
+    if progress.avoids(happening) { not progress.next().after(steps.count).is_at(happening) }
+  } by {
+    later = Steps { count: max(steps.count, 0) + 1 }
+    prove not progress.after(later.count).is_at(happening)
+  }
+
+  prove every steps: Steps {
+    if not progress.is_at(happening) and progress.next().avoids(happening) {
+      not progress.after(steps.count).is_at(happening)
+    }
   } by {
     sooner = Steps { count: steps.count - 1 }
-    prove progress.next().after(sooner.count).is_safe()
+    prove not progress.next().after(sooner.count).is_at(happening)
   }
 }
 
@@ -259,9 +279,9 @@ pub proof fn one_more_step(progress: Progress, steps: Int) {
   if steps > 0 { one_more_step(progress.next(), steps - 1) }
 }
 
-pub proof fn the_end_is_safe(progress: Progress) {
+pub proof fn nothing_happens_at_the_end(progress: Progress, happening: Happening) {
   require progress.position >= progress.scene.script.statements.size
-  claim progress.stays_safe()
+  claim progress.avoids(happening)
 
   prove every steps: Steps { identical(progress.after(steps.count), progress) } by {
     the_end_is_final(progress, steps.count)

@@ -11,11 +11,26 @@ spec fn Walk.is_new(self) -> Bool {
 spec fn Walk.follows(self, before: Walk) -> Bool {
   identical(@script, before.script)
     and @meaning.formulas.follows(before.meaning.formulas)
-    and if @unsafe_reads.is_empty() { before.unsafe_reads.is_empty() }
+    and (if @unsafe_reads.is_empty() { before.unsafe_reads.is_empty() })
+    and @is_reached.size == before.is_reached.size
+    and every position, was_reached in before.is_reached {
+      if was_reached { @is_reached[position] }
+    }
 }
 
-spec fn Walk.vouches_for(self, world: World) -> Bool {
-  @meaning.formulas.allows(world) and @unsafe_reads.is_empty()
+// Whether the walk has found no path to it so far.
+spec fn Walk.rules_out(self, happening: Happening) -> Bool {
+  match happening {
+    :unsafe_step => @unsafe_reads.is_empty()
+    :asking(position) => @is_reached.get(position) == false
+  }
+}
+
+// Something that mustn't happen in one world.
+spec data Goal { world: World, happening: Happening }
+
+spec fn Walk.vouches_for(self, goal: Goal) -> Bool {
+  @meaning.formulas.allows(goal.world) and @rules_out(goal.happening)
 }
 
 spec fn Walk.is_loop(self, begin: Int, end: Int) -> Bool {
@@ -61,7 +76,6 @@ spec fn shows(
       loop_at(script.statements, progress.position) == this_loop
         and world.says(turn)
         and progress.member == member
-        and progress.scene.knows_size()
         and 1 <= (member else 0) <= progress.scene.member_count()
     }
 }
@@ -116,33 +130,32 @@ spec fn Walk.stands_by(
     and (every arrival in @arrivals { not world.says(arrival) })
     and progress.position == position
     and progress.member == member
-    and progress.scene.knows_size()
     and 0 <= member <= progress.scene.member_count()
 }
 
-spec fn Walk.is_safe_from(self, world: World, next: Size, member: Int?) -> Bool {
+spec fn Walk.is_safe_from(self, goal: Goal, next: Size, member: Int?) -> Bool {
   every progress: Progress {
-    if @stands_for(world, progress, next, member) { progress.stays_safe() }
+    if @stands_for(goal.world, progress, next, member) { progress.avoids(goal.happening) }
   }
 }
 
-spec fn Walk.is_safe_between(self, world: World, end: Size, when: Formula, done: Int) -> Bool {
+spec fn Walk.is_safe_between(self, goal: Goal, end: Size, when: Formula, done: Int) -> Bool {
   every progress: Progress {
-    if @stands_by(world, progress, end, when, end, done) { progress.stays_safe() }
+    if @stands_by(goal.world, progress, end, when, end, done) { progress.avoids(goal.happening) }
   }
 }
 
 spec fn Walk.is_safe_before_turn(
   self,
-  world: World,
+  goal: Goal,
   begin: Size,
   end: Size,
   when: Formula,
   member: Int,
 ) -> Bool {
   every progress: Progress {
-    if member >= 1 and @stands_by(world, progress, end, when, begin + 1, member) {
-      progress.stays_safe()
+    if member >= 1 and @stands_by(goal.world, progress, end, when, begin + 1, member) {
+      progress.avoids(goal.happening)
     }
   }
 }
@@ -150,13 +163,10 @@ spec fn Walk.is_safe_before_turn(
 // All of `Progress.is_safe`, apart from a question's being new.
 spec fn may_go_on(progress: Progress) -> Bool {
   statement = progress.scene.script.statements.get(progress.position) else return true
-  if statement.action is :end_loop(_) { return true }
   progress.scene.can_do(statement.action, progress.member)
     and if statement.action is :ask(question, _) {
       progress.scene.script.questions.get(question)?.is_per_member == (progress.member is not none)
-        and if progress.member is some(member) {
-          progress.scene.knows_size() and 1 <= member <= progress.scene.member_count()
-        }
+        and if progress.member is some(member) { 1 <= member <= progress.scene.member_count() }
     }
 }
 
@@ -175,9 +185,7 @@ proof fn is_here(walk: Walk, world: World, progress: Progress, position: Size, c
   claim if progress.position == position {
     progress.member == context.member
       and (loop_at(walk.script.statements, position) is none) == (context.member is none)
-      and if context.member is some(member) {
-        progress.scene.knows_size() and 1 <= member <= progress.scene.member_count()
-      }
+      and if context.member is some(member) { 1 <= member <= progress.scene.member_count() }
   }
 }
 
@@ -238,7 +246,6 @@ proof fn moves_on(
 
   moved = past(progress, position)
   prove moved.scene.member_count() == progress.scene.member_count()
-  prove if progress.scene.knows_size() { moved.scene.knows_size() }
   prove if progress.position == position {
     moved.position == (if taken is some(jump) { jump.target } else { position + 1 })
       and moved.member
@@ -314,7 +321,7 @@ proof fn loop_turns(
   }
 
   claim after.stands_by(world, past(progress, end), end, goes_on, begin + 1, done + 1)
-  claim progress.position != end or progress.is_safe()
+  claim every happening: Happening { progress.position != end or not progress.is_at(happening) }
 
   loop_is_whole(before, begin, end)
   cases world.says(still_looping), world.says(goes_on)
@@ -370,13 +377,17 @@ proof fn turn_ends(
 }
 
 // Outside a loop, the statements before the one that an interview waits at make no difference.
-proof fn waits_further_on(walk: Walk, world: World, sooner: Size, later: Size) {
+proof fn waits_further_on(walk: Walk, sooner: Size, later: Size) {
   require sooner <= later
-  claim if walk.is_safe_from(world, sooner, none) { walk.is_safe_from(world, later, none) }
+  claim every goal: Goal {
+    if walk.is_safe_from(goal, sooner, none) { walk.is_safe_from(goal, later, none) }
+  }
 
-  prove every progress: Progress {
-    if walk.stands_for(world, progress, later, none) {
-      walk.stands_for(world, progress, sooner, none)
+  prove every world: World {
+    every progress: Progress {
+      if walk.stands_for(world, progress, later, none) {
+        walk.stands_for(world, progress, sooner, none)
+      }
     }
   }
 }
@@ -424,7 +435,6 @@ proof fn loop_begins(
     and walk.may_visit(begin, context.member)
     and walk.arrivals[begin] == impossible
   require walk.has_in_hand(world, progress, begin, context)
-  require progress.position != begin or progress.scene.knows_size()
   claim context.member is none
     and walk.stands_by(world, past(progress, begin), end, context.when, end, 0)
 
@@ -433,36 +443,37 @@ proof fn loop_begins(
   cases world.says(context.when)
 }
 
-proof fn whole_walk(first: Walk, last: Walk) {
-  require first.meaning.is_new(first.script)
-    and last.follows(first)
-    and last.unsafe_reads.is_empty()
+proof fn whole_walk(first: Walk, last: Walk, happening: Happening) {
+  require first.meaning.is_new(first.script) and last.follows(first) and last.rules_out(happening)
   require every position, when in first.arrivals {
     when == if position == 0 { certain } else { impossible }
   }
 
-  require every world: World {
-    if last.vouches_for(world) and last.is_safe_from(world, last.script.statements.size, none) {
-      first.is_safe_from(world, 0, none)
+  require every goal: Goal {
+    if last.vouches_for(goal) and last.is_safe_from(goal, last.script.statements.size, none) {
+      first.is_safe_from(goal, 0, none)
     }
   }
 
-  claim semantics.is_safe(last.script)
+  claim semantics.never_happens(last.script, happening)
 
   prove every progress: Progress {
-    if progress.position >= progress.scene.script.statements.size { progress.stays_safe() }
+    if progress.position >= progress.scene.script.statements.size { progress.avoids(happening) }
   } by {
-    semantics.the_end_is_safe(progress)
+    semantics.nothing_happens_at_the_end(progress, happening)
   }
 
   prove every world: World {
-    if last.vouches_for(world) { semantics.start(last.script, world.household).stays_safe() }
+    if last.meaning.formulas.allows(world) {
+      semantics.start(last.script, world.household).avoids(happening)
+    }
   } by {
+    prove first.is_safe_from(Goal { world, happening }, 0, none)
     prove first.stands_for(world, semantics.start(last.script, world.household), 0, none)
   }
 
   prove every household: semantics.Household {
-    semantics.start(last.script, household).stays_safe()
+    semantics.start(last.script, household).avoids(happening)
   } by {
     formulas.every_household_has_a_world(last.meaning.formulas, household)
   }
