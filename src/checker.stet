@@ -78,7 +78,6 @@ fn Walk.visit_all(edit self) {
   @arrivals[0] = certain
   spec first = self
   for position in 0..@script.statements.size {
-    invariant @follows(first)
     invariant every goal: Goal {
       if @vouches_for(goal) and @is_safe_from(goal, position, none) {
         first.is_safe_from(goal, 0, none)
@@ -419,12 +418,6 @@ fn Walk.visit_turn(edit self, begin: Size, end: Size, member: Int, when: Formula
     }
   } by {
     turn_ends(visited, self, world, progress, begin, end, gets_through, member)
-  }
-
-  prove every goal: Goal {
-    if @vouches_for(goal) and @is_safe_between(goal, end, gets_through, member) {
-      visited.vouches_for(goal) and visited.is_safe_from(goal, end, member)
-    }
   }
 
   gets_through

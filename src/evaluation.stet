@@ -103,7 +103,6 @@ fn Facts.total(self, term: Number, filter: Condition) -> i128 {
     }
 
     member = before + 1
-    prove 1 <= member <= @scene.member_count()
     proof semantics.total_reads(@scene, term, filter, member)
     if @holds(filter, member) { total += @value(term, member) }
   }

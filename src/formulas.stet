@@ -73,7 +73,6 @@ pub proof fn every_household_has_a_world(formulas: Formulas, household: Househol
   }
 
   catch_up(formulas.script, formulas.settled, formulas.logic, formulas.origins, formulas.scales)
-  unfold has_worlds(formulas.script, formulas.logic, formulas.origins, formulas.scales)
 }
 
 pub fn Formulas.new(script: Script, max_steps: Size) -> Formulas {
@@ -287,7 +286,6 @@ fn Formulas.range_of(self, value: Linear) -> Range {
 
   var range = Range { low: value.constant, high: value.constant }
   for done, term in value.terms {
-    invariant every earlier in value.terms[..done] { earlier.unknown < @origins.size }
     invariant every world: World {
       if @allows(world) {
         range.low <= world.amounts.of_terms(value.terms[..done]) + value.constant <= range.high
@@ -365,17 +363,7 @@ fn Formulas.count_at_most(edit self, formulas: [Formula], limit: Int) -> Formula
   // `more_than[n]` is when more than n of the formulas so far are true.
   var more_than = List.filled(limit + 1, impossible)
   for done, formula in formulas {
-    invariant more_than.size == limit + 1
-    invariant every world: World {
-      if @allows(world) {
-        (old self).allows(world) and every n in 0..limit + 1 {
-          world.says(more_than[n]) == (world.count(formulas[..done]) > n)
-        }
-      }
-    }
-
     for n in reverse 0..limit + 1 {
-      invariant more_than.size == limit + 1
       invariant every world: World {
         if @allows(world) {
           (old self).allows(world) and every k in 0..limit + 1 {

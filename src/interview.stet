@@ -62,9 +62,6 @@ proof fn next_step(interview: Interview) {
     }
   }
 
-  prove semantics.start(interview.script, interview.given).avoids(:unsafe_step)
-
-  unfold semantics.start(interview.script, interview.given).avoids(:unsafe_step)
   prove every household: Household {
     start = semantics.start(interview.script, household)
     identical(start.after(interview.steps.count + 1), start.after(interview.steps.count).next())

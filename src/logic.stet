@@ -156,11 +156,6 @@ pub proof fn untested_variable_is_free(
     ..valuation,
     values: valuation.values.with_entry(variable, value),
   })
-
-  prove every formula in 0..logic.nodes.size {
-    is_true(logic.nodes, formula, valuation.values.with_entry(variable, value))
-      == is_true(logic.nodes, formula, valuation.values)
-  }
 }
 
 pub fn Logic.new(max_steps: Size) -> Logic {

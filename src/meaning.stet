@@ -127,7 +127,6 @@ pub fn Meaning.formula(edit self, condition: Condition, member: Int?) -> Formula
     :all_of(parts) => {
       var all = certain
       for done, part in parts {
-        invariant @formulas.follows(old @formulas)
         invariant every world: World {
           every scene: Scene {
             if @sees(world, scene) {
@@ -144,7 +143,6 @@ pub fn Meaning.formula(edit self, condition: Condition, member: Int?) -> Formula
     :any_of(parts) => {
       var some_part = impossible
       for done, part in parts {
-        invariant @formulas.follows(old @formulas)
         invariant every world: World {
           every scene: Scene {
             if @sees(world, scene) {
@@ -209,7 +207,6 @@ fn Meaning.total(edit self, parts: [Number], member: Int?) -> Linear {
 
   var values = List<Linear>()
   for done, part in parts {
-    invariant @formulas.follows(old @formulas)
     invariant every world: World {
       every scene: Scene {
         if @sees(world, scene) {
@@ -237,7 +234,6 @@ fn Meaning.count(edit self, filter: Condition) -> Linear {
 
   var included = List<Formula>()
   for done in 0..@script.max_members() {
-    invariant @formulas.follows(old @formulas)
     invariant every world: World {
       every scene: Scene {
         if @sees(world, scene) {
@@ -264,7 +260,6 @@ fn Meaning.sum(edit self, term: Number, filter: Condition) -> Linear {
 
   var addends = List<Addend>()
   for done in 0..@script.max_members() {
-    invariant @formulas.follows(old @formulas)
     invariant every world: World {
       every scene: Scene {
         if @sees(world, scene) {

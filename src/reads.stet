@@ -35,7 +35,6 @@ pub fn of_action(edit meaning: Meaning, action: Action, context: Context) -> Lis
     :ask(_, pieces) | :say(pieces) => {
       var reads = List<Read>()
       for done, piece in pieces {
-        invariant meaning.formulas.follows(old meaning.formulas)
         invariant every world: World {
           every scene: Scene {
             if meaning.sees(world, scene)
@@ -130,7 +129,6 @@ fn of_parts(
 
   var reads = List<Read>(), when = context.when
   for index, part in parts {
-    invariant meaning.formulas.follows(old meaning.formulas)
     invariant every world: World {
       every scene: Scene {
         if meaning.sees(world, scene)
@@ -182,7 +180,6 @@ fn of_number(edit meaning: Meaning, number: Number, context: Context) -> List<Re
     :add(parts) => {
       var reads = List<Read>()
       for done, part in parts {
-        invariant meaning.formulas.follows(old meaning.formulas)
         invariant every world: World {
           every scene: Scene {
             if meaning.sees(world, scene)
@@ -225,7 +222,6 @@ fn of_aggregate(
 
   var reads: List<Read> = [Read { slot: meaning.script.roster_slot(), when }]
   for member in 1..meaning.script.max_members() + 1 {
-    invariant meaning.formulas.follows(old meaning.formulas)
     invariant every world: World {
       every scene: Scene {
         if meaning.sees(world, scene) and world.says(when) and are_safe(reads, world, scene) {

@@ -251,24 +251,11 @@ pub proof fn avoids_by_steps(progress: Progress, happening: Happening) {
   claim progress.avoids(happening)
     == (not progress.is_at(happening) and progress.next().avoids(happening))
 
-  prove if progress.avoids(happening) {
-    not progress.after(Steps { count: 0 }.count).is_at(happening)
-  }
-
   prove every steps: Steps {
     if progress.avoids(happening) { not progress.next().after(steps.count).is_at(happening) }
   } by {
     later = Steps { count: max(steps.count, 0) + 1 }
     prove not progress.after(later.count).is_at(happening)
-  }
-
-  prove every steps: Steps {
-    if not progress.is_at(happening) and progress.next().avoids(happening) {
-      not progress.after(steps.count).is_at(happening)
-    }
-  } by {
-    sooner = Steps { count: steps.count - 1 }
-    prove not progress.next().after(sooner.count).is_at(happening)
   }
 }
 

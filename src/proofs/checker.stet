@@ -288,12 +288,6 @@ proof fn loop_is_whole(walk: Walk, begin: Size, end: Size) {
   }
 
   script.is_well_placed(walk.script, begin)
-  script.is_well_placed(walk.script, end)
-  prove every position in 0..statements.size {
-    if loop_at(statements, position) == begin { begin < position <= end }
-  } by {
-    script.is_well_placed(walk.script, position)
-  }
 }
 
 // At a loop's end, an interview goes on to the next member or leaves the loop.
@@ -324,7 +318,6 @@ proof fn loop_turns(
   claim every happening: Happening { progress.position != end or not progress.is_at(happening) }
 
   loop_is_whole(before, begin, end)
-  cases world.says(still_looping), world.says(goes_on)
 }
 
 proof fn turn_begins(
@@ -349,7 +342,6 @@ proof fn turn_begins(
     and shows(after.script, when, after.arrivals, world, progress, begin + 1, member)
 
   loop_is_whole(before, begin, end)
-  cases world.says(when)
 }
 
 proof fn turn_ends(
@@ -373,7 +365,6 @@ proof fn turn_ends(
   claim after.stands_by(world, progress, end, gets_through, end, member)
 
   loop_is_whole(before, begin, end)
-  cases world.says(gets_through)
 }
 
 // Outside a loop, the statements before the one that an interview waits at make no difference.
@@ -381,14 +372,6 @@ proof fn waits_further_on(walk: Walk, sooner: Size, later: Size) {
   require sooner <= later
   claim every goal: Goal {
     if walk.is_safe_from(goal, sooner, none) { walk.is_safe_from(goal, later, none) }
-  }
-
-  prove every world: World {
-    every progress: Progress {
-      if walk.stands_for(world, progress, later, none) {
-        walk.stands_for(world, progress, sooner, none)
-      }
-    }
   }
 }
 
@@ -407,8 +390,6 @@ proof fn takes_in_hand(
   require after.describes(world, progress) and context.when == before.arrivals[position]
   require after.arrivals == before.arrivals.with_item_at(position, impossible)
   claim after.has_in_hand(world, progress, position, context)
-
-  prove after.arrivals.with_item_at(position, context.when) == before.arrivals
 }
 
 // An interview that isn't at a statement stays where it is.
@@ -418,9 +399,6 @@ proof fn stays_put(walk: Walk, world: World, progress: Progress, position: Size,
   claim walk.stands_for(world, progress, position + 1, context.member)
 
   script.is_well_placed(walk.script, position)
-  prove if context.member is not none {
-    loop_at(walk.script.statements, position + 1) == loop_at(walk.script.statements, position)
-  }
 }
 
 proof fn loop_begins(
@@ -439,8 +417,6 @@ proof fn loop_begins(
     and walk.stands_by(world, past(progress, begin), end, context.when, end, 0)
 
   loop_is_whole(walk, begin, end)
-  is_here(walk, world, progress, begin, context)
-  cases world.says(context.when)
 }
 
 proof fn whole_walk(first: Walk, last: Walk, happening: Happening) {

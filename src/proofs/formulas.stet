@@ -93,21 +93,10 @@ spec fn are_alike(a: World, b: World, formula_count: Int, unknown_count: Int) ->
     }
 }
 
-proof fn same_terms(terms: [Term], a: World, b: World, formula_count: Int, unknown_count: Int) {
-  require are_alike(a, b, formula_count, unknown_count) and names_only(terms, unknown_count)
-  claim a.amounts.of_terms(terms) == b.amounts.of_terms(terms)
-}
-
 proof fn same_amount(source: Source, a: World, b: World, formula_count: Int, unknown_count: Int) {
   require are_alike(a, b, formula_count, unknown_count)
   require is_founded(source, formula_count, unknown_count)
   claim amount_of(source, a) == amount_of(source, b)
-
-  if source is :sum(addends) {
-    prove every addend in addends { a.amounts.of(addend.value) == b.amounts.of(addend.value) } by {
-      same_terms(addend.value.terms, a, b, formula_count, unknown_count)
-    }
-  }
 }
 
 proof fn still_fits(
@@ -127,10 +116,6 @@ proof fn still_fits(
 
   prove every origin in origins { amount_of(origin.source, a) == amount_of(origin.source, b) } by {
     same_amount(origin.source, a, b, logic.size(), origins.size)
-  }
-
-  prove every terms, _ in scales { a.amounts.of_terms(terms) == b.amounts.of_terms(terms) } by {
-    same_terms(terms, a, b, logic.size(), origins.size)
   }
 }
 
@@ -173,9 +158,10 @@ proof fn catch_up(
     }
   } by {
     extended = World { ..world, valuation: logic.valuation(world.valuation.values) }
+
+    // The new formulas get their truths, and the old ones keep theirs.
     old_formulas_keep_their_truth(before, logic, world.valuation)
     still_fits(before, origins, scales, world, extended)
-    prove fits(script, logic, origins, scales, extended)
   }
 }
 
@@ -211,10 +197,8 @@ proof fn add_unknown(
       amounts: Amounts { list: known + [amount_of(origin.source, world)] },
     }
 
-    prove are_alike(world, extended, logic.size(), origins.size)
     still_fits(logic, origins, scales, world, extended)
     same_amount(origin.source, world, extended, logic.size(), origins.size)
-    prove fits(script, logic, origins + [origin], scales, extended)
   }
 }
 
@@ -254,6 +238,5 @@ proof fn add_scale(
     extended = World { ..world, valuation: Valuation { ..world.valuation, values } }
     untested_variable_is_free(logic, world.valuation, scale.variable, value)
     still_fits(logic, origins, before, world, extended)
-    prove fits(script, logic, origins, scales, extended)
   }
 }
