@@ -3,6 +3,7 @@ import server/scenarios {
   CommandResult, becomes_true, check_all_or_nothing, check_concurrent, read_file, run_command,
   start_command, write_file,
 }
+import ./model { Sample }
 
 // Runs a test's commands on a machine that has this script in the file `s`.
 fn with_script(source: Str, scene: fn()) {
@@ -173,6 +174,56 @@ test "a file with a missing, bad or unasked answer saves nothing" with scenarios
     write_file("a", lines)
     ran = run_command("{run_h1} --answers a")
     expect ran.exit_code == 1 and ran.stderr == "{message}\n" and saved_h1() is none
+  })
+}
+
+// Returns each saved answer as a line of an answer file, such as `q3[1] = yes`.
+fn saved_lines(saved: Results) -> List<Text> {
+  var lines = List<Text>()
+  for name, outcome in saved.answers {
+    if outcome is :answered(given) { lines.push("{name} = {given.value.text()}") }
+  }
+
+  for listed in saved.members {
+    for name, outcome in listed.answers {
+      if outcome is :answered(given) {
+        lines.push("{name}[{listed.member}] = {given.value.text()}")
+      }
+    }
+  }
+
+  lines
+}
+
+test "on random scripts, what's piped in or in a file is what's saved" with scenarios {
+  set_time_limit(120s)
+  with_script("", () => {
+    var interviews = 0
+    for seed in 0..200 {
+      sample = Sample(seed)
+      write_file("s", sample.source())
+      if run_command("check s").exit_code != 0 { continue }
+      households = sample.households()
+      household = households[seed * 7919 % households.size]
+      var piped = "", lines = List<Text>()
+      for key in sample.visit(household).asked {
+        typed = sample.spelled(key, household[key])
+        piped.add("{typed}\n")
+        lines.push(if key.1 == 0 { "q{key.0} = {typed}" } else { "q{key.0}[{key.1}] = {typed}" })
+      }
+
+      write_file("a", lines.reversed().join("\n"))
+      expect run_command("run s --household P{seed} --out r", input: piped).exit_code == 0
+      expect run_command("run s --household F{seed} --out r --answers a").exit_code == 0
+      for id in ["P{seed}", "F{seed}"] {
+        saved = json.decode<Results>(read_file("r/{id}.json") else panic("nothing was saved"))
+        expect saved.household == id and saved_lines(saved).sorted() == lines.sorted()
+      }
+
+      interviews += 1
+    }
+
+    expect interviews > 30
   })
 }
 
