@@ -15,6 +15,7 @@ const default_max_steps = 20_000_000
 
 // A script that has passed. Only `check_script` can make one.
 pub type Checked { pub readonly script: Script }
+  // Whatever a household answers, its interview never reads a skipped answer.
   claim semantics.is_safe(@script)
 
 // The mistakes are in order of their lines.

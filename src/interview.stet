@@ -16,6 +16,7 @@ pub type Interview {
   position: Size = 0,
   // Whose turn it is, inside a loop. It's 0 until the first member begins.
   member: Int? = none,
+  // The questions that have been answered, in order, and how many statements have been carried out.
   asked: ProofOnly<List<Slot>> = proof_only([]),
   steps: ProofOnly<Steps> = proof_only(Steps { count: 0 }),
 }
@@ -70,7 +71,11 @@ proof fn next_step(interview: Interview) {
   }
 }
 
-pub fn Interview.new(checked: Checked) -> Interview { Interview { script: checked.script } }
+pub fn Interview.new(checked: Checked) -> Interview {
+  claim identical(result.script, checked.script) and result.given.is_empty()
+
+  Interview { script: checked.script }
+}
 
 // Goes on to the next thing to ask or say. A question comes up again until it has been answered.
 pub fn Interview.next_turn(edit self) -> Turn {

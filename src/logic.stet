@@ -31,6 +31,7 @@ pub type Logic {
   known_nodes: Map<Node, Formula> = Map(),
   known_choices: Map<(Formula, Formula, Formula), Formula> = Map(),
   steps_left: Size,
+  // The variables that the diagrams may test.
   pub readonly tested: ProofOnly<List<Variable>> = proof_only([]),
 }
   claim @nodes.size >= 2
