@@ -103,7 +103,7 @@ as reachable if only such an impossible path leads to it, as with `a < b and a =
 
 **It gives up after 20 million steps,** which take about 4 seconds and 1 GB, or if it has to work
 through a chain of over 4,000 tests. It then refuses the script as too tangled. 3,000 questions for 30 members
-take under a second. What costs most is a `stop` that depends on both the household's answers and
+take a second or two. What costs most is a `stop` that depends on both the household's answers and
 the members': each unrelated one can double the work, and about ten are the limit. A smaller
 `members` range helps.
 
@@ -125,22 +125,47 @@ lists every question, for the household and for each member:
 If the save fails, the results are printed on standard error, so that they aren't lost.
 
 ## What's proved, and what's tested
+The proofs begin with the parsed script. src/semantics.stet says what one means: what each
+expression comes to, which answers it reads, and which statement comes next. The checker and the
+runner are each proved against that, so it's the file to read if you doubt them.
+
 Proved:
+- **A script that passes never reads a skipped answer,** for any household and any answers. That
+  covers conditions, prompts and `say`, inside loops and after one that ran zero times. It holds for
+  sums and tests of several answers too.
 - No question is put until a script has passed the check.
-- Every answer that an interview keeps fits its question's type. Giving one fills in the question
-  and the member being asked, and changes no other answer.
-- Results that are built from a set of answers list each question for the household and for each
-  member, with its answer, or as skipped if it has none.
-- The only file that's written is a new one, after an interview has finished, and it's JSON that
-  means exactly those results.
-- The formulas that the checker reasons with are combined correctly by and, or and not.
+- A question that some household would be asked is never called unreachable.
+- The runner asks the questions that the script says to, in order, each at most once, and only of
+  the household or one of its members. It finishes only at the script's end.
+- Each number and condition is worked out rightly, and each name reads the answer of the member
+  that it stands for. So one member's answer never stands in for another's.
+- An answer is accepted just if it fits its question's type, and what's kept is what was typed: the
+  same number, yes or no, option or text. It goes to the question and the member being asked, and
+  changes no other answer.
+- The only file that's written is a new one, after an interview has finished. It's JSON with the
+  household's id from the command line, and every answer that this interview kept. It lists each
+  question for the household and for each member, as answered or skipped, and nothing else. It has
+  as many members as the household said, or none if that wasn't asked.
+- The formulas that the checker reasons with are right for every household. Every formula but
+  `impossible` can be made true, and the values that a path is drawn from do make it true.
+
+Checked as each script is read or checked, and the proofs rest on it:
+- That its jumps go forward and enter no loop, its loops are whole and don't nest, each question
+  has a possible answer, and the `members` question is a number.
+- That no question comes up twice for one member, and an answer is only compared with its own type.
+
+The parser should let none of those through. If one did get through, the program would panic.
 
 Only tested:
-- That the checker finds every bad read and unreachable question, that it's exact where this page
-  says so, and that its paths are real. It's compared with trying every household on 600 random
-  scripts. The runner also checks each read, and would stop sooner than use a skipped answer.
-- That the runner asks the right questions, and that an expression reads the right member's answer.
-  It's compared with a plain model on those of the scripts that pass.
-- Reading scripts and answer files, and passing the answers from the keyboard or a file through to
-  the results.
-- That a crash or a second run never leaves half a file.
+- That the checker refuses no more than it has to, that it finds the unreachable questions, and that
+  the paths it prints are real, all within the limits that this page gives. A checker that refused
+  every script as too tangled would meet the proofs. It's compared with trying every household on
+  1,500 random scripts, which have every type of question, statement and expression.
+- That a script's text is parsed as this page says, and that prompts and messages are put into words
+  rightly. The runner is compared with a plain model on those of the random scripts that pass.
+- Reading answer files, and passing each line from the keyboard or a file to the question that's
+  open.
+- That the file's name is `FOLDER/ID.json`. The proof only shows that it's made from the command
+  line's options.
+- That a crash or a second run never overwrites a file, or leaves half of one.
+- That the checker and the runner come to an end, and don't panic.
