@@ -144,6 +144,10 @@ pub fn Interview.answer(edit self, typed: Str) -> Bool {
         and @given.get(asked) == answers.read_answer(@script.questions[asked.question].kind, typed)
     }
 
+  // It's only refused if it can't be read as an answer to that question.
+  claim (old self).open_slot() is some(asked)
+    and result == (answers.read_answer(@script.questions[asked.question].kind, typed) is not none)
+
   // No answer is ever replaced.
   claim every slot, answer in old @given { @given.get(slot) == answer }
 
