@@ -137,8 +137,8 @@ Proved:
 - A question that some household would be asked is never called unreachable.
 - The runner asks the questions that the script says to, in order, each at most once, and only of
   the household or one of its members. It finishes only at the script's end.
-- Each number and condition is worked out rightly, and each name reads the answer of the member
-  that it stands for. So one member's answer never stands in for another's.
+- Each number and condition is worked out rightly, and each name in one reads the answer of the
+  member that it stands for. So one member's answer never decides a jump in place of another's.
 - An answer is accepted just if it fits its question's type, and what's kept is what was typed: the
   same number, yes or no, option or text. It goes to the question and the member being asked, and
   changes no other answer.
@@ -147,7 +147,7 @@ Proved:
   question for the household and for each member, as answered or skipped, and nothing else. It has
   as many members as the household said, or none if that wasn't asked.
 - The formulas that the checker reasons with are right for every household. Every formula but
-  `impossible` can be made true, and the values that a path is drawn from do make it true.
+  `impossible` is true for some values of its variables, and a path is drawn from such values.
 
 Checked as each script is read or checked, and the proofs rest on it:
 - That its jumps go forward and enter no loop, its loops are whole and don't nest, each question
@@ -161,8 +161,9 @@ Only tested:
   the paths it prints are real, all within the limits that this page gives. A checker that refused
   every script as too tangled would meet the proofs. It's compared with trying every household on
   1,500 random scripts, which have every type of question, statement and expression.
-- That a script's text is parsed as this page says, and that prompts and messages are put into words
-  rightly. The runner is compared with a plain model on those of the random scripts that pass.
+- That a script's text is parsed as this page says, and that a prompt or a `say` is put together from
+  the right values. The runner is compared with a plain model on those of the random scripts that
+  pass.
 - Reading answer files, and passing each line from the keyboard or a file to the question that's
   open.
 - That the file's name is `FOLDER/ID.json`. The proof only shows that it's made from the command
