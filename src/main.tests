@@ -138,6 +138,25 @@ test "of two interviews of one household, the later one prints its results" with
   })
 }
 
+// Gives one text to an interview whose save then fails. Returns the results that it prints.
+fn printed_results(typed: Str) -> Text {
+  write_file("s", `ask name text "Name?"`)
+  process = start_command(run_h1)
+  expect becomes_true(1s, () => process.stdout().contains("Name?"))
+  write_file("r/H1.json", "taken meanwhile")
+  process.type_text("{typed}\n")
+  process.close_input()
+  expect process.wait_for_exit(1s) == 3
+  process.stderr().cut_text("Keep these results by hand:\n").1 else panic("nothing was printed")
+}
+
+test "printed results keep a name that has a right-to-left mark" with scenarios {
+  with_script("", () => {
+    printed = json.decode<Results>(printed_results("דן\u{200f}"))
+    expect saved_lines(printed) == ["name = דן\u{200f}"]
+  })
+}
+
 test "two households can be saved at once" with scenarios {
   with_script(jobs, () => {
     check_concurrent(
