@@ -157,6 +157,22 @@ test "printed results keep a name that has a right-to-left mark" with scenarios 
   })
 }
 
+test "printed results keep every character that can be typed" with scenarios {
+  set_time_limit(120s)
+
+  // These planes of Unicode have the living scripts, emoji, invisible tags and private characters.
+  plane = each(0, 1, 14, 16)
+  var typed = "<"
+  for code in plane * 0x10000..(plane + 1) * 0x10000 {
+    if Char.of(u32(code)) is some(char) and char != '\n' { typed.push_char(char) }
+  }
+
+  typed.add(">")
+  with_script("", () => {
+    expect saved_lines(json.decode<Results>(printed_results(typed))) == ["name = {typed}"]
+  })
+}
+
 test "two households can be saved at once" with scenarios {
   with_script(jobs, () => {
     check_concurrent(
