@@ -122,7 +122,7 @@ lists every question, for the household and for each member:
                   "answers": {"age": {"status": "answered", "value": 9},
                               "works": {"status": "skipped"}}}]}
 
-If the save fails, the results are printed on standard error, so that they aren't lost.
+If the save fails, the same JSON is printed on standard error, so that the answers aren't lost.
 
 ## What's proved, and what's tested
 The proofs begin with the parsed script. src/semantics.stet says what one means: what each

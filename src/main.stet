@@ -210,9 +210,9 @@ fn prepare_to_save(run: Run) {
 
 fn save(run: Run, results: Results) {
   path = results_path(run)
-  text = results.file_text()
-  io.save_new(path, text) catch e {
-    fail failure(:unwritable, "couldn't save {e}\nKeep these results by hand:\n{text.trim_end()}")
+  io.save_new(path, results.file_text()) catch e {
+    text = results.printable_text()
+    fail failure(:unwritable, "couldn't save {e}\nKeep these results by hand:\n{text}")
   }
 
   show("Saved {path}")

@@ -113,3 +113,17 @@ pub fn Results.file_text(self) -> Text {
 
   json.pretty(json.encode(self)) + "\n"
 }
+
+// The same JSON, with an escape for each character that isn't safe to send to a terminal.
+pub fn Results.printable_text(self) -> Text {
+  var text = ""
+  for char in @file_text().trim_end().chars {
+    if char == '\n' or not char.is_unsafe_to_print() {
+      text.push_char(char)
+    } else {
+      for unit in "{char}".to_utf16() { text.add("\\u{Int(unit).hex(4)}") }
+    }
+  }
+
+  text
+}
