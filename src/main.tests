@@ -105,6 +105,14 @@ test "a bad, missing or extra answer in a pipe saves nothing" with scenarios {
   })
 }
 
+test "an extra line ends the run, though the pipe is still open" with scenarios {
+  with_script(jobs, () => {
+    process = start_command(run_h1)
+    process.type_text("0\n0\n")
+    expect process.wait_for_exit(1s) == 1 and saved_h1() is none
+  })
+}
+
 test "a script that fails the check isn't run" with scenarios {
   with_script("{jobs}\nsay \"\{age[1]}\"", () => {
     checked = run_command("check s")
