@@ -113,6 +113,26 @@ test "an extra line ends the run, though the pipe is still open" with scenarios 
   })
 }
 
+test "an open pipe is refused at its first wrong line, and saved only once it ends" with scenarios {
+  good_lines = each(0..=4)
+  blanks: Text = if good_lines == 4 { each("", "\n", " \r\n\t\n", "\n".repeat(9000)) } else { "" }
+  has_wrong_line = each(false, true)
+  with_script(jobs, () => {
+    process = start_command(run_h1)
+    for line in ["2", "9", "40", "cook"].first_items(good_lines) { process.type_text("{line}\n") }
+    process.type_text(blanks)
+    expect process.wait_for_exit(1s) is none and saved_h1() is none
+
+    // No question accepts a line that isn't UTF-8.
+    if has_wrong_line { process.type_bytes([0xff, '\n']) } else { process.close_input() }
+    if good_lines == 4 and not has_wrong_line {
+      expect process.wait_for_exit(1s) == 0 and saved_h1() == child_and_cook
+    } else {
+      expect process.wait_for_exit(1s) == 1 and saved_h1() is none
+    }
+  })
+}
+
 test "a script that fails the check isn't run" with scenarios {
   with_script("{jobs}\nsay \"\{age[1]}\"", () => {
     checked = run_command("check s")
