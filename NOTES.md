@@ -33,4 +33,5 @@ The spec leaves these open. Each says what was decided.
 - If the `members` question is skipped, the results have no members.
 - A household's id can't be empty, begin with a dot or have a slash. The folder is made if it's
   missing.
-- Piped input is read to its end before anything is saved.
+- Piped input is read to its end before anything is saved. Blank lines after the last answer are
+  ignored.

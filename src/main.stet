@@ -99,6 +99,10 @@ fn read_text(file: cli.File) -> Text {
   text.trim_prefix("\u{feff}")
 }
 
+fn read_line(edit input: io.Reader) -> List<u8>? {
+  input.read_line() catch e { fail failure(:unreadable, "{e}") }
+}
+
 fn write(text: Str) {
   io.write_stdout(text) catch e { fail failure(:unwritable, "output was lost: {e}") }
 }
@@ -150,9 +154,8 @@ fn answer_from_keyboard(edit interview: Interview) {
   while next_question(edit interview) is some(slot) {
     name = interview.script.name_of(slot)
     if is_typed { write("> ") }
-    line = input.read_line() catch e { fail failure(:unreadable, "{e}") }
-    typed =
-      line else fail failure(:refused, "the input ended before `{name}`, so nothing was saved")
+    typed = read_line(edit input)
+      else fail failure(:refused, "the input ended before `{name}`, so nothing was saved")
     if not is_typed { show("> {typed.utf8_lossy()}") }
     if typed.utf8() is some(text) and interview.answer(text) { continue }
 
@@ -164,9 +167,10 @@ fn answer_from_keyboard(edit interview: Interview) {
 
   // A line that's left over in a pipe shows that the lines didn't match the questions.
   if is_typed { return }
-  rest = input.read_all() catch e { fail failure(:unreadable, "{e}") }
-  if not rest.trim().is_empty() {
-    fail failure(:refused, "the input has more answers than were asked for, so nothing was saved")
+  while read_line(edit input) is some(extra) {
+    if not extra.trim().is_empty() {
+      fail failure(:refused, "the input has more answers than were asked for, so nothing was saved")
+    }
   }
 }
 
