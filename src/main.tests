@@ -79,6 +79,12 @@ test "run takes answers from standard input, and saves them" with scenarios {
   })
 }
 
+test "a prompt keeps its tabs and right-to-left marks" with scenarios {
+  with_script("ask name text \"A1.\tמה שמך?\u{200f}\"", () => {
+    expect run_command(run_h1, input: "Dan\n").stdout.lines()[0] == "A1.\tמה שמך?\u{200f}"
+  })
+}
+
 test "at a terminal, a bad answer is asked for again" with scenarios {
   with_script(jobs, () => {
     process = start_command(run_h1, has_terminal: true)
