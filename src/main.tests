@@ -3,6 +3,7 @@ import server/scenarios {
   CommandResult, becomes_true, check_all_or_nothing, check_concurrent, read_file, run_command,
   start_command, write_file,
 }
+import unicode
 import ./model { Sample }
 
 // Runs a test's commands on a machine that has this script in the file `s`.
@@ -82,6 +83,24 @@ test "run takes answers from standard input, and saves them" with scenarios {
 test "a prompt keeps its tabs and right-to-left marks" with scenarios {
   with_script("ask name text \"A1.\tמה שמך?\u{200f}\"", () => {
     expect run_command(run_h1, input: "Dan\n").stdout.lines()[0] == "A1.\tמה שמך?\u{200f}"
+  })
+}
+
+test "a character is shown as written, unless it could command a terminal" with scenarios {
+  set_time_limit(120s)
+  var written = "", expected = ""
+  for code in 0..0x10000 {
+    char = Char.of(u32(code)) else continue
+    if char is '\n' | '"' | '{' | '\\' { continue }
+    is_control = unicode.category(char) is :control and char != '\t'
+    breaks_or_reverses = char is '\u{2028}' | '\u{2029}' | '\u{202d}' | '\u{202e}'
+    written.push_char(char)
+    expected.push_char(if is_control or breaks_or_reverses { '\u{fffd}' } else { char })
+  }
+
+  with_script("ask a text \"<{written}>\"\nsay \"\{a}\"", () => {
+    expect run_command(run_h1, input: "<{written}>\n").stdout
+      == "<{expected}>\n> <{expected}>\n<{expected}>\nSaved r/H1.json\n"
   })
 }
 
