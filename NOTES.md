@@ -29,6 +29,8 @@ The spec leaves these open. Each says what was decided.
   be one. Numbers in a script fit in 64 bits, and an expression nests at most 200 deep.
 - Scripts and answer files are UTF-8, with or without a byte-order mark or CR LF.
 - Spaces around an answer are dropped, and an option is saved as the script spells it.
+- A prompt or an echoed answer shows U+FFFD for a line break, a direction override, or any control
+  character but a tab. The answer is still saved as it was typed.
 - In an answer file, only a whole line can be a comment, since a text may have a `#` in it.
 - If the `members` question is skipped, the results have no members.
 - A household's id can't be empty, begin with a dot or have a slash. The folder is made if it's

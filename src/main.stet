@@ -2,7 +2,6 @@
 import cli
 import io
 import json
-import printf
 import unix { Terminal }
 import ./answer_file
 import ./answers
@@ -108,7 +107,22 @@ fn write(text: Str) {
 }
 
 // Prints one line, which may quote what a respondent said.
-fn show(line: Str) { write("{printf.replace_control_chars(line)}\n") }
+fn show(line: Str) {
+  var shown = ""
+  for char in line.chars {
+    shown.push_char(if can_show(char) { char } else { '\u{fffd}' })
+  }
+
+  write("{shown}\n")
+}
+
+// Prompts need tabs, and the marks that lay out Arabic or Hebrew. The two that override a text's
+// direction are left out, since they can make it read as something else.
+fn can_show(char: Char) -> Bool {
+  is_direction_mark =
+    char is '\u{61c}' | '\u{200e}' | '\u{200f}' | '\u{202a}'..='\u{202c}' | '\u{2066}'..='\u{2069}'
+  char == '\t' or is_direction_mark or not char.is_unsafe_to_print()
+}
 
 fn load_script(file: cli.File) -> Checked {
   source = read_text(file)
