@@ -281,6 +281,22 @@ test "a path that rests on caution says so" {
       """
 }
 
+test "a sum that did the skipping can be repeated inside a loop" {
+  expect report("""
+    ask consent yes/no "?"
+    if not consent stop
+    {jobs}
+    if sum(pay where answered(pay)) > 500 goto rich
+    ask aid yes/no "?"
+    rich:
+    for each member
+      if sum(pay where answered(pay)) > 500 next
+      say "\{aid}"
+    end
+    """)
+    == ""
+}
+
 // Returns the number in the first name that a message quotes, such as `q3`.
 fn question_in(message: Str) -> Int {
   message.split('`').get(1)?.trim_prefix("q").to_int() else panic("no question in {message}")
