@@ -359,3 +359,22 @@ test "the checker agrees with trying every household, and its paths are real" {
   // The samples are of every sort.
   expect passed > 50 and with_bad_reads > 50 and with_unreachable > 50
 }
+
+test "repeating the condition that skipped a question makes it safe to read, in a loop or not" {
+  set_time_limit(240s)
+  for seed in 0..sample_count {
+    sample = Sample(seed)
+    condition = sample.aggregate_test(seed) else continue
+    source = """
+      {sample.source()}
+      if {condition} goto skipped
+      ask extra yes/no "?"
+      skipped:
+      for each member
+        if not {condition} and extra next
+      end
+      if not {condition} and extra stop
+      """
+    expect not report(source).contains("`extra` may have no answer")
+  }
+}

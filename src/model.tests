@@ -227,6 +227,22 @@ fn Sample.random_test(self, edit rng: Rng, spot: Spot) -> Rule {
   }
 }
 
+// Returns a test of a sum or a count that could follow the last line, unless there are no members.
+pub fn Sample.aggregate_test(self, seed: Int) -> Text? {
+  if @size_question is none { return none }
+  var rng = random.new(seed)
+  spot = Spot { line: @lines.size, has_member: false, may_aggregate: true }
+  inner = Spot { ..spot, has_member: true, may_aggregate: false }
+  filter = @random_rule(edit rng, inner, 1)
+  aggregate: Amount = if rng.below(2) == 0 {
+    :count(filter)
+  } else {
+    :sum(@random_amount(edit rng, inner), filter)
+  }
+
+  @rule_source(:compare(aggregate, ">", @random_amount(edit rng, spot)))
+}
+
 pub fn Sample.source(self) -> Text {
   var source = ""
   for index, line in @lines {
