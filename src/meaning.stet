@@ -8,6 +8,10 @@ import ./semantics { Scene }
 // A slot has been answered when both formulas are true.
 data Answered { turn: Formula, within_turn: Formula }
 
+// A formula that only has to be right in the current turn can be smaller. One that's right in every
+// turn is the same formula wherever its condition is written.
+pub type Validity = this_turn | every_turn
+
 pub type Meaning {
   pub readonly script: read Script,
   pub formulas: Formulas,
@@ -74,7 +78,7 @@ pub fn Meaning.note_answered(edit self, slot: Slot, when: Formula) {
   }
 }
 
-pub fn Meaning.when_answered(edit self, slot: Slot) -> Formula {
+pub fn Meaning.when_answered(edit self, slot: Slot, validity: Validity = :this_turn) -> Formula {
   claim if succeeds { @formulas.follows(old @formulas) }
   claim every world: World {
     every scene: Scene {
@@ -83,7 +87,10 @@ pub fn Meaning.when_answered(edit self, slot: Slot) -> Formula {
   }
 
   answered = @answered.get(slot) else return impossible
-  if @formulas.without(@turn, answered.turn) == impossible { return answered.within_turn }
+  if validity is :this_turn and @formulas.without(@turn, answered.turn) == impossible {
+    return answered.within_turn
+  }
+
   @formulas.both(answered.turn, answered.within_turn)
 }
 
@@ -106,7 +113,12 @@ pub fn Meaning.has_member(edit self, member: Int) -> Formula {
 }
 
 // Returns when a condition is true. `member` is whose turn it is, if anyone's.
-pub fn Meaning.formula(edit self, condition: Condition, member: Int?) -> Formula {
+pub fn Meaning.formula(
+  edit self,
+  condition: Condition,
+  member: Int?,
+  validity: Validity = :this_turn,
+) -> Formula {
   claim if succeeds { @formulas.follows(old @formulas) }
   claim every world: World {
     every scene: Scene {
@@ -116,14 +128,14 @@ pub fn Meaning.formula(edit self, condition: Condition, member: Int?) -> Formula
 
   @formulas.spend_step()
   match condition {
-    :answered(reference) => @when_answered(reference.slot(member))
+    :answered(reference) => @when_answered(reference.slot(member), validity)
     :answer_is(reference, answer) => @formulas.answer_is(reference.slot(member), answer)
     :compare(left, comparison, right) => {
       left_value = @value(left, member)
       right_value = @value(right, member)
       @formulas.compare(left_value, comparison, right_value)
     }
-    :opposite(inner) => @formulas.opposite(@formula(inner, member))
+    :opposite(inner) => @formulas.opposite(@formula(inner, member, validity))
     :all_of(parts) => {
       var all = certain
       for done, part in parts {
@@ -135,7 +147,7 @@ pub fn Meaning.formula(edit self, condition: Condition, member: Int?) -> Formula
           }
         }
 
-        all = @formulas.both(all, @formula(part, member))
+        all = @formulas.both(all, @formula(part, member, validity))
       }
 
       all
@@ -151,7 +163,7 @@ pub fn Meaning.formula(edit self, condition: Condition, member: Int?) -> Formula
           }
         }
 
-        some_part = @formulas.either(some_part, @formula(part, member))
+        some_part = @formulas.either(some_part, @formula(part, member, validity))
       }
 
       some_part
@@ -159,7 +171,8 @@ pub fn Meaning.formula(edit self, condition: Condition, member: Int?) -> Formula
   }
 }
 
-// Returns when a member is there and passes a filter.
+// Returns when a member is there and passes a filter. A count or a sum is known by these formulas,
+// so they mustn't depend on whose turn it is.
 fn Meaning.includes(edit self, member: Int, filter: Condition) -> Formula {
   claim if succeeds { @formulas.follows(old @formulas) }
   claim every world: World {
@@ -170,7 +183,7 @@ fn Meaning.includes(edit self, member: Int, filter: Condition) -> Formula {
     }
   }
 
-  @formulas.both(@has_member(member), @formula(filter, member))
+  @formulas.both(@has_member(member), @formula(filter, member, :every_turn))
 }
 
 fn Meaning.value(edit self, number: Number, member: Int?) -> Linear {
