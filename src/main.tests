@@ -1,7 +1,7 @@
 // These tests run the real main on a simulated machine.
 import server/scenarios {
-  CommandResult, becomes_true, check_all_or_nothing, check_concurrent, read_file, run_command,
-  start_command, write_file,
+  CommandResult, becomes_true, check_all_or_nothing, check_concurrent, main_host, read_file,
+  run_command, start_command, write_file,
 }
 import unicode
 import ./model { Sample }
@@ -177,6 +177,14 @@ test "a saved household is refused before any question" with scenarios {
     expect run_command("run s --household H2 --out r", input: "0\n").exit_code == 0
     expect run_command("run s --household ../H1 --out r", input: "0\n").exit_code == 2
     expect saved_h1() == child_and_cook
+  })
+}
+
+test "a folder that can't be written is refused before any question" with scenarios {
+  with_script(jobs, () => {
+    main_host().edit_disk(disk => { disk.fixed_mode = 0o555 })
+    expect run_command(run_h1, input: "0\n")
+      == CommandResult { exit_code: 3, stderr: "survey: \"r\": access is denied\n" }
   })
 }
 
