@@ -113,8 +113,9 @@ and a bad, missing or extra line ends the run. A file for `--answers` has lines 
 and `age[1] = 34`, in any order, and has to answer just the questions that get asked. In each case,
 nothing is saved unless the interview finishes.
 
-Each household gets a new file, `FOLDER/ID.json`, and one that's already there is refused. The file
-lists every question, for the household and for each member:
+Each household gets a new file, `FOLDER/ID.json`. If it's already there, or the folder is read-only,
+the run is refused before any question. The file lists every question, for the household and for
+each member:
 
     {"household": "H1",
      "answers": {"size": {"status": "answered", "value": 1}},

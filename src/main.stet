@@ -2,7 +2,7 @@
 import cli
 import io
 import json
-import unix { Terminal }
+import unix { FileInfo, Terminal }
 import ./answer_file
 import ./answers
 import ./checker { Checked }
@@ -223,6 +223,10 @@ fn prepare_to_save(run: Run) {
   is_saved = io.exists(path) catch e { fail failure(:unwritable, "{e}") }
   if is_saved {
     fail failure(:refused, "household {run.household} is already saved in {path}")
+  }
+
+  if FileInfo.check_access(run.out.path(), :write) is :failed(reason) {
+    fail failure(:unwritable, "{io.error(run.out.path(), reason)}")
   }
 }
 
