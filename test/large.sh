@@ -42,23 +42,25 @@ grep -qx 'total 9980' transcript
 [ "$(grep -c '"skipped"' results/big.json)" = 1 ]
 
 # Prints a script in which only the largest households get to 200 bad reads, so that each one's path
-# goes through 999 members. $1 comes before each member's questions.
+# goes through $1 members. $2 comes before each member's questions.
 long_paths() {
-  printf 'ask size members 1..999 "?"\nfor each member\nask age number 0..120 "?"\nend\n'
-  printf 'for each member\n%b\nask away yes/no "?"\nif away next\n' "$1"
+  printf 'ask size members 1..%d "?"\nfor each member\nask age number 0..120 "?"\nend\n' "$1"
+  printf 'for each member\n%b\nask away yes/no "?"\nif away next\n' "$2"
   for i in $(seq 200); do echo "ask q$i text \"?\""; done
-  printf 'end\nif size < 999 stop\n'
+  printf 'end\nif size < %d stop\n' "$1"
   for i in $(seq 200); do echo "say \"{q$i[1]}\""; done
 }
 
 # Showing the paths takes seconds too.
 check_long_paths() {
-  long_paths "$1" > paths
+  long_paths "$@" > paths
   timeout 60 "$PROGRAM" check paths 2> error || [ $? = 1 ]
   [ "$(grep -c 'may have no answer' error)" = 200 ]
 }
 
-check_long_paths 'ask tired yes/no "?"\nif tired stop'
+# The other members decide whether a member has a turn, or else what's asked in it.
+check_long_paths 999 'ask tired yes/no "?"\nif tired stop'
+check_long_paths 600 'if any(age < 5) next'
 
 # Forty household answers, each paired with one of a member's, are too much to follow. The checker
 # has to say so, and not run out of time or memory.
