@@ -1,5 +1,5 @@
 // Shows an author one path through a script, on which an answer is read but was never given.
-import ./logic { Formula, Values }
+import ./logic { Formula, Logic, Values, certain }
 import ./meaning { Meaning }
 import ./script { Slot }
 
@@ -20,14 +20,26 @@ pub data UnsafeRead { line: Int, slot: Slot, is_missing: Formula, is_supposed: B
 
 const caution = "The checker doesn't relate a sum, or a test of several answers, to the other conditions, so this path may be impossible."
 
+// Steps in a row mostly share their formulas, and testing one may go through every member.
+type LastTested { formula: Formula = certain, is_true: Bool = true }
+
+fn LastTested.holds(edit self, logic: Logic, formula: Formula, values: Values) -> Bool {
+  if formula != @formula {
+    self = LastTested { formula, is_true: logic.holds(formula, values) }
+  }
+
+  @is_true
+}
+
 // `steps` has all that can happen before the read, in order.
 pub fn explain(meaning: Meaning, steps: [Step], read: UnsafeRead) -> Text {
-  values = meaning.formulas.logic.example(read.is_missing)
+  logic = meaning.formulas.logic
+  values = logic.example(read.is_missing)
   name = meaning.script.questions[read.slot.question].name
   var text = "`{name}` may have no answer here, as on this path:", is_supposed = read.is_supposed
+  var turn = LastTested {}, when = LastTested {}
   for step in steps {
-    if not (meaning.formulas.logic.holds(step.turn, values)
-        and meaning.formulas.logic.holds(step.when, values)) {
+    if not (turn.holds(logic, step.turn, values) and when.holds(logic, step.when, values)) {
       continue
     }
 
