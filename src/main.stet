@@ -241,6 +241,11 @@ fn save(run: Run, results: Results) {
 }
 
 fn main() -> u8 {
+  // An interview never ends in success without having been saved.
+  claim if result == 0 {
+    after Interview.next_turn(_) returned _ { io.save_new returned _ }
+  }
+
   options = cli.read<Options>("survey") catch e { return cli.report(e) }
   {
     match options.command {
