@@ -6,6 +6,17 @@ The spec leaves these open. Each says what was decided.
   an interview that ends early saves nothing.
 - **May a household be interviewed again?** Not into the same folder, until its file is removed.
 - **May a jump go backward?** No. Each question is put at most once to each member.
+- **May an unreachable question pass?** Yes, behind a `sum` or a test of several answers (rule 3).
+  The spec only speaks of caution that refuses a safe script. Refusing every question behind such a
+  test would also refuse ordinary scripts, and finding just the dead ones needs a stronger checker.
+- **May the path for a real bad read be impossible?** Yes, behind the same tests, and it then says
+  so. `sum(pay) > 500` may be supposed true of a household with no members.
+- **May a short, safe script be too tangled?** Yes, in the ways that README.md lists. Twenty
+  questions with a follow-up each, all in one condition, are enough.
+- **Are `H1` and `H1 ` one household?** No. An id is used as it's given, even with a space, a CR or
+  a byte that isn't UTF-8, so a stray one lets a household be saved twice. They could be refused.
+- **Does a CR alone end a line?** No. So in a file with old Mac line endings, a comment hides all
+  the rest, with no warning. Such a file could be refused.
 
 ## Rules that must always hold
 1. A script runs only after it has passed the check.

@@ -97,15 +97,22 @@ refuses this safe script, since it doesn't see that `a < b` is false when `a` is
     if a == 9 and c stop
 
 Such a refusal says that its path may be impossible. To get past it, repeat the condition that did
-the skipping (`a >= b and c`), or write `answered(c) and c`. For the same reason, a question counts
-as reachable if only such an impossible path leads to it, as with `a < b and a == 9`, or after
-`if count(works) <= size stop`.
+the skipping (`a >= b and c`), or write `answered(c) and c`. An impossible path doesn't show that
+the read is safe, since another path may really skip the answer.
 
-**It gives up after 20 million steps,** which take about 4 seconds and 1 GB, or if it has to work
-through a chain of over 4,000 tests. It then refuses the script as too tangled. 3,000 questions for 30 members
-take a second or two. What costs most is a `stop` that depends on both the household's answers and
-the members': each unrelated one can double the work, and about ten are the limit. A smaller
-`members` range helps.
+For the same reason, a question counts as reachable if only such an impossible path leads to it, as
+with `a < b and a == 9`, or after `if count(works) <= size stop`.
+
+**It gives up after 20 million steps,** which take about 4 seconds and up to 1.5 GB, or if it has to
+work through a chain of over 4,000 tests. It then refuses the script as too tangled. 3,000 questions
+for 30 members take a second or two, but a short script can reach the limit in these ways:
+- Each unrelated `stop` that depends on both the household's answers and the members', or that's
+  like `if not any(works) stop`, can double the work. About ten are the limit.
+- So can each pair in a condition such as `has_tv and tv_works or has_car and car_works`, if nothing
+  has tested the follow-up questions before. About 19 pairs are the limit, or 15 inside an `any`. To
+  get past it, test each follow-up as soon as it's asked, even by a jump to the next line.
+- With hundreds of members, one `count(age < 5) > 10`, or one `any` inside a loop, can be too much.
+  A smaller `members` range helps.
 
 ## Answers and results
 At a terminal, an answer that doesn't fit is asked for again. Piped input has one answer to a line,
@@ -147,8 +154,7 @@ Proved:
   household's id from the command line, and every answer that this interview kept. It lists each
   question for the household and for each member, as answered or skipped, and nothing else. It has
   as many members as the household said, or none if that wasn't asked.
-- The formulas that the checker reasons with are right for every household. Every formula but
-  `impossible` is true for some values of its variables, and a path is drawn from such values.
+- A run only exits with 0 once its interview has been saved.
 
 Checked as each script is read or checked, and the proofs rest on it:
 - That its jumps go forward and enter no loop, its loops are whole and don't nest, each question
@@ -162,12 +168,13 @@ Only tested:
   the paths it prints are real, all within the limits that this page gives. A checker that refused
   every script as too tangled would meet the proofs. It's compared with trying every household on
   1,500 random scripts, which have every type of question, statement and expression.
-- That a script's text is parsed as this page says, and that a prompt or a `say` is put together from
-  the right values. The runner is compared with a plain model on those of the random scripts that
-  pass.
+- That a script's text is parsed as this page says, and that each prompt and `say` is shown, with
+  the right values in it. The runner is compared with a plain model on those of the random scripts
+  that pass.
 - Reading answer files, and passing each line from the keyboard or a file to the question that's
   open.
 - That the file's name is `FOLDER/ID.json`. The proof only shows that it's made from the command
   line's options.
+- That the JSON that's printed after a failed save has the answers.
 - That a crash or a second run never overwrites a file, or leaves half of one.
 - That the checker and the runner come to an end, and don't panic.
