@@ -273,6 +273,19 @@ test "a file with a missing, bad or unasked answer saves nothing" with scenarios
   })
 }
 
+const lone_cr = "a carriage return without a line feed"
+
+test "old Mac line endings hide no question, and join no answers" with scenarios {
+  with_script("ask a yes/no \"A?\" # first\rask b yes/no \"B?\"\r", () => {
+    expect run_command("check s") == CommandResult { exit_code: 1, stderr: "s:1: {lone_cr}\n" }
+
+    write_file("s", `ask name text "Name?"`)
+    write_file("a", "# visit one\r\nname = Ann\r# checked\r")
+    expect run_command("{run_h1} --answers a")
+      == CommandResult { exit_code: 1, stderr: "a:2: {lone_cr}\n" }
+  })
+}
+
 // Returns each saved answer as a line of an answer file, such as `q3[1] = yes`.
 fn saved_lines(saved: Results) -> List<Text> {
   var lines = List<Text>()
