@@ -286,6 +286,25 @@ test "old Mac line endings hide no question, and join no answers" with scenarios
   })
 }
 
+test "a CR at any place in either file is refused, unless an LF follows it" with scenarios {
+  source = "# A\r\n\nask a text \"A?\" # B\n"
+  typed = "# A\r\n\na = b c\n"
+  (file, text) = each(("s", source), ("a", typed))
+  at = each(0..=text.size)
+  with_script(source, () => {
+    write_file("a", typed)
+    write_file(file, "{text[..at]}\r{text[at..]}")
+    ran = run_command("{run_h1} --answers a")
+    if text[at..].starts_with("\n") and not text[..at].ends_with("\r") {
+      expect ran == CommandResult { stdout: "A?\n> b c\nSaved r/H1.json\n" }
+    } else {
+      line = text[..at].split('\n').count()
+      expect ran == CommandResult { exit_code: 1, stderr: "{file}:{line}: {lone_cr}\n" }
+      expect saved_h1() is none
+    }
+  })
+}
+
 // Returns each saved answer as a line of an answer file, such as `q3[1] = yes`.
 fn saved_lines(saved: Results) -> List<Text> {
   var lines = List<Text>()
