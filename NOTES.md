@@ -15,8 +15,6 @@ The spec leaves these open. Each says what was decided.
   questions with a follow-up each, all in one condition, are enough.
 - **Are `H1` and `H1 ` one household?** No. An id is used as it's given, even with a space, a CR or
   a byte that isn't UTF-8, so a stray one lets a household be saved twice. They could be refused.
-- **Does a CR alone end a line?** No. So in a file with old Mac line endings, a comment hides all
-  the rest, with no warning. Such a file could be refused.
 
 ## Rules that must always hold
 1. A script runs only after it has passed the check.
@@ -38,7 +36,8 @@ The spec leaves these open. Each says what was decided.
 - A `say` or a jump that no path reaches is allowed.
 - A script needs at least one question. Labels and questions share their names, and a keyword can't
   be one. Numbers in a script fit in 64 bits, and an expression nests at most 200 deep.
-- Scripts and answer files are UTF-8, with or without a byte-order mark or CR LF.
+- Scripts and answer files are UTF-8, with or without a byte-order mark or CR LF. One that has a CR
+  with no LF right after it is refused before any question, at the line of the first such CR.
 - Spaces around an answer are dropped, and an option is saved as the script spells it.
 - A prompt or an echoed answer shows U+FFFD for a line break, a direction override, or any control
   character but a tab. The answer is still saved as it was typed.

@@ -95,6 +95,13 @@ fn refusal(file: cli.File, mistakes: [Mistake]) -> Failure {
 
 fn read_text(file: cli.File) -> Text {
   text = io.read_text(file.path()) catch e { fail failure(:unreadable, "{e}") }
+
+  // An editor may show a CR as a line's end, but here it would join two lines.
+  if text.replace("\r\n", "\n").cut('\r') is (before, some(_)) {
+    line = before.count("\n") + 1
+    fail refusal(file, [Mistake { line, message: "a carriage return without a line feed" }])
+  }
+
   text.trim_prefix("\u{feff}")
 }
 

@@ -98,7 +98,9 @@ test "a character is shown as written, unless it could command a terminal" with 
     expected.push_char(if is_control or breaks_or_reverses { '\u{fffd}' } else { char })
   }
 
-  with_script("ask a text \"<{written}>\"\nsay \"\{a}\"", () => {
+  // A script can't hold a CR, though an answer that's piped in can.
+  prompt = written.replace("\r", "\u{fffd}")
+  with_script("ask a text \"<{prompt}>\"\nsay \"\{a}\"", () => {
     expect run_command(run_h1, input: "<{written}>\n").stdout
       == "<{expected}>\n> <{expected}>\n<{expected}>\nSaved r/H1.json\n"
   })
