@@ -182,6 +182,16 @@ test "a saved household is refused before any question" with scenarios {
   })
 }
 
+test "a stray space or CR doesn't make another household" with scenarios {
+  id = each("H1 ", "H1\r")
+  with_script(jobs, () => {
+    expect run_command(run_h1, input: "0\n").exit_code == 0
+    ran = run_command("run s --household '{id}' --out r", input: "0\n")
+    expect ran.exit_code == 2 and ran.stdout == "" and ran.stderr.contains("--household")
+    expect read_file("r/{id}.json") is none
+  })
+}
+
 test "a folder that can't be written is refused before any question" with scenarios {
   with_script(jobs, () => {
     main_host().edit_disk(disk => { disk.fixed_mode = 0o555 })
