@@ -3,6 +3,7 @@ import server/scenarios {
   CommandResult, becomes_true, check_all_or_nothing, check_concurrent, main_host, read_file,
   run_command, start_command, write_file,
 }
+import system
 import unicode
 import ./model { Sample }
 
@@ -190,6 +191,28 @@ test "a stray space or CR doesn't make another household" with scenarios {
     expect ran.exit_code == 2 and ran.stdout == "" and ran.stderr.contains("--household")
     expect read_file("r/{id}.json") is none
   })
+}
+
+test "an id has no control character or U+FEFF, and no white space at either end" {
+  set_time_limit(120s)
+  for code in 0..0x20000 {
+    char = Char.of(u32(code)) else continue
+    is_barred = code is 0..=0x1f | 0x7f..=0x9f | 0xfeff or char == '/'
+    is_space = code is 0x20 | 0xa0 | 0x1680 | 0x2000..=0x200a
+      or code is 0x2028 | 0x2029 | 0x202f | 0x205f | 0x3000
+    expect (HouseholdId.of("H{char}1") is none) == is_barred
+    expect (HouseholdId.of("H1{char}") is none) == (is_barred or is_space)
+    expect (HouseholdId.of("{char}H1") is none) == (is_barred or is_space or char == '.')
+  }
+}
+
+test "an id has to be UTF-8" {
+  byte = u8(each(0x80..=0xff))
+  expect HouseholdId.of(system.decode_file_name(['M', byte, 'n'])) is none
+
+  // An argument's bad bytes are escaped as these characters, which can also be meant as themselves.
+  escape = Char.of(0x10fe00 + u32(byte)) else panic("that's a character")
+  expect HouseholdId.of(system.decode_file_name("M{escape}n")) is not none
 }
 
 test "a folder that can't be written is refused before any question" with scenarios {
