@@ -13,8 +13,6 @@ The spec leaves these open. Each says what was decided.
   so. `sum(pay) > 500` may be supposed true of a household with no members.
 - **May a short, safe script be too tangled?** Yes, in the ways that README.md lists. Twenty
   questions with a follow-up each, all in one condition, are enough.
-- **Are `H1` and `H1 ` one household?** No. An id is used as it's given, even with a space, a CR or
-  a byte that isn't UTF-8, so a stray one lets a household be saved twice. They could be refused.
 
 ## Rules that must always hold
 1. A script runs only after it has passed the check.
@@ -43,7 +41,8 @@ The spec leaves these open. Each says what was decided.
   character but a tab. The answer is still saved as it was typed.
 - In an answer file, only a whole line can be a comment, since a text may have a `#` in it.
 - If the `members` question is skipped, the results have no members.
-- A household's id can't be empty, begin with a dot or have a slash. The folder is made if it's
-  missing.
+- A household's id can't be empty, begin with a dot or have a slash. It has to be UTF-8, with no
+  control character or U+FEFF, and no Unicode white space at either end. Otherwise it's used as it's
+  given. The folder is made if it's missing.
 - Piped input is read to its end before anything is saved. Blank lines after the last answer are
   ignored.

@@ -2,6 +2,8 @@
 import cli
 import io
 import json
+import system
+import unicode
 import unix { FileInfo, Terminal }
 import ./answer_file
 import ./answers
@@ -69,7 +71,12 @@ data Run {
 
 type HouseholdId = Text
   where not it.is_empty() and not it.starts_with(".") and not it.contains("/"),
-    "can't be empty, begin with a dot or have a slash"
+    "can't be empty, begin with a dot or have a slash",
+    // These would let two ids look the same, so that one household could be saved twice.
+    system.raw_name_bytes(it).utf8() is not none, "has to be UTF-8",
+    not it.chars.any(char => unicode.category(char) is :control or char == '\u{feff}'),
+    "can't have a control character or U+FEFF",
+    it == unicode.trim(it), "can't begin or end with white space"
 
 Options is cli.Cli { command as "COMMAND" }
 

@@ -3,8 +3,6 @@ import server/scenarios {
   CommandResult, becomes_true, check_all_or_nothing, check_concurrent, main_host, read_file,
   run_command, start_command, write_file,
 }
-import system
-import unicode
 import ./model { Sample }
 
 // Runs a test's commands on a machine that has this script in the file `s`.
