@@ -37,6 +37,39 @@ test "check reports an unreachable question" with scenarios {
   })
 }
 
+const mistyped = """
+  ask size members 0..20 "How many live here?"
+  for each member
+    ask age number 0..120 "Age?"
+    ask works yes/no "In work?"
+  end
+  if count(works) <= size stop
+  ask help yes/no "Do you get help?"
+  """
+
+test "check warns of a question that no household is asked" with scenarios {
+  with_script(mistyped, () => {
+    expect run_command("check s") == CommandResult {
+      stdout: "s: ok, 4 questions, 1 in doubt\n",
+      stderr: "s:7: warning: found no household that is asked `help`\n",
+    }
+  })
+}
+
+test "a run and a refused script get no warnings" with scenarios {
+  with_script(mistyped.replace("\n", "\r\n"), () => {
+    expect run_command("run s --household 'H 1' --out r", input: "0\n") == CommandResult {
+      stdout: "How many live here? (a whole number from 0 to 20)\n> 0\nSaved r/H 1.json\n",
+    }
+
+    write_file("s", "{mistyped}\nstop\nask more text \"?\"")
+    expect run_command("check s") == CommandResult {
+      exit_code: 1,
+      stderr: "s:9: no path reaches `more`: every path that gets to line 8 turns away there\n",
+    }
+  })
+}
+
 const jobs = """
   ask size members 0..5 "How many?"
   for each member
