@@ -3,7 +3,7 @@ import server/scenarios {
   CommandResult, becomes_true, check_all_or_nothing, check_concurrent, main_host, read_file,
   run_command, start_command, write_file,
 }
-import ./model { Sample }
+import ./model { Sample, sample_count }
 
 // Runs a test's commands on a machine that has this script in the file `s`.
 fn with_script(source: Str, scene: fn()) {
@@ -418,6 +418,39 @@ test "on random scripts, what's piped in or in a file is what's saved" with scen
     }
 
     expect interviews > 30
+  })
+}
+
+test "on random scripts, check warns of just the questions that nobody is asked" with scenarios {
+  set_time_limit(240s)
+  with_script("", () => {
+    var with_warnings = 0
+
+    // Few scripts pass with such a question, so this takes more than the usual samples.
+    for seed in 0..10 * sample_count {
+      sample = Sample(seed)
+      if sample.is_exact and seed >= sample_count { continue }
+      write_file("s", sample.source())
+      checked = run_command("check s")
+      if checked.exit_code != 0 { continue }
+
+      var unasked = sample.questions()
+      for household in sample.households() {
+        asked = sample.visit(household).asked
+        unasked.retain(question => not asked.any(key => key.0 == question))
+      }
+
+      warnings = unasked.map(question => {
+        "s:{question + 1}: warning: found no household that is asked `q{question}`\n"
+      })
+
+      expect checked.stderr == warnings.join("")
+      if unasked.is_empty() { continue }
+      expect checked.stdout.ends_with(", {unasked.size} in doubt\n")
+      with_warnings += 1
+    }
+
+    expect with_warnings >= 10
   })
 }
 
