@@ -16,11 +16,11 @@ import ./script { Answer, Comparison, Kind, Script, Slot, member_limit }
 import ./semantics { Household }
 
 // What an unknown stands for. A count or a sum has, for each member, when that member is included.
-type Source = answer(Slot) | count(List<Formula>) | sum(List<Addend>)
+pub type Source = answer(Slot) | count(List<Formula>) | sum(List<Addend>)
 
 pub data Addend { when: Formula, value: Linear }
-data Range { low: i128, high: i128 }
-data Origin { source: Source, range: Range }
+pub data Range { low: i128, high: i128 }
+pub data Origin { source: Source, range: Range }
 
 // A variable is how far a quantity is above `low`, which is the bottom of its range.
 data Scale { variable: Variable, low: i128 }
@@ -28,7 +28,7 @@ data Scale { variable: Variable, low: i128 }
 pub type Formulas {
   pub readonly script: read Script,
   pub readonly logic: Logic,
-  origins: List<Origin> = [],
+  pub readonly origins: List<Origin> = [],
   unknowns: Map<Source, Unknown> = Map(),
   scales: Map<List<Term>, Scale> = Map(),
   // How many tests so far weren't followed exactly.
@@ -217,7 +217,7 @@ fn is_made_of(source: Source, formula_count: Int, unknown_count: Int) -> Bool {
 }
 
 // Answers that aren't numbers are numbered from 0.
-fn code_of(answer: Answer, kind: Kind) -> Int {
+pub fn code_of(answer: Answer, kind: Kind) -> Int {
   claim every other: Answer {
     if answers.fits(other, kind) { (code_in(other, kind) == result) == (other == answer) }
   }
@@ -231,17 +231,30 @@ fn code_of(answer: Answer, kind: Kind) -> Int {
   }
 }
 
-// Returns a slot's answer for some values of the variables, or none if nothing has tested it.
-pub fn Formulas.answer_in(self, values: Values, slot: Slot) -> Answer? {
-  unknown = try @unknowns.get(Source.answer(slot))
-  scale = try @scales.get(linear.of_unknown(unknown).terms)
-  code = Int(scale.low + value_of(values, scale.variable))
-  match @script.questions[slot.question].kind {
+pub fn answer_of(code: Int, kind: Kind) -> Answer {
+  match kind {
     :number(_, _) => :number(code)
     :yes_no => :yes_no(code == 1)
     :one_of(options) => :words(options[code])
     :text => panic("a text is never compared")
   }
+}
+
+// Returns a slot's answer for some values of the variables, or none if nothing has tested it.
+pub fn Formulas.answer_in(self, values: Values, slot: Slot) -> Answer? {
+  unknown = try @unknowns.get(Source.answer(slot))
+  scale = try @scales.get(linear.of_unknown(unknown).terms)
+  answer_of(Int(scale.low + value_of(values, scale.variable)), @script.questions[slot.question].kind)
+}
+
+// What a variable stands for: how far the total of the terms is above `low`.
+pub data Quantity { terms: [Term], low: i128 }
+
+pub fn Formulas.quantity(self, variable: Variable) -> Quantity {
+  position = variable % (1 << 32)
+  scale = @scales.value_at(position)
+  if scale.variable != variable { panic("a variable is numbered by its scale's position") }
+  Quantity { terms: @scales.key_at(position), low: scale.low }
 }
 
 fn Formulas.range_of_source(self, source: Source) -> Range {

@@ -19,8 +19,8 @@ pub type AnyValues = SpecMap<Variable, i128>
 
 pub fn value_of(values: Values, variable: Variable) -> i128 { values.get(variable) else 0 }
 
-data Test { variable: Variable, limit: i128 }
-data Node { test: Test, at_most: Formula, above: Formula }
+pub data Test { variable: Variable, limit: i128 }
+pub data Node { test: Test, at_most: Formula, above: Formula }
 
 // The work that a Logic was allowed has run out.
 pub data TooMuchWork {}
@@ -327,6 +327,13 @@ fn Logic.branch(edit self, test: Test, at_most: Formula, above: Formula) -> Form
   @nodes.push(node)
   @known_nodes[node] = formula
   formula
+}
+
+// Returns a formula's first test, and what's left of the formula after it.
+pub fn Logic.node(self, formula: Formula) -> Node {
+  require certain < formula < @nodes.size
+
+  @nodes[formula]
 }
 
 pub fn Logic.holds(self, formula: Formula, values: Values) -> Bool {
