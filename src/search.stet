@@ -1,0 +1,244 @@
+// Looks for real households that make formulas true. It takes a household, finds the tests that
+// send it the wrong way, and changes its answers to suit them, over and over. That never shows that
+// there's no such household, so in the end it gives up.
+import random { Rng }
+import ./formulas { Addend, Formulas }
+import ./linear { Linear, Term, Unknown }
+import ./logic { Formula, Test, TooMuchWork, certain, impossible }
+import ./trial { Trial }
+
+// The work that's allowed for a whole script, which takes a second or two.
+const max_steps = 30_000_000
+
+// How many times each goal is tried.
+const max_rounds = 80
+
+pub data Need { formula: Formula, is_true: Bool = true }
+
+// A household meets a goal if it meets every need of one of the goal's ways.
+pub type Way = List<Need>
+
+data Goal { id: Size, ways: List<Way>, round: Int = 1 } where not ways.is_empty()
+
+// How a change to a total is split among its parts. `in_order` suits the most scripts and gives the
+// plainest households: it changes the latest answer, or the first member's, as far as that can go.
+type Split = in_order | at_random | evenly
+
+// One outcome of a test.
+data Outcome { test: Test, passes: Bool }
+
+pub type Search {
+  // The household that was found last. The next attempt starts from it.
+  pub trial: Trial,
+  goals: Deque<Goal> = Deque(),
+  steps_left: Size = max_steps,
+  // The seed is fixed, so that a script always gets the same report.
+  rng: Rng = random.new(0),
+  // These two belong to one attempt.
+  splits: List<Split> = [],
+  times_forced: Map<Outcome, Int> = Map(),
+}
+
+pub fn Search.new(formulas: Formulas) -> Search { Search { trial: Trial(formulas) } }
+
+pub fn Search.add_goal(edit self, id: Size, take ways: List<Way>) {
+  @goals.push_back(Goal { id, ways })
+}
+
+// Returns the id of a goal that `trial` now meets, or none once it has given up on all the rest.
+// The goals take turns, each time with more steps, so that a hopeless one can't starve an easy one.
+pub fn Search.next_met(edit self) -> Size? {
+  while @steps_left > 0 {
+    goal = try @goals.pop_front()
+    allowed = min(@steps_left, 1000 * goal.round * goal.round * goal.round)
+    @trial.steps_left = allowed
+    is_met = @attempt(goal) catch e {
+      match e {
+        TooMuchWork(_) | TooDeep(_) => false
+      }
+    }
+
+    @steps_left -= allowed - @trial.steps_left
+    if is_met { return goal.id }
+    @trial.forget_answers()
+    if goal.round < max_rounds { @goals.push_back(Goal { ..goal, round: goal.round + 1 }) }
+  }
+
+  none
+}
+
+// The first way is the likeliest, so it gets every other round. The others share the rest.
+fn Goal.way(self) -> [Need] {
+  if @round % 2 == 1 { return @ways[0] }
+  @ways[@round / 2 * @ways.size.ceil_div(max_rounds / 2) % @ways.size]
+}
+
+fn Search.attempt(edit self, goal: Goal) -> Bool {
+  @times_forced.clear()
+  @splits = match goal.round % 3 {
+    1 => [:in_order]
+    2 => [:at_random, :evenly]
+    else => [:in_order, :at_random, :evenly]
+  }
+
+  // Small households are tried first, and then some of any size.
+  script = @trial.formulas.script
+  if goal.round > 6 and script.roster is some(roster) and @rng.below(2) == 0 {
+    :number(low, high) =
+      script.questions[roster.question].kind else panic("the `members` question is a number")
+    @trial.set_answer(
+      script.roster_slot(),
+      if @rng.below(3) == 0 { high } else { @rng.between(low, high) },
+    )
+  }
+
+  for _ in 0..20 * goal.round {
+    var is_met = true
+    for need in goal.way() {
+      if @trial.holds(need.formula) != need.is_true {
+        is_met = false
+        @work_toward(need)
+      }
+    }
+
+    if is_met { return true }
+  }
+
+  false
+}
+
+// One change may undo another, so the need isn't always met afterward.
+fn Search.work_toward(edit self, need: Need) {
+  for outcome in @outcomes_lacking(need) {
+    @times_forced.increment(outcome)
+    quantity = @trial.formulas.quantity(outcome.test.variable)
+    excess = @trial.total(quantity.terms) - quantity.low - outcome.test.limit
+    _ = @move_total(
+      quantity.terms,
+      if outcome.passes { min(-excess, 0) } else { max(1 - excess, 0) },
+    )
+  }
+}
+
+// A branch of a diagram that the household doesn't take. `after` is the position of the one before.
+data Detour { outcome: Outcome, leads_to: Formula, after: Size? }
+
+// Returns the cheapest set of outcomes that would meet a need, by Dijkstra's algorithm. One costs
+// more the more it has been forced, which in time steers around any that can't be had.
+fn Search.outcomes_lacking(edit self, need: Need) -> List<Outcome> {
+  var detours = List<Detour>(), queue = Heap<(Int, Size)>(), seen = Set<Formula>()
+  var at = need.formula, cost = 0, last: Size? = none
+  loop {
+    while at > certain and seen.add(at) {
+      node = @trial.formulas.logic.node(at)
+      passes = @trial.passes(node.test)
+      (taken, other) = if passes { (node.at_most, node.above) } else { (node.above, node.at_most) }
+      outcome = Outcome { test: node.test, passes: not passes }
+      price = 1 + (@times_forced.get(outcome) else 0) / 4
+      queue.push((cost + price, detours.size), (a, b) => a < b)
+      detours.push(Detour { outcome, leads_to: other, after: last })
+      at = taken
+    }
+
+    if at == (if need.is_true { certain } else { impossible }) { break }
+    (total, cheapest) = queue.pop((a, b) => a < b) else return []
+    at = detours[cheapest].leads_to
+    cost = total
+    last = cheapest
+  }
+
+  var outcomes = List<Outcome>()
+  while last is some(position) {
+    outcomes.push(detours[position].outcome)
+    last = detours[position].after
+  }
+
+  outcomes
+}
+
+// Each of these tries to change an amount by `wanted`, and returns about how far it got.
+fn Search.move_total(edit self, terms: [Term], wanted: i128) -> i128 {
+  split = @pick_split()
+  var moved = i128(0)
+  for done, index in @order(terms.size, terms.size, split) {
+    share = split.share(wanted, moved, terms.size - done) else break
+    term = terms[terms.size - 1 - index]
+    moved += @move_unknown(term.unknown, divide_outward(share, term.factor)) * term.factor
+  }
+
+  moved
+}
+
+fn Search.move_unknown(edit self, unknown: Unknown, wanted: i128) -> i128 {
+  max_depth 500  // Through `answered`, each sum can depend on the one before it.
+
+  origin = @trial.formulas.origins[unknown]
+  match origin.source {
+    :answer(slot) => {
+      before = @trial.amount(unknown)
+      after = (before + wanted).clamp(origin.range.low, origin.range.high)
+      @trial.set_answer(slot, Int(after))
+      after - before
+    }
+    :count(included) =>
+      @move_sum(included.map(when => Addend { when, value: Linear { constant: 1 } }), wanted)
+    :sum(addends) => @move_sum(addends, wanted)
+  }
+}
+
+// Goes by the members who are there, and one more, before it adds any others.
+fn Search.move_sum(edit self, addends: [Addend], wanted: i128) -> i128 {
+  :number(size) = @trial.answer(@trial.formulas.script.roster_slot())
+    else panic("the `members` question is a number")
+  nearest = min(size + 1, addends.size)
+  split = @pick_split()
+  var moved = i128(0)
+  for done, index in @order(addends.size, nearest, split) {
+    share = split.share(wanted, moved, nearest - done) else break
+    moved += @move_addend(addends[index], share)
+  }
+
+  moved
+}
+
+// A member is only dropped from a sum when their answers can do no more.
+fn Search.move_addend(edit self, addend: Addend, wanted: i128) -> i128 {
+  value = @trial.total(addend.value.terms) + addend.value.constant
+  if @trial.holds(addend.when) {
+    moved = @move_total(addend.value.terms, wanted)
+    if moved != 0 or value.sign() != -wanted.sign() { return moved }
+    @work_toward(Need { formula: addend.when, is_true: false })
+    return if @trial.holds(addend.when) { 0 } else { -value }
+  }
+
+  added = value + @move_total(addend.value.terms, wanted - value)
+  if added.sign() != wanted.sign() { return 0 }
+  @work_toward(Need { formula: addend.when })
+  if @trial.holds(addend.when) { added } else { 0 }
+}
+
+fn Search.pick_split(edit self) -> Split { @splits[@rng.below(@splits.size)] }
+
+// Returns the positions below `size`, of which only the first `shuffled` may be out of order.
+fn Search.order(edit self, size: Size, shuffled: Int, split: Split) -> List<Int> {
+  var order = List<Int>()
+  for position in 0..size {
+    @trial.spend_step()
+    order.push(position)
+  }
+
+  if split is not :in_order { @rng.shuffle(edit order[..shuffled]) }
+  order
+}
+
+// Returns how far the next part should move, or none if the earlier ones have done enough.
+fn Split.share(self, wanted: i128, moved: i128, parts_left: Int) -> i128? {
+  rest = wanted - moved
+  if rest.sign() * wanted.sign() <= 0 { return none }
+  if self is :evenly and parts_left > 1 { divide_outward(rest, parts_left) } else { rest }
+}
+
+// Rounds away from 0.
+fn divide_outward(amount: i128, divisor: Int) -> i128 {
+  (amount + amount.sign() * (divisor.abs() - 1)) / divisor
+}
