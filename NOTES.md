@@ -6,9 +6,6 @@ The spec leaves these open. Each says what was decided.
   an interview that ends early saves nothing.
 - **May a household be interviewed again?** Not into the same folder, until its file is removed.
 - **May a jump go backward?** No. Each question is put at most once to each member.
-- **May an unreachable question pass?** Yes, behind a `sum` or a test of several answers (rule 3).
-  The spec only speaks of caution that refuses a safe script. Refusing every question behind such a
-  test would also refuse ordinary scripts, and finding just the dead ones needs a stronger checker.
 - **May the path for a real bad read be impossible?** Yes, behind the same tests, and it then says
   so. `sum(pay) > 500` may be supposed true of a household with no members.
 - **May a short, safe script be too tangled?** Yes, in the ways that README.md lists. Twenty
@@ -27,6 +24,7 @@ The spec leaves these open. Each says what was decided.
    with the answer that was given, or as skipped.
 6. Only an answer that fits its question's type is accepted.
 7. A household's saved results are never overwritten, or left half written.
+8. A question that no household can be asked never goes unmentioned when `check` passes its script.
 
 ## Other rules
 - A mistake of syntax, names or types is reported alone. Bad reads and unreachable questions are

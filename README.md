@@ -101,7 +101,14 @@ the skipping (`a >= b and c`), or write `answered(c) and c`. An impossible path 
 the read is safe, since another path may really skip the answer.
 
 For the same reason, a question counts as reachable if only such an impossible path leads to it, as
-with `a < b and a == 9`, or after `if count(works) <= size stop`.
+with `a < b and a == 9`, or after `if count(works) <= size stop`. The script passes, but the
+question is **in doubt,** as is any that the checker doesn't know a real household to be asked.
+`check` warns of each on standard error, in the script's order, and still exits with 0:
+
+    s.survey:7: warning: found no household that is asked `help`
+    s.survey: ok, 4 questions, 1 in doubt
+
+A refused script gets no warnings, and `run` prints none.
 
 **It gives up after 20 million steps,** which take about 4 seconds and up to 1.5 GB, or if it has to
 work through a chain of over 4,000 tests. It then refuses the script as too tangled. 3,000 questions

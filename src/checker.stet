@@ -2,6 +2,7 @@
 // statement is reached. A loop is passed through once for each member that a household could have.
 part proofs/checker
 
+import ./doubts
 import ./formulas { World }
 import ./logic { Formula, TooMuchWork, certain, impossible }
 import ./meaning { Meaning }
@@ -14,32 +15,45 @@ import ./semantics { Happening, Progress, Scene }
 const default_max_steps = 20_000_000
 
 // A script that has passed. Only `check_script` can make one.
-pub type Checked { pub readonly script: Script }
+pub type Checked {
+  pub readonly script: Script,
+  // The questions that no real household is known to be asked, or none if they weren't looked for.
+  pub readonly in_doubt: List<QuestionId>?,
+}
   // Whatever a household answers, its interview never reads a skipped answer.
   claim semantics.is_safe(@script)
 
 // The mistakes are in order of their lines.
 pub data Rejected { mistakes: List<Mistake> }
 
-pub fn check_script(take script: Script, max_steps: Size = default_max_steps) -> Checked {
+pub fn check_script(
+  take script: Script,
+  max_steps: Size = default_max_steps,
+  finds_doubts: Bool = false,
+) -> Checked {
   claim if succeeds { identical(result.script, script) }
-
-  mistakes = find_mistakes(script, max_steps)
-  if not mistakes.is_empty() { fail Rejected { mistakes } }
-  Checked { script }
-}
-
-fn find_mistakes(script: Script, max_steps: Size) -> List<Mistake> {
-  claim if result.is_empty() { semantics.is_safe(script) }
 
   var walk = Walk(script, max_steps)
   walk.visit_all() catch e {
     match e {
-      TooMuchWork(_) | TooDeep(_) => return [Mistake { line: walk.line, message: too_complex }]
+      TooMuchWork(_) | TooDeep(_) => fail Rejected {
+        mistakes: [Mistake { line: walk.line, message: too_complex }],
+      }
     }
   }
 
-  (walk.unsafe_reads.values() + walk.unreachable_questions()).sorted_by(mistake => mistake.line)
+  mistakes = walk.unsafe_reads.values() + walk.unreachable_questions()
+  if not mistakes.is_empty() {
+    fail Rejected { mistakes: mistakes.sorted_by(mistake => mistake.line) }
+  }
+
+  in_doubt: List<QuestionId>? = if finds_doubts {
+    doubts.questions_in_doubt(walk.meaning)
+  } else {
+    none
+  }
+
+  Checked { script, in_doubt }
 }
 
 const too_complex =

@@ -91,6 +91,11 @@ test "a script that takes too much work is refused" {
     == "2: {too_complex}"
 }
 
+fn find_mistakes(parsed: Script, max_steps: Size) -> List<Mistake> {
+  _ = check_script(parsed, max_steps) catch rejected { return rejected.mistakes }
+  []
+}
+
 // Returns the lines that the checker refuses.
 fn refused_lines(source: Str) -> List<Int> {
   find_mistakes(parser.parse(source), 1_000_000).map(mistake => mistake.line)

@@ -244,7 +244,10 @@ pub fn answer_of(code: Int, kind: Kind) -> Answer {
 pub fn Formulas.answer_in(self, values: Values, slot: Slot) -> Answer? {
   unknown = try @unknowns.get(Source.answer(slot))
   scale = try @scales.get(linear.of_unknown(unknown).terms)
-  answer_of(Int(scale.low + value_of(values, scale.variable)), @script.questions[slot.question].kind)
+  answer_of(
+    Int(scale.low + value_of(values, scale.variable)),
+    @script.questions[slot.question].kind,
+  )
 }
 
 // What a variable stands for: how far the total of the terms is above `low`.
@@ -360,7 +363,7 @@ fn Formulas.quantity_at_most(edit self, terms: List<Term>, limit: i128) -> Formu
     return @count_at_most(included, Int(limit))
   }
 
-  if terms.size > 1 or @slot_of(terms[0].unknown) is none { @inexact_tests += 1 }
+  if not @is_one_answer(terms) { @inexact_tests += 1 }
   scale = @scale_of(terms, range)
   @logic.at_most(scale.variable, limit - scale.low)
 }
@@ -423,6 +426,20 @@ fn Formulas.scale_of(edit self, terms: List<Term>, range: Range) -> Scale {
   @scales[terms] = scale
   proof add_scale(@script, @logic, @origins, before, @scales, terms, scale)
   scale
+}
+
+// Returns, for each formula, whether all its tests are followed exactly.
+pub fn Formulas.exactness(self) -> List<Bool> {
+  var exact = Set<Variable>()
+  for terms, scale in @scales {
+    if @is_one_answer(terms) { exact.add(scale.variable) }
+  }
+
+  @logic.tests_only(exact)
+}
+
+fn Formulas.is_one_answer(self, terms: [Term]) -> Bool {
+  terms is [only] and @slot_of(only.unknown) is not none
 }
 
 fn Formulas.slot_of(self, unknown: Unknown) -> Slot? {

@@ -329,6 +329,16 @@ fn Logic.branch(edit self, test: Test, at_most: Formula, above: Formula) -> Form
   formula
 }
 
+// Returns, for each formula, whether it tests no variables but these.
+pub fn Logic.tests_only(self, variables: Set<Variable>) -> List<Bool> {
+  var flags: List<Bool> = [true, true]
+  for node in @nodes[2..] {
+    flags.push(flags[node.at_most] and flags[node.above] and variables.has(node.test.variable))
+  }
+
+  flags
+}
+
 // Returns a formula's first test, and what's left of the formula after it.
 pub fn Logic.node(self, formula: Formula) -> Node {
   require certain < formula < @nodes.size

@@ -138,19 +138,29 @@ fn can_show(char: Char) -> Bool {
   char == '\t' or is_direction_mark or not char.is_unsafe_to_print()
 }
 
-fn load_script(file: cli.File) -> Checked {
+fn load_script(file: cli.File, finds_doubts: Bool) -> Checked {
   source = read_text(file)
   parsed = parser.parse(source) catch mistake { fail refusal(file, [mistake]) }
-  checker.check_script(parsed) catch rejected { fail refusal(file, rejected.mistakes) }
+  checker.check_script(parsed, finds_doubts: finds_doubts) catch rejected {
+    fail refusal(file, rejected.mistakes)
+  }
 }
 
 fn check_only(file: cli.File) {
-  question_count = load_script(file).script.questions.size
-  show("{file.text()}: ok, {question_count.with_noun("question", "questions")}")
+  checked = load_script(file, finds_doubts: true)
+  questions = checked.script.questions
+  in_doubt = checked.in_doubt else panic("the doubts were asked for")
+  for id in in_doubt {
+    warning = "warning: found no household that is asked `{questions[id].name}`"
+    io.print_error("{file.text()}:{questions[id].line}: {warning}")
+  }
+
+  doubts: Text = if in_doubt.is_empty() { "" } else { ", {in_doubt.size} in doubt" }
+  show("{file.text()}: ok, {questions.size.with_noun("question", "questions")}{doubts}")
 }
 
 fn run_script(file: cli.File, run: Run) {
-  var interview = Interview(load_script(file))
+  var interview = Interview(load_script(file, finds_doubts: false))
   prepare_to_save(run)
   if run.answers is some(answers_file) {
     answer_from_file(edit interview, answers_file)

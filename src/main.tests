@@ -56,6 +56,30 @@ test "check warns of a question that no household is asked" with scenarios {
   })
 }
 
+test "questions behind everyday tests of several answers aren't in doubt" with scenarios {
+  source = """
+    ask size members 0..20 "How many live here?"
+    for each member
+      ask works yes/no "In work?"
+      if not works next
+      ask pay number 0..1000000 "Pay?"
+    end
+    if count(works) == size goto spent
+    ask help yes/no "Do those out of work get help?"
+    ask spent number 1..1000000 "Spent in all?"
+    ask food number 1..1000000 "On food?"
+    ask rent number 1..1000000 "On rent?"
+    if food + rent != spent goto balance
+    ask sure yes/no "Nothing else at all?"
+    balance:
+    if sum(pay where works) <= spent stop
+    ask saves yes/no "Do you save the rest?"
+    """
+  with_script(source, () => {
+    expect run_command("check s") == CommandResult { stdout: "s: ok, 9 questions\n" }
+  })
+}
+
 test "a run and a refused script get no warnings" with scenarios {
   with_script(mistyped.replace("\n", "\r\n"), () => {
     expect run_command("run s --household 'H 1' --out r", input: "0\n") == CommandResult {

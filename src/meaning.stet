@@ -6,7 +6,7 @@ import ./script { Condition, Number, Script, Slot }
 import ./semantics { Scene }
 
 // A slot has been answered when both formulas are true.
-data Answered { turn: Formula, within_turn: Formula }
+pub data Answered { turn: Formula, within_turn: Formula }
 
 // A formula that only has to be right in the current turn can be smaller. One that's right in every
 // turn is the same formula wherever its condition is written.
@@ -19,7 +19,7 @@ pub type Meaning {
   // have to be right while this is true, which keeps all that led up to the turn out of them.
   pub turn: Formula = certain,
   // When each slot has been answered, as far as the checker has got through the script.
-  answered: Map<Slot, Answered> = Map(),
+  pub readonly answered: Map<Slot, Answered> = Map(),
 }
 
 // Whether a scene is of a world's household, and has asked just what's answered in that world.
