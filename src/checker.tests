@@ -286,6 +286,48 @@ test "a path that rests on caution says so" {
       """
 }
 
+test "a path through a sum is a real household's" {
+  expect report("""
+    ask size members 0..2 "How many live here?"
+    for each member
+      ask pay number 0..1000 "Pay?"
+    end
+    if sum(pay) > 1999 goto done
+    ask aid yes/no "Do you get aid?"
+    done:
+    say "Aid: \{aid}"
+    """)
+    == """
+      8: `aid` may have no answer here, as on this path:
+        line 1: size = 2
+        line 2: member 1 begins
+        line 3: pay[1] = 1000
+        line 2: member 2 begins
+        line 3: pay[2] = 1000
+        line 2: the loop has no members left
+        line 5: goto done
+        line 8: reads aid, which wasn't asked
+      """
+}
+
+test "a path through a test of several answers is a real household's" {
+  expect report("""
+    ask income number 0..1000 "Income?"
+    ask rent number 999..2000 "Rent?"
+    if rent < income goto done
+    ask aid yes/no "Do you get aid?"
+    done:
+    say "Aid: \{aid}"
+    """)
+    == """
+      6: `aid` may have no answer here, as on this path:
+        line 1: income = 1000
+        line 2: rent = 999
+        line 3: goto done
+        line 6: reads aid, which wasn't asked
+      """
+}
+
 test "a sum that did the skipping can be repeated inside a loop" {
   expect report("""
     ask consent yes/no "?"
