@@ -407,6 +407,47 @@ test "the checker agrees with trying every household, and its paths are real" {
   expect passed > 50 and with_bad_reads > 50 and with_unreachable > 50
 }
 
+// Whether a household's interview begins with these steps. They may leave out answers and earlier
+// bad reads, but no jump and no turn of a loop.
+fn takes_path(sample: Sample, household: Household, steps: [Str]) -> Bool {
+  var matched = 0
+  for step in sample.visit(household).path {
+    if step == steps[matched].trim() {
+      matched += 1
+      if matched == steps.size { return true }
+    } else if not step.contains(" = ") and not step.contains("reads") {
+      return false
+    }
+  }
+
+  false
+}
+
+test "a real bad read gets a path that every household with the answers shown takes" {
+  set_time_limit(240s)
+  for seed in 0..sample_count {
+    sample = Sample(seed)
+    households = sample.households()
+    var bad_reads = Set<(Int, Int)>()
+    for household in households { bad_reads.extend(sample.visit(household).bad_reads) }
+
+    for mistake in find_mistakes(parser.parse(sample.source()), 1_000_000) {
+      shown = mistake.message
+      if shown.starts_with("no path reaches") { continue }
+      read = (mistake.line - 1, question_in(shown))
+      expect shown.contains("may be impossible") == not bad_reads.has(read)
+      if not bad_reads.has(read) { continue }
+
+      // The answers that aren't shown mustn't matter.
+      steps = shown.lines()[1..].filter(step => not step.ends_with("though it wasn't asked"))
+      for pick in 0..=20 {
+        others = households[(households.size - 1) * pick / 20]
+        expect takes_path(sample, household_on(sample, shown, others), steps)
+      }
+    }
+  }
+}
+
 test "repeating the condition that skipped a question makes it safe to read, in a loop or not" {
   set_time_limit(240s)
   for seed in 0..sample_count {

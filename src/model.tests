@@ -382,6 +382,8 @@ pub type Visit {
   pub shown: List<Text> = [],
   // The index of a line, and the question that it read without an answer.
   pub bad_reads: List<(Int, Int)> = [],
+  // All that happened, in the words of a path.
+  pub path: List<Text> = [],
 }
 
 // Interviews one household. After a bad read, it goes on with what the answer would have been.
@@ -392,10 +394,13 @@ pub fn Sample.visit(self, household: Household) -> Visit {
     match @lines[visit.line] {
       :ask(_, quotes) => {
         visit.show(quotes, member)
-        visit.asked.push((visit.line, if @loops[visit.line] > 0 { member } else { 0 }))
+        key = (visit.line, if @loops[visit.line] > 0 { member } else { 0 })
+        visit.asked.push(key)
+        visit.note(visit.line, "{name_of(key)} = {@spelled(key, household[key])}")
       }
       :say(quotes) => visit.show(quotes, member)
       :jump(condition, exit) => if condition is not some(rule) or visit.holds(rule, member) {
+        visit.note(visit.line, exit.source())
         next = match exit {
           :label(target) | :question(target) => target
           :next => @end_after(visit.line)
@@ -405,10 +410,14 @@ pub fn Sample.visit(self, household: Household) -> Visit {
       :begin => {
         member = 1
         if visit.size() == 0 { next = @end_after(visit.line) + 1 }
+        visit.note_turn(visit.line, member)
       }
-      :end => if member < household[@size_key()] {
-        member += 1
-        next = @loops[visit.line] + 1
+      :end => {
+        visit.note_turn(@loops[visit.line], member + 1)
+        if member < household[@size_key()] {
+          member += 1
+          next = @loops[visit.line] + 1
+        }
       }
     }
 
@@ -423,6 +432,17 @@ fn Sample.end_after(self, line: Int) -> Int {
 }
 
 fn Sample.size_key(self) -> Key { (@size_question else panic("there are no members"), 0) }
+
+fn name_of(key: Key) -> Text {
+  if key.1 == 0 { "q{key.0}" } else { "q{key.0}[{key.1}]" }
+}
+
+fn Visit.note(edit self, line: Int, what: Str) { @path.push("line {line + 1}: {what}") }
+
+fn Visit.note_turn(edit self, begin: Int, member: Int) {
+  is_there = member <= @household[@sample.size_key()]
+  @note(begin, if is_there { "member {member} begins" } else { "the loop has no members left" })
+}
 
 fn Visit.show(edit self, quotes: [Quote], member: Int) {
   pieces = quotes.map(quote => match quote {
@@ -442,7 +462,11 @@ fn Visit.key(self, name: Name, member: Int) -> Key {
 }
 
 fn Visit.answer(edit self, key: Key) -> Int {
-  if not @asked.has(key) { @bad_reads.push((@line, key.0)) }
+  if not @asked.has(key) {
+    @bad_reads.push((@line, key.0))
+    @note(@line, "reads {name_of(key)}, which wasn't asked")
+  }
+
   @household[key]
 }
 
