@@ -6,8 +6,6 @@ The spec leaves these open. Each says what was decided.
   an interview that ends early saves nothing.
 - **May a household be interviewed again?** Not into the same folder, until its file is removed.
 - **May a jump go backward?** No. Each question is put at most once to each member.
-- **May the path for a real bad read be impossible?** Yes, behind the same tests, and it then says
-  so. `sum(pay) > 500` may be supposed true of a household with no members.
 - **May a short, safe script be too tangled?** Yes, in the ways that README.md lists. Twenty
   questions with a follow-up each, all in one condition, are enough.
 
@@ -25,6 +23,7 @@ The spec leaves these open. Each says what was decided.
 6. Only an answer that fits its question's type is accepted.
 7. A household's saved results are never overwritten, or left half written.
 8. A question that no household can be asked never goes unmentioned when `check` passes its script.
+9. A path that supposes nothing is one that a real household takes, with the answers shown.
 
 ## Other rules
 - A mistake of syntax, names or types is reported alone. Bad reads and unreachable questions are

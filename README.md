@@ -96,9 +96,11 @@ refuses this safe script, since it doesn't see that `a < b` is false when `a` is
     done:
     if a == 9 and c stop
 
-Such a refusal says that its path may be impossible. To get past it, repeat the condition that did
-the skipping (`a >= b and c`), or write `answered(c) and c`. An impossible path doesn't show that
-the read is safe, since another path may really skip the answer.
+When a path goes through such a test, the checker **looks for a real household** that skips the
+answer and then reads it. If it finds one, it shows that household's path, with the answers that
+those tests read, as in `line 3: pay[2] = 1000`. If it finds none, as here, the path supposes how
+the condition comes out, and a caution says that it may be impossible. To get past such a refusal,
+repeat the condition that did the skipping (`a >= b and c`), or write `answered(c) and c`.
 
 For the same reason, a question counts as reachable if only such an impossible path leads to it, as
 with `a < b and a == 9`, or after `if count(works) <= size stop`. The script passes, but the

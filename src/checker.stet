@@ -42,7 +42,8 @@ pub fn check_script(
     }
   }
 
-  mistakes = walk.unsafe_reads.values() + walk.unreachable_questions()
+  mistakes = path.explain_all(walk.meaning.formulas, walk.steps, walk.unsafe_reads.values())
+    + walk.unreachable_questions()
   if not mistakes.is_empty() {
     fail Rejected { mistakes: mistakes.sorted_by(mistake => mistake.line) }
   }
@@ -68,7 +69,7 @@ type Walk {
   is_reached: List<Bool>,
   steps: List<Step> = [],
   // A statement gets one mistake for each question, however many members it goes wrong for.
-  unsafe_reads: Map<(Size, QuestionId), Mistake> = Map(),
+  unsafe_reads: Map<(Size, QuestionId), UnsafeRead> = Map(),
   // The line that the walk has got to.
   line: Int = 1,
 }
@@ -239,9 +240,14 @@ fn Walk.check_reads(edit self, position: Size, context: Context) {
     key = (position, read.slot.question)
     if not @unsafe_reads.has(key) {
       is_supposed = @meaning.formulas.inexact_tests > inexact_before
-      unsafe_read = UnsafeRead { line: @line, slot: read.slot, is_missing, is_supposed }
-      message = path.explain(@meaning, @steps, unsafe_read)
-      @unsafe_reads[key] = Mistake { line: @line, message }
+      @unsafe_reads[key] = UnsafeRead {
+        line: @line,
+        slot: read.slot,
+        is_missing,
+        is_supposed,
+        steps_before: @steps.size,
+        mark: @meaning.formulas.mark(),
+      }
     }
 
     // The walk goes on to find more mistakes, whose paths may depend on what this read is taken to

@@ -328,6 +328,26 @@ test "a path through a test of several answers is a real household's" {
       """
 }
 
+test "a real household's path avoids an earlier bad read, if it can" {
+  expect report("""
+    {jobs}
+    if sum(pay) > 500 goto done
+    ask aid yes/no "?"
+    done:
+    say "\{aid}"
+    """)
+    .ends_with("""
+      10: `aid` may have no answer here, as on this path:
+        line 1: size = 1
+        line 2: member 1 begins
+        line 3: age[1] = 15
+        line 5: pay[1] = 501
+        line 2: the loop has no members left
+        line 7: goto done
+        line 10: reads aid, which wasn't asked
+      """)
+}
+
 test "a sum that did the skipping can be repeated inside a loop" {
   expect report("""
     ask consent yes/no "?"

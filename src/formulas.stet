@@ -240,10 +240,21 @@ pub fn answer_of(code: Int, kind: Kind) -> Answer {
   }
 }
 
-// Returns a slot's answer for some values of the variables, or none if nothing has tested it.
-pub fn Formulas.answer_in(self, values: Values, slot: Slot) -> Answer? {
+// How many unknowns and variables there were at some point in a script.
+pub type Mark { unknowns: Size, variables: Size }
+
+pub fn Formulas.mark(self) -> Mark { Mark { unknowns: @origins.size, variables: @scales.size } }
+
+// Whether a condition had used a slot's answer by then, alone or with others.
+pub fn Formulas.had_used(self, slot: Slot, mark: Mark) -> Bool {
+  @unknowns.get(Source.answer(slot)) is some(unknown) and unknown < mark.unknowns
+}
+
+// Returns a slot's answer for some values of the variables, or none if nothing had tested it alone.
+pub fn Formulas.answer_in(self, values: Values, slot: Slot, mark: Mark) -> Answer? {
   unknown = try @unknowns.get(Source.answer(slot))
   scale = try @scales.get(linear.of_unknown(unknown).terms)
+  if scale.variable % (1 << 32) >= mark.variables { return none }
   answer_of(
     Int(scale.low + value_of(values, scale.variable)),
     @script.questions[slot.question].kind,

@@ -1,7 +1,9 @@
 // Shows an author one path through a script, on which an answer is read but was never given.
-import ./logic { Formula, Logic, Values, certain }
-import ./meaning { Meaning }
-import ./script { Slot }
+import ./formulas { Formulas, Mark }
+import ./logic { Formula, certain }
+import ./script { Answer, Mistake, Script, Slot }
+import ./search { Need, Search, Way }
+import ./trial { Trial }
 
 // `supposed` is the outcome of a condition that the checker doesn't follow exactly.
 pub type Event =
@@ -15,62 +17,128 @@ pub type Event =
 // Something that happens on the paths for which both formulas are true.
 pub data Step { line: Int, turn: Formula, when: Formula, event: Event }
 
-// `is_missing` is when the slot is read without an answer.
-pub data UnsafeRead { line: Int, slot: Slot, is_missing: Formula, is_supposed: Bool }
+pub data UnsafeRead {
+  line: Int,
+  slot: Slot,
+  // When the slot is read without an answer.
+  is_missing: Formula,
+  is_supposed: Bool,
+  // These say how far the checker had got.
+  steps_before: Size,
+  mark: Mark,
+}
 
 const caution = "The checker doesn't relate a sum, or a test of several answers, to the other conditions, so this path may be impossible."
 
 // Steps in a row mostly share their formulas, and testing one may go through every member.
 type LastTested { formula: Formula = certain, is_true: Bool = true }
 
-fn LastTested.holds(edit self, logic: Logic, formula: Formula, values: Values) -> Bool {
-  if formula != @formula {
-    self = LastTested { formula, is_true: logic.holds(formula, values) }
-  }
-
+fn LastTested.holds<E>(edit self, formula: Formula, test: fn(Formula) -> Bool fails E) -> Bool {
+  if formula != @formula { self = LastTested { formula, is_true: test(formula) } }
   @is_true
 }
 
-// `steps` has all that can happen before the read, in order.
-pub fn explain(meaning: Meaning, steps: [Step], read: UnsafeRead) -> Text {
-  logic = meaning.formulas.logic
-  values = logic.example(read.is_missing)
-  name = meaning.script.questions[read.slot.question].name
-  var text = "`{name}` may have no answer here, as on this path:", is_supposed = read.is_supposed
-  var turn = LastTested {}, when = LastTested {}
-  for step in steps {
-    if not (turn.holds(logic, step.turn, values) and when.holds(logic, step.when, values)) {
-      continue
-    }
+// Picks out the steps of one path, on which `test` says whether a formula is true.
+type StepFilter { turn: LastTested = LastTested {}, when: LastTested = LastTested {} }
 
-    if step.event is :supposed(_) { is_supposed = true }
-    if describe(meaning, step.event, values) is some(what) {
-      text.add("\n  line {step.line}: {what}")
-    }
-  }
-
-  text.add("\n  line {read.line}: reads {meaning.script.name_of(read.slot)}, which wasn't asked")
-  if is_supposed {
-    text.add("\n  {caution}\n  If it is, test `answered({name})` before the read.")
-  }
-
-  text
+fn StepFilter.keeps<E>(edit self, step: Step, test: fn(Formula) -> Bool fails E) -> Bool {
+  @turn.holds(step.turn, test) and @when.holds(step.when, test)
 }
 
-// Returns none for an answer that makes no difference to the path.
-fn describe(meaning: Meaning, event: Event, values: Values) -> Text? {
-  match event {
+// The steps that lead to a read, as they're shown.
+type Route {
+  text: Text = "",
+  supposes_condition: Bool = false,
+  // When each of the earlier bad reads happens, whose answers it supposes.
+  supposed_reads: List<Formula> = [],
+}
+
+// Returns a mistake for each read. `steps` has all that can happen in the script, in order.
+pub fn explain_all(formulas: Formulas, steps: [Step], reads: [UnsafeRead]) -> List<Mistake> {
+  claim result.size == reads.size
+
+  var routes = reads.map(read => first_route(formulas, steps, read))
+  var ways: List<Way> = reads.map(read => [Need { formula: read.is_missing }])
+  var search = Search(formulas)
+  for id, route in routes {
+    if route.supposes_condition { search.add_goal(id, [ways[id]]) }
+  }
+
+  while search.next_met() is some(id) {
+    route = real_route(edit search.trial, steps, reads[id]) catch _ { continue }
+    routes[id] = route
+
+    // The next path shouldn't have a large household just because this one needed it.
+    search.trial.forget_answers()
+
+    // A household that gets here without the earlier bad reads would be better still. Often
+    // there's none, so it only gets a few tries.
+    if route.supposed_reads.is_empty() { continue }
+    ways[id] += route.supposed_reads.map(formula => Need { formula, is_true: false })
+    search.add_goal(id, [ways[id]], rounds: 6)
+  }
+
+  List.filled_by(reads.size, id => mistake_for(formulas.script, reads[id], routes[id]))
+}
+
+// Returns a route that the formulas allow. If it supposes a condition, it may be impossible.
+fn first_route(formulas: Formulas, steps: [Step], read: UnsafeRead) -> Route {
+  values = formulas.logic.example(read.is_missing)
+  var route = Route { supposes_condition: read.is_supposed }, filter = StepFilter {}
+  for step in steps[..read.steps_before] {
+    if not filter.keeps(step, formula => formulas.logic.holds(formula, values)) { continue }
+    route.add(formulas.script, step, slot => formulas.answer_in(values, slot, read.mark))
+  }
+
+  route
+}
+
+// Returns the route that a household takes. It fails if the search's steps run out.
+fn real_route(edit trial: Trial, steps: [Step], read: UnsafeRead) -> Route {
+  trial.spend_steps(read.steps_before)
+  var route = Route {}, filter = StepFilter {}
+  for step in steps[..read.steps_before] {
+    if step.event is :supposed(_) { continue }
+    if not filter.keeps(step, formula => trial.holds(formula)) { continue }
+    route.add(trial.formulas.script, step, slot => {
+      if trial.formulas.had_used(slot, read.mark) { trial.answer(slot) } else { none }
+    })
+  }
+
+  route
+}
+
+// `answer_to` returns none for an answer that makes no difference to the path.
+fn Route.add(edit self, script: Script, step: Step, answer_to: fn(Slot) -> Answer?) {
+  what: Text = match step.event {
     :asked(slot) => {
-      answer = try meaning.formulas.answer_in(values, slot)
-      "{meaning.script.name_of(slot)} = {answer.text()}"
+      answer = answer_to(slot) else return
+      "{script.name_of(slot)} = {answer.text()}"
     }
     :read_unasked(slot) => {
-      answer = try meaning.formulas.answer_in(values, slot)
-      "suppose {meaning.script.name_of(slot)} = {answer.text()}, though it wasn't asked"
+      answer = answer_to(slot) else return
+      @supposed_reads.push(step.when)
+      "suppose {script.name_of(slot)} = {answer.text()}, though it wasn't asked"
     }
     :member_begins(member) => "member {member} begins"
     :loop_ends => "the loop has no members left"
     :jumped(written) => written
-    :supposed(is_met) => "suppose that the condition is {is_met}"
+    :supposed(is_met) => {
+      @supposes_condition = true
+      "suppose that the condition is {is_met}"
+    }
   }
+
+  @text.add("\n  line {step.line}: {what}")
+}
+
+fn mistake_for(script: Script, read: UnsafeRead, route: Route) -> Mistake {
+  name = script.questions[read.slot.question].name
+  var message = "`{name}` may have no answer here, as on this path:{route.text}"
+  message.add("\n  line {read.line}: reads {script.name_of(read.slot)}, which wasn't asked")
+  if route.supposes_condition {
+    message.add("\n  {caution}\n  If it is, test `answered({name})` before the read.")
+  }
+
+  Mistake { line: read.line, message }
 }

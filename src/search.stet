@@ -18,7 +18,7 @@ pub data Need { formula: Formula, is_true: Bool = true }
 // A household meets a goal if it meets every need of one of the goal's ways.
 pub type Way = List<Need>
 
-data Goal { id: Size, ways: List<Way>, round: Int = 1 } where not ways.is_empty()
+data Goal { id: Size, ways: List<Way>, last_round: Int, round: Int = 1 } where not ways.is_empty()
 
 // How a change to a total is split among its parts. `in_order` suits the most scripts and gives the
 // plainest households: it changes the latest answer, or the first member's, as far as that can go.
@@ -28,10 +28,10 @@ type Split = in_order | at_random | evenly
 data Outcome { test: Test, passes: Bool }
 
 pub type Search {
-  // The household that was found last. The next attempt starts from it.
+  // The household that was found last. The next attempt starts from it. Any work that a caller
+  // does with it comes out of the same steps.
   pub trial: Trial,
   goals: Deque<Goal> = Deque(),
-  steps_left: Size = max_steps,
   // The seed is fixed, so that a script always gets the same report.
   rng: Rng = random.new(0),
   // These two belong to one attempt.
@@ -39,29 +39,29 @@ pub type Search {
   times_forced: Map<Outcome, Int> = Map(),
 }
 
-pub fn Search.new(formulas: Formulas) -> Search { Search { trial: Trial(formulas) } }
+pub fn Search.new(formulas: Formulas) -> Search { Search { trial: Trial(formulas, max_steps) } }
 
-pub fn Search.add_goal(edit self, id: Size, take ways: List<Way>) {
-  @goals.push_back(Goal { id, ways })
+pub fn Search.add_goal(edit self, id: Size, take ways: List<Way>, rounds: Int = max_rounds) {
+  @goals.push_back(Goal { id, ways, last_round: rounds })
 }
 
 // Returns the id of a goal that `trial` now meets, or none once it has given up on all the rest.
 // The goals take turns, each time with more steps, so that a hopeless one can't starve an easy one.
 pub fn Search.next_met(edit self) -> Size? {
-  while @steps_left > 0 {
+  while @trial.steps_left > 0 {
     goal = try @goals.pop_front()
-    allowed = min(@steps_left, 1000 * goal.round * goal.round * goal.round)
-    @trial.steps_left = allowed
+    held_back = max(@trial.steps_left - 1000 * goal.round.pow(3), 0)
+    @trial.steps_left -= held_back
     is_met = @attempt(goal) catch e {
       match e {
         TooMuchWork(_) | TooDeep(_) => false
       }
     }
 
-    @steps_left -= allowed - @trial.steps_left
+    @trial.steps_left += held_back
     if is_met { return goal.id }
     @trial.forget_answers()
-    if goal.round < max_rounds { @goals.push_back(Goal { ..goal, round: goal.round + 1 }) }
+    if goal.round < goal.last_round { @goals.push_back(Goal { ..goal, round: goal.round + 1 }) }
   }
 
   none
@@ -221,12 +221,8 @@ fn Search.pick_split(edit self) -> Split { @splits[@rng.below(@splits.size)] }
 
 // Returns the positions below `size`, of which only the first `shuffled` may be out of order.
 fn Search.order(edit self, size: Size, shuffled: Int, split: Split) -> List<Int> {
-  var order = List<Int>()
-  for position in 0..size {
-    @trial.spend_step()
-    order.push(position)
-  }
-
+  @trial.spend_steps(size)
+  var order = List.filled_by(size, position => position)
   if split is not :in_order { @rng.shuffle(edit order[..shuffled]) }
   order
 }

@@ -12,14 +12,16 @@ pub type Trial {
   pub readonly household: Household = Map(),
   // The unknowns that have been worked out since an answer last changed.
   amounts: Map<Unknown, i128> = Map(),
-  pub steps_left: Size = 0,
+  pub steps_left: Size,
 }
 
-pub fn Trial.new(formulas: Formulas) -> Trial { Trial { formulas } }
+pub fn Trial.new(formulas: Formulas, max_steps: Size) -> Trial {
+  Trial { formulas, steps_left: max_steps }
+}
 
-pub fn Trial.spend_step(edit self) {
-  if @steps_left == 0 { fail TooMuchWork {} }
-  @steps_left -= 1
+pub fn Trial.spend_steps(edit self, count: Size) {
+  if @steps_left < count { fail TooMuchWork {} }
+  @steps_left -= count
 }
 
 pub fn Trial.answer(self, slot: Slot) -> Answer {
@@ -40,7 +42,7 @@ pub fn Trial.forget_answers(edit self) {
 }
 
 pub fn Trial.holds(edit self, formula: Formula) -> Bool {
-  @spend_step()
+  @spend_steps(1)
   var at = formula
   while at > certain {
     node = @formulas.logic.node(at)
@@ -64,7 +66,7 @@ pub fn Trial.total(edit self, terms: [Term]) -> i128 {
 pub fn Trial.amount(edit self, unknown: Unknown) -> i128 {
   max_depth 500  // Through `answered`, each sum can depend on the one before it.
 
-  @spend_step()
+  @spend_steps(1)
   if @amounts.get(unknown) is some(known) { return known }
   amount: i128 = match @formulas.origins[unknown].source {
     :answer(slot) => formulas.code_of(@answer(slot), @formulas.script.questions[slot.question].kind)
