@@ -112,9 +112,16 @@ question is **in doubt,** as is any that the checker doesn't know a real househo
 
 A refused script gets no warnings, and `run` prints none.
 
-**It gives up after 20 million steps,** which take about 4 seconds and up to 1.5 GB, or if it has to
-work through a chain of over 4,000 tests. It then refuses the script as too tangled. 3,000 questions
-for 30 members take a second or two, but a short script can reach the limit in these ways:
+**It stops looking for real households after 30 million steps** for the whole script, which take a
+second or two, or after 80 tries for one question or read. So a warning or a caution doesn't show
+that there's no such household. Everyday tests, such as `food + rent == spent` with ranges of
+`0..1000000`, take a few tries. The limit isn't one of time, so a script always gets the same
+report, and the search never changes whether it passes.
+
+**The check itself gives up after 20 million steps,** which take about 4 seconds and up to 1.5 GB,
+or if it has to work through a chain of over 4,000 tests. It then refuses the script as too tangled.
+3,000 questions for 30 members take a second or two, but a short script can reach the limit in these
+ways:
 - Each unrelated `stop` that depends on both the household's answers and the members', or that's
   like `if not any(works) stop`, can double the work. About ten are the limit.
 - So can each pair in a condition such as `has_tv and tv_works or has_car and car_works`, if nothing

@@ -33,7 +33,11 @@ const caution = "The checker doesn't relate a sum, or a test of several answers,
 // Steps in a row mostly share their formulas, and testing one may go through every member.
 type LastTested { formula: Formula = certain, is_true: Bool = true }
 
-fn LastTested.holds<E>(edit self, formula: Formula, test: fn(Formula) -> Bool fails E) -> Bool {
+inline fn LastTested.holds<E>(
+  edit self,
+  formula: Formula,
+  test: fn(Formula) -> Bool fails E,
+) -> Bool {
   if formula != @formula { self = LastTested { formula, is_true: test(formula) } }
   @is_true
 }
@@ -41,7 +45,7 @@ fn LastTested.holds<E>(edit self, formula: Formula, test: fn(Formula) -> Bool fa
 // Picks out the steps of one path, on which `test` says whether a formula is true.
 type StepFilter { turn: LastTested = LastTested {}, when: LastTested = LastTested {} }
 
-fn StepFilter.keeps<E>(edit self, step: Step, test: fn(Formula) -> Bool fails E) -> Bool {
+inline fn StepFilter.keeps<E>(edit self, step: Step, test: fn(Formula) -> Bool fails E) -> Bool {
   @turn.holds(step.turn, test) and @when.holds(step.when, test)
 }
 

@@ -60,7 +60,6 @@ pub fn Search.next_met(edit self) -> Size? {
 
     @trial.steps_left += held_back
     if is_met { return goal.id }
-    @trial.forget_answers()
     if goal.round < goal.last_round { @goals.push_back(Goal { ..goal, round: goal.round + 1 }) }
   }
 
@@ -104,6 +103,8 @@ fn Search.attempt(edit self, goal: Goal) -> Bool {
     if is_met { return true }
   }
 
+  // This household is stuck. One that only ran out of steps is kept, since it may be nearly there.
+  @trial.forget_answers()
   false
 }
 
@@ -130,6 +131,7 @@ fn Search.outcomes_lacking(edit self, need: Need) -> List<Outcome> {
   var at = need.formula, cost = 0, last: Size? = none
   loop {
     while at > certain and seen.add(at) {
+      @trial.spend_steps(2)
       node = @trial.formulas.logic.node(at)
       passes = @trial.passes(node.test)
       (taken, other) = if passes { (node.at_most, node.above) } else { (node.above, node.at_most) }

@@ -69,7 +69,11 @@ pub fn Trial.amount(edit self, unknown: Unknown) -> i128 {
   @spend_steps(1)
   if @amounts.get(unknown) is some(known) { return known }
   amount: i128 = match @formulas.origins[unknown].source {
-    :answer(slot) => formulas.code_of(@answer(slot), @formulas.script.questions[slot.question].kind)
+    :answer(slot) => {
+      kind = @formulas.script.questions[slot.question].kind
+      if kind is :one_of(options) { @spend_steps(options.size / 4) }  // It's looked up in the list.
+      formulas.code_of(@answer(slot), kind)
+    }
     :count(included) => @count(included)
     :sum(addends) => @sum(addends)
   }

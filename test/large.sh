@@ -22,6 +22,35 @@ long_script() {
 long_script 30 10 > long
 [ "$("$PROGRAM" check long)" = 'long: ok, 313 questions' ]
 
+# Prints a script in which only the households that meet $1 get to 3,000 questions.
+behind() {
+  printf 'ask a number 0..1000000 "?"\nask b number 0..1000000 "?"\nif not (%s) stop\n' "$1"
+  long_script 30 100
+}
+
+behind 'a + b == 5000 and a == b' > live
+[ "$(timeout 60 "$PROGRAM" check live)" = 'live: ok, 3,105 questions' ]
+behind 'a + b == 5001 and a == b' > dead
+[ "$(timeout 60 "$PROGRAM" check dead 2> error)" = 'dead: ok, 3,105 questions, 3103 in doubt' ]
+[ "$(grep -c 'found no household' error)" = 3103 ]
+
+# Each of a thousand questions needs a household of its own.
+{
+  echo 'ask a0 number 0..1000000 "?"'
+  for i in $(seq 999); do
+    printf 'ask a%d number 0..1000000 "?"\nif a%d <= a%d stop\n' "$i" "$i" $((i - 1))
+  done
+} > rising
+[ "$(timeout 30 "$PROGRAM" check rising)" = 'rising: ok, 1,000 questions' ]
+
+# The search gives up in seconds, even if it has to go through a long list of options.
+{
+  echo "ask town one of $(seq -s ', ' -f 't%g' 20000) \"?\""
+  printf 'ask a number 0..999 "?"\nask b number 0..999 "?"\nif town != t20000 or a > 0 stop\n'
+  for i in $(seq 50); do printf 'if a <= b + %d stop\nask q%d text "?"\n' "$i" "$i"; done
+} > towns
+[ "$(timeout 30 "$PROGRAM" check towns 2> error)" = 'towns: ok, 53 questions, 50 in doubt' ]
+
 cat > crowd <<'END'
 ask size members 0..999 "?"
 for each member
