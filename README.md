@@ -159,6 +159,9 @@ Proved:
   sums and tests of several answers too.
 - No question is put until a script has passed the check.
 - A question that some household would be asked is never called unreachable.
+- A question that's searched for stays in doubt unless there's a household whose interview can't
+  end without it. The search itself isn't proved: each household that it finds is checked, on every
+  call, by code that is.
 - The runner asks the questions that the script says to, in order, each at most once, and only of
   the household or one of its members. It finishes only at the script's end.
 - Each number and condition is worked out rightly, and each name in one reads the answer of the
@@ -184,6 +187,11 @@ Only tested:
   the paths it prints are real, all within the limits that this page gives. A checker that refused
   every script as too tangled would meet the proofs. It's compared with trying every household on
   1,500 random scripts, which have every type of question, statement and expression.
+- That the questions that aren't searched for, since only exact tests lead to them, really are
+  asked, and that each one in doubt gets its warning. On random scripts, the warnings are for just
+  the questions that no household is asked.
+- That the search finds a household where there is one. One that found none would meet the proofs.
+- That a CR without an LF, and an id with stray characters, are refused.
 - That a script's text is parsed as this page says, and that each prompt and `say` is shown, with
   the right values in it. The runner is compared with a plain model on those of the random scripts
   that pass.

@@ -91,6 +91,8 @@ fn Walk.visit_all(edit self) {
     if succeeds and @rules_out(happening) { semantics.never_happens(@script, happening) }
   }
 
+  claim if succeeds { @meaning.is_complete() }
+
   @arrivals[0] = certain
   spec first = self
   for position in 0..@script.statements.size {
@@ -107,6 +109,16 @@ fn Walk.visit_all(edit self) {
     if @rules_out(happening) { semantics.never_happens(@script, happening) }
   } by {
     whole_walk(first, self, happening)
+  }
+
+  prove every world: World {
+    every slot: Slot {
+      if @meaning.formulas.allows(world) and @meaning.has_asked(world, slot) {
+        semantics.start(@script, world.household).avoids(:ending_without(slot))
+      }
+    }
+  } by {
+    is_really_asked(first, self, world, slot)
   }
 }
 

@@ -232,6 +232,9 @@ pub fn code_of(answer: Answer, kind: Kind) -> Int {
 }
 
 pub fn answer_of(code: Int, kind: Kind) -> Answer {
+  require if kind is :number(low, high) { low <= code <= high }
+  claim answers.fits(result, kind)
+
   match kind {
     :number(_, _) => :number(code)
     :yes_no => :yes_no(code == 1)
@@ -261,10 +264,26 @@ pub fn Formulas.answer_in(self, values: Values, slot: Slot, mark: Mark) -> Answe
   )
 }
 
+pub proof fn amount_follows_from_source(formulas: Formulas, unknown: Unknown) {
+  require unknown < formulas.origins.size
+  claim every world: World {
+    if formulas.allows(world) {
+      world.amounts.of_unknown(unknown) == amount_of(formulas.origins[unknown].source, world)
+    }
+  }
+}
+
 // What a variable stands for: how far the total of the terms is above `low`.
 pub data Quantity { terms: [Term], low: i128 }
 
 pub fn Formulas.quantity(self, variable: Variable) -> Quantity {
+  claim every world: World {
+    if @allows(world) {
+      (world.valuation.values.get(variable) else 0)
+        == world.amounts.of_terms(result.terms) - result.low
+    }
+  }
+
   position = variable % (1 << 32)
   scale = @scales.value_at(position)
   if scale.variable != variable { panic("a variable is numbered by its scale's position") }

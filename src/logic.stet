@@ -342,6 +342,13 @@ pub fn Logic.tests_only(self, variables: Set<Variable>) -> List<Bool> {
 // Returns a formula's first test, and what's left of the formula after it.
 pub fn Logic.node(self, formula: Formula) -> Node {
   require certain < formula < @nodes.size
+  claim every valuation: Valuation {
+    if @allows(valuation) {
+      valuation.says(formula) == valuation.says(
+        if passes(result.test, valuation.values) { result.at_most } else { result.above }
+      )
+    }
+  }
 
   @nodes[formula]
 }

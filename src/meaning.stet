@@ -52,6 +52,21 @@ pub spec fn Meaning.is_new(self, script: Script) -> Bool {
     and @turn == certain
 }
 
+pub spec fn Meaning.has_asked(self, world: World, slot: Slot) -> Bool {
+  @answered.get(slot) is some(when) and world.says(when.turn) and world.says(when.within_turn)
+}
+
+// What's known at a script's end: a world's household really is asked all that's answered in it.
+pub spec fn Meaning.is_complete(self) -> Bool {
+  every world: World {
+    every slot: Slot {
+      if @formulas.allows(world) and @has_asked(world, slot) {
+        semantics.start(@script, world.household).avoids(:ending_without(slot))
+      }
+    }
+  }
+}
+
 pub fn Meaning.new(script: Script, max_steps: Size) -> Meaning {
   Meaning { script, formulas: Formulas(script, max_steps) }
 }

@@ -224,13 +224,15 @@ pub spec fn Progress.after(self, steps: Int) -> Progress {
 pub spec data Steps { count: Int }
 
 // What the checker may say can't happen. `asking` has the position of a question.
-pub spec type Happening = unsafe_step | asking(Int)
+pub spec type Happening = unsafe_step | asking(Int) | ending_without(Slot)
 
 pub spec fn Progress.is_at(self, happening: Happening) -> Bool {
   match happening {
     :unsafe_step => not @is_safe()
     :asking(position) =>
       @position == position and @scene.script.statements.get(position)?.action is some(:ask(_, _))
+    :ending_without(slot) =>
+      @position >= @scene.script.statements.size and not @scene.asked.has(slot)
   }
 }
 
@@ -245,6 +247,15 @@ pub spec fn never_happens(script: Script, happening: Happening) -> Bool {
 
 // What the checker promises of a script that passes.
 pub spec fn is_safe(script: Script) -> Bool { never_happens(script, :unsafe_step) }
+
+// Whether there's a household whose interview can't end without this question.
+pub spec fn is_ever_asked(script: Script, question: QuestionId) -> Bool {
+  any household: Household {
+    any slot: Slot {
+      slot.question == question and start(script, household).avoids(:ending_without(slot))
+    }
+  }
+}
 
 pub proof fn avoids_by_steps(progress: Progress, happening: Happening) {
   about progress.avoids(happening), progress.next()
@@ -268,6 +279,7 @@ pub proof fn one_more_step(progress: Progress, steps: Int) {
 
 pub proof fn nothing_happens_at_the_end(progress: Progress, happening: Happening) {
   require progress.position >= progress.scene.script.statements.size
+  require if happening is :ending_without(slot) { progress.scene.asked.has(slot) }
   claim progress.avoids(happening)
 
   prove every steps: Steps { identical(progress.after(steps.count), progress) } by {

@@ -1,6 +1,7 @@
 // Works out the checker's formulas for one real household. Here a sum, or a test of several
 // answers, does follow from its parts.
-import ./formulas { Addend, Formulas }
+import ./answers
+import ./formulas { Addend, Formulas, World }
 import ./linear { Term, Unknown }
 import ./logic { Formula, Test, TooMuchWork, certain }
 import ./script { Answer, Slot }
@@ -14,6 +15,20 @@ pub type Trial {
   amounts: Map<Unknown, i128> = Map(),
   pub steps_left: Size,
 }
+  claim every slot, answer in @household {
+    answers.fits(answer, semantics.kind_in(@formulas.script, slot))
+  }
+  claim every world: World {
+    if is_world_of(@formulas, @household, world) {
+      every unknown, amount in @amounts { world.amounts.of_unknown(unknown) == amount }
+    }
+  }
+
+spec fn is_world_of(formulas: Formulas, household: Household, world: World) -> Bool {
+  formulas.allows(world) and identical(world.household, household)
+}
+
+spec fn Trial.is_in(self, world: World) -> Bool { is_world_of(@formulas, @household, world) }
 
 pub fn Trial.new(formulas: Formulas, max_steps: Size) -> Trial {
   Trial { formulas, steps_left: max_steps }
@@ -25,6 +40,8 @@ pub fn Trial.spend_steps(edit self, count: Size) {
 }
 
 pub fn Trial.answer(self, slot: Slot) -> Answer {
+  claim result == semantics.answer_in(@formulas.script, @household, slot)
+
   if @household.get(slot) is some(answer) { return answer }
   kind = @formulas.script.questions[slot.question].kind
   formulas.answer_of(if kind is :number(low, _) { low } else { 0 }, kind)
@@ -42,9 +59,17 @@ pub fn Trial.forget_answers(edit self) {
 }
 
 pub fn Trial.holds(edit self, formula: Formula) -> Bool {
+  claim every world: World {
+    if succeeds and @is_in(world) { result == world.says(formula) }
+  }
+
   @spend_steps(1)
   var at = formula
   while at > certain {
+    invariant every world: World {
+      if @is_in(world) { world.says(at) == world.says(formula) }
+    }
+
     node = @formulas.logic.node(at)
     at = if @passes(node.test) { node.at_most } else { node.above }
   }
@@ -53,18 +78,38 @@ pub fn Trial.holds(edit self, formula: Formula) -> Bool {
 }
 
 pub fn Trial.passes(edit self, test: Test) -> Bool {
+  claim every world: World {
+    if succeeds and @is_in(world) {
+      result == ((world.valuation.values.get(test.variable) else 0) <= test.limit)
+    }
+  }
+
   quantity = @formulas.quantity(test.variable)
   @total(quantity.terms) - quantity.low <= test.limit
 }
 
 pub fn Trial.total(edit self, terms: [Term]) -> i128 {
+  claim every world: World {
+    if succeeds and @is_in(world) { result == world.amounts.of_terms(terms) }
+  }
+
   var total = i128(0)
-  for term in terms { total += @amount(term.unknown) * term.factor }
+  for done, term in terms {
+    invariant every world: World {
+      if @is_in(world) { total == world.amounts.of_terms(terms[..done]) }
+    }
+
+    total += @amount(term.unknown) * term.factor
+  }
+
   total
 }
 
 pub fn Trial.amount(edit self, unknown: Unknown) -> i128 {
   max_depth 500  // Through `answered`, each sum can depend on the one before it.
+  claim every world: World {
+    if succeeds and @is_in(world) { result == world.amounts.of_unknown(unknown) }
+  }
 
   @spend_steps(1)
   if @amounts.get(unknown) is some(known) { return known }
@@ -78,13 +123,22 @@ pub fn Trial.amount(edit self, unknown: Unknown) -> i128 {
     :sum(addends) => @sum(addends)
   }
 
+  proof formulas.amount_follows_from_source(@formulas, unknown)
   @amounts[unknown] = amount
   amount
 }
 
 fn Trial.count(edit self, included: [Formula]) -> Int {
+  claim every world: World {
+    if succeeds and @is_in(world) { result == world.count(included) }
+  }
+
   var count = 0
-  for when in included {
+  for done, when in included {
+    invariant every world: World {
+      if @is_in(world) { count == world.count(included[..done]) }
+    }
+
     if @holds(when) { count += 1 }
   }
 
@@ -92,8 +146,16 @@ fn Trial.count(edit self, included: [Formula]) -> Int {
 }
 
 fn Trial.sum(edit self, addends: [Addend]) -> i128 {
+  claim every world: World {
+    if succeeds and @is_in(world) { result == world.sum(addends) }
+  }
+
   var total = i128(0)
-  for addend in addends {
+  for done, addend in addends {
+    invariant every world: World {
+      if @is_in(world) { total == world.sum(addends[..done]) }
+    }
+
     if @holds(addend.when) { total += @total(addend.value.terms) + addend.value.constant }
   }
 

@@ -23,6 +23,7 @@ spec fn Walk.rules_out(self, happening: Happening) -> Bool {
   match happening {
     :unsafe_step => @unsafe_reads.is_empty()
     :asking(position) => @is_reached.get(position) == false
+    :ending_without(_) => false
   }
 }
 
@@ -30,7 +31,9 @@ spec fn Walk.rules_out(self, happening: Happening) -> Bool {
 spec data Goal { world: World, happening: Happening }
 
 spec fn Walk.vouches_for(self, goal: Goal) -> Bool {
-  @meaning.formulas.allows(goal.world) and @rules_out(goal.happening)
+  // An interview doesn't end at a statement, so no visit can run into that.
+  @meaning.formulas.allows(goal.world)
+    and (@rules_out(goal.happening) or goal.happening is :ending_without(_))
 }
 
 spec fn Walk.is_loop(self, begin: Int, end: Int) -> Bool {
@@ -453,4 +456,32 @@ proof fn whole_walk(first: Walk, last: Walk, happening: Happening) {
   } by {
     formulas.every_household_has_a_world(last.meaning.formulas, household)
   }
+}
+
+// In one world, the interview ends having asked all that the walk has noted as answered.
+proof fn is_really_asked(first: Walk, last: Walk, world: World, slot: Slot) {
+  spec goal = Goal { world, happening: :ending_without(slot) }
+
+  require first.meaning.is_new(first.script) and last.follows(first)
+  require every position, when in first.arrivals {
+    when == if position == 0 { certain } else { impossible }
+  }
+
+  require last.meaning.formulas.allows(world) and last.meaning.has_asked(world, slot)
+  require if last.vouches_for(goal) and last.is_safe_from(goal, last.script.statements.size, none) {
+    first.is_safe_from(goal, 0, none)
+  }
+
+  claim semantics.start(last.script, world.household).avoids(goal.happening)
+
+  prove every progress: Progress {
+    if last.stands_for(world, progress, last.script.statements.size, none) {
+      progress.avoids(goal.happening)
+    }
+  } by {
+    semantics.nothing_happens_at_the_end(progress, goal.happening)
+  }
+
+  prove first.is_safe_from(goal, 0, none)
+  prove first.stands_for(world, semantics.start(last.script, world.household), 0, none)
 }
