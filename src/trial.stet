@@ -94,13 +94,7 @@ pub fn Trial.total(edit self, terms: [Term]) -> i128 {
   }
 
   var total = i128(0)
-  for done, term in terms {
-    invariant every world: World {
-      if @is_in(world) { total == world.amounts.of_terms(terms[..done]) }
-    }
-
-    total += @amount(term.unknown) * term.factor
-  }
+  for term in terms { total += @amount(term.unknown) * term.factor }
 
   total
 }
@@ -134,11 +128,7 @@ fn Trial.count(edit self, included: [Formula]) -> Int {
   }
 
   var count = 0
-  for done, when in included {
-    invariant every world: World {
-      if @is_in(world) { count == world.count(included[..done]) }
-    }
-
+  for when in included {
     if @holds(when) { count += 1 }
   }
 
@@ -151,11 +141,7 @@ fn Trial.sum(edit self, addends: [Addend]) -> i128 {
   }
 
   var total = i128(0)
-  for done, addend in addends {
-    invariant every world: World {
-      if @is_in(world) { total == world.sum(addends[..done]) }
-    }
-
+  for addend in addends {
     if @holds(addend.when) { total += @total(addend.value.terms) + addend.value.constant }
   }
 

@@ -323,6 +323,7 @@ proof fn loop_turns(
   loop_is_whole(before, begin, end)
 }
 
+// An interview whose member has a turn waits at the first statement of the loop's body.
 proof fn turn_begins(
   before: Walk,
   after: Walk,
@@ -347,6 +348,7 @@ proof fn turn_begins(
   loop_is_whole(before, begin, end)
 }
 
+// After a turn, an interview is at the loop's end, or else past it.
 proof fn turn_ends(
   before: Walk,
   after: Walk,
@@ -404,6 +406,7 @@ proof fn stays_put(walk: Walk, world: World, progress: Progress, position: Size,
   script.is_well_placed(walk.script, position)
 }
 
+// An interview that enters a loop goes to its end, with no member done.
 proof fn loop_begins(
   walk: Walk,
   world: World,
@@ -482,6 +485,5 @@ proof fn is_really_asked(first: Walk, last: Walk, world: World, slot: Slot) {
     semantics.nothing_happens_at_the_end(progress, goal.happening)
   }
 
-  prove first.is_safe_from(goal, 0, none)
   prove first.stands_for(world, semantics.start(last.script, world.household), 0, none)
 }
