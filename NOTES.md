@@ -2,12 +2,16 @@
 
 ## Open questions
 The spec leaves these open. Each says what was decided.
-- **Is half an interview saved?** No. It would need a third status beside answered and skipped, so
-  an interview that ends early saves nothing.
-- **May a household be interviewed again?** Not into the same folder, until its file is removed.
-- **May a jump go backward?** No. Each question is put at most once to each member.
-- **May a short, safe script be too tangled?** Yes, in the ways that README.md lists. Twenty
-  questions with a follow-up each, all in one condition, are enough.
+- **What's shown for a bad read that only comes after another?** No real interview gets that far.
+  The path supposes the earlier answer ("suppose a = 1, though it wasn't asked"), and works out any
+  sums from it. It supposes no condition, so it has no caution. Where a household is searched for,
+  one without that earlier read gets a few tries.
+- **Does a path with the caution, but no "suppose" line, suppose something?** Yes, so rule 9 doesn't
+  cover it. That happens when no household is found and the doubtful test is in the reading line
+  itself, as in `if a == 9 and a < b and c stop`.
+- **Are two spellings of `Ménage` one household?** No. Ids aren't normalized, so `é` differs from
+  `e` with a combining accent, and a zero-width space is allowed. Either could still let a household
+  be saved twice.
 
 ## Rules that must always hold
 1. A script runs only after it has passed the check.
@@ -15,8 +19,8 @@ The spec leaves these open. Each says what was decided.
    skips it. That includes a read after a loop that ran zero times.
 3. A script with a question that no path can reach is refused. Here a `sum`, or a test of several
    answers such as `count(works) <= size`, may come out either way if its range allows. So a
-   question that only an impossible outcome of one leads to may pass. A question that a household
-   can reach is never called unreachable.
+   question that only an impossible outcome of one leads to may pass, subject to rule 8. A question
+   that a household can reach is never called unreachable.
 4. One member's answer never stands in for another's.
 5. Saved results have every question for the household and for each member, marked as answered,
    with the answer that was given, or as skipped.
@@ -26,6 +30,7 @@ The spec leaves these open. Each says what was decided.
 9. A path that supposes nothing is one that a real household takes, with the answers shown.
 
 ## Other rules
+- A household can be interviewed again into the same folder only once its file is removed.
 - A mistake of syntax, names or types is reported alone. Bad reads and unreachable questions are
   all reported together, with one path for each statement and question.
 - A `say` or a jump that no path reaches is allowed.
