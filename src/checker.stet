@@ -31,7 +31,9 @@ pub fn check_script(
   max_steps: Size = default_max_steps,
   finds_doubts: Bool = false,
 ) -> Checked {
-  claim if succeeds { identical(result.script, script) and semantics.is_safe(script) }
+  claim if succeeds {
+    identical(result.script, script) and semantics.is_safe(script)
+  }
 
   var walk = Walk(script, max_steps)
   walk.visit_all() catch e {

@@ -80,6 +80,22 @@ test "questions behind everyday tests of several answers aren't in doubt" with s
   })
 }
 
+test "a question that only one of many members can be asked isn't in doubt" with scenarios {
+  chosen = each(1, 2, 3, 7, 99)
+  source = """
+    ask size members 0..99 "?"
+    ask chosen number 1..99 "?"
+    if chosen != {chosen} or chosen > size stop
+    for each member
+      if member != chosen next
+      ask job text "?"
+    end
+    """
+  with_script(source, () => {
+    expect run_command("check s") == CommandResult { stdout: "s: ok, 3 questions\n" }
+  })
+}
+
 test "a run and a refused script get no warnings" with scenarios {
   with_script(mistyped.replace("\n", "\r\n"), () => {
     expect run_command("run s --household 'H 1' --out r", input: "0\n") == CommandResult {

@@ -28,8 +28,8 @@ type Split = in_order | at_random | evenly
 data Outcome { test: Test, passes: Bool }
 
 pub type Search {
-  // The household that was found last. The next attempt starts from it. Any work that a caller
-  // does with it comes out of the same steps.
+  // The household that the next attempt starts from. Any work that a caller does with it comes out
+  // of the same steps.
   pub trial: Trial,
   goals: Deque<Goal> = Deque(),
   // The seed is fixed, so that a script always gets the same report.
@@ -66,10 +66,13 @@ pub fn Search.next_met(edit self) -> Size? {
   none
 }
 
-// The first way is the likeliest, so it gets every other round. The others share the rest.
+// The first way is the likeliest, so it gets every other round. The others share the rest, and if
+// there are too many, they're tried at widening gaps, from the second to the last.
 fn Goal.way(self) -> [Need] {
   if @round % 2 == 1 { return @ways[0] }
-  @ways[@round / 2 * @ways.size.ceil_div(max_rounds / 2) % @ways.size]
+  (turn, turns) = (@round / 2, max_rounds / 2)
+  passed_over = max(@ways.size - 1 - turns, 0) * turn.pow(4) / turns.pow(4)
+  @ways[(turn + passed_over) % @ways.size]
 }
 
 fn Search.attempt(edit self, goal: Goal) -> Bool {
