@@ -2,16 +2,9 @@
 
 ## Open questions
 The spec leaves these open. Each says what was decided.
-- **What's shown for a bad read that only comes after another?** No real interview gets that far.
-  The path supposes the earlier answer ("suppose a = 1, though it wasn't asked"), and works out any
-  sums from it. It supposes no condition, so it has no caution. Where a household is searched for,
-  one without that earlier read gets a few tries.
-- **Does a path with the caution, but no "suppose" line, suppose something?** Yes, so rule 9 doesn't
-  cover it. That happens when no household is found and the doubtful test is in the reading line
-  itself, as in `if a == 9 and a < b and c stop`.
-- **Are two spellings of `Ménage` one household?** No. Ids aren't normalized, so `é` differs from
-  `e` with a combining accent, and a zero-width space is allowed. Either could still let a household
-  be saved twice.
+- **What's a bare `{` in the words after a bar, as in `{name|member {member}}`?** A mistake in the
+  script. The words quote nothing, and showing the braces would hide that from the author.
+- **May a bar follow a question that allows neither reply?** Yes. Its words are never shown.
 
 ## Rules that must always hold
 1. A script runs only after it has passed the check.
@@ -23,16 +16,24 @@ The spec leaves these open. Each says what was decided.
    that a household can reach is never called unreachable.
 4. One member's answer never stands in for another's.
 5. Saved results have every question for the household and for each member, marked as answered,
-   with the answer that was given, or as skipped.
-6. Only an answer that fits its question's type is accepted.
+   with the answer that was given, or as unknown, refused or skipped, each just as it happened.
+6. Only an answer that fits its question's type, or a code that the question allows, is accepted.
+   `/unknown`, `/u`, `/refused` and `/r` are never taken as text.
 7. A household's saved results are never overwritten, or left half written.
 8. A question that no household can be asked never goes unmentioned when `check` passes its script.
 9. A path that supposes nothing is one that a real household takes, with the answers shown.
+10. A script that passes never uses an unknown or refused reply as a value, for any household.
 
 ## Other rules
 - A household can be interviewed again into the same folder only once its file is removed.
 - A mistake of syntax, names or types is reported alone. Bad reads and unreachable questions are
   all reported together, with one path for each statement and question.
+- The path to a bad read that only comes after another supposes the earlier answer ("suppose a = 1,
+  though it wasn't asked", or "though it was refused"), and works out any sums from it. That alone
+  brings no caution. Where a household is searched for, one without the earlier read gets a few
+  tries.
+- A path with the caution counts as supposing something, even with no "suppose" line. That happens
+  when no household is found and the doubtful test is in the reading line itself.
 - A `say` or a jump that no path reaches is allowed.
 - A script needs at least one question. Labels and questions share their names, and a keyword can't
   be one. Numbers in a script fit in 64 bits, and an expression nests at most 200 deep.
@@ -45,6 +46,7 @@ The spec leaves these open. Each says what was decided.
 - If the `members` question is skipped, the results have no members.
 - A household's id can't be empty, begin with a dot or have a slash. It has to be UTF-8, with no
   control character or U+FEFF, and no Unicode white space at either end. Otherwise it's used as it's
-  given. The folder is made if it's missing.
+  given, and isn't normalized, so two spellings of `Ménage` are two households. The folder is made
+  if it's missing.
 - Piped input is read to its end before anything is saved. Blank lines after the last answer are
   ignored.
