@@ -2,8 +2,8 @@
 // line may use a name that's declared further down.
 import ./expressions { Scope }
 import ./script {
-  Action, Condition, Jump, Kind, Mistake, Question, QuestionId, Roster, Script, Statement,
-  member_limit,
+  Action, Condition, Jump, Kind, Mistake, Nonresponse, Question, QuestionId, Roster, Script,
+  Statement, member_limit,
 }
 import ./tokens { Tokens }
 
@@ -105,7 +105,13 @@ fn Outline.declare_question(edit self, edit tokens: Tokens) -> QuestionId {
     parse_kind(edit tokens)
   }
 
-  @questions.push(Question { name, kind, line: tokens.line, is_per_member: @open_loop is not none })
+  nonresponses = parse_nonresponses(edit tokens)
+  if @roster?.question == id and nonresponses.first() is some(nonresponse) {
+    fail tokens.mistake("a `members` question can't be {nonresponse.name}")
+  }
+
+  is_per_member = @open_loop is not none
+  @questions.push(Question { name, kind, nonresponses, line: tokens.line, is_per_member })
   id
 }
 
@@ -209,6 +215,20 @@ fn parse_kind(edit tokens: Tokens) -> Kind {
 
   tokens.expect_word("of")
   :one_of(parse_options(edit tokens))
+}
+
+// Reads any `or unknown` and `or refused`.
+fn parse_nonresponses(edit tokens: Tokens) -> List<Nonresponse> {
+  var listed = Set<Nonresponse>()
+  while tokens.eat_word("or") {
+    nonresponse = Nonresponse.all.first_where(each => tokens.eat_word(each.name))
+      else fail tokens.expected("`unknown` or `refused`")
+    if not listed.add(nonresponse) {
+      fail tokens.mistake("`or {nonresponse.name}` is there twice")
+    }
+  }
+
+  Nonresponse.all.filter(nonresponse => listed.has(nonresponse))
 }
 
 fn parse_range(edit tokens: Tokens) -> (Int, Int) {

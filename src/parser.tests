@@ -38,6 +38,30 @@ test "a badly written question is refused" {
   expect mistake_in(source) == expected
 }
 
+test "a question may allow unknown, refused or both, in either order" {
+  kind = each("text", "yes/no", "number 0..9", "one of unknown, refused, or")
+  plain = parse("ask a {kind} \"?\"").questions[0]
+  (written, nonresponses): (Str, List<Nonresponse>) = each(
+    ("or unknown", [:unknown]),
+    ("or refused", [:refused]),
+    ("or unknown or refused", [:unknown, :refused]),
+    ("or refused or unknown", [:unknown, :refused]),
+  )
+  expect plain.nonresponses.is_empty()
+  expect parse("ask a {kind} {written} \"?\"").questions == [Question { ..plain, nonresponses }]
+}
+
+test "a reply can't be allowed twice, or for the number of members" {
+  (kind, expected) = each(
+    ("text or unknown or unknown", "`or unknown` is there twice"),
+    ("text or refused or unknown or refused", "`or refused` is there twice"),
+    ("text or skipped", "expected `unknown` or `refused`, but found `skipped`"),
+    ("members 0..5 or unknown", "a `members` question can't be unknown"),
+    ("members 0..5 or refused", "a `members` question can't be refused"),
+  )
+  expect mistake_in("ask consent yes/no \"Begin?\"\nask a {kind} \"?\"") == "2: {expected}"
+}
+
 const declarations = """
   ask n number 0..9 "?"
   ask b yes/no "?"

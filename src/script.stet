@@ -7,7 +7,17 @@ pub data Mistake { line: Int, message: Text }
 
 pub type Kind = number(low: Int, high: Int) | yes_no | one_of(List<Text>) | text
 
-pub data Question { name: Text, kind: Kind, line: Int, is_per_member: Bool = false }
+// A reply that has no value. Scripts, messages and results all spell it by its case's name.
+pub type Nonresponse = unknown | refused
+
+pub data Question {
+  name: Text,
+  kind: Kind,
+  // Those that it allows, in the order of `Nonresponse.all`.
+  nonresponses: List<Nonresponse> = [],
+  line: Int,
+  is_per_member: Bool = false,
+}
 
 // A position in a script's questions.
 pub type QuestionId = Size
@@ -130,6 +140,7 @@ fn is_good_roster(roster: Roster?, questions: [Question]) -> Bool {
     and asked.kind is :number(low, high)
     and 0 <= low
     and high == max_members
+    and asked.nonresponses.is_empty()
 }
 
 pub fn loop_at(statements: [Statement], position: Int) -> Size? {
