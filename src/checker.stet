@@ -247,7 +247,7 @@ fn Walk.check_reads(edit self, position: Size, context: Context) {
       }
     }
 
-    is_answered = @meaning.when_answered(read.slot)
+    is_answered = @meaning.when_asked(read.slot)
     is_missing = @meaning.in_turn(@meaning.formulas.without(read.when, is_answered))
     if is_missing == impossible { continue }
 
@@ -288,7 +288,7 @@ fn Walk.visit_ask(edit self, position: Size, question: QuestionId, context: Cont
   }
 
   slot = Slot { question, member: context.member }
-  @meaning.note_answered(slot, context.when)
+  @meaning.note_asked(slot, context.when)
   @note(context.when, :asked(slot))
   @arrive(position + 1, context.when)
   prove every world: World {

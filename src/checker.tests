@@ -112,6 +112,8 @@ test "a skipped answer can only be read where the conditions show that it was gi
     ("if age < 18 or works stop", true),
     ("if age > 18 or works stop", false),
     ("if answered(works) and works stop", true),
+    ("if asked(works) and works stop", true),
+    ("if asked(age) and works stop", false),
     (`ask own number 0..1 "{own}?"`, false),
   )
   expect refused_lines("""

@@ -16,10 +16,8 @@ pub fn questions_in_doubt(meaning: Meaning) -> List<QuestionId> {
   // A path that only has exact tests is real.
   is_exact = meaning.formulas.exactness()
   var suspects = Set<QuestionId>()
-  for slot, answered in meaning.answered {
-    if not (is_exact[answered.turn] and is_exact[answered.within_turn]) {
-      suspects.add(slot.question)
-    }
+  for slot, asked in meaning.asked {
+    if not (is_exact[asked.turn] and is_exact[asked.within_turn]) { suspects.add(slot.question) }
   }
 
   without_a_household(meaning, suspects.keys().sorted())
@@ -36,7 +34,7 @@ fn without_a_household(meaning: Meaning, questions: [QuestionId]) -> List<Questi
 
   // A question has one way to be asked for each member. Questions mostly come in runs that are
   // asked together, so one search does for a whole run.
-  slots_of = meaning.answered.keys().group_by(slot => slot.question)
+  slots_of = meaning.asked.keys().group_by(slot => slot.question)
   var runs = Map<List<Way>, List<QuestionId>>()
   for question in questions {
     runs.get_or_insert(slots_of[question].map(slot => way_to(meaning, slot)), []).push(question)
@@ -58,8 +56,8 @@ fn without_a_household(meaning: Meaning, questions: [QuestionId]) -> List<Questi
 }
 
 fn way_to(meaning: Meaning, slot: Slot) -> Way {
-  answered = meaning.answered[slot]
-  [Need { formula: answered.turn }, Need { formula: answered.within_turn }]
+  asked = meaning.asked[slot]
+  [Need { formula: asked.turn }, Need { formula: asked.within_turn }]
 }
 
 // Returns the first of the slots that a trial's household is asked.
@@ -69,8 +67,8 @@ fn first_asked(edit trial: Trial, meaning: Meaning, slots: [Slot]) -> Slot? {
 
   proof formulas.every_household_has_a_world(meaning.formulas, trial.household)
   for slot in slots {
-    answered = meaning.answered[slot]
-    if trial.holds(answered.within_turn) and trial.holds(answered.turn) { return slot }
+    asked = meaning.asked[slot]
+    if trial.holds(asked.within_turn) and trial.holds(asked.turn) { return slot }
   }
 
   none

@@ -39,7 +39,7 @@ pub fn Facts.holds(self, condition: Condition, member: Int?) -> Bool {
   }
 
   match condition {
-    :answered(reference) => @given.has(reference.slot(member))
+    :answered(reference) | :asked(reference) => @given.has(reference.slot(member))
     :answer_is(reference, answer) => @answer(reference.slot(member)) == answer
     :compare(left, comparison, right) =>
       compare(@value(left, member), comparison, @value(right, member))

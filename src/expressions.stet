@@ -174,12 +174,8 @@ fn Scope.operand(self, edit tokens: Tokens) -> Expression {
     if tokens.eat_word(aggregate.word) { return @aggregate(aggregate, edit tokens) }
   }
 
-  if tokens.eat_word("answered") {
-    tokens.expect_symbol("(")
-    reference = @reference(edit tokens)
-    tokens.expect_symbol(")")
-    return :condition(:answered(reference))
-  }
+  if tokens.eat_word("answered") { return :condition(:answered(@argument(edit tokens))) }
+  if tokens.eat_function_name("asked") { return :condition(:asked(@argument(edit tokens))) }
 
   reference = @reference(edit tokens)
   match @questions[reference.question].kind {
@@ -215,6 +211,14 @@ fn Scope.aggregate(self, aggregate: Aggregate, edit tokens: Tokens) -> Expressio
 
   tokens.expect_symbol(")")
   expression
+}
+
+// Reads a question's name in parentheses.
+fn Scope.argument(self, edit tokens: Tokens) -> Reference {
+  tokens.expect_symbol("(")
+  reference = @reference(edit tokens)
+  tokens.expect_symbol(")")
+  reference
 }
 
 fn Scope.reference(self, edit tokens: Tokens) -> Reference {

@@ -56,6 +56,17 @@ test "an answer that doesn't fit leaves the question open" {
   expect interview.next_turn() == first
 }
 
+test "a question that's skipped or still to come isn't asked, and `asked` can be a name" {
+  source = """
+    ask asked yes/no "\{asked(asked)}"
+    if asked goto done
+    ask why text "?"
+    done:
+    say "\{asked (asked)} \{asked(why)}"
+    """
+  expect transcript(source, ["yes"]) == "asked: no\nyes no"
+}
+
 test "the largest numbers add up exactly" {
   source = "ask n number 0..9223372036854775807 \"?\"\nsay \"\{n + n} \{-n - n - 1}\""
   expect transcript(source, ["9223372036854775807"])

@@ -5,8 +5,8 @@ import ./logic { Formula, certain, impossible }
 import ./script { Condition, Number, Script, Slot }
 import ./semantics { Scene }
 
-// A slot has been answered when both formulas are true.
-pub data Answered { turn: Formula, within_turn: Formula }
+// A slot has been asked when both formulas are true.
+pub data Asked { turn: Formula, within_turn: Formula }
 
 // A formula that only has to be right in the current turn can be smaller. One that's right in every
 // turn is the same formula wherever its condition is written.
@@ -18,25 +18,23 @@ pub type Meaning {
   // When the member's turn that's being checked happens, or `certain` outside a loop. Formulas only
   // have to be right while this is true, which keeps all that led up to the turn out of them.
   pub turn: Formula = certain,
-  // When each slot has been answered, as far as the checker has got through the script.
-  pub readonly answered: Map<Slot, Answered> = Map(),
+  // When each slot has been asked, as far as the checker has got through the script.
+  pub readonly asked: Map<Slot, Asked> = Map(),
 }
 
-// Whether a scene is of a world's household, and has asked just what's answered in that world.
+// Whether a scene is of a world's household, and has asked just what's asked in that world.
 pub spec fn Meaning.describes(self, world: World, scene: Scene) -> Bool {
   identical(world.script, @script)
     and identical(scene.script, @script)
     and identical(scene.household, world.household)
-    and records(@answered, world, scene.asked)
+    and records(@asked, world, scene.asked)
 }
 
-spec fn records(answered: Map<Slot, Answered>, world: World, asked: [Slot]) -> Bool {
+spec fn records(asked: Map<Slot, Asked>, world: World, slots: [Slot]) -> Bool {
   opaque
   every slot: Slot {
-    asked.has(slot)
-      == (answered.get(slot) is some(when)
-        and world.says(when.turn)
-        and world.says(when.within_turn))
+    slots.has(slot)
+      == (asked.get(slot) is some(when) and world.says(when.turn) and world.says(when.within_turn))
   }
 }
 
@@ -48,15 +46,15 @@ pub spec fn Meaning.sees(self, world: World, scene: Scene) -> Bool {
 pub spec fn Meaning.is_new(self, script: Script) -> Bool {
   identical(@script, script)
     and identical(@formulas.script, script)
-    and @answered.is_empty()
+    and @asked.is_empty()
     and @turn == certain
 }
 
 pub spec fn Meaning.has_asked(self, world: World, slot: Slot) -> Bool {
-  @answered.get(slot) is some(when) and world.says(when.turn) and world.says(when.within_turn)
+  @asked.get(slot) is some(when) and world.says(when.turn) and world.says(when.within_turn)
 }
 
-// What's known at a script's end: a world's household really is asked all that's answered in it.
+// What's known at a script's end: a world's household really is asked all that's noted for it.
 pub spec fn Meaning.is_complete(self) -> Bool {
   every world: World {
     every slot: Slot {
@@ -71,8 +69,8 @@ pub fn Meaning.new(script: Script, max_steps: Size) -> Meaning {
   Meaning { script, formulas: Formulas(script, max_steps) }
 }
 
-pub fn Meaning.note_answered(edit self, slot: Slot, when: Formula) {
-  require not @answered.has(slot)
+pub fn Meaning.note_asked(edit self, slot: Slot, when: Formula) {
+  require not @asked.has(slot)
   claim every world: World {
     every scene: Scene {
       if (old self).describes(world, scene) {
@@ -86,14 +84,14 @@ pub fn Meaning.note_answered(edit self, slot: Slot, when: Formula) {
     }
   }
 
-  @answered[slot] = if slot.member is none {
-    Answered { turn: when, within_turn: certain }
+  @asked[slot] = if slot.member is none {
+    Asked { turn: when, within_turn: certain }
   } else {
-    Answered { turn: @turn, within_turn: when }
+    Asked { turn: @turn, within_turn: when }
   }
 }
 
-pub fn Meaning.when_answered(edit self, slot: Slot, validity: Validity = :this_turn) -> Formula {
+pub fn Meaning.when_asked(edit self, slot: Slot, validity: Validity = :this_turn) -> Formula {
   claim if succeeds { @formulas.follows(old @formulas) }
   claim every world: World {
     every scene: Scene {
@@ -101,12 +99,12 @@ pub fn Meaning.when_answered(edit self, slot: Slot, validity: Validity = :this_t
     }
   }
 
-  answered = @answered.get(slot) else return impossible
-  if validity is :this_turn and @formulas.without(@turn, answered.turn) == impossible {
-    return answered.within_turn
+  asked = @asked.get(slot) else return impossible
+  if validity is :this_turn and @formulas.without(@turn, asked.turn) == impossible {
+    return asked.within_turn
   }
 
-  @formulas.both(answered.turn, answered.within_turn)
+  @formulas.both(asked.turn, asked.within_turn)
 }
 
 // Returns when the current turn happens and a formula is true in it.
@@ -143,7 +141,7 @@ pub fn Meaning.formula(
 
   @formulas.spend_step()
   match condition {
-    :answered(reference) => @when_answered(reference.slot(member), validity)
+    :answered(reference) | :asked(reference) => @when_asked(reference.slot(member), validity)
     :answer_is(reference, answer) => @formulas.answer_is(reference.slot(member), answer)
     :compare(left, comparison, right) => {
       left_value = @value(left, member)

@@ -84,6 +84,7 @@ pub table Comparison | symbol: Str {
 // `all_of` and `any_of` go from left to right, and stop reading once the result is settled.
 pub type Condition =
   | answered(Reference)
+  | asked(Reference)
   | answer_is(Reference, Answer)
   | compare(Number, Comparison, Number)
   | opposite(Condition)

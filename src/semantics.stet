@@ -84,7 +84,7 @@ pub spec fn Scene.total(self, term: Number, filter: Condition, last: Int) -> Int
 
 pub spec fn Scene.holds(self, condition: Condition, member: Int?) -> Bool {
   match condition {
-    :answered(reference) => @asked.has(slot_named(reference, member))
+    :answered(reference) | :asked(reference) => @asked.has(slot_named(reference, member))
     :answer_is(reference, answer) => @answer(slot_named(reference, member)) == answer
     :compare(left, comparison, right) =>
       compares(@value(left, member), comparison, @value(right, member))
@@ -125,7 +125,7 @@ pub spec fn Scene.can_show(self, piece: Piece, member: Int?) -> Bool {
 
 pub spec fn Scene.can_test(self, condition: Condition, member: Int?) -> Bool {
   match condition {
-    :answered(_) => true
+    :answered(_) | :asked(_) => true
     :answer_is(reference, _) => @asked.has(slot_named(reference, member))
     :compare(left, _, right) => @can_work_out(left, member) and @can_work_out(right, member)
     :opposite(inner) => @can_test(inner, member)

@@ -45,6 +45,12 @@ pub fn Tokens.expect_word(edit self, word: Str) {
   if not @eat_word(word) { fail @expected("`{word}`") }
 }
 
+// Reads a word only if a `(` follows it, so that the word can still be a name.
+pub fn Tokens.eat_function_name(edit self, word: Str) -> Bool {
+  var ahead = copy self
+  ahead.eat_word(word) and ahead.eat("(") and @eat_word(word)
+}
+
 // Reads a word that begins with a letter, which may be a keyword.
 pub fn Tokens.word(edit self, wanted: Str) -> Text {
   if not (@scanner.skip_to_token() is some(first) and first.is_letter()) { fail @expected(wanted) }

@@ -461,7 +461,7 @@ proof fn whole_walk(first: Walk, last: Walk, happening: Happening) {
   }
 }
 
-// In one world, the interview ends having asked all that the walk has noted as answered.
+// In one world, the interview ends having asked all that the walk has noted as asked.
 proof fn is_really_asked(first: Walk, last: Walk, world: World, slot: Slot) {
   spec goal = Goal { world, happening: :ending_without(slot) }
 
