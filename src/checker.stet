@@ -20,7 +20,8 @@ pub type Checked {
   // The questions that no real household is known to be asked, or none if they weren't looked for.
   pub readonly in_doubt: List<QuestionId>?,
 }
-  // Whatever a household answers, its interview never reads a skipped answer.
+  // Whatever a household replies, its interview never reads an answer that was skipped, unknown or
+  // refused.
   claim semantics.is_safe(@script)
 
 // The mistakes are in order of their lines.
@@ -247,7 +248,7 @@ fn Walk.check_reads(edit self, position: Size, context: Context) {
       }
     }
 
-    is_answered = @meaning.when_asked(read.slot)
+    is_answered = @meaning.when_answered(read.slot)
     is_missing = @meaning.in_turn(@meaning.formulas.without(read.when, is_answered))
     if is_missing == impossible { continue }
 
@@ -266,7 +267,7 @@ fn Walk.check_reads(edit self, position: Size, context: Context) {
 
     // The walk goes on to find more mistakes, whose paths may depend on what this read is taken to
     // be.
-    @note(is_missing, :read_unasked(read.slot))
+    @note(is_missing, :read_unanswered(read.slot))
   }
 }
 

@@ -366,6 +366,90 @@ test "a sum that did the skipping can be repeated inside a loop" {
     == ""
 }
 
+// Five lines, in which each member may hold back either answer.
+const reticent = """
+  ask size members 1..5 "?"
+  for each member
+    ask works yes/no or refused "?"
+    ask pay number 0..9999 or unknown or refused "?"
+  end
+  """
+
+test "an answer that may be unknown or refused is only read where it's shown to have a value" {
+  (expression, is_safe) = each(
+    ("pay", false),
+    ("works", false),
+    ("asked(pay) and pay > 0", false),
+    ("answered(pay) and pay > 0", true),
+    ("answered(works) and pay > 0", false),
+    ("answered(pay[1]) and pay > 0", false),
+    ("answered(pay[1]) and member == 1 and pay > 0", true),
+    ("count(works)", false),
+    ("any(works)", false),
+    ("all(works)", false),
+    ("all(not answered(works) or works)", true),
+    ("sum(pay)", false),
+    ("any(answered(pay)) and sum(pay) > 0", false),
+    ("all(answered(pay)) and sum(pay) > 0", true),
+    ("sum(pay where answered(pay))", true),
+  )
+  lines = refused_lines("{reticent}\nfor each member\nsay \"\{{expression}}\"\nend")
+  expect lines == if is_safe { [] } else { [7] }
+}
+
+test "a path shows the reply that has no value, and a text that has to be answered" {
+  reply = each("unknown", "refused")
+  expect report("""
+    ask name text or refused "?"
+    ask pay number 0..9999 or {reply} "?"
+    if answered(name) and pay > 500 stop
+    """)
+    == """
+      3: `pay` may have no answer here, as on this path:
+        line 1: name = some text
+        line 2: pay = /{reply}
+        line 3: reads pay, which was {reply}
+      """
+}
+
+test "a path that passes an earlier read of a refused answer says what it took it to be" {
+  expect report("""
+    ask pay number 0..9999 or refused "?"
+    if pay > 500 and not answered(pay) goto done
+    ask late text "?"
+    done:
+    say "\{late}"
+    """)
+    .ends_with("""
+      5: `late` may have no answer here, as on this path:
+        line 1: pay = /refused
+        line 2: suppose pay = 501, though it was refused
+        line 2: goto done
+        line 5: reads late, which wasn't asked
+      """)
+}
+
+test "a real household's path has its unknown and refused replies" {
+  expect report("""
+    ask size members 2..2 "?"
+    for each member
+      ask pay number 0..1000 or unknown "?"
+    end
+    if sum(pay where answered(pay)) < 1000 stop
+    say "\{pay[1]}"
+    """)
+    == """
+      6: `pay` may have no answer here, as on this path:
+        line 1: size = 2
+        line 2: member 1 begins
+        line 3: pay[1] = /unknown
+        line 2: member 2 begins
+        line 3: pay[2] = 1000
+        line 2: the loop has no members left
+        line 6: reads pay[1], which was unknown
+      """
+}
+
 // Returns the number in the first name that a message quotes, such as `q3`.
 fn question_in(message: Str) -> Int {
   message.split('`').get(1)?.trim_prefix("q").to_int() else panic("no question in {message}")

@@ -65,7 +65,7 @@ fn first_asked(edit trial: Trial, meaning: Meaning, slots: [Slot]) -> Slot? {
   proved require meaning.is_complete() and identical(trial.formulas, meaning.formulas)
   claim if succeeds and result is some(slot) { is_ever_asked(meaning.script, slot.question) }
 
-  proof formulas.every_household_has_a_world(meaning.formulas, trial.household)
+  proof formulas.every_household_has_a_world(meaning.formulas, trial.household())
   for slot in slots {
     asked = meaning.asked[slot]
     if trial.holds(asked.within_turn) and trial.holds(asked.turn) { return slot }

@@ -1,7 +1,7 @@
 // Formulas about a script's answers, which stand for all interviews at once. No question is put to
-// anyone twice, so each slot is one unknown that never changes.
+// anyone twice, so a slot's answer and its status are unknowns that never change.
 //
-// A test of one answer, or of one count, is followed exactly. Any other quantity, such as `a - b`
+// A test of one answer, status or count is followed exactly. Any other quantity, such as `a - b`
 // or a `sum`, gets a variable of its own, which is tied to its parts only by its range. That may
 // allow a path that can't happen, but never rules out one that can.
 part proofs/formulas
@@ -12,11 +12,12 @@ import ./logic {
   Formula, Logic, Valuation, Values, Variable, certain, impossible, old_formulas_keep_their_truth,
   untested_variable_is_free, value_of,
 }
-import ./script { Answer, Comparison, Kind, Script, Slot, member_limit }
+import ./script { Answer, Comparison, Kind, Nonresponse, Script, Slot, member_limit }
 import ./semantics { Household }
 
-// What an unknown stands for. A count or a sum has, for each member, when that member is included.
-pub type Source = answer(Slot) | count(List<Formula>) | sum(List<Addend>)
+// What an unknown stands for. A status says whether a slot's reply is an answer, or else which
+// nonresponse. A count or a sum has, for each member, when that member is included.
+pub type Source = answer(Slot) | status(Slot) | count(List<Formula>) | sum(List<Addend>)
 
 pub data Addend { when: Formula, value: Linear }
 pub data Range { low: i128, high: i128 }
@@ -53,6 +54,10 @@ pub spec fn World.says(self, formula: Int) -> Bool { @valuation.says(formula) }
 
 pub spec fn World.answer(self, slot: Slot) -> Answer {
   semantics.answer_in(@script, @household, slot)
+}
+
+pub spec fn World.nonresponse(self, slot: Slot) -> Nonresponse? {
+  semantics.nonresponse_in(@script, @household, slot)
 }
 
 // Whether a world is right about all that has been built so far. What a world says never changes,
@@ -159,6 +164,24 @@ pub fn Formulas.answer_is(edit self, slot: Slot, answer: Answer) -> Formula {
   @compare(value, :equal, Linear { constant: code })
 }
 
+// Returns when a slot's reply would be this nonresponse, or with none, when it would be an answer.
+pub fn Formulas.nonresponse_is(edit self, slot: Slot, nonresponse: Nonresponse?) -> Formula {
+  claim every world: World {
+    if succeeds and @allows(world) {
+      (old self).allows(world) and world.says(result) == (world.nonresponse(slot) == nonresponse)
+    }
+  }
+
+  // The answer gets its variable now, next to the status's. If they were far apart, each pair such
+  // as `answered(pay) and pay > 0` could double a diagram. It also gives a path an answer to show.
+  answer = @unknown(:answer(slot))
+  _ = @scale_of(answer.terms, @range_of(answer))
+
+  code = status_of(nonresponse, @script.questions[slot.question].nonresponses)
+  status = @unknown(:status(slot))
+  @compare(status, :equal, Linear { constant: code })
+}
+
 pub spec fn World.count(self, formulas: [Formula]) -> Int { formulas.count(when => @says(when)) }
 
 pub spec fn World.sum(self, addends: [Addend]) -> Int {
@@ -208,7 +231,7 @@ fn Formulas.unknown(edit self, take source: Source) -> Linear {
 // Whether a source only names formulas and unknowns that are there already.
 fn is_made_of(source: Source, formula_count: Int, unknown_count: Int) -> Bool {
   match source {
-    :answer(_) => true
+    :answer(_) | :status(_) => true
     :count(included) => included.all(when => when < formula_count)
     :sum(addends) => addends.all(addend => {
       addend.when < formula_count and addend.value.terms.all(term => term.unknown < unknown_count)
@@ -239,8 +262,20 @@ pub fn answer_of(code: Int, kind: Kind) -> Answer {
     :number(_, _) => :number(code)
     :yes_no => :yes_no(code == 1)
     :one_of(options) => :words(options[code])
-    :text => panic("a text is never compared")
+    :text => :words("some text")  // Texts are never compared, so one stands for them all.
   }
+}
+
+// An answer's status is 0, and the nonresponses that a question allows are numbered from 1.
+pub fn status_of(nonresponse: Nonresponse?, allowed: [Nonresponse]) -> Int {
+  claim result == status_in(nonresponse, allowed)
+
+  given = nonresponse else return 0
+  1 + (allowed.find(given) else panic("only a nonresponse that's allowed is tested or tried"))
+}
+
+pub fn nonresponse_of(status: Int, allowed: [Nonresponse]) -> Nonresponse? {
+  if status == 0 { none } else { allowed[status - 1] }
 }
 
 // How many unknowns and variables there were at some point in a script.
@@ -248,20 +283,28 @@ pub type Mark { unknowns: Size, variables: Size }
 
 pub fn Formulas.mark(self) -> Mark { Mark { unknowns: @origins.size, variables: @scales.size } }
 
-// Whether a condition had used a slot's answer by then, alone or with others.
-pub fn Formulas.had_used(self, slot: Slot, mark: Mark) -> Bool {
-  @unknowns.get(Source.answer(slot)) is some(unknown) and unknown < mark.unknowns
+// Whether an answer or a status had been used by then, alone or with others.
+pub fn Formulas.had_used(self, source: Source, mark: Mark) -> Bool {
+  @unknowns.get(source) is some(unknown) and unknown < mark.unknowns
 }
 
 // Returns a slot's answer for some values of the variables, or none if nothing had tested it alone.
 pub fn Formulas.answer_in(self, values: Values, slot: Slot, mark: Mark) -> Answer? {
-  unknown = try @unknowns.get(Source.answer(slot))
+  code = try @code_for(values, :answer(slot), mark)
+  answer_of(code, @script.questions[slot.question].kind)
+}
+
+// Returns a slot's nonresponse for those values, or none if it's answered or nothing had tested it.
+pub fn Formulas.nonresponse_in(self, values: Values, slot: Slot, mark: Mark) -> Nonresponse? {
+  status = try @code_for(values, :status(slot), mark)
+  nonresponse_of(status, @script.questions[slot.question].nonresponses)
+}
+
+fn Formulas.code_for(self, values: Values, source: Source, mark: Mark) -> Int? {
+  unknown = try @unknowns.get(source)
   scale = try @scales.get(linear.of_unknown(unknown).terms)
   if scale.variable % (1 << 32) >= mark.variables { return none }
-  answer_of(
-    Int(scale.low + value_of(values, scale.variable)),
-    @script.questions[slot.question].kind,
-  )
+  Int(scale.low + value_of(values, scale.variable))
 }
 
 pub proof fn amount_follows_from_source(formulas: Formulas, unknown: Unknown) {
@@ -300,8 +343,9 @@ fn Formulas.range_of_source(self, source: Source) -> Range {
       :number(low, high) => Range { low, high }
       :yes_no => Range { low: 0, high: 1 }
       :one_of(options) => Range { low: 0, high: options.size - 1 }
-      :text => panic("a text is never compared")
+      :text => Range { low: 0, high: 0 }
     }
+    :status(slot) => Range { low: 0, high: @script.questions[slot.question].nonresponses.size }
     :count(included) => Range {
       low: included.count(when => when == certain),
       high: included.count(when => when != impossible),
@@ -393,7 +437,7 @@ fn Formulas.quantity_at_most(edit self, terms: List<Term>, limit: i128) -> Formu
     return @count_at_most(included, Int(limit))
   }
 
-  if not @is_one_answer(terms) { @inexact_tests += 1 }
+  if not @is_of_one_slot(terms) { @inexact_tests += 1 }
   scale = @scale_of(terms, range)
   @logic.at_most(scale.variable, limit - scale.low)
 }
@@ -462,16 +506,16 @@ fn Formulas.scale_of(edit self, terms: List<Term>, range: Range) -> Scale {
 pub fn Formulas.exactness(self) -> List<Bool> {
   var exact = Set<Variable>()
   for terms, scale in @scales {
-    if @is_one_answer(terms) { exact.add(scale.variable) }
+    if @is_of_one_slot(terms) { exact.add(scale.variable) }
   }
 
   @logic.tests_only(exact)
 }
 
-fn Formulas.is_one_answer(self, terms: [Term]) -> Bool {
+fn Formulas.is_of_one_slot(self, terms: [Term]) -> Bool {
   terms is [only] and @slot_of(only.unknown) is not none
 }
 
 fn Formulas.slot_of(self, unknown: Unknown) -> Slot? {
-  if @origins[unknown].source is :answer(slot) { slot } else { none }
+  if @origins[unknown].source is :answer(slot) | :status(slot) { slot } else { none }
 }

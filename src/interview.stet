@@ -19,6 +19,9 @@ pub type Interview {
   // The questions that have been answered, in order, and how many statements have been carried out.
   asked: ProofOnly<List<Slot>> = proof_only([]),
   steps: ProofOnly<Steps> = proof_only(Steps { count: 0 }),
+  // One household that would have replied as this one has.
+  household: ProofOnly<Household> =
+    proof_only(Household { answers: SpecMap(), nonresponses: SpecMap() }),
 }
   // Each answer fits its question, and belongs to a member just if its question does.
   claim every slot, answer in @given {
@@ -30,8 +33,8 @@ pub type Interview {
   claim every slot, _ in @given {
     if slot.member is some(member) { 1 <= member <= results.size_on_record(@script, @given) }
   }
-  claim semantics.is_safe(@script) and @steps.count >= 0
-  claim @member is none or @progress(@given).scene.knows_size()
+  claim semantics.is_safe(@script) and @steps.count >= 0 and @could_be_of(@household)
+  claim @member is none or @progress(@household).scene.knows_size()
   claim every slot: Slot { @asked.has(slot) == @given.has(slot) }
   // It has asked what the script says to ask, of any household that would have answered so.
   claim every household: Household {
@@ -53,7 +56,8 @@ spec fn Interview.progress(self, household: Household) -> Progress {
 }
 
 proof fn next_step(interview: Interview) {
-  claim interview.could_be_of(interview.given) and interview.progress(interview.given).is_safe()
+  claim interview.could_be_of(interview.household)
+    and interview.progress(interview.household).is_safe()
   claim every household: Household {
     if interview.could_be_of(household) {
       identical(
@@ -96,7 +100,7 @@ fn Interview.step(edit self) -> Turn? {
 
   statement = @script.statements.get(@position) else return :finished
   proof next_step(self)
-  facts = Facts { script: @script, given: @given, scene: proof_only(@progress(@given).scene) }
+  facts = Facts { script: @script, given: @given, scene: proof_only(@progress(@household).scene) }
   var turn: Turn? = none
   match statement.action {
     :ask(_, prompt) =>
@@ -156,6 +160,8 @@ pub fn Interview.answer(edit self, typed: Str) -> Bool {
   proof next_step(self)
   slot = @open_slot() else panic("an answer is only given to a question that was asked")
   answer = answers.read_answer(@script.questions[slot.question].kind, typed) else return false
+  @household =
+    proof_only(Household { ..@household, answers: @household.answers.with_entry(slot, answer) })
   @given[slot] = answer
   @position += 1
   @asked = proof_only(@asked + [slot])

@@ -22,7 +22,7 @@ pub type Meaning {
   pub readonly asked: Map<Slot, Asked> = Map(),
 }
 
-// Whether a scene is of a world's household, and has asked just what's asked in that world.
+// Whether a scene is of a world's household, and has asked just what's noted for that world.
 pub spec fn Meaning.describes(self, world: World, scene: Scene) -> Bool {
   identical(world.script, @script)
     and identical(scene.script, @script)
@@ -107,6 +107,19 @@ pub fn Meaning.when_asked(edit self, slot: Slot, validity: Validity = :this_turn
   @formulas.both(asked.turn, asked.within_turn)
 }
 
+pub fn Meaning.when_answered(edit self, slot: Slot, validity: Validity = :this_turn) -> Formula {
+  claim if succeeds { @formulas.follows(old @formulas) }
+  claim every world: World {
+    every scene: Scene {
+      if succeeds and @sees(world, scene) { world.says(result) == scene.is_answered(slot) }
+    }
+  }
+
+  is_asked = @when_asked(slot, validity)
+  if @script.questions[slot.question].nonresponses.is_empty() { return is_asked }
+  @formulas.both(is_asked, @formulas.nonresponse_is(slot, none))
+}
+
 // Returns when the current turn happens and a formula is true in it.
 pub fn Meaning.in_turn(edit self, when: Formula) -> Formula { @formulas.both(@turn, when) }
 
@@ -141,7 +154,8 @@ pub fn Meaning.formula(
 
   @formulas.spend_step()
   match condition {
-    :answered(reference) | :asked(reference) => @when_asked(reference.slot(member), validity)
+    :answered(reference) => @when_answered(reference.slot(member), validity)
+    :asked(reference) => @when_asked(reference.slot(member), validity)
     :answer_is(reference, answer) => @formulas.answer_is(reference.slot(member), answer)
     :compare(left, comparison, right) => {
       left_value = @value(left, member)

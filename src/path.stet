@@ -1,14 +1,14 @@
 // Shows an author one path through a script, on which an answer is read but was never given.
 import ./formulas { Formulas, Mark }
 import ./logic { Formula, certain }
-import ./script { Answer, Mistake, Script, Slot }
+import ./script { Answer, Mistake, Nonresponse, Script, Slot }
 import ./search { Need, Search, Way }
 import ./trial { Trial }
 
 // `supposed` is the outcome of a condition that the checker doesn't follow exactly.
 pub type Event =
   | asked(Slot)
-  | read_unasked(Slot)
+  | read_unanswered(Slot)
   | member_begins(Int)
   | loop_ends
   | jumped(Text)
@@ -55,6 +55,7 @@ type Route {
   supposes_condition: Bool = false,
   // When each of the earlier bad reads happens, whose answers it supposes.
   supposed_reads: List<Formula> = [],
+  nonresponses: Map<Slot, Nonresponse> = Map(),
 }
 
 // Returns a mistake for each read. `steps` has all that can happen in the script, in order.
@@ -91,7 +92,12 @@ fn first_route(formulas: Formulas, steps: [Step], read: UnsafeRead) -> Route {
   var route = Route { supposes_condition: read.is_supposed }, filter = StepFilter {}
   for step in steps[..read.steps_before] {
     if not filter.keeps(step, formula => formulas.logic.holds(formula, values)) { continue }
-    route.add(formulas.script, step, slot => formulas.answer_in(values, slot, read.mark))
+    route.add(
+      formulas.script,
+      step,
+      slot => formulas.answer_in(values, slot, read.mark),
+      slot => formulas.nonresponse_in(values, slot, read.mark),
+    )
   }
 
   route
@@ -104,25 +110,43 @@ fn real_route(edit trial: Trial, steps: [Step], read: UnsafeRead) -> Route {
   for step in steps[..read.steps_before] {
     if step.event is :supposed(_) { continue }
     if not filter.keeps(step, formula => trial.holds(formula)) { continue }
-    route.add(trial.formulas.script, step, slot => {
-      if trial.formulas.had_used(slot, read.mark) { trial.answer(slot) } else { none }
-    })
+    formulas = trial.formulas
+    route.add(
+      formulas.script,
+      step,
+      slot => if formulas.had_used(:answer(slot), read.mark) { trial.answer(slot) } else { none },
+      slot => if formulas.had_used(:status(slot), read.mark) {
+        trial.nonresponse(slot)
+      } else {
+        none
+      },
+    )
   }
 
   route
 }
 
-// `answer_to` returns none for an answer that makes no difference to the path.
-fn Route.add(edit self, script: Script, step: Step, answer_to: fn(Slot) -> Answer?) {
+// Both functions return none for a reply that makes no difference to the path.
+fn Route.add(
+  edit self,
+  script: Script,
+  step: Step,
+  answer_to: fn(Slot) -> Answer?,
+  nonresponse_to: fn(Slot) -> Nonresponse?,
+) {
   what: Text = match step.event {
+    :asked(slot) if nonresponse_to(slot) is some(nonresponse) => {
+      @nonresponses[slot] = nonresponse
+      "{script.name_of(slot)} = {nonresponse.code()}"
+    }
     :asked(slot) => {
       answer = answer_to(slot) else return
       "{script.name_of(slot)} = {answer.text()}"
     }
-    :read_unasked(slot) => {
+    :read_unanswered(slot) => {
       answer = answer_to(slot) else return
       @supposed_reads.push(step.when)
-      "suppose {script.name_of(slot)} = {answer.text()}, though it wasn't asked"
+      "suppose {script.name_of(slot)} = {answer.text()}, though it {@why_unanswered(slot)}"
     }
     :member_begins(member) => "member {member} begins"
     :loop_ends => "the loop has no members left"
@@ -136,10 +160,17 @@ fn Route.add(edit self, script: Script, step: Step, answer_to: fn(Slot) -> Answe
   @text.add("\n  line {step.line}: {what}")
 }
 
+fn Route.why_unanswered(self, slot: Slot) -> Text {
+  nonresponse = @nonresponses.get(slot) else return "wasn't asked"
+  "was {nonresponse.name}"
+}
+
 fn mistake_for(script: Script, read: UnsafeRead, route: Route) -> Mistake {
   name = script.questions[read.slot.question].name
   var message = "`{name}` may have no answer here, as on this path:{route.text}"
-  message.add("\n  line {read.line}: reads {script.name_of(read.slot)}, which wasn't asked")
+  message.add(
+    "\n  line {read.line}: reads {script.name_of(read.slot)}, which {route.why_unanswered(read.slot)}"
+  )
   if route.supposes_condition {
     message.add("\n  {caution}\n  If it is, test `answered({name})` before the read.")
   }

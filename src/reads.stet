@@ -14,7 +14,7 @@ pub data Context { when: Formula, member: Int? }
 // read is left out: if those that are listed are safe, then so is the whole expression.
 pub spec fn are_safe(reads: [Read], world: World, scene: Scene) -> Bool {
   every read in reads {
-    if world.says(read.when) { scene.asked.has(read.slot) }
+    if world.says(read.when) { scene.is_answered(read.slot) }
   }
 }
 

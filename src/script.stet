@@ -10,6 +10,9 @@ pub type Kind = number(low: Int, high: Int) | yes_no | one_of(List<Text>) | text
 // A reply that has no value. Scripts, messages and results all spell it by its case's name.
 pub type Nonresponse = unknown | refused
 
+// Returns the reply as someone would type it in full.
+pub fn Nonresponse.code(self) -> Text { "/{@name}" }
+
 pub data Question {
   name: Text,
   kind: Kind,

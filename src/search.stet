@@ -179,10 +179,15 @@ fn Search.move_unknown(edit self, unknown: Unknown, wanted: i128) -> i128 {
 
   origin = @trial.formulas.origins[unknown]
   match origin.source {
-    :answer(slot) => {
+    :answer(slot) | :status(slot) => {
       before = @trial.amount(unknown)
       after = (before + wanted).clamp(origin.range.low, origin.range.high)
-      @trial.set_answer(slot, Int(after))
+      if origin.source is :status(_) {
+        @trial.set_status(slot, Int(after))
+      } else {
+        @trial.set_answer(slot, Int(after))
+      }
+
       after - before
     }
     :count(included) =>

@@ -2,11 +2,13 @@
 // proved against it, so it must never call their code.
 import ./answers
 import ./script {
-  Action, Answer, Comparison, Condition, Kind, Number, Piece, QuestionId, Reference, Script, Slot,
+  Action, Answer, Comparison, Condition, Kind, Nonresponse, Number, Piece, QuestionId, Reference,
+  Script, Slot,
 }
 
-// What a household would answer to each question, whether or not it's asked.
-pub type Household = Map<Slot, Answer>
+// What a household would reply to each question, whether or not it's asked. A nonresponse hides the
+// answer, just as skipping the question does.
+pub spec data Household { answers: SpecMap<Slot, Answer>, nonresponses: SpecMap<Slot, Nonresponse> }
 
 // All that an expression can depend on, apart from whose turn it is.
 pub spec data Scene { script: Script, household: Household, asked: List<Slot> }
@@ -18,16 +20,36 @@ pub spec fn kind_in(script: Script, slot: Slot) -> Kind {
 // Where a household has no answer that fits, it's taken to give the first one that does.
 pub spec fn answer_in(script: Script, household: Household, slot: Slot) -> Answer {
   kind = kind_in(script, slot)
-  if household.get(slot) is some(answer) and answers.fits(answer, kind) { return answer }
+  if household.answers.get(slot) is some(answer) and answers.fits(answer, kind) { return answer }
   match kind {
     :number(low, _) => :number(low)
     :yes_no => :yes_no(false)
     :one_of(options) => :words(options.first() else "?")
-    :text => :words("?")
+    :text => :words("some text")
   }
 }
 
+pub spec fn nonresponses_for(script: Script, slot: Slot) -> [Nonresponse] {
+  question = script.questions.get(slot.question) else return []
+  question.nonresponses
+}
+
+// A household has to answer where the question doesn't allow its nonresponse.
+pub spec fn nonresponse_in(script: Script, household: Household, slot: Slot) -> Nonresponse? {
+  nonresponse = try household.nonresponses.get(slot)
+  if nonresponses_for(script, slot).has(nonresponse) { nonresponse } else { none }
+}
+
 pub spec fn Scene.answer(self, slot: Slot) -> Answer { answer_in(@script, @household, slot) }
+
+pub spec fn Scene.nonresponse(self, slot: Slot) -> Nonresponse? {
+  nonresponse_in(@script, @household, slot)
+}
+
+// Whether a slot has a value, which is all that makes it safe to read.
+pub spec fn Scene.is_answered(self, slot: Slot) -> Bool {
+  @asked.has(slot) and @nonresponse(slot) is none
+}
 
 pub spec fn Scene.number_in(self, slot: Slot) -> Int {
   if @answer(slot) is :number(number) { number } else { 0 }
@@ -84,7 +106,8 @@ pub spec fn Scene.total(self, term: Number, filter: Condition, last: Int) -> Int
 
 pub spec fn Scene.holds(self, condition: Condition, member: Int?) -> Bool {
   match condition {
-    :answered(reference) | :asked(reference) => @asked.has(slot_named(reference, member))
+    :answered(reference) => @is_answered(slot_named(reference, member))
+    :asked(reference) => @asked.has(slot_named(reference, member))
     :answer_is(reference, answer) => @answer(slot_named(reference, member)) == answer
     :compare(left, comparison, right) =>
       compares(@value(left, member), comparison, @value(right, member))
@@ -119,14 +142,14 @@ pub spec fn Scene.can_show(self, piece: Piece, member: Int?) -> Bool {
     :literal(_) => true
     :number(number) => @can_work_out(number, member)
     :condition(condition) => @can_test(condition, member)
-    :answer(reference) => @asked.has(slot_named(reference, member))
+    :answer(reference) => @is_answered(slot_named(reference, member))
   }
 }
 
 pub spec fn Scene.can_test(self, condition: Condition, member: Int?) -> Bool {
   match condition {
     :answered(_) | :asked(_) => true
-    :answer_is(reference, _) => @asked.has(slot_named(reference, member))
+    :answer_is(reference, _) => @is_answered(slot_named(reference, member))
     :compare(left, _, right) => @can_work_out(left, member) and @can_work_out(right, member)
     :opposite(inner) => @can_test(inner, member)
     :all_of(parts) => every at, part in parts {
@@ -152,7 +175,7 @@ pub spec fn Scene.gets_to(
 pub spec fn Scene.can_work_out(self, number: Number, member: Int?) -> Bool {
   match number {
     :literal(_) | :member => true
-    :answer(reference) => @asked.has(slot_named(reference, member))
+    :answer(reference) => @is_answered(slot_named(reference, member))
     :negate(inner) => @can_work_out(inner, member)
     :add(parts) => every part in parts { @can_work_out(part, member) }
     :count(filter) => @knows_size()
@@ -164,7 +187,7 @@ pub spec fn Scene.can_work_out(self, number: Number, member: Int?) -> Bool {
 }
 
 pub spec fn Scene.knows_size(self) -> Bool {
-  @script.roster is some(roster) and @asked.has(Slot { question: roster.question, member: none })
+  @script.roster is some(roster) and @is_answered(Slot { question: roster.question, member: none })
 }
 
 // How far an interview has got. `position` is that of the next statement.

@@ -4,31 +4,44 @@ import ./answers
 import ./formulas { Addend, Formulas, World }
 import ./linear { Term, Unknown }
 import ./logic { Formula, Test, TooMuchWork, certain }
-import ./script { Answer, Slot }
+import ./script { Answer, Nonresponse, Slot }
 import ./semantics { Household }
 
 pub type Trial {
   pub readonly formulas: read Formulas,
   // It gives the lowest answer to any question that's left out.
-  pub readonly household: Household = Map(),
-  // The unknowns that have been worked out since an answer last changed.
+  answers: Map<Slot, Answer> = Map(),
+  nonresponses: Map<Slot, Nonresponse> = Map(),
+  // The unknowns that have been worked out since a reply last changed.
   amounts: Map<Unknown, i128> = Map(),
   pub steps_left: Size,
 }
-  claim every slot, answer in @household {
+  claim every slot, answer in @answers {
     answers.fits(answer, semantics.kind_in(@formulas.script, slot))
   }
+  claim every slot, nonresponse in @nonresponses {
+    semantics.nonresponses_for(@formulas.script, slot).has(nonresponse)
+  }
   claim every world: World {
-    if is_world_of(@formulas, @household, world) {
+    if is_world_of(@formulas, household_of(@answers, @nonresponses), world) {
       every unknown, amount in @amounts { world.amounts.of_unknown(unknown) == amount }
     }
   }
+
+spec fn household_of(
+  answers: Map<Slot, Answer>,
+  nonresponses: Map<Slot, Nonresponse>,
+) -> Household {
+  Household { answers: SpecMap.of(answers), nonresponses: SpecMap.of(nonresponses) }
+}
+
+pub spec fn Trial.household(self) -> Household { household_of(@answers, @nonresponses) }
 
 spec fn is_world_of(formulas: Formulas, household: Household, world: World) -> Bool {
   formulas.allows(world) and identical(world.household, household)
 }
 
-spec fn Trial.is_in(self, world: World) -> Bool { is_world_of(@formulas, @household, world) }
+spec fn Trial.is_in(self, world: World) -> Bool { is_world_of(@formulas, @household(), world) }
 
 pub fn Trial.new(formulas: Formulas, max_steps: Size) -> Trial {
   Trial { formulas, steps_left: max_steps }
@@ -40,21 +53,38 @@ pub fn Trial.spend_steps(edit self, count: Size) {
 }
 
 pub fn Trial.answer(self, slot: Slot) -> Answer {
-  claim result == semantics.answer_in(@formulas.script, @household, slot)
+  claim result == semantics.answer_in(@formulas.script, @household(), slot)
 
-  if @household.get(slot) is some(answer) { return answer }
+  if @answers.get(slot) is some(answer) { return answer }
   kind = @formulas.script.questions[slot.question].kind
   formulas.answer_of(if kind is :number(low, _) { low } else { 0 }, kind)
 }
 
 // `code` has to be in the range of the slot's unknown.
 pub fn Trial.set_answer(edit self, slot: Slot, code: Int) {
-  @household[slot] = formulas.answer_of(code, @formulas.script.questions[slot.question].kind)
+  @answers[slot] = formulas.answer_of(code, @formulas.script.questions[slot.question].kind)
+  @amounts.clear()
+}
+
+pub fn Trial.nonresponse(self, slot: Slot) -> Nonresponse? {
+  claim result == semantics.nonresponse_in(@formulas.script, @household(), slot)
+
+  @nonresponses.get(slot)
+}
+
+// `status` has to be in the range of its unknown. The slot's answer is kept, in case it comes back.
+pub fn Trial.set_status(edit self, slot: Slot, status: Int) {
+  match formulas.nonresponse_of(status, @formulas.script.questions[slot.question].nonresponses) {
+    some(nonresponse) => @nonresponses[slot] = nonresponse
+    none => _ = @nonresponses.swap_remove(slot)
+  }
+
   @amounts.clear()
 }
 
 pub fn Trial.forget_answers(edit self) {
-  @household.clear()
+  @answers.clear()
+  @nonresponses.clear()
   @amounts.clear()
 }
 
@@ -113,6 +143,8 @@ pub fn Trial.amount(edit self, unknown: Unknown) -> i128 {
       if kind is :one_of(options) { @spend_steps(options.size / 4) }  // It's looked up in the list.
       formulas.code_of(@answer(slot), kind)
     }
+    :status(slot) =>
+      formulas.status_of(@nonresponse(slot), @formulas.script.questions[slot.question].nonresponses)
     :count(included) => @count(included)
     :sum(addends) => @sum(addends)
   }

@@ -10,9 +10,16 @@ spec fn code_in(answer: Answer, kind: Kind) -> Int {
   }
 }
 
+spec fn status_in(nonresponse: Nonresponse?, allowed: [Nonresponse]) -> Int {
+  given = nonresponse else return 0
+  1 + (allowed.find(given) else allowed.size)
+}
+
 spec fn amount_of(source: Source, world: World) -> Int {
   match source {
     :answer(slot) => code_in(world.answer(slot), semantics.kind_in(world.script, slot))
+    :status(slot) =>
+      status_in(world.nonresponse(slot), semantics.nonresponses_for(world.script, slot))
     :count(included) => world.count(included)
     :sum(addends) => world.sum(addends)
   }
@@ -69,7 +76,7 @@ spec fn names_only(terms: [Term], unknown_count: Int) -> Bool {
 
 spec fn is_founded(source: Source, formula_count: Int, unknown_count: Int) -> Bool {
   match source {
-    :answer(_) => true
+    :answer(_) | :status(_) => true
     :count(included) => every when in included { when < formula_count }
     :sum(addends) => every addend in addends {
       addend.when < formula_count and names_only(addend.value.terms, unknown_count)
