@@ -3,7 +3,7 @@
 import ./answers
 import ./script { Mistake, Script, Slot }
 
-// `typed` is a good answer to its question.
+// `typed` is a good reply to its question.
 pub data Entry { typed: Text, line: Int }
 
 pub fn parse(text: Str, script: Script) -> Map<Slot, Entry> {
@@ -22,8 +22,8 @@ pub fn parse(text: Str, script: Script) -> Map<Slot, Entry> {
       }
     }
 
-    if answers.read_answer(script.questions[slot.question].kind, typed) is none {
-      fail Mistake { line, message: answers.complaint(script, slot) }
+    if answers.read_reply(script.questions[slot.question], typed) is none {
+      fail Mistake { line, message: answers.complaint(script, slot, typed) }
     }
 
     entries[slot] = Entry { typed: typed.trim(), line }

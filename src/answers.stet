@@ -1,6 +1,6 @@
-// Reads what someone typed as an answer to a question.
+// Reads what someone typed as a reply to a question.
 import unicode
-import ./script { Answer, Kind, Script, Slot }
+import ./script { Answer, Kind, Nonresponse, Question, Reply, Script, Slot }
 
 pub spec fn fits(answer: Answer, kind: Kind) -> Bool {
   match kind {
@@ -21,8 +21,57 @@ spec fn spells(text: Str, answer: Answer, kind: Kind) -> Bool {
   }
 }
 
+pub spec fn is_allowed(reply: Reply, question: Question) -> Bool {
+  match reply {
+    :answer(answer) => fits(answer, question.kind)
+    :nonresponse(nonresponse) => question.nonresponses.has(nonresponse)
+  }
+}
+
+spec fn is_code_for(text: Str, nonresponse: Nonresponse) -> Bool {
+  match nonresponse {
+    :unknown => text.lower_ascii() == "/unknown" or text.lower_ascii() == "/u"
+    :refused => text.lower_ascii() == "/refused" or text.lower_ascii() == "/r"
+  }
+}
+
+// A code is never an answer, even to a `text` question.
+spec fn spells_reply(text: Str, reply: Reply, kind: Kind) -> Bool {
+  match reply {
+    :answer(answer) => spells(text, answer, kind)
+      and not is_code_for(text, :unknown)
+      and not is_code_for(text, :refused)
+    :nonresponse(nonresponse) => is_code_for(text, nonresponse)
+  }
+}
+
+// Returns none if the text isn't a reply that the question allows.
+pub fn read_reply(question: Question, typed: Str) -> Reply? {
+  // What's kept is what was typed, and just what's allowed is accepted.
+  claim if result is some(reply) {
+    is_allowed(reply, question) and spells_reply(unicode.trim(typed), reply, question.kind)
+  }
+
+  claim every reply: Reply {
+    if is_allowed(reply, question) and spells_reply(unicode.trim(typed), reply, question.kind) {
+      result is not none
+    }
+  }
+
+  nonresponse = read_code(typed) else return :answer(try read_answer(question.kind, typed))
+  if question.nonresponses.has(nonresponse) { :nonresponse(nonresponse) } else { none }
+}
+
+fn read_code(typed: Str) -> Nonresponse? {
+  match unicode.trim(typed).lower_ascii() {
+    "/unknown" | "/u" => :unknown
+    "/refused" | "/r" => :refused
+    else => none
+  }
+}
+
 // Returns none if the text isn't an answer of that kind.
-pub fn read_answer(kind: Kind, typed: Str) -> Answer? {
+fn read_answer(kind: Kind, typed: Str) -> Answer? {
   claim if result is some(answer) { fits(answer, kind) }
 
   // What's kept is what was typed, and all that fits is accepted.
@@ -52,13 +101,24 @@ pub fn read_answer(kind: Kind, typed: Str) -> Answer? {
   }
 }
 
-// Says why an answer for this slot was refused.
-pub fn complaint(script: Script, slot: Slot) -> Text {
-  "`{script.name_of(slot)}` has to be {describe(script.questions[slot.question].kind)}"
+// Says why what was typed for this slot was turned away.
+pub fn complaint(script: Script, slot: Slot, typed: Str) -> Text {
+  name = script.name_of(slot)
+  if read_code(typed) is some(nonresponse) { return "`{name}` doesn't allow {nonresponse.code()}" }
+  "`{name}` has to be {describe(script.questions[slot.question].kind)}"
+}
+
+// Returns what follows a question's prompt, to say how it can be answered.
+pub fn hints(question: Question) -> Text {
+  var text = ""
+  if question.kind is not :text { text.add(" ({describe(question.kind)})") }
+  codes = question.nonresponses.map(nonresponse => nonresponse.code())
+  if not codes.is_empty() { text.add(" [{codes.join(", ")}]") }
+  text
 }
 
 // Says what's accepted.
-pub fn describe(kind: Kind) -> Text {
+fn describe(kind: Kind) -> Text {
   match kind {
     :number(low, high) => "a whole number from {low} to {high}"
     :yes_no => "yes or no"

@@ -16,3 +16,22 @@ test "a text is trimmed, and can't be blank" {
   expect read_answer(:text, " José #2 ") == :words("José #2")
   expect read_answer(:text, each("", " \t", "\u{a0}")) is none
 }
+
+test "a code is accepted just where it's allowed, and is never a text" {
+  kind = each(Kind.text, :yes_no, :number(0, 9), :one_of(["unknown", "refused"]))
+  (typed, meant) = each(
+    ("/unknown", Nonresponse.unknown),
+    (" /U\u{a0}", :unknown),
+    ("/ReFused\t", :refused),
+    ("/r", :refused),
+  )
+  nonresponses = Nonresponse.all.filter(_ => each(false, true))
+  reply = read_reply(Question { name: "a", kind, nonresponses, line: 1 }, typed)
+  if nonresponses.has(meant) { expect reply == :nonresponse(meant) } else { expect reply is none }
+}
+
+test "a code has to be the whole answer" {
+  typed = each("/rex", "/un", "/", "/ u", "//u", "/u /r", "n/r", "unknown", "refused")
+  question = Question { name: "a", kind: :text, nonresponses: [:unknown, :refused], line: 1 }
+  expect read_reply(question, typed) == :answer(:words(typed))
+}

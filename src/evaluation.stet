@@ -1,16 +1,16 @@
 // Works out expressions from the answers that have been given. Numbers are i128s, in which no sum
 // of a script's 64-bit numbers can overflow.
-import ./script { Answer, Comparison, Condition, Number, Piece, Script, Slot }
+import ./script { Answer, Comparison, Condition, Number, Piece, Reply, Script, Slot }
 import ./semantics { Scene }
 
-// `scene` is the caller's evidence that no skipped answer is read.
-pub data Facts { script: read Script, given: read Map<Slot, Answer>, scene: ProofOnly<Scene> }
+// `scene` is the caller's evidence that each answer that's read was given.
+pub data Facts { script: read Script, given: read Map<Slot, Reply>, scene: ProofOnly<Scene> }
 
-// Whether a scene has asked just the questions that have been answered here, with the same answers.
-pub spec fn is_scene_of(scene: Scene, script: Script, given: Map<Slot, Answer>) -> Bool {
+// Whether a scene has asked just the questions that have a reply here, with the same replies.
+pub spec fn is_scene_of(scene: Scene, script: Script, given: Map<Slot, Reply>) -> Bool {
   identical(scene.script, script)
     and (every slot: Slot { scene.asked.has(slot) == given.has(slot) })
-    and every slot, answer in given { scene.answer(slot) == answer }
+    and every slot, reply in given { semantics.would_reply(script, scene.household, slot, reply) }
 }
 
 spec fn Facts.describes(self, scene: Scene) -> Bool { is_scene_of(scene, @script, @given) }
@@ -39,7 +39,8 @@ pub fn Facts.holds(self, condition: Condition, member: Int?) -> Bool {
   }
 
   match condition {
-    :answered(reference) | :asked(reference) => @given.has(reference.slot(member))
+    :answered(reference) => @given.get(reference.slot(member)) is some(:answer(_))
+    :asked(reference) => @given.has(reference.slot(member))
     :answer_is(reference, answer) => @answer(reference.slot(member)) == answer
     :compare(left, comparison, right) =>
       compare(@value(left, member), comparison, @value(right, member))
@@ -117,15 +118,17 @@ pub fn Facts.member_count(self) -> Int {
 }
 
 fn Facts.number_in(self, slot: Slot) -> Int {
-  proved require @given.has(slot)
+  proved require @given.get(slot) is some(:answer(_))
 
   :number(number) = @answer(slot) else panic("a number question has a number for its answer")
   number
 }
 
 fn Facts.answer(self, slot: Slot) -> Answer {
-  // No read ever finds that its answer was skipped.
-  proved require @given.has(slot)
+  // No read ever finds that its answer was skipped, unknown or refused.
+  proved require @given.get(slot) is some(:answer(_))
 
-  @given.get(slot) else panic("the checker let a script read a skipped answer")
+  some(:answer(answer)) =
+    @given.get(slot) else panic("the checker let a script read a missing answer")
+  answer
 }

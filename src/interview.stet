@@ -3,7 +3,7 @@ import ./answers
 import ./checker { Checked }
 import ./evaluation { Facts }
 import ./results
-import ./script { Answer, Script, Slot }
+import ./script { Reply, Script, Slot }
 import ./semantics { Household, Progress, Scene, Steps }
 
 // What the interviewer has to do next.
@@ -12,21 +12,21 @@ pub type Turn = ask(slot: Slot, prompt: Text) | say(Text) | finished
 pub type Interview {
   pub readonly script: Script,
   // A slot that isn't here once the interview has finished was skipped.
-  pub readonly given: Map<Slot, Answer> = Map(),
+  pub readonly given: Map<Slot, Reply> = Map(),
   position: Size = 0,
   // Whose turn it is, inside a loop. It's 0 until the first member begins.
   member: Int? = none,
-  // The questions that have been answered, in order, and how many statements have been carried out.
+  // The questions that have a reply, in order, and how many statements have been carried out.
   asked: ProofOnly<List<Slot>> = proof_only([]),
   steps: ProofOnly<Steps> = proof_only(Steps { count: 0 }),
   // One household that would have replied as this one has.
   household: ProofOnly<Household> =
     proof_only(Household { answers: SpecMap(), nonresponses: SpecMap() }),
 }
-  // Each answer fits its question, and belongs to a member just if its question does.
-  claim every slot, answer in @given {
+  // Each reply is one that its question allows, and belongs to a member just if its question does.
+  claim every slot, reply in @given {
     @script.questions.get(slot.question) is some(question)
-      and answers.fits(answer, question.kind)
+      and answers.is_allowed(reply, question)
       and (slot.member is not none) == question.is_per_member
   }
   // Nobody is asked who isn't one of the household's members.
@@ -44,7 +44,20 @@ pub type Interview {
   }
 
 spec fn Interview.could_be_of(self, household: Household) -> Bool {
-  every slot, answer in @given { semantics.answer_in(@script, household, slot) == answer }
+  every slot, reply in @given { semantics.would_reply(@script, household, slot, reply) }
+}
+
+spec fn with_reply(household: Household, slot: Slot, reply: Reply) -> Household {
+  match reply {
+    :answer(answer) => Household {
+      answers: household.answers.with_entry(slot, answer),
+      nonresponses: household.nonresponses.without(slot),
+    }
+    :nonresponse(nonresponse) => Household {
+      ..household,
+      nonresponses: household.nonresponses.with_entry(slot, nonresponse),
+    }
+  }
 }
 
 spec fn Interview.progress(self, household: Household) -> Progress {
@@ -136,33 +149,32 @@ pub fn Interview.open_slot(self) -> Slot? {
   Slot { question, member: @member }
 }
 
-// Answers the open question. Returns false, and changes nothing, if the answer doesn't fit.
+// Answers the open question. Returns false, and changes nothing, if the reply doesn't fit.
 pub fn Interview.answer(edit self, typed: Str) -> Bool {
-  // The answer goes to the question and the member that were asked, and nobody else's changes.
+  // The reply goes to the question and the member that were asked, and nobody else's changes.
   claim (old self).open_slot() is some(asked)
     and (every other: Slot {
       other == asked or @given.get(other) == (old @given).get(other)
     })
     and if result {
       @given.has(asked)
-        and @given.get(asked) == answers.read_answer(@script.questions[asked.question].kind, typed)
+        and @given.get(asked) == answers.read_reply(@script.questions[asked.question], typed)
     }
 
-  // It's only refused if it can't be read as an answer to that question.
+  // It's only turned away if it can't be read as a reply to that question.
   claim (old self).open_slot() is some(asked)
-    and result == (answers.read_answer(@script.questions[asked.question].kind, typed) is not none)
+    and result == (answers.read_reply(@script.questions[asked.question], typed) is not none)
 
-  // No answer is ever replaced.
-  claim every slot, answer in old @given { @given.get(slot) == answer }
+  // No reply is ever replaced.
+  claim every slot, reply in old @given { @given.get(slot) == reply }
 
   claim result or identical(self, old self)
 
   proof next_step(self)
   slot = @open_slot() else panic("an answer is only given to a question that was asked")
-  answer = answers.read_answer(@script.questions[slot.question].kind, typed) else return false
-  @household =
-    proof_only(Household { ..@household, answers: @household.answers.with_entry(slot, answer) })
-  @given[slot] = answer
+  reply = answers.read_reply(@script.questions[slot.question], typed) else return false
+  @household = proof_only(with_reply(@household, slot, reply))
+  @given[slot] = reply
   @position += 1
   @asked = proof_only(@asked + [slot])
   @steps = proof_only(Steps { count: @steps.count + 1 })

@@ -34,12 +34,12 @@ claim before io.save_new(_, _, _) {
     }
 }
 
-// No answer that the interview kept is left out.
+// No reply that the interview kept is left out.
 claim before io.save_new(_, _, _) {
   last results.of_interview returned finished
     and any Interview.next_turn(interview) returned :finished {
-      every slot, answer in interview.given {
-        results.has_answer(finished, interview.script, slot, answer)
+      every slot, reply in interview.given {
+        results.has_reply(finished, interview.script, slot, reply)
       }
     }
 }
@@ -177,8 +177,7 @@ fn next_question(edit interview: Interview) -> Slot? {
     match interview.next_turn() {
       :say(text) => show(text)
       :ask(slot, prompt) => {
-        kind = interview.script.questions[slot.question].kind
-        show(if kind is :text { prompt } else { "{prompt} ({answers.describe(kind)})" })
+        show(prompt + answers.hints(interview.script.questions[slot.question]))
         return slot
       }
       :finished => return none
@@ -198,7 +197,7 @@ fn answer_from_keyboard(edit interview: Interview) {
     if typed.utf8() is some(text) and interview.answer(text) { continue }
 
     // Lines from a pipe are already written, so asking again would shift them onto other questions.
-    complaint = answers.complaint(interview.script, slot)
+    complaint = answers.complaint(interview.script, slot, typed.utf8_lossy())
     if not is_typed { fail failure(:refused, "{complaint}, so nothing was saved") }
     show("Try again: {complaint}.")
   }

@@ -379,6 +379,67 @@ test "a file with a missing, bad or unasked answer saves nothing" with scenarios
   })
 }
 
+const reticent = """
+  ask size members 0..5 "Size?"
+  for each member
+    ask name text or refused "Name?"
+    if not answered(name) next
+    ask pay number 0..9 or refused or unknown "Pay?"
+  end
+  """
+
+test "answered, unknown, refused and skipped are saved apart" with scenarios {
+  (options, input) = each(("", "2\n/R\nBo\n/unknown\n"), (" --answers a", ""))
+  with_script(reticent, () => {
+    write_file("a", "size = 2\nname[1] =  /R \nname[2] = Bo\npay[2] = /unknown")
+    expect run_command("{run_h1}{options}", input: input) == CommandResult {
+      stdout: """
+        Size? (a whole number from 0 to 5)
+        > 2
+        Name? [/refused]
+        > /R
+        Name? [/refused]
+        > Bo
+        Pay? (a whole number from 0 to 9) [/unknown, /refused]
+        > /unknown
+        Saved r/H1.json
+
+        """,
+    }
+
+    expect saved_h1()
+      == `{"household":"H1","answers":{"size":{"status":"answered","value":2}},`
+        + `"members":[{"member":1,"answers":{"name":{"status":"refused"},`
+        + `"pay":{"status":"skipped"}}},{"member":2,"answers":{`
+        + `"name":{"status":"answered","value":"Bo"},"pay":{"status":"unknown"}}}]}`
+  })
+}
+
+test "a code that isn't allowed ends a run from a pipe or a file" with scenarios {
+  with_script(`ask name text or refused "Name?"`, () => {
+    expect run_command(run_h1, input: "/u\n") == CommandResult {
+      exit_code: 1,
+      stdout: "Name? [/refused]\n> /u\n",
+      stderr: "survey: `name` doesn't allow /unknown, so nothing was saved\n",
+    }
+
+    write_file("s", `ask name text "Name?"`)
+    write_file("a", "name = /R")
+    expect run_command("{run_h1} --answers a")
+      == CommandResult { exit_code: 1, stderr: "a:1: `name` doesn't allow /refused\n" }
+    expect saved_h1() is none
+  })
+}
+
+test "at a terminal, a code that isn't allowed is asked for again" with scenarios {
+  with_script(reticent, () => {
+    process = start_command(run_h1, has_terminal: true)
+    process.type_text("2\n/r\n/u\n/refused\n")
+    expect process.wait_for_exit(1s) == 0 and saved_h1()?.count("refused") == 2
+    expect process.terminal_output().contains("Try again: `name[2]` doesn't allow /unknown.")
+  })
+}
+
 const lone_cr = "a carriage return without a line feed"
 
 test "old Mac line endings hide no question, and join no answers" with scenarios {

@@ -1,9 +1,9 @@
 // What's saved of a finished interview.
 import json { Json }
-import ./script { Answer, Script, Slot }
+import ./script { Answer, Reply, Script, Slot }
 
 pub data Answered { value: Answer }
-pub type Outcome = answered(Answered) | skipped
+pub type Outcome = answered(Answered) | skipped | unknown | refused
 
 // By the names of the questions, in the script's order.
 pub type Outcomes = Map<Text, Outcome>
@@ -14,12 +14,12 @@ pub data Results { household: Text, answers: Outcomes, members: List<MemberResul
 pub Outcome is Json { tag = :member("status") }
 pub Results is Json { is_saved = true }
 
-// Whether results hold these answers and nothing else, under this household's id.
+// Whether results hold these replies and nothing else, under this household's id.
 pub spec fn are_results_of(
   results: Results,
   household: Str,
   script: Script,
-  given: Map<Slot, Answer>,
+  given: Map<Slot, Reply>,
 ) -> Bool {
   results.household == household
     and is_record_of(results.answers, script, given, none)
@@ -29,27 +29,28 @@ pub spec fn are_results_of(
     }
 }
 
-// Whether results have this answer, under its question's name and its own member.
-pub spec fn has_answer(results: Results, script: Script, slot: Slot, answer: Answer) -> Bool {
+// Whether results have this reply, under its question's name and its own member.
+pub spec fn has_reply(results: Results, script: Script, slot: Slot, reply: Reply) -> Bool {
   question = script.questions.get(slot.question) else return false
-  member = slot.member else return is_outcome_of(results.answers.get(question.name), answer)
+  member = slot.member else return is_outcome_of(results.answers.get(question.name), reply)
   results.members.get(member - 1) is some(listed)
     and listed.member == member
-    and is_outcome_of(listed.answers.get(question.name), answer)
+    and is_outcome_of(listed.answers.get(question.name), reply)
 }
 
-pub spec fn size_on_record(script: Script, given: Map<Slot, Answer>) -> Int {
+pub spec fn size_on_record(script: Script, given: Map<Slot, Reply>) -> Int {
   roster = script.roster else return 0
-  some(:number(size)) = given.get(Slot { question: roster.question, member: none }) else return 0
+  some(:answer(:number(size))) =
+    given.get(Slot { question: roster.question, member: none }) else return 0
   size
 }
 
-// Whether each question for this member, or for the household, is listed with the answer that was
+// Whether each question for this member, or for the household, is listed with the reply that was
 // given, or else as skipped, and nothing else is listed.
 spec fn is_record_of(
   listed: Outcomes,
   script: Script,
-  given: Map<Slot, Answer>,
+  given: Map<Slot, Reply>,
   member: Int?,
 ) -> Bool {
   (every id, question in script.questions {
@@ -64,15 +65,16 @@ spec fn is_record_of(
     }
 }
 
-spec fn is_outcome_of(outcome: Outcome?, answer: Answer?) -> Bool {
-  if answer is some(value) {
-    outcome is some(:answered(saved)) and saved.value == value
-  } else {
-    outcome is some(:skipped)
+spec fn is_outcome_of(outcome: Outcome?, reply: Reply?) -> Bool {
+  match reply {
+    some(:answer(value)) => outcome is some(:answered(saved)) and saved.value == value
+    some(:nonresponse(:unknown)) => outcome is some(:unknown)
+    some(:nonresponse(:refused)) => outcome is some(:refused)
+    none => outcome is some(:skipped)
   }
 }
 
-pub fn of_interview(household: Str, script: Script, given: Map<Slot, Answer>) -> Results {
+pub fn of_interview(household: Str, script: Script, given: Map<Slot, Reply>) -> Results {
   claim are_results_of(result, household, script, given)
 
   members = List.filled_by(member_count(script, given), index => {
@@ -83,9 +85,9 @@ pub fn of_interview(household: Str, script: Script, given: Map<Slot, Answer>) ->
 }
 
 // A household whose size was never asked has no members on record.
-fn member_count(script: Script, given: Map<Slot, Answer>) -> Int {
+fn member_count(script: Script, given: Map<Slot, Reply>) -> Int {
   roster = script.roster else return 0
-  if given.get(Slot { question: roster.question, member: none }) is some(:number(count)) {
+  if given.get(Slot { question: roster.question, member: none }) is some(:answer(:number(count))) {
     count
   } else {
     0
@@ -93,14 +95,16 @@ fn member_count(script: Script, given: Map<Slot, Answer>) -> Int {
 }
 
 // Returns the outcomes for one member, or for the household itself.
-fn outcomes(script: Script, given: Map<Slot, Answer>, member: Int?) -> Outcomes {
+fn outcomes(script: Script, given: Map<Slot, Reply>, member: Int?) -> Outcomes {
   claim is_record_of(result, script, given, member)
 
   var outcomes = Outcomes()
   for id, question in script.questions {
     if question.is_per_member != (member is not none) { continue }
     outcomes[question.name] = match given.get(Slot { question: id, member }) {
-      some(value) => :answered(Answered { value })
+      some(:answer(value)) => :answered(Answered { value })
+      some(:nonresponse(:unknown)) => :unknown
+      some(:nonresponse(:refused)) => :refused
       none => :skipped
     }
   }

@@ -39,6 +39,9 @@ pub fn Answer.text(self) -> Text {
   }
 }
 
+// What a question got when it was asked.
+pub type Reply = answer(Answer) | nonresponse(Nonresponse)
+
 // The checker follows each member that a household could have, so there has to be a limit.
 pub const member_limit = 999
 

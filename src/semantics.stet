@@ -3,7 +3,7 @@
 import ./answers
 import ./script {
   Action, Answer, Comparison, Condition, Kind, Nonresponse, Number, Piece, QuestionId, Reference,
-  Script, Slot,
+  Reply, Script, Slot,
 }
 
 // What a household would reply to each question, whether or not it's asked. A nonresponse hides the
@@ -38,6 +38,14 @@ pub spec fn nonresponses_for(script: Script, slot: Slot) -> [Nonresponse] {
 pub spec fn nonresponse_in(script: Script, household: Household, slot: Slot) -> Nonresponse? {
   nonresponse = try household.nonresponses.get(slot)
   if nonresponses_for(script, slot).has(nonresponse) { nonresponse } else { none }
+}
+
+pub spec fn would_reply(script: Script, household: Household, slot: Slot, reply: Reply) -> Bool {
+  match reply {
+    :answer(answer) => nonresponse_in(script, household, slot) is none
+      and answer_in(script, household, slot) == answer
+    :nonresponse(nonresponse) => nonresponse_in(script, household, slot) == nonresponse
+  }
 }
 
 pub spec fn Scene.answer(self, slot: Slot) -> Answer { answer_in(@script, @household, slot) }
