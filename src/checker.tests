@@ -392,9 +392,55 @@ test "an answer that may be unknown or refused is only read where it's shown to 
     ("any(answered(pay)) and sum(pay) > 0", false),
     ("all(answered(pay)) and sum(pay) > 0", true),
     ("sum(pay where answered(pay))", true),
+    ("sum(pay where not refused(pay))", false),
+    ("unknown(pay) or pay > 0", false),
+    ("unknown(pay) or refused(pay) or pay > 0", true),
+    ("refused(works) or works", true),
+    ("refused(works[1]) or works", false),
+    ("refused(works[1]) or works[1]", true),
+    ("refused(works[2]) or works[2]", false),
+    ("unknown(pay[9]) or refused(pay[2]) or asked(pay[3])", true),
   )
   lines = refused_lines("{reticent}\nfor each member\nsay \"\{{expression}}\"\nend")
   expect lines == if is_safe { [] } else { [7] }
+}
+
+test "ruling out one reply leaves the other" {
+  (tested, left) = each(("unknown", "refused"), ("refused", "unknown"))
+  expect report("""
+    ask pay number 0..9999 or unknown or refused "Pay?"
+    if {tested}(pay) stop
+    if pay > 500 stop
+    ask help yes/no "Help?"
+    """)
+    == """
+      3: `pay` may have no answer here, as on this path:
+        line 1: pay = /{left}
+        line 3: reads pay, which was {left}
+      """
+}
+
+test "conditions that cover every reply leave a question unreachable" {
+  (allowed, expected) = each(
+    ("or refused", "3: no path reaches `why`: every path that gets to line 2 turns away there"),
+    ("or refused or unknown", ""),
+  )
+  expect report("""
+    ask works yes/no {allowed} "Works?"
+    if answered(works) or refused(works) stop
+    ask why text "Why?"
+    """)
+    == expected
+}
+
+test "answers that are read long after their replies were tested don't tangle the paths" {
+  names = List.filled_by(60, index => "q{index}")
+  expect report("""
+    {names.map(name => "ask {name} yes/no or unknown or refused \"?\"").join("\n")}
+    if {names.map(name => "refused({name})").join(" and ")} stop
+    if {names.map(name => "answered({name}) and {name}").join(" or ")} stop
+    """)
+    == ""
 }
 
 test "a path shows the reply that has no value, and a text that has to be answered" {

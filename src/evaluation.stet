@@ -41,6 +41,8 @@ pub fn Facts.holds(self, condition: Condition, member: Int?) -> Bool {
   match condition {
     :answered(reference) => @given.get(reference.slot(member)) is some(:answer(_))
     :asked(reference) => @given.has(reference.slot(member))
+    :nonresponse_is(reference, nonresponse) =>
+      @given.get(reference.slot(member)) == Reply.nonresponse(nonresponse)
     :answer_is(reference, answer) => @answer(reference.slot(member)) == answer
     :compare(left, comparison, right) =>
       compare(@value(left, member), comparison, @value(right, member))

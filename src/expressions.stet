@@ -1,7 +1,7 @@
 // Parses expressions, and the texts that quote them. Names and types are checked along the way.
 import ./script {
-  Answer, Comparison, Condition, Number, Piece, Question, QuestionId, Reference, Roster,
-  member_limit,
+  Answer, Comparison, Condition, Nonresponse, Number, Piece, Question, QuestionId, Reference,
+  Roster, member_limit,
 }
 import ./tokens { Tokens }
 
@@ -176,6 +176,11 @@ fn Scope.operand(self, edit tokens: Tokens) -> Expression {
 
   if tokens.eat_word("answered") { return :condition(:answered(@argument(edit tokens))) }
   if tokens.eat_function_name("asked") { return :condition(:asked(@argument(edit tokens))) }
+  for nonresponse in Nonresponse.all {
+    if tokens.eat_function_name(nonresponse.name) {
+      return :condition(@nonresponse_test(nonresponse, edit tokens))
+    }
+  }
 
   reference = @reference(edit tokens)
   match @questions[reference.question].kind {
@@ -211,6 +216,17 @@ fn Scope.aggregate(self, aggregate: Aggregate, edit tokens: Tokens) -> Expressio
 
   tokens.expect_symbol(")")
   expression
+}
+
+// Reads what follows `unknown` or `refused`.
+fn Scope.nonresponse_test(self, nonresponse: Nonresponse, edit tokens: Tokens) -> Condition {
+  reference = @argument(edit tokens)
+  question = @questions[reference.question]
+  if not question.nonresponses.has(nonresponse) {
+    fail tokens.mistake("`{question.name}` doesn't allow {nonresponse.code()}")
+  }
+
+  :nonresponse_is(reference, nonresponse)
 }
 
 // Reads a question's name in parentheses.

@@ -80,6 +80,25 @@ test "questions behind everyday tests of several answers aren't in doubt" with s
   })
 }
 
+test "questions behind sums and tests of replies aren't in doubt" with scenarios {
+  source = """
+    ask size members 0..20 "Size?"
+    for each member
+      ask pay number 0..1000000 or unknown or refused "Pay?"
+      if unknown(pay) or refused(pay) next
+      ask usual yes/no "Is \{pay} usual?"
+    end
+    if any(unknown(pay)) or count(refused(pay)) > 0 goto gaps
+    if sum(pay) != 12345 or all(usual) stop
+    ask enough yes/no "Is \{sum(pay)} enough?"
+    stop
+    ask gaps text "Why is only \{sum(pay where answered(pay))} known?"
+    """
+  with_script(source, () => {
+    expect run_command("check s") == CommandResult { stdout: "s: ok, 5 questions\n" }
+  })
+}
+
 test "a question that only one of many members can be asked isn't in doubt" with scenarios {
   chosen = each(1, 2, 3, 7, 99)
   source = """

@@ -156,6 +156,10 @@ pub fn Meaning.formula(
   match condition {
     :answered(reference) => @when_answered(reference.slot(member), validity)
     :asked(reference) => @when_asked(reference.slot(member), validity)
+    :nonresponse_is(reference, nonresponse) => {
+      slot = reference.slot(member)
+      @formulas.both(@when_asked(slot, validity), @formulas.nonresponse_is(slot, nonresponse))
+    }
     :answer_is(reference, answer) => @formulas.answer_is(reference.slot(member), answer)
     :compare(left, comparison, right) => {
       left_value = @value(left, member)

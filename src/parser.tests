@@ -106,6 +106,22 @@ test "an expression with a wrong name or type is refused" {
   expect mistake_in("{declarations}\nsay \"\{{expression}}\"") == "5: {expected}"
 }
 
+test "a reply can only be tested for if its question allows it" {
+  (allowed, other) = each(("unknown", "refused"), ("refused", "unknown"))
+  question = "ask a text or {allowed} \"?\""
+  expect mistake_in("{question}\nif {allowed}(a) stop") == "no mistake"
+  expect mistake_in("{question}\nif {other}(a) stop") == "2: `a` doesn't allow /{other}"
+}
+
+test "questions, labels and options can be named unknown, refused or asked" {
+  word = each("unknown", "refused", "asked")
+  source = each(
+    "ask {word} yes/no or unknown or refused \"?\"\nif {word}({word}) or ({word}) stop",
+    "ask a one of {word} \"?\"\nif a == {word} goto {word}\n{word}:",
+  )
+  expect mistake_in(source) == "no mistake"
+}
+
 fn jump_targets(source: Str) -> List<Int> {
   parse(source).statements.filter_map(statement => {
     if statement.action is :jump(jump) { jump.target } else { none }

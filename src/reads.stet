@@ -94,7 +94,7 @@ fn of_condition(edit meaning: Meaning, condition: Condition, context: Context) -
   }
 
   match condition {
-    :answered(_) | :asked(_) => []
+    :answered(_) | :asked(_) | :nonresponse_is(_, _) => []
     :answer_is(reference, _) => [Read { slot: reference.slot(context.member), when: context.when }]
     :compare(left, _, right) =>
       of_number(edit meaning, left, context) + of_number(edit meaning, right, context)

@@ -91,6 +91,7 @@ pub table Comparison | symbol: Str {
 pub type Condition =
   | answered(Reference)
   | asked(Reference)
+  | nonresponse_is(Reference, Nonresponse)
   | answer_is(Reference, Answer)
   | compare(Number, Comparison, Number)
   | opposite(Condition)

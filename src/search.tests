@@ -1,5 +1,6 @@
 import ./meaning { Meaning }
 import ./parser
+import ./script { Slot }
 
 const questions = """
   ask a number 0..1000000 "?"
@@ -12,6 +13,7 @@ const questions = """
     ask works yes/no "?"
     ask pay number 0..1000000 "?"
     ask fee number 100..150 "?"
+    ask tips number 0..1000000 or unknown or refused "?"
   end
   """
 
@@ -19,6 +21,10 @@ const questions = """
 fn met_of(conditions: [Text]) -> List<Text> {
   parsed = parser.parse("{questions}\n{conditions.map(each => "if {each} stop").join("\n")}")
   var meaning = Meaning(parsed, 10_000_000), needs = List<Need>()
+  for member in 1..=parsed.max_members() {
+    meaning.note_asked(Slot { question: parsed.question_ids["tips"], member }, certain)
+  }
+
   for statement in parsed.statements {
     if statement.action is :jump(jump) and jump.condition is some(condition) {
       needs.push(Need { formula: meaning.formula(condition, none) })
@@ -51,6 +57,10 @@ test "a household is found for everyday tests, and for some narrow ones" {
     "sum(fee) == 1601",
     "sum(member where works) == 17 and count(works) == 4",
     "count(works) > size or a + b == c and a == b and c == 1000",
+    "count(unknown(tips)) == size and size > 17",
+    "count(unknown(tips)) > count(refused(tips)) and count(refused(tips)) > count(answered(tips))",
+    "sum(tips where answered(tips)) == 1234567 and count(refused(tips)) == 3",
+    "sum(fee where unknown(tips)) == 1601",
   )
   expect met_of([condition]) == [condition]
 }
@@ -62,6 +72,7 @@ test "none is found where there's none" {
     "sum(pay) > 0 and size == 0",
     "a < b and b < c and c < a",
     "a + b == 7 and a == b",
+    "count(unknown(tips)) + count(answered(tips)) > size",
   )
   expect met_of([condition]).is_empty()
 }

@@ -116,6 +116,8 @@ pub spec fn Scene.holds(self, condition: Condition, member: Int?) -> Bool {
   match condition {
     :answered(reference) => @is_answered(slot_named(reference, member))
     :asked(reference) => @asked.has(slot_named(reference, member))
+    :nonresponse_is(reference, nonresponse) => @asked.has(slot_named(reference, member))
+      and @nonresponse(slot_named(reference, member)) == nonresponse
     :answer_is(reference, answer) => @answer(slot_named(reference, member)) == answer
     :compare(left, comparison, right) =>
       compares(@value(left, member), comparison, @value(right, member))
@@ -156,7 +158,7 @@ pub spec fn Scene.can_show(self, piece: Piece, member: Int?) -> Bool {
 
 pub spec fn Scene.can_test(self, condition: Condition, member: Int?) -> Bool {
   match condition {
-    :answered(_) | :asked(_) => true
+    :answered(_) | :asked(_) | :nonresponse_is(_, _) => true
     :answer_is(reference, _) => @is_answered(slot_named(reference, member))
     :compare(left, _, right) => @can_work_out(left, member) and @can_work_out(right, member)
     :opposite(inner) => @can_test(inner, member)
