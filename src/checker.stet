@@ -248,8 +248,13 @@ fn Walk.check_reads(edit self, position: Size, context: Context) {
       }
     }
 
-    is_answered = @meaning.when_answered(read.slot)
-    is_missing = @meaning.in_turn(@meaning.formulas.without(read.when, is_answered))
+    is_safe = if read.has_fallback {
+      @meaning.when_asked(read.slot)
+    } else {
+      @meaning.when_answered(read.slot)
+    }
+
+    is_missing = @meaning.in_turn(@meaning.formulas.without(read.when, is_safe))
     if is_missing == impossible { continue }
 
     key = (position, read.slot.question)

@@ -379,6 +379,9 @@ test "an answer that may be unknown or refused is only read where it's shown to 
   (expression, is_safe) = each(
     ("pay", false),
     ("works", false),
+    ("pay|", true),
+    ("works[1]|unsaid", true),
+    ("works[2]|unsaid", false),
     ("asked(pay) and pay > 0", false),
     ("answered(pay) and pay > 0", true),
     ("answered(works) and pay > 0", false),
@@ -417,6 +420,22 @@ test "ruling out one reply leaves the other" {
       3: `pay` may have no answer here, as on this path:
         line 1: pay = /{left}
         line 3: reads pay, which was {left}
+      """
+}
+
+test "the words after a bar don't stand in for a skipped answer" {
+  expect report("""
+    ask home yes/no "At home?"
+    if not home goto bye
+    ask name text or refused "Name?"
+    bye:
+    say "Goodbye, \{name|friend}."
+    """)
+    == """
+      5: `name` may have no answer here, as on this path:
+        line 1: home = no
+        line 2: goto bye
+        line 5: reads name, which wasn't asked
       """
 }
 

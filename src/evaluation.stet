@@ -26,6 +26,10 @@ pub fn Facts.fill_in(self, pieces: [Piece], member: Int?) -> Text {
       :number(number) => @value(number, member).text()
       :condition(condition) => Answer.yes_no(@holds(condition, member)).text()
       :answer(reference) => @answer(reference.slot(member)).text()
+      :answer_or(reference, fallback) => match @reply(reference.slot(member)) {
+        :answer(answer) => answer.text()
+        :nonresponse(_) => fallback
+      }
     })
   }
 
@@ -130,7 +134,12 @@ fn Facts.answer(self, slot: Slot) -> Answer {
   // No read ever finds that its answer was skipped, unknown or refused.
   proved require @given.get(slot) is some(:answer(_))
 
-  some(:answer(answer)) =
-    @given.get(slot) else panic("the checker let a script read a missing answer")
+  :answer(answer) = @reply(slot) else panic("the checker let a script read a nonresponse")
   answer
+}
+
+fn Facts.reply(self, slot: Slot) -> Reply {
+  proved require @given.has(slot)
+
+  @given.get(slot) else panic("the checker let a script read a skipped answer")
 }

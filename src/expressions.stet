@@ -34,15 +34,36 @@ pub fn Scope.template(self, edit tokens: Tokens) -> List<Piece> {
     (text, is_closed) = tokens.quoted_part()
     if not text.is_empty() { pieces.push(:literal(text)) }
     if is_closed { return pieces }
-
-    pieces.push(match @expression(edit tokens) {
-      :number(number) => :number(number)
-      :condition(condition) => :condition(condition)
-      :words(reference) => :answer(reference)
-    })
-
-    tokens.expect_symbol("}")
+    pieces.push(@quotation(edit tokens))
   }
+}
+
+// Reads what follows a `{`, up to and including the closing brace.
+fn Scope.quotation(self, edit tokens: Tokens) -> Piece {
+  if @eat_name_and_bar(edit tokens) is some(reference) {
+    return :answer_or(reference, tokens.fallback())
+  }
+
+  expression = @expression(edit tokens)
+  if tokens.eat("|") {
+    fail tokens.mistake("only a question's name can come before a `|`")
+  }
+
+  tokens.expect_symbol("}")
+  match expression {
+    :number(number) => :number(number)
+    :condition(condition) => :condition(condition)
+    :words(reference) => :answer(reference)
+  }
+}
+
+// Anything else is left to be read as an expression, which reports its mistakes.
+fn Scope.eat_name_and_bar(self, edit tokens: Tokens) -> Reference? {
+  var ahead = copy tokens
+  reference = @reference(edit ahead) catch _ { return none }
+  if not ahead.eat("|") { return none }
+  tokens = ahead
+  reference
 }
 
 pub fn Scope.condition(self, edit tokens: Tokens) -> Condition {

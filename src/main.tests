@@ -434,6 +434,85 @@ test "answered, unknown, refused and skipped are saved apart" with scenarios {
   })
 }
 
+test "replies decide prompts, jumps, counts and sums, for each member" with scenarios {
+  source = """
+    ask size members 0..5 "Size?"
+    for each member
+      ask name text or refused "Name?"
+      ask pay number 0..9999 or refused or unknown "Pay of \{name|this person}?"
+      if not unknown(pay) next
+      ask band one of low, high or refused "Roughly?"
+    end
+    say "\{sum(pay where answered(pay))} from \{count(answered(pay))}, \{count(refused(pay))} refused, \{count(asked(band))} probed"
+    """
+  with_script(source, () => {
+    expect run_command(run_h1, input: "3\nAnn\n500\n/R\n/unknown\nlow\n/rex\n/r\n")
+      == CommandResult {
+        stdout: """
+          Size? (a whole number from 0 to 5)
+          > 3
+          Name? [/refused]
+          > Ann
+          Pay of Ann? (a whole number from 0 to 9999) [/unknown, /refused]
+          > 500
+          Name? [/refused]
+          > /R
+          Pay of this person? (a whole number from 0 to 9999) [/unknown, /refused]
+          > /unknown
+          Roughly? (one of low, high) [/refused]
+          > low
+          Name? [/refused]
+          > /rex
+          Pay of /rex? (a whole number from 0 to 9999) [/unknown, /refused]
+          > /r
+          500 from 1, 1 refused, 1 probed
+          Saved r/H1.json
+
+          """,
+      }
+
+    members = json.decode<Results>(saved_h1() else panic("nothing was saved")).members
+    expect json.encode(members.map(member => member.answers["pay"]))
+      == `[{"status":"answered","value":500},{"status":"unknown"},{"status":"refused"}]`
+    expect json.encode(members.map(member => member.answers["band"]))
+      == `[{"status":"skipped"},{"status":"answered","value":"low"},{"status":"skipped"}]`
+  })
+}
+
+test "an option or a text that's spelled like a reply is an ordinary value" with scenarios {
+  source = """
+    ask refused yes/no or unknown "Was a loan refused?"
+    if answered(refused) and not refused goto asked
+    ask unknown one of unknown, refused or refused "What did the letter say?"
+    say "\{unknown|nothing} \{refused(unknown)} \{answered(unknown) and unknown == refused}"
+    asked:
+    say "<\{refused|}> \{unknown(refused)} \{asked(refused)} \{answered(refused)} \{asked(last)}"
+    ask last text or unknown "Anything else?"
+    """
+  with_script(source, () => {
+    write_file("a", "last = unknown\nrefused =  /U \nunknown = refused\n")
+    expect run_command("{run_h1} --answers a") == CommandResult {
+      stdout: """
+        Was a loan refused? (yes or no) [/unknown]
+        > /U
+        What did the letter say? (one of unknown, refused) [/refused]
+        > refused
+        refused no yes
+        <> yes yes no no
+        Anything else? [/unknown]
+        > unknown
+        Saved r/H1.json
+
+        """,
+    }
+
+    expect saved_h1()
+      == `{"household":"H1","answers":{"refused":{"status":"unknown"},`
+        + `"unknown":{"status":"answered","value":"refused"},`
+        + `"last":{"status":"answered","value":"unknown"}},"members":[]}`
+  })
+}
+
 test "a code that isn't allowed ends a run from a pipe or a file" with scenarios {
   with_script(`ask name text or refused "Name?"`, () => {
     expect run_command(run_h1, input: "/u\n") == CommandResult {

@@ -84,6 +84,30 @@ test "a text has escapes and expressions" {
   ]
 }
 
+test "the words after a bar run to the closing brace" {
+  (name, question) = each(("n", 0), ("b", 1), ("c", 2), (" t ", 3))
+  (written, words) = each(("", ""), (" #1 | n ", " #1 | n "), (`\"\{t\}\\`, `"{t}\`))
+  expect pieces_of("\{{name}|{written}} |}")
+    == [:answer_or(script.Reference { question }, words), :literal(" |}")]
+}
+
+test "only a question's name can come before a bar" {
+  before = each("(t)", "(n)", "n + 0", "-n", "1", "b == yes", "not b", "answered(t)", "asked(t)")
+  expect mistake_in("{declarations}\nsay \"\{{before}|x}\"")
+    == "5: only a question's name can come before a `|`"
+}
+
+test "a badly written bar is refused" {
+  (text, expected) = each(
+    (`{x|y}`, "no question is named `x`"),
+    (`{t|{n}}`, "the words after a `|` can't quote anything"),
+    (`{t|x`, "the words after this `|` have no closing brace"),
+    (`{t|"x"}`, "the words after this `|` have no closing brace"),
+    (`{t|\n}`, "a backslash has to come before a quote, a brace or another backslash"),
+  )
+  expect mistake_in("{declarations}\nsay \"{text}\"") == "5: {expected}"
+}
+
 test "not binds tighter than and, which binds tighter than or" {
   expect pieces_of(`{not n + 1 < 3 and b or c == red}`)
     == pieces_of(`{((not ((n + 1) < 3)) and (b == yes)) or (c == red)}`)

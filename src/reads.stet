@@ -5,16 +5,19 @@ import ./meaning { Meaning }
 import ./script { Action, Condition, Number, Piece, Slot }
 import ./semantics { Scene }
 
-pub data Read { slot: Slot, when: Formula }
+// A read that has a fallback only needs its question to have been asked.
+pub data Read { slot: Slot, when: Formula, has_fallback: Bool = false }
 
 // Where an expression is worked out: on which paths, and in whose turn.
 pub data Context { when: Formula, member: Int? }
 
-// Whether each of the reads that happens in a world finds an answer. The claims below say that no
-// read is left out: if those that are listed are safe, then so is the whole expression.
+// Whether each of the reads that happens in a world finds what it needs. The claims below say that
+// no read is left out: if those that are listed are safe, then so is the whole expression.
 pub spec fn are_safe(reads: [Read], world: World, scene: Scene) -> Bool {
   every read in reads {
-    if world.says(read.when) { scene.is_answered(read.slot) }
+    if world.says(read.when) {
+      if read.has_fallback { scene.asked.has(read.slot) } else { scene.is_answered(read.slot) }
+    }
   }
 }
 
@@ -77,6 +80,9 @@ fn of_piece(edit meaning: Meaning, piece: Piece, context: Context) -> List<Read>
     :number(number) => of_number(edit meaning, number, context)
     :condition(condition) => of_condition(edit meaning, condition, context)
     :answer(reference) => [Read { slot: reference.slot(context.member), when: context.when }]
+    :answer_or(reference, _) => [
+      Read { slot: reference.slot(context.member), when: context.when, has_fallback: true },
+    ]
   }
 }
 

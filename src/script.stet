@@ -98,8 +98,13 @@ pub type Condition =
   | all_of(List<Condition>)
   | any_of(List<Condition>)
 
-// A part of a text that's shown to the interviewer.
-pub type Piece = literal(Text) | number(Number) | condition(Condition) | answer(Reference)
+// A part of a text that's shown to the interviewer. A `fallback` stands in for a nonresponse.
+pub type Piece =
+  | literal(Text)
+  | number(Number)
+  | condition(Condition)
+  | answer(Reference)
+  | answer_or(reference: Reference, fallback: Text)
 
 // `target` is the position of a later statement, or the number of statements for the script's end.
 // `written` is how the author put it, such as "goto school".

@@ -153,6 +153,7 @@ pub spec fn Scene.can_show(self, piece: Piece, member: Int?) -> Bool {
     :number(number) => @can_work_out(number, member)
     :condition(condition) => @can_test(condition, member)
     :answer(reference) => @is_answered(slot_named(reference, member))
+    :answer_or(reference, _) => @asked.has(slot_named(reference, member))
   }
 }
 

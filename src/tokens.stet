@@ -4,6 +4,7 @@ import ./script { Mistake }
 
 const digits = ascii_set("0123456789")
 const special_in_quotes = ascii_set(`"{\`)
+const special_after_bar = ascii_set(`"{}\`)
 const word_bytes = ascii_set_where(c => c is 'a'..='z' | 'A'..='Z' | '0'..='9' | '_')
 
 const keywords: List<Text> = [
@@ -97,10 +98,27 @@ pub fn Tokens.quoted_part(edit self) -> (Text, Bool) {
     if @scanner.eat("\"") { return (text, true) }
     if @scanner.eat("\{") { return (text, false) }
     if not @scanner.eat("\\") { fail @mistake("this text has no closing quote") }
-    if @scanner.next() is some(escaped) and escaped is '"' | '{' | '}' | '\\' {
-      text.push_char(escaped)
-    } else {
-      fail @mistake("a backslash has to come before a quote, a brace or another backslash")
-    }
+    text.push_char(@escaped_char())
   }
+}
+
+// Reads the words after a `|`, and the closing brace.
+pub fn Tokens.fallback(edit self) -> Text {
+  var text = ""
+  loop {
+    text.add(@scanner.eat_until_one_of(special_after_bar))
+    if @scanner.eat("}") { return text }
+    if @scanner.eat("\{") { fail @mistake("the words after a `|` can't quote anything") }
+    if not @scanner.eat("\\") {
+      fail @mistake("the words after this `|` have no closing brace")
+    }
+
+    text.push_char(@escaped_char())
+  }
+}
+
+// Reads what follows a backslash.
+fn Tokens.escaped_char(edit self) -> Char {
+  if @scanner.next() is some(escaped) and escaped is '"' | '{' | '}' | '\\' { return escaped }
+  fail @mistake("a backslash has to come before a quote, a brace or another backslash")
 }
