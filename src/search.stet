@@ -34,12 +34,19 @@ pub type Search {
   goals: Deque<Goal> = Deque(),
   // The seed is fixed, so that a script always gets the same report.
   rng: Rng = random.new(0),
-  // These two belong to one attempt.
+  allows_nonresponses: Bool,
+  // These three belong to one attempt.
   splits: List<Split> = [],
+  may_drop_early: Bool = false,
   times_forced: Map<Outcome, Int> = Map(),
 }
 
-pub fn Search.new(formulas: Formulas) -> Search { Search { trial: Trial(formulas, max_steps) } }
+pub fn Search.new(formulas: Formulas) -> Search {
+  Search {
+    trial: Trial(formulas, max_steps),
+    allows_nonresponses: formulas.script.questions.any(each => not each.nonresponses.is_empty()),
+  }
+}
 
 pub fn Search.add_goal(edit self, id: Size, take ways: List<Way>, rounds: Int = max_rounds) {
   @goals.push_back(Goal { id, ways, last_round: rounds })
@@ -82,6 +89,10 @@ fn Search.attempt(edit self, goal: Goal) -> Bool {
     2 => [:at_random, :evenly]
     else => [:in_order, :at_random, :evenly]
   }
+
+  // Everyone starts out answering. If other tests pin their answers down, only a nonresponse can
+  // take them out of a sum.
+  @may_drop_early = @allows_nonresponses and goal.round > 3 and @rng.below(2) == 0
 
   // Small households are tried first, and then some of any size.
   script = @trial.formulas.script
@@ -211,12 +222,14 @@ fn Search.move_sum(edit self, addends: [Addend], wanted: i128) -> i128 {
   moved
 }
 
-// A member is only dropped from a sum when their answers can do no more.
+// A member is usually only dropped from a sum when their answers can do no more.
 fn Search.move_addend(edit self, addend: Addend, wanted: i128) -> i128 {
   value = @trial.total(addend.value.terms) + addend.value.constant
   if @trial.holds(addend.when) {
-    moved = @move_total(addend.value.terms, wanted)
-    if moved != 0 or value.sign() != -wanted.sign() { return moved }
+    dropping_helps = value.sign() == -wanted.sign()
+    drops_early = dropping_helps and @may_drop_early and @rng.below(2) == 0
+    moved = if drops_early { 0 } else { @move_total(addend.value.terms, wanted) }
+    if moved != 0 or not dropping_helps { return moved }
     @work_toward(Need { formula: addend.when, is_true: false })
     return if @trial.holds(addend.when) { 0 } else { -value }
   }

@@ -61,6 +61,9 @@ test "a household is found for everyday tests, and for some narrow ones" {
     "count(unknown(tips)) > count(refused(tips)) and count(refused(tips)) > count(answered(tips))",
     "sum(tips where answered(tips)) == 1234567 and count(refused(tips)) == 3",
     "sum(fee where unknown(tips)) == 1601",
+    "sum(age where answered(tips)) < 18 and all(age >= 18) and size > 2",
+    "sum(a where not refused(tips)) < b and b < a and size > 0",
+    "sum(tips where answered(tips)) < 1500 and all(not answered(tips) or tips > 999) and size == 9",
   )
   expect met_of([condition]) == [condition]
 }
