@@ -5,6 +5,9 @@ The spec leaves these open. Each says what was decided.
 - **What's a bare `{` in the words after a bar, as in `{name|member {member}}`?** A mistake in the
   script. The words quote nothing, and showing the braces would hide that from the author.
 - **May a bar follow a question that allows neither reply?** Yes. Its words are never shown.
+- **Should the search try each of a statement's bad reads of one question?** It only tries the
+  first. If that one is impossible, the path keeps its caution though a later one may be real.
+  Trying the others would change the reports of existing scripts, which have to stay the same.
 
 ## Rules that must always hold
 1. A script runs only after it has passed the check.

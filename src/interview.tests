@@ -77,22 +77,27 @@ const parts = `number -1|yes/no|one of| text | text "{q|say "{|answered(|== yes|
   + ` + | - |(-|count(|sum(| where |any(|all(|[2]|member | and | or |not |`
   + ` next| stop|: goto|goto q|goto line`
 
+const withholding_parts = `or unknown "|or refused "|or unknown or refused|or refused or unknown|`
+  + `asked(|unknown(|refused(|where answered(|no reply}`
+
 test "the random scripts that pass have every part of the language" {
+  (may_withhold, wanted) = each((false, parts), (true, withholding_parts))
   var passing = ""
   for seed in 0..sample_count {
-    source = Sample(seed).source()
+    source = Sample(seed, may_withhold).source()
     parsed = parser.parse(source)
     _ = checker.check_script(parsed) catch _ { continue }
     passing.add(source)
   }
 
-  for part in parts.split('|') { expect passing.count(part) >= 5 }
+  for part in wanted.split('|') { expect passing.count(part) >= 5 }
 }
 
 test "scripts that pass run as the model says, for any household" {
   set_time_limit(240s)
+  may_withhold = each(false, true)
   for seed in 0..sample_count {
-    sample = Sample(seed)
+    sample = Sample(seed, may_withhold)
     parsed = parser.parse(sample.source())
     checked = checker.check_script(parsed) catch _ { continue }
     for household in sample.households() {
@@ -103,7 +108,7 @@ test "scripts that pass run as the model says, for any household" {
             key = (interview.script.questions[slot.question].line - 1, slot.member else 0)
             asked.push(key)
             shown.push(prompt)
-            expect interview.answer(sample.spelled(key, household[key]))
+            expect interview.answer(sample.typed(key, household[key]))
           }
           :say(text) => shown.push(text)
           :finished => break

@@ -570,37 +570,35 @@ test "a CR at any place in either file is refused, unless an LF follows it" with
   })
 }
 
-// Returns each saved answer as a line of an answer file, such as `q3[1] = yes`.
+// Returns each saved reply as a line of an answer file, such as `q3[1] = yes`.
 fn saved_lines(saved: Results) -> List<Text> {
-  var lines = List<Text>()
-  for name, outcome in saved.answers {
-    if outcome is :answered(given) { lines.push("{name} = {given.value.text()}") }
-  }
+  reply_lines(saved.answers, "")
+    + saved.members.flat_map(listed => reply_lines(listed.answers, "[{listed.member}]"))
+}
 
-  for listed in saved.members {
-    for name, outcome in listed.answers {
-      if outcome is :answered(given) {
-        lines.push("{name}[{listed.member}] = {given.value.text()}")
-      }
-    }
-  }
-
-  lines
+fn reply_lines(outcomes: results.Outcomes, subscript: Str) -> List<Text> {
+  outcomes.filter_map((name, outcome) => match outcome {
+    :answered(given) => "{name}{subscript} = {given.value.text()}"
+    :unknown => "{name}{subscript} = /unknown"
+    :refused => "{name}{subscript} = /refused"
+    :skipped => none
+  })
 }
 
 test "on random scripts, what's piped in or in a file is what's saved" with scenarios {
   set_time_limit(120s)
+  may_withhold = each(false, true)
   with_script("", () => {
     var interviews = 0
-    for seed in 0..200 {
-      sample = Sample(seed)
+    for seed in 0..400 {
+      sample = Sample(seed, may_withhold)
       write_file("s", sample.source())
       if run_command("check s").exit_code != 0 { continue }
       households = sample.households()
       household = households[seed * 7919 % households.size]
       var piped = "", lines = List<Text>()
       for key in sample.visit(household).asked {
-        typed = sample.spelled(key, household[key])
+        typed = sample.typed(key, household[key])
         piped.add("{typed}\n")
         lines.push(if key.1 == 0 { "q{key.0} = {typed}" } else { "q{key.0}[{key.1}] = {typed}" })
       }
@@ -622,12 +620,13 @@ test "on random scripts, what's piped in or in a file is what's saved" with scen
 
 test "on random scripts, check warns of just the questions that nobody is asked" with scenarios {
   set_time_limit(240s)
+  may_withhold = each(false, true)
   with_script("", () => {
     var with_warnings = 0
 
     // Few scripts pass with such a question, so this takes more than the usual samples.
-    for seed in 0..10 * sample_count {
-      sample = Sample(seed)
+    for seed in 0..(if may_withhold { 20 } else { 10 }) * sample_count {
+      sample = Sample(seed, may_withhold)
       if sample.is_exact and seed >= sample_count { continue }
       write_file("s", sample.source())
       checked = run_command("check s")
@@ -637,6 +636,7 @@ test "on random scripts, check warns of just the questions that nobody is asked"
       for household in sample.households() {
         asked = sample.visit(household).asked
         unasked.retain(question => not asked.any(key => key.0 == question))
+        if unasked.is_empty() { break }
       }
 
       warnings = unasked.map(question => {

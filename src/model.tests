@@ -27,6 +27,8 @@ type Amount =
 
 type Rule =
   | given(Name)
+  | was_put(Name)
+  | withheld(Name, reason: Text)
   | is_yes(Name)
   | picked(Name, option: Int, is_equal: Bool)
   | compare(Amount, Text, Amount)
@@ -37,7 +39,7 @@ type Rule =
   | everyone(Rule)
 
 // What a prompt or a `say` has in braces.
-type Quote = amount(Amount) | rule(Rule) | answer(Name)
+type Quote = amount(Amount) | rule(Rule) | answer(Name) | answer_or_words(Name)
 
 type Exit = label(line: Int) | question(line: Int) | next | stop
 type Line = ask(Kind, List<Quote>) | say(List<Quote>) | jump(Rule?, Exit) | begin | end
@@ -48,13 +50,16 @@ pub type Sample {
   loops: List<Int> = [],
   size_question: Int? = none,
   most: Int,
+  // The reasons, "unknown" and "refused", for which a question lets its answer be withheld.
+  reasons: Map<Int, List<Text>> = Map(),
   // Whether it only has conditions that the checker promises to follow exactly.
   pub is_exact: Bool,
 }
 
-pub fn Sample.new(seed: Int) -> Sample {
+pub fn Sample.new(seed: Int, may_withhold: Bool = false) -> Sample {
   var rng = random.new(seed)
   var sample = Sample { most: 2 + rng.below(2), is_exact: rng.below(3) > 0 }, loop_number = 0
+  if may_withhold { sample.most = 2 }
   for index, mark in random_shape(edit rng).bytes {
     sample.loops.push(loop_number)
     sample.lines.push(match mark {
@@ -70,8 +75,27 @@ pub fn Sample.new(seed: Int) -> Sample {
     if mark == ']' { loop_number = 0 }
   }
 
+  if may_withhold { sample.allow_withholding(edit rng) }
   for index in 0..sample.lines.size { sample.lines[index] = sample.filled_in(edit rng, index) }
   sample
+}
+
+// Each reason multiplies the households to try, so only some questions can have them.
+fn Sample.allow_withholding(edit self, edit rng: Rng) {
+  var questions = @questions(), household_count = 1
+  for question in questions {
+    household_count *= @choices(question).size.pow(@owners(question).size)
+  }
+
+  rng.shuffle(edit questions)
+  for question in questions {
+    written = ["unknown", "refused", "unknown refused", "refused unknown"][rng.below(4)]
+    reasons = written.words().map(reason => "{reason}")
+    grown = household_count * (1 + reasons.size).pow(@owners(question).size)
+    if question == @size_question or grown > 3000 { continue }
+    @reasons[question] = reasons
+    household_count = grown
+  }
 }
 
 // In a shape, `q` is a question, `s` asks the size, `[` and `]` are a loop's ends, and `.` is room
@@ -152,6 +176,7 @@ fn Sample.random_quotes(self, edit rng: Rng, spot: Spot) -> List<Quote> {
   List.filled_by(1 + rng.below(2), _ => match rng.below(4) {
     0 => Quote.rule(@random_rule(edit rng, spot, 1))
     1 => :amount(@random_amount(edit rng, spot))
+    2 if not @reasons.is_empty() => :answer_or_words(@random_name(edit rng, spot))
     else => :answer(@random_name(edit rng, spot))
   })
 }
@@ -172,7 +197,12 @@ fn Sample.random_amount(self, edit rng: Rng, spot: Spot) -> Amount {
     1 if spot.may_aggregate => :count(@random_rule(edit rng, inner, 1))
     2 if spot.may_aggregate and not @is_exact => {
       filter: Rule? = if rng.below(3) == 0 { none } else { @random_rule(edit rng, inner, 1) }
-      :sum(@random_amount(edit rng, inner), filter)
+      term = @random_amount(edit rng, inner)
+      if term is :named(name) and @reasons.has(name.question) and rng.below(3) > 0 {
+        return :sum(term, @random_reply_test(edit rng, name))
+      }
+
+      :sum(term, filter)
     }
     3 | 4 if not @is_exact => :minus(@random_amount(edit rng, spot), @random_amount(edit rng, spot))
     5 if not @is_exact => :plus(@random_amount(edit rng, spot), @random_amount(edit rng, spot))
@@ -193,7 +223,7 @@ fn Sample.random_amount(self, edit rng: Rng, spot: Spot) -> Amount {
 fn Sample.random_rule(self, edit rng: Rng, spot: Spot, depth: Int) -> Rule {
   inner = Spot { ..spot, has_member: true, may_aggregate: false }
   match rng.below(if depth == 0 { 4 } else { 10 }) {
-    0 => :given(@random_name(edit rng, spot))
+    0 => @random_reply_test(edit rng, @random_name(edit rng, spot))
     4 => :negated(@random_rule(edit rng, spot, depth - 1))
     5 | 6 => :both(@random_rule(edit rng, spot, depth - 1), @random_rule(edit rng, spot, depth - 1))
     7 => :either(@random_rule(edit rng, spot, depth - 1), @random_rule(edit rng, spot, depth - 1))
@@ -203,8 +233,25 @@ fn Sample.random_rule(self, edit rng: Rng, spot: Spot, depth: Int) -> Rule {
   }
 }
 
+fn Sample.random_reply_test(self, edit rng: Rng, name: Name) -> Rule {
+  reasons = @reasons.get(name.question) else return :given(name)
+  match rng.below(6) {
+    0 => :was_put(name)
+    1 => :withheld(name, reasons[rng.below(reasons.size)])
+    2 => :negated(:withheld(name, reasons[rng.below(reasons.size)]))
+    else => :given(name)
+  }
+}
+
+// An answer that may be withheld mostly has its reply tested first, though not always well enough.
 fn Sample.random_test(self, edit rng: Rng, spot: Spot) -> Rule {
   name = @random_name(edit rng, spot)
+  test = @random_answer_test(edit rng, spot, name)
+  if not @reasons.has(name.question) or rng.below(4) == 0 { return test }
+  :both(@random_reply_test(edit rng, name), test)
+}
+
+fn Sample.random_answer_test(self, edit rng: Rng, spot: Spot, name: Name) -> Rule {
   match @kind_of(name.question) {
     :yes_no if rng.below(2) == 0 => :is_yes(name)
     :yes_no => :picked(name, rng.below(2), rng.below(2) == 0)
@@ -247,7 +294,11 @@ pub fn Sample.source(self) -> Text {
   var source = ""
   for index, line in @lines {
     statement: Text = match line {
-      :ask(kind, quotes) => "ask q{index} {@type_source(index, kind)} {@text_source(quotes)}"
+      :ask(kind, quotes) => {
+        var replies = @type_source(index, kind)
+        if @reasons.get(index) is some(reasons) { replies.add(" or {reasons.join(" or ")}") }
+        "ask q{index} {replies} {@text_source(quotes)}"
+      }
       :say(quotes) => "say {@text_source(quotes)}"
       :jump(none, exit) => exit.source()
       :jump(some(rule), exit) => "if {@rule_source(rule)} {exit.source()}"
@@ -276,6 +327,7 @@ fn Sample.text_source(self, quotes: [Quote]) -> Text {
     :amount(amount) => @amount_source(amount)
     :rule(rule) => @rule_source(rule)
     :answer(name) => name.source()
+    :answer_or_words(name) => "{name.source()}|no reply"
   })
 
   "\"{pieces.map(piece => "\{{piece}}").join(", ")}?\""
@@ -311,6 +363,8 @@ fn Sample.amount_source(self, amount: Amount) -> Text {
 fn Sample.rule_source(self, rule: Rule) -> Text {
   match rule {
     :given(name) => "answered({name.source()})"
+    :was_put(name) => "asked({name.source()})"
+    :withheld(name, reason) => "{reason}({name.source()})"
     :is_yes(name) => name.source()
     :picked(name, option, is_equal) =>
       "{name.source()} {if is_equal { "==" } else { "!=" }} {@spelled((name.question, 0), option)}"
@@ -323,8 +377,11 @@ fn Sample.rule_source(self, rule: Rule) -> Text {
   }
 }
 
-// What a household would answer to each question, whether or not it's asked.
-pub type Household = Map<Key, Int>
+// If there's a reason, the answer is withheld, and only a bad read gets to see it.
+pub data Response { answer: Int, reason: Text? = none }
+
+// What a household would say to each question, whether or not it's asked.
+pub type Household = Map<Key, Response>
 
 pub fn Sample.questions(self) -> List<Int> {
   List.filled_by(@lines.size, index => index).filter(index => @lines[index] is :ask(_, _))
@@ -355,16 +412,31 @@ pub fn Sample.spelled(self, key: Key, answer: Int) -> Text {
   }
 }
 
+pub fn Sample.typed(self, key: Key, response: Response) -> Text {
+  if response.reason is some(reason) { "/{reason}" } else { @spelled(key, response.answer) }
+}
+
+// Returns the members that a question could be put to.
+fn Sample.owners(self, question: Int) -> List<Int> {
+  if @loops[question] > 0 { List.filled_by(@most, before => before + 1) } else { [0] }
+}
+
 // The first one gives the lowest answer to everything.
 pub fn Sample.households(self) -> List<Household> {
   var households: List<Household> = [Household()]
   for question in @questions() {
     choices = @choices(question)
-    (first, last) = if @loops[question] > 0 { (1, @most) } else { (0, 0) }
-    for member in first..=last {
-      households = households.flat_map(household => choices.map(answer => {
+    var responses = choices.map(answer => Response { answer })
+    if @reasons.get(question) is some(reasons) {
+      for reason in reasons {
+        responses += choices.map(answer => Response { answer, reason })
+      }
+    }
+
+    for member in @owners(question) {
+      households = households.flat_map(household => responses.map(response => {
         var extended = copy household
-        extended[(question, member)] = answer
+        extended[(question, member)] = response
         extended
       }))
     }
@@ -392,11 +464,13 @@ pub fn Sample.visit(self, household: Household) -> Visit {
   while visit.line < @lines.size {
     var next = visit.line + 1
     match @lines[visit.line] {
-      :ask(_, quotes) => {
+      :ask(kind, quotes) => {
         visit.show(quotes, member)
         key = (visit.line, if @loops[visit.line] > 0 { member } else { 0 })
         visit.asked.push(key)
-        visit.note(visit.line, "{name_of(key)} = {@spelled(key, household[key])}")
+        is_text = kind is :text and household[key].reason is none
+        reply: Text = if is_text { "some text" } else { @typed(key, household[key]) }
+        visit.note(visit.line, "{name_of(key)} = {reply}")
       }
       :say(quotes) => visit.show(quotes, member)
       :jump(condition, exit) => if condition is not some(rule) or visit.holds(rule, member) {
@@ -414,7 +488,7 @@ pub fn Sample.visit(self, household: Household) -> Visit {
       }
       :end => {
         visit.note_turn(@loops[visit.line], member + 1)
-        if member < household[@size_key()] {
+        if member < household[@size_key()].answer {
           member += 1
           next = @loops[visit.line] + 1
         }
@@ -440,7 +514,7 @@ fn name_of(key: Key) -> Text {
 fn Visit.note(edit self, line: Int, what: Str) { @path.push("line {line + 1}: {what}") }
 
 fn Visit.note_turn(edit self, begin: Int, member: Int) {
-  is_there = member <= @household[@sample.size_key()]
+  is_there = member <= @household[@sample.size_key()].answer
   @note(begin, if is_there { "member {member} begins" } else { "the loop has no members left" })
 }
 
@@ -448,7 +522,8 @@ fn Visit.show(edit self, quotes: [Quote], member: Int) {
   pieces = quotes.map(quote => match quote {
     :amount(amount) => "{@amount(amount, member)}"
     :rule(rule) => if @holds(rule, member) { "yes" } else { "no" }
-    :answer(name) => {
+    :answer_or_words(name) if @reason_given(@key(name, member)) is not none => "no reply"
+    :answer(name) | :answer_or_words(name) => {
       answer = @answer(@key(name, member))
       @sample.spelled(@key(name, member), answer)
     }
@@ -461,13 +536,21 @@ fn Visit.key(self, name: Name, member: Int) -> Key {
   (name.question, if @sample.loops[name.question] > 0 { name.member else member } else { 0 })
 }
 
+fn Visit.reason_given(self, key: Key) -> Text? {
+  reason = try @household[key].reason
+  if @asked.has(key) { reason } else { none }
+}
+
 fn Visit.answer(edit self, key: Key) -> Int {
   if not @asked.has(key) {
     @bad_reads.push((@line, key.0))
     @note(@line, "reads {name_of(key)}, which wasn't asked")
+  } else if @reason_given(key) is some(reason) {
+    @bad_reads.push((@line, key.0))
+    @note(@line, "reads {name_of(key)}, which was {reason}")
   }
 
-  @household[key]
+  @household[key].answer
 }
 
 fn Visit.size(edit self) -> Int { @answer(@sample.size_key()) }
@@ -496,7 +579,9 @@ fn Visit.total(edit self, term: Amount, filter: Rule?) -> Int {
 
 fn Visit.holds(edit self, rule: Rule, member: Int) -> Bool {
   match rule {
-    :given(name) => @asked.has(@key(name, member))
+    :given(name) => @asked.has(@key(name, member)) and @reason_given(@key(name, member)) is none
+    :was_put(name) => @asked.has(@key(name, member))
+    :withheld(name, reason) => @reason_given(@key(name, member)) == reason
     :is_yes(name) => @answer(@key(name, member)) == 1
     :picked(name, option, is_equal) => (@answer(@key(name, member)) == option) == is_equal
     :compare(a, symbol, b) => {
