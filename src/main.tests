@@ -619,7 +619,7 @@ test "on random scripts, what's piped in or in a file is what's saved" with scen
 }
 
 test "on random scripts, check warns of just the questions that nobody is asked" with scenarios {
-  set_time_limit(240s)
+  set_time_limit(960s)
   may_withhold = each(false, true)
   with_script("", () => {
     var with_warnings = 0

@@ -70,6 +70,25 @@ grep -qx 'total 9980' transcript
 [ "$(grep -c '"answered"' results/big.json)" = 1998 ]
 [ "$(grep -c '"skipped"' results/big.json)" = 1 ]
 
+# Each member of the largest household may refuse, or not know.
+cat > reticent <<'END'
+ask size members 3..999 "?"
+for each member
+  ask pay number 0..9999 or unknown or refused "?"
+end
+say "total {sum(pay where answered(pay))}, third {pay[3]|unsaid}"
+if any(unknown(pay)) or any(refused(pay)) or sum(pay) != 12345 stop
+ask enough yes/no "?"
+END
+[ "$(timeout 30 "$PROGRAM" check reticent)" = 'reticent: ok, 3 questions' ]
+{
+  echo 999
+  for _ in $(seq 333); do printf '10\n/u\n/r\n'; done
+} | "$PROGRAM" run reticent --household shy --out results > transcript
+grep -qx 'total 3330, third unsaid' transcript
+[ "$(grep -c '"unknown"' results/shy.json)" = 333 ]
+[ "$(grep -c '"refused"' results/shy.json)" = 333 ]
+
 # Prints a script in which only the largest households get to 200 bad reads, so that each one's path
 # goes through $1 members. $2 comes before each member's questions.
 long_paths() {
