@@ -660,8 +660,10 @@ const example_mistakes: [u8] = embed "../examples/mistakes.survey"
 test "the examples do what the README says" with scenarios {
   files: [(Str, [u8])] = [("s", example), ("a", example_answers), ("m", example_mistakes)]
   scenarios.run(main, autostart: false, files: files, () => {
-    expect run_command("check s") == CommandResult { stdout: "s: ok, 9 questions\n" }
-    expect run_command("{run_h1} --answers a").stdout.contains("The household earns 2100 a month.")
+    expect run_command("check s") == CommandResult { stdout: "s: ok, 10 questions\n" }
+    ran = run_command("{run_h1} --answers a")
+    expect ran.exit_code == 0 and ran.stdout.contains("How old is this person?")
+    expect ran.stdout.contains("The household earns 2100 a month.\nThat leaves out the pay of 1 ")
     expect run_command("check m") == CommandResult {
       exit_code: 1,
       stderr: """
