@@ -46,14 +46,16 @@ followed by letters, digits and `_`.
 | `members LOW..HIGH` | The same, and it sets how many members there are, up to 999. A script has at most one. |
 | `yes/no` | `yes`, `no`, `y` or `n`, in either case. |
 | `one of A, B, C` | One of those words, in either case. |
-| `text` | Anything but a blank. It can be shown, but not compared. |
+| `text` | Anything but a blank or one of the codes below. It can be shown, but not compared. |
 
 | Expression | Meaning |
 |-|-|
 | `age` | The household's answer, or the current member's. |
 | `age[1]` | That member's answer. |
 | `member` | The current member's number. |
-| `answered(age)` | Whether it has been answered so far. This is never a read. |
+| `answered(age)` | Whether it has a value so far. This is never a read. |
+| `unknown(pay)`, `refused(pay)` | Whether that was its reply, which the question has to allow. These are never reads. |
+| `asked(pay)` | Whether it has been answered, unknown or refused so far. This is never a read. |
 | `+ -`, `== != < <= > >=`, `( )` | Exact arithmetic, and comparisons of numbers. |
 | `tenure == rent`, `tenure != rent` | A test for an option. A `yes/no` answer is a condition by itself. |
 | `not`, `and`, `or` | `and` and `or` only read their right side if they need it. |
@@ -62,9 +64,30 @@ followed by letters, digits and `_`.
 A text can quote any expression in `{braces}`, which reads it. Write `\"`, `\{` and `\\` for those
 characters. Loops, `count`, `any`, `all` and `sum` also read the `members` answer.
 
+### Not knowing, and refusing
+After its type, any question but the `members` one may have `or unknown`, `or refused` or both:
+
+    ask name text or refused "Name?"
+    ask pay number 0..9999 or unknown or refused "What does {name|this person} earn?"
+
+Its prompt then ends with the codes that it allows, as in `[/unknown, /refused]`. A code is typed as
+the whole answer, in either case, and can be shortened to `/u` or `/r`. One that the question
+doesn't allow is an answer that doesn't fit, even for a `text`.
+
+These replies have no value, so reading one is like reading a skipped answer. The checker refuses
+`sum(pay)` unless something like `all(answered(pay))` guards it, and passes
+`sum(pay where answered(pay))`.
+
+In a text, `{name|this person}` shows the answer, or the words after the bar if it was unknown or
+refused. It's still a bad read if the question may have been skipped. Only a question's name, such
+as `name` or `pay[1]`, can come before the bar. The words may be empty, and quote nothing. They have
+the usual escapes, and `\}` for a closing brace.
+
+Questions, labels and options can still be named `unknown`, `refused` or `asked`.
+
 ## The checker
 `out/survey check examples/mistakes.survey` prints this. A path leaves out the answers that no
-condition has tested.
+condition has tested, unless one could be unknown or refused and has been read.
 
     examples/mistakes.survey:8: `job` may have no answer here, as on this path:
       line 2: size = 1
@@ -78,10 +101,14 @@ condition has tested.
       line 3: the loop has no members left
       line 12: reads age[1], which wasn't asked
 
+A path may also have `pay = /refused`, and end with `reads pay, which was refused`. Where a text is
+answered, it has `name = some text`.
+
 The checker follows every household size, and each member separately. It's **exact** for options,
-`yes/no` answers, `answered`, `member`, `any` and `all`, for one answer or one `count` compared with
-a fixed number, and for any mix of those. So it knows that `age >= 18 and works` is safe if only
-those under 15 skipped `works`, and that `size > 0` makes `age[1]` safe.
+`yes/no` answers, `answered`, `unknown`, `refused`, `asked`, `member`, `any` and `all`, for one
+answer or one `count` compared with a fixed number, and for any mix of those. So it knows that
+`age >= 18 and works` is safe if only those under 15 skipped `works`, that `size > 0` makes `age[1]`
+safe, and that an asked question that's neither unknown nor refused has a value.
 
 ### Where it's cautious
 **It doesn't relate different quantities.** A `sum`, or a test of several answers such as `a < b` or
@@ -146,6 +173,8 @@ each member:
                   "answers": {"age": {"status": "answered", "value": 9},
                               "works": {"status": "skipped"}}}]}
 
+The other two replies are saved as `{"status": "unknown"}` and `{"status": "refused"}`.
+
 If the save fails, the same JSON is printed on standard error, so that the answers aren't lost.
 
 ## What's proved, and what's tested
@@ -154,9 +183,9 @@ expression comes to, which answers it reads, and which statement comes next. The
 runner are each proved against that, so it's the file to read if you doubt them.
 
 Proved:
-- **A script that passes never reads a skipped answer,** for any household and any answers. That
-  covers conditions, prompts and `say`, inside loops and after one that ran zero times. It holds for
-  sums and tests of several answers too.
+- **A script that passes never reads a skipped answer, or uses an unknown or refused reply as a
+  value,** for any household and any replies. That covers conditions, prompts and `say`, inside
+  loops and after one that ran zero times. It holds for sums and tests of several answers too.
 - No question is put until a script has passed the check.
 - A question that some household would be asked is never called unreachable.
 - A question that's searched for stays in doubt unless there's a household whose interview can't
@@ -166,19 +195,21 @@ Proved:
   the household or one of its members. It finishes only at the script's end.
 - Each number and condition is worked out rightly, and each name in one reads the answer of the
   member that it stands for. So one member's answer never decides a jump in place of another's.
-- An answer is accepted just if it fits its question's type, and what's kept is what was typed: the
-  same number, yes or no, option or text. It goes to the question and the member being asked, and
-  changes no other answer.
+- A reply is accepted just if it fits its question's type or is a code that the question allows, and
+  a code is never taken as a text. What's kept is what was typed: the same number, yes or no,
+  option, text or code. It goes to the question and the member being asked, and changes no other.
 - The only file that's written is a new one, after an interview has finished. It's JSON with the
-  household's id from the command line, and every answer that this interview kept. It lists each
-  question for the household and for each member, as answered or skipped, and nothing else. It has
-  as many members as the household said, or none if that wasn't asked.
+  household's id from the command line, and every reply that this interview kept. It lists each
+  question for the household and for each member, as answered, unknown, refused or skipped, just as
+  it happened, and nothing else. It has as many members as the household said, or none if that
+  wasn't asked.
 - A run only exits with 0 once its interview has been saved.
 
 Checked as each script is read or checked, and the proofs rest on it:
 - That its jumps go forward and enter no loop, its loops are whole and don't nest, each question
-  has a possible answer, and the `members` question is a number.
+  has a possible answer, and the `members` question is a number that can't be unknown or refused.
 - That no question comes up twice for one member, and an answer is only compared with its own type.
+- That `unknown` and `refused` are only tested of a question that allows that reply.
 
 The parser should let none of those through. If one did get through, the program would panic.
 
@@ -186,15 +217,15 @@ Only tested:
 - That the checker refuses no more than it has to, that it finds the unreachable questions, and that
   the paths it prints are real, all within the limits that this page gives. A checker that refused
   every script as too tangled would meet the proofs. It's compared with trying every household on
-  1,500 random scripts, which have every type of question, statement and expression.
+  3,000 random scripts, which have every type of question, reply, statement and expression.
 - That the questions that aren't searched for, since only exact tests lead to them, really are
   asked, and that each one in doubt gets its warning. On random scripts, the warnings are for just
   the questions that no household is asked.
 - That the search finds a household where there is one. One that found none would meet the proofs.
 - That a CR without an LF, and an id with stray characters, are refused.
 - That a script's text is parsed as this page says, and that each prompt and `say` is shown, with
-  the right values in it. The runner is compared with a plain model on those of the random scripts
-  that pass.
+  the right values, words after a bar and codes in it. The runner is compared with a plain model on
+  those of the random scripts that pass.
 - Reading answer files, and passing each line from the keyboard or a file to the question that's
   open.
 - That the file's name is `FOLDER/ID.json`. The proof only shows that it's made from the command
