@@ -2,12 +2,15 @@
 
 ## Open questions
 The spec leaves these open. Each says what was decided.
-- **What's a bare `{` in the words after a bar, as in `{name|member {member}}`?** A mistake in the
-  script. The words quote nothing, and showing the braces would hide that from the author.
-- **May a bar follow a question that allows neither reply?** Yes. Its words are never shown.
-- **Should the search try each of a statement's bad reads of one question?** It only tries the
-  first. If that one is impossible, the path keeps its caution though a later one may be real.
-  Trying the others would change the reports of existing scripts, which have to stay the same.
+- **What if a correction would change the questions asked so far,** as `/fix age[1] = 34` does after
+  a 9 has skipped `works[1]`? It's turned away, though the ticket lists no such complaint. Taking it
+  could read the skipped answer (rule 2), use a refusal as a value (rule 10), or leave a member's
+  replies out of the results (rule 5). Even if nothing later reads it, the results would show
+  questions asked or skipped against the script, which the runner is proved never to do. The open
+  question counts as asked, and a `say` doesn't count. The alternative is to go back, ask what's
+  missing and drop what no longer applies, but the ticket says that the open question comes next.
+- **Is a tab after `/fix` a space?** Yes, as is any white space that's dropped around an answer.
+  Otherwise a correction that looks right could be saved as the open question's text.
 
 ## Rules that must always hold
 1. A script runs only after it has passed the check.
@@ -19,13 +22,17 @@ The spec leaves these open. Each says what was decided.
    that a household can reach is never called unreachable.
 4. One member's answer never stands in for another's.
 5. Saved results have every question for the household and for each member, marked as answered,
-   with the answer that was given, or as unknown, refused or skipped, each just as it happened.
+   with the answer that was given, or as unknown, refused or skipped, each just as it happened. A
+   corrected reply is saved as it was last corrected.
 6. Only an answer that fits its question's type, or a code that the question allows, is accepted.
-   `/unknown`, `/u`, `/refused` and `/r` are never taken as text.
+   `/unknown`, `/u`, `/refused` and `/r` are never taken as text. At a prompt, nor is `/fix`, alone
+   or followed by a space.
 7. A household's saved results are never overwritten, or left half written.
 8. A question that no household can be asked never goes unmentioned when `check` passes its script.
 9. A path that supposes nothing is one that a real household takes, with the answers shown.
 10. A script that passes never uses an unknown or refused reply as a value, for any household.
+11. A corrected reply fits its question, and is saved under the question and member that it names.
+12. A correction that's turned away changes nothing.
 
 ## Other rules
 - A household can be interviewed again into the same folder only once its file is removed.
@@ -37,6 +44,10 @@ The spec leaves these open. Each says what was decided.
   tries.
 - A path with the caution counts as supposing something, even with no "suppose" line. That happens
   when no household is found and the doubtful test is in the reading line itself.
+- Only a statement's first bad read of a question is searched for. If that one is impossible, the
+  path keeps its caution, though a later one may be real.
+- A bare `{` in the words after a bar, as in `{name|member {member}}`, is a mistake in the script.
+- A bar may follow a question that allows neither reply. Its words are never shown.
 - A `say` or a jump that no path reaches is allowed.
 - A script needs at least one question. Labels and questions share their names, and a keyword can't
   be one. Numbers in a script fit in 64 bits, and an expression nests at most 200 deep.
@@ -46,6 +57,8 @@ The spec leaves these open. Each says what was decided.
 - A prompt or an echoed answer shows U+FFFD for a line break, a direction override, or any control
   character but a tab. The answer is still saved as it was typed.
 - In an answer file, only a whole line can be a comment, since a text may have a `#` in it.
+- A correction with an unfit reply gets that complaint, even if its question hasn't been asked. One
+  that isn't UTF-8 is turned away. Its reply is read as in a file, so it may be the text `/fix`.
 - If the `members` question is skipped, the results have no members.
 - A household's id can't be empty, begin with a dot or have a slash. It has to be UTF-8, with no
   control character or U+FEFF, and no Unicode white space at either end. Otherwise it's used as it's
