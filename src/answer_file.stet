@@ -6,15 +6,18 @@ import ./script { Mistake, Script, Slot }
 // `typed` is a good reply to its question.
 pub data Entry { typed: Text, line: Int }
 
+// What's wrong with a line, wherever it was written.
+pub data Complaint { message: Text }
+
 pub fn parse(text: Str, script: Script) -> Map<Slot, Entry> {
   var entries = Map<Slot, Entry>()
   for index, written in text.lines() {
     line = index + 1
     if written.is_blank() or written.trim().starts_with("#") { continue }
-    (name, some(typed)) = written.cut('=')
-      else fail Mistake { line, message: "expected `name = answer`" }
+    (slot, typed) = parse_line(written, script) catch complaint {
+      fail Mistake { line, message: complaint.message }
+    }
 
-    slot = parse_slot(name.trim(), line, script)
     if entries.get(slot) is some(first) {
       fail Mistake {
         line,
@@ -32,17 +35,23 @@ pub fn parse(text: Str, script: Script) -> Map<Slot, Entry> {
   entries
 }
 
-fn parse_slot(written: Str, line: Int, script: Script) -> Slot {
+// Returns the slot that a line names, and all that follows its `=`, which may not be a good reply.
+pub fn parse_line(written: Str, script: Script) -> (Slot, Text) {
+  (name, some(typed)) = written.cut('=') else fail Complaint { message: "expected `name = answer`" }
+  (parse_slot(name.trim(), script), typed)
+}
+
+fn parse_slot(written: Str, script: Script) -> Slot {
   (name, subscript) = written.cut('[')
   question = script.question_ids.get(name)
-    else fail Mistake { line, message: "no question is named `{name}`" }
+    else fail Complaint { message: "no question is named `{name}`" }
   if not script.questions[question].is_per_member {
     if subscript is none { return Slot { question, member: none } }
-    fail Mistake { line, message: "`{name}` is asked of the household, not of a member" }
+    fail Complaint { message: "`{name}` is asked of the household, not of a member" }
   }
 
   member = member_in(subscript else "")
-    else fail Mistake { line, message: "`{name}` needs a member's number, as in `{name}[1]`" }
+    else fail Complaint { message: "`{name}` needs a member's number, as in `{name}[1]`" }
   Slot { question, member }
 }
 
