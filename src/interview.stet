@@ -9,6 +9,9 @@ import ./semantics { Household, Progress, Scene, Steps }
 // What the interviewer has to do next.
 pub type Turn = ask(slot: Slot, prompt: Text) | say(Text) | finished
 
+// What came of an attempt to correct a reply.
+pub type Correction = changed | unfit | not_asked | changes_questions
+
 pub type Interview {
   pub readonly script: Script,
   // A slot that isn't here once the interview has finished was skipped.
@@ -170,13 +173,75 @@ pub fn Interview.answer(edit self, typed: Str) -> Bool {
 
   claim result or identical(self, old self)
 
-  proof next_step(self)
   slot = @open_slot() else panic("an answer is only given to a question that was asked")
   reply = answers.read_reply(@script.questions[slot.question], typed) else return false
+  @keep(slot, reply)
+  true
+}
+
+fn Interview.keep(edit self, slot: Slot, reply: Reply) {
+  proved require @open_slot() == slot
+  proved require @script.questions.get(slot.question) is some(question)
+    and answers.is_allowed(reply, question)
+
+  proof next_step(self)
   @household = proof_only(with_reply(@household, slot, reply))
   @given[slot] = reply
   @position += 1
   @asked = proof_only(@asked + [slot])
   @steps = proof_only(Steps { count: @steps.count + 1 })
-  true
+}
+
+// Replaces an earlier reply, while a question is open.
+pub fn Interview.correct(edit self, slot: Slot, typed: Str) -> Correction {
+  require @open_slot() is not none and slot.question < @script.questions.size
+
+  // The new reply goes to the question and the member that were named, and nobody else's changes.
+  claim if result is :changed {
+    @given.has(slot)
+      and @given.get(slot) == answers.read_reply(@script.questions[slot.question], typed)
+  }
+
+  claim every other: Slot {
+    other == slot or @given.get(other) == (old @given).get(other)
+  }
+
+  // The same questions have been asked, and the same one is open.
+  claim @given.has(slot) == (old @given).has(slot)
+  claim identical(@script, old @script) and @open_slot() == (old self).open_slot()
+
+  claim (result is :unfit) == (answers.read_reply(@script.questions[slot.question], typed) is none)
+  claim result is :unfit or (result is :not_asked) == not (old @given).has(slot)
+  claim result is :changed or identical(self, old self)
+
+  reply = answers.read_reply(@script.questions[slot.question], typed) else return :unfit
+  if not @given.has(slot) { return :not_asked }
+  var replies = copy @given
+  replies[slot] = reply
+
+  // The checker only vouches for the paths that households take. If this reply leads elsewhere,
+  // going on from here could read an answer that was skipped.
+  replay = replayed(@script, replies)
+  if replay.given != replies or replay.open_slot() != @open_slot() { return :changes_questions }
+  self = replay
+  :changed
+}
+
+// Goes through a script unseen, as far as the first question that has no reply here.
+fn replayed(script: Script, replies: Map<Slot, Reply>) -> Interview {
+  proved require semantics.is_safe(script)
+  proved require every slot, reply in replies {
+    script.questions.get(slot.question) is some(question) and answers.is_allowed(reply, question)
+  }
+
+  claim identical(result.script, script)
+
+  var replay = Interview { script }
+  loop {
+    if replay.open_slot() is some(slot) {
+      replay.keep(slot, replies.get(slot) else return replay)
+    } else if replay.step() is some(:finished) {
+      return replay
+    }
+  }
 }

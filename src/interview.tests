@@ -1,3 +1,5 @@
+import random
+import ./answer_file
 import ./checker
 import ./model { Key, Sample, sample_count }
 import ./parser
@@ -67,6 +69,77 @@ test "a question that's skipped or still to come isn't asked, and `asked` can be
   expect transcript(source, ["yes"]) == "asked: no\nyes no"
 }
 
+// Gives the answers in order, and stops at the next question.
+fn paused(source: Str, typed: [Text]) -> Interview {
+  var interview = start(source)
+  for text in typed {
+    while interview.next_turn() is :say(_) {}
+    expect interview.answer(text)
+  }
+
+  while interview.next_turn() is :say(_) {}
+  interview
+}
+
+fn Interview.correct_line(edit self, line: Str) -> Correction {
+  (slot, typed) = answer_file.parse_line(line, @script)
+  @correct(slot, typed)
+}
+
+test "a correction is made just if it leads to the same questions" {
+  (replies, line, expected) = each(
+    ("2 Bo 9 Ann 40", "age[1] = 14", Correction.changed),
+    ("2 Bo 9 Ann 40", "age[1] = 121", :unfit),
+    ("2 Bo 9 Ann 40", "age[1] = /u", :unfit),
+    // These are skipped, open and still to come.
+    ("2 Bo 9 Ann 40", "work[1] = farm", :not_asked),
+    ("2 Bo 9 Ann 40", "work[2] = farm", :not_asked),
+    ("2 Bo 9", "age[2] = 40", :not_asked),
+    // No jump has depended on the age yet.
+    ("2 Bo 9 Ann", "age[1] = 40", :changed),
+    // A skipped question, an answered one and the open one would each be otherwise.
+    ("2 Bo 9 Ann 40", "age[1] = 15", :changes_questions),
+    ("2 Bo 20 Ann 40 farm", "age[1] = 9", :changes_questions),
+    ("2 Bo 9 Ann 40", "age[2] = 4", :changes_questions),
+    // The size can change until a loop has ended, but mustn't lose a member whose turn has begun.
+    ("2 Bo 9 Ann", "size = 3", :changed),
+    ("3 Bo 9 Ann", "size = 2", :changed),
+    ("2 Bo 9 Ann 40", "size = 3", :changes_questions),
+    ("2 Bo 20 Ann 40", "size = 1", :changes_questions),
+    ("2 Bo 9", "size = 1", :changes_questions),
+  )
+  before = paused(jobs, replies.words().map(word => "{word}"))
+  var interview = copy before
+  expect interview.correct_line(line) == expected
+  expect interview.open_slot() == before.open_slot()
+  expect (interview.given != before.given) == (expected is :changed)
+}
+
+test "a correction may change a jump that only passed over a `say`" {
+  source = """
+    ask pay number 0..9 or refused "Pay?"
+    if refused(pay) goto more
+    say "\{pay}"
+    ask more yes/no "More than \{pay|that}?"
+    """
+  var interview = paused(source, ["5"])
+  expect interview.correct_line("pay = /r") is :changed
+  expect interview.next_turn() is :ask(_, "More than that?")
+  expect interview.correct_line("pay = 6") is :changed
+  expect interview.next_turn() is :ask(_, "More than 6?")
+}
+
+test "a correction can't bring a refusal past the jump that guards its value" {
+  source = """
+    ask pay number 0..9 or refused "Pay?"
+    if refused(pay) stop
+    ask usual yes/no "Is \{pay} usual?"
+    """
+  var interview = paused(source, ["5"])
+  expect interview.correct_line("pay = /r") is :changes_questions
+  expect interview.next_turn() is :ask(_, "Is 5 usual?")
+}
+
 test "the largest numbers add up exactly" {
   source = "ask n number 0..9223372036854775807 \"?\"\nsay \"\{n + n} \{-n - n - 1}\""
   expect transcript(source, ["9223372036854775807"])
@@ -119,4 +192,65 @@ test "scripts that pass run as the model says, for any household" {
       expect asked == expected.asked and shown == expected.shown
     }
   }
+}
+
+test "a corrected interview goes on as the model's does, for the corrected household" {
+  set_time_limit(240s)
+  may_withhold = each(false, true)
+  var made = 0, turned_away = 0
+  for seed in 0..sample_count {
+    sample = Sample(seed, may_withhold)
+    parsed = parser.parse(sample.source())
+    checked = checker.check_script(parsed) catch _ { continue }
+    households = sample.households()
+    var rng = random.new(seed)
+    for _ in 0..20 {
+      var household = copy households[rng.below(households.size)]
+      var interview = Interview(checked), slots = List<Slot>(), shown = 0
+      loop {
+        expected = sample.visit(household)
+        turn = interview.next_turn()
+        expect (turn is :finished) == (shown == expected.shown.size)
+        (:ask(_, text) | :say(text)) = turn else break
+        expect text == expected.shown[shown]
+        shown += 1
+        :ask(open, _) = turn else continue
+        if slots.is_empty() or rng.below(3) == 0 {
+          key = expected.asked[slots.size]
+          expect interview.answer(sample.typed(key, household[key]))
+          slots.push(open)
+          continue
+        }
+
+        // One of the earlier replies is swapped for another household's.
+        earlier = rng.below(slots.size)
+        key = expected.asked[earlier]
+        var corrected = copy household
+        corrected[key] = households[rng.below(households.size)][key]
+        correction = interview.correct(slots[earlier], sample.typed(key, corrected[key]))
+        so_far = slots.size + 1
+        if sample.visit(corrected).asked.first_items(so_far) == expected.asked[..so_far] {
+          expect correction is :changed
+          household = corrected
+          made += 1
+        } else {
+          expect correction is :changes_questions
+          turned_away += 1
+        }
+
+        shown = sample.visit(household).prompts[slots.size]
+      }
+
+      asked = sample.visit(household).asked
+      expect interview.given.size == asked.size
+      for at, key in asked {
+        question = interview.script.questions[slots[at].question]
+        expect (question.line - 1, slots[at].member else 0) == key
+        expect interview.given.get(slots[at])
+          == answers.read_reply(question, sample.typed(key, household[key]))
+      }
+    }
+  }
+
+  expect made > 1000 and turned_away > 100
 }

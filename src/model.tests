@@ -452,6 +452,8 @@ pub type Visit {
   pub asked: List<Key> = [],
   // The prompts, and what was said.
   pub shown: List<Text> = [],
+  // For each question that was asked, the index of its prompt in `shown`.
+  pub prompts: List<Int> = [],
   // The index of a line, and the question that it read without an answer.
   pub bad_reads: List<(Int, Int)> = [],
   // All that happened, in the words of a path.
@@ -465,6 +467,7 @@ pub fn Sample.visit(self, household: Household) -> Visit {
     var next = visit.line + 1
     match @lines[visit.line] {
       :ask(kind, quotes) => {
+        visit.prompts.push(visit.shown.size)
         visit.show(quotes, member)
         key = (visit.line, if @loops[visit.line] > 0 { member } else { 0 })
         visit.asked.push(key)
