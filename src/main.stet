@@ -5,9 +5,10 @@ import json
 import system
 import unicode
 import unix { FileInfo, Terminal }
-import ./answer_file
+import ./answer_file { Complaint }
 import ./answers
 import ./checker { Checked }
+import ./corrections
 import ./interview { Interview }
 import ./parser
 import ./results { Results }
@@ -194,12 +195,14 @@ fn answer_from_keyboard(edit interview: Interview) {
     typed = read_line(edit input)
       else fail failure(:refused, "the input ended before `{name}`, so nothing was saved")
     if not is_typed { show("> {typed.utf8_lossy()}") }
-    if typed.utf8() is some(text) and interview.answer(text) { continue }
+    take_line(edit interview, slot, typed) catch Complaint(complaint) {
+      // A pipe's lines are already written, so asking again would shift them onto other questions.
+      if not is_typed {
+        fail failure(:refused, "{complaint.message}, so nothing was saved")
+      }
 
-    // Lines from a pipe are already written, so asking again would shift them onto other questions.
-    complaint = answers.complaint(interview.script, slot, typed.utf8_lossy())
-    if not is_typed { fail failure(:refused, "{complaint}, so nothing was saved") }
-    show("Try again: {complaint}.")
+      show("Try again: {complaint.message}.")
+    }
   }
 
   // A line that's left over in a pipe shows that the lines didn't match the questions.
@@ -208,6 +211,18 @@ fn answer_from_keyboard(edit interview: Interview) {
     if not extra.trim().is_empty() {
       fail failure(:refused, "the input has more answers than were asked for, so nothing was saved")
     }
+  }
+}
+
+// Takes a line as a correction, or else as the reply for `slot`, which is the open one.
+fn take_line(edit interview: Interview, slot: Slot, typed: [u8]) {
+  text = typed.utf8_lossy()
+  is_utf8 = typed.utf8() is not none
+  if corrections.after_command(text) is some(written) {
+    if not is_utf8 { fail Complaint { message: "a correction has to be UTF-8" } }
+    show(corrections.apply(edit interview, written))
+  } else if not (is_utf8 and interview.answer(text)) {
+    fail Complaint { message: answers.complaint(interview.script, slot, text) }
   }
 }
 
