@@ -89,6 +89,14 @@ grep -qx 'total 3330, third unsaid' transcript
 [ "$(grep -c '"unknown"' results/shy.json)" = 333 ]
 [ "$(grep -c '"refused"' results/shy.json)" = 333 ]
 
+# Every member of the largest household has their age corrected, and so does the size.
+{
+  printf '998\n/fix size = 999\n'
+  for member in $(seq 999); do printf '43\n/fix age[%d] = 34\n10\n' "$member"; done
+} | timeout 60 "$PROGRAM" run crowd --household fixed --out results > transcript
+grep -qx 'total 9990' transcript
+[ "$(grep -c '"value": 34' results/fixed.json)" = 999 ]
+
 # Prints a script in which only the largest households get to 200 bad reads, so that each one's path
 # goes through $1 members. $2 comes before each member's questions.
 long_paths() {
