@@ -46,7 +46,7 @@ followed by letters, digits and `_`.
 | `members LOW..HIGH` | The same, and it sets how many members there are, up to 999. A script has at most one. |
 | `yes/no` | `yes`, `no`, `y` or `n`, in either case. |
 | `one of A, B, C` | One of those words, in either case. |
-| `text` | Anything but a blank or one of the codes below. It can be shown, but not compared. |
+| `text` | Anything but a blank, one of the codes below or, at a prompt, a correction. It can be shown, but not compared. |
 
 | Expression | Meaning |
 |-|-|
@@ -177,6 +177,27 @@ The other two replies are saved as `{"status": "unknown"}` and `{"status": "refu
 
 If the save fails, the same JSON is printed on standard error, so that the answers aren't lost.
 
+### Correcting a reply
+At any prompt, at a terminal or in a pipe, `/fix` corrects an earlier reply. It may be in either
+case, and is followed by a space and then a name and a reply, as in an answer file:
+
+    Age of Bo? (a whole number from 0 to 120)
+    > /fix age[1] = 34
+    Changed age[1] to 34.
+    Age of Bo? (a whole number from 0 to 120)
+
+The new reply may be a value or a code that its question allows. From then on, prompts, texts,
+conditions and the saved results use it. No `say` is repeated. `/fix` alone or followed by a space
+is never a text at a prompt, though `/fixed` is. Answer files have no corrections, and there are
+none after the last answer.
+
+A correction is turned away, like an answer that doesn't fit, if its name or reply is wrong or its
+question hasn't been asked. **It's also turned away if it would change the questions asked so far,**
+including the open one. So where children skip the job question, 43 can always become 34, but 9
+can't once that question has been skipped. Likewise, a new size can't drop a member who has been
+asked something, or add one whose questions have gone by. For such a correction, start the household
+again.
+
 ## What's proved, and what's tested
 The proofs begin with the parsed script. src/semantics.stet says what one means: what each
 expression comes to, which answers it reads, and which statement comes next. The checker and the
@@ -198,6 +219,9 @@ Proved:
 - A reply is accepted just if it fits its question's type or is a code that the question allows, and
   a code is never taken as a text. What's kept is what was typed: the same number, yes or no,
   option, text or code. It goes to the question and the member being asked, and changes no other.
+- A corrected reply fits its question, and replaces the reply of the question and the member that
+  its name is read as, and no other. The same question stays open. A correction that's turned away
+  changes nothing. All the other rules here hold after any corrections, for the corrected replies.
 - The only file that's written is a new one, after an interview has finished. It's JSON with the
   household's id from the command line, and every reply that this interview kept. It lists each
   question for the household and for each member, as answered, unknown, refused or skipped, just as
@@ -226,8 +250,11 @@ Only tested:
 - That a script's text is parsed as this page says, and that each prompt and `say` is shown, with
   the right values, words after a bar and codes in it. The runner is compared with a plain model on
   those of the random scripts that pass.
-- Reading answer files, and passing each line from the keyboard or a file to the question that's
-  open.
+- Reading answer files and the name in a correction, telling a correction from a reply, and passing
+  each reply from the keyboard or a file to the question that's open.
+- That a correction that fits, of a question that was asked, is only turned away if it would change
+  the questions so far, and that no `say` is repeated. Turning them all away would meet the proofs.
+  Random corrections are compared with the plain model.
 - That the file's name is `FOLDER/ID.json`. The proof only shows that it's made from the command
   line's options.
 - That the JSON that's printed after a failed save has the answers.
