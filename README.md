@@ -187,9 +187,10 @@ case, and is followed by a space and then a name and a reply, as in an answer fi
     Age of Bo? (a whole number from 0 to 120)
 
 The new reply may be a value or a code that its question allows. From then on, prompts, texts,
-conditions and the saved results use it. No `say` is repeated. `/fix` alone or followed by a space
-is never a text at a prompt, though `/fixed` is. Answer files have no corrections, and there are
-none after the last answer.
+conditions and the saved results use it. No `say` is repeated, and one that has been jumped over
+isn't shown, even if the new reply would have led to it. `/fix` alone or followed by a space is
+never a text at a prompt, though `/fixed` is. Answer files have no corrections, and there are none
+after the last answer.
 
 A correction is turned away, like an answer that doesn't fit, if its name or reply is wrong or its
 question hasn't been asked. **It's also turned away if it would change the questions asked so far,**
@@ -201,50 +202,55 @@ again.
 ## What's proved, and what's tested
 The proofs begin with the parsed script. src/semantics.stet says what one means: what each
 expression comes to, which answers it reads, and which statement comes next. The checker and the
-runner are each proved against that, so it's the file to read if you doubt them.
+runner are each proved against that, so it's the file to read if you doubt them. Reading a script,
+getting each reply to its question and showing text are only tested, for all the rules here.
 
-Proved:
+Proved of the checker:
 - **A script that passes never reads a skipped answer, or uses an unknown or refused reply as a
   value,** for any household and any replies. That covers conditions, prompts and `say`, inside
   loops and after one that ran zero times. It holds for sums and tests of several answers too.
 - No question is put until a script has passed the check.
 - A question that some household would be asked is never called unreachable.
-- A question that's searched for stays in doubt unless there's a household whose interview can't
-  end without it. The search itself isn't proved: each household that it finds is checked, on every
-  call, by code that is.
-- The runner asks the questions that the script says to, in order, each at most once, and only of
-  the household or one of its members. It finishes only at the script's end.
-- Each number and condition is worked out rightly, and each name in one reads the answer of the
-  member that it stands for. So one member's answer never decides a jump in place of another's.
+- When the checker looks for a household that's asked a question, it only clears the doubt if there
+  really is one. The search isn't proved, but proved code checks each household that it finds.
+
+Proved of an interview, with or without corrections:
+- It asks the questions that the script says to, in order, and only of the household or one of its
+  members. None comes up again once it has a reply. It finishes only at the script's end.
+- Each number and condition is worked out rightly, from the answers of the members that it names.
+  So one member's answer never decides a jump in place of another's.
 - A reply is accepted just if it fits its question's type or is a code that the question allows, and
   a code is never taken as a text. What's kept is what was typed: the same number, yes or no,
   option, text or code. It goes to the question and the member being asked, and changes no other.
-- A corrected reply fits its question, and replaces the reply of the question and the member that
-  its name is read as, and no other. The same question stays open. A correction that's turned away
-  changes nothing. All the other rules here hold after any corrections, for the corrected replies.
-- The only file that's written is a new one, after an interview has finished. It's JSON with the
-  household's id from the command line, and every reply that this interview kept. It lists each
-  question for the household and for each member, as answered, unknown, refused or skipped, just as
-  it happened, and nothing else. It has as many members as the household said, or none if that
+- A correction fits its question, and replaces just one reply: that of the question and the member
+  that its name is read as. The same question stays open.
+- A correction that's turned away changes no reply. In a pipe it still ends the run, with nothing
+  saved, as any bad line does.
+
+Proved of the results:
+- The only file that's written is the results, and only after the interview has finished.
+- They're JSON, with the id from the command line and every reply, as it was last corrected. They
+  list each question for the household and for each member, as answered, unknown, refused or
+  skipped, just as it happened. They have as many members as the household said, or none if that
   wasn't asked.
-- A run only exits with 0 once its interview has been saved.
+- Once an interview has begun, the run only exits with 0 if it has been saved.
 
-Checked as each script is read or checked, and the proofs rest on it:
-- That its jumps go forward and enter no loop, its loops are whole and don't nest, each question
-  has a possible answer, and the `members` question is a number that can't be unknown or refused.
-- That no question comes up twice for one member, and an answer is only compared with its own type.
-- That `unknown` and `refused` are only tested of a question that allows that reply.
-
-The parser should let none of those through. If one did get through, the program would panic.
+The proofs rest on these, which are checked for each script. The parser should let no script through
+that breaks one. If it did, the program would panic.
+- Jumps go forward and enter no loop, and loops are whole and don't nest.
+- Each question has a possible answer, and the `members` question is a number that can't be unknown
+  or refused.
+- No question comes up twice for one member, and an answer is only compared with its own type.
+- `unknown` and `refused` are only tested of a question that allows that reply.
 
 Only tested:
 - That the checker refuses no more than it has to, that it finds the unreachable questions, and that
   the paths it prints are real, all within the limits that this page gives. A checker that refused
   every script as too tangled would meet the proofs. It's compared with trying every household on
   3,000 random scripts, which have every type of question, reply, statement and expression.
-- That the questions that aren't searched for, since only exact tests lead to them, really are
-  asked, and that each one in doubt gets its warning. On random scripts, the warnings are for just
-  the questions that no household is asked.
+- That `check` never passes a question that no household is asked without a warning. The proof above
+  leaves out choosing which questions need a search, and printing the warnings. On random scripts,
+  the warnings are for just the questions that no household is asked.
 - That the search finds a household where there is one. One that found none would meet the proofs.
 - That a CR without an LF, and an id with stray characters, are refused.
 - That a script's text is parsed as this page says, and that each prompt and `say` is shown, with
@@ -258,5 +264,6 @@ Only tested:
 - That the file's name is `FOLDER/ID.json`. The proof only shows that it's made from the command
   line's options.
 - That the JSON that's printed after a failed save has the answers.
-- That a crash or a second run never overwrites a file, or leaves half of one.
+- That a household that's already saved is refused with exit code 1, and that a crash or a second
+  run never overwrites a file, or leaves half of one.
 - That the checker and the runner come to an end, and don't panic.
