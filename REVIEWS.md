@@ -1,5 +1,76 @@
 # Reviews
 
+## 2027-01-07, at c566c8e
+A second review of the same code, which looked where the one below didn't. One bug, in a refusal of
+a long script. No unsafe script passed, and no wrong path, wrong saved answer or panic was found.
+
+### Bug: a bad read in a long script is refused as "too tangled", and isn't shown
+The script has 634 questions for up to 30 members, and one mistake. Line 5 skips the name of a
+member who's away, and the prompts from line 10 on quote `{name}`.
+
+    {
+      printf 'ask size members 1..30 "?"\nfor each member\nask age number 0..120 "?"\n'
+      printf 'ask home yes/no "?"\nif not home next\nask name text "?"\nend\n'
+      for s in $(seq 30); do
+        printf 'for each member\nif age < %s next\n' $s
+        printf 'ask go%s yes/no "{name}"\nif not go%s stop\n' $s $s
+        for q in $(seq 20); do printf 'ask q%s_%s text "{name}"\n' $s $q; done
+        echo end
+      done
+    } > long.survey
+    tmp/main check long.survey
+
+**The right answer** names the read of `name` on line 10, with a path that skips it. SPEC.md says
+that the checker "shows the author such a path", and so does rule 2 in NOTES.md. The script isn't
+too tangled in itself: without line 5 it passes, and its first 107 lines alone get the right report.
+
+**What it did:** it printed only `long.survey:710: the paths are too tangled to check: simplify the
+conditions, or allow fewer members`. Nothing is wrong with line 710, and the author isn't told that
+the script has a mistake at all.
+
+The same happens to `long_script 30 30` from test/large.sh, which passes in 0.4 seconds. Add
+`or unknown` to `age`, and it's "too tangled" at line 1315, though the first bad read is on line 7.
+
+### Gaps for the owner to decide
+Each was seen, and README.md allows for each in general terms.
+1. **A running total makes a safe six-line loop "too tangled" at 18 members.** It passes at 17, and
+   the example survey allows 20. README.md doesn't list this way to reach the limit.
+
+       ask size members 1..18 "?"
+       for each member
+         ask age number 0..120 "?"
+         if age < 15 next
+         ask pay number 0..9999 "?"
+         if sum(pay where answered(pay)) > 5000 stop
+       end
+
+   It passes with 99 members if children jump to the test of the sum, and not to `next`, but nothing
+   tells an author that. A `goto` out of the loop once a `count` reaches an earlier answer, such as
+   the number of earners, is also refused at 20 members.
+2. **"3,000 questions for 30 members take a second or two" depends on the script.** The bug's
+   script, without line 5 and with 40 sections, is safe and has 844 questions. It's refused as too
+   tangled, in none of the listed ways: its `stop`s depend only on a member's own answers.
+3. **An everyday time-use check gets a false warning.** For each of 1..20 members, ask `work`,
+   `sleep` and `other`, each 0..24, and stop if `work + sleep + other != 24` or `sleep < 4`. After
+   the loop, stop if `sum(work) < 100 or sum(other) < 50`. The next question gets "found no
+   household", though nine members who answer 12, 4 and 8 are asked it.
+4. **A pasted text can be saved wrongly at a terminal, without a word.** Its second line answers the
+   next question before that's shown, and any lines after the last answer are ignored. A line of
+   over 4,095 bytes is cut to that by the terminal, and saved as answered.
+
+### What was tried
+- 15,000 random scripts, with up to 8 members, 64-bit ranges and often several bad reads. Their
+  18,000 paths with no caution, of which 5,400 suppose an earlier answer, were replayed in a separate
+  model, with random values for the answers left out. Each led to its read by the steps shown.
+- About 100 scripts with running totals, quotas, consistency checks or a `stop` in each section,
+  many of them with and without one mistake, for time, memory and the report.
+- Every Unicode character but LF in one answer: as it's saved, as a `say` shows it, and in the JSON
+  that's printed after a failed save. Also odd spellings of numbers, and a byte-order mark in a pipe.
+- Options repeated, reordered or joined by `=`; folders named with `..`, `.`, links or bytes that
+  aren't UTF-8; and a save that hits a limit on file size, followed by a second try.
+- At a terminal: suspending, resizing, signals, non-blocking input, piped output and pasted text.
+- Not tried: a folder's permissions, since this review ran as root.
+
 ## 2027-01-07, at 4d333c0
 One bug, in the cost of a refusal on a large script. No wrong verdict, wrong saved answer or panic
 was found.
