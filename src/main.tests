@@ -538,6 +538,48 @@ test "at a terminal, a code that isn't allowed is asked for again" with scenario
   })
 }
 
+const name_and_job = """
+  ask name text or refused "Name?"
+  ask job text or refused "Job?"
+  """
+
+test "a slip such as a mistyped command isn't saved as a text" with scenarios {
+  with_script(name_and_job, () => {
+    expect run_command(run_h1, input: "Ann / Annie\n  /refuse\n") == CommandResult {
+      exit_code: 1,
+      stdout: "Name? [/refused]\n> Ann / Annie\nJob? [/refused]\n>   /refuse\n",
+      stderr: "survey: `job` can't begin with a slash, so nothing was saved\n",
+    }
+
+    expect saved_h1() is none
+  })
+}
+
+test "a slip such as an arrow key isn't saved as a text" with scenarios {
+  with_script(name_and_job, () => {
+    write_file("a", "name = Ann\tLee\njob = Cok\u{1b}[Do\n")
+    expect run_command("{run_h1} --answers a")
+      == CommandResult { exit_code: 1, stderr: "a:2: `job` can't have a control character\n" }
+    expect saved_h1() is none
+  })
+}
+
+test "at a terminal, a slip in a text or in its correction is asked for again" with scenarios {
+  (line, complaint) = each(
+    ("/fixname = Ann", "`job` can't begin with a slash"),
+    ("/\u{1b}[D", "`job` can't begin with a slash"),
+    ("Cok\u{1b}[Do", "`job` can't have a control character"),
+    ("/fix name = /fix", "`name` can't begin with a slash"),
+    ("/fix name = An\u{1b}[Dn", "`name` can't have a control character"),
+  )
+  with_script(name_and_job, () => {
+    process = start_command(run_h1, has_terminal: true)
+    process.type_text("Amn\n{line}\ncook\n")
+    expect process.wait_for_exit(1s) == 0 and saved_h1_lines() == ["name = Amn", "job = cook"]
+    expect process.terminal_output().contains("Try again: {complaint}.")
+  })
+}
+
 const ages = """
   ask size members 1..5 "Size?"
   for each member
