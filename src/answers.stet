@@ -7,7 +7,14 @@ pub spec fn fits(answer: Answer, kind: Kind) -> Bool {
     :number(low, high) => answer is :number(number) and low <= number <= high
     :yes_no => answer is :yes_no(_)
     :one_of(options) => answer is :words(option) and options.has(option)
-    :text => answer is :words(text) and text.size > 0
+    :text => answer is :words(text) and is_plain_text(text)
+  }
+}
+
+// A slash begins a code or a command, and keys such as the arrows send control characters.
+spec fn is_plain_text(text: Str) -> Bool {
+  text.size > 0 and text[0] != '/' and every char in text.chars {
+    char == '\t' or 0x20 <= Int(char) < 0x7f or Int(char) >= 0xa0
   }
 }
 
