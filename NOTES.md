@@ -10,7 +10,7 @@ The spec leaves these open. Each says what was decided.
   question counts as asked, and a `say` doesn't count. The alternative is to go back, ask what's
   missing and drop what no longer applies, but the ticket says that the open question comes next.
 - **Is a tab after `/fix` a space?** Yes, as is any white space that's dropped around an answer.
-  Otherwise a correction that looks right could be saved as the open question's text.
+  Otherwise a correction that looks right would be turned away as the open question's reply.
 
 ## Rules that must always hold
 1. A script runs only after it has passed the check.
@@ -25,8 +25,7 @@ The spec leaves these open. Each says what was decided.
    with the answer that was given, or as unknown, refused or skipped, each just as it happened. A
    corrected reply is saved as it was last corrected.
 6. Only an answer that fits its question's type, or a code that the question allows, is accepted.
-   `/unknown`, `/u`, `/refused` and `/r` are never taken as text. At a prompt, nor is `/fix`, alone
-   or followed by a space.
+   No saved text begins with a slash, or has a control character other than a tab.
 7. A household's saved results are never overwritten, or left half written.
 8. A question that no household can be asked never goes unmentioned when `check` passes its script.
 9. A path that supposes nothing is one that a real household takes, with the answers shown.
@@ -55,10 +54,13 @@ The spec leaves these open. Each says what was decided.
   with no LF right after it is refused before any question, at the line of the first such CR.
 - Spaces around an answer are dropped, and an option is saved as the script spells it.
 - A prompt or an echoed answer shows U+FFFD for a line break, a direction override, or any control
-  character but a tab. The answer is still saved as it was typed.
+  character but a tab. An answer that fits is still saved as it was typed.
+- The control characters are U+0000 to U+001F and U+007F to U+009F. One that's white space is
+  dropped from either end of a text like a space. A text with both a slash in front and a control
+  character gets the complaint about the slash.
 - In an answer file, only a whole line can be a comment, since a text may have a `#` in it.
 - A correction with an unfit reply gets that complaint, even if its question hasn't been asked. One
-  that isn't UTF-8 is turned away. Its reply is read as in a file, so it may be the text `/fix`.
+  that isn't UTF-8 is turned away.
 - If the `members` question is skipped, the results have no members.
 - A household's id can't be empty, begin with a dot or have a slash. It has to be UTF-8, with no
   control character or U+FEFF, and no Unicode white space at either end. Otherwise it's used as it's

@@ -46,7 +46,7 @@ followed by letters, digits and `_`.
 | `members LOW..HIGH` | The same, and it sets how many members there are, up to 999. A script has at most one. |
 | `yes/no` | `yes`, `no`, `y` or `n`, in either case. |
 | `one of A, B, C` | One of those words, in either case. |
-| `text` | Anything but a blank, one of the codes below or, at a prompt, a correction. It can be shown, but not compared. |
+| `text` | Anything but a blank. Once the spaces around it are dropped, it can't begin with `/`, or have a control character other than a tab. It can be shown, but not compared. |
 
 | Expression | Meaning |
 |-|-|
@@ -188,9 +188,8 @@ case, and is followed by a space and then a name and a reply, as in an answer fi
 
 The new reply may be a value or a code that its question allows. From then on, prompts, texts,
 conditions and the saved results use it. No `say` is repeated, and one that has been jumped over
-isn't shown, even if the new reply would have led to it. `/fix` alone or followed by a space is
-never a text at a prompt, though `/fixed` is. Answer files have no corrections, and there are none
-after the last answer.
+isn't shown, even if the new reply would have led to it. Answer files have no corrections, and there
+are none after the last answer.
 
 A correction is turned away, like an answer that doesn't fit, if its name or reply is wrong or its
 question hasn't been asked. **It's also turned away if it would change the questions asked so far,**
@@ -222,6 +221,8 @@ Proved of an interview, with or without corrections:
 - A reply is accepted just if it fits its question's type or is a code that the question allows, and
   a code is never taken as a text. What's kept is what was typed: the same number, yes or no,
   option, text or code. It goes to the question and the member being asked, and changes no other.
+- No text that's kept, and so none that's saved, begins with a slash or has a control character
+  other than a tab.
 - A correction fits its question, and replaces just one reply: that of the question and the member
   that its name is read as. The same question stays open.
 - A correction that's turned away changes no reply. In a pipe it still ends the run, with nothing

@@ -104,15 +104,32 @@ fn read_answer(kind: Kind, typed: Str) -> Answer? {
       else => none
     }
     :one_of(options) => :words(try options.first_where(option => option.equals_no_case_ascii(text)))
-    :text => if text.is_empty() { none } else { :words(text) }
+    :text => if text.is_empty() or slip_in(text) is not none { none } else { :words(text) }
   }
+}
+
+table Slip          | rule: Str {
+  slash             | "can't begin with a slash"
+  control_character | "can't have a control character"
+}
+
+// Returns what shows that a trimmed text wasn't meant as an answer, if anything does.
+fn slip_in(text: Str) -> Slip? {
+  if text.starts_with("/") { return :slash }
+  if text.chars.any(char => char is '\u{0}'..='\u{1f}' | '\u{7f}'..='\u{9f}' and char != '\t') {
+    return :control_character
+  }
+
+  none
 }
 
 // Says why what was typed for this slot was turned away.
 pub fn complaint(script: Script, slot: Slot, typed: Str) -> Text {
   name = script.name_of(slot)
   if read_code(typed) is some(nonresponse) { return "`{name}` doesn't allow {nonresponse.code()}" }
-  "`{name}` has to be {describe(script.questions[slot.question].kind)}"
+  kind = script.questions[slot.question].kind
+  if kind is :text and slip_in(unicode.trim(typed)) is some(slip) { return "`{name}` {slip.rule}" }
+  "`{name}` has to be {describe(kind)}"
 }
 
 // Returns what follows a question's prompt, to say how it can be answered.

@@ -33,5 +33,16 @@ test "a code is accepted just where it's allowed, and is never a text" {
 test "a code has to be the whole answer" {
   typed = each("/rex", "/un", "/", "/ u", "//u", "/u /r", "n/r", "unknown", "refused")
   question = Question { name: "a", kind: :text, nonresponses: [:unknown, :refused], line: 1 }
-  expect read_reply(question, typed) == :answer(:words(typed))
+  expected: Reply? = if typed.starts_with("/") { none } else { :answer(:words(typed)) }
+  expect read_reply(question, typed) == expected
+}
+
+test "a text has no control character but a tab, once the spaces around it are dropped" {
+  for code in 0..0x3100 {
+    char = Char.of(u32(code)) else continue
+    is_barred = unicode.category(char) is :control and char != '\t'
+    expect (read_answer(:text, "a{char}b") is none) == is_barred
+    expect (read_answer(:text, "a{char}") is none) == (is_barred and not char.is_space())
+    expect (read_answer(:text, "{char}/a") is none) == (is_barred or char.is_space() or char == '/')
+  }
 }

@@ -179,21 +179,26 @@ test "a prompt keeps its tabs and right-to-left marks" with scenarios {
 
 test "a character is shown as written, unless it could command a terminal" with scenarios {
   set_time_limit(120s)
-  var written = "", expected = ""
+  var written = "", expected = "", answer = "", answer_shown = ""
   for code in 0..0x10000 {
     char = Char.of(u32(code)) else continue
     if char is '\n' | '"' | '{' | '\\' { continue }
     is_control = unicode.category(char) is :control and char != '\t'
     breaks_or_reverses = char is '\u{2028}' | '\u{2029}' | '\u{202d}' | '\u{202e}'
+    shown = if is_control or breaks_or_reverses { '\u{fffd}' } else { char }
     written.push_char(char)
-    expected.push_char(if is_control or breaks_or_reverses { '\u{fffd}' } else { char })
+    expected.push_char(shown)
+    if is_control { continue }
+    answer.push_char(char)
+    answer_shown.push_char(shown)
   }
 
-  // A script can't hold a CR, though an answer that's piped in can.
+  // A script can't hold a CR, though a line that's piped in can.
   prompt = written.replace("\r", "\u{fffd}")
   with_script("ask a text \"<{prompt}>\"\nsay \"\{a}\"", () => {
-    expect run_command(run_h1, input: "<{written}>\n").stdout
-      == "<{expected}>\n> <{expected}>\n<{expected}>\nSaved r/H1.json\n"
+    expect run_command(run_h1, input: "<{written}>\n").stdout == "<{expected}>\n> <{expected}>\n"
+    expect run_command(run_h1, input: "<{answer}>\n").stdout
+      == "<{expected}>\n> <{answer_shown}>\n<{answer_shown}>\nSaved r/H1.json\n"
   })
 }
 
@@ -343,14 +348,15 @@ test "printed results keep a name that has a right-to-left mark" with scenarios 
   })
 }
 
-test "printed results keep every character that can be typed" with scenarios {
+test "printed results keep every character that a text can have" with scenarios {
   set_time_limit(120s)
 
   // These planes of Unicode have the living scripts, emoji, invisible tags and private characters.
   plane = each(0, 1, 14, 16)
   var typed = "<"
   for code in plane * 0x10000..(plane + 1) * 0x10000 {
-    if Char.of(u32(code)) is some(char) and char != '\n' { typed.push_char(char) }
+    char = Char.of(u32(code)) else continue
+    if char == '\t' or unicode.category(char) is not :control { typed.push_char(char) }
   }
 
   typed.add(">")
@@ -446,7 +452,11 @@ test "replies decide prompts, jumps, counts and sums, for each member" with scen
     say "\{sum(pay where answered(pay))} from \{count(answered(pay))}, \{count(refused(pay))} refused, \{count(asked(band))} probed"
     """
   with_script(source, () => {
-    expect run_command(run_h1, input: "3\nAnn\n500\n/R\n/unknown\nlow\n/rex\n/r\n")
+    slipped = run_command(run_h1, input: "3\nAnn\n500\n/R\n/unknown\nlow\n/rex\n/r\n")
+    expect slipped.exit_code == 1 and slipped.stdout.ends_with("Name? [/refused]\n> /rex\n")
+    expect slipped.stderr == "survey: `name[3]` can't begin with a slash, so nothing was saved\n"
+
+    expect run_command(run_h1, input: "3\nAnn\n500\n/R\n/unknown\nlow\nRex\n/r\n")
       == CommandResult {
         stdout: """
           Size? (a whole number from 0 to 5)
@@ -462,8 +472,8 @@ test "replies decide prompts, jumps, counts and sums, for each member" with scen
           Roughly? (one of low, high) [/refused]
           > low
           Name? [/refused]
-          > /rex
-          Pay of /rex? (a whole number from 0 to 9999) [/unknown, /refused]
+          > Rex
+          Pay of Rex? (a whole number from 0 to 9999) [/unknown, /refused]
           > /r
           500 from 1, 1 refused, 1 probed
           Saved r/H1.json
@@ -639,8 +649,12 @@ test "a reply can be corrected twice, and no `say` is repeated" with scenarios {
     say "\{name}: \{job}"
     """
   with_script(source, () => {
-    input = "Amn\n/FIX name=Anne\n  /fix  name =  Ann = Annie \n/fixed\n"
-    expect run_command(run_h1, input: input) == CommandResult {
+    input = "Amn\n/FIX name=Anne\n  /fix  name =  Ann = Annie \n"
+    slipped = run_command(run_h1, input: "{input}/fixed\n")
+    expect slipped.exit_code == 1 and slipped.stdout.ends_with("Annie do?\n> /fixed\n")
+    expect slipped.stderr == "survey: `job` can't begin with a slash, so nothing was saved\n"
+
+    expect run_command(run_h1, input: "{input}fixes\n") == CommandResult {
       stdout: """
         Name?
         > Amn
@@ -652,14 +666,14 @@ test "a reply can be corrected twice, and no `say` is repeated" with scenarios {
         >   /fix  name =  Ann = Annie 
         Changed name to Ann = Annie.
         What does Ann = Annie do?
-        > /fixed
-        Ann = Annie: /fixed
+        > fixes
+        Ann = Annie: fixes
         Saved r/H1.json
 
         """,
     }
 
-    expect saved_h1_lines() == ["name = Ann = Annie", "job = /fixed"]
+    expect saved_h1_lines() == ["name = Ann = Annie", "job = fixes"]
   })
 }
 
@@ -726,6 +740,7 @@ test "a later jump uses the corrected reply" with scenarios {
 test "a correction that can't be made ends a piped run" with scenarios {
   (replies, line, reason) = each(
     ("1\nAnn\n43\n", "/fix age[1] = 340", "`age[1]` has to be a whole number from 0 to 120"),
+    ("1\nAnn\n43\n", "/fix age[1] = /3", "`age[1]` has to be a whole number from 0 to 120"),
     ("1\nAnn\n43\n", "/fix name[1] =", "`name[1]` has to be some text"),
     ("1\nAnn\n43\n", "/fix name[1] = /r", "`name[1]` doesn't allow /refused"),
     ("1\nBo\n9\n", "/fix works[1] = yes", "`works[1]` hasn't been asked"),
@@ -788,9 +803,8 @@ test "there's no correction after the last answer, or in an answer file" with sc
     }
 
     write_file("a", "name = Ann\nnote = /fix name = Bo\n")
-    expect run_command("{run_h1} --answers a") == CommandResult {
-      stdout: "Name?\n> Ann\nNote?\n> /fix name = Bo\nAnn: /fix name = Bo\nSaved r/H1.json\n",
-    }
+    expect run_command("{run_h1} --answers a")
+      == CommandResult { exit_code: 1, stderr: "a:2: `note` can't begin with a slash\n" }
   })
 }
 
