@@ -91,6 +91,29 @@ test "a script that takes too much work is refused" {
     == "2: {too_complex}"
 }
 
+test "giving up shows the bad read that was found, and calls nothing unreachable" {
+  source = """
+    ask size members 1..99 "?"
+    for each member
+      ask home yes/no "?"
+      if not home goto bye
+      ask name text "?"
+      bye:
+      say "\{name}"
+    end
+    ask rooms number 1..9 "?"
+    """
+  shown = report(source, max_steps: 200)
+  expect shown.ends_with(too_complex) and shown.cut_last('\n').0 == """
+    7: `name` may have no answer here, as on this path:
+      line 1: size = 1
+      line 2: member 1 begins
+      line 3: home[1] = no
+      line 4: goto bye
+      line 7: reads name[1], which wasn't asked
+    """
+}
+
 fn find_mistakes(parsed: Script, max_steps: Size) -> List<Mistake> {
   _ = check_script(parsed, max_steps) catch rejected { return rejected.mistakes }
   []

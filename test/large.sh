@@ -131,3 +131,27 @@ code=0
 "$PROGRAM" check tangled 2> error || code=$?
 [ "$code" = 1 ]
 grep -q 'too tangled' error
+
+# Prints a script with $1 sections, at each of which a member may end the interview. $2 comes before
+# the name that every prompt quotes.
+sections() {
+  printf 'ask size members 1..30 "?"\nfor each member\nask age number 0..120 "?"\n'
+  printf 'ask home yes/no "?"\n%s\nask name text "?"\nend\n' "$2"
+  for s in $(seq "$1"); do
+    printf 'for each member\nif age < %d next\n' "$s"
+    printf 'ask go%d yes/no "{name}"\nif not go%d stop\n' "$s" "$s"
+    for q in $(seq 20); do printf 'ask q%d_%d text "{name}"\n' "$s" "$q"; done
+    echo end
+  done
+}
+
+# One mistake makes this too much to follow to its end, but the author is still shown the mistake.
+sections 30 '' > named
+[ "$(timeout 60 "$PROGRAM" check named)" = 'named: ok, 634 questions' ]
+sections 30 'if not home next' > nameless
+code=0
+timeout 60 "$PROGRAM" check nameless 2> error || code=$?
+[ "$code" = 1 ]
+[ "$(head -n 1 error)" = 'nameless:10: `name` may have no answer here, as on this path:' ]
+tail -n 1 error | grep -q 'too tangled'
+if grep -q 'no path reaches' error; then exit 1; fi
