@@ -604,6 +604,46 @@ test "the checker agrees with trying every household, and its paths are real" {
   expect passed > 50 and with_bad_reads > 50 and with_unreachable > 50
 }
 
+test "wherever the steps run out, the bad reads so far are reported, and nothing else" {
+  set_time_limit(240s)
+  may_withhold = each(false, true)
+  var cut_short = 0
+  for seed in 0..sample_count / 3 {
+    sample = Sample(seed, may_withhold)
+    parsed = parser.parse(sample.source())
+    full = find_mistakes(parsed, 1_000_000)
+    bad_reads = full.filter(mistake => not mistake.message.starts_with("no path reaches"))
+    var max_steps = 1
+    loop {
+      mistakes = find_mistakes(parsed, max_steps)
+      max_steps += 1 + max_steps / 4
+      if mistakes.last()?.message != too_complex {
+        expect mistakes.map(mistake => headline(mistake)) == full.map(mistake => headline(mistake))
+        break
+      }
+
+      // It has been through all that comes before the line, or before the loop that the line is in.
+      last = mistakes.size - 1
+      stopped_at = parsed.statements[mistakes[last].line - 1]
+      done_before = if stopped_at.in_loop is some(begin) { begin + 1 } else { stopped_at.line }
+      shown = mistakes[..last].map(mistake => headline(mistake))
+      for read in bad_reads { expect read.line >= done_before or shown.has(headline(read)) }
+      for mistake in mistakes[..last] {
+        expect bad_reads.any(read => {
+          if sample.is_exact { read == mistake } else { headline(read) == headline(mistake) }
+        })
+      }
+
+      if last > 0 { cut_short += 1 }
+    }
+  }
+
+  expect cut_short > 100
+}
+
+// Returns a mistake without its path.
+fn headline(mistake: Mistake) -> Text { "{mistake.line}: {mistake.message.cut('\n').0}" }
+
 // Whether a household's interview begins with these steps. They may leave out answers and earlier
 // bad reads, but no jump and no turn of a loop.
 fn takes_path(sample: Sample, household: Household, steps: [Str]) -> Bool {
