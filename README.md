@@ -146,7 +146,8 @@ that there's no such household. Everyday tests, such as `food + rent == spent` w
 report, and the search never changes whether it passes.
 
 **The check itself gives up after 20 million steps,** which take about 4 seconds and up to 1.5 GB,
-or if it has to work through a chain of over 4,000 tests. It then refuses the script as too tangled.
+or if it has to work through a chain of over 4,000 tests. It then refuses the script. It reports the
+bad reads that it had come to, and no unreachable questions, and its last line says "too tangled".
 3,000 questions for 30 members take a second or two, but a short script can reach the limit in these
 ways:
 - Each unrelated `stop` that depends on both the household's answers and the members', or that's

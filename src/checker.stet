@@ -24,7 +24,7 @@ pub type Checked {
   // refused.
   claim semantics.is_safe(@script)
 
-// The mistakes are in order of their lines.
+// The mistakes are in order of their lines, but one that says that the checker gave up comes last.
 pub data Rejected { mistakes: List<Mistake> }
 
 pub fn check_script(
@@ -40,13 +40,13 @@ pub fn check_script(
   walk.visit_all() catch e {
     match e {
       TooMuchWork(_) | TooDeep(_) => fail Rejected {
-        mistakes: [Mistake { line: walk.line, message: too_complex }],
+        // A question that the walk hasn't got to may still be reachable, so none is reported.
+        mistakes: walk.bad_reads() + [Mistake { line: walk.line, message: too_complex }],
       }
     }
   }
 
-  mistakes = path.explain_all(walk.meaning.formulas, walk.steps, walk.unsafe_reads.values())
-    + walk.unreachable_questions()
+  mistakes = walk.bad_reads() + walk.unreachable_questions()
   if not mistakes.is_empty() {
     fail Rejected { mistakes: mistakes.sorted_by(mistake => mistake.line) }
   }
@@ -503,6 +503,14 @@ fn Walk.take_arrivals(edit self, position: Size) -> Formula {
   when = replace(edit @arrivals[position], impossible)
   if not @is_reached[position] { @is_reached[position] = @meaning.in_turn(when) != impossible }
   when
+}
+
+// Returns a mistake for each bad read so far, in order of their lines.
+fn Walk.bad_reads(self) -> List<Mistake> {
+  claim result.size == @unsafe_reads.size
+
+  mistakes = path.explain_all(@meaning.formulas, @steps, @unsafe_reads.values())
+  mistakes.sorted_by(mistake => mistake.line)
 }
 
 fn Walk.unreachable_questions(self) -> List<Mistake> {

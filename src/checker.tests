@@ -106,7 +106,6 @@ test "giving up shows the bad read that was found, and calls nothing unreachable
   shown = report(source, max_steps: 200)
   expect shown.ends_with(too_complex) and shown.cut_last('\n').0 == """
     7: `name` may have no answer here, as on this path:
-      line 1: size = 1
       line 2: member 1 begins
       line 3: home[1] = no
       line 4: goto bye

@@ -58,7 +58,7 @@ type Route {
   nonresponses: Map<Slot, Nonresponse> = Map(),
 }
 
-// Returns a mistake for each read. `steps` has all that can happen in the script, in order.
+// Returns a mistake for each read. `steps` has all that can happen before them, in order.
 pub fn explain_all(formulas: Formulas, steps: [Step], reads: [UnsafeRead]) -> List<Mistake> {
   claim result.size == reads.size
 
