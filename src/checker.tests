@@ -248,6 +248,15 @@ test "a refusal shows the answers and jumps that skip the question" {
       """
 }
 
+test "the 21st bad read gets no path" {
+  says = "say \"\{late}\"\n".repeat(21)
+  expect report("{says}ask late text \"?\"").ends_with("""
+    20: `late` may have no answer here, as on this path:
+      line 20: reads late, which wasn't asked
+    21: `late` may have no answer here (path not shown)
+    """)
+}
+
 test "a path shows each member's turn" {
   expect report("{jobs}\nfor each member\nif answered(pay[1]) and pay > 0 stop\nend") == """
     8: `pay` may have no answer here, as on this path:

@@ -155,3 +155,23 @@ timeout 60 "$PROGRAM" check nameless 2> error || code=$?
 [ "$(head -n 1 error)" = 'nameless:10: `name` may have no answer here, as on this path:' ]
 tail -n 1 error | grep -q 'too tangled'
 if grep -q 'no path reaches' error; then exit 1; fi
+
+# One misplaced jump makes a bad read of each of 3,000 prompts.
+{
+  printf 'ask size members 1..30 "?"\nfor each member\nif member > 20 next\nask name text "?"\nend\n'
+  for s in $(seq 100); do
+    echo 'for each member'
+    for b in $(seq 10); do
+      k="${s}_$b"
+      printf 'ask w%s yes/no "{name}"\nif not w%s goto k%s\n' "$k" "$k" "$k"
+      printf 'ask p%s number 0..9999 "{name}"\nask y%s text "{name}"\nk%s:\n' "$k" "$k" "$k"
+    done
+    echo end
+  done
+} > misplaced
+code=0
+timeout 15 "$PROGRAM" check misplaced 2> error || code=$?
+[ "$code" = 1 ]
+[ "$(grep -c 'as on this path' error)" = 20 ]
+[ "$(grep -c 'path not shown' error)" = 2980 ]
+[ "$(tail -n 1 error)" = 'misplaced:5205: `name` may have no answer here (path not shown)' ]
