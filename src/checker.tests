@@ -1,3 +1,4 @@
+import random
 import ./model { Household, Sample, sample_count }
 import ./parser
 
@@ -255,6 +256,37 @@ test "the 21st bad read gets no path" {
       line 20: reads late, which wasn't asked
     21: `late` may have no answer here (path not shown)
     """)
+}
+
+test "only a report's first 20 bad reads get a path, in whatever order they're found" (seed: u32) {
+  var rng = random.new(seed), headlines = List<Text>()
+  var source = "ask size members 0..4 \"?\"\nfor each member\n"
+  for block in 0..rng.below(40) {
+    // Each read goes wrong in one member's turn. The block's other question is unreachable.
+    source.add("""
+      if member == {1 + rng.below(4)} goto read{block}
+      ask a{block} text "?"
+      read{block}: say "\{a{block}}"
+      goto after{block}
+      ask b{block} text "?"
+      after{block}:
+
+      """)
+    line = 5 + 6 * block
+    ending = if block < 20 { ", as on this path:" } else { " (path not shown)" }
+    headlines.push("{line}: `a{block}` may have no answer here{ending}")
+    headlines.push(
+      "{line + 2}: no path reaches `b{block}`: every path that gets to line {line + 1} turns away there"
+    )
+  }
+
+  mistakes = find_mistakes(parser.parse("{source}end"), 1_000_000)
+  expect mistakes.map(mistake => headline(mistake)) == headlines
+  for mistake in mistakes {
+    expect mistake.message.contains("\n")
+      == mistake.message.contains("\n  line {mistake.line}: reads a{(mistake.line - 5) / 6}[")
+    expect mistake.message.contains("\n") == mistake.message.contains("as on this path")
+  }
 }
 
 test "a path shows each member's turn" {
