@@ -15,8 +15,8 @@ The spec leaves these open. Each says what was decided.
 ## Rules that must always hold
 1. A script runs only after it has passed the check.
 2. A script that passes never reads an answer that was skipped, and a refusal shows a path that
-   skips it. That includes a read after a loop that ran zero times. Giving up never hides a bad read
-   that was found.
+   skips it, for each of its first 20 bad reads. That includes a read after a loop that ran zero
+   times. Giving up never hides a bad read that was found.
 3. A script with a question that no path can reach is refused. Here a `sum`, or a test of several
    answers such as `count(works) <= size`, may come out either way if its range allows. So a
    question that only an impossible outcome of one leads to may pass, subject to rule 8. A question
@@ -37,7 +37,7 @@ The spec leaves these open. Each says what was decided.
 ## Other rules
 - A household can be interviewed again into the same folder only once its file is removed.
 - A mistake of syntax, names or types is reported alone. Bad reads and unreachable questions are
-  all reported together, with one path for each statement and question.
+  all reported together, with one bad read for each statement and question.
 - The "too tangled" line comes last, even if a bad read is further down the same loop.
 - The path to a bad read that only comes after another supposes the earlier answer ("suppose a = 1,
   though it wasn't asked", or "though it was refused"), and works out any sums from it. That alone

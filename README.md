@@ -104,6 +104,10 @@ condition has tested, unless one could be unknown or refused and has been read.
 A path may also have `pay = /refused`, and end with `reads pay, which was refused`. Where a text is
 answered, it has `name = some text`.
 
+Only a report's first 20 bad reads get a path. Each later one gets a single line, in its usual place:
+
+    s.survey:40: `name` may have no answer here (path not shown)
+
 The checker follows every household size, and each member separately. It's **exact** for options,
 `yes/no` answers, `answered`, `unknown`, `refused`, `asked`, `member`, `any` and `all`, for one
 answer or one `count` compared with a fixed number, and for any mix of those. So it knows that

@@ -505,12 +505,8 @@ fn Walk.take_arrivals(edit self, position: Size) -> Formula {
   when
 }
 
-// Returns a mistake for each bad read so far, in order of their lines.
 fn Walk.bad_reads(self) -> List<Mistake> {
-  claim result.size == @unsafe_reads.size
-
-  mistakes = path.explain_all(@meaning.formulas, @steps, @unsafe_reads.values())
-  mistakes.sorted_by(mistake => mistake.line)
+  path.explain_all(@meaning.formulas, @steps, @unsafe_reads.values())
 }
 
 fn Walk.unreachable_questions(self) -> List<Mistake> {

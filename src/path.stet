@@ -58,8 +58,28 @@ type Route {
   nonresponses: Map<Slot, Nonresponse> = Map(),
 }
 
-// Returns a mistake for each read. `steps` has all that can happen before them, in order.
+// One mistake can cause thousands of bad reads, and each path can be as long as an interview.
+const max_paths = 20
+
+// Returns a mistake for each read, in order of their lines. `steps` has all that can happen before
+// them, in order.
 pub fn explain_all(formulas: Formulas, steps: [Step], reads: [UnsafeRead]) -> List<Mistake> {
+  claim result.size == reads.size
+
+  var first = reads.sorted_by(read => read.line)
+  later = first.split_off(min(first.size, max_paths))
+
+  // Households are searched for in the order that the reads happen.
+  first.sort_by(read => read.steps_before)
+  mistakes = with_paths(formulas, steps, first) + later.map(read => Mistake {
+    line: read.line,
+    message: "{read.complaint(formulas.script)} (path not shown)",
+  })
+
+  mistakes.sorted_by(mistake => mistake.line)
+}
+
+fn with_paths(formulas: Formulas, steps: [Step], reads: [UnsafeRead]) -> List<Mistake> {
   claim result.size == reads.size
 
   var routes = reads.map(read => first_route(formulas, steps, read))
@@ -165,9 +185,13 @@ fn Route.why_unanswered(self, slot: Slot) -> Text {
   "was {nonresponse.name}"
 }
 
+fn UnsafeRead.complaint(self, script: Script) -> Text {
+  "`{script.questions[@slot.question].name}` may have no answer here"
+}
+
 fn mistake_for(script: Script, read: UnsafeRead, route: Route) -> Mistake {
   name = script.questions[read.slot.question].name
-  var message = "`{name}` may have no answer here, as on this path:{route.text}"
+  var message = "{read.complaint(script)}, as on this path:{route.text}"
   message.add(
     "\n  line {read.line}: reads {script.name_of(read.slot)}, which {route.why_unanswered(read.slot)}"
   )

@@ -97,7 +97,7 @@ grep -qx 'total 3330, third unsaid' transcript
 grep -qx 'total 9990' transcript
 [ "$(grep -c '"value": 34' results/fixed.json)" = 999 ]
 
-# Prints a script in which only the largest households get to 200 bad reads, so that each one's path
+# Prints a script in which only the largest households get to 200 bad reads, so that each path
 # goes through $1 members. $2 comes before each member's questions.
 long_paths() {
   printf 'ask size members 1..%d "?"\nfor each member\nask age number 0..120 "?"\nend\n' "$1"
@@ -174,4 +174,4 @@ timeout 15 "$PROGRAM" check misplaced 2> error || code=$?
 [ "$code" = 1 ]
 [ "$(grep -c 'as on this path' error)" = 20 ]
 [ "$(grep -c 'path not shown' error)" = 2980 ]
-[ "$(tail -n 1 error)" = 'misplaced:5205: `name` may have no answer here (path not shown)' ]
+[ "$(tail -n 1 error)" = 'misplaced:5203: `name` may have no answer here (path not shown)' ]
