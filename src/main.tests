@@ -737,6 +737,111 @@ test "a later jump uses the corrected reply" with scenarios {
   })
 }
 
+const work_and_pay = """
+  ask size members 1..5 "Size?"
+  for each member
+    ask name text "Name?"
+    ask works yes/no "Does \{name} work?"
+    say "Thank you, \{name}."
+    if not works goto idle
+    say "Now about pay."
+    ask pay number 0..9999 "Pay?"
+    next
+    idle:
+    say "No pay for \{name}."
+  end
+  ask rooms number 1..9 "Rooms?"
+  """
+
+test "a correction that loses no reply can change the open question" with scenarios {
+  with_script(work_and_pay, () => {
+    input = "2\nAnn\nyes\n/fix works[1] = no\n/fix works[1] = yes\n/fix works[1] = no\nBo\nno\n3\n"
+    expect run_command(run_h1, input: input) == CommandResult {
+      stdout: """
+        Size? (a whole number from 1 to 5)
+        > 2
+        Name?
+        > Ann
+        Does Ann work? (yes or no)
+        > yes
+        Thank you, Ann.
+        Now about pay.
+        Pay? (a whole number from 0 to 9999)
+        > /fix works[1] = no
+        Changed works[1] to no.
+        No pay for Ann.
+        Name?
+        > /fix works[1] = yes
+        Changed works[1] to yes.
+        Pay? (a whole number from 0 to 9999)
+        > /fix works[1] = no
+        Changed works[1] to no.
+        Name?
+        > Bo
+        Does Bo work? (yes or no)
+        > no
+        Thank you, Bo.
+        No pay for Bo.
+        Rooms? (a whole number from 1 to 9)
+        > 3
+        Saved r/H1.json
+
+        """,
+    }
+
+    expect saved_h1()?.count(`"pay":{"status":"skipped"}`) == 2
+  })
+}
+
+test "a correction that loses no reply can add a member, or end the interview" with scenarios {
+  source = """
+    ask consent yes/no "May we?"
+    ask size members 1..5 "Size?"
+    for each member
+      ask name text "Name \{member}?"
+    end
+    say "That makes \{size}."
+    if not consent stop
+    ask rooms number 1..9 "Rooms?"
+    """
+  with_script(source, () => {
+    input = "yes\n1\nAnn\n/fix size = 2\nBo\n/fix consent = no\n"
+    expect run_command(run_h1, input: input) == CommandResult {
+      stdout: """
+        May we? (yes or no)
+        > yes
+        Size? (a whole number from 1 to 5)
+        > 1
+        Name 1?
+        > Ann
+        That makes 1.
+        Rooms? (a whole number from 1 to 9)
+        > /fix size = 2
+        Changed size to 2.
+        Name 2?
+        > Bo
+        That makes 2.
+        Rooms? (a whole number from 1 to 9)
+        > /fix consent = no
+        Changed consent to no.
+        Saved r/H1.json
+
+        """,
+    }
+
+    expect saved_h1_lines() == ["consent = no", "size = 2", "name[1] = Ann", "name[2] = Bo"]
+    expect saved_h1()?.contains(`"rooms":{"status":"skipped"}`) == true
+  })
+}
+
+test "a correction can't put a new question before one that has a reply" with scenarios {
+  with_script(work_and_pay, () => {
+    ran = run_command(run_h1, input: "2\nAnn\nno\nBo\n/fix works[1] = yes\n")
+    expect ran.exit_code == 1 and ran.stdout.ends_with("work? (yes or no)\n> /fix works[1] = yes\n")
+    expect ran.stderr.contains("changing `works[1]` to yes would change the questions asked so far")
+  })
+}
+
 test "a correction that can't be made ends a piped run" with scenarios {
   (replies, line, reason) = each(
     ("1\nAnn\n43\n", "/fix age[1] = 340", "`age[1]` has to be a whole number from 0 to 120"),
