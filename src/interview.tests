@@ -197,7 +197,7 @@ test "scripts that pass run as the model says, for any household" {
 test "a corrected interview goes on as the model's does, for the corrected household" {
   set_time_limit(240s)
   may_withhold = each(false, true)
-  var made = 0, turned_away = 0
+  var made = 0, turned_away = 0, redirected = 0, not_repeated = 0
   for seed in 0..sample_count {
     sample = Sample(seed, may_withhold)
     parsed = parser.parse(sample.source())
@@ -207,18 +207,26 @@ test "a corrected interview goes on as the model's does, for the corrected house
     for _ in 0..20 {
       var household = copy households[rng.below(households.size)]
       var interview = Interview(checked), slots = List<Slot>(), shown = 0
+      var said_since_reply = List<Key>()
       loop {
         expected = sample.visit(household)
+        while expected.places.get(shown) is some(place) and said_since_reply.has(place) {
+          shown += 1
+          not_repeated += 1
+        }
+
         turn = interview.next_turn()
         expect (turn is :finished) == (shown == expected.shown.size)
         (:ask(_, text) | :say(text)) = turn else break
         expect text == expected.shown[shown]
+        if turn is :say(_) { said_since_reply.push(expected.places[shown]) }
         shown += 1
         :ask(open, _) = turn else continue
         if slots.is_empty() or rng.below(3) == 0 {
           key = expected.asked[slots.size]
           expect interview.answer(sample.typed(key, household[key]))
           slots.push(open)
+          said_since_reply.clear()
           continue
         }
 
@@ -228,9 +236,10 @@ test "a corrected interview goes on as the model's does, for the corrected house
         var corrected = copy household
         corrected[key] = households[rng.below(households.size)][key]
         correction = interview.correct(slots[earlier], sample.typed(key, corrected[key]))
-        so_far = slots.size + 1
-        if sample.visit(corrected).asked.first_items(so_far) == expected.asked[..so_far] {
+        now_asked = sample.visit(corrected).asked
+        if now_asked.first_items(slots.size) == expected.asked[..slots.size] {
           expect correction is :changed
+          if now_asked.get(slots.size) != expected.asked[slots.size] { redirected += 1 }
           household = corrected
           made += 1
         } else {
@@ -238,7 +247,7 @@ test "a corrected interview goes on as the model's does, for the corrected house
           turned_away += 1
         }
 
-        shown = sample.visit(household).prompts[slots.size]
+        shown = sample.visit(household).prompts[slots.size - 1] + 1
       }
 
       asked = sample.visit(household).asked
@@ -252,5 +261,5 @@ test "a corrected interview goes on as the model's does, for the corrected house
     }
   }
 
-  expect made > 1000 and turned_away > 100
+  expect made > 1000 and turned_away > 100 and redirected > 100 and not_repeated > 100
 }

@@ -452,6 +452,8 @@ pub type Visit {
   pub asked: List<Key> = [],
   // The prompts, and what was said.
   pub shown: List<Text> = [],
+  // For each of those, its line and its member.
+  pub places: List<Key> = [],
   // For each question that was asked, the index of its prompt in `shown`.
   pub prompts: List<Int> = [],
   // The index of a line, and the question that it read without an answer.
@@ -533,6 +535,7 @@ fn Visit.show(edit self, quotes: [Quote], member: Int) {
   })
 
   @shown.push("{pieces.join(", ")}?")
+  @places.push((@line, if @sample.loops[@line] > 0 { member } else { 0 }))
 }
 
 fn Visit.key(self, name: Name, member: Int) -> Key {
