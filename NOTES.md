@@ -1,14 +1,7 @@
 # Notes
 
 ## Open questions
-The spec leaves these open. Each says what was decided.
-- **What if a correction would change the questions asked so far,** as `/fix age[1] = 34` does after
-  a 9 has skipped `works[1]`? It's turned away, though the ticket lists no such complaint. Taking it
-  could read the skipped answer (rule 2), use a refusal as a value (rule 10), or leave a member's
-  replies out of the results (rule 5). Even if nothing later reads it, the results would show
-  questions asked or skipped against the script, which the runner is proved never to do. The open
-  question counts as asked, and a `say` doesn't count. The alternative is to go back, ask what's
-  missing and drop what no longer applies, but the ticket says that the open question comes next.
+The spec leaves this open. The line says what was decided.
 - **Is a tab after `/fix` a space?** Yes, as is any white space that's dropped around an answer.
   Otherwise a correction that looks right would be turned away as the open question's reply.
 
@@ -33,6 +26,8 @@ The spec leaves these open. Each says what was decided.
 10. A script that passes never uses an unknown or refused reply as a value, for any household.
 11. A corrected reply fits its question, and is saved under the question and member that it names.
 12. A correction that's turned away changes nothing.
+13. Corrected or not, the saved replies are to just the questions that the script asks of a
+    household that replies so.
 
 ## Other rules
 - A household can be interviewed again into the same folder only once its file is removed.
@@ -63,6 +58,8 @@ The spec leaves these open. Each says what was decided.
 - In an answer file, only a whole line can be a comment, since a text may have a `#` in it.
 - A correction with an unfit reply gets that complaint, even if its question hasn't been asked. One
   that isn't UTF-8 is turned away.
+- After a correction, a `say` that has been shown isn't shown again just because its words would now
+  differ. A correction that ends the interview saves it at once, so it can't be taken back.
 - If the `members` question is skipped, the results have no members.
 - A household's id can't be empty, begin with a dot or have a slash. It has to be UTF-8, with no
   control character or U+FEFF, and no Unicode white space at either end. Otherwise it's used as it's

@@ -192,16 +192,21 @@ case, and is followed by a space and then a name and a reply, as in an answer fi
     Age of Bo? (a whole number from 0 to 120)
 
 The new reply may be a value or a code that its question allows. From then on, prompts, texts,
-conditions and the saved results use it. No `say` is repeated, and one that has been jumped over
-isn't shown, even if the new reply would have led to it. Answer files have no corrections, and there
-are none after the last answer.
+conditions and the saved results use it. Answer files have no corrections, and there are none after
+the last answer.
+
+The interview goes on from the last question that has a reply. It shows each `say` on the way, unless
+that one has been shown, for that member, since that question was first replied to. Then it asks the
+next question, which needn't be the one that was open, or it ends and saves. A `say` that comes
+before that last question isn't shown, even if the new reply would have led to it.
 
 A correction is turned away, like an answer that doesn't fit, if its name or reply is wrong or its
-question hasn't been asked. **It's also turned away if it would change the questions asked so far,**
-including the open one. So where children skip the job question, 43 can always become 34, but 9
-can't once that question has been skipped. Likewise, a new size can't drop a member who has been
-asked something, or add one whose questions have gone by. For such a correction, start the household
-again.
+question has no reply yet. **It's also turned away if it would change the questions asked so far:**
+with the new reply, the script has to ask all of the questions that have replies before it asks any
+other. The open question doesn't count. So where children skip the job question, 43 can always
+become 34, but 9 can only become 34 until a question after the skipped one has a reply. Likewise, a
+new size can't drop a member who has a reply, or add one whose questions would come before a reply.
+For such a correction, start the household again.
 
 ## What's proved, and what's tested
 The proofs begin with the parsed script. src/semantics.stet says what one means: what each
@@ -229,7 +234,8 @@ Proved of an interview, with or without corrections:
 - No text that's kept, and so none that's saved, begins with a slash or has a control character
   other than a tab.
 - A correction fits its question, and replaces just one reply: that of the question and the member
-  that its name is read as. The same question stays open.
+  that its name is read as. No reply is lost, and the script asks a household that replies so just
+  the questions that have replies, up to where the interview goes on.
 - A correction that's turned away changes no reply. In a pipe it still ends the run, with nothing
   saved, as any bad line does.
 
@@ -265,8 +271,8 @@ Only tested:
 - Reading answer files and the name in a correction, telling a correction from a reply, and passing
   each reply from the keyboard or a file to the question that's open.
 - That a correction that fits, of a question that was asked, is only turned away if it would change
-  the questions so far, and that no `say` is repeated. Turning them all away would meet the proofs.
-  Random corrections are compared with the plain model.
+  the questions so far, and which `say`s are shown after it. Turning them all away would meet the
+  proofs. Random corrections are compared with the plain model.
 - That the file's name is `FOLDER/ID.json`. The proof only shows that it's made from the command
   line's options.
 - That the JSON that's printed after a failed save has the answers.

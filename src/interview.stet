@@ -19,6 +19,9 @@ pub type Interview {
   position: Size = 0,
   // Whose turn it is, inside a loop. It's 0 until the first member begins.
   member: Int? = none,
+  // The position and the member of each `say` that has been shown since the last question got its
+  // reply. A correction goes back to that question, so it may come by them again.
+  said: Set<(Size, Int?)> = Set(),
   // The questions that have a reply, in order, and how many statements have been carried out.
   asked: ProofOnly<List<Slot>> = proof_only([]),
   steps: ProofOnly<Steps> = proof_only(Steps { count: 0 }),
@@ -104,7 +107,9 @@ pub fn Interview.next_turn(edit self) -> Turn {
   claim if result is :finished { @position >= @script.statements.size }
 
   loop {
-    if @step() is some(turn) { return turn }
+    place = (@position, @member)
+    turn = @step() else continue
+    if turn is not :say(_) or @said.add(place) { return turn }
   }
 }
 
@@ -187,12 +192,14 @@ fn Interview.keep(edit self, slot: Slot, reply: Reply) {
   proof next_step(self)
   @household = proof_only(with_reply(@household, slot, reply))
   @given[slot] = reply
+  @said = Set()
   @position += 1
   @asked = proof_only(@asked + [slot])
   @steps = proof_only(Steps { count: @steps.count + 1 })
 }
 
-// Replaces an earlier reply, while a question is open.
+// Replaces an earlier reply, while a question is open. The interview then goes on from the last
+// question that has a reply, which may lead to another question than the open one, or to the end.
 pub fn Interview.correct(edit self, slot: Slot, typed: Str) -> Correction {
   require @open_slot() is not none and slot.question < @script.questions.size
 
@@ -206,9 +213,8 @@ pub fn Interview.correct(edit self, slot: Slot, typed: Str) -> Correction {
     other == slot or @given.get(other) == (old @given).get(other)
   }
 
-  // The same questions have been asked, and the same one is open.
-  claim @given.has(slot) == (old @given).has(slot)
-  claim identical(@script, old @script) and @open_slot() == (old self).open_slot()
+  // The same questions have replies.
+  claim @given.has(slot) == (old @given).has(slot) and identical(@script, old @script)
 
   claim (result is :unfit) == (answers.read_reply(@script.questions[slot.question], typed) is none)
   claim result is :unfit or (result is :not_asked) == not (old @given).has(slot)
@@ -221,13 +227,14 @@ pub fn Interview.correct(edit self, slot: Slot, typed: Str) -> Correction {
 
   // The checker only vouches for the paths that households take. If this reply leads elsewhere,
   // going on from here could read an answer that was skipped.
-  replay = replayed(@script, replies)
-  if replay.given != replies or replay.open_slot() != @open_slot() { return :changes_questions }
+  var replay = replayed(@script, replies)
+  if replay.given != replies { return :changes_questions }
+  replay.said = @said
   self = replay
   :changed
 }
 
-// Goes through a script unseen, as far as the first question that has no reply here.
+// Goes through a script unseen, until it has used all these replies or can go no further.
 fn replayed(script: Script, replies: Map<Slot, Reply>) -> Interview {
   proved require semantics.is_safe(script)
   proved require every slot, reply in replies {
@@ -237,11 +244,13 @@ fn replayed(script: Script, replies: Map<Slot, Reply>) -> Interview {
   claim identical(result.script, script)
 
   var replay = Interview { script }
-  loop {
+  while replay.given.size < replies.size {
     if replay.open_slot() is some(slot) {
-      replay.keep(slot, replies.get(slot) else return replay)
+      replay.keep(slot, replies.get(slot) else break)
     } else if replay.step() is some(:finished) {
-      return replay
+      break
     }
   }
+
+  replay
 }

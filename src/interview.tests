@@ -86,32 +86,37 @@ fn Interview.correct_line(edit self, line: Str) -> Correction {
   @correct(slot, typed)
 }
 
-test "a correction is made just if it leads to the same questions" {
-  (replies, line, expected) = each(
-    ("2 Bo 9 Ann 40", "age[1] = 14", Correction.changed),
-    ("2 Bo 9 Ann 40", "age[1] = 121", :unfit),
-    ("2 Bo 9 Ann 40", "age[1] = /u", :unfit),
+test "a correction is made just if the questions that have replies still come first" {
+  (replies, line, expected, asked_next) = each(
+    ("2 Bo 9 Ann 40", "age[1] = 14", Correction.changed, "work[2]"),
+    ("2 Bo 9 Ann 40", "age[1] = 121", :unfit, "work[2]"),
+    ("2 Bo 9 Ann 40", "age[1] = /u", :unfit, "work[2]"),
     // These are skipped, open and still to come.
-    ("2 Bo 9 Ann 40", "work[1] = farm", :not_asked),
-    ("2 Bo 9 Ann 40", "work[2] = farm", :not_asked),
-    ("2 Bo 9", "age[2] = 40", :not_asked),
+    ("2 Bo 9 Ann 40", "work[1] = farm", :not_asked, "work[2]"),
+    ("2 Bo 9 Ann 40", "work[2] = farm", :not_asked, "work[2]"),
+    ("2 Bo 9", "age[2] = 40", :not_asked, "name[2]"),
     // No jump has depended on the age yet.
-    ("2 Bo 9 Ann", "age[1] = 40", :changed),
-    // A skipped question, an answered one and the open one would each be otherwise.
-    ("2 Bo 9 Ann 40", "age[1] = 15", :changes_questions),
-    ("2 Bo 20 Ann 40 farm", "age[1] = 9", :changes_questions),
-    ("2 Bo 9 Ann 40", "age[2] = 4", :changes_questions),
-    // The size can change until a loop has ended, but mustn't lose a member whose turn has begun.
-    ("2 Bo 9 Ann", "size = 3", :changed),
-    ("3 Bo 9 Ann", "size = 2", :changed),
-    ("2 Bo 9 Ann 40", "size = 3", :changes_questions),
-    ("2 Bo 20 Ann 40", "size = 1", :changes_questions),
-    ("2 Bo 9", "size = 1", :changes_questions),
+    ("2 Bo 9 Ann", "age[1] = 40", :changed, "age[2]"),
+    // Only the open question is otherwise.
+    ("2 Bo 9 Ann 40", "age[1] = 15", :changed, "work[1]"),
+    ("2 Bo 9 Ann 40", "age[2] = 4", :changed, "nothing"),
+    // A skipped question would come before one that has a reply, or a reply would be lost.
+    ("3 Bo 9 Ann 40 Cy 50 farm", "age[1] = 15", :changes_questions, "work[3]"),
+    ("2 Bo 20 Ann 40 farm", "age[1] = 9", :changes_questions, "work[2]"),
+    // The size can change until a reply follows a loop, but mustn't lose a member who has replied.
+    ("2 Bo 9 Ann", "size = 3", :changed, "age[2]"),
+    ("3 Bo 9 Ann", "size = 2", :changed, "age[2]"),
+    ("2 Bo 9 Ann 40", "size = 3", :changed, "name[3]"),
+    ("2 Bo 20 Ann 40 farm", "size = 3", :changes_questions, "work[2]"),
+    ("2 Bo 20 Ann 40", "size = 1", :changes_questions, "work[1]"),
+    ("2 Bo 9", "size = 1", :changed, "nothing"),
   )
   before = paused(jobs, replies.words().map(word => "{word}"))
   var interview = copy before
   expect interview.correct_line(line) == expected
-  expect interview.open_slot() == before.open_slot()
+  while interview.next_turn() is :say(_) {}
+  expect (interview.open_slot().map(slot => before.script.name_of(slot)) else "nothing")
+    == asked_next
   expect (interview.given != before.given) == (expected is :changed)
 }
 
@@ -134,10 +139,15 @@ test "a correction can't bring a refusal past the jump that guards its value" {
     ask pay number 0..9 or refused "Pay?"
     if refused(pay) stop
     ask usual yes/no "Is \{pay} usual?"
+    ask why text "Why \{pay}?"
     """
   var interview = paused(source, ["5"])
+  expect interview.correct_line("pay = /r") is :changed
+  expect interview.next_turn() is :finished
+
+  interview = paused(source, ["5", "yes"])
   expect interview.correct_line("pay = /r") is :changes_questions
-  expect interview.next_turn() is :ask(_, "Is 5 usual?")
+  expect interview.next_turn() is :ask(_, "Why 5?")
 }
 
 test "the largest numbers add up exactly" {

@@ -858,7 +858,7 @@ test "a correction that can't be made ends a piped run" with scenarios {
     ("1\n", "/fix size[1] = 2", "`size` is asked of the household, not of a member"),
     ("1\nBo\n", "/fix name = Al", "`name` needs a member's number, as in `name[1]`"),
     (
-      "1\nBo\n9\n",
+      "2\nBo\n9\nAnn\n",
       "/fix age[1] = 34",
       "changing `age[1]` to 34 would change the questions asked so far",
     ),
@@ -879,17 +879,19 @@ test "a correction that can't be made ends a piped run" with scenarios {
 test "at a terminal, a correction that's turned away changes nothing" with scenarios {
   with_script(ages, () => {
     process = start_command(run_h1, has_terminal: true)
-    process.type_text("1\nBo\n9\n/fix age[1] = 34\n/fix works[1] = y\n/fix size = 2\n/fix\n")
+    process.type_text("2\nBo\n9\nCy\n5\n")
+    process.type_text("/fix age[1] = 34\n/fix works[1] = y\n/fix size = 1\n/fix\n")
     process.type_bytes(concat(["/fix name[1] = B", [0xff], "\n"]))
     process.type_text("/fix age[1] =\u{a0}+8\n3\n")
     expect process.wait_for_exit(1s) == 0
-    expect saved_h1_lines() == ["size = 1", "rooms = 3", "name[1] = Bo", "age[1] = 8"]
+    expect saved_h1_lines()
+      == ["size = 2", "rooms = 3", "name[1] = Bo", "age[1] = 8", "name[2] = Cy", "age[2] = 5"]
 
     output = process.terminal_output().replace("\r\n", "\n")
     for message in [
       "Try again: changing `age[1]` to 34 would change the questions asked so far.",
       "Try again: `works[1]` hasn't been asked.",
-      "Try again: changing `size` to 2 would change the questions asked so far.",
+      "Try again: changing `size` to 1 would change the questions asked so far.",
       "Try again: expected `name = answer`.",
       "Try again: a correction has to be UTF-8.",
       "Changed age[1] to +8.",
