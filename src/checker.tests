@@ -429,6 +429,19 @@ test "a sum that did the skipping can be repeated inside a loop" {
     == ""
 }
 
+test "a loop that skips children can stop on a running total" {
+  expect report("""
+    ask size members 1..30 "?"
+    for each member
+      ask age number 0..120 "?"
+      if age < 15 next
+      ask pay number 0..9999 "?"
+      if sum(pay where answered(pay)) > 5000 stop
+    end
+    """)
+    == ""
+}
+
 // Five lines, in which each member may hold back either answer.
 const reticent = """
   ask size members 1..5 "?"

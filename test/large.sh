@@ -175,3 +175,28 @@ timeout 15 "$PROGRAM" check misplaced 2> error || code=$?
 [ "$(grep -c 'as on this path' error)" = 20 ]
 [ "$(grep -c 'path not shown' error)" = 2980 ]
 [ "$(tail -n 1 error)" = 'misplaced:5203: `name` may have no answer here (path not shown)' ]
+
+# A loop that skips children can be left on a running total.
+cat > running <<'END'
+ask size members 1..30 "?"
+for each member
+  ask age number 0..120 "?"
+  if age < 15 next
+  ask pay number 0..9999 "?"
+  if sum(pay where answered(pay)) > 5000 stop
+end
+END
+[ "$(timeout 10 "$PROGRAM" check running)" = 'running: ok, 3 questions' ]
+cat > earners <<'END'
+ask size members 1..30 "?"
+ask earners number 0..30 "?"
+for each member
+  ask age number 0..120 "?"
+  if age < 15 next
+  ask works yes/no "?"
+  if count(answered(works) and works) >= earners goto housing
+end
+housing:
+ask rooms number 1..9 "?"
+END
+[ "$(timeout 10 "$PROGRAM" check earners)" = 'earners: ok, 5 questions' ]
