@@ -442,6 +442,54 @@ test "a loop that skips children can stop on a running total" {
     == ""
 }
 
+test "any running total can leave a loop of 30 members, in a hundredth of the usual steps" {
+  set_time_limit(120s)
+  is_enough = each(
+    "sum(pay where answered(pay)) > 5000",
+    "sum(pay where answered(pay)) >= wanted + age[1]",
+    "count(answered(pay) and pay > 0) == wanted",
+    "count(not asked(pay)) < wanted",
+    "count(asked(pay)) >= size or sum(age where answered(age)) > 500",
+  )
+  leaves = "if {is_enough} {each("stop", "goto done")}"
+  skips = each("if age < 15 next", "if age < 15 or age > 65 goto last")
+  asks = `ask pay number 0..9999 or refused "?"`
+  source = """
+    ask size members 1..30 "?"
+    ask wanted number 0..30 "?"
+    for each member
+      ask age number 0..120 "?"
+      {skips}
+      {each("{asks}\n{leaves}", "{leaves}\n{asks}")}
+      last:
+    end
+    done:
+    ask rooms number 1..9 "?"
+    """
+  max_steps = default_max_steps / 100
+  expect report(source, max_steps) == ""
+  expect find_mistakes(parser.parse("{source}\nsay \"\{age[2]}\""), max_steps)
+      .map(mistake => headline(mistake))
+    == ["12: `age` may have no answer here, as on this path:"]
+}
+
+test "running totals don't tangle the paths if each is in a section that a household may skip" {
+  set_time_limit(120s)
+  sections = List.filled_by(20, n => """
+    ask has{n} yes/no "?"
+    if not has{n} goto after{n}
+    for each member
+      ask pay{n} number 0..9999 "?"
+      if sum(pay{n} where answered(pay{n})) > 5000 stop
+    end
+    after{n}:
+    """)
+
+  // The first limit leaves few steps to spare.
+  max_steps = each(100_000, 1_000_000)
+  expect report("ask size members 1..5 \"?\"\n{sections.join("\n")}", max_steps) == ""
+}
+
 // Five lines, in which each member may hold back either answer.
 const reticent = """
   ask size members 1..5 "?"
