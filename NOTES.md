@@ -33,7 +33,8 @@ The spec leaves this open. The line says what was decided.
 - A household can be interviewed again into the same folder only once its file is removed.
 - A mistake of syntax, names or types is reported alone. Bad reads and unreachable questions are
   all reported together, with one bad read for each statement and question.
-- The "too tangled" line comes last, even if a bad read is further down the same loop.
+- The "too tangled" line comes last, even if a bad read is further down the same loop. If the check
+  has tried two ways, the report is that of the one that got further.
 - The path to a bad read that only comes after another supposes the earlier answer ("suppose a = 1,
   though it wasn't asked", or "though it was refused"), and works out any sums from it. That alone
   brings no caution. Where a household is searched for, one without the earlier read gets a few

@@ -149,18 +149,32 @@ that there's no such household. Everyday tests, such as `food + rent == spent` w
 `0..1000000`, take a few tries. The limit isn't one of time, so a script always gets the same
 report, and the search never changes whether it passes.
 
-**The check itself gives up after 20 million steps,** which take about 4 seconds and up to 1.5 GB,
-or if it has to work through a chain of over 4,000 tests. It then refuses the script. It reports the
-bad reads that it had come to, and no unreachable questions, and its last line says "too tangled".
-3,000 questions for 30 members take a second or two, but a short script can reach the limit in these
-ways:
+**The check itself gives up after 20 million steps,** which take 4 to 8 seconds and about 1.5 GB at
+most, or if it has to work through a chain of over 4,000 tests. If a loop tests a `sum`, or compares
+a `count` with an answer, it tries two ways, so giving up takes about twice as long. It then refuses
+the script. It reports the bad reads that it had come to, and no unreachable questions, and its last
+line says "too tangled".
+
+The work depends on the conditions more than on the length. 3,000 questions for 30 members take a
+second or two if their jumps mostly skip a few questions or a section. So does a loop of 30 that
+skips some members and is left on a running total, as by
+`if sum(pay where answered(pay)) > 5000 stop` or `if count(asked(pay)) >= earners goto done`. These
+are the known ways to reach the limit, and some take only a short script:
 - Each unrelated `stop` that depends on both the household's answers and the members', or that's
-  like `if not any(works) stop`, can double the work. About ten are the limit.
+  like `if not any(works) stop`, can double the work. About ten are the limit, or seven that are on
+  running totals, in sections that a household may skip.
+- So can each `any` that's joined to others by `and`. About 14 are the limit, for 20 members.
 - So can each pair in a condition such as `has_tv and tv_works or has_car and car_works`, if nothing
-  has tested the follow-up questions before. About 19 pairs are the limit, or 15 inside an `any`. To
-  get past it, test each follow-up as soon as it's asked, even by a jump to the next line.
-- With hundreds of members, one `count(age < 5) > 10`, or one `any` inside a loop, can be too much.
-  A smaller `members` range helps.
+  has tested the follow-up questions before, and each follow-up in `refused(tv_cost) or
+  refused(car_cost)`. About 19 pairs are the limit, or 15 inside an `any`. To get past it, test each
+  follow-up as soon as it's asked, even by a jump to the next line.
+- Each loop that a member's answer or a running total can `stop` makes the later ones more work. For
+  30 members, about 30 such loops are the limit if each is for different ages, about 50 if each has
+  a running total, and about 100 if all are for the same members. A `goto` to just after the loop
+  doesn't add up in this way.
+- With hundreds of members, one `count(age < 5) > 10`, one `any` inside a loop or one running total
+  can be too much. A smaller `members` range helps.
+- Bad reads add to the work, so mend those that are reported first.
 
 ## Answers and results
 At a terminal, an answer that doesn't fit is asked for again. Piped input has one answer to a line,
@@ -260,6 +274,7 @@ Only tested:
   the paths it prints are real, all within the limits that this page gives. A checker that refused
   every script as too tangled would meet the proofs. It's compared with trying every household on
   3,000 random scripts, which have every type of question, reply, statement and expression.
+- That giving up hides no bad read that was found, and that just the first 20 get a path.
 - That `check` never passes a question that no household is asked without a warning. The proof above
   leaves out choosing which questions need a search, and printing the warnings. On random scripts,
   the warnings are for just the questions that no household is asked.

@@ -3,7 +3,7 @@
 part proofs/checker
 
 import ./doubts
-import ./formulas { World }
+import ./formulas { Plan, World }
 import ./logic { Formula, TooMuchWork, certain, impossible }
 import ./meaning { Meaning }
 import ./path { Event, Step, UnsafeRead }
@@ -36,28 +36,46 @@ pub fn check_script(
     identical(result.script, script) and semantics.is_safe(script)
   }
 
-  var walk = Walk(script, max_steps)
-  walk.visit_all() catch e {
-    match e {
-      TooMuchWork(_) | TooDeep(_) => fail Rejected {
+  // Every plan takes the same walk, and finds the same mistakes as far as it gets.
+  var unfinished = List<Mistake>(), furthest = 0
+  for plan in plans(max_steps) {
+    var walk = Walk(script, plan)
+    walk.visit_all() catch TooMuchWork(_) | TooDeep(_) {
+      if walk.steps.size >= furthest {
+        furthest = walk.steps.size
+
         // A question that the walk hasn't got to may still be reachable, so none is reported.
-        mistakes: walk.bad_reads() + [Mistake { line: walk.line, message: too_complex }],
+        unfinished = walk.bad_reads() + [Mistake { line: walk.line, message: too_complex }]
       }
+
+      if walk.meaning.formulas.has_loop_total { continue } else { break }
     }
+
+    mistakes = walk.bad_reads() + walk.unreachable_questions()
+    if not mistakes.is_empty() {
+      fail Rejected { mistakes: mistakes.sorted_by(mistake => mistake.line) }
+    }
+
+    in_doubt: List<QuestionId>? = if finds_doubts {
+      doubts.questions_in_doubt(walk.meaning)
+    } else {
+      none
+    }
+
+    return Checked { script, in_doubt }
   }
 
-  mistakes = walk.bad_reads() + walk.unreachable_questions()
-  if not mistakes.is_empty() {
-    fail Rejected { mistakes: mistakes.sorted_by(mistake => mistake.line) }
-  }
+  fail Rejected { mistakes: unfinished }
+}
 
-  in_doubt: List<QuestionId>? = if finds_doubts {
-    doubts.questions_in_doubt(walk.meaning)
-  } else {
-    none
-  }
-
-  Checked { script, in_doubt }
+// Neither place for a loop's totals suits every script, so each gets all the steps in the end. The
+// brief try comes first, so that a quick script never has to wait for a plan that gives up.
+fn plans(max_steps: Size) -> [Plan; 3] {
+  [
+    Plan { max_steps, steps_after_total: max_steps / 5 },
+    Plan { max_steps, puts_totals_with_members: true },
+    Plan { max_steps },
+  ]
 }
 
 const too_complex =
@@ -79,10 +97,10 @@ type Walk {
   claim @arrivals.size == @script.statements.size + 1
     and @is_reached.size == @script.statements.size
 
-fn Walk.new(script: Script, max_steps: Size) -> Walk {
+fn Walk.new(script: Script, plan: Plan) -> Walk {
   Walk {
     script,
-    meaning: Meaning(script, max_steps),
+    meaning: Meaning(script, plan),
     arrivals: List.filled(script.statements.size + 1, impossible),
     is_reached: List.filled(script.statements.size, false),
   }

@@ -796,6 +796,37 @@ test "a real bad read gets a path that every household with the answers shown ta
   }
 }
 
+test "with a loop's totals among the members, the report is as good" {
+  set_time_limit(240s)
+  may_withhold = each(false, true)
+  var compared = 0
+  for seed in 0..4 * sample_count {
+    sample = Sample(seed, may_withhold)
+    if sample.is_exact { continue }
+    parsed = parser.parse(sample.source())
+    var usual = Walk(parsed, Plan { max_steps: 1_000_000 })
+    usual.visit_all()
+    if not usual.meaning.formulas.has_loop_total { continue }
+    var moved = Walk(parsed, Plan { max_steps: 1_000_000, puts_totals_with_members: true })
+    moved.visit_all()
+    compared += 1
+
+    expect moved.steps.map(step => (step.line, step.event))
+      == usual.steps.map(step => (step.line, step.event))
+    expect moved.unsafe_reads.keys() == usual.unsafe_reads.keys()
+    expect moved.unreachable_questions() == usual.unreachable_questions()
+    expect doubts.questions_in_doubt(moved.meaning) == doubts.questions_in_doubt(usual.meaning)
+    for mistake in moved.bad_reads().first_items(20) {
+      shown = mistake.message
+      if shown.contains("may be impossible") { continue }
+      steps = shown.lines()[1..].filter(step => not step.contains(", though it was"))
+      expect takes_path(sample, household_on(sample, shown, sample.households()[0]), steps)
+    }
+  }
+
+  expect compared > 50
+}
+
 test "repeating the condition that skipped a question makes it safe to read, in a loop or not" {
   set_time_limit(240s)
   may_withhold = each(false, true)

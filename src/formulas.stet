@@ -26,14 +26,28 @@ pub data Origin { source: Source, range: Range }
 // A variable is how far a quantity is above `low`, which is the bottom of its range.
 data Scale { variable: Variable, low: i128 }
 
+// How to go about a check. A loop's total is a count or a sum that's tested in a member's turn, and
+// isn't followed exactly. If it's a running total, each turn has a variable of its own for it, and
+// the diagrams may double with each member unless that's among the member's variables. But they may
+// double with each total that a household's answer guards, unless it's among the household's.
+pub data Plan {
+  max_steps: Size,
+  puts_totals_with_members: Bool = false,
+  // The most that may be spent once there's a loop's total.
+  steps_after_total: Size? = none,
+}
+
 pub type Formulas {
   pub readonly script: read Script,
+  plan: Plan,
   pub readonly logic: Logic,
   pub readonly origins: List<Origin> = [],
   unknowns: Map<Source, Unknown> = Map(),
   scales: Map<List<Term>, Scale> = Map(),
   // How many tests so far weren't followed exactly.
   pub readonly inexact_tests: Int = 0,
+  // Until there's a loop's total, every plan does the same work.
+  pub readonly has_loop_total: Bool = false,
   // What `logic` was when the last unknown or variable was added.
   settled: ProofOnly<Logic>,
 }
@@ -80,12 +94,12 @@ pub proof fn every_household_has_a_world(formulas: Formulas, household: Househol
   catch_up(formulas.script, formulas.settled, formulas.logic, formulas.origins, formulas.scales)
 }
 
-pub fn Formulas.new(script: Script, max_steps: Size) -> Formulas {
+pub fn Formulas.new(script: Script, plan: Plan) -> Formulas {
   claim identical(result.script, script)
 
-  logic = Logic(max_steps)
+  logic = Logic(plan.max_steps)
   proof worlds_at_first(script, logic, Map())
-  Formulas { script, settled: proof_only(logic), logic }
+  Formulas { script, plan, settled: proof_only(logic), logic }
 }
 
 pub fn Formulas.spend_step(edit self) {
@@ -390,7 +404,14 @@ fn Formulas.range_of(self, value: Linear) -> Range {
   range
 }
 
-pub fn Formulas.compare(edit self, left: Linear, comparison: Comparison, right: Linear) -> Formula {
+// `member` is whose turn it is, if anyone's, here and below.
+pub fn Formulas.compare(
+  edit self,
+  left: Linear,
+  comparison: Comparison,
+  right: Linear,
+  member: Int? = none,
+) -> Formula {
   claim every world: World {
     if succeeds and @allows(world) {
       (old self).allows(world)
@@ -401,16 +422,17 @@ pub fn Formulas.compare(edit self, left: Linear, comparison: Comparison, right: 
 
   difference = linear.total([left, right.negated()])
   match comparison {
-    :less => @at_most(difference, -1)
-    :at_most => @at_most(difference, 0)
-    :greater => @at_most(difference.negated(), -1)
-    :at_least => @at_most(difference.negated(), 0)
-    :equal => @without(@at_most(difference, 0), @at_most(difference, -1))
-    :unequal => @either(@at_most(difference, -1), @at_most(difference.negated(), -1))
+    :less => @at_most(difference, -1, member)
+    :at_most => @at_most(difference, 0, member)
+    :greater => @at_most(difference.negated(), -1, member)
+    :at_least => @at_most(difference.negated(), 0, member)
+    :equal => @without(@at_most(difference, 0, member), @at_most(difference, -1, member))
+    :unequal =>
+      @either(@at_most(difference, -1, member), @at_most(difference.negated(), -1, member))
   }
 }
 
-pub fn Formulas.at_most(edit self, value: Linear, limit: i128) -> Formula {
+pub fn Formulas.at_most(edit self, value: Linear, limit: i128, member: Int? = none) -> Formula {
   claim every world: World {
     if succeeds and @allows(world) {
       (old self).allows(world) and world.says(result) == (world.amounts.of(value) <= limit)
@@ -418,11 +440,11 @@ pub fn Formulas.at_most(edit self, value: Linear, limit: i128) -> Formula {
   }
 
   bound = value.at_most(limit)
-  formula = @quantity_at_most(bound.terms, bound.limit)
+  formula = @quantity_at_most(bound.terms, bound.limit, member)
   if bound.is_above { @opposite(formula) } else { formula }
 }
 
-fn Formulas.quantity_at_most(edit self, terms: List<Term>, limit: i128) -> Formula {
+fn Formulas.quantity_at_most(edit self, terms: List<Term>, limit: i128, member: Int?) -> Formula {
   proved require if terms is [only] { only.factor == 1 }
   claim every world: World {
     if succeeds and @allows(world) {
@@ -438,7 +460,7 @@ fn Formulas.quantity_at_most(edit self, terms: List<Term>, limit: i128) -> Formu
   }
 
   if not @is_of_one_slot(terms) { @inexact_tests += 1 }
-  scale = @scale_of(terms, range)
+  scale = @scale_of(terms, range, member)
   @logic.at_most(scale.variable, limit - scale.low)
 }
 
@@ -476,7 +498,7 @@ fn Formulas.count_at_most(edit self, formulas: [Formula], limit: Int) -> Formula
 // The order of the variables decides how large the diagrams get. They test the household first,
 // then its size, and then one member at a time. Within each, the newest variable comes first, so
 // that a formula can be extended without being rebuilt.
-fn Formulas.scale_of(edit self, terms: List<Term>, range: Range) -> Scale {
+fn Formulas.scale_of(edit self, terms: List<Term>, range: Range, member: Int? = none) -> Scale {
   require range.high - range.low <= i128.max_value()
   proved require every term in terms { term.unknown < @origins.size }
   proved require every world: World {
@@ -492,7 +514,14 @@ fn Formulas.scale_of(edit self, terms: List<Term>, range: Range) -> Scale {
   slots = terms.filter_map(term => @slot_of(term.unknown))
   is_size = terms.size == 1 and slots.any(slot => @script.is_roster(slot.question))
   household_tier = if is_size { member_limit + 1 } else { member_limit + 2 }
-  tier = slots.filter_map(slot => slot.member).max() else household_tier
+  var tier = slots.filter_map(slot => slot.member).max() else household_tier
+  has_total = slots.size < terms.size
+  if has_total and member is some(current) {
+    @has_loop_total = true
+    if @plan.puts_totals_with_members { tier = current }
+    if @plan.steps_after_total is some(steps) { @logic.limit_steps(steps) }
+  }
+
   scale = Scale { variable: (tier << 32) + @scales.size, low: range.low }
   spec before = @scales
   proof catch_up(@script, @settled, @logic, @origins, @scales)

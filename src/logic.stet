@@ -172,6 +172,9 @@ pub fn Logic.spend_step(edit self) {
   @steps_left -= 1
 }
 
+// Allows at most this much more work.
+pub fn Logic.limit_steps(edit self, steps: Size) { @steps_left = min(@steps_left, steps) }
+
 pub fn Logic.at_most(edit self, variable: Variable, limit: i128) -> Formula {
   claim extends(@nodes, old @nodes) and result < @nodes.size
   claim every values: AnyValues {

@@ -1,5 +1,5 @@
 // Turns a script's conditions into formulas about its answers.
-import ./formulas { Addend, Formulas, World }
+import ./formulas { Addend, Formulas, Plan, World }
 import ./linear { Linear }
 import ./logic { Formula, certain, impossible }
 import ./script { Condition, Number, Script, Slot }
@@ -65,8 +65,8 @@ pub spec fn Meaning.is_complete(self) -> Bool {
   }
 }
 
-pub fn Meaning.new(script: Script, max_steps: Size) -> Meaning {
-  Meaning { script, formulas: Formulas(script, max_steps) }
+pub fn Meaning.new(script: Script, plan: Plan) -> Meaning {
+  Meaning { script, formulas: Formulas(script, plan) }
 }
 
 pub fn Meaning.note_asked(edit self, slot: Slot, when: Formula) {
@@ -164,7 +164,7 @@ pub fn Meaning.formula(
     :compare(left, comparison, right) => {
       left_value = @value(left, member)
       right_value = @value(right, member)
-      @formulas.compare(left_value, comparison, right_value)
+      @formulas.compare(left_value, comparison, right_value, member)
     }
     :opposite(inner) => @formulas.opposite(@formula(inner, member, validity))
     :all_of(parts) => {

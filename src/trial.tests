@@ -10,7 +10,7 @@ test "a sum and a count follow from the answers, as those change" {
     if sum(pay where pay > 2) > count(pay < 9) + 5 stop
     """)
   :jump(jump) = parsed.statements[4].action else panic("that's the last line")
-  var meaning = Meaning(parsed, 1000)
+  var meaning = Meaning(parsed, formulas.Plan { max_steps: 1000 })
   stops = meaning.formula(jump.condition else panic("it has an if"), none)
   var trial = Trial(meaning.formulas, max_steps: 0)
   expect trial.holds(stops) fails TooMuchWork {}
