@@ -97,6 +97,19 @@ grep -qx 'total 3330, third unsaid' transcript
 grep -qx 'total 9990' transcript
 [ "$(grep -c '"value": 34' results/fixed.json)" = 999 ]
 
+# Every member of the largest household but the last is made a child at the pay question, and
+# then an adult again.
+{
+  echo 999
+  for member in $(seq 999); do
+    printf '40\n'
+    [ "$member" = 999 ] || printf '/fix age[%d] = 4\n/fix age[%d] = 41\n' "$member" "$member"
+    printf '10\n'
+  done
+} | timeout 60 "$PROGRAM" run crowd --household undone --out results > transcript
+grep -qx 'total 9990' transcript
+[ "$(grep -c '"value": 41' results/undone.json)" = 998 ]
+
 # Prints a script in which only the largest households get to 200 bad reads, so that each path
 # goes through $1 members. $2 comes before each member's questions.
 long_paths() {
@@ -145,7 +158,7 @@ sections() {
   done
 }
 
-# One mistake makes this too much to follow to its end, but the author is still shown the mistake.
+# One mistake makes this too much to follow to its end, but the author is still shown it.
 sections 30 '' > named
 [ "$(timeout 60 "$PROGRAM" check named)" = 'named: ok, 634 questions' ]
 sections 30 'if not home next' > nameless
