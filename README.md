@@ -104,7 +104,7 @@ condition has tested, unless one could be unknown or refused and has been read.
 A path may also have `pay = /refused`, and end with `reads pay, which was refused`. Where a text is
 answered, it has `name = some text`.
 
-Only a report's first 20 bad reads get a path. Each later one gets a single line, in its usual place:
+Only a report's first 20 bad reads get a path. Each later one gets one line, in its usual place:
 
     s.survey:40: `name` may have no answer here (path not shown)
 
@@ -209,10 +209,10 @@ The new reply may be a value or a code that its question allows. From then on, p
 conditions and the saved results use it. Answer files have no corrections, and there are none after
 the last answer.
 
-The interview goes on from the last question that has a reply. It shows each `say` on the way, unless
-that one has been shown, for that member, since that question was first replied to. Then it asks the
-next question, which needn't be the one that was open, or it ends and saves. A `say` that comes
-before that last question isn't shown, even if the new reply would have led to it.
+The interview goes on from the last question that has a reply. It shows each `say` on the way,
+unless that one has been shown, for that member, since that question was first replied to. Then it
+asks the next question, which needn't be the one that was open, or it ends and saves. A `say` that
+comes before that last question isn't shown, even if the new reply would have led to it.
 
 A correction is turned away, like an answer that doesn't fit, if its name or reply is wrong or its
 question has no reply yet. **It's also turned away if it would change the questions asked so far:**
@@ -238,8 +238,9 @@ Proved of the checker:
   really is one. The search isn't proved, but proved code checks each household that it finds.
 
 Proved of an interview, with or without corrections:
-- It asks the questions that the script says to, in order, and only of the household or one of its
-  members. None comes up again once it has a reply. It finishes only at the script's end.
+- The questions that have replies are just those that the script asks, so far, of a household that
+  replies so. Each is put to the household or one of its members, in order, and none comes up again
+  once it has a reply. It finishes only at the script's end.
 - Each number and condition is worked out rightly, from the answers of the members that it names.
   So one member's answer never decides a jump in place of another's.
 - A reply is accepted just if it fits its question's type or is a code that the question allows, and
@@ -248,8 +249,7 @@ Proved of an interview, with or without corrections:
 - No text that's kept, and so none that's saved, begins with a slash or has a control character
   other than a tab.
 - A correction fits its question, and replaces just one reply: that of the question and the member
-  that its name is read as. No reply is lost, and the script asks a household that replies so just
-  the questions that have replies, up to where the interview goes on.
+  that its name is read as. No reply is lost or added.
 - A correction that's turned away changes no reply. In a pipe it still ends the run, with nothing
   saved, as any bad line does.
 
