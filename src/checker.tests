@@ -151,7 +151,7 @@ test "a skipped answer can only be read where the conditions show that it was gi
 }
 
 // Six lines, in which children skip a question.
-const jobs = """
+const adults_pay = """
   ask size members 0..5 "?"
   for each member
     ask age number 0..120 "?"
@@ -171,7 +171,7 @@ test "one member's answer doesn't stand in for another's" {
     ("not any(age >= 15)", `{pay}`, "refused"),
     ("any(age < 15)", `{pay}`, "ok"),
   )
-  lines = refused_lines("{jobs}\nfor each member\nif {guard} next\nsay \"{text}\"\nend")
+  lines = refused_lines("{adults_pay}\nfor each member\nif {guard} next\nsay \"{text}\"\nend")
   expect lines == if expected == "ok" { [] } else { [9] }
 }
 
@@ -200,7 +200,7 @@ test "after a loop that may have run zero times" {
     ("sum(pay) > 60", false),
     ("sum(pay where age >= 15) > 60", true),
   )
-  expect refused_lines("{jobs}\nif {condition} stop").is_empty() == is_safe
+  expect refused_lines("{adults_pay}\nif {condition} stop").is_empty() == is_safe
 }
 
 test "leaving a loop early skips the later members" {
@@ -290,7 +290,7 @@ test "only a report's first 20 bad reads get a path, in whatever order they're f
 }
 
 test "a path shows each member's turn" {
-  expect report("{jobs}\nfor each member\nif answered(pay[1]) and pay > 0 stop\nend") == """
+  expect report("{adults_pay}\nfor each member\nif answered(pay[1]) and pay > 0 stop\nend") == """
     8: `pay` may have no answer here, as on this path:
       line 1: size = 2
       line 2: member 1 begins
@@ -307,7 +307,7 @@ test "a path shows each member's turn" {
 }
 
 test "a path shows a loop that ran zero times" {
-  expect report("{jobs}\nif age[1] > 60 stop") == """
+  expect report("{adults_pay}\nif age[1] > 60 stop") == """
     7: `age` may have no answer here, as on this path:
       line 1: size = 0
       line 2: the loop has no members left
@@ -395,7 +395,7 @@ test "a path through a test of several answers is a real household's" {
 
 test "a real household's path avoids an earlier bad read, if it can" {
   expect report("""
-    {jobs}
+    {adults_pay}
     if sum(pay) > 500 goto done
     ask aid yes/no "?"
     done:
@@ -417,7 +417,7 @@ test "a sum that did the skipping can be repeated inside a loop" {
   expect report("""
     ask consent yes/no "?"
     if not consent stop
-    {jobs}
+    {adults_pay}
     if sum(pay where answered(pay)) > 500 goto rich
     ask aid yes/no "?"
     rich:
@@ -491,7 +491,7 @@ test "running totals don't tangle the paths if each is in a section that a house
 }
 
 // Five lines, in which each member may hold back either answer.
-const reticent = """
+const withheld_pay = """
   ask size members 1..5 "?"
   for each member
     ask works yes/no or refused "?"
@@ -528,7 +528,7 @@ test "an answer that may be unknown or refused is only read where it's shown to 
     ("refused(works[2]) or works[2]", false),
     ("unknown(pay[9]) or refused(pay[2]) or asked(pay[3])", true),
   )
-  lines = refused_lines("{reticent}\nfor each member\nsay \"\{{expression}}\"\nend")
+  lines = refused_lines("{withheld_pay}\nfor each member\nsay \"\{{expression}}\"\nend")
   expect lines == if is_safe { [] } else { [7] }
 }
 

@@ -22,7 +22,7 @@ fn transcript(source: Str, typed: [Text]) -> Text {
   }
 }
 
-const jobs = """
+const farmers = """
   ask size members 0..5 "How many?"
   for each member
     ask name text "Name of member \{member}?"
@@ -36,7 +36,7 @@ const jobs = """
   """
 
 test "each member is asked in turn, and a child skips the job question" {
-  expect transcript(jobs, ["2", "Bo", "9", "Ann", "40", "farm"]) == """
+  expect transcript(farmers, ["2", "Bo", "9", "Ann", "40", "farm"]) == """
     size: How many?
     name[1]: Name of member 1?
     age[1]: How old is Bo?
@@ -48,11 +48,11 @@ test "each member is asked in turn, and a child skips the job question" {
 }
 
 test "a loop may run zero times" {
-  expect transcript(jobs, ["0"]) == "size: How many?\nFarmers: 0. Any children: no."
+  expect transcript(farmers, ["0"]) == "size: How many?\nFarmers: 0. Any children: no."
 }
 
 test "an answer that doesn't fit leaves the question open" {
-  var interview = start(jobs)
+  var interview = start(farmers)
   first = interview.next_turn()
   expect not interview.answer("6") and interview.given.is_empty()
   expect interview.next_turn() == first
@@ -111,7 +111,7 @@ test "a correction is made just if the questions that have replies still come fi
     ("2 Bo 20 Ann 40", "size = 1", :changes_questions, "work[1]"),
     ("2 Bo 9", "size = 1", :changed, "nothing"),
   )
-  before = paused(jobs, replies.words().map(word => "{word}"))
+  before = paused(farmers, replies.words().map(word => "{word}"))
   var interview = copy before
   expect interview.correct_line(line) == expected
   while interview.next_turn() is :say(_) {}

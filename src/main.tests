@@ -129,7 +129,7 @@ test "a run and a refused script get no warnings" with scenarios {
   })
 }
 
-const jobs = """
+const age_and_job = """
   ask size members 0..5 "How many?"
   for each member
     ask age number 0..120 "Age of \{member}?"
@@ -164,7 +164,7 @@ const child_and_cook_transcript = """
   """
 
 test "run takes answers from standard input, and saves them" with scenarios {
-  with_script(jobs, () => {
+  with_script(age_and_job, () => {
     expect run_command(run_h1, input: "2\n9\n40\ncook\n")
       == CommandResult { stdout: child_and_cook_transcript }
     expect saved_h1() == child_and_cook
@@ -203,7 +203,7 @@ test "a character is shown as written, unless it could command a terminal" with 
 }
 
 test "at a terminal, a bad answer is asked for again" with scenarios {
-  with_script(jobs, () => {
+  with_script(age_and_job, () => {
     process = start_command(run_h1, has_terminal: true)
     process.type_text("6\n")
     expect becomes_true(1s, () => {
@@ -221,7 +221,7 @@ test "a bad, missing or extra answer in a pipe saves nothing" with scenarios {
     ("2\n9\n", "the input ended before `age[2]`"),
     ("2\n9\n40\npupil\ncook\n", "the input has more answers than were asked for"),
   )
-  with_script(jobs, () => {
+  with_script(age_and_job, () => {
     ran = run_command(run_h1, input: input)
     expect ran.exit_code == 1 and ran.stderr == "survey: {reason}, so nothing was saved\n"
     expect saved_h1() is none
@@ -229,7 +229,7 @@ test "a bad, missing or extra answer in a pipe saves nothing" with scenarios {
 }
 
 test "an extra line ends the run, though the pipe is still open" with scenarios {
-  with_script(jobs, () => {
+  with_script(age_and_job, () => {
     process = start_command(run_h1)
     process.type_text("0\n0\n")
     expect process.wait_for_exit(1s) == 1 and saved_h1() is none
@@ -240,7 +240,7 @@ test "an open pipe is refused at its first wrong line, and saved only once it en
   good_lines = each(0..=4)
   blanks: Text = if good_lines == 4 { each("", "\n", " \r\n\t\n", "\n".repeat(9000)) } else { "" }
   has_wrong_line = each(false, true)
-  with_script(jobs, () => {
+  with_script(age_and_job, () => {
     process = start_command(run_h1)
     for line in ["2", "9", "40", "cook"].first_items(good_lines) { process.type_text("{line}\n") }
     process.type_text(blanks)
@@ -257,7 +257,7 @@ test "an open pipe is refused at its first wrong line, and saved only once it en
 }
 
 test "a script that fails the check isn't run" with scenarios {
-  with_script("{jobs}\nsay \"\{age[1]}\"", () => {
+  with_script("{age_and_job}\nsay \"\{age[1]}\"", () => {
     checked = run_command("check s")
     expect checked.exit_code == 1 and run_command(run_h1, input: "1\n9\n") == checked
     expect saved_h1() is none
@@ -265,7 +265,7 @@ test "a script that fails the check isn't run" with scenarios {
 }
 
 test "a saved household is refused before any question" with scenarios {
-  with_script(jobs, () => {
+  with_script(age_and_job, () => {
     _ = run_command(run_h1, input: "2\n9\n40\ncook\n")
     expect run_command(run_h1, input: "0\n") == CommandResult {
       exit_code: 1,
@@ -280,7 +280,7 @@ test "a saved household is refused before any question" with scenarios {
 
 test "a stray space or CR doesn't make another household" with scenarios {
   id = each("H1 ", "H1\r")
-  with_script(jobs, () => {
+  with_script(age_and_job, () => {
     expect run_command(run_h1, input: "0\n").exit_code == 0
     ran = run_command("run s --household '{id}' --out r", input: "0\n")
     expect ran.exit_code == 2 and ran.stdout == "" and ran.stderr.contains("--household")
@@ -311,7 +311,7 @@ test "an id has to be UTF-8" {
 }
 
 test "a folder that can't be written is refused before any question" with scenarios {
-  with_script(jobs, () => {
+  with_script(age_and_job, () => {
     main_host().edit_disk(disk => { disk.fixed_mode = 0o555 })
     expect run_command(run_h1, input: "0\n")
       == CommandResult { exit_code: 3, stderr: "survey: \"r\": access is denied\n" }
@@ -319,7 +319,7 @@ test "a folder that can't be written is refused before any question" with scenar
 }
 
 test "of two interviews of one household, the later one prints its results" with scenarios {
-  with_script(jobs, () => {
+  with_script(age_and_job, () => {
     slow = start_command(run_h1, has_terminal: true)
     expect becomes_true(1s, () => slow.terminal_output().contains("How many?"))
     expect run_command(run_h1, input: "2\n9\n40\ncook\n").exit_code == 0
@@ -366,7 +366,7 @@ test "printed results keep every character that a text can have" with scenarios 
 }
 
 test "two households can be saved at once" with scenarios {
-  with_script(jobs, () => {
+  with_script(age_and_job, () => {
     check_concurrent(
       run_h1,
       "run s --household H2 --out r",
@@ -377,11 +377,11 @@ test "two households can be saved at once" with scenarios {
 }
 
 test "whatever fails, a household is saved whole or not at all" with scenarios {
-  with_script(jobs, () => check_all_or_nothing(run_h1, input: "2\n9\n40\ncook\n"))
+  with_script(age_and_job, () => check_all_or_nothing(run_h1, input: "2\n9\n40\ncook\n"))
 }
 
 test "run takes answers from a file" with scenarios {
-  with_script(jobs, () => {
+  with_script(age_and_job, () => {
     write_file("a", "size = 2\njob[2] = cook\nage[2] = 40\nage[1] = 9\n")
     expect run_command("{run_h1} --answers a")
       == CommandResult { stdout: child_and_cook_transcript }
@@ -397,14 +397,14 @@ test "a file with a missing, bad or unasked answer saves nothing" with scenarios
     ("size = 1\nage[1] = 9\njob[1] = cook", "a:3: `job[1]` is answered here, but wasn't asked"),
     ("size = 0\nage[1] = 9", "a:2: `age[1]` is answered here, but wasn't asked"),
   )
-  with_script(jobs, () => {
+  with_script(age_and_job, () => {
     write_file("a", lines)
     ran = run_command("{run_h1} --answers a")
     expect ran.exit_code == 1 and ran.stderr == "{message}\n" and saved_h1() is none
   })
 }
 
-const reticent = """
+const name_and_pay = """
   ask size members 0..5 "Size?"
   for each member
     ask name text or refused "Name?"
@@ -415,7 +415,7 @@ const reticent = """
 
 test "answered, unknown, refused and skipped are saved apart" with scenarios {
   (options, input) = each(("", "2\n/R\nBo\n/unknown\n"), (" --answers a", ""))
-  with_script(reticent, () => {
+  with_script(name_and_pay, () => {
     write_file("a", "size = 2\nname[1] =  /R \nname[2] = Bo\npay[2] = /unknown")
     expect run_command("{run_h1}{options}", input: input) == CommandResult {
       stdout: """
@@ -540,7 +540,7 @@ test "a code that isn't allowed ends a run from a pipe or a file" with scenarios
 }
 
 test "at a terminal, a code that isn't allowed is asked for again" with scenarios {
-  with_script(reticent, () => {
+  with_script(name_and_pay, () => {
     process = start_command(run_h1, has_terminal: true)
     process.type_text("2\n/r\n/u\n/refused\n")
     expect process.wait_for_exit(1s) == 0 and saved_h1()?.count("refused") == 2
