@@ -440,22 +440,19 @@ test "answered, unknown, refused and skipped are saved apart" with scenarios {
   })
 }
 
-test "replies decide prompts, jumps, counts and sums, for each member" with scenarios {
-  source = """
-    ask size members 0..5 "Size?"
-    for each member
-      ask name text or refused "Name?"
-      ask pay number 0..9999 or refused or unknown "Pay of \{name|this person}?"
-      if not unknown(pay) next
-      ask band one of low, high or refused "Roughly?"
-    end
-    say "\{sum(pay where answered(pay))} from \{count(answered(pay))}, \{count(refused(pay))} refused, \{count(asked(band))} probed"
-    """
-  with_script(source, () => {
-    slipped = run_command(run_h1, input: "3\nAnn\n500\n/R\n/unknown\nlow\n/rex\n/r\n")
-    expect slipped.exit_code == 1 and slipped.stdout.ends_with("Name? [/refused]\n> /rex\n")
-    expect slipped.stderr == "survey: `name[3]` can't begin with a slash, so nothing was saved\n"
+const pay_or_band = """
+  ask size members 0..5 "Size?"
+  for each member
+    ask name text or refused "Name?"
+    ask pay number 0..9999 or refused or unknown "Pay of \{name|this person}?"
+    if not unknown(pay) next
+    ask band one of low, high or refused "Roughly?"
+  end
+  say "\{sum(pay where answered(pay))} from \{count(answered(pay))}, \{count(refused(pay))} refused, \{count(asked(band))} probed"
+  """
 
+test "replies decide prompts, jumps, counts and sums, for each member" with scenarios {
+  with_script(pay_or_band, () => {
     expect run_command(run_h1, input: "3\nAnn\n500\n/R\n/unknown\nlow\nRex\n/r\n")
       == CommandResult {
         stdout: """
@@ -565,6 +562,14 @@ test "a slip such as a mistyped command isn't saved as a text" with scenarios {
   })
 }
 
+test "a word that only begins like a code is neither a code nor a text" with scenarios {
+  with_script(pay_or_band, () => {
+    ran = run_command(run_h1, input: "3\nAnn\n500\n/R\n/unknown\nlow\n/rex\n/r\n")
+    expect ran.exit_code == 1 and ran.stdout.ends_with("Name? [/refused]\n> /rex\n")
+    expect ran.stderr == "survey: `name[3]` can't begin with a slash, so nothing was saved\n"
+  })
+}
+
 test "a slip such as an arrow key isn't saved as a text" with scenarios {
   with_script(name_and_job, () => {
     write_file("a", "name = Ann\tLee\njob = Cok\u{1b}[Do\n")
@@ -641,20 +646,17 @@ test "a correction is shown and saved for the member that it names" with scenari
   })
 }
 
-test "a reply can be corrected twice, and no `say` is repeated" with scenarios {
-  source = """
-    ask name text "Name?"
-    say "Hello, \{name}."
-    ask job text "What does \{name} do?"
-    say "\{name}: \{job}"
-    """
-  with_script(source, () => {
-    input = "Amn\n/FIX name=Anne\n  /fix  name =  Ann = Annie \n"
-    slipped = run_command(run_h1, input: "{input}/fixed\n")
-    expect slipped.exit_code == 1 and slipped.stdout.ends_with("Annie do?\n> /fixed\n")
-    expect slipped.stderr == "survey: `job` can't begin with a slash, so nothing was saved\n"
+const greeting = """
+  ask name text "Name?"
+  say "Hello, \{name}."
+  ask job text "What does \{name} do?"
+  say "\{name}: \{job}"
+  """
 
-    expect run_command(run_h1, input: "{input}fixes\n") == CommandResult {
+test "a reply can be corrected twice, and no `say` is repeated" with scenarios {
+  with_script(greeting, () => {
+    input = "Amn\n/FIX name=Anne\n  /fix  name =  Ann = Annie \nfixes\n"
+    expect run_command(run_h1, input: input) == CommandResult {
       stdout: """
         Name?
         > Amn
@@ -674,6 +676,14 @@ test "a reply can be corrected twice, and no `say` is repeated" with scenarios {
     }
 
     expect saved_h1_lines() == ["name = Ann = Annie", "job = fixes"]
+  })
+}
+
+test "a word that only begins like `/fix` is neither a correction nor a text" with scenarios {
+  with_script(greeting, () => {
+    ran = run_command(run_h1, input: "Amn\n/FIX name=Anne\n  /fix  name =  Ann = Annie \n/fixed\n")
+    expect ran.exit_code == 1 and ran.stdout.ends_with("Annie do?\n> /fixed\n")
+    expect ran.stderr == "survey: `job` can't begin with a slash, so nothing was saved\n"
   })
 }
 
