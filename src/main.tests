@@ -10,6 +10,47 @@ fn with_script(source: Str, scene: fn()) {
   scenarios.run(main, autostart: false, files: [("s", source.bytes)], scene)
 }
 
+const run_h1 = "run s --household H1 --out r"
+
+const age_and_job = """
+  ask size members 0..5 "How many?"
+  for each member
+    ask age number 0..120 "Age of \{member}?"
+    if age < 15 next
+    ask job text "Job?"
+    say "So \{member} is a \{job}."
+  end
+  """
+
+// What that script saves for a child and a cook, as `saved_h1` returns it.
+const child_and_cook = `{"household":"H1","answers":{"size":{"status":"answered","value":2}},`
+  + `"members":[{"member":1,"answers":{"age":{"status":"answered","value":9},`
+  + `"job":{"status":"skipped"}}},{"member":2,"answers":{"age":{"status":"answered","value":40},`
+  + `"job":{"status":"answered","value":"cook"}}}]}`
+
+// Returns the saved results of household H1, without their spaces.
+fn saved_h1() -> Text? { (try read_file("r/H1.json")).words().list().join("") }
+
+// Returns each reply that's saved for household H1, as a line of an answer file.
+fn saved_h1_lines() -> List<Text> {
+  saved_lines(json.decode<Results>(read_file("r/H1.json") else panic("nothing was saved")))
+}
+
+// Returns each saved reply as a line of an answer file, such as `q3[1] = yes`.
+fn saved_lines(saved: Results) -> List<Text> {
+  reply_lines(saved.answers, "")
+    + saved.members.flat_map(listed => reply_lines(listed.answers, "[{listed.member}]"))
+}
+
+fn reply_lines(outcomes: results.Outcomes, subscript: Str) -> List<Text> {
+  outcomes.filter_map((name, outcome) => match outcome {
+    :answered(given) => "{name}{subscript} = {given.value.text()}"
+    :unknown => "{name}{subscript} = /unknown"
+    :refused => "{name}{subscript} = /refused"
+    :skipped => none
+  })
+}
+
 test "check accepts a good script, even one saved on Windows" with scenarios {
   with_script("\u{feff}ask a text \"A?\"\r\nask b yes/no \"B?\"\r\n", () => {
     expect run_command("check s") == CommandResult { stdout: "s: ok, 2 questions\n" }
@@ -128,26 +169,6 @@ test "a run and a refused script get no warnings" with scenarios {
     }
   })
 }
-
-const age_and_job = """
-  ask size members 0..5 "How many?"
-  for each member
-    ask age number 0..120 "Age of \{member}?"
-    if age < 15 next
-    ask job text "Job?"
-    say "So \{member} is a \{job}."
-  end
-  """
-
-const run_h1 = "run s --household H1 --out r"
-
-// Returns the saved results of household H1, without their spaces.
-fn saved_h1() -> Text? { (try read_file("r/H1.json")).words().list().join("") }
-
-const child_and_cook = `{"household":"H1","answers":{"size":{"status":"answered","value":2}},`
-  + `"members":[{"member":1,"answers":{"age":{"status":"answered","value":9},`
-  + `"job":{"status":"skipped"}}},{"member":2,"answers":{"age":{"status":"answered","value":40},`
-  + `"job":{"status":"answered","value":"cook"}}}]}`
 
 const child_and_cook_transcript = """
   How many? (a whole number from 0 to 5)
@@ -607,11 +628,6 @@ const ages = """
   say "\{name[1]} is \{age[1]}, and the ages add up to \{sum(age)}."
   """
 
-// Returns each reply that's saved for household H1, as a line of an answer file.
-fn saved_h1_lines() -> List<Text> {
-  saved_lines(json.decode<Results>(read_file("r/H1.json") else panic("nothing was saved")))
-}
-
 test "a correction is shown and saved for the member that it names" with scenarios {
   with_script(ages, () => {
     input = "2\nAnn\n43\nyes\nBo\n/fix age[1] = 34\n9\n3\n"
@@ -954,21 +970,6 @@ test "a CR at any place in either file is refused, unless an LF follows it" with
       expect ran == CommandResult { exit_code: 1, stderr: "{file}:{line}: {lone_cr}\n" }
       expect saved_h1() is none
     }
-  })
-}
-
-// Returns each saved reply as a line of an answer file, such as `q3[1] = yes`.
-fn saved_lines(saved: Results) -> List<Text> {
-  reply_lines(saved.answers, "")
-    + saved.members.flat_map(listed => reply_lines(listed.answers, "[{listed.member}]"))
-}
-
-fn reply_lines(outcomes: results.Outcomes, subscript: Str) -> List<Text> {
-  outcomes.filter_map((name, outcome) => match outcome {
-    :answered(given) => "{name}{subscript} = {given.value.text()}"
-    :unknown => "{name}{subscript} = /unknown"
-    :refused => "{name}{subscript} = /refused"
-    :skipped => none
   })
 }
 
