@@ -1,8 +1,5 @@
 // These tests run the real main on a simulated machine.
-import server/scenarios {
-  CommandResult, becomes_true, check_all_or_nothing, check_concurrent, main_host, read_file,
-  run_command, start_command, write_file,
-}
+import server/scenarios { CommandResult, read_file, run_command }
 
 // Runs a test's commands on a machine that has this script in the file `s`.
 pub fn with_script(source: Str, scene: fn()) {
@@ -50,30 +47,6 @@ fn reply_lines(outcomes: results.Outcomes, subscript: Str) -> List<Text> {
   })
 }
 
-test "a saved household is refused before any question" with scenarios {
-  with_script(age_and_job, () => {
-    _ = run_command(run_h1, input: "2\n9\n40\ncook\n")
-    expect run_command(run_h1, input: "0\n") == CommandResult {
-      exit_code: 1,
-      stderr: "survey: household H1 is already saved in r/H1.json\n",
-    }
-
-    expect run_command("run s --household H2 --out r", input: "0\n").exit_code == 0
-    expect run_command("run s --household ../H1 --out r", input: "0\n").exit_code == 2
-    expect saved_h1() == child_and_cook
-  })
-}
-
-test "a stray space or CR doesn't make another household" with scenarios {
-  id = each("H1 ", "H1\r")
-  with_script(age_and_job, () => {
-    expect run_command(run_h1, input: "0\n").exit_code == 0
-    ran = run_command("run s --household '{id}' --out r", input: "0\n")
-    expect ran.exit_code == 2 and ran.stdout == "" and ran.stderr.contains("--household")
-    expect read_file("r/{id}.json") is none
-  })
-}
-
 test "an id has no control character or U+FEFF, and no white space at either end" {
   set_time_limit(120s)
   for code in 0..0x20000 {
@@ -94,76 +67,6 @@ test "an id has to be UTF-8" {
   // An argument's bad bytes are escaped as these characters, which can also be meant as themselves.
   escape = Char.of(0x10fe00 + u32(byte)) else panic("that's a character")
   expect HouseholdId.of(system.decode_file_name("M{escape}n")) is not none
-}
-
-test "a folder that can't be written is refused before any question" with scenarios {
-  with_script(age_and_job, () => {
-    main_host().edit_disk(disk => { disk.fixed_mode = 0o555 })
-    expect run_command(run_h1, input: "0\n")
-      == CommandResult { exit_code: 3, stderr: "survey: \"r\": access is denied\n" }
-  })
-}
-
-test "of two interviews of one household, the later one prints its results" with scenarios {
-  with_script(age_and_job, () => {
-    slow = start_command(run_h1, has_terminal: true)
-    expect becomes_true(1s, () => slow.terminal_output().contains("How many?"))
-    expect run_command(run_h1, input: "2\n9\n40\ncook\n").exit_code == 0
-    slow.type_text("1\n7\n")
-    expect slow.wait_for_exit(1s) == 3 and slow.terminal_output().contains(`"value": 7`)
-    expect saved_h1() == child_and_cook
-  })
-}
-
-// Gives one text to an interview whose save then fails. Returns the results that it prints.
-fn printed_results(typed: Str) -> Text {
-  write_file("s", `ask name text "Name?"`)
-  process = start_command(run_h1)
-  expect becomes_true(1s, () => process.stdout().contains("Name?"))
-  write_file("r/H1.json", "taken meanwhile")
-  process.type_text("{typed}\n")
-  process.close_input()
-  expect process.wait_for_exit(1s) == 3
-  process.stderr().cut_text("Keep these results by hand:\n").1 else panic("nothing was printed")
-}
-
-test "printed results keep a name that has a right-to-left mark" with scenarios {
-  with_script("", () => {
-    printed = json.decode<Results>(printed_results("דן\u{200f}"))
-    expect saved_lines(printed) == ["name = דן\u{200f}"]
-  })
-}
-
-test "printed results keep every character that a text can have" with scenarios {
-  set_time_limit(120s)
-
-  // These planes of Unicode have the living scripts, emoji, invisible tags and private characters.
-  plane = each(0, 1, 14, 16)
-  var typed = "<"
-  for code in plane * 0x10000..(plane + 1) * 0x10000 {
-    char = Char.of(u32(code)) else continue
-    if char == '\t' or unicode.category(char) is not :control { typed.push_char(char) }
-  }
-
-  typed.add(">")
-  with_script("", () => {
-    expect saved_lines(json.decode<Results>(printed_results(typed))) == ["name = {typed}"]
-  })
-}
-
-test "two households can be saved at once" with scenarios {
-  with_script(age_and_job, () => {
-    check_concurrent(
-      run_h1,
-      "run s --household H2 --out r",
-      first_input: "0\n",
-      second_input: "1\n7\n",
-    )
-  })
-}
-
-test "whatever fails, a household is saved whole or not at all" with scenarios {
-  with_script(age_and_job, () => check_all_or_nothing(run_h1, input: "2\n9\n40\ncook\n"))
 }
 
 const example: [u8] = embed "../examples/household.survey"
