@@ -30,6 +30,63 @@ test "check reports an unreachable question" with scenarios {
   })
 }
 
+test "check shows a path on standard error, however the answer came to be missing" with scenarios {
+  (source, step) = each(
+    (
+      """
+        ask size members 0..5 "Size?"
+        for each member
+          ask age number 0..120 "Age?"
+        end
+        say "The head is \{age[1]}."
+        """,
+      "line 2: the loop has no members left",
+    ),
+    (
+      """
+        ask size members 1..5 "Size?"
+        for each member
+          ask age number 0..120 "Age?"
+          if age < 15 next
+          ask pay number 0..9999 "Pay?"
+        end
+        for each member
+          if age[1] < 15 next
+          say "\{pay}"
+        end
+        """,
+      "line 9: reads pay[2], which wasn't asked",
+    ),
+    (
+      """
+        ask a number 0..9 "A?"
+        ask b number 0..9 "B?"
+        if a < b goto done
+        ask c yes/no "C?"
+        done:
+        if a == 9 and c stop
+        """,
+      "line 3: suppose that the condition is true",
+    ),
+    (
+      """
+        ask size members 2..2 "Size?"
+        for each member
+          ask pay number 0..1000 or unknown "Pay?"
+        end
+        if sum(pay where answered(pay)) < 1000 stop
+        say "\{pay[1]}"
+        """,
+      "line 3: pay[1] = /unknown",
+    ),
+  )
+  with_script(source, () => {
+    checked = run_command("check s")
+    expect checked.exit_code == 1 and checked.stdout == ""
+    expect checked.stderr.contains("\n  {step}\n")
+  })
+}
+
 test "a script that fails the check isn't run" with scenarios {
   with_script("{age_and_job}\nsay \"\{age[1]}\"", () => {
     checked = run_command("check s")

@@ -149,6 +149,35 @@ test "a later jump uses the corrected reply" with scenarios {
   })
 }
 
+test "a correction doesn't go back for a `say` that comes before the last reply" with scenarios {
+  source = """
+    ask age number 0..120 "Age?"
+    if age >= 18 goto health
+    say "A guardian must be present."
+    ask health one of good, poor "Health?"
+    ask rooms number 1..9 "Rooms at \{age}?"
+    """
+  with_script(source, () => {
+    expect run_command(run_h1, input: "41\ngood\n/fix\tage = 14\n2\n") == CommandResult {
+      stdout: """
+        Age? (a whole number from 0 to 120)
+        > 41
+        Health? (one of good, poor)
+        > good
+        Rooms at 41? (a whole number from 1 to 9)
+        > /fix\tage = 14
+        Changed age to 14.
+        Rooms at 14? (a whole number from 1 to 9)
+        > 2
+        Saved r/H1.json
+
+        """,
+    }
+
+    expect saved_h1_lines() == ["age = 14", "health = good", "rooms = 2"]
+  })
+}
+
 const work_and_pay = """
   ask size members 1..5 "Size?"
   for each member

@@ -141,6 +141,52 @@ test "a file with a missing, bad or unasked answer saves nothing" with scenarios
   })
 }
 
+test "a child's pay isn't saved, whether it's piped in or in a file" with scenarios {
+  source = """
+    ask size members 1..5 "Size?"
+    for each member
+      ask age number 0..120 "Age?"
+      if age < 15 next
+      ask pay number 0..9999 "Pay?"
+    end
+    """
+  (options, input, message) = each(
+    (
+      "",
+      "1\n9\n50\n",
+      "survey: the input has more answers than were asked for, so nothing was saved",
+    ),
+    (" --answers a", "", "a:3: `pay[1]` is answered here, but wasn't asked"),
+  )
+  with_script(source, () => {
+    write_file("a", "age[1] = 9\nsize = 1\npay[1] = 50\n")
+    expect run_command("{run_h1}{options}", input: input) == CommandResult {
+      exit_code: 1,
+      stdout: "Size? (a whole number from 1 to 5)\n> 1\nAge? (a whole number from 0 to 120)\n> 9\n",
+      stderr: "{message}\n",
+    }
+
+    expect saved_h1() is none
+  })
+}
+
+test "a line that isn't UTF-8 is turned away, as a reply or as a correction" with scenarios {
+  (before, reason) = each(
+    ("An", "`name` has to be some text"),
+    ("/", "`name` can't begin with a slash"),
+    ("/fix", "`name` can't begin with a slash"),
+    ("\u{1}", "`name` can't have a control character"),
+    ("Ann\n1", "`age` has to be a whole number from 0 to 9"),
+    ("Ann\n/u", "`age` has to be a whole number from 0 to 9"),
+    ("Ann\n/fix name = Bo", "a correction has to be UTF-8"),
+  )
+  with_script("ask name text \"Name?\"\nask age number 0..9 or unknown \"Age?\"", () => {
+    ran = run_command(run_h1, input: concat([before, [0xff], "\n"]))
+    expect ran.exit_code == 1 and ran.stderr == "survey: {reason}, so nothing was saved\n"
+    expect saved_h1() is none
+  })
+}
+
 const lone_cr = "a carriage return without a line feed"
 
 test "old Mac line endings hide no question, and join no answers" with scenarios {

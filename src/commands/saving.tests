@@ -8,6 +8,34 @@ import server/scenarios {
 import ../main { age_and_job, child_and_cook, run_h1, saved_h1, saved_lines, with_script }
 import ../results { Results }
 
+test "a household with no members is saved with none" with scenarios {
+  source = """
+    ask size members 0..5 "Size?"
+    for each member
+      ask age number 0..120 "Age?"
+    end
+    ask floor number -2..9 "Which \\"floor\\" \\\{or level}?"
+    say "\{count(age < 15)} \{any(age < 15)} \{all(age < 15)} \{sum(age)} \{size - floor}"
+    """
+  with_script(source, () => {
+    expect run_command(run_h1, input: "0\n-2\n\n") == CommandResult {
+      stdout: """
+        Size? (a whole number from 0 to 5)
+        > 0
+        Which "floor" \{or level}? (a whole number from -2 to 9)
+        > -2
+        0 no yes 0 2
+        Saved r/H1.json
+
+        """,
+    }
+
+    expect saved_h1()
+      == `{"household":"H1","answers":{"size":{"status":"answered","value":0},`
+        + `"floor":{"status":"answered","value":-2}},"members":[]}`
+  })
+}
+
 test "a saved household is refused before any question" with scenarios {
   with_script(age_and_job, () => {
     _ = run_command(run_h1, input: "2\n9\n40\ncook\n")
