@@ -1,15 +1,33 @@
 import random
-import ./model { Household, Sample, sample_count }
+import ./findings { Finding }
+import ./model { Sample, sample_count }
 import ./parser
+import ./path { max_paths }
 
-// Returns what the checker says about a script, which is empty if it passes.
-fn report(source: Str, max_steps: Size = 1_000_000) -> Text {
-  parsed = parser.parse(source)
+// More than any of these scripts needs, unless it's meant to be too tangled.
+const ample_steps = 1_000_000
+
+// Returns what the checker says about a script, which is nothing if it passes.
+fn find_mistakes(parsed: Script, max_steps: Size = ample_steps) -> List<Finding> {
   _ = check_script(parsed, max_steps) catch rejected {
-    return rejected.mistakes.map(mistake => "{mistake.line}: {mistake.message}").join("\n")
+    return rejected.mistakes.map(mistake => Finding(mistake))
   }
 
-  ""
+  []
+}
+
+fn report(source: Str, max_steps: Size = ample_steps) -> Text {
+  find_mistakes(parser.parse(source), max_steps).map(finding => finding.text()).join("\n")
+}
+
+fn refused_lines(source: Str) -> List<Int> {
+  find_mistakes(parser.parse(source)).map(finding => finding.line)
+}
+
+fn headlines(findings: [Finding]) -> List<Text> { findings.map(finding => finding.headline()) }
+
+fn reads_among(findings: [Finding]) -> List<Finding> {
+  findings.filter(finding => not finding.is_unreachable_question())
 }
 
 test "a question after a jump that's always taken is unreachable" {
@@ -112,16 +130,6 @@ test "giving up shows the bad read that was found, and calls nothing unreachable
       line 4: goto bye
       line 7: reads name[1], which wasn't asked
     """
-}
-
-fn find_mistakes(parsed: Script, max_steps: Size) -> List<Mistake> {
-  _ = check_script(parsed, max_steps) catch rejected { return rejected.mistakes }
-  []
-}
-
-// Returns the lines that the checker refuses.
-fn refused_lines(source: Str) -> List<Int> {
-  find_mistakes(parser.parse(source), 1_000_000).map(mistake => mistake.line)
 }
 
 test "a skipped answer can only be read where the conditions show that it was given" {
@@ -259,7 +267,7 @@ test "the 21st bad read gets no path" {
 }
 
 test "only a report's first 20 bad reads get a path, in whatever order they're found" (seed: u32) {
-  var rng = random.new(seed), headlines = List<Text>()
+  var rng = random.new(seed), expected = List<Text>()
   var source = "ask size members 0..4 \"?\"\nfor each member\n"
   for block in 0..rng.below(40) {
     // Each read goes wrong in one member's turn. The block's other question is unreachable.
@@ -273,19 +281,20 @@ test "only a report's first 20 bad reads get a path, in whatever order they're f
 
       """)
     line = 5 + 6 * block
-    ending = if block < 20 { ", as on this path:" } else { " (path not shown)" }
-    headlines.push("{line}: `a{block}` may have no answer here{ending}")
-    headlines.push(
+    ending = if block < max_paths { ", as on this path:" } else { " (path not shown)" }
+    expected.push("{line}: `a{block}` may have no answer here{ending}")
+    expected.push(
       "{line + 2}: no path reaches `b{block}`: every path that gets to line {line + 1} turns away there"
     )
   }
 
-  mistakes = find_mistakes(parser.parse("{source}end"), 1_000_000)
-  expect mistakes.map(mistake => headline(mistake)) == headlines
-  for mistake in mistakes {
-    expect mistake.message.contains("\n")
-      == mistake.message.contains("\n  line {mistake.line}: reads a{(mistake.line - 5) / 6}[")
-    expect mistake.message.contains("\n") == mistake.message.contains("as on this path")
+  findings = find_mistakes(parser.parse("{source}end"))
+  expect headlines(findings) == expected
+  for finding in findings {
+    steps = finding.steps()
+    expect steps.is_empty() == not finding.announces_path()
+    last = steps.last() else continue
+    expect last.starts_with("line {finding.line}: reads a{(finding.line - 5) / 6}[")
   }
 }
 
@@ -468,8 +477,7 @@ test "any running total can leave a loop of 30 members, in a hundredth of the us
     """
   max_steps = default_max_steps / 100
   expect report(source, max_steps) == ""
-  expect find_mistakes(parser.parse("{source}\nsay \"\{age[2]}\""), max_steps)
-      .map(mistake => headline(mistake))
+  expect headlines(find_mistakes(parser.parse("{source}\nsay \"\{age[2]}\""), max_steps))
     == ["12: `age` may have no answer here, as on this path:"]
 }
 
@@ -639,31 +647,6 @@ test "a real household's path has its unknown and refused replies" {
       """
 }
 
-// Returns the number in the first name that a message quotes, such as `q3`.
-fn question_in(message: Str) -> Int {
-  message.split('`').get(1)?.trim_prefix("q").to_int() else panic("no question in {message}")
-}
-
-// Changes a household's answers to those in a path, which has lines such as "line 4: q3[1] = 2".
-fn household_on(sample: Sample, shown: Str, take household: Household) -> Household {
-  for line in shown.lines() {
-    plain = line.replace("suppose", "").replace(",", "")
-    [_, _, name, "=", value, ..] = plain.words().list() else continue
-    (question, member) = name.trim_chars(ascii_set("q]")).cut('[')
-    key = (
-      question.to_int() else panic("no question"),
-      (member else "0").to_int() else panic("no member"),
-    )
-    if not line.contains("suppose") { household[key].reason = value.strip_prefix("/") }
-    if value.starts_with("/") or line.contains("some text") { continue }
-    household[key].answer = sample.choices(key.0)
-        .first_where(answer => sample.spelled(key, answer) == value)
-      else panic("no such answer")
-  }
-
-  household
-}
-
 test "the checker agrees with trying every household, and its paths are real" {
   set_time_limit(240s)
   var passed = 0, with_bad_reads = 0, with_unreachable = 0
@@ -679,19 +662,17 @@ test "the checker agrees with trying every household, and its paths are real" {
     }
 
     var refused_reads = Set<(Int, Int)>(), unreachable = Set<Int>()
-    for mistake in find_mistakes(parser.parse(sample.source()), 1_000_000) {
-      question = question_in(mistake.message)
-      if mistake.message.starts_with("no path reaches") {
-        unreachable.add(question)
+    for finding in find_mistakes(parser.parse(sample.source())) {
+      if finding.is_unreachable_question() {
+        unreachable.add(finding.question())
         continue
       }
 
-      read = (mistake.line - 1, question)
-      refused_reads.add(read)
-      if refused_reads.size > 20 { continue }  // The later ones have no path.
-      if sample.is_exact or not mistake.message.contains("may be impossible") {
-        household = household_on(sample, mistake.message, households[0])
-        expect sample.visit(household).bad_reads.has(read)
+      refused_reads.add(finding.read())
+      if refused_reads.size > max_paths { continue }
+      if sample.is_exact or not finding.has_caution() {
+        household = finding.household_on_path(sample, households[0])
+        expect sample.visit(household).bad_reads.has(finding.read())
       }
     }
 
@@ -713,26 +694,29 @@ test "wherever the steps run out, the bad reads so far are reported, and nothing
   for seed in 0..sample_count / 3 {
     sample = Sample(seed, may_withhold)
     parsed = parser.parse(sample.source())
-    full = find_mistakes(parsed, 1_000_000)
+    full = find_mistakes(parsed)
     bad_reads = reads_among(full)
     var max_steps = 1
     loop {
-      mistakes = find_mistakes(parsed, max_steps)
+      findings = find_mistakes(parsed, max_steps)
       max_steps += 1 + max_steps / 4
-      if mistakes.last()?.message != too_complex {
-        expect mistakes.map(mistake => headline(mistake)) == full.map(mistake => headline(mistake))
+      if findings.last()?.message != too_complex {
+        expect headlines(findings) == headlines(full)
         break
       }
 
       // It has been through all that comes before the line, or before the loop that the line is in.
-      last = mistakes.size - 1
-      stopped_at = parsed.statements[mistakes[last].line - 1]
+      last = findings.size - 1
+      stopped_at = parsed.statements[findings[last].line - 1]
       done_before = if stopped_at.in_loop is some(begin) { begin + 1 } else { stopped_at.line }
-      shown = mistakes[..last].map(mistake => headline(mistake))
-      for read in bad_reads { expect read.line >= done_before or shown.has(headline(read)) }
-      for mistake in mistakes[..last] {
+      shown = headlines(findings[..last])
+      for read in bad_reads {
+        expect read.line >= done_before or shown.has(read.headline())
+      }
+
+      for finding in findings[..last] {
         expect bad_reads.any(read => {
-          if sample.is_exact { read == mistake } else { headline(read) == headline(mistake) }
+          if sample.is_exact { read == finding } else { read.headline() == finding.headline() }
         })
       }
 
@@ -743,28 +727,11 @@ test "wherever the steps run out, the bad reads so far are reported, and nothing
   expect cut_short > 100
 }
 
-fn reads_among(mistakes: [Mistake]) -> List<Mistake> {
-  mistakes.filter(mistake => not mistake.message.starts_with("no path reaches"))
-}
+data SampleRead { seed: Int, may_withhold: Bool, read: (Int, Int) }
 
-// Returns a mistake without its path.
-fn headline(mistake: Mistake) -> Text { "{mistake.line}: {mistake.message.cut('\n').0}" }
-
-// Whether a household's interview begins with these steps. They may leave out answers and earlier
-// bad reads, but no jump and no turn of a loop.
-fn takes_path(sample: Sample, household: Household, steps: [Str]) -> Bool {
-  var matched = 0
-  for step in sample.visit(household).path {
-    if step == steps[matched].trim() {
-      matched += 1
-      if matched == steps.size { return true }
-    } else if not step.contains(" = ") and not step.contains("reads") {
-      return false
-    }
-  }
-
-  false
-}
+// Only a statement's first bad read of a question is searched for (see NOTES.md). In this one
+// sample, that read is impossible and a later one is real, so the path keeps its caution.
+const unsearched_read = SampleRead { seed: 1237, may_withhold: true, read: (13, 12) }
 
 test "a real bad read gets a path that every household with the answers shown takes" {
   set_time_limit(240s)
@@ -775,22 +742,18 @@ test "a real bad read gets a path that every household with the answers shown ta
     var bad_reads = Set<(Int, Int)>()
     for household in households { bad_reads.extend(sample.visit(household).bad_reads) }
 
-    refused = reads_among(find_mistakes(parser.parse(sample.source()), 1_000_000))
-    for mistake in refused.first_items(20) {
-      shown = mistake.message
-      read = (mistake.line - 1, question_in(shown))
-
-      // Only a statement's first bad read of a question is searched for. In this one sample, that
-      // read is impossible and a later one is real (see NOTES.md).
-      is_found = bad_reads.has(read) and not (may_withhold and seed == 1237 and read == (13, 12))
-      expect shown.contains("may be impossible") == not is_found
+    refused = reads_among(find_mistakes(parser.parse(sample.source())))
+    for finding in refused.first_items(max_paths) {
+      read = finding.read()
+      is_found = bad_reads.has(read) and SampleRead { seed, may_withhold, read } != unsearched_read
+      expect finding.has_caution() == not is_found
       if not is_found { continue }
 
       // The answers that aren't shown mustn't matter.
-      steps = shown.lines()[1..].filter(step => not step.contains(", though it was"))
-      for pick in 0..=20 {
-        others = households[(households.size - 1) * pick / 20]
-        expect takes_path(sample, household_on(sample, shown, others), steps)
+      last_pick = 20
+      for pick in 0..=last_pick {
+        others = households[(households.size - 1) * pick / last_pick]
+        expect finding.is_path_taken(sample, others)
       }
     }
   }
@@ -804,10 +767,10 @@ test "with a loop's totals among the members, the report is as good" {
     sample = Sample(seed, may_withhold)
     if sample.is_exact { continue }
     parsed = parser.parse(sample.source())
-    var usual = Walk(parsed, Plan { max_steps: 1_000_000 })
+    var usual = Walk(parsed, Plan { max_steps: ample_steps })
     usual.visit_all()
     if not usual.meaning.formulas.has_loop_total { continue }
-    var moved = Walk(parsed, Plan { max_steps: 1_000_000, puts_totals_with_members: true })
+    var moved = Walk(parsed, Plan { max_steps: ample_steps, puts_totals_with_members: true })
     moved.visit_all()
     compared += 1
 
@@ -816,11 +779,9 @@ test "with a loop's totals among the members, the report is as good" {
     expect moved.unsafe_reads.keys() == usual.unsafe_reads.keys()
     expect moved.unreachable_questions() == usual.unreachable_questions()
     expect doubts.questions_in_doubt(moved.meaning) == doubts.questions_in_doubt(usual.meaning)
-    for mistake in moved.bad_reads().first_items(20) {
-      shown = mistake.message
-      if shown.contains("may be impossible") { continue }
-      steps = shown.lines()[1..].filter(step => not step.contains(", though it was"))
-      expect takes_path(sample, household_on(sample, shown, sample.households()[0]), steps)
+    for mistake in moved.bad_reads().first_items(max_paths) {
+      finding = Finding(mistake)
+      expect finding.has_caution() or finding.is_path_taken(sample, sample.households()[0])
     }
   }
 

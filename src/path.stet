@@ -59,7 +59,7 @@ type Route {
 }
 
 // One mistake can cause thousands of bad reads, and each path can be as long as an interview.
-const max_paths = 20
+pub const max_paths = 20
 
 // Returns a mistake for each read, in order of their lines. `steps` has all that can happen before
 // them, in order.
