@@ -30,6 +30,27 @@ fn reads_among(findings: [Finding]) -> List<Finding> {
   findings.filter(finding => not finding.is_unreachable_question())
 }
 
+// Six lines, in which children skip a question.
+const adults_pay = """
+  ask size members 0..5 "?"
+  for each member
+    ask age number 0..120 "?"
+    if age < 15 next
+    ask pay number 0..9999 "?"
+  end
+  """
+
+// Five lines, in which each member may hold back either answer.
+const withheld_pay = """
+  ask size members 1..5 "?"
+  for each member
+    ask works yes/no or refused "?"
+    ask pay number 0..9999 or unknown or refused "?"
+  end
+  """
+
+// Unreachable questions
+
 test "a question after a jump that's always taken is unreachable" {
   expect report("""
     ask a yes/no "?"
@@ -54,6 +75,19 @@ test "conditions that cover every answer between them leave a question unreachab
     if age < 15 stop
     if age > {limit} stop
     ask b text "?"
+    """)
+    == expected
+}
+
+test "conditions that cover every reply leave a question unreachable" {
+  (allowed, expected) = each(
+    ("or refused", "3: no path reaches `why`: every path that gets to line 2 turns away there"),
+    ("or refused or unknown", ""),
+  )
+  expect report("""
+    ask works yes/no {allowed} "Works?"
+    if answered(works) or refused(works) stop
+    ask why text "Why?"
     """)
     == expected
 }
@@ -105,32 +139,7 @@ test "a question may pass if only an impossible test of several answers leads to
     == expected
 }
 
-test "a script that takes too much work is refused" {
-  expect report("ask size members 0..99 \"?\"\nfor each member\nend", max_steps: 50)
-    == "2: {too_complex}"
-}
-
-test "giving up shows the bad read that was found, and calls nothing unreachable" {
-  source = """
-    ask size members 1..99 "?"
-    for each member
-      ask home yes/no "?"
-      if not home goto bye
-      ask name text "?"
-      bye:
-      say "\{name}"
-    end
-    ask rooms number 1..9 "?"
-    """
-  shown = report(source, max_steps: 200)
-  expect shown.ends_with(too_complex) and shown.cut_last('\n').0 == """
-    7: `name` may have no answer here, as on this path:
-      line 2: member 1 begins
-      line 3: home[1] = no
-      line 4: goto bye
-      line 7: reads name[1], which wasn't asked
-    """
-}
+// Which reads are safe
 
 test "a skipped answer can only be read where the conditions show that it was given" {
   (last_line, is_safe) = each(
@@ -157,16 +166,6 @@ test "a skipped answer can only be read where the conditions show that it was gi
       .is_empty()
     == is_safe
 }
-
-// Six lines, in which children skip a question.
-const adults_pay = """
-  ask size members 0..5 "?"
-  for each member
-    ask age number 0..120 "?"
-    if age < 15 next
-    ask pay number 0..9999 "?"
-  end
-  """
 
 test "one member's answer doesn't stand in for another's" {
   (guard, text, expected) = each(
@@ -239,6 +238,88 @@ test "a loop and an aggregate read the number of members" {
     == [5, 7]
 }
 
+test "a sum that did the skipping can be repeated inside a loop" {
+  expect report("""
+    ask consent yes/no "?"
+    if not consent stop
+    {adults_pay}
+    if sum(pay where answered(pay)) > 500 goto rich
+    ask aid yes/no "?"
+    rich:
+    for each member
+      if sum(pay where answered(pay)) > 500 next
+      say "\{aid}"
+    end
+    """)
+    == ""
+}
+
+test "an answer that may be unknown or refused is only read where it's shown to have a value" {
+  (expression, is_safe) = each(
+    ("pay", false),
+    ("works", false),
+    ("pay|", true),
+    ("works[1]|unsaid", true),
+    ("works[2]|unsaid", false),
+    ("asked(pay) and pay > 0", false),
+    ("answered(pay) and pay > 0", true),
+    ("answered(works) and pay > 0", false),
+    ("answered(pay[1]) and pay > 0", false),
+    ("answered(pay[1]) and member == 1 and pay > 0", true),
+    ("count(works)", false),
+    ("any(works)", false),
+    ("all(works)", false),
+    ("all(not answered(works) or works)", true),
+    ("sum(pay)", false),
+    ("any(answered(pay)) and sum(pay) > 0", false),
+    ("all(answered(pay)) and sum(pay) > 0", true),
+    ("sum(pay where answered(pay))", true),
+    ("sum(pay where not refused(pay))", false),
+    ("unknown(pay) or pay > 0", false),
+    ("unknown(pay) or refused(pay) or pay > 0", true),
+    ("refused(works) or works", true),
+    ("refused(works[1]) or works", false),
+    ("refused(works[1]) or works[1]", true),
+    ("refused(works[2]) or works[2]", false),
+    ("unknown(pay[9]) or refused(pay[2]) or asked(pay[3])", true),
+  )
+  lines = refused_lines("{withheld_pay}\nfor each member\nsay \"\{{expression}}\"\nend")
+  expect lines == if is_safe { [] } else { [7] }
+}
+
+test "ruling out one reply leaves the other" {
+  (tested, left) = each(("unknown", "refused"), ("refused", "unknown"))
+  expect report("""
+    ask pay number 0..9999 or unknown or refused "Pay?"
+    if {tested}(pay) stop
+    if pay > 500 stop
+    ask help yes/no "Help?"
+    """)
+    == """
+      3: `pay` may have no answer here, as on this path:
+        line 1: pay = /{left}
+        line 3: reads pay, which was {left}
+      """
+}
+
+test "the words after a bar don't stand in for a skipped answer" {
+  expect report("""
+    ask home yes/no "At home?"
+    if not home goto bye
+    ask name text or refused "Name?"
+    bye:
+    say "Goodbye, \{name|friend}."
+    """)
+    == """
+      5: `name` may have no answer here, as on this path:
+        line 1: home = no
+        line 2: goto bye
+        line 5: reads name, which wasn't asked
+      """
+}
+
+// The paths that are shown
+
 test "a refusal shows the answers and jumps that skip the question" {
   expect report("""
     ask street text "?"
@@ -255,47 +336,6 @@ test "a refusal shows the answers and jumps that skip the question" {
         line 4: goto done
         line 7: reads cost, which wasn't asked
       """
-}
-
-test "the 21st bad read gets no path" {
-  says = "say \"\{late}\"\n".repeat(21)
-  expect report("{says}ask late text \"?\"").ends_with("""
-    20: `late` may have no answer here, as on this path:
-      line 20: reads late, which wasn't asked
-    21: `late` may have no answer here (path not shown)
-    """)
-}
-
-test "only a report's first 20 bad reads get a path, in whatever order they're found" (seed: u32) {
-  var rng = random.new(seed), expected = List<Text>()
-  var source = "ask size members 0..4 \"?\"\nfor each member\n"
-  for block in 0..rng.below(40) {
-    // Each read goes wrong in one member's turn. The block's other question is unreachable.
-    source.add("""
-      if member == {1 + rng.below(4)} goto read{block}
-      ask a{block} text "?"
-      read{block}: say "\{a{block}}"
-      goto after{block}
-      ask b{block} text "?"
-      after{block}:
-
-      """)
-    line = 5 + 6 * block
-    ending = if block < max_paths { ", as on this path:" } else { " (path not shown)" }
-    expected.push("{line}: `a{block}` may have no answer here{ending}")
-    expected.push(
-      "{line + 2}: no path reaches `b{block}`: every path that gets to line {line + 1} turns away there"
-    )
-  }
-
-  findings = find_mistakes(parser.parse("{source}end"))
-  expect headlines(findings) == expected
-  for finding in findings {
-    steps = finding.steps()
-    expect steps.is_empty() == not finding.announces_path()
-    last = steps.last() else continue
-    expect last.starts_with("line {finding.line}: reads a{(finding.line - 5) / 6}[")
-  }
 }
 
 test "a path shows each member's turn" {
@@ -324,6 +364,21 @@ test "a path shows a loop that ran zero times" {
     """
 }
 
+test "a path shows the reply that has no value, and a text that has to be answered" {
+  reply = each("unknown", "refused")
+  expect report("""
+    ask name text or refused "?"
+    ask pay number 0..9999 or {reply} "?"
+    if answered(name) and pay > 500 stop
+    """)
+    == """
+      3: `pay` may have no answer here, as on this path:
+        line 1: name = some text
+        line 2: pay = /{reply}
+        line 3: reads pay, which was {reply}
+      """
+}
+
 test "a path that passes an earlier bad read says what it took that answer to be" {
   expect report("""
     if early goto done
@@ -336,6 +391,23 @@ test "a path that passes an earlier bad read says what it took that answer to be
       5: `late` may have no answer here, as on this path:
         line 1: suppose early = yes, though it wasn't asked
         line 1: goto done
+        line 5: reads late, which wasn't asked
+      """)
+}
+
+test "a path that passes an earlier read of a refused answer says what it took it to be" {
+  expect report("""
+    ask pay number 0..9999 or refused "?"
+    if pay > 500 and not answered(pay) goto done
+    ask late text "?"
+    done:
+    say "\{late}"
+    """)
+    .ends_with("""
+      5: `late` may have no answer here, as on this path:
+        line 1: pay = /refused
+        line 2: suppose pay = 501, though it was refused
+        line 2: goto done
         line 5: reads late, which wasn't asked
       """)
 }
@@ -402,6 +474,27 @@ test "a path through a test of several answers is a real household's" {
       """
 }
 
+test "a real household's path has its unknown and refused replies" {
+  expect report("""
+    ask size members 2..2 "?"
+    for each member
+      ask pay number 0..1000 or unknown "?"
+    end
+    if sum(pay where answered(pay)) < 1000 stop
+    say "\{pay[1]}"
+    """)
+    == """
+      6: `pay` may have no answer here, as on this path:
+        line 1: size = 2
+        line 2: member 1 begins
+        line 3: pay[1] = /unknown
+        line 2: member 2 begins
+        line 3: pay[2] = 1000
+        line 2: the loop has no members left
+        line 6: reads pay[1], which was unknown
+      """
+}
+
 test "a real household's path avoids an earlier bad read, if it can" {
   expect report("""
     {adults_pay}
@@ -422,18 +515,82 @@ test "a real household's path avoids an earlier bad read, if it can" {
       """)
 }
 
-test "a sum that did the skipping can be repeated inside a loop" {
-  expect report("""
-    ask consent yes/no "?"
-    if not consent stop
-    {adults_pay}
-    if sum(pay where answered(pay)) > 500 goto rich
-    ask aid yes/no "?"
-    rich:
+test "the 21st bad read gets no path" {
+  says = "say \"\{late}\"\n".repeat(21)
+  expect report("{says}ask late text \"?\"").ends_with("""
+    20: `late` may have no answer here, as on this path:
+      line 20: reads late, which wasn't asked
+    21: `late` may have no answer here (path not shown)
+    """)
+}
+
+test "only a report's first 20 bad reads get a path, in whatever order they're found" (seed: u32) {
+  var rng = random.new(seed), expected = List<Text>()
+  var source = "ask size members 0..4 \"?\"\nfor each member\n"
+  for block in 0..rng.below(40) {
+    // Each read goes wrong in one member's turn. The block's other question is unreachable.
+    source.add("""
+      if member == {1 + rng.below(4)} goto read{block}
+      ask a{block} text "?"
+      read{block}: say "\{a{block}}"
+      goto after{block}
+      ask b{block} text "?"
+      after{block}:
+
+      """)
+    line = 5 + 6 * block
+    ending = if block < max_paths { ", as on this path:" } else { " (path not shown)" }
+    expected.push("{line}: `a{block}` may have no answer here{ending}")
+    expected.push(
+      "{line + 2}: no path reaches `b{block}`: every path that gets to line {line + 1} turns away there"
+    )
+  }
+
+  findings = find_mistakes(parser.parse("{source}end"))
+  expect headlines(findings) == expected
+  for finding in findings {
+    steps = finding.steps()
+    expect steps.is_empty() == not finding.announces_path()
+    last = steps.last() else continue
+    expect last.starts_with("line {finding.line}: reads a{(finding.line - 5) / 6}[")
+  }
+}
+
+// The limit on work
+
+test "a script that takes too much work is refused" {
+  expect report("ask size members 0..99 \"?\"\nfor each member\nend", max_steps: 50)
+    == "2: {too_complex}"
+}
+
+test "giving up shows the bad read that was found, and calls nothing unreachable" {
+  source = """
+    ask size members 1..99 "?"
     for each member
-      if sum(pay where answered(pay)) > 500 next
-      say "\{aid}"
+      ask home yes/no "?"
+      if not home goto bye
+      ask name text "?"
+      bye:
+      say "\{name}"
     end
+    ask rooms number 1..9 "?"
+    """
+  shown = report(source, max_steps: 200)
+  expect shown.ends_with(too_complex) and shown.cut_last('\n').0 == """
+    7: `name` may have no answer here, as on this path:
+      line 2: member 1 begins
+      line 3: home[1] = no
+      line 4: goto bye
+      line 7: reads name[1], which wasn't asked
+    """
+}
+
+test "answers that are read long after their replies were tested don't tangle the paths" {
+  names = List.filled_by(60, index => "q{index}")
+  expect report("""
+    {names.map(name => "ask {name} yes/no or unknown or refused \"?\"").join("\n")}
+    if {names.map(name => "refused({name})").join(" and ")} stop
+    if {names.map(name => "answered({name}) and {name}").join(" or ")} stop
     """)
     == ""
 }
@@ -498,154 +655,7 @@ test "running totals don't tangle the paths if each is in a section that a house
   expect report("ask size members 1..5 \"?\"\n{sections.join("\n")}", max_steps) == ""
 }
 
-// Five lines, in which each member may hold back either answer.
-const withheld_pay = """
-  ask size members 1..5 "?"
-  for each member
-    ask works yes/no or refused "?"
-    ask pay number 0..9999 or unknown or refused "?"
-  end
-  """
-
-test "an answer that may be unknown or refused is only read where it's shown to have a value" {
-  (expression, is_safe) = each(
-    ("pay", false),
-    ("works", false),
-    ("pay|", true),
-    ("works[1]|unsaid", true),
-    ("works[2]|unsaid", false),
-    ("asked(pay) and pay > 0", false),
-    ("answered(pay) and pay > 0", true),
-    ("answered(works) and pay > 0", false),
-    ("answered(pay[1]) and pay > 0", false),
-    ("answered(pay[1]) and member == 1 and pay > 0", true),
-    ("count(works)", false),
-    ("any(works)", false),
-    ("all(works)", false),
-    ("all(not answered(works) or works)", true),
-    ("sum(pay)", false),
-    ("any(answered(pay)) and sum(pay) > 0", false),
-    ("all(answered(pay)) and sum(pay) > 0", true),
-    ("sum(pay where answered(pay))", true),
-    ("sum(pay where not refused(pay))", false),
-    ("unknown(pay) or pay > 0", false),
-    ("unknown(pay) or refused(pay) or pay > 0", true),
-    ("refused(works) or works", true),
-    ("refused(works[1]) or works", false),
-    ("refused(works[1]) or works[1]", true),
-    ("refused(works[2]) or works[2]", false),
-    ("unknown(pay[9]) or refused(pay[2]) or asked(pay[3])", true),
-  )
-  lines = refused_lines("{withheld_pay}\nfor each member\nsay \"\{{expression}}\"\nend")
-  expect lines == if is_safe { [] } else { [7] }
-}
-
-test "ruling out one reply leaves the other" {
-  (tested, left) = each(("unknown", "refused"), ("refused", "unknown"))
-  expect report("""
-    ask pay number 0..9999 or unknown or refused "Pay?"
-    if {tested}(pay) stop
-    if pay > 500 stop
-    ask help yes/no "Help?"
-    """)
-    == """
-      3: `pay` may have no answer here, as on this path:
-        line 1: pay = /{left}
-        line 3: reads pay, which was {left}
-      """
-}
-
-test "the words after a bar don't stand in for a skipped answer" {
-  expect report("""
-    ask home yes/no "At home?"
-    if not home goto bye
-    ask name text or refused "Name?"
-    bye:
-    say "Goodbye, \{name|friend}."
-    """)
-    == """
-      5: `name` may have no answer here, as on this path:
-        line 1: home = no
-        line 2: goto bye
-        line 5: reads name, which wasn't asked
-      """
-}
-
-test "conditions that cover every reply leave a question unreachable" {
-  (allowed, expected) = each(
-    ("or refused", "3: no path reaches `why`: every path that gets to line 2 turns away there"),
-    ("or refused or unknown", ""),
-  )
-  expect report("""
-    ask works yes/no {allowed} "Works?"
-    if answered(works) or refused(works) stop
-    ask why text "Why?"
-    """)
-    == expected
-}
-
-test "answers that are read long after their replies were tested don't tangle the paths" {
-  names = List.filled_by(60, index => "q{index}")
-  expect report("""
-    {names.map(name => "ask {name} yes/no or unknown or refused \"?\"").join("\n")}
-    if {names.map(name => "refused({name})").join(" and ")} stop
-    if {names.map(name => "answered({name}) and {name}").join(" or ")} stop
-    """)
-    == ""
-}
-
-test "a path shows the reply that has no value, and a text that has to be answered" {
-  reply = each("unknown", "refused")
-  expect report("""
-    ask name text or refused "?"
-    ask pay number 0..9999 or {reply} "?"
-    if answered(name) and pay > 500 stop
-    """)
-    == """
-      3: `pay` may have no answer here, as on this path:
-        line 1: name = some text
-        line 2: pay = /{reply}
-        line 3: reads pay, which was {reply}
-      """
-}
-
-test "a path that passes an earlier read of a refused answer says what it took it to be" {
-  expect report("""
-    ask pay number 0..9999 or refused "?"
-    if pay > 500 and not answered(pay) goto done
-    ask late text "?"
-    done:
-    say "\{late}"
-    """)
-    .ends_with("""
-      5: `late` may have no answer here, as on this path:
-        line 1: pay = /refused
-        line 2: suppose pay = 501, though it was refused
-        line 2: goto done
-        line 5: reads late, which wasn't asked
-      """)
-}
-
-test "a real household's path has its unknown and refused replies" {
-  expect report("""
-    ask size members 2..2 "?"
-    for each member
-      ask pay number 0..1000 or unknown "?"
-    end
-    if sum(pay where answered(pay)) < 1000 stop
-    say "\{pay[1]}"
-    """)
-    == """
-      6: `pay` may have no answer here, as on this path:
-        line 1: size = 2
-        line 2: member 1 begins
-        line 3: pay[1] = /unknown
-        line 2: member 2 begins
-        line 3: pay[2] = 1000
-        line 2: the loop has no members left
-        line 6: reads pay[1], which was unknown
-      """
-}
+// Random scripts, compared with the model
 
 test "the checker agrees with trying every household, and its paths are real" {
   set_time_limit(240s)
