@@ -2,6 +2,55 @@
 # Gives the built program, $PROGRAM, large scripts and the largest household.
 set -eu
 
+fail() {
+  echo "large.sh: $1" >&2
+  exit 1
+}
+
+# expect_same WHAT GOT WANTED
+expect_same() {
+  [ "$2" = "$3" ] || fail "$1 is '$2', and should be '$3'"
+}
+
+# expect_count FILE TEXT COUNT
+expect_count() {
+  expect_same "the number of lines in $1 with '$2'" "$(grep -cF -- "$2" "$1")" "$3"
+}
+
+# expect_exit NAME CODE SECONDS ARGUMENT... runs the program, and writes NAME.out and NAME.err.
+expect_exit() {
+  name=$1 wanted=$2 seconds=$3 code=0
+  shift 3
+  timeout "$seconds" "$PROGRAM" "$@" > "$name.out" 2> "$name.err" || code=$?
+  [ "$code" != 124 ] || fail "$name took over $seconds seconds"
+  [ "$code" = "$wanted" ] || fail "$name exited with $code, not $wanted: $(head -n 3 "$name.err")"
+}
+
+# expect_pass SCRIPT SECONDS SUMMARY
+expect_pass() {
+  expect_exit "$1" 0 "$2" check "$1"
+  expect_same "$1.out" "$(cat "$1.out")" "$1: ok, $3"
+}
+
+# expect_refusal SCRIPT SECONDS
+expect_refusal() {
+  expect_exit "$1" 1 "$2" check "$1"
+}
+
+# expect_too_tangled SCRIPT SECONDS
+expect_too_tangled() {
+  expect_refusal "$1" "$2"
+  tail -n 1 "$1.err" | grep -q 'too tangled' || fail "$1.err doesn't end with 'too tangled'"
+}
+
+# expect_interview SCRIPT HOUSEHOLD LINE [OPTION...] expects the interview to show that line.
+expect_interview() {
+  script=$1 household=$2 line=$3
+  shift 3
+  expect_exit "$household" 0 60 run "$script" --household "$household" --out results "$@"
+  grep -qxF "$line" "$household.out" || fail "$household.out has no line '$line'"
+}
+
 # Prints a script for up to $1 members, with $2 sections of 30 questions each. Like a real survey's,
 # a section is only for some households, who may refuse it and end the interview.
 long_script() {
@@ -20,7 +69,7 @@ long_script() {
 }
 
 long_script 30 10 > long
-[ "$("$PROGRAM" check long)" = 'long: ok, 313 questions' ]
+expect_pass long 60 '313 questions'
 
 # Prints a script in which only the households that meet $1 get to 3,000 questions.
 behind() {
@@ -29,10 +78,10 @@ behind() {
 }
 
 behind 'a + b == 5000 and a == b' > live
-[ "$(timeout 60 "$PROGRAM" check live)" = 'live: ok, 3,105 questions' ]
+expect_pass live 60 '3,105 questions'
 behind 'a + b == 5001 and a == b' > dead
-[ "$(timeout 60 "$PROGRAM" check dead 2> error)" = 'dead: ok, 3,105 questions, 3103 in doubt' ]
-[ "$(grep -c 'found no household' error)" = 3103 ]
+expect_pass dead 60 '3,105 questions, 3103 in doubt'
+expect_count dead.err 'found no household' 3103
 
 # Each of a thousand questions needs a household of its own.
 {
@@ -41,7 +90,7 @@ behind 'a + b == 5001 and a == b' > dead
     printf 'ask a%d number 0..1000000 "?"\nif a%d <= a%d stop\n' "$i" "$i" $((i - 1))
   done
 } > rising
-[ "$(timeout 30 "$PROGRAM" check rising)" = 'rising: ok, 1,000 questions' ]
+expect_pass rising 30 '1,000 questions'
 
 # The search gives up in seconds, even if it has to go through a long list of options.
 {
@@ -49,7 +98,7 @@ behind 'a + b == 5001 and a == b' > dead
   printf 'ask a number 0..999 "?"\nask b number 0..999 "?"\nif town != t20000 or a > 0 stop\n'
   for i in $(seq 50); do printf 'if a <= b + %d stop\nask q%d text "?"\n' "$i" "$i"; done
 } > towns
-[ "$(timeout 30 "$PROGRAM" check towns 2> error)" = 'towns: ok, 53 questions, 50 in doubt' ]
+expect_pass towns 30 '53 questions, 50 in doubt'
 
 cat > crowd <<'END'
 ask size members 0..999 "?"
@@ -65,13 +114,12 @@ END
   for member in $(seq 998); do printf 'age[%d] = 40\npay[%d] = 10\n' "$member" "$member"; done
   echo 'age[999] = 3'
 } > answers
-"$PROGRAM" run crowd --household big --out results --answers answers > transcript
-grep -qx 'total 9980' transcript
-[ "$(grep -c '"answered"' results/big.json)" = 1998 ]
-[ "$(grep -c '"skipped"' results/big.json)" = 1 ]
+expect_interview crowd big 'total 9980' --answers answers
+expect_count results/big.json '"answered"' 1998
+expect_count results/big.json '"skipped"' 1
 
 # Each member of the largest household may refuse, or not know.
-cat > reticent <<'END'
+cat > withholding <<'END'
 ask size members 3..999 "?"
 for each member
   ask pay number 0..9999 or unknown or refused "?"
@@ -80,22 +128,20 @@ say "total {sum(pay where answered(pay))}, third {pay[3]|unsaid}"
 if any(unknown(pay)) or any(refused(pay)) or sum(pay) != 12345 stop
 ask enough yes/no "?"
 END
-[ "$(timeout 30 "$PROGRAM" check reticent)" = 'reticent: ok, 3 questions' ]
+expect_pass withholding 30 '3 questions'
 {
   echo 999
   for _ in $(seq 333); do printf '10\n/u\n/r\n'; done
-} | "$PROGRAM" run reticent --household shy --out results > transcript
-grep -qx 'total 3330, third unsaid' transcript
-[ "$(grep -c '"unknown"' results/shy.json)" = 333 ]
-[ "$(grep -c '"refused"' results/shy.json)" = 333 ]
+} | expect_interview withholding shy 'total 3330, third unsaid'
+expect_count results/shy.json '"unknown"' 333
+expect_count results/shy.json '"refused"' 333
 
 # Every member of the largest household has their age corrected, and so does the size.
 {
   printf '998\n/fix size = 999\n'
   for member in $(seq 999); do printf '43\n/fix age[%d] = 34\n10\n' "$member"; done
-} | timeout 60 "$PROGRAM" run crowd --household fixed --out results > transcript
-grep -qx 'total 9990' transcript
-[ "$(grep -c '"value": 34' results/fixed.json)" = 999 ]
+} | expect_interview crowd fixed 'total 9990'
+expect_count results/fixed.json '"value": 34' 999
 
 # Every member of the largest household but the last is made a child at the pay question, and
 # then an adult again.
@@ -106,9 +152,8 @@ grep -qx 'total 9990' transcript
     [ "$member" = 999 ] || printf '/fix age[%d] = 4\n/fix age[%d] = 41\n' "$member" "$member"
     printf '10\n'
   done
-} | timeout 60 "$PROGRAM" run crowd --household undone --out results > transcript
-grep -qx 'total 9990' transcript
-[ "$(grep -c '"value": 41' results/undone.json)" = 998 ]
+} | expect_interview crowd undone 'total 9990'
+expect_count results/undone.json '"value": 41' 998
 
 # Prints a script in which only the largest households get to 200 bad reads, so that each path
 # goes through $1 members. $2 comes before each member's questions.
@@ -122,9 +167,9 @@ long_paths() {
 
 # Showing the paths takes seconds too.
 check_long_paths() {
-  long_paths "$@" > paths
-  timeout 60 "$PROGRAM" check paths 2> error || [ $? = 1 ]
-  [ "$(grep -c 'may have no answer' error)" = 200 ]
+  long_paths "$@" > "paths$1"
+  expect_refusal "paths$1" 60
+  expect_count "paths$1.err" 'may have no answer' 200
 }
 
 # The other members decide whether a member has a turn, or else what's asked in it.
@@ -140,10 +185,7 @@ check_long_paths 600 'if any(age < 5) next'
   for i in $(seq 40); do printf 'ask m%d yes/no "?"\nif h%d and m%d stop\n' "$i" "$i" "$i"; done
   echo 'end'
 } > tangled
-code=0
-"$PROGRAM" check tangled 2> error || code=$?
-[ "$code" = 1 ]
-grep -q 'too tangled' error
+expect_too_tangled tangled 120
 
 # Prints a script with $1 sections, at each of which a member may end the interview. $2 comes before
 # the name that every prompt quotes.
@@ -160,14 +202,12 @@ sections() {
 
 # One mistake makes this too much to follow to its end, but the author is still shown it.
 sections 30 '' > named
-[ "$(timeout 60 "$PROGRAM" check named)" = 'named: ok, 634 questions' ]
+expect_pass named 60 '634 questions'
 sections 30 'if not home next' > nameless
-code=0
-timeout 60 "$PROGRAM" check nameless 2> error || code=$?
-[ "$code" = 1 ]
-[ "$(head -n 1 error)" = 'nameless:10: `name` may have no answer here, as on this path:' ]
-tail -n 1 error | grep -q 'too tangled'
-if grep -q 'no path reaches' error; then exit 1; fi
+expect_too_tangled nameless 60
+expect_same 'the first line of nameless.err' "$(head -n 1 nameless.err)" \
+  'nameless:10: `name` may have no answer here, as on this path:'
+expect_count nameless.err 'no path reaches' 0
 
 # One misplaced jump makes a bad read of each of 3,000 prompts.
 {
@@ -182,12 +222,11 @@ if grep -q 'no path reaches' error; then exit 1; fi
     echo end
   done
 } > misplaced
-code=0
-timeout 15 "$PROGRAM" check misplaced 2> error || code=$?
-[ "$code" = 1 ]
-[ "$(grep -c 'as on this path' error)" = 20 ]
-[ "$(grep -c 'path not shown' error)" = 2980 ]
-[ "$(tail -n 1 error)" = 'misplaced:5203: `name` may have no answer here (path not shown)' ]
+expect_refusal misplaced 15
+expect_count misplaced.err 'as on this path' 20
+expect_count misplaced.err 'path not shown' 2980
+expect_same 'the last line of misplaced.err' "$(tail -n 1 misplaced.err)" \
+  'misplaced:5203: `name` may have no answer here (path not shown)'
 
 # A loop that skips children can be left on a running total.
 cat > running <<'END'
@@ -199,7 +238,7 @@ for each member
   if sum(pay where answered(pay)) > 5000 stop
 end
 END
-[ "$(timeout 10 "$PROGRAM" check running)" = 'running: ok, 3 questions' ]
+expect_pass running 10 '3 questions'
 cat > earners <<'END'
 ask size members 1..30 "?"
 ask earners number 0..30 "?"
@@ -212,4 +251,4 @@ end
 housing:
 ask rooms number 1..9 "?"
 END
-[ "$(timeout 10 "$PROGRAM" check earners)" = 'earners: ok, 5 questions' ]
+expect_pass earners 10 '5 questions'
