@@ -129,7 +129,7 @@ fn Outline.declare_roster(edit self, question: QuestionId, edit tokens: Tokens) 
     fail tokens.mistake("the number of members has to be within 0..{member_limit}")
   }
 
-  @roster = Roster { question, max_members: high }
+  @roster = Roster { question, min_members: low, max_members: high }
   :number(low, high)
 }
 

@@ -87,11 +87,7 @@ pub fn of_interview(household: Str, script: Script, given: Map<Slot, Reply>) -> 
 // A household whose size was never asked has no members on record.
 fn member_count(script: Script, given: Map<Slot, Reply>) -> Int {
   roster = script.roster else return 0
-  if given.get(Slot { question: roster.question, member: none }) is some(:answer(:number(count))) {
-    count
-  } else {
-    0
-  }
+  if given.get(roster.slot()) is some(:answer(:number(count))) { count } else { 0 }
 }
 
 // Returns the outcomes for one member, or for the household itself.

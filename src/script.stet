@@ -121,8 +121,10 @@ pub type Action =
 // `in_loop` is the position of the loop that it's inside. A loop's end counts as inside.
 pub data Statement { line: Int, action: Action, in_loop: Size? }
 
-// The question that says how many members there are, and the most that it allows.
-pub data Roster { question: QuestionId, max_members: Int }
+// The question that says how many members there are, and the range that it allows.
+pub data Roster { question: QuestionId, min_members: Int, max_members: Int }
+
+pub fn Roster.slot(self) -> Slot { Slot { question: @question, member: none } }
 
 // A script that has a loop, a `count` or a `sum` has a roster.
 pub data Script {
@@ -148,10 +150,11 @@ fn has_answers(kind: Kind) -> Bool {
 }
 
 fn is_good_roster(roster: Roster?, questions: [Question]) -> Bool {
-  some(Roster { question, max_members }) = roster else return true
+  some(Roster { question, min_members, max_members }) = roster else return true
   questions.get(question) is some(asked)
     and asked.kind is :number(low, high)
     and 0 <= low
+    and low == min_members
     and high == max_members
     and asked.nonresponses.is_empty()
 }
@@ -204,7 +207,7 @@ pub fn Script.is_roster(self, question: QuestionId) -> Bool { @roster?.question 
 
 pub fn Script.roster_slot(self) -> Slot {
   roster = @roster else panic("only a script with a roster goes through its members")
-  Slot { question: roster.question, member: none }
+  roster.slot()
 }
 
 // Returns a name such as `size`, or `age[2]` for a member's answer.

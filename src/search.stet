@@ -97,10 +97,9 @@ fn Search.attempt(edit self, goal: Goal) -> Bool {
   // Small households are tried first, and then some of any size.
   script = @trial.formulas.script
   if goal.round > 6 and script.roster is some(roster) and @rng.below(2) == 0 {
-    :number(low, high) =
-      script.questions[roster.question].kind else panic("the `members` question is a number")
+    (low, high) = (roster.min_members, roster.max_members)
     @trial.set_answer(
-      script.roster_slot(),
+      roster.slot(),
       if @rng.below(3) == 0 { high } else { @rng.between(low, high) },
     )
   }
@@ -209,9 +208,7 @@ fn Search.move_unknown(edit self, unknown: Unknown, wanted: i128) -> i128 {
 
 // Goes by the members who are there, and one more, before it adds any others.
 fn Search.move_sum(edit self, addends: [Addend], wanted: i128) -> i128 {
-  :number(size) = @trial.answer(@trial.formulas.script.roster_slot())
-    else panic("the `members` question is a number")
-  nearest = min(size + 1, addends.size)
+  nearest = min(@trial.member_count() + 1, addends.size)
   split = @pick_split()
   var moved = i128(0)
   for done, index in @order(addends.size, nearest, split) {

@@ -60,6 +60,13 @@ pub fn Trial.answer(self, slot: Slot) -> Answer {
   formulas.answer_of(if kind is :number(low, _) { low } else { 0 }, kind)
 }
 
+pub fn Trial.member_count(self) -> Int {
+  claim if @formulas.script.roster is some(roster) { @answer(roster.slot()) == :number(result) }
+
+  roster = @formulas.script.roster else return 0
+  if @answers.get(roster.slot()) is some(:number(count)) { count } else { roster.min_members }
+}
+
 // `code` has to be in the range of the slot's unknown.
 pub fn Trial.set_answer(edit self, slot: Slot, code: Int) {
   @answers[slot] = formulas.answer_of(code, @formulas.script.questions[slot.question].kind)

@@ -33,3 +33,12 @@ test "a sum and a count follow from the answers, as those change" {
   trial.forget_answers()
   expect not trial.holds(stops) and trial.answer(Slot { question: 1, member: 2 }) == :number(1)
 }
+
+test "a household has the fewest members that its script allows, until it's given a size" {
+  parsed = parser.parse(`ask size members 2..9 "?"`)
+  meaning = Meaning(parsed, formulas.Plan { max_steps: 0 })
+  var trial = Trial(meaning.formulas, max_steps: 0)
+  expect trial.member_count() == 2
+  trial.set_answer(parsed.roster_slot(), 7)
+  expect trial.member_count() == 7
+}
