@@ -10,8 +10,23 @@ import ./trial { Trial }
 // The work that's allowed for a whole script, which takes a second or two.
 const max_steps = 30_000_000
 
-// How many times each goal is tried.
+// How many times each goal is tried. Later rounds get more work, and try bolder things.
 const max_rounds = 80
+
+// The steps for a first round. Round n gets n³ times as many, so an easy goal is met cheaply, and
+// a hard one can have all that are left by about its 30th.
+const first_round_steps = 1000
+
+// Round n goes over its goal's needs at most n times this often, since one change may undo another.
+const first_round_passes = 20
+
+// Until these rounds are over, nobody leaves a sum while their answers can still move it, and the
+// household only grows as the tests call for. That gives the plainest households.
+const rounds_before_dropping = 3
+const rounds_before_resizing = 6
+
+// An outcome costs 1 more for each this many times that an attempt has forced it.
+const forcings_per_price_step = 4
 
 pub data Need { formula: Formula, is_true: Bool = true }
 
@@ -24,6 +39,13 @@ data Goal { id: Size, ways: List<Way>, last_round: Int, round: Int = 1 } where n
 // plainest households: it changes the latest answer, or the first member's, as far as that can go.
 type Split = in_order | at_random | evenly
 
+// The splits that an attempt draws from. The rounds go through these in turn.
+const splits_by_round: List<List<Split>> = [
+  [:in_order],
+  [:at_random, :evenly],
+  [:in_order, :at_random, :evenly],
+]
+
 // One outcome of a test.
 data Outcome { test: Test, passes: Bool }
 
@@ -32,8 +54,11 @@ pub type Search {
   // of the same steps.
   pub trial: Trial,
   goals: Deque<Goal> = Deque(),
-  // The seed is fixed, so that a script always gets the same report.
+  // The seed is fixed, so that a script always gets the same report. Adding, removing or moving a
+  // draw changes the households that are found after it, and so the paths that are shown.
   rng: Rng = random.new(0),
+  // Dropping members early was added for nonresponses. It would do no harm in a script that has
+  // none, but its draws would change that script's report, so there it's left out.
   allows_nonresponses: Bool,
   // These three belong to one attempt.
   splits: List<Split> = [],
@@ -55,17 +80,11 @@ pub fn Search.add_goal(edit self, id: Size, take ways: List<Way>, rounds: Int = 
 // Returns the id of a goal that `trial` now meets, or none once it has given up on all the rest.
 // The goals take turns, each time with more steps, so that a hopeless one can't starve an easy one.
 pub fn Search.next_met(edit self) -> Size? {
-  while @trial.steps_left > 0 {
+  while @trial.has_steps() {
     goal = try @goals.pop_front()
-    held_back = max(@trial.steps_left - 1000 * goal.round.pow(3), 0)
-    @trial.steps_left -= held_back
-    is_met = @attempt(goal) catch e {
-      match e {
-        TooMuchWork(_) | TooDeep(_) => false
-      }
-    }
-
-    @trial.steps_left += held_back
+    @trial.begin_ration(first_round_steps * goal.round.pow(3))
+    is_met = @attempt(goal) catch TooMuchWork(_) | TooDeep(_) { false }
+    @trial.end_ration()
     if is_met { return goal.id }
     if goal.round < goal.last_round { @goals.push_back(Goal { ..goal, round: goal.round + 1 }) }
   }
@@ -78,35 +97,48 @@ pub fn Search.next_met(edit self) -> Size? {
 fn Goal.way(self) -> [Need] {
   if @round % 2 == 1 { return @ways[0] }
   (turn, turns) = (@round / 2, max_rounds / 2)
-  passed_over = max(@ways.size - 1 - turns, 0) * turn.pow(4) / turns.pow(4)
+  surplus = max(@ways.size - 1 - turns, 0)
+
+  // A way is a member, and scripts often single out one of the first few. A fourth power grows so
+  // slowly at first that none of the first eight is passed over, even among 999.
+  passed_over = surplus * turn.pow(4) / turns.pow(4)
   @ways[(turn + passed_over) % @ways.size]
 }
 
 fn Search.attempt(edit self, goal: Goal) -> Bool {
+  @choose_tactics(goal.round)
+  if goal.round > rounds_before_resizing { @maybe_resize() }
+  if @meet(goal.way(), max_passes: first_round_passes * goal.round) { return true }
+
+  // This household is stuck. One that only ran out of steps is kept, since it may be nearly there.
+  @trial.forget_answers()
+  false
+}
+
+fn Search.choose_tactics(edit self, round: Int) {
   @times_forced.clear()
-  @splits = match goal.round % 3 {
-    1 => [:in_order]
-    2 => [:at_random, :evenly]
-    else => [:in_order, :at_random, :evenly]
-  }
+  @splits = splits_by_round[(round - 1) % splits_by_round.size]
 
   // Everyone starts out answering. If other tests pin their answers down, only a nonresponse can
   // take them out of a sum.
-  @may_drop_early = @allows_nonresponses and goal.round > 3 and @rng.below(2) == 0
+  @may_drop_early = @allows_nonresponses and round > rounds_before_dropping and @one_in(2)
+}
 
-  // Small households are tried first, and then some of any size.
-  script = @trial.formulas.script
-  if goal.round > 6 and script.roster is some(roster) and @rng.below(2) == 0 {
-    (low, high) = (roster.min_members, roster.max_members)
-    @trial.set_answer(
-      roster.slot(),
-      if @rng.below(3) == 0 { high } else { @rng.between(low, high) },
-    )
-  }
+// Sometimes gives the household another size. The largest is favored, since it has every member.
+fn Search.maybe_resize(edit self) {
+  roster = @trial.formulas.script.roster else return
+  if not @one_in(2) { return }
+  (low, high) = (roster.min_members, roster.max_members)
+  @trial.set_answer(roster.slot(), if @one_in(3) { high } else { @rng.between(low, high) })
+}
 
-  for _ in 0..20 * goal.round {
+fn Search.one_in(edit self, chances: Int) -> Bool { @rng.below(chances) == 0 }
+
+// Returns whether the household came to meet all the needs at once.
+fn Search.meet(edit self, needs: [Need], max_passes: Int) -> Bool {
+  for _ in 0..max_passes {
     var is_met = true
-    for need in goal.way() {
+    for need in needs {
       if @trial.holds(need.formula) != need.is_true {
         is_met = false
         @work_toward(need)
@@ -116,8 +148,6 @@ fn Search.attempt(edit self, goal: Goal) -> Bool {
     if is_met { return true }
   }
 
-  // This household is stuck. One that only ran out of steps is kept, since it may be nearly there.
-  @trial.forget_answers()
   false
 }
 
@@ -149,7 +179,7 @@ fn Search.outcomes_lacking(edit self, need: Need) -> List<Outcome> {
       passes = @trial.passes(node.test)
       (taken, other) = if passes { (node.at_most, node.above) } else { (node.above, node.at_most) }
       outcome = Outcome { test: node.test, passes: not passes }
-      price = 1 + (@times_forced.get(outcome) else 0) / 4
+      price = 1 + (@times_forced.get(outcome) else 0) / forcings_per_price_step
       queue.push((cost + price, detours.size), (a, b) => a < b)
       detours.push(Detour { outcome, leads_to: other, after: last })
       at = taken
@@ -224,7 +254,7 @@ fn Search.move_addend(edit self, addend: Addend, wanted: i128) -> i128 {
   value = @trial.total(addend.value.terms) + addend.value.constant
   if @trial.holds(addend.when) {
     dropping_helps = value.sign() == -wanted.sign()
-    drops_early = dropping_helps and @may_drop_early and @rng.below(2) == 0
+    drops_early = dropping_helps and @may_drop_early and @one_in(2)
     moved = if drops_early { 0 } else { @move_total(addend.value.terms, wanted) }
     if moved != 0 or not dropping_helps { return moved }
     @work_toward(Need { formula: addend.when, is_true: false })

@@ -85,3 +85,17 @@ test "hopeless goals leave steps for one that comes after them" {
   last: List<Text> = ["a + b == 777777 and a - b == 1111"]
   expect met_of(List.filled_by(200, n => "sum(pay where works) > sum(pay) + {n}") + last) == last
 }
+
+test "in a household of any size, the first eight members and the last all get a round" {
+  for size in 1..=script.member_limit {
+    ways: List<Way> = List.filled_by(size, index => [Need { formula: index }])
+    var goal = Goal { id: 0, ways, last_round: max_rounds }, tried = Set<Formula>()
+    for round in 1..=max_rounds {
+      goal.round = round
+      tried.add(goal.way()[0].formula)
+    }
+
+    for index in 0..min(size, 8) { expect tried.has(index) }
+    expect tried.has(size - 1)
+  }
+}

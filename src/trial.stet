@@ -14,7 +14,9 @@ pub type Trial {
   nonresponses: Map<Slot, Nonresponse> = Map(),
   // The unknowns that have been worked out since a reply last changed.
   amounts: Map<Unknown, i128> = Map(),
-  pub steps_left: Size,
+  steps_left: Size,
+  // The steps that can't be spent until the current ration ends.
+  held_back: Size = 0,
 }
   claim every slot, answer in @answers {
     answers.fits(answer, semantics.kind_in(@formulas.script, slot))
@@ -47,6 +49,18 @@ pub fn Trial.new(formulas: Formulas, max_steps: Size) -> Trial {
   Trial { formulas, steps_left: max_steps }
 }
 
+pub fn Trial.has_steps(self) -> Bool { @steps_left > 0 }
+
+// Lets at most this many of the remaining steps be spent, until `end_ration`.
+pub fn Trial.begin_ration(edit self, steps: Size) {
+  require @held_back == 0
+
+  @held_back = max(@steps_left - steps, 0)
+  @steps_left -= @held_back
+}
+
+pub fn Trial.end_ration(edit self) { @steps_left += replace(edit @held_back, 0) }
+
 pub fn Trial.spend_steps(edit self, count: Size) {
   if @steps_left < count { fail TooMuchWork {} }
   @steps_left -= count
@@ -61,7 +75,9 @@ pub fn Trial.answer(self, slot: Slot) -> Answer {
 }
 
 pub fn Trial.member_count(self) -> Int {
-  claim if @formulas.script.roster is some(roster) { @answer(roster.slot()) == :number(result) }
+  claim if @formulas.script.roster is some(roster) {
+    semantics.answer_in(@formulas.script, @household(), roster.slot()) == :number(result)
+  }
 
   roster = @formulas.script.roster else return 0
   if @answers.get(roster.slot()) is some(:number(count)) { count } else { roster.min_members }

@@ -42,3 +42,19 @@ test "a household has the fewest members that its script allows, until it's give
   trial.set_answer(parsed.roster_slot(), 7)
   expect trial.member_count() == 7
 }
+
+test "a ration holds steps back, and loses none of them" {
+  parsed = parser.parse(`ask a text "?"`)
+  meaning = Meaning(parsed, formulas.Plan { max_steps: 0 })
+  var trial = Trial(meaning.formulas, max_steps: 10)
+  trial.begin_ration(4)
+  trial.spend_steps(3)
+  expect trial.spend_steps(2) fails TooMuchWork {}
+  trial.end_ration()
+
+  // A ration can't add to what's left.
+  trial.begin_ration(99)
+  trial.spend_steps(7)
+  trial.end_ration()
+  expect not trial.has_steps()
+}
