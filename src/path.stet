@@ -1,6 +1,6 @@
 // Shows an author one path through a script, on which an answer is read but was never given.
 import ./formulas { Formulas, Mark }
-import ./logic { Formula, certain }
+import ./logic { Formula, Values, certain }
 import ./script { Answer, Mistake, Nonresponse, Script, Slot }
 import ./search { Need, Search, Way }
 import ./trial { Trial }
@@ -43,10 +43,38 @@ inline fn LastTested.holds<E>(
 }
 
 // Picks out the steps of one path, on which `test` says whether a formula is true.
-type StepFilter { turn: LastTested = LastTested {}, when: LastTested = LastTested {} }
+inline fn steps_taken<E>(
+  steps: [Step],
+  may_suppose: Bool,
+  test: fn(Formula) -> Bool fails E,
+) -> List<read Step> {
+  var taken = List<read Step>(), turn = LastTested {}, when = LastTested {}
+  for step in steps {
+    if step.event is :supposed(_) and not may_suppose { continue }
+    if turn.holds(step.turn, test) and when.holds(step.when, test) { taken.push(step) }
+  }
 
-inline fn StepFilter.keeps<E>(edit self, step: Step, test: fn(Formula) -> Bool fails E) -> Bool {
-  @turn.holds(step.turn, test) and @when.holds(step.when, test)
+  taken
+}
+
+// Where a path's replies come from: some values that the formulas allow, or a real household.
+type Witness = example(Values) | household(read Trial)
+
+// Both of these return none for a reply that had made no difference by the time of `mark`.
+fn Witness.answer(self, formulas: Formulas, slot: Slot, mark: Mark) -> Answer? {
+  match self {
+    :example(values) => formulas.answer_in(values, slot, mark)
+    :household(trial) if formulas.had_used(:answer(slot), mark) => trial.answer(slot)
+    :household(_) => none
+  }
+}
+
+fn Witness.nonresponse(self, formulas: Formulas, slot: Slot, mark: Mark) -> Nonresponse? {
+  match self {
+    :example(values) => formulas.nonresponse_in(values, slot, mark)
+    :household(trial) if formulas.had_used(:status(slot), mark) => trial.nonresponse(slot)
+    :household(_) => none
+  }
 }
 
 // The steps that lead to a read, as they're shown.
@@ -109,62 +137,41 @@ fn with_paths(formulas: Formulas, steps: [Step], reads: [UnsafeRead]) -> List<Mi
 // Returns a route that the formulas allow. If it supposes a condition, it may be impossible.
 fn first_route(formulas: Formulas, steps: [Step], read: UnsafeRead) -> Route {
   values = formulas.logic.example(read.is_missing)
-  var route = Route { supposes_condition: read.is_supposed }, filter = StepFilter {}
-  for step in steps[..read.steps_before] {
-    if not filter.keeps(step, formula => formulas.logic.holds(formula, values)) { continue }
-    route.add(
-      formulas.script,
-      step,
-      slot => formulas.answer_in(values, slot, read.mark),
-      slot => formulas.nonresponse_in(values, slot, read.mark),
-    )
-  }
+  taken = steps_taken(steps[..read.steps_before], may_suppose: true, formula => {
+    formulas.logic.holds(formula, values)
+  })
 
-  route
+  Route(formulas, taken, read, :example(values))
 }
 
 // Returns the route that a household takes. It fails if the search's steps run out.
 fn real_route(edit trial: Trial, steps: [Step], read: UnsafeRead) -> Route {
   trial.spend_steps(read.steps_before)
-  var route = Route {}, filter = StepFilter {}
-  for step in steps[..read.steps_before] {
-    if step.event is :supposed(_) { continue }
-    if not filter.keeps(step, formula => trial.holds(formula)) { continue }
-    formulas = trial.formulas
-    route.add(
-      formulas.script,
-      step,
-      slot => if formulas.had_used(:answer(slot), read.mark) { trial.answer(slot) } else { none },
-      slot => if formulas.had_used(:status(slot), read.mark) {
-        trial.nonresponse(slot)
-      } else {
-        none
-      },
-    )
-  }
+  taken =
+    steps_taken(steps[..read.steps_before], may_suppose: false, formula => { trial.holds(formula) })
 
+  Route(trial.formulas, taken, read, :household(trial))
+}
+
+fn Route.new(formulas: Formulas, taken: [read Step], read: UnsafeRead, witness: Witness) -> Route {
+  var route = Route { supposes_condition: read.is_supposed and witness is :example(_) }
+  for step in taken { route.add(formulas, step, witness, read.mark) }
   route
 }
 
-// Both functions return none for a reply that makes no difference to the path.
-fn Route.add(
-  edit self,
-  script: Script,
-  step: Step,
-  answer_to: fn(Slot) -> Answer?,
-  nonresponse_to: fn(Slot) -> Nonresponse?,
-) {
+fn Route.add(edit self, formulas: Formulas, step: Step, witness: Witness, mark: Mark) {
+  script = formulas.script
   what: Text = match step.event {
-    :asked(slot) if nonresponse_to(slot) is some(nonresponse) => {
+    :asked(slot) if witness.nonresponse(formulas, slot, mark) is some(nonresponse) => {
       @nonresponses[slot] = nonresponse
       "{script.name_of(slot)} = {nonresponse.code()}"
     }
     :asked(slot) => {
-      answer = answer_to(slot) else return
+      answer = witness.answer(formulas, slot, mark) else return
       "{script.name_of(slot)} = {answer.text()}"
     }
     :read_unanswered(slot) => {
-      answer = answer_to(slot) else return
+      answer = witness.answer(formulas, slot, mark) else return
       @supposed_reads.push(step.when)
       "suppose {script.name_of(slot)} = {answer.text()}, though it {@why_unanswered(slot)}"
     }
