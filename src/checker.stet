@@ -14,6 +14,9 @@ import ./semantics { Happening, Progress, Scene }
 // Enough for thousands of questions, and spent in a few seconds.
 const default_max_steps = 20_000_000
 
+// One mistake can cause thousands of bad reads, and each path can be as long as an interview.
+const max_paths = 20
+
 // A script that has passed. Only `check_script` can make one.
 pub type Checked {
   pub readonly script: Script,
@@ -45,16 +48,14 @@ pub fn check_script(
         furthest = walk.steps.size
 
         // A question that the walk hasn't got to may still be reachable, so none is reported.
-        unfinished = walk.bad_reads() + [Mistake { line: walk.line, message: too_complex }]
+        unfinished = walk.report([]) + [Mistake { line: walk.line, message: too_complex }]
       }
 
       if walk.meaning.formulas.has_loop_total { continue } else { break }
     }
 
-    mistakes = walk.bad_reads() + walk.unreachable_questions()
-    if not mistakes.is_empty() {
-      fail Rejected { mistakes: mistakes.sorted_by(mistake => mistake.line) }
-    }
+    mistakes = walk.report(walk.unreachable_questions())
+    if not mistakes.is_empty() { fail Rejected { mistakes } }
 
     in_doubt: List<QuestionId>? = if finds_doubts {
       doubts.questions_in_doubt(walk.meaning)
@@ -89,7 +90,8 @@ type Walk {
   arrivals: List<Formula>,
   is_reached: List<Bool>,
   steps: List<Step> = [],
-  // A statement gets one mistake for each question, however many members it goes wrong for.
+  // A statement gets one mistake for each question, however many members it goes wrong for. These
+  // are in the order that they happen.
   unsafe_reads: Map<(Size, QuestionId), UnsafeRead> = Map(),
   // The line that the walk has got to.
   line: Int = 1,
@@ -523,8 +525,23 @@ fn Walk.take_arrivals(edit self, position: Size) -> Formula {
   when
 }
 
-fn Walk.bad_reads(self) -> List<Mistake> {
-  path.explain_all(@meaning.formulas, @steps, @unsafe_reads.values())
+// Returns the bad reads so far, with some other mistakes. This alone decides a report's order,
+// which is that of its lines, and so which bad reads come early enough to get a path.
+fn Walk.report(self, others: [Mistake]) -> List<Mistake> {
+  claim result.size == @unsafe_reads.size + others.size
+
+  found = @unsafe_reads.values()
+  ids = List.filled_by(found.size, id => id)
+  earliest = Set.of(ids.sorted_by(id => found[id].line).first_items(max_paths))
+  var shown = List<UnsafeRead>(), later = List<Mistake>()
+  for id, read in found {
+    invariant shown.size + later.size == id
+
+    if earliest.has(id) { shown.push(read) } else { later.push(read.without_path(@script)) }
+  }
+
+  mistakes = path.with_paths(@meaning.formulas, @steps, shown) + later + others
+  mistakes.sorted_by(mistake => mistake.line)
 }
 
 fn Walk.unreachable_questions(self) -> List<Mistake> {

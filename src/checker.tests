@@ -2,7 +2,6 @@ import random
 import ./findings { Finding }
 import ./model { Sample, sample_count }
 import ./parser
-import ./path { max_paths }
 
 // More than any of these scripts needs, unless it's meant to be too tangled.
 const ample_steps = 1_000_000
@@ -789,7 +788,7 @@ test "with a loop's totals among the members, the report is as good" {
     expect moved.unsafe_reads.keys() == usual.unsafe_reads.keys()
     expect moved.unreachable_questions() == usual.unreachable_questions()
     expect doubts.questions_in_doubt(moved.meaning) == doubts.questions_in_doubt(usual.meaning)
-    for mistake in moved.bad_reads().first_items(max_paths) {
+    for mistake in moved.report([]).first_items(max_paths) {
       finding = Finding(mistake)
       expect finding.has_caution() or finding.is_path_taken(sample, sample.households()[0])
     }

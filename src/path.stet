@@ -86,53 +86,44 @@ type Route {
   nonresponses: Map<Slot, Nonresponse> = Map(),
 }
 
-// One mistake can cause thousands of bad reads, and each path can be as long as an interview.
-pub const max_paths = 20
+// A bad read, the best route to it so far, and what a household would need for a better one.
+type Explanation { read: UnsafeRead, route: Route, way: Way }
 
-// Returns a mistake for each read, in order of their lines. `steps` has all that can happen before
-// them, in order.
-pub fn explain_all(formulas: Formulas, steps: [Step], reads: [UnsafeRead]) -> List<Mistake> {
+// Returns a mistake with a path for each read, in the same order, which is also the order in which
+// households are searched for. `steps` has all that can happen before the reads, in order.
+pub fn with_paths(formulas: Formulas, steps: [Step], reads: [UnsafeRead]) -> List<Mistake> {
   claim result.size == reads.size
 
-  var first = reads.sorted_by(read => read.line)
-  later = first.split_off(min(first.size, max_paths))
-
-  // Households are searched for in the order that the reads happen.
-  first.sort_by(read => read.steps_before)
-  mistakes = with_paths(formulas, steps, first) + later.map(read => Mistake {
-    line: read.line,
-    message: "{read.complaint(formulas.script)} (path not shown)",
+  var explanations = reads.map(read => Explanation {
+    read,
+    route: first_route(formulas, steps, read),
+    way: [Need { formula: read.is_missing }],
   })
 
-  mistakes.sorted_by(mistake => mistake.line)
-}
-
-fn with_paths(formulas: Formulas, steps: [Step], reads: [UnsafeRead]) -> List<Mistake> {
-  claim result.size == reads.size
-
-  var routes = reads.map(read => first_route(formulas, steps, read))
-  var ways: List<Way> = reads.map(read => [Need { formula: read.is_missing }])
   var search = Search(formulas)
-  for id, route in routes {
-    if route.supposes_condition { search.add_goal(id, [ways[id]]) }
+  for id, explanation in explanations {
+    if explanation.route.supposes_condition { search.add_goal(id, [explanation.way]) }
   }
 
   while search.next_met() is some(id) {
-    route = real_route(edit search.trial, steps, reads[id]) catch _ { continue }
-    routes[id] = route
+    edit explanation = explanations[id]
+    explanation.route = real_route(edit search.trial, steps, explanation.read) catch _ { continue }
 
     // The next path shouldn't have a large household just because this one needed it.
     search.trial.forget_answers()
 
-    // A household that gets here without the earlier bad reads would be better still. Often
-    // there's none, so it only gets a few tries.
-    if route.supposed_reads.is_empty() { continue }
-    ways[id] += route.supposed_reads.map(formula => Need { formula, is_true: false })
-    search.add_goal(id, [ways[id]], rounds: 6)
+    supposed = explanation.route.supposed_reads
+    if supposed.is_empty() { continue }
+    explanation.way += supposed.map(formula => Need { formula, is_true: false })
+    search.add_goal(id, [explanation.way], rounds: rounds_to_avoid_reads)
   }
 
-  List.filled_by(reads.size, id => mistake_for(formulas.script, reads[id], routes[id]))
+  explanations.map(explanation => explanation.mistake(formulas.script))
 }
+
+// A household that gets to a read without the earlier bad reads is better still. Often there's
+// none, so it only gets a few tries.
+const rounds_to_avoid_reads = 6
 
 // Returns a route that the formulas allow. If it supposes a condition, it may be impossible.
 fn first_route(formulas: Formulas, steps: [Step], read: UnsafeRead) -> Route {
@@ -196,15 +187,18 @@ fn UnsafeRead.complaint(self, script: Script) -> Text {
   "`{script.questions[@slot.question].name}` may have no answer here"
 }
 
-fn mistake_for(script: Script, read: UnsafeRead, route: Route) -> Mistake {
-  name = script.questions[read.slot.question].name
-  var message = "{read.complaint(script)}, as on this path:{route.text}"
-  message.add(
-    "\n  line {read.line}: reads {script.name_of(read.slot)}, which {route.why_unanswered(read.slot)}"
-  )
-  if route.supposes_condition {
+pub fn UnsafeRead.without_path(self, script: Script) -> Mistake {
+  Mistake { line: @line, message: "{@complaint(script)} (path not shown)" }
+}
+
+fn Explanation.mistake(self, script: Script) -> Mistake {
+  (line, slot) = (@read.line, @read.slot)
+  var message = "{@read.complaint(script)}, as on this path:{@route.text}"
+  message.add("\n  line {line}: reads {script.name_of(slot)}, which {@route.why_unanswered(slot)}")
+  if @route.supposes_condition {
+    name = script.questions[slot.question].name
     message.add("\n  {caution}\n  If it is, test `answered({name})` before the read.")
   }
 
-  Mistake { line: read.line, message }
+  Mistake { line, message }
 }
