@@ -442,7 +442,7 @@ fn Walk.visit_turn(edit self, begin: Size, end: Size, member: Int, when: Formula
   }
 
   proof loop_is_whole(self, begin, end)
-  @meaning.turn = when
+  @meaning.begin_turn(member, when)
   @arrive(begin + 1, certain)
   prove every world: World {
     every progress: Progress {
@@ -469,7 +469,7 @@ fn Walk.visit_turn(edit self, begin: Size, end: Size, member: Int, when: Formula
 
   spec visited = self
   gets_through = @meaning.in_turn(@take_arrivals(end))
-  @meaning.turn = certain
+  @meaning.end_turn()
 
   prove every world: World {
     every progress: Progress {

@@ -12,8 +12,9 @@ import ./logic {
   Formula, Logic, Valuation, Values, Variable, certain, impossible, old_formulas_keep_their_truth,
   untested_variable_is_free, value_of,
 }
-import ./script { Answer, Comparison, Kind, Nonresponse, Script, Slot, member_limit }
+import ./script { Answer, Comparison, Kind, Nonresponse, Script, Slot }
 import ./semantics { Household }
+import ./variables { Tier, position_of }
 
 // What an unknown stands for. A status says whether a slot's reply is an answer, or else which
 // nonresponse. A count or a sum has, for each member, when that member is included.
@@ -46,6 +47,9 @@ pub type Formulas {
   scales: Map<List<Term>, Scale> = Map(),
   // How many tests so far weren't followed exactly.
   pub readonly inexact_tests: Int = 0,
+  // Whose turn is being checked, if anyone's. It only affects the order of the variables, and the
+  // plan, and never what a formula means.
+  pub member_in_turn: Int? = none,
   // Until there's a loop's total, every plan does the same work.
   pub readonly has_loop_total: Bool = false,
   // What `logic` was when the last unknown or variable was added.
@@ -56,8 +60,8 @@ pub type Formulas {
   }
   claim @logic.follows(@settled)
   claim are_founded(@settled, @origins, @scales)
-  claim every variable in @logic.tested { variable % (1 << 32) < @scales.size }
-  claim every _, scale in @scales { scale.variable % (1 << 32) < @scales.size }
+  claim every variable in @logic.tested { position_of(variable) < @scales.size }
+  claim every _, scale in @scales { position_of(scale.variable) < @scales.size }
   // No household is ever ruled out.
   claim has_worlds(@script, @settled, @origins, @scales)
 
@@ -317,7 +321,7 @@ pub fn Formulas.nonresponse_in(self, values: Values, slot: Slot, mark: Mark) -> 
 fn Formulas.code_for(self, values: Values, source: Source, mark: Mark) -> Int? {
   unknown = try @unknowns.get(source)
   scale = try @scales.get(linear.of_unknown(unknown).terms)
-  if scale.variable % (1 << 32) >= mark.variables { return none }
+  if position_of(scale.variable) >= mark.variables { return none }
   Int(scale.low + value_of(values, scale.variable))
 }
 
@@ -341,7 +345,7 @@ pub fn Formulas.quantity(self, variable: Variable) -> Quantity {
     }
   }
 
-  position = variable % (1 << 32)
+  position = position_of(variable)
   scale = @scales.value_at(position)
   if scale.variable != variable { panic("a variable is numbered by its scale's position") }
   Quantity { terms: @scales.key_at(position), low: scale.low }
@@ -404,14 +408,7 @@ fn Formulas.range_of(self, value: Linear) -> Range {
   range
 }
 
-// `member` is whose turn it is, if anyone's, here and below.
-pub fn Formulas.compare(
-  edit self,
-  left: Linear,
-  comparison: Comparison,
-  right: Linear,
-  member: Int? = none,
-) -> Formula {
+pub fn Formulas.compare(edit self, left: Linear, comparison: Comparison, right: Linear) -> Formula {
   claim every world: World {
     if succeeds and @allows(world) {
       (old self).allows(world)
@@ -422,17 +419,16 @@ pub fn Formulas.compare(
 
   difference = linear.total([left, right.negated()])
   match comparison {
-    :less => @at_most(difference, -1, member)
-    :at_most => @at_most(difference, 0, member)
-    :greater => @at_most(difference.negated(), -1, member)
-    :at_least => @at_most(difference.negated(), 0, member)
-    :equal => @without(@at_most(difference, 0, member), @at_most(difference, -1, member))
-    :unequal =>
-      @either(@at_most(difference, -1, member), @at_most(difference.negated(), -1, member))
+    :less => @at_most(difference, -1)
+    :at_most => @at_most(difference, 0)
+    :greater => @at_most(difference.negated(), -1)
+    :at_least => @at_most(difference.negated(), 0)
+    :equal => @without(@at_most(difference, 0), @at_most(difference, -1))
+    :unequal => @either(@at_most(difference, -1), @at_most(difference.negated(), -1))
   }
 }
 
-pub fn Formulas.at_most(edit self, value: Linear, limit: i128, member: Int? = none) -> Formula {
+pub fn Formulas.at_most(edit self, value: Linear, limit: i128) -> Formula {
   claim every world: World {
     if succeeds and @allows(world) {
       (old self).allows(world) and world.says(result) == (world.amounts.of(value) <= limit)
@@ -440,11 +436,11 @@ pub fn Formulas.at_most(edit self, value: Linear, limit: i128, member: Int? = no
   }
 
   bound = value.at_most(limit)
-  formula = @quantity_at_most(bound.terms, bound.limit, member)
+  formula = @quantity_at_most(bound.terms, bound.limit)
   if bound.is_above { @opposite(formula) } else { formula }
 }
 
-fn Formulas.quantity_at_most(edit self, terms: List<Term>, limit: i128, member: Int?) -> Formula {
+fn Formulas.quantity_at_most(edit self, terms: List<Term>, limit: i128) -> Formula {
   proved require if terms is [only] { only.factor == 1 }
   claim every world: World {
     if succeeds and @allows(world) {
@@ -459,8 +455,15 @@ fn Formulas.quantity_at_most(edit self, terms: List<Term>, limit: i128, member: 
     return @count_at_most(included, Int(limit))
   }
 
-  if not @is_of_one_slot(terms) { @inexact_tests += 1 }
-  scale = @scale_of(terms, range, member)
+  if not @is_of_one_slot(terms) {
+    @inexact_tests += 1
+    if @member_for_total(terms) is not none and not @scales.has(terms) {
+      @has_loop_total = true
+      if @plan.steps_after_total is some(steps) { @logic.limit_steps(steps) }
+    }
+  }
+
+  scale = @scale_of(terms, range)
   @logic.at_most(scale.variable, limit - scale.low)
 }
 
@@ -495,40 +498,43 @@ fn Formulas.count_at_most(edit self, formulas: [Formula], limit: Int) -> Formula
   @opposite(more_than[limit])
 }
 
-// The order of the variables decides how large the diagrams get. They test the household first,
-// then its size, and then one member at a time. Within each, the newest variable comes first, so
-// that a formula can be extended without being rebuilt.
-fn Formulas.scale_of(edit self, terms: List<Term>, range: Range, member: Int? = none) -> Scale {
+// Returns the variable for a quantity, which is made the first time that it's tested.
+fn Formulas.scale_of(edit self, terms: List<Term>, range: Range) -> Scale {
   require range.high - range.low <= i128.max_value()
   proved require every term in terms { term.unknown < @origins.size }
   proved require every world: World {
     if @allows(world) { range.low <= world.amounts.of_terms(terms) <= range.high }
   }
 
-  claim result.variable % (1 << 32) < @scales.size
+  claim position_of(result.variable) < @scales.size
   claim every world: World {
     if @allows(world) { (old self).allows(world) and measures(terms, result, world) }
   }
 
   if @scales.get(terms) is some(known) { return known }
-  slots = terms.filter_map(term => @slot_of(term.unknown))
-  is_size = terms.size == 1 and slots.any(slot => @script.is_roster(slot.question))
-  household_tier = if is_size { member_limit + 1 } else { member_limit + 2 }
-  var tier = slots.filter_map(slot => slot.member).max() else household_tier
-  has_total = slots.size < terms.size
-  if has_total and member is some(current) {
-    @has_loop_total = true
-    if @plan.puts_totals_with_members { tier = current }
-    if @plan.steps_after_total is some(steps) { @logic.limit_steps(steps) }
-  }
-
-  scale = Scale { variable: (tier << 32) + @scales.size, low: range.low }
+  scale = Scale { variable: variables.numbered(@tier_for(terms), @scales.size), low: range.low }
   spec before = @scales
   proof catch_up(@script, @settled, @logic, @origins, @scales)
   @settled = proof_only(@logic)
   @scales[terms] = scale
   proof add_scale(@script, @logic, @origins, before, @scales, terms, scale)
   scale
+}
+
+fn Formulas.tier_for(self, terms: [Term]) -> Tier {
+  if @plan.puts_totals_with_members and @member_for_total(terms) is some(member) {
+    return :member(member)
+  }
+
+  slots = terms.filter_map(term => @slot_of(term.unknown))
+  if slots.filter_map(slot => slot.member).max() is some(member) { return :member(member) }
+  is_size = terms.size == 1 and slots.any(slot => @script.is_roster(slot.question))
+  if is_size { :size } else { :household }
+}
+
+// If a quantity is a loop's total, returns the member in whose turn it's being tested.
+fn Formulas.member_for_total(self, terms: [Term]) -> Int? {
+  if terms.any(term => @slot_of(term.unknown) is none) { @member_in_turn } else { none }
 }
 
 // Returns, for each formula, whether all its tests are followed exactly.

@@ -17,7 +17,7 @@ pub type Meaning {
   pub formulas: Formulas,
   // When the member's turn that's being checked happens, or `certain` outside a loop. Formulas only
   // have to be right while this is true, which keeps all that led up to the turn out of them.
-  pub turn: Formula = certain,
+  pub readonly turn: Formula = certain,
   // When each slot has been asked, as far as the checker has got through the script.
   pub readonly asked: Map<Slot, Asked> = Map(),
 }
@@ -120,6 +120,17 @@ pub fn Meaning.when_answered(edit self, slot: Slot, validity: Validity = :this_t
   @formulas.both(is_asked, @formulas.nonresponse_is(slot, none))
 }
 
+// Begins a member's turn, which happens on the paths for which `when` is true.
+pub fn Meaning.begin_turn(edit self, member: Int, when: Formula) {
+  @turn = when
+  @formulas.member_in_turn = member
+}
+
+pub fn Meaning.end_turn(edit self) {
+  @turn = certain
+  @formulas.member_in_turn = none
+}
+
 // Returns when the current turn happens and a formula is true in it.
 pub fn Meaning.in_turn(edit self, when: Formula) -> Formula { @formulas.both(@turn, when) }
 
@@ -164,7 +175,7 @@ pub fn Meaning.formula(
     :compare(left, comparison, right) => {
       left_value = @value(left, member)
       right_value = @value(right, member)
-      @formulas.compare(left_value, comparison, right_value, member)
+      @formulas.compare(left_value, comparison, right_value)
     }
     :opposite(inner) => @formulas.opposite(@formula(inner, member, validity))
     :all_of(parts) => {
