@@ -3,10 +3,11 @@
 part proofs/checker
 
 import ./doubts
-import ./formulas { Plan, World }
+import ./formulas { World }
 import ./logic { Formula, TooMuchWork, certain, impossible }
 import ./meaning { Meaning }
 import ./path { Event, Step, UnsafeRead }
+import ./plan { Plan }
 import ./reads { Context }
 import ./script { Jump, Mistake, QuestionId, Script, Slot, loop_at }
 import ./semantics { Happening, Progress, Scene }
@@ -39,44 +40,44 @@ pub fn check_script(
     identical(result.script, script) and semantics.is_safe(script)
   }
 
-  // Every plan takes the same walk, and finds the same mistakes as far as it gets.
-  var unfinished = List<Mistake>(), furthest = 0
-  for plan in plans(max_steps) {
+  walk = finished_walk(script, max_steps)
+  mistakes = walk.report(walk.unreachable_questions())
+  if not mistakes.is_empty() { fail Rejected { mistakes } }
+  in_doubt: List<QuestionId>? = if finds_doubts {
+    doubts.questions_in_doubt(walk.meaning)
+  } else {
+    none
+  }
+
+  Checked { script, in_doubt }
+}
+
+// Tries each plan in turn, until a walk gets to the script's end. They all take the same walk, and
+// find the same mistakes as far as they get. So if none finishes, the furthest one is reported.
+fn finished_walk(script: Script, max_steps: Size) -> Walk {
+  claim if succeeds {
+    identical(result.script, script) and result.meaning.is_complete()
+  }
+
+  claim every happening: Happening {
+    if succeeds and result.rules_out(happening) { semantics.never_happens(script, happening) }
+  }
+
+  var plan = Plan(max_steps), furthest = 0, mistakes = List<Mistake>()
+  loop {
     var walk = Walk(script, plan)
     walk.visit_all() catch TooMuchWork(_) | TooDeep(_) {
       if walk.steps.size >= furthest {
         furthest = walk.steps.size
-
-        // A question that the walk hasn't got to may still be reachable, so none is reported.
-        unfinished = walk.report([]) + [Mistake { line: walk.line, message: too_complex }]
+        mistakes = walk.unfinished_report()
       }
 
-      if walk.meaning.formulas.has_loop_total { continue } else { break }
+      plan = walk.meaning.formulas.plan.next() else fail Rejected { mistakes }
+      continue
     }
 
-    mistakes = walk.report(walk.unreachable_questions())
-    if not mistakes.is_empty() { fail Rejected { mistakes } }
-
-    in_doubt: List<QuestionId>? = if finds_doubts {
-      doubts.questions_in_doubt(walk.meaning)
-    } else {
-      none
-    }
-
-    return Checked { script, in_doubt }
+    return walk
   }
-
-  fail Rejected { mistakes: unfinished }
-}
-
-// Neither place for a loop's totals suits every script, so each gets all the steps in the end. The
-// brief try comes first, so that a quick script never has to wait for a plan that gives up.
-fn plans(max_steps: Size) -> [Plan; 3] {
-  [
-    Plan { max_steps, steps_after_total: max_steps / 5 },
-    Plan { max_steps, puts_totals_with_members: true },
-    Plan { max_steps },
-  ]
 }
 
 const too_complex =
@@ -542,6 +543,11 @@ fn Walk.report(self, others: [Mistake]) -> List<Mistake> {
 
   mistakes = path.with_paths(@meaning.formulas, @steps, shown) + later + others
   mistakes.sorted_by(mistake => mistake.line)
+}
+
+// A question that the walk hasn't got to may still be reachable, so none is reported.
+fn Walk.unfinished_report(self) -> List<Mistake> {
+  @report([]) + [Mistake { line: @line, message: too_complex }]
 }
 
 fn Walk.unreachable_questions(self) -> List<Mistake> {

@@ -776,10 +776,11 @@ test "with a loop's totals among the members, the report is as good" {
     sample = Sample(seed, may_withhold)
     if sample.is_exact { continue }
     parsed = parser.parse(sample.source())
-    var usual = Walk(parsed, Plan { max_steps: ample_steps })
+    var usual = Walk(parsed, Plan(ample_steps))
     usual.visit_all()
-    if not usual.meaning.formulas.has_loop_total { continue }
-    var moved = Walk(parsed, Plan { max_steps: ample_steps, puts_totals_with_members: true })
+    second_plan = usual.meaning.formulas.plan.next() else continue
+    expect second_plan.puts_totals_with_members()
+    var moved = Walk(parsed, second_plan)
     moved.visit_all()
     compared += 1
 

@@ -12,6 +12,7 @@ import ./logic {
   Formula, Logic, Valuation, Values, Variable, certain, impossible, old_formulas_keep_their_truth,
   untested_variable_is_free, value_of,
 }
+import ./plan { Plan }
 import ./script { Answer, Comparison, Kind, Nonresponse, Script, Slot }
 import ./semantics { Household }
 import ./variables { Tier, position_of }
@@ -27,20 +28,9 @@ pub data Origin { source: Source, range: Range }
 // A variable is how far a quantity is above `low`, which is the bottom of its range.
 data Scale { variable: Variable, low: i128 }
 
-// How to go about a check. A loop's total is a count or a sum that's tested in a member's turn, and
-// isn't followed exactly. If it's a running total, each turn has a variable of its own for it, and
-// the diagrams may double with each member unless that's among the member's variables. But they may
-// double with each total that a household's answer guards, unless it's among the household's.
-pub data Plan {
-  max_steps: Size,
-  puts_totals_with_members: Bool = false,
-  // The most that may be spent once there's a loop's total.
-  steps_after_total: Size? = none,
-}
-
 pub type Formulas {
   pub readonly script: read Script,
-  plan: Plan,
+  pub readonly plan: Plan,
   pub readonly logic: Logic,
   pub readonly origins: List<Origin> = [],
   unknowns: Map<Source, Unknown> = Map(),
@@ -50,8 +40,6 @@ pub type Formulas {
   // Whose turn is being checked, if anyone's. It only affects the order of the variables, and the
   // plan, and never what a formula means.
   pub member_in_turn: Int? = none,
-  // Until there's a loop's total, every plan does the same work.
-  pub readonly has_loop_total: Bool = false,
   // What `logic` was when the last unknown or variable was added.
   settled: ProofOnly<Logic>,
 }
@@ -458,8 +446,7 @@ fn Formulas.quantity_at_most(edit self, terms: List<Term>, limit: i128) -> Formu
   if not @is_of_one_slot(terms) {
     @inexact_tests += 1
     if @member_for_total(terms) is not none and not @scales.has(terms) {
-      @has_loop_total = true
-      if @plan.steps_after_total is some(steps) { @logic.limit_steps(steps) }
+      @plan.meet_loop_total(edit @logic)
     }
   }
 
@@ -522,7 +509,7 @@ fn Formulas.scale_of(edit self, terms: List<Term>, range: Range) -> Scale {
 }
 
 fn Formulas.tier_for(self, terms: [Term]) -> Tier {
-  if @plan.puts_totals_with_members and @member_for_total(terms) is some(member) {
+  if @plan.puts_totals_with_members() and @member_for_total(terms) is some(member) {
     return :member(member)
   }
 
@@ -532,7 +519,7 @@ fn Formulas.tier_for(self, terms: [Term]) -> Tier {
   if is_size { :size } else { :household }
 }
 
-// If a quantity is a loop's total, returns the member in whose turn it's being tested.
+// If a quantity has a count or a sum in it, returns the member in whose turn it's being tested.
 fn Formulas.member_for_total(self, terms: [Term]) -> Int? {
   if terms.any(term => @slot_of(term.unknown) is none) { @member_in_turn } else { none }
 }

@@ -1,7 +1,8 @@
 // Turns a script's conditions into formulas about its answers.
-import ./formulas { Addend, Formulas, Plan, World }
+import ./formulas { Addend, Formulas, World }
 import ./linear { Linear }
 import ./logic { Formula, certain, impossible }
+import ./plan { Plan }
 import ./script { Condition, Number, Script, Slot }
 import ./semantics { Scene }
 

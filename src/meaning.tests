@@ -14,7 +14,7 @@ fn is_possible(condition: Str) -> Bool {
     if {condition} stop
     """)
   :jump(jump) = parsed.statements[8].action else panic("that's the last line")
-  var meaning = Meaning(parsed, Plan { max_steps: 100_000 })
+  var meaning = Meaning(parsed, Plan(100_000))
   meaning.formula(jump.condition else panic("it has an if"), none) != impossible
 }
 

@@ -1,5 +1,6 @@
 import ./meaning { Meaning }
 import ./parser
+import ./plan { Plan }
 import ./script { Slot }
 
 const questions = """
@@ -20,7 +21,7 @@ const questions = """
 // Searches for a household for each condition, and returns the conditions that get one.
 fn met_of(conditions: [Text]) -> List<Text> {
   parsed = parser.parse("{questions}\n{conditions.map(each => "if {each} stop").join("\n")}")
-  var meaning = Meaning(parsed, formulas.Plan { max_steps: 10_000_000 }), needs = List<Need>()
+  var meaning = Meaning(parsed, Plan(max_steps: 10_000_000)), needs = List<Need>()
   for member in 1..=parsed.max_members() {
     meaning.note_asked(Slot { question: parsed.question_ids["tips"], member }, certain)
   }

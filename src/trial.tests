@@ -1,5 +1,6 @@
 import ./meaning { Meaning }
 import ./parser
+import ./plan { Plan }
 
 test "a sum and a count follow from the answers, as those change" {
   parsed = parser.parse("""
@@ -10,7 +11,7 @@ test "a sum and a count follow from the answers, as those change" {
     if sum(pay where pay > 2) > count(pay < 9) + 5 stop
     """)
   :jump(jump) = parsed.statements[4].action else panic("that's the last line")
-  var meaning = Meaning(parsed, formulas.Plan { max_steps: 1000 })
+  var meaning = Meaning(parsed, Plan(max_steps: 1000))
   stops = meaning.formula(jump.condition else panic("it has an if"), none)
   var trial = Trial(meaning.formulas, max_steps: 0)
   expect trial.holds(stops) fails TooMuchWork {}
@@ -36,7 +37,7 @@ test "a sum and a count follow from the answers, as those change" {
 
 test "a household has the fewest members that its script allows, until it's given a size" {
   parsed = parser.parse(`ask size members 2..9 "?"`)
-  meaning = Meaning(parsed, formulas.Plan { max_steps: 0 })
+  meaning = Meaning(parsed, Plan(max_steps: 0))
   var trial = Trial(meaning.formulas, max_steps: 0)
   expect trial.member_count() == 2
   trial.set_answer(parsed.roster_slot(), 7)
@@ -45,7 +46,7 @@ test "a household has the fewest members that its script allows, until it's give
 
 test "a ration holds steps back, and loses none of them" {
   parsed = parser.parse(`ask a text "?"`)
-  meaning = Meaning(parsed, formulas.Plan { max_steps: 0 })
+  meaning = Meaning(parsed, Plan(max_steps: 0))
   var trial = Trial(meaning.formulas, max_steps: 10)
   trial.begin_ration(4)
   trial.spend_steps(3)
