@@ -19,11 +19,7 @@ const default_max_steps = 20_000_000
 const max_paths = 20
 
 // A script that has passed. Only `check_script` can make one.
-pub type Checked {
-  pub readonly script: Script,
-  // The questions that no real household is known to be asked, or none if they weren't looked for.
-  pub readonly in_doubt: List<QuestionId>?,
-}
+pub type Checked { pub readonly script: Script }
   // Whatever a household replies, its interview never reads an answer that was skipped, unknown or
   // refused.
   claim semantics.is_safe(@script)
@@ -31,25 +27,30 @@ pub type Checked {
 // The mistakes are in order of their lines, but one that says that the checker gave up comes last.
 pub data Rejected { mistakes: List<Mistake> }
 
-pub fn check_script(
-  take script: Script,
-  max_steps: Size = default_max_steps,
-  finds_doubts: Bool = false,
-) -> Checked {
+pub fn check_script(take script: Script, max_steps: Size = default_max_steps) -> Checked {
   claim if succeeds {
     identical(result.script, script) and semantics.is_safe(script)
   }
 
+  _ = meaning_if_passed(script, max_steps)
+  Checked { script }
+}
+
+// Makes the same check, and then returns the questions that no real household is known to be asked.
+// Looking for those can take a second or two, so an interview doesn't wait for it.
+pub fn check_and_find_doubts(script: Script) -> List<QuestionId> {
+  claim if succeeds { semantics.is_safe(script) }
+
+  doubts.questions_in_doubt(meaning_if_passed(script, default_max_steps))
+}
+
+fn meaning_if_passed(script: Script, max_steps: Size) -> Meaning {
+  claim if succeeds { semantics.is_safe(script) and result.is_complete() }
+
   walk = finished_walk(script, max_steps)
   mistakes = walk.report(walk.unreachable_questions())
   if not mistakes.is_empty() { fail Rejected { mistakes } }
-  in_doubt: List<QuestionId>? = if finds_doubts {
-    doubts.questions_in_doubt(walk.meaning)
-  } else {
-    none
-  }
-
-  Checked { script, in_doubt }
+  walk.meaning
 }
 
 // Tries each plan in turn, until a walk gets to the script's end. They all take the same walk, and

@@ -7,12 +7,12 @@ import unicode
 import unix { FileInfo, Terminal }
 import ./answer_file { Complaint }
 import ./answers
-import ./checker { Checked }
+import ./checker
 import ./corrections
 import ./interview { Interview }
 import ./parser
 import ./results { Results }
-import ./script { Mistake, Slot }
+import ./script { Mistake, Script, Slot }
 
 // No question is put until a script has passed the check.
 claim before Interview.next_turn(_) { checker.check_script returned _ }
@@ -139,18 +139,18 @@ fn can_show(char: Char) -> Bool {
   char == '\t' or is_direction_mark or not char.is_unsafe_to_print()
 }
 
-fn load_script(file: cli.File, finds_doubts: Bool) -> Checked {
+fn read_script(file: cli.File) -> Script {
   source = read_text(file)
-  parsed = parser.parse(source) catch mistake { fail refusal(file, [mistake]) }
-  checker.check_script(parsed, finds_doubts: finds_doubts) catch rejected {
-    fail refusal(file, rejected.mistakes)
-  }
+  parser.parse(source) catch mistake { fail refusal(file, [mistake]) }
 }
 
 fn check_only(file: cli.File) {
-  checked = load_script(file, finds_doubts: true)
-  questions = checked.script.questions
-  in_doubt = checked.in_doubt else panic("the doubts were asked for")
+  parsed = read_script(file)
+  in_doubt = checker.check_and_find_doubts(parsed) catch rejected {
+    fail refusal(file, rejected.mistakes)
+  }
+
+  questions = parsed.questions
   for id in in_doubt {
     warning = "warning: found no household that is asked `{questions[id].name}`"
     io.print_error("{file.text()}:{questions[id].line}: {warning}")
@@ -161,7 +161,9 @@ fn check_only(file: cli.File) {
 }
 
 fn run_script(file: cli.File, run: Run) {
-  var interview = Interview(load_script(file, finds_doubts: false))
+  parsed = read_script(file)
+  checked = checker.check_script(parsed) catch rejected { fail refusal(file, rejected.mistakes) }
+  var interview = Interview(checked)
   prepare_to_save(run)
   if run.answers is some(answers_file) {
     answer_from_file(edit interview, answers_file)
