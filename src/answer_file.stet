@@ -25,8 +25,8 @@ pub fn parse(text: Str, script: Script) -> Map<Slot, Entry> {
       }
     }
 
-    if answers.read_reply(script.questions[slot.question], typed) is none {
-      fail Mistake { line, message: answers.complaint(script, slot, typed) }
+    _ = answers.read_reply(script.questions[slot.question], typed) catch misfit {
+      fail Mistake { line, message: misfit.message(script, slot) }
     }
 
     entries[slot] = Entry { typed: typed.trim(), line }

@@ -52,21 +52,26 @@ spec fn spells_reply(text: Str, reply: Reply, kind: Kind) -> Bool {
   }
 }
 
-// Returns none if the text isn't a reply that the question allows.
-pub fn read_reply(question: Question, typed: Str) -> Reply? {
+// Why a text isn't a reply that its question allows. A slash in front or a control character shows
+// that it wasn't meant as an answer.
+pub type Misfit = wrong_kind | code_not_allowed(Nonresponse) | slash | control_character
+
+// Fails with a Misfit if the text isn't a reply that the question allows.
+pub fn read_reply(question: Question, typed: Str) -> Reply {
   // What's kept is what was typed, and just what's allowed is accepted.
-  claim if result is some(reply) {
-    is_allowed(reply, question) and spells_reply(unicode.trim(typed), reply, question.kind)
+  claim if succeeds {
+    is_allowed(result, question) and spells_reply(unicode.trim(typed), result, question.kind)
   }
 
   claim every reply: Reply {
     if is_allowed(reply, question) and spells_reply(unicode.trim(typed), reply, question.kind) {
-      result is not none
+      succeeds
     }
   }
 
-  nonresponse = read_code(typed) else return :answer(try read_answer(question.kind, typed))
-  if question.nonresponses.has(nonresponse) { :nonresponse(nonresponse) } else { none }
+  nonresponse = read_code(typed) else return :answer(read_answer(question.kind, typed))
+  if not question.nonresponses.has(nonresponse) { fail Misfit.code_not_allowed(nonresponse) }
+  :nonresponse(nonresponse)
 }
 
 fn read_code(typed: Str) -> Nonresponse? {
@@ -77,59 +82,55 @@ fn read_code(typed: Str) -> Nonresponse? {
   }
 }
 
-// Returns none if the text isn't an answer of that kind.
-fn read_answer(kind: Kind, typed: Str) -> Answer? {
-  claim if result is some(answer) { fits(answer, kind) }
+fn read_answer(kind: Kind, typed: Str) -> Answer {
+  claim if succeeds { fits(result, kind) }
 
   // What's kept is what was typed, and all that fits is accepted.
-  claim if result is some(answer) { spells(unicode.trim(typed), answer, kind) }
+  claim if succeeds { spells(unicode.trim(typed), result, kind) }
   claim every answer: Answer {
-    if fits(answer, kind) and spells(unicode.trim(typed), answer, kind) { result is not none }
-  }
-
-  // Every number in range is accepted, as itself.
-  claim if kind is :number(low, high) and unicode.trim(typed).to_int() is some(number) {
-    if low <= number <= high { result == :number(number) }
+    if fits(answer, kind) and spells(unicode.trim(typed), answer, kind) { succeeds }
   }
 
   text = unicode.trim(typed)
   match kind {
     :number(low, high) => {
-      number = try text.to_int()
-      if low <= number <= high { :number(number) } else { none }
+      number = text.to_int() else fail Misfit.wrong_kind
+      if not low <= number <= high { fail Misfit.wrong_kind }
+      :number(number)
     }
     :yes_no => match text.lower_ascii() {
       "yes" | "y" => :yes_no(true)
       "no" | "n" => :yes_no(false)
-      else => none
+      else => fail Misfit.wrong_kind
     }
-    :one_of(options) => :words(try options.first_where(option => option.equals_no_case_ascii(text)))
-    :text => if text.is_empty() or slip_in(text) is not none { none } else { :words(text) }
+    :one_of(options) => {
+      option =
+        options.first_where(each => each.equals_no_case_ascii(text)) else fail Misfit.wrong_kind
+      :words(option)
+    }
+    :text => {
+      if text.is_empty() { fail Misfit.wrong_kind }
+      if text.starts_with("/") { fail Misfit.slash }
+      if text.chars.any(char => is_control_but_tab(char)) { fail Misfit.control_character }
+      :words(text)
+    }
   }
 }
 
-table Slip          | rule: Str {
-  slash             | "can't begin with a slash"
-  control_character | "can't have a control character"
-}
-
-// Returns what shows that a trimmed text wasn't meant as an answer, if anything does.
-fn slip_in(text: Str) -> Slip? {
-  if text.starts_with("/") { return :slash }
-  if text.chars.any(char => char is '\u{0}'..='\u{1f}' | '\u{7f}'..='\u{9f}' and char != '\t') {
-    return :control_character
-  }
-
-  none
+fn is_control_but_tab(char: Char) -> Bool {
+  char is '\u{0}'..='\u{1f}' | '\u{7f}'..='\u{9f}' and char != '\t'
 }
 
 // Says why what was typed for this slot was turned away.
-pub fn complaint(script: Script, slot: Slot, typed: Str) -> Text {
-  name = script.name_of(slot)
-  if read_code(typed) is some(nonresponse) { return "`{name}` doesn't allow {nonresponse.code()}" }
-  kind = script.questions[slot.question].kind
-  if kind is :text and slip_in(unicode.trim(typed)) is some(slip) { return "`{name}` {slip.rule}" }
-  "`{name}` has to be {describe(kind)}"
+pub fn Misfit.message(self, script: Script, slot: Slot) -> Text {
+  rule: Text = match self {
+    :wrong_kind => "has to be {describe(script.questions[slot.question].kind)}"
+    :code_not_allowed(nonresponse) => "doesn't allow {nonresponse.code()}"
+    :slash => "can't begin with a slash"
+    :control_character => "can't have a control character"
+  }
+
+  "`{script.name_of(slot)}` {rule}"
 }
 
 // Returns what follows a question's prompt, to say how it can be answered.

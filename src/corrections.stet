@@ -36,7 +36,7 @@ pub fn apply(edit interview: Interview, written: Str) -> Text {
   reply = unicode.trim(typed)
   message: Text = match interview.correct(slot, typed) {
     :changed => return "Changed {name} to {reply}."
-    :unfit => answers.complaint(interview.script, slot, typed)
+    :unfit(misfit) => misfit.message(interview.script, slot)
     :not_asked => "`{name}` hasn't been asked"
     :changes_questions => "changing `{name}` to {reply} would change the questions asked so far"
   }

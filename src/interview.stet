@@ -1,5 +1,5 @@
 // Conducts one household's interview, a turn at a time. It does no input or output itself.
-import ./answers
+import ./answers { Misfit }
 import ./checker { Checked }
 import ./evaluation { Facts }
 import ./results
@@ -10,7 +10,7 @@ import ./semantics { Household, Progress, Scene, Steps }
 pub type Turn = ask(slot: Slot, prompt: Text) | say(Text) | finished
 
 // What came of an attempt to correct a reply.
-pub type Correction = changed | unfit | not_asked | changes_questions
+pub type Correction = changed | unfit(Misfit) | not_asked | changes_questions
 
 pub type Interview {
   pub readonly script: Script,
@@ -157,31 +157,30 @@ pub fn Interview.open_slot(self) -> Slot? {
   Slot { question, member: @member }
 }
 
-// Answers the open question. Returns false, and changes nothing, if the reply doesn't fit.
-pub fn Interview.answer(edit self, typed: Str) -> Bool {
+// Answers the open question. Fails with a Misfit, and changes nothing, if the reply doesn't fit.
+pub fn Interview.answer(edit self, typed: Str) {
   // The reply goes to the question and the member that were asked, and nobody else's changes.
   claim (old self).open_slot() is some(asked)
     and (every other: Slot {
       other == asked or @given.get(other) == (old @given).get(other)
     })
-    and if result {
+    and if succeeds {
       @given.has(asked)
         and @given.get(asked) == answers.read_reply(@script.questions[asked.question], typed)
     }
 
   // It's only turned away if it can't be read as a reply to that question.
   claim (old self).open_slot() is some(asked)
-    and result == (answers.read_reply(@script.questions[asked.question], typed) is not none)
+    and succeeds == (answers.read_reply(@script.questions[asked.question], typed) succeeds)
 
   // No reply is ever replaced.
   claim every slot, reply in old @given { @given.get(slot) == reply }
 
-  claim result or identical(self, old self)
+  claim succeeds or identical(self, old self)
 
   slot = @open_slot() else panic("an answer is only given to a question that was asked")
-  reply = answers.read_reply(@script.questions[slot.question], typed) else return false
+  reply = answers.read_reply(@script.questions[slot.question], typed)
   @keep(slot, reply)
-  true
 }
 
 fn Interview.keep(edit self, slot: Slot, reply: Reply) {
@@ -216,11 +215,14 @@ pub fn Interview.correct(edit self, slot: Slot, typed: Str) -> Correction {
   // The same questions have replies.
   claim @given.has(slot) == (old @given).has(slot) and identical(@script, old @script)
 
-  claim (result is :unfit) == (answers.read_reply(@script.questions[slot.question], typed) is none)
-  claim result is :unfit or (result is :not_asked) == not (old @given).has(slot)
+  claim (result is :unfit(_)) == (answers.read_reply(@script.questions[slot.question], typed) fails)
+  claim result is :unfit(_) or (result is :not_asked) == not (old @given).has(slot)
   claim result is :changed or identical(self, old self)
 
-  reply = answers.read_reply(@script.questions[slot.question], typed) else return :unfit
+  reply = answers.read_reply(@script.questions[slot.question], typed) catch misfit {
+    return :unfit(misfit)
+  }
+
   if not @given.has(slot) { return :not_asked }
   var replies = copy @given
   replies[slot] = reply

@@ -13,7 +13,7 @@ fn transcript(source: Str, typed: [Text]) -> Text {
     match interview.next_turn() {
       :ask(slot, prompt) => {
         lines.push("{interview.script.name_of(slot)}: {prompt}")
-        expect interview.answer(typed[used])
+        interview.answer(typed[used])
         used += 1
       }
       :say(text) => lines.push(text)
@@ -54,7 +54,8 @@ test "a loop may run zero times" {
 test "an answer that doesn't fit leaves the question open" {
   var interview = start(farmers)
   first = interview.next_turn()
-  expect not interview.answer("6") and interview.given.is_empty()
+  expect interview.answer("6") fails :wrong_kind
+  expect interview.given.is_empty()
   expect interview.next_turn() == first
 }
 
@@ -74,7 +75,7 @@ fn paused(source: Str, typed: [Text]) -> Interview {
   var interview = start(source)
   for text in typed {
     while interview.next_turn() is :say(_) {}
-    expect interview.answer(text)
+    interview.answer(text)
   }
 
   while interview.next_turn() is :say(_) {}
@@ -89,8 +90,8 @@ fn Interview.correct_line(edit self, line: Str) -> Correction {
 test "a correction is made just if the questions that have replies still come first" {
   (replies, line, expected, asked_next) = each(
     ("2 Bo 9 Ann 40", "age[1] = 14", Correction.changed, "work[2]"),
-    ("2 Bo 9 Ann 40", "age[1] = 121", :unfit, "work[2]"),
-    ("2 Bo 9 Ann 40", "age[1] = /u", :unfit, "work[2]"),
+    ("2 Bo 9 Ann 40", "age[1] = 121", :unfit(:wrong_kind), "work[2]"),
+    ("2 Bo 9 Ann 40", "age[1] = /u", :unfit(:code_not_allowed(:unknown)), "work[2]"),
     // These are skipped, open and still to come.
     ("2 Bo 9 Ann 40", "work[1] = farm", :not_asked, "work[2]"),
     ("2 Bo 9 Ann 40", "work[2] = farm", :not_asked, "work[2]"),
@@ -191,7 +192,7 @@ test "scripts that pass run as the model says, for any household" {
             key = (interview.script.questions[slot.question].line - 1, slot.member else 0)
             asked.push(key)
             shown.push(prompt)
-            expect interview.answer(sample.typed(key, household[key]))
+            interview.answer(sample.typed(key, household[key]))
           }
           :say(text) => shown.push(text)
           :finished => break
@@ -234,7 +235,7 @@ test "a corrected interview goes on as the model's does, for the corrected house
         :ask(open, _) = turn else continue
         if slots.is_empty() or rng.below(3) == 0 {
           key = expected.asked[slots.size]
-          expect interview.answer(sample.typed(key, household[key]))
+          interview.answer(sample.typed(key, household[key]))
           slots.push(open)
           said_since_reply.clear()
           continue

@@ -223,8 +223,18 @@ fn take_line(edit interview: Interview, slot: Slot, typed: [u8]) {
   if corrections.after_command(text) is some(written) {
     if not is_utf8 { fail Complaint { message: "a correction has to be UTF-8" } }
     show(corrections.apply(edit interview, written))
-  } else if not (is_utf8 and interview.answer(text)) {
-    fail Complaint { message: answers.complaint(interview.script, slot, text) }
+    return
+  }
+
+  {
+    if not is_utf8 {
+      _ = answers.read_reply(interview.script.questions[slot.question], text)
+      fail answers.Misfit.wrong_kind
+    }
+
+    interview.answer(text)
+  } catch misfit {
+    fail Complaint { message: misfit.message(interview.script, slot) }
   }
 }
 
@@ -241,7 +251,7 @@ fn answer_from_file(edit interview: Interview, file: cli.File) {
     )
 
     show("> {entry.typed}")
-    if not interview.answer(entry.typed) { panic("a file's answers are checked as it's read") }
+    interview.answer(entry.typed) catch _ { panic("a file's answers are checked as it's read") }
   }
 
   // An answer that nobody asked for shows a mistake in the file, and would otherwise be lost.
