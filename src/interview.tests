@@ -1,6 +1,6 @@
 import random
-import ./answer_file
 import ./checker
+import ./input_line
 import ./model { Key, Sample, sample_count }
 import ./parser
 
@@ -83,7 +83,7 @@ fn paused(source: Str, typed: [Text]) -> Interview {
 }
 
 fn Interview.correct_line(edit self, line: Str) -> Correction {
-  (slot, typed) = answer_file.parse_line(line, @script)
+  (slot, typed) = input_line.parse_line(line, @script)
   @correct(slot, typed)
 }
 

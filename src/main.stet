@@ -5,10 +5,11 @@ import json
 import system
 import unicode
 import unix { FileInfo, Terminal }
-import ./answer_file { Complaint }
+import ./answer_file
 import ./answers
 import ./checker
 import ./corrections
+import ./input_line { Complaint }
 import ./interview { Interview }
 import ./parser
 import ./results { Results }
@@ -96,6 +97,8 @@ table Exit   | code: u8 {
 
 fn failure(exit: Exit, reason: Str) -> Failure { Failure { exit, message: "survey: {reason}" } }
 
+fn nothing_saved(reason: Str) -> Failure { failure(:refused, "{reason}, so nothing was saved") }
+
 fn refusal(file: cli.File, mistakes: [Mistake]) -> Failure {
   lines = mistakes.map(mistake => "{file.text()}:{mistake.line}: {mistake.message}")
   Failure { exit: :refused, message: lines.join("\n") }
@@ -160,15 +163,21 @@ fn check_only(file: cli.File) {
   show("{file.text()}: ok, {questions.size.with_noun("question", "questions")}{doubts}")
 }
 
-fn run_script(file: cli.File, run: Run) {
+fn start_interview(file: cli.File) -> Interview {
   parsed = read_script(file)
   checked = checker.check_script(parsed) catch rejected { fail refusal(file, rejected.mistakes) }
-  var interview = Interview(checked)
+  Interview(checked)
+}
+
+fn run_script(file: cli.File, run: Run) {
+  var interview = start_interview(file)
   prepare_to_save(run)
   if run.answers is some(answers_file) {
     answer_from_file(edit interview, answers_file)
+  } else if Terminal.is_terminal(:input) {
+    answer_at_terminal(edit interview)
   } else {
-    answer_from_keyboard(edit interview)
+    answer_from_pipe(edit interview)
   }
 
   save(run, results.of_interview(run.household, interview.script, interview.given))
@@ -188,53 +197,47 @@ fn next_question(edit interview: Interview) -> Slot? {
   }
 }
 
-fn answer_from_keyboard(edit interview: Interview) {
-  is_typed = Terminal.is_terminal(:input)
+fn answer_at_terminal(edit interview: Interview) {
   var input = io.stdin()
   while next_question(edit interview) is some(slot) {
-    name = interview.script.name_of(slot)
-    if is_typed { write("> ") }
-    typed = read_line(edit input)
-      else fail failure(:refused, "the input ended before `{name}`, so nothing was saved")
-    if not is_typed { show("> {typed.utf8_lossy()}") }
+    write("> ")
+    typed = read_line_for(edit input, interview.script, slot)
     take_line(edit interview, slot, typed) catch Complaint(complaint) {
-      // A pipe's lines are already written, so asking again would shift them onto other questions.
-      if not is_typed {
-        fail failure(:refused, "{complaint.message}, so nothing was saved")
-      }
-
       show("Try again: {complaint.message}.")
-    }
-  }
-
-  // A line that's left over in a pipe shows that the lines didn't match the questions.
-  if is_typed { return }
-  while read_line(edit input) is some(extra) {
-    if not extra.trim().is_empty() {
-      fail failure(:refused, "the input has more answers than were asked for, so nothing was saved")
     }
   }
 }
 
-// Takes a line as a correction, or else as the reply for `slot`, which is the open one.
-fn take_line(edit interview: Interview, slot: Slot, typed: [u8]) {
-  text = typed.utf8_lossy()
-  is_utf8 = typed.utf8() is not none
-  if corrections.after_command(text) is some(written) {
-    if not is_utf8 { fail Complaint { message: "a correction has to be UTF-8" } }
-    show(corrections.apply(edit interview, written))
-    return
+// A pipe's lines are already written, so asking again would shift them onto other questions.
+fn answer_from_pipe(edit interview: Interview) {
+  var input = io.stdin()
+  while next_question(edit interview) is some(slot) {
+    typed = read_line_for(edit input, interview.script, slot)
+    show("> {typed.utf8_lossy()}")
+    take_line(edit interview, slot, typed) catch Complaint(complaint) {
+      fail nothing_saved(complaint.message)
+    }
   }
 
-  {
-    if not is_utf8 {
-      _ = answers.read_reply(interview.script.questions[slot.question], text)
-      fail answers.Misfit.wrong_kind
+  // A line that's left over shows that the lines didn't match the questions.
+  while read_line(edit input) is some(extra) {
+    if not extra.trim().is_empty() {
+      fail nothing_saved("the input has more answers than were asked for")
     }
+  }
+}
 
-    interview.answer(text)
-  } catch misfit {
-    fail Complaint { message: misfit.message(interview.script, slot) }
+fn read_line_for(edit input: io.Reader, script: Script, slot: Slot) -> List<u8> {
+  read_line(edit input) else fail nothing_saved("the input ended before `{script.name_of(slot)}`")
+}
+
+// Takes a line as a correction, or else as the reply for `slot`, which is the open one.
+fn take_line(edit interview: Interview, slot: Slot, typed: [u8]) {
+  match input_line.at_prompt(typed, interview.script, slot) {
+    :correction(written) => show(corrections.apply(edit interview, written))
+    :reply(text) => interview.answer(text) catch misfit {
+      fail Complaint { message: misfit.message(interview.script, slot) }
+    }
   }
 }
 
