@@ -1,4 +1,5 @@
-// These tests run the real main on a simulated machine.
+// The tests here and in commands/ run the real main on a simulated machine. This file has the
+// helpers that they share, and the tests of household ids and of the README's examples.
 import server/scenarios { CommandResult, read_file, run_command }
 
 // Runs a test's commands on a machine that has this script in the file `s`.
@@ -25,7 +26,9 @@ pub const child_and_cook = `{"household":"H1","answers":{"size":{"status":"answe
   + `"job":{"status":"answered","value":"cook"}}}]}`
 
 // Returns the saved results of household H1, without their spaces.
-pub fn saved_h1() -> Text? { (try read_file("r/H1.json")).words().list().join("") }
+pub fn saved_h1() -> Text? { without_spaces(try read_file("r/H1.json")) }
+
+fn without_spaces(text: Str) -> Text { text.words().list().join("") }
 
 // Returns each reply that's saved for household H1, as a line of an answer file.
 pub fn saved_h1_lines() -> List<Text> {
@@ -69,9 +72,38 @@ test "an id has to be UTF-8" {
   expect HouseholdId.of(system.decode_file_name("M{escape}n")) is not none
 }
 
+const readme: [u8] = embed "../README.md"
+const example_short: [u8] = embed "../examples/short.survey"
 const example: [u8] = embed "../examples/household.survey"
 const example_answers: [u8] = embed "../examples/household.answers"
 const example_mistakes: [u8] = embed "../examples/mistakes.survey"
+
+// Whether these lines make up a whole block of code in the README.
+fn is_in_readme(block: Str) -> Bool {
+  readme.contains("\n\n{block.lines().map(line => "    {line}\n").join("")}\n")
+}
+
+// Runs a command, and returns it with what it prints, as the README would show them.
+fn session(arguments: Str, input: Str = "") -> Text {
+  ran = run_command(arguments, input: input)
+  "$ out/survey {arguments}\n{ran.stdout}{ran.stderr}"
+}
+
+test "the README's first interview runs as it's shown" with scenarios {
+  files: [(Str, [u8])] = [
+    ("examples/short.survey", example_short),
+    ("examples/mistakes.survey", example_mistakes),
+  ]
+  scenarios.run(main, autostart: false, files: files, () => {
+    expect is_in_readme(example_short.utf8_lossy())
+    checked = session("check examples/short.survey")
+    ran = session("run examples/short.survey --household H1 --out results", "2\n34\n2100\n9\n")
+    expect is_in_readme(checked + ran)
+    saved = read_file("results/H1.json") else panic("nothing was saved")
+    expect without_spaces(readme.utf8_lossy()).contains(without_spaces(saved))
+    expect is_in_readme(session("check examples/mistakes.survey"))
+  })
+}
 
 test "the examples do what the README says" with scenarios {
   files: [(Str, [u8])] = [("s", example), ("a", example_answers), ("m", example_mistakes)]
