@@ -446,6 +446,8 @@ fn Walk.visit_turn(edit self, begin: Size, end: Size, member: Int, when: Formula
   proof loop_is_whole(self, begin, end)
   @meaning.begin_turn(member, when)
   @arrive(begin + 1, certain)
+
+  // An interview whose member has a turn waits at the first statement of the loop's body.
   prove every world: World {
     every progress: Progress {
       if @meaning.formulas.allows(world)
@@ -454,8 +456,6 @@ fn Walk.visit_turn(edit self, begin: Size, end: Size, member: Int, when: Formula
         @stands_for(world, progress, begin + 1, member)
       }
     }
-  } by {
-    turn_begins(old self, self, world, progress, begin, end, when, member)
   }
 
   for position in begin + 1..end {
@@ -473,14 +473,13 @@ fn Walk.visit_turn(edit self, begin: Size, end: Size, member: Int, when: Formula
   gets_through = @meaning.in_turn(@take_arrivals(end))
   @meaning.end_turn()
 
+  // After a turn, an interview is at the loop's end, or else past it.
   prove every world: World {
     every progress: Progress {
       if @meaning.formulas.allows(world) and visited.stands_for(world, progress, end, member) {
         @stands_by(world, progress, end, gets_through, end, member)
       }
     }
-  } by {
-    turn_ends(visited, self, world, progress, begin, end, gets_through, member)
   }
 
   gets_through

@@ -323,55 +323,6 @@ proof fn loop_turns(
   loop_is_whole(before, begin, end)
 }
 
-// An interview whose member has a turn waits at the first statement of the loop's body.
-proof fn turn_begins(
-  before: Walk,
-  after: Walk,
-  world: World,
-  progress: Progress,
-  begin: Size,
-  end: Size,
-  when: Formula,
-  member: Int,
-) {
-  require before.is_loop(begin, end)
-    and member >= 1
-    and before.stands_by(world, progress, end, when, begin + 1, member)
-  require identical(after.script, before.script) and after.meaning.turn == when
-  require every at, arrival in before.arrivals {
-    world.says(after.arrivals[at]) == (world.says(arrival) or at == begin + 1)
-  }
-
-  claim begin < end
-    and shows(after.script, when, after.arrivals, world, progress, begin + 1, member)
-
-  loop_is_whole(before, begin, end)
-}
-
-// After a turn, an interview is at the loop's end, or else past it.
-proof fn turn_ends(
-  before: Walk,
-  after: Walk,
-  world: World,
-  progress: Progress,
-  begin: Size,
-  end: Size,
-  gets_through: Formula,
-  member: Int,
-) {
-  require before.is_loop(begin, end)
-    and end < before.arrivals.size
-    and before.stands_for(world, progress, end, member)
-  require identical(after.script, before.script) and after.meaning.turn == certain
-  require after.describes(world, progress)
-  require after.arrivals == before.arrivals.with_item_at(end, impossible)
-  require world.says(gets_through)
-    == (world.says(before.meaning.turn) and world.says(before.arrivals[end]))
-  claim after.stands_by(world, progress, end, gets_through, end, member)
-
-  loop_is_whole(before, begin, end)
-}
-
 // Outside a loop, the statements before the one that an interview waits at make no difference.
 proof fn waits_further_on(walk: Walk, sooner: Size, later: Size) {
   require sooner <= later
